@@ -1,0 +1,113 @@
+// The tree of junction boxes and homes. Every point is fed by exactly one cable, so a cable is
+// known by the id of the point that it leads into.
+import json { Json }
+import text_search
+
+pub type PointId = Int
+pub type Name = Text where not it.is_blank(), "can't be blank"
+
+pub table Kind | label: Str {
+  box          | "Junction box"
+  home         | "Home"
+}
+
+// `upstream` has the boxes that the light passes on its way here, from the head end onward.
+pub data Point { key id: PointId, kind: Kind, name: Name, address: Text, upstream: List<PointId> }
+
+// The cables that carry this point's light, from the head end to its own.
+pub fn Point.route(self) -> List<PointId> { @upstream + [@id] }
+
+// The point at a cable's far end is beyond it too, since its light has crossed the whole cable.
+pub fn Point.is_beyond(self, cable: PointId) -> Bool {
+  claim result == @route().has(cable)
+
+  @id == cable or @upstream.has(cable)
+}
+
+// The box that feeds this point, or none if the head end does.
+pub fn Point.feeder(self) -> PointId? { @upstream.last() }
+
+pub type Refusal = name_taken | no_such_point | not_a_box | box_in_use
+
+pub type Network { pub readonly points: Map<PointId, Point> = Map(), next_id: PointId = 1 }
+  claim every id, point in @points { point.id == id and id < @next_id }
+  // Every point's way back to the head end is that of the box that feeds it, so there are no loops.
+  claim every _, point in @points { is_attached(point, @points) }
+
+pub Network is Json
+
+fn is_attached(point: Point, points: Map<PointId, Point>) -> Bool {
+  feeder = point.feeder() else return true
+  points.get(feeder) is some(box) and box.kind == :box and point.upstream == box.route()
+}
+
+pub fn Network.new() -> Network { Network {} }
+
+pub fn Network.name_of(self, id: PointId) -> Str {
+  (@points.get(id) else panic("the id comes from this network")).name
+}
+
+// The points that a box feeds directly. With none, it's those that the head end feeds.
+pub fn Network.fed_by(self, feeder: PointId?) -> List<Point> {
+  var found = List<Point>()
+  for _, point in @points {
+    if point.feeder() == feeder { found.push(point) }
+  }
+
+  found
+}
+
+// Case and accents are ignored, so that "Joao" and "João" can't be two homes.
+pub fn Network.named(self, name: Str) -> PointId? {
+  wanted = text_search.fold(name.trim())
+  for id, point in @points {
+    if text_search.fold(point.name) == wanted { return id }
+  }
+
+  none
+}
+
+fn Network.route_through(self, feeder: PointId?) -> List<PointId> {
+  id = feeder else return []
+  box = @points.get(id) else fail Refusal.no_such_point
+  if box.kind != :box { fail Refusal.not_a_box }
+  box.route()
+}
+
+pub fn Network.is_feeder(self, id: PointId) -> Bool {
+  @points.any((_, point) => point.feeder() == id)
+}
+
+// What a person says about a point, and may correct later.
+pub data Details { name: Name, address: Text = "", feeder: PointId? = none }
+
+pub fn Network.add(edit self, kind: Kind, details: Details) -> PointId {
+  claim every id, point in old @points { @points.get(id) == point }
+
+  if @named(details.name) is not none { fail Refusal.name_taken }
+  upstream = @route_through(details.feeder)
+  id = @next_id
+  @points[id] = Point { id, kind, name: details.name, address: details.address, upstream }
+  @next_id += 1
+  id
+}
+
+// A box can only be moved while it feeds nothing.
+pub fn Network.correct(edit self, id: PointId, details: Details) {
+  claim every other, _ in old @points { @points.has(other) }
+
+  point = copy (@points.get(id) else fail Refusal.no_such_point)
+  if @named(details.name) is some(other) and other != id { fail Refusal.name_taken }
+  if details.feeder == id { fail Refusal.not_a_box }
+  if details.feeder != point.feeder() and @is_feeder(id) { fail Refusal.box_in_use }
+  upstream = @route_through(details.feeder)
+  @points[id] = Point { ..point, name: details.name, address: details.address, upstream }
+}
+
+pub fn Network.remove(edit self, id: PointId) {
+  claim if fails { identical(self, old self) }
+  claim every other, point in old @points { other == id or @points.get(other) == point }
+
+  if @is_feeder(id) { fail Refusal.box_in_use }
+  @points.retain((other, _) => other != id)
+}

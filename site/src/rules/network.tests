@@ -1,0 +1,51 @@
+import json
+
+// A trunk box feeds a street box, which feeds one home. Their ids are 1, 2 and 3.
+fn chain() -> Network {
+  var network = Network()
+  trunk = network.add(:box, Details { name: "Trunk" })
+  street = network.add(:box, Details { name: "Street", feeder: trunk })
+  _ = network.add(:home, Details { name: "João", feeder: street })
+  network
+}
+
+fn names_beyond(network: Network, cable: PointId) -> List<Text> {
+  network.points.values().filter(point => point.is_beyond(cable)).map(point => "{point.name}")
+}
+
+test "a cable has its own point beyond it, and all that this feeds" {
+  expect names_beyond(chain(), 1) == ["Trunk", "Street", "João"]
+  expect names_beyond(chain(), 2) == ["Street", "João"]
+  expect names_beyond(chain(), 3) == ["João"]
+}
+
+test "a point needs a name of its own, and only a box can feed it" {
+  var network = chain()
+  expect network.add(:home, Details { name: "joao" }) fails Refusal.name_taken
+  expect network.add(:home, Details { name: "Ana", feeder: 3 }) fails Refusal.not_a_box
+  expect network.add(:home, Details { name: "Ana", feeder: 9 }) fails Refusal.no_such_point
+  expect network.correct(3, Details { name: "Street" }) fails Refusal.name_taken
+  expect network == chain()
+}
+
+test "a home can move, but a box can't while it feeds something" {
+  var network = chain()
+  expect network.correct(2, Details { name: "Street" }) fails Refusal.box_in_use
+  network.correct(2, Details { name: "Avenue", feeder: 1 })
+  network.correct(3, Details { name: "João", feeder: 1 })
+  expect network.fed_by(1).map(point => "{point.name}") == ["Avenue", "João"]
+  expect network.correct(2, Details { name: "Avenue", feeder: 2 }) fails Refusal.not_a_box
+}
+
+test "only a point that feeds nothing is removed, and its id isn't used again" {
+  var network = chain()
+  expect network.remove(2) fails Refusal.box_in_use
+  network.remove(3)
+  expect network.add(:home, Details { name: "João" }) == 4
+}
+
+test "a saved network with a loop isn't read" {
+  saved = json.encode(chain())
+  expect json.try_decode<Network>(saved) == chain()
+  expect json.try_decode<Network>(saved.replace(`"upstream":[]`, `"upstream":[2]`)) is none
+}
