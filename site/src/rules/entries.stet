@@ -1,0 +1,35 @@
+// What a technician writes down: a reading or a repair.
+import time { Date, TimeOfDay }
+import ./levels { Level }
+import ./network { Point, PointId }
+
+pub type EntryId = Int
+
+// A repair is of the cable into a point, or of the point itself, such as a box's splitter.
+pub type Event = reading(Level) | repair
+
+// The date and time are those on the technician's own clock.
+pub data Entry {
+  key id: EntryId = 0,
+  point: PointId,
+  date: Date,
+  time: TimeOfDay,
+  event: Event,
+  note: Text = "",
+}
+
+pub fn Entry.level(self) -> Level? {
+  if @event is :reading(level) { level } else { none }
+}
+
+pub fn Entry.is_repair(self) -> Bool { @event is :repair }
+
+// A number that grows with the entry's date and time.
+pub fn Entry.order(self) -> Int {
+  Int(@date.day_number()) * 24h.ms() + @time.ms_since_midnight()
+}
+
+// A reading concerns just its own point, and a repair concerns every point beyond it.
+pub fn Entry.concerns(self, point: Point) -> Bool {
+  if @is_repair() { point.is_beyond(@point) } else { @point == point.id }
+}

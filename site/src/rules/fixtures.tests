@@ -1,0 +1,49 @@
+// A small network for tests, and short ways to log on it.
+//
+//     Trunk ─┬─ East ─── Ana, Bia, Caio
+//            └─ West ─── Davi, Eva
+import time { Date, TimeOfDay }
+import ./entries { Entry, Event }
+import ./levels { Level }
+import ./logbook { Logbook }
+import ./network { Details, Point, PointId }
+
+pub const today = Date { year: 2024, month: 6, day: 30 }
+
+pub fn days_ago(days: Int) -> Date { today.plus_days(-days) else panic("that's a date") }
+
+pub fn two_streets() -> Logbook {
+  var book = Logbook()
+  trunk = book.add_point(:box, Details { name: "Trunk" })
+  east = book.add_point(:box, Details { name: "East", feeder: trunk })
+  for name in ["Ana", "Bia", "Caio"] { _ = book.add_point(:home, Details { name, feeder: east }) }
+  west = book.add_point(:box, Details { name: "West", feeder: trunk })
+  for name in ["Davi", "Eva"] { _ = book.add_point(:home, Details { name, feeder: west }) }
+  book
+}
+
+// The same network, with every point read at -20 dBm a hundred days ago.
+pub fn with_baselines() -> Logbook {
+  var book = two_streets()
+  for point in book.network.points.values() { measure(edit book, point.name, 100, -20) }
+  book
+}
+
+pub fn id_of(book: Logbook, name: Str) -> PointId {
+  book.network.named(name) else panic("no point is named {name}")
+}
+
+pub fn point_named(book: Logbook, name: Str) -> Point { book.network.points[id_of(book, name)] }
+
+pub fn log_at(edit book: Logbook, name: Str, days: Int, hour: Int, event: Event) {
+  at = TimeOfDay.of(hour, 0, 0) else panic("that's a time")
+  book.log(Entry { point: id_of(book, name), date: days_ago(days), time: at, event })
+}
+
+pub fn measure(edit book: Logbook, name: Str, days: Int, level: Level) {
+  log_at(edit book, name, days, 0, :reading(level))
+}
+
+pub fn repair(edit book: Logbook, name: Str, days: Int) {
+  log_at(edit book, name, days, 0, :repair)
+}

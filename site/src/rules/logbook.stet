@@ -1,0 +1,80 @@
+// All that's saved: the network, what was logged on it, and the limits that it's judged by.
+import json { Json }
+import time { Date }
+import ./entries { Entry, EntryId }
+import ./levels { Decibels }
+import ./network { Details, Kind, Name, Network, Point, PointId, Refusal }
+
+pub type FadeLimit = Decibels where 0.1 <= it <= 20, "Enter a loss from 0.1 to 20 dB."
+pub type RecentDays = Int where 1 <= it <= 365, "Enter from 1 to 365 days."
+
+pub data Settings {
+  title: Name = "My network",
+  fade_limit: FadeLimit = 2,
+  recent_days: RecentDays = 30,
+}
+
+pub type Logbook {
+  pub settings: Settings = Settings {},
+  pub readonly network: Network,
+  pub readonly entries: List<Entry>,
+  next_id: EntryId,
+}
+  claim every entry in @entries { @network.points.has(entry.point) and entry.id < @next_id }
+  // The entries are in the order that they happened, whatever order they were logged in.
+  claim @entries.is_sorted_by(entry => entry.order())
+
+pub Logbook is Json
+
+pub fn Logbook.new() -> Logbook { Logbook { network: Network(), entries: [], next_id: 1 } }
+
+// A point's own readings, and the repairs that it's beyond, up to the end of `day`.
+pub fn Logbook.history(self, point: Point, day: Date) -> List<Entry> {
+  @entries.filter(entry => entry.concerns(point) and entry.date <= day)
+}
+
+// Gives the entry its id. Entries of the same minute stay in the order that they were logged in, so
+// "read, repair, read again" comes out right even on a quick visit.
+pub fn Logbook.log(edit self, entry: Entry) {
+  claim succeeds == (old @network).points.has(entry.point)
+  claim if succeeds {
+    any at in 0..@entries.size {
+      @entries[at] == Entry { ..entry, id: old @next_id }
+        and @entries[..at] + @entries[at + 1..] == old @entries
+    }
+  }
+
+  // A repair leaves the history of every point that isn't beyond it exactly as it was.
+  claim every point: Point, day: Date {
+    if entry.is_repair() and not point.is_beyond(entry.point) {
+      @history(point, day) == (old self).history(point, day)
+    }
+  }
+
+  if not @network.points.has(entry.point) { fail Refusal.no_such_point }
+  position = @entries.find_where(other => other.order() > entry.order()) else @entries.size
+  @entries.insert(position, Entry { ..entry, id: @next_id })
+  @next_id += 1
+}
+
+pub fn Logbook.erase(edit self, id: EntryId) {
+  if @entries.find_where(entry => entry.id == id) is some(position) { @entries.remove(position) }
+}
+
+pub fn Logbook.add_point(edit self, kind: Kind, details: Details) -> PointId {
+  @network.add(kind, details)
+}
+
+pub fn Logbook.correct_point(edit self, id: PointId, details: Details) {
+  @network.correct(id, details)
+}
+
+// What was logged at the point goes with it.
+pub fn Logbook.remove_point(edit self, id: PointId) {
+  claim if succeeds {
+    @entries == (old @entries).filter(entry => entry.point != id)
+  }
+
+  @network.remove(id)
+  @entries.retain(entry => entry.point != id)
+}

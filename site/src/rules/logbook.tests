@@ -1,0 +1,44 @@
+import json
+import ./entries { Event }
+import ./fixtures { days_ago, id_of, log_at, measure, point_named, repair, two_streets }
+
+fn events(book: Logbook, name: Str, days: Int = 0) -> List<Event> {
+  book.history(point_named(book, name), days_ago(days)).map(entry => entry.event)
+}
+
+test "entries go in order of date and time, and ties in the order that they were logged" {
+  var book = two_streets()
+  log_at(edit book, "Ana", 1, 14, :repair)
+  log_at(edit book, "Ana", 1, 14, :reading(-19))
+  log_at(edit book, "Ana", 1, 9, :reading(-25))
+  log_at(edit book, "Ana", 2, 23, :reading(-20))
+  expect events(book, "Ana") == [:reading(-20), :reading(-25), :repair, :reading(-19)]
+  expect events(book, "Ana", days: 2) == [:reading(-20)]
+}
+
+test "a repair is in the history of just the points beyond it" {
+  var book = two_streets()
+  measure(edit book, "East", 2, -18)
+  repair(edit book, "East", 1)
+  expect events(book, "East") == [:reading(-18), :repair]
+  expect events(book, "Ana") == [:repair]
+  expect events(book, each("Trunk", "West", "Davi")).is_empty()
+}
+
+test "an entry can be erased, and a point takes its entries with it" {
+  var book = two_streets()
+  for name in ["Ana", "Bia", "Caio"] { measure(edit book, name, 1, -20) }
+  book.erase(2)
+  book.remove_point(id_of(book, "Caio"))
+  expect book.entries.map(entry => entry.point) == [id_of(book, "Ana")]
+}
+
+test "a saved logbook reads back, unless it's out of order" {
+  var book = two_streets()
+  measure(edit book, "Ana", 2, -20.05)
+  repair(edit book, "Ana", 1)
+  saved = json.encode(book)
+  expect json.try_decode<Logbook>(saved) == book
+  expect json.try_decode<Logbook>(saved.replace("{days_ago(2)}", "{days_ago(0)}")) is none
+  expect json.try_decode<Logbook>("\{}") is none
+}
