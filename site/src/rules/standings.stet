@@ -1,0 +1,99 @@
+// What's known about each point on a given day.
+import time { Date }
+import ./entries { Entry }
+import ./levels { Level }
+import ./logbook { Logbook, Settings }
+import ./network { Point }
+import ./readings { Reading, baseline_for, reading_at }
+
+// Every status but the first two counts as unknown.
+pub table Status | label: Str {
+  faded          | "Faded"
+  normal         | "Normal"
+  out_of_date    | "No recent reading"
+  baseline_only  | "Baseline only"
+  repaired       | "Not read since repair"
+  unmeasured     | "Never measured"
+}
+
+pub fn Status.is_unknown(self) -> Bool { self != :faded and self != :normal }
+
+pub data Standing {
+  point: Point,
+  status: Status,
+  history: List<Entry>,
+  readings: List<Reading>,
+  // The last reading, unless a repair came after it.
+  latest: Reading?,
+  // The last of its recent readings that was normal, even if it has faded or been repaired since.
+  recent_normal: Reading?,
+  // What one more reading on this day would be compared with.
+  baseline: Level?,
+}
+
+pub fn is_recent(date: Date, day: Date, settings: Settings) -> Bool {
+  time.days_between(date, day) <= settings.recent_days
+}
+
+// The last thing that happened at the point is a reading, which is recent and has faded.
+pub spec fn has_faded(history: [Entry], day: Date, settings: Settings) -> Bool {
+  history.size > 0
+    and reading_at(history, history.size - 1, settings.fade_limit) is some(last)
+    and last.verdict == :faded
+    and is_recent(last.date, day, settings)
+}
+
+// This is about every recent reading, and not just the latest.
+pub spec fn has_recent_normal(history: [Entry], day: Date, settings: Settings) -> Bool {
+  any at in 0..history.size {
+    reading_at(history, at, settings.fade_limit) is some(reading)
+      and reading.verdict == :normal
+      and is_recent(reading.date, day, settings)
+  }
+}
+
+fn status_of(reading: Reading, day: Date, settings: Settings) -> Status {
+  if not is_recent(reading.date, day, settings) { return :out_of_date }
+  match reading.verdict {
+    :first => :baseline_only
+    :normal => :normal
+    :faded => :faded
+  }
+}
+
+fn standing_of(point: Point, history: [Entry], day: Date, settings: Settings) -> Standing {
+  claim result.point == point
+  claim (result.status == :faded) == has_faded(history, day, settings)
+  claim (result.recent_normal is not none) == has_recent_normal(history, day, settings)
+  claim if result.status == :normal { result.recent_normal is not none }
+
+  // A point that has never been measured is unknown, and speaks neither for a cable nor against it.
+  claim if history.all(entry => entry.is_repair()) {
+    result.status == :unmeasured and result.recent_normal is none
+  }
+
+  var readings = List<Reading>(), latest: Reading? = none, recent_normal: Reading? = none
+  for at in 0..history.size {
+    latest = reading_at(history, at, settings.fade_limit)
+    reading = latest else continue
+    readings.push(reading)
+    if status_of(reading, day, settings) == :normal { recent_normal = reading }
+  }
+
+  status: Status = match latest {
+    some(reading) => status_of(reading, day, settings)
+    none => if readings.is_empty() { :unmeasured } else { :repaired }
+  }
+
+  baseline = baseline_for(history, day)
+  Standing { point, status, history, readings, latest, recent_normal, baseline }
+}
+
+// Nothing that was logged after `day` is looked at, so a past day shows what was known then.
+pub fn standing_on(book: Logbook, point: Point, day: Date) -> Standing {
+  standing_of(point, book.history(point, day), day, book.settings)
+}
+
+pub fn survey(book: Logbook, day: Date) -> List<Standing> {
+  book.network.points.values().map(point => standing_on(book, point, day))
+}

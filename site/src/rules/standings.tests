@@ -1,0 +1,68 @@
+import ./fixtures { days_ago, measure, point_named, repair, today, two_streets, with_baselines }
+
+fn standing(book: Logbook, name: Str) -> Standing {
+  standing_on(book, point_named(book, name), today)
+}
+
+test "a fade is caught though no single step of it reaches the limit" {
+  var book = with_baselines()
+  measure(edit book, "Ana", 60, -20.7)
+  measure(edit book, "Ana", 40, -21.4)
+  measure(edit book, "Ana", 1, -22.1)
+  expect standing(book, "Ana").status == :faded
+  expect standing(book, "Ana").latest?.change() == -2.1
+}
+
+test "a loss counts from exactly the limit" {
+  var book = with_baselines()
+  measure(edit book, "Ana", 1, -22)
+  measure(edit book, "Bia", 1, -21.99)
+  expect standing(book, "Ana").status == :faded and standing(book, "Bia").status == :normal
+}
+
+test "a point is compared with its own best, and not with its neighbors or its first reading" {
+  var book = with_baselines()
+  measure(edit book, "Ana", 50, -16)
+  for name in ["Ana", "Bia"] { measure(edit book, name, 1, -20) }
+  expect standing(book, "Ana").status == :faded and standing(book, "Bia").status == :normal
+}
+
+test "a first visit gives only a baseline, however many readings it has" {
+  var book = two_streets()
+  expect standing(book, "Ana").status == :unmeasured
+  for _ in 0..2 { measure(edit book, "Ana", 1, -20) }
+  expect standing(book, "Ana").status == :baseline_only
+  expect standing(book, "Ana").recent_normal is none and standing(book, "Ana").baseline == -20
+}
+
+test "a reading is recent for 30 days, and one from the future doesn't count" {
+  var book = with_baselines()
+  measure(edit book, "Ana", 30, -25)
+  measure(edit book, "Bia", 31, -25)
+  measure(edit book, "Caio", -1, -25)
+  expect standing(book, "Ana").status == :faded
+  expect standing(book, each("Bia", "Caio")).status == :out_of_date
+}
+
+test "a repair starts a new baseline beyond it, and nowhere else" {
+  var book = with_baselines()
+  repair(edit book, "East", 10)
+  expect standing(book, "Ana").status == :repaired
+  for point in book.network.points.values() {
+    measure(edit book, point.name, 10, -23)
+    measure(edit book, point.name, 1, -23.5)
+  }
+
+  for name in ["East", "Ana"] { expect standing(book, name).latest?.change() == -0.5 }
+  for name in ["Trunk", "West", "Eva"] { expect standing(book, name).latest?.change() == -3.5 }
+}
+
+test "a reading just before a repair belongs to the old baseline" {
+  var book = with_baselines()
+  measure(edit book, "Ana", 1, -26)
+  repair(edit book, "Ana", 1)
+  measure(edit book, "Ana", 1, -21)
+  expect standing(book, "Ana").readings.map(it => it.verdict) == [:first, :faded, :first]
+  expect standing(book, "Ana").baseline == -21
+  expect standing_on(book, point_named(book, "Ana"), days_ago(2)).baseline == -20
+}
