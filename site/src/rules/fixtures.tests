@@ -47,3 +47,11 @@ pub fn measure(edit book: Logbook, name: Str, days: Int, level: Level) {
 pub fn repair(edit book: Logbook, name: Str, days: Int) {
   log_at(edit book, name, days, 0, :repair)
 }
+
+// The network with its baselines, and a reading today at each of the named points.
+pub fn with_todays(faded: [Str], normal: [Str] = []) -> Logbook {
+  var book = with_baselines()
+  for name in faded { measure(edit book, name, 0, -23) }
+  for name in normal { measure(edit book, name, 0, -20.2) }
+  book
+}

@@ -95,5 +95,15 @@ pub fn standing_on(book: Logbook, point: Point, day: Date) -> Standing {
 }
 
 pub fn survey(book: Logbook, day: Date) -> List<Standing> {
+  claim result.map(it => it.point) == book.network.points.values()
+  claim every it in result {
+    (it.status == :faded) == has_faded(book.history(it.point, day), day, book.settings)
+  }
+
+  claim every it in result {
+    (it.recent_normal is not none)
+      == has_recent_normal(book.history(it.point, day), day, book.settings)
+  }
+
   book.network.points.values().map(point => standing_on(book, point, day))
 }

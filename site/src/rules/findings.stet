@@ -1,0 +1,131 @@
+// Traces each faded point to where its fading most likely begins.
+import time { Date }
+import ./logbook { Logbook }
+import ./network { Point, PointId }
+import ./standings { Standing, has_faded, has_recent_normal, survey }
+
+pub type Cause =
+  // At least two points beyond the cable have faded, and no recent reading beyond it is normal.
+  | shared_cable
+  // Neighbors have faded, but an earlier reading that's still recent was normal.
+  | on_hold
+  // A box has faded, and nothing beyond it can confirm that.
+  | lone_box
+  // A box has faded, and yet a point beyond it is normal.
+  | conflict
+  // A home has faded, and no shared cable explains that.
+  | household
+
+// `at` is the home, the box, or the box that the cable leads into.
+pub data Finding { key at: PointId, cause: Cause }
+
+pub fn faded_count(all: [Standing], cable: PointId) -> Int {
+  all.count(it => it.point.is_beyond(cable) and it.status == :faded)
+}
+
+// Light is getting through the cable as well as it used to.
+pub fn is_cleared(all: [Standing], cable: PointId) -> Bool {
+  all.any(it => it.point.is_beyond(cable) and it.status == :normal)
+}
+
+pub fn may_blame(all: [Standing], cable: PointId) -> Bool {
+  faded_count(all, cable) >= 2
+    and not all.any(it => it.point.is_beyond(cable) and it.recent_normal is not none)
+}
+
+// The cables on a point's route that no normal point has cleared, from the head end onward.
+pub fn uncleared_route(all: [Standing], point: Point) -> List<PointId> {
+  point.route().filter(cable => not is_cleared(all, cable))
+}
+
+// Of the cables along one route, picks the one that explains the most fading. A tie goes to the
+// farthest from the head end, since the others add only points that nobody has measured.
+fn likeliest(all: [Standing], cables: [PointId]) -> PointId? {
+  claim (result is none) == cables.is_empty()
+  claim if result is some(best) {
+    cables.has(best) and cables.all(cable => faded_count(all, cable) <= faded_count(all, best))
+  }
+
+  var best: PointId? = none, most = 0
+  for at, cable in cables {
+    invariant if best is some(it) {
+      cables.has(it) and most == faded_count(all, it)
+    } else {
+      at == 0 and most == 0
+    }
+
+    invariant every earlier in 0..at { faded_count(all, cables[earlier]) <= most }
+
+    count = faded_count(all, cable)
+    if count >= most { (best, most) = (cable, count) }
+  }
+
+  best
+}
+
+pub fn trace_back(all: [Standing], faded: Point) -> Finding {
+  claim faded.is_beyond(result.at)
+  claim if result.cause == :shared_cable { may_blame(all, result.at) }
+  claim if result.cause == :household { result.at == faded.id and faded.kind == :home }
+
+  // Nobody is sent to a home when a shared cable can be blamed for its fading.
+  claim (result.cause == :shared_cable) == faded.route().any(cable => may_blame(all, cable))
+
+  blamable = faded.route().filter(cable => may_blame(all, cable))
+  if likeliest(all, blamable) is some(at) { return Finding { at, cause: :shared_cable } }
+
+  at = likeliest(all, uncleared_route(all, faded))
+    else return Finding { at: faded.id, cause: :conflict }
+  if faded_count(all, at) >= 2 { return Finding { at, cause: :on_hold } }
+  Finding { at: faded.id, cause: if faded.kind == :home { :household } else { :lone_box } }
+}
+
+pub fn diagnose(all: [Standing]) -> List<Finding> {
+  claim every finding in result {
+    if finding.cause == :shared_cable { may_blame(all, finding.at) }
+  }
+
+  // Every faded point is accounted for, and nothing else is reported.
+  claim every it in all {
+    if it.status == :faded { result.has(trace_back(all, it.point)) }
+  }
+
+  claim every finding in result {
+    any it in all { it.status == :faded and finding == trace_back(all, it.point) }
+  }
+
+  var findings = List<Finding>()
+  for it in all {
+    if it.status != :faded { continue }
+    finding = trace_back(all, it.point)
+    if not findings.has(finding) { findings.push(finding) }
+  }
+
+  findings
+}
+
+// The spec's rule, stated from the logbook's entries all the way to the findings.
+pub proof fn blame_needs_evidence(book: Logbook, day: Date, cable: PointId) {
+  require diagnose(survey(book, day)).has(Finding { at: cable, cause: :shared_cable })
+
+  spec points = book.network.points.values()
+  claim points.count(
+    point => point.is_beyond(cable) and has_faded(book.history(point, day), day, book.settings)
+  ) >= 2
+  claim every point in points {
+    not (point.is_beyond(cable) and has_recent_normal(book.history(point, day), day, book.settings))
+  }
+
+  prove may_blame(survey(book, day), cable)
+}
+
+pub fn homes_beyond(all: [Standing], cable: PointId) -> Int {
+  all.count(it => it.point.is_beyond(cable) and it.point.kind == :home)
+}
+
+// Shared cables come first, and then whatever has the most homes beyond it.
+pub fn by_urgency(all: [Standing], findings: [Finding]) -> List<Finding> {
+  claim is_permutation(result, findings)
+
+  findings.sorted_by(finding => (Int(finding.cause), -homes_beyond(all, finding.at)))
+}
