@@ -3,7 +3,7 @@ import time { Date }
 import ./entries { Entry }
 import ./levels { Level }
 import ./logbook { Logbook, Settings }
-import ./network { Point }
+import ./network { Point, PointId }
 import ./readings { Reading, baseline_for, reading_at }
 
 // Every status but the first two counts as unknown.
@@ -106,4 +106,8 @@ pub fn survey(book: Logbook, day: Date) -> List<Standing> {
   }
 
   book.network.points.values().map(point => standing_on(book, point, day))
+}
+
+pub fn standing_at(all: [Standing], id: PointId) -> read Standing {
+  all[all.find_where(it => it.point.id == id) else panic("a survey has every point")]
 }
