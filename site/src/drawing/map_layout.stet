@@ -1,0 +1,84 @@
+// Places the network on the map. Light runs from left to right, and a box's homes stand in rows
+// like streets, each with a drop of its own that comes in overhead.
+import ../rules/network { Network, Point, PointId }
+
+const homes_in_row = 5
+const row_height = 106
+const box_spacing = 150
+const home_spacing = 90
+const drop_gap = 4
+const drop_length = 34
+const top_margin = 42
+const head_end_x = 48
+
+// A small network is given this much room anyway, or it would be blown up to fill the frame.
+const least_width = 880
+const least_rows = 3
+
+pub data Position { x: Int, y: Int }
+
+// `cable` is an SVG path, from whatever feeds the point.
+pub data Spot { key id: PointId, at: Position, cable: Text }
+
+pub data Layout { width: Int, height: Int, head_end: Position, spots: List<Spot> }
+
+type Placer { spots: List<Spot> = [], rows: Int = 0 }
+
+fn Placer.next_row(edit self) -> Int {
+  @rows += 1
+  top_margin + (@rows - 1) * row_height
+}
+
+// Places all that a box or the head end feeds, and returns its own position, which is level with
+// the middle of them.
+fn Placer.place(edit self, network: Network, feeder: PointId?, x: Int) -> Position {
+  fed = network.fed_by(feeder)
+  homes = fed.filter(point => point.kind == :home)
+  var streets = List<Int>(), boxes = List<(PointId, Position)>()
+  for _ in 0..homes.size.ceil_div(homes_in_row) { streets.push(@next_row()) }
+  for box in fed.filter(point => point.kind == :box) {
+    boxes.push((box.id, @place(network, box.id, x + box_spacing)))
+  }
+
+  lines = streets + boxes.map(((_, at)) => at.y)
+  top = lines.first() else @next_row()
+  from = Position { x, y: (top + (lines.last() else top)) / 2 }
+
+  for (id, at) in boxes {
+    @spots.push(Spot { id, at, cable: "{bend(from, at.y, 110)} H{at.x}" })
+  }
+
+  for row, y in streets {
+    street = homes[row * homes_in_row..min(homes.size, (row + 1) * homes_in_row)]
+    @place_street(street, from, y)
+  }
+
+  from
+}
+
+// The drop to the farthest home runs on top, so that no two cross.
+fn Placer.place_street(edit self, homes: [Point], from: Position, y: Int) {
+  for i, home in homes {
+    at = Position { x: from.x + 112 + i * home_spacing, y: y + drop_length }
+    line = y + (homes.size - 1) * drop_gap / 2 - i * drop_gap
+    cable = "{bend(from, line, 80)} H{at.x - 10} q10 0 10 10 V{at.y}"
+    @spots.push(Spot { id: home.id, at, cable })
+  }
+}
+
+fn bend(from: Position, to_y: Int, length: Int) -> Text {
+  middle = from.x + length * 2 / 3
+  "M{from.x} {from.y} C{middle + 20} {from.y} {middle - 20} {to_y} {from.x + length} {to_y}"
+}
+
+pub fn lay_out(network: Network) -> Layout {
+  var placer = Placer {}
+  head_end = placer.place(network, none, head_end_x)
+  rightmost = placer.spots.map(spot => spot.at.x).max() else 0
+  Layout {
+    width: max(least_width, rightmost + 60),
+    height: top_margin + max(least_rows, placer.rows) * row_height - 8,
+    head_end,
+    spots: placer.spots.sorted_by(spot => (spot.at.y, spot.at.x)),
+  }
+}

@@ -1,0 +1,35 @@
+import ../rules/network { Details }
+
+// Each step adds a box or a home, and picks one of the boxes so far, or the head end, to feed it.
+fn grow(steps: [(Bool, u8)]) -> Network {
+  var grown = Network(), feeders: List<PointId?> = [none]
+  for i, (is_box, pick) in steps {
+    details = Details { name: "Point {i}", feeder: feeders[Int(pick) % feeders.size] }
+    id = grown.add(if is_box { :box } else { :home }, details)
+    if is_box { feeders.push(id) }
+  }
+
+  grown
+}
+
+test "every point has room of its own on the map" (steps: List<(Bool, u8)>) {
+  layout = lay_out(grow(steps))
+  expect layout.spots.map(spot => spot.id).sorted() == grow(steps).points.keys()
+  for i, spot in layout.spots {
+    expect 0 < spot.at.x <= layout.width - 45 and 0 < spot.at.y <= layout.height - 50
+    for other in layout.spots[..i] {
+      expect (spot.at.x - other.at.x).abs() >= 90 or (spot.at.y - other.at.y).abs() >= 70
+    }
+  }
+}
+
+test "every cable runs from a point's feeder to the point" (steps: List<(Bool, u8)>) {
+  grown = grow(steps)
+  layout = lay_out(grown)
+  for spot in layout.spots {
+    point = grown.points[spot.id]
+    from = layout.spots.first_where(it => it.id == point.feeder())?.at else layout.head_end
+    expect spot.cable.starts_with("M{from.x} {from.y} ")
+    expect spot.cable.ends_with(if point.kind == :box { "H{spot.at.x}" } else { "V{spot.at.y}" })
+  }
+}
