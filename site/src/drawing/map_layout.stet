@@ -8,7 +8,7 @@ const box_spacing = 150
 const home_spacing = 90
 const drop_gap = 4
 const drop_length = 34
-const top_margin = 42
+const top_margin = 52
 const head_end_x = 48
 
 // A small network is given this much room anyway, or it would be blown up to fill the frame.
@@ -77,8 +77,18 @@ pub fn lay_out(network: Network) -> Layout {
   rightmost = placer.spots.map(spot => spot.at.x).max() else 0
   Layout {
     width: max(least_width, rightmost + 60),
-    height: top_margin + max(least_rows, placer.rows) * row_height - 8,
+    height: top_margin + max(least_rows, placer.rows) * row_height + 16,
     head_end,
     spots: placer.spots.sorted_by(spot => (spot.at.y, spot.at.x)),
   }
+}
+
+pub data Area { x: Int, y: Int, width: Int, height: Int }
+
+// The rectangle around the points beyond a cable, with room for their labels.
+pub fn Layout.area_beyond(self, network: Network, cable: PointId) -> Area? {
+  inside = @spots.filter(spot => network.points[spot.id].is_beyond(cable))
+  (xs, ys) = (inside.map(spot => spot.at.x), inside.map(spot => spot.at.y))
+  (x, y) = (try xs.min() - 44, try ys.min() - 22)
+  Area { x, y, width: try xs.max() + 44 - x, height: try ys.max() + 54 - y }
 }

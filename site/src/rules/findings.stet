@@ -19,6 +19,9 @@ pub type Cause =
 // `at` is the home, the box, or the box that the cable leads into.
 pub data Finding { key at: PointId, cause: Cause }
 
+// The other causes leave it open where the fading begins.
+pub fn Finding.is_blame(self) -> Bool { @cause is :shared_cable | :household }
+
 pub fn faded_count(all: [Standing], cable: PointId) -> Int {
   all.count(it => it.point.is_beyond(cable) and it.status == :faded)
 }

@@ -8,7 +8,8 @@ import ./levels { Level }
 import ./logbook { Logbook }
 import ./network { Details, Point, PointId }
 
-pub const today = Date { year: 2024, month: 6, day: 30 }
+// The clock of a page test starts on this day, at 09:00.
+pub const today = Date { year: 2027, month: 3, day: 1 }
 
 pub fn days_ago(days: Int) -> Date { today.plus_days(-days) else panic("that's a date") }
 

@@ -1,0 +1,110 @@
+// The tree of the network, drawn as a neighborhood at night.
+import extra/zoomable { Zoomable }
+import ../drawing/glow { Glow, glow_into }
+import ../drawing/map_layout { Position, lay_out }
+import ../rules/levels { signed }
+import ../rules/standings { Standing, standing_at }
+import ../scene
+import ../store
+
+const longest_label = 13
+
+pub view NetworkMap() {
+  live network = store.book.network
+  live layout = lay_out(@network)
+  live cables = @layout.spots
+    .map(spot => (spot, glow_into(@network.points[spot.id], scene.all, scene.found)))
+    .sorted_by(((_, look)) => Int(look))
+
+  <div class="map dark">
+    <Zoomable label="Network map">
+      <svg viewBox="0 0 {@layout.width} {@layout.height}" class="tree">
+        for finding in scene.found {
+          if finding.is_blame() and @layout.area_beyond(@network, finding.at) is some(area) {
+            <rect
+              class="branch"
+              x={area.x}
+              y={area.y}
+              width={area.width}
+              height={area.height}
+              rx="14"
+            />
+          }
+        }
+        for (spot, look) in @cables key spot.id {
+          <path id="cable-{spot.id}" class="cable {look.name}" d={spot.cable}/>
+          if look == :clear { <path class="pulse" d={spot.cable}/> }
+        }
+        <HeadEnd at={@layout.head_end}/>
+        for spot in @layout.spots {
+          <Marker it={standing_at(scene.all, spot.id)} at={spot.at}/>
+        }
+      </svg>
+    </Zoomable>
+    <Legend/>
+  </div>
+}
+
+view HeadEnd(at: Position) {
+  <g class="head-end" transform="translate({at.x} {at.y})">
+    <circle class="halo" r="21"/>
+    <circle r="10"/>
+    <text class="name" y="38">"Head end"</text>
+  </g>
+}
+
+view Marker(it: Standing, at: Position) {
+  live is_next = scene.suggestions.first()?.point.id == it.point.id
+
+  <g
+    id="marker-{it.point.id}"
+    class="marker {it.status.name}"
+    transform="translate({at.x} {at.y})"
+    role="button"
+    tabindex="0"
+    aria-label="{it.point.name}: {it.status.label}"
+    aria-pressed={scene.selected_id == it.point.id}
+    on.click={scene.select(it.point.id)}
+    on.keydown.enter={scene.select(it.point.id)}
+    on.keydown.space.prevent={scene.select(it.point.id)}
+  >
+    <rect class="target" x="-42" y="-20" width="84" height="72" rx="12"/>
+    match it.point.kind {
+      :box => {
+        <rect class="body" x="-15" y="-14" width="30" height="28" rx="7"/>
+        <path class="splitter" d="M-8 0 H8 M-3 0 L8 -7 M-3 0 L8 7"/>
+      }
+      :home => {
+        <path class="body" d="M0 -15 L15 -3 V14 H-15 V-3 Z"/>
+        <rect class="window" x="-5" y="-2" width="10" height="10" rx="2"/>
+      }
+    }
+    <text class="name" y="31">{shortened(it.point.name)}</text>
+    if not it.status.is_unknown() and it.latest?.change() is some(change) {
+      <text class="change" y="46">"{signed(change)} dB"</text>
+    }
+    if @is_next {
+      <g class="next">
+        <path d="M-28 -42 H28 a10 10 0 0 1 0 20 H6 L0 -16 L-6 -22 H-28 a10 10 0 0 1 0 -20 Z"/>
+        <text y="-28">"Read next"</text>
+      </g>
+    }
+  </g>
+}
+
+fn shortened(name: Str) -> Text {
+  if name.char_count() <= longest_label { name } else { "{name.first_bytes(longest_label - 1)}…" }
+}
+
+view Legend() {
+  <ul class="legend" aria-label="Legend">
+    for look in Glow.all.reversed() {
+      <li>
+        <svg viewBox="0 0 26 10" aria-hidden="true">
+          <path class="cable {look.name}" d="M3 5 H23"/>
+        </svg>
+        {look.label}
+      </li>
+    }
+  </ul>
+}

@@ -1,0 +1,43 @@
+import test_tabs { BrowserTab, css, open_tab }
+import ../rules/fixtures { two_streets, with_todays }
+import ./pages { open_with, texts }
+
+with test_tabs
+
+// The points of the test network whose cables are drawn this way.
+fn cables(tab: BrowserTab, look: Glow) -> List<Text> {
+  points = two_streets().network.points.values()
+  points.filter(it => tab.count(css("#cable-{it.id}.{look.name}")) == 1).map(it => "{it.name}")
+}
+
+test "the example's faded homes show how much they've lost" {
+  tab = open_tab("/")
+  expect tab.count(css(".marker")) == 28
+  expect texts(tab, ".marker.faded .name") == ["Almeida", "Barbosa", "Duarte", "Rocha"]
+  expect texts(tab, ".marker.faded .change") == ["−3.3 dB", "−3.0 dB", "−3.4 dB", "−4.6 dB"]
+  expect texts(tab, ".marker.unmeasured .name") == ["Esteves", "Henriques", "Pereira"]
+  expect texts(tab, ".marker.out_of_date .change").is_empty()
+  expect texts(tab, ".marker:has(.next) .name") == ["CTO Ipês"]
+}
+
+test "the suspect cable stands out from those before it and beyond it" {
+  tab = open_with(with_todays(["Ana", "Bia"]))
+  expect cables(tab, :suspect) == ["East"]
+  expect cables(tab, :possible) == ["Trunk"]
+  expect cables(tab, :dimmed) == ["Ana", "Bia"]
+  expect cables(tab, :unknown) == ["Caio", "West", "Davi", "Eva"]
+}
+
+test "a normal home lights its whole route, and leaves the drops as suspects" {
+  tab = open_with(with_todays(["Ana", "Bia"], normal: ["Caio"]))
+  expect cables(tab, :clear) == ["Trunk", "East", "Caio"]
+  expect cables(tab, :suspect) == ["Ana", "Bia"]
+}
+
+test "the shaded branch holds just the points beyond the suspect cable" {
+  tab = open_with(with_todays(["Davi", "Eva"]))
+  branch = tab.bounding_box(css(".branch"))
+  points = two_streets().network.points.values()
+  inside = points.filter(it => tab.bounding_box(css("#marker-{it.id} .body")).overlaps(branch))
+  expect inside.map(it => "{it.name}") == ["West", "Davi", "Eva"]
+}
