@@ -19,7 +19,7 @@ main {
   align-items: start;
 }
 
-.workspace { display: grid; grid-template-columns: minmax(0, 1fr); gap: 0.75rem; }
+.workspace, aside { display: grid; grid-template-columns: minmax(0, 1fr); gap: 0.75rem; }
 
 @media (max-width: 60rem) {
   .page { padding-inline: 0.75rem; }

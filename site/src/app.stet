@@ -1,6 +1,8 @@
 // A technician's log of light levels, which traces fading to where it most likely begins.
 import ./store
+import ./views/finding_cards { FindingCards }
 import ./views/network_map { NetworkMap }
+import ./views/next_reading { NextReading }
 
 view Page() {
   <div class="page">
@@ -13,6 +15,10 @@ view Page() {
     </header>
     <main>
       <div class="workspace"><NetworkMap/></div>
+      <aside>
+        <NextReading/>
+        <FindingCards/>
+      </aside>
     </main>
   </div>
 }

@@ -1,0 +1,55 @@
+// Where the fading most likely begins, and the evidence for that.
+import ../rules/findings { Finding, homes_beyond }
+import ../rules/levels { signed }
+import ../scene
+import ../wording
+import ./parts { PointLink }
+
+pub view FindingCards() {
+  <h2 class="sr-only">"Findings"</h2>
+  for finding in scene.found { <FindingCard finding={finding}/> }
+  if scene.found.is_empty() { <NothingFound/> }
+}
+
+// No news is only good news where someone has looked, so this says how much is unknown.
+view NothingFound() {
+  live unknown = scene.all.count(it => it.status.is_unknown())
+
+  <article class="card panel-card nothing-found">
+    <h3>"No fading found"</h3>
+    <p>
+      "{(scene.all.size - @unknown).with_noun("point reads", "points read")} normal, and {@unknown.with_noun("is", "are")} unknown."
+    </p>
+    <p class="muted">
+      "A point can be judged once it has a recent reading, and another from an earlier day."
+    </p>
+  </article>
+}
+
+view FindingCard(finding: Finding) {
+  live beyond = scene.all.filter(it => it.point.is_beyond(finding.at))
+  live unknown_homes = @beyond.count(it => it.point.kind == :home and it.status.is_unknown())
+
+  <article class="card panel-card finding">
+    <p class="row">
+      <span class="badge" class.danger={finding.is_blame()} class.warning={not finding.is_blame()}>
+        {wording.cause_label(finding.cause)}
+      </span>
+      if finding.cause != :household {
+        homes = homes_beyond(scene.all, finding.at).with_noun("home", "homes")
+        <small class="muted end reach">"Feeds {homes}, {@unknown_homes} unknown"</small>
+      }
+    </p>
+    <h3>{wording.headline(scene.all, finding)}</h3>
+    <p class="evidence">
+      {wording.evidence(scene.all, finding)}
+      if wording.not_ruled_out(scene.all, finding) is some(doubt) { " {doubt}" }
+    </p>
+    <ul class="witnesses">
+      for it in @beyond.filter(it => it.status == :faded) key it.point.id {
+        change = it.latest?.change() else continue
+        <li><PointLink point={it.point}/>" {signed(change)} dB"</li>
+      }
+    </ul>
+  </article>
+}

@@ -1,0 +1,50 @@
+import test_tabs { open_tab }
+import ../rules/fixtures { measure, with_todays }
+import ./pages { open_with, texts }
+
+with test_tabs
+
+test "the example has a shared cable and a household, each with its evidence" {
+  tab = open_tab("/")
+  expect texts(tab, ".finding h3")
+    == ["Suspect the cable into CTO Ipês", "Suspect the drop to Rocha"]
+  expect texts(tab, ".evidence") == [
+    "3 points beyond it have faded, and no recent reading beyond it is normal. Not ruled out: the cable into CEO Matriz.",
+    "Nunes read normal on Feb 23, which clears the cable into CTO Pitangas.",
+  ]
+  expect texts(tab, ".reach") == ["Feeds 5 homes, 2 unknown"]
+  expect texts(tab, ".witnesses li")
+    == ["Almeida −3.3 dB", "Barbosa −3.0 dB", "Duarte −3.4 dB", "Rocha −4.6 dB"]
+}
+
+test "a home whose neighbors are unknown says what hasn't been ruled out" {
+  var book = with_todays(["Ana"])
+  measure(edit book, "Ana", 9, -20)  // Its own earlier reading clears nothing.
+  tab = open_with(book)
+  expect texts(tab, ".evidence") == [
+    "It's the only point beyond East that's known to have faded. Not ruled out: the cable into Trunk and the cable into East.",
+  ]
+}
+
+test "a cable that's on hold names the reading that holds it, and isn't drawn as the suspect" {
+  var book = with_todays(["Ana", "Bia"], normal: ["Trunk"])
+  measure(edit book, "Bia", 9, -20)
+  tab = open_with(book)
+  expect texts(tab, ".finding .badge") == ["On hold"]
+  expect texts(tab, ".evidence") == [
+    "2 points have faded, but Bia read normal on Feb 20. Their cable isn't blamed while that reading is recent.",
+  ]
+  expect texts(tab, ".tree .suspect, .branch").is_empty()
+}
+
+test "a faded box is reported without blame" {
+  alone = open_with(with_todays(["East"]))
+  expect texts(alone, ".finding h3") == ["Only East has faded"]
+  doubted = open_with(with_todays(["East"], normal: ["Ana"]))
+  expect texts(doubted, ".finding h3") == ["East has faded, but light gets past it"]
+}
+
+test "with no findings, the page says how much is unknown" {
+  tab = open_with(with_todays([], normal: ["Ana"]))
+  expect tab.is_visible("1 point reads normal, and 7 are unknown.")
+}

@@ -1,0 +1,17 @@
+.next-reading {
+  border-color: color-mix(in srgb, var(--primary) 40%, transparent);
+  background: var(--selected);
+}
+
+h2 { display: flex; align-items: center; gap: 0.4rem; }
+
+.outcomes {
+  display: grid;
+  grid-template-columns: 5.2rem 1fr;
+  gap: 0.4rem 0.6rem;
+  font-size: 0.82rem;
+  line-height: 1.35;
+}
+
+.outcomes dt, .outcomes dd { margin: 0; }
+.outcomes dt { font-weight: 600; }

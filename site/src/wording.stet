@@ -1,0 +1,99 @@
+// Puts findings and suggestions into sentences.
+import locale
+import ./rules/advice { Suggestion, finding_if_faded, would_clear }
+import ./rules/findings { Cause, Finding, faded_count, uncleared_route }
+import ./rules/network { Point, PointId }
+import ./rules/standings { Standing, standing_at }
+
+pub table cause_label(cause: Cause) -> Str {
+  :shared_cable => "Shared cable"
+  :household    => "One household"
+  :on_hold      => "On hold"
+  :lone_box     => "Needs a second point"
+  :conflict     => "Readings disagree"
+}
+
+pub fn cable_name(point: Point) -> Text {
+  if point.kind == :home { "the drop to {point.name}" } else { "the cable into {point.name}" }
+}
+
+fn cable_names(all: [Standing], cables: [PointId]) -> Text {
+  locale.list(cables.map(id => cable_name(standing_at(all, id).point)))
+}
+
+pub fn headline(all: [Standing], finding: Finding) -> Text {
+  name = standing_at(all, finding.at).point.name
+  match finding.cause {
+    :shared_cable => "Suspect the cable into {name}"
+    :household => "Suspect the drop to {name}"
+    :on_hold => "Neighbors are fading beyond {name}"
+    :lone_box => "Only {name} has faded"
+    :conflict => "{name} has faded, but light gets past it"
+  }
+}
+
+// The newest normal reading beyond a cable, as in "Nunes read normal on Feb 23".
+fn newest_normal(all: [Standing], cable: PointId) -> Text? {
+  beyond = all.filter(it => it.point.is_beyond(cable))
+  (date, name) = try beyond.filter_map(it => ((try it.recent_normal).date, "{it.point.name}")).max()
+  "{name} read normal on {locale.date(date, :month_and_day)}"
+}
+
+// Any recent normal reading holds back the blame, but only these points clear a cable.
+fn still_normal(all: [Standing]) -> List<Standing> { all.filter(it => it.status == :normal) }
+
+pub fn evidence(all: [Standing], finding: Finding) -> Text {
+  count = faded_count(all, finding.at)
+  witnesses = if finding.cause == :on_hold { all } else { still_normal(all) }
+  normal = newest_normal(witnesses, finding.at) else ""
+  match finding.cause {
+    :shared_cable =>
+      "{count} points beyond it have faded, and no recent reading beyond it is normal."
+    :household => household_evidence(all, standing_at(all, finding.at).point)
+    :on_hold => "{count} points have faded, but {normal}. Their cable isn't blamed while that reading is recent."
+    :lone_box => "One faded point isn't enough to blame a shared cable."
+    :conflict =>
+      "{normal}, so its cable isn't blamed. One of the readings may be wrong or overtaken."
+  }
+}
+
+fn household_evidence(all: [Standing], home: Point) -> Text {
+  box = standing_at(all, home.feeder() else return "It shares no cable with any other point.").point
+  normal = newest_normal(still_normal(all), box.id)
+    else return "It's the only point beyond {box.name} that's known to have faded."
+  "{normal}, which clears {cable_name(box)}."
+}
+
+// The cables before a finding that could be its cause just as well.
+pub fn not_ruled_out(all: [Standing], finding: Finding) -> Text? {
+  cables = uncleared_route(all, standing_at(all, finding.at).point).filter(it => it != finding.at)
+  if cables.is_empty() { none } else { "Not ruled out: {cable_names(all, cables)}." }
+}
+
+pub fn reason(all: [Standing], suggestion: Suggestion) -> Text {
+  about = standing_at(all, suggestion.about).point
+  match suggestion.purpose {
+    :narrow_down => "It best narrows down the fading around {about.name}."
+    :recheck => "The readings beyond {cable_name(about)} disagree, and a fresh one may settle it."
+    :was_faded => "It had faded when it was last read, and no repair has been logged."
+    :new_baseline => "It needs a new baseline after its repair."
+    :overdue => "It has no recent reading."
+    :first_baseline => "It has never been measured, so it needs a baseline."
+  }
+}
+
+pub fn if_faded(all: [Standing], found: [Finding], suggestion: Suggestion) -> Text {
+  finding = finding_if_faded(all, suggestion.point)
+  cable = cable_name(standing_at(all, finding.at).point)
+  if not finding.is_blame() { return "Points to {cable}, though it can't be blamed yet." }
+  if found.has(finding) {
+    "Backs up the case against {cable}."
+  } else {
+    "Puts the blame on {cable}."
+  }
+}
+
+pub fn if_normal(all: [Standing], suggestion: Suggestion) -> Text {
+  cables = would_clear(all, standing_at(all, suggestion.about).point, suggestion.point)
+  "Clears {cable_names(all, cables)}."
+}
