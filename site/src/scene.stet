@@ -12,4 +12,10 @@ pub live suggestions = advise(@all, @found)
 
 pub var selected_id: PointId? = none
 
-pub fn select(id: PointId?) { @selected_id = id }
+// It's none if the point has since been removed.
+pub live selected = @all.first_where(it => it.point.id == @selected_id)
+
+pub fn select(id: PointId?) {
+  @selected_id = id
+  if id is not none { Window.focus("point-panel") }
+}

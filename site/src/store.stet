@@ -2,25 +2,64 @@
 import json { Json }
 import locale
 import storage
-import time { Date }
+import time { Date, TimeOfDay }
+import extra/undo { History }
 import ./example
 import ./rules/logbook { Logbook }
+
+const most_undo_steps = 50
 
 data Saved { book: Logbook, is_example: Bool }
 Saved is Json
 
-pub var today = current_date()
+pub var today = wall_clock().0
 
-live slot = storage.slot("fiber-log", Saved { book: example.logbook_on(@today), is_example: true })
+var history = History<Saved>.new(max_steps: most_undo_steps)
+
+// A phone may kill the browser at any moment, which the area :unsent outlasts. Undo is forgotten
+// when another tab saves, or it would erase that tab's work.
+live slot = storage.slot(
+  "fiber-log",
+  Saved { book: example.logbook_on(@today), is_example: true },
+  area: :unsent,
+  on.outside_change: @history.clear(),
+)
 
 pub live book = @slot.value.book
+pub live can_undo = @history.can_undo()
+pub live can_redo = @history.can_redo()
 
-fn current_date() -> Date { locale.local_date(Clock.now()) else time.date(Clock.now()) }
+pub fn change<R: Owned, E>(make_change: pure fn(edit Logbook) -> R fails E) -> R fails E {
+  before = copy @slot.value
+  outcome = @slot.change(saved => make_change(edit saved.book))
+  @history.record(before)
+  @today = wall_clock().0
+  outcome
+}
+
+pub fn undo() {
+  var saved = copy @slot.value
+  if @history.undo(edit saved) { @slot.set(saved) }
+}
+
+pub fn redo() {
+  var saved = copy @slot.value
+  if @history.redo(edit saved) { @slot.set(saved) }
+}
+
+// The date and the minute where the person is.
+pub fn wall_clock() -> (Date, TimeOfDay) {
+  now = Clock.now()
+  local = now + (locale.utc_offset(now) else 0s)
+  date = time.date(local)
+  minutes = (local - date.start_of_day()).ms() / 1m.ms()
+  (date, TimeOfDay.from_ms_since_midnight(minutes * 1m.ms()))
+}
 
 // The page may be left open overnight, and readings have to age all the same.
 task follow_the_date {
   loop {
     await sleep(1m)
-    @today = current_date()
+    @today = wall_clock().0
   }
 }

@@ -2,8 +2,12 @@
 import locale
 import ./rules/advice { Suggestion, finding_if_faded, would_clear }
 import ./rules/findings { Cause, Finding, faded_count, uncleared_route }
+import ./rules/levels { Decibels, signed }
 import ./rules/network { Point, PointId }
+import ./rules/readings { Reading }
 import ./rules/standings { Standing, standing_at }
+
+const most_names = 8
 
 pub table cause_label(cause: Cause) -> Str {
   :shared_cable => "Shared cable"
@@ -96,4 +100,22 @@ pub fn if_faded(all: [Standing], found: [Finding], suggestion: Suggestion) -> Te
 pub fn if_normal(all: [Standing], suggestion: Suggestion) -> Text {
   cables = would_clear(all, standing_at(all, suggestion.about).point, suggestion.point)
   "Clears {cable_names(all, cables)}."
+}
+
+pub fn verdict(reading: Reading, fade_limit: Decibels) -> Text {
+  level = "{signed(reading.level)} dBm"
+  (some(baseline), some(change)) = (reading.baseline, reading.change())
+    else return "{level} has no earlier day to be compared with, so it sets the baseline."
+  comparison = "{level} is {signed(change)} dB from its baseline of {signed(baseline)}."
+  if change >= fade_limit {
+    return "{comparison} Check the number, or log the repair first."
+  }
+
+  "{reading.verdict.label}: {comparison}"
+}
+
+pub fn some_names(points: [Point]) -> Text {
+  names = points.map(it => "{it.name}")
+  if names.size <= most_names { return locale.list(names) }
+  locale.list(names[..most_names] + ["{names.size - most_names} more"])
 }

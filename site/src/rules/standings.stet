@@ -31,6 +31,21 @@ pub data Standing {
   baseline: Level?,
 }
 
+// Its readings, divided at each repair.
+pub fn Standing.runs(self) -> List<List<Reading>> {
+  var runs: List<List<Reading>> = [[]], next = 0
+  for entry in @history {
+    if entry.is_repair() {
+      runs.push([])
+    } else {
+      runs[runs.size - 1].push(@readings[next])
+      next += 1
+    }
+  }
+
+  runs
+}
+
 pub fn is_recent(date: Date, day: Date, settings: Settings) -> Bool {
   time.days_between(date, day) <= settings.recent_days
 }
@@ -110,4 +125,11 @@ pub fn survey(book: Logbook, day: Date) -> List<Standing> {
 
 pub fn standing_at(all: [Standing], id: PointId) -> read Standing {
   all[all.find_where(it => it.point.id == id) else panic("a survey has every point")]
+}
+
+// How a reading would be judged if it were logged. It may be dated before others.
+pub fn preview(book: Logbook, entry: Entry) -> Reading? {
+  point = try book.network.points.get(entry.point)
+  earlier = book.history(point, entry.date).filter(other => other.order() <= entry.order())
+  reading_at(earlier + [entry], earlier.size, book.settings.fade_limit)
 }

@@ -9,3 +9,13 @@
 }
 
 .witnesses li { margin: 0; }
+
+.witnesses li::before {
+  content: "";
+  display: inline-block;
+  width: 0.55rem;
+  height: 0.55rem;
+  margin-inline-end: 0.3rem;
+  border-radius: 50%;
+  background: var(--series);
+}

@@ -1,8 +1,12 @@
 // Where the fading most likely begins, and the evidence for that.
+import icons { Icon }
+import ../dialogs
 import ../rules/findings { Finding, homes_beyond }
 import ../rules/levels { signed }
 import ../scene
+import ../store
 import ../wording
+import ./charts { LossChart }
 import ./parts { PointLink }
 
 pub view FindingCards() {
@@ -28,6 +32,7 @@ view NothingFound() {
 
 view FindingCard(finding: Finding) {
   live beyond = scene.all.filter(it => it.point.is_beyond(finding.at))
+  live faded = @beyond.filter(it => it.status == :faded)
   live unknown_homes = @beyond.count(it => it.point.kind == :home and it.status.is_unknown())
 
   <article class="card panel-card finding">
@@ -45,11 +50,21 @@ view FindingCard(finding: Finding) {
       {wording.evidence(scene.all, finding)}
       if wording.not_ruled_out(scene.all, finding) is some(doubt) { " {doubt}" }
     </p>
+    <LossChart faded={@faded}/>
     <ul class="witnesses">
-      for it in @beyond.filter(it => it.status == :faded) key it.point.id {
+      for i, it in @faded key it.point.id {
         change = it.latest?.change() else continue
-        <li><PointLink point={it.point}/>" {signed(change)} dB"</li>
+        <li class="series-{i % 6}"><PointLink point={it.point}/>" {signed(change)} dB"</li>
       }
     </ul>
+    if finding.is_blame() {
+      <button
+        class="small"
+        aria-label="Log a repair of {wording.cable_name(store.book.network.points[finding.at])}"
+        on.click={dialogs.open(:repair(finding.at))}
+      >
+        <Icon name={icons.wrench}/>"Log a repair"
+      </button>
+    }
   </article>
 }

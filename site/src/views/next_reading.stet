@@ -1,5 +1,6 @@
 // Where one more reading would help most, and what it would settle.
 import icons { Icon }
+import ../dialogs
 import ../rules/advice { Suggestion }
 import ../rules/levels { signed }
 import ../rules/standings { standing_at }
@@ -18,6 +19,9 @@ pub view NextReading() {
     <h2><Icon name={icons.crosshair}/>"Read next at {best.point.name}"</h2>
     <p class="reason">{wording.reason(scene.all, best)}</p>
     if best.purpose == :narrow_down { <Outcomes suggestion={best}/> }
+    <button class="small" on.click={dialogs.open(:reading(best.point.id))}>
+      "Log this reading"
+    </button>
     if not runners_up.is_empty() {
       <p class="muted after-that">
         "After that: "

@@ -1,14 +1,25 @@
 // Helpers for page tests.
 import json
-import test_tabs { BrowserTab, css, open_blank_tab }
+import test_tabs { BrowserTab, css, open_tab }
 import ../rules/logbook { Logbook }
 
 // Opens the page with a logbook already saved.
 pub fn open_with(book: Logbook) -> BrowserTab {
-  tab = open_blank_tab()
-  tab.store(:local, "fiber-log", "\{\"book\":{json.encode(book)},\"is_example\":false}")
-  tab.visit("/")
+  tab = open_tab("/")
+  tab.store(:unsent, "fiber-log", "\{\"book\":{json.encode(book)},\"is_example\":false}")
   tab
 }
 
 pub fn texts(tab: BrowserTab, selector: Str) -> List<Text> { tab.texts(css(selector)) }
+
+// Opens the form for a reading, and fills it in without saving.
+pub fn fill_reading(tab: BrowserTab, name: Str, level: Str) {
+  tab.click("Log reading")
+  tab.type("Home or box", name)
+  tab.type("Level in dBm", level)
+}
+
+pub fn log_reading(tab: BrowserTab, name: Str, level: Str) {
+  fill_reading(tab, name, level)
+  tab.click("Save")
+}

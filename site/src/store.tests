@@ -1,0 +1,37 @@
+import test_tabs { open_tab, wait }
+import ./rules/fixtures { measure, with_baselines }
+import ./views/pages { log_reading, open_with, texts }
+
+with test_tabs
+
+test "an erased reading stops counting, until Undo brings it back" {
+  tab = open_tab("/")
+  tab.click("Rocha: Faded")
+  tab.click("Erase the reading at Rocha of Feb 23, 2027")
+  expect tab.is_visible("Rocha: No recent reading")
+  tab.click("Undo")
+  expect tab.is_visible("Rocha: Faded") and tab.is_disabled("Undo")
+  tab.click("Redo")
+  expect tab.is_visible("Rocha: No recent reading")
+}
+
+test "two tabs keep each other's readings, and neither can undo the other's" {
+  (first, second) = (open_tab("/"), open_tab("/"))
+  pages.fill_reading(second, "Cardoso", "25")
+  log_reading(first, "Lima", "25")
+  second.click("Save")
+  expect first.is_visible("Lima: Faded") and first.is_visible("Cardoso: Faded")
+  expect first.is_disabled("Undo")
+  second.click("Undo")
+  expect first.is_visible("Lima: Faded") and first.is_visible("Cardoso: No recent reading")
+}
+
+test "a reading ages while the page is left open" {
+  var old_news = with_baselines()
+  measure(edit old_news, "Ana", 30, -25)
+  tab = open_with(old_news)
+  expect tab.is_visible("Ana: Faded")
+  wait(16h)
+  expect texts(tab, ".reason")
+    == ["It had faded when it was last read, and no repair has been logged."]
+}

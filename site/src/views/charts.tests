@@ -1,0 +1,40 @@
+import test_tabs { BrowserTab, css }
+import ../rules/fixtures { measure, repair, with_baselines }
+import ./pages { open_with, texts }
+
+with test_tabs
+
+fn drawn(tab: BrowserTab, selector: Str, name: Str) -> Text? { tab.attribute(css(selector), name) }
+
+// Here a day is 3.1 pixels wide from x = 30, and a decibel is 20 pixels high from y = 10.
+test "neighbors are each drawn against their own baseline, since their last repair" {
+  var book = with_baselines()
+  measure(edit book, "Ana", 50, -21)
+  measure(edit book, "Ana", 0, -24)
+  repair(edit book, "Bia", 80)
+  measure(edit book, "Bia", 80, -25)
+  measure(edit book, "Bia", 10, -28)
+  tab = open_with(book)
+  expect texts(tab, ".chart .tick") == ["0", "−1", "−2", "−3", "−4"]
+  expect texts(tab, ".chart .date") == ["Nov 21, 2026", "Mar 1, 2027"]
+  expect drawn(tab, ".series-0 polyline", "points") == "30,10 185,30 340,90"
+  expect drawn(tab, ".series-1 polyline", "points") == "92,10 309,70"
+  expect texts(tab, "li.series-1") == ["Bia −3.0 dB"]
+  expect drawn(tab, ".limit", "y1") == "50"
+}
+
+// Here a decibel is 29.5 pixels high, from −20 dBm at y = 10.
+test "a point's line breaks at a repair, and its limit follows the new baseline" {
+  var book = with_baselines()
+  measure(edit book, "Eva", 60, -24)
+  repair(edit book, "West", 50)
+  measure(edit book, "Eva", 40, -21)
+  measure(edit book, "Eva", 0, -22)
+  tab = open_with(book)
+  tab.click("Eva: Normal")
+  expect drawn(tab, ".chart polyline:first-of-type", "points") == "30,10 154,128"
+  expect drawn(tab, ".chart polyline:last-of-type", "points") == "216,39.5 340,69"
+  expect drawn(tab, ".chart .repair", "x1") == "185"
+  expect drawn(tab, ".limit", "x1") == "216" and drawn(tab, ".limit", "y1") == "98.5"
+  expect drawn(tab, ".dot.faded", "cx") == "154"
+}

@@ -1,0 +1,95 @@
+import test_tabs { open_blank_tab, open_tab }
+import ./pages { fill_reading, log_reading, texts }
+
+with test_tabs
+
+test "taking the suggested reading does what the suggestion said, and outlasts a reload" {
+  tab = open_tab("/")
+  tab.click("Log this reading")
+  expect tab.value("Home or box") == "CTO Ipês" and tab.is_focused("Level in dBm")
+  tab.type("Level in dBm", "19,6")
+  expect texts(tab, ".preview") == ["Faded: −19.6 dBm is −2.0 dB from its baseline of −17.6."]
+  tab.press("enter")
+  tab.reload()
+  expect texts(tab, ".evidence")[0].starts_with("4 points beyond it have faded")
+  expect texts(tab, ".next-reading h2") == ["Read next at CEO Matriz"]
+}
+
+test "a normal reading takes the blame off the cable, but a first reading doesn't" {
+  tab = open_tab("/")
+  for _ in 0..2 { log_reading(tab, "Esteves", "19") }
+  expect texts(tab, ".finding .badge") == ["Shared cable", "One household"]
+  log_reading(tab, "cto ipes", "19.59")
+  expect texts(tab, ".finding .badge") == List.filled(4, "One household")
+}
+
+test "a repair says which points it resets, and resets just those" {
+  tab = open_tab("/")
+  normal_before = texts(tab, ".marker.normal .change")
+  tab.click("Log a repair of the cable into CTO Ipês")
+  expect texts(tab, ".preview") == [
+    "Starts a new baseline for CTO Ipês, Almeida, Barbosa, Cardoso, Duarte, and Esteves, and for no other point.",
+  ]
+  tab.click("Save")
+  expect texts(tab, ".marker.repaired .name")
+    == ["CTO Ipês", "Almeida", "Barbosa", "Cardoso", "Duarte"]
+  expect texts(tab, ".marker.normal .change") == normal_before
+  expect texts(tab, ".finding h3") == ["Suspect the drop to Rocha"]
+}
+
+test "a reading that's logged late is judged as of its own day" {
+  tab = open_tab("/")
+  fill_reading(tab, "Vieira", "21.7")
+  expect texts(tab, ".preview") == ["Normal: −21.7 dBm is −1.8 dB from its baseline of −19.9."]
+  tab.type("Date", "2026-11-01")
+  expect texts(tab, ".preview") == ["Faded: −21.7 dBm is −2.1 dB from its baseline of −19.6."]
+  tab.click("Save")
+  expect tab.is_visible("Vieira: No recent reading")
+}
+
+test "a level that's too good to be true is questioned" {
+  tab = open_tab("/")
+  fill_reading(tab, "Rocha", "12.4")
+  expect texts(tab, ".preview") == [
+    "−12.4 dBm is +7.0 dB from its baseline of −19.4. Check the number, or log the repair first.",
+  ]
+}
+
+test "each mistake is explained, and nothing is saved" {
+  tab = open_tab("/")
+  fill_reading(tab, "Nobody", "214")
+  for (problem, field, correction) in [
+    ("Choose a home or a box from the list.", "Home or box", "Lima"),
+    ("Enter a level from −70 to +10 dBm, such as 21.4.", "Level in dBm", "21.4"),
+  ] {
+    tab.click("Save")
+    expect texts(tab, "dialog [role=alert]") == [problem]
+    tab.type(field, correction)
+  }
+
+  for (date, problem) in [
+    ("", "Enter the date and the time."),
+    ("2027-03-02", "That date and time haven't come yet."),
+    ("1027-03-01", "Check the year. That's before there was fiber to the home."),
+  ] {
+    tab.type("Date", date)
+    tab.click("Save")
+    expect texts(tab, "dialog [role=alert]") == [problem]
+  }
+
+  // The field itself refuses a year of two digits.
+  tab.type("Date", "0027-03-01")
+  tab.click("Save")
+  tab.click("Cancel")
+  expect tab.is_disabled("Undo")
+  tab.click("Log reading")
+  expect tab.value("Level in dBm") == ""
+}
+
+test "the form starts at the time on the technician's own clock" {
+  tab = open_blank_tab()
+  tab.set_time_zone("Pacific/Honolulu")
+  tab.visit("/")
+  tab.click("Log reading")
+  expect tab.value("Date") == "2027-02-28" and tab.value("Time") == "23:00"
+}

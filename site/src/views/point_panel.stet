@@ -1,0 +1,101 @@
+// One home or box: how it stands, and all that has been logged about it.
+import icons { Icon }
+import locale
+import ../dialogs
+import ../rules/entries { Entry }
+import ../rules/levels { signed }
+import ../rules/network { Point }
+import ../rules/standings { Standing }
+import ../scene
+import ../store
+import ../wording
+import ./charts { LevelChart }
+import ./parts { EraseButton, PointLink, StatusBadge }
+
+pub view PointPanel(it: Standing) {
+  <article
+    id="point-panel"
+    class="card panel-card"
+    tabindex="-1"
+    on.keydown.escape={scene.select(none)}
+  >
+    <header class="row">
+      <h2>{it.point.name}</h2>
+      <StatusBadge status={it.status}/>
+      <button class="ghost icon small end" aria-label="Close" on.click={scene.select(none)}>
+        <Icon name={icons.x}/>
+      </button>
+    </header>
+    <Whereabouts point={it.point}/>
+    <Figures it={it}/>
+    <LevelChart it={it}/>
+    if it.baseline is none and it.latest is none {
+      <p>
+        "The next reading here becomes its baseline. Until there's another, it counts as unknown."
+      </p>
+    }
+    <Commands point={it.point}/>
+    <ol class="history">
+      for entry in it.history.reversed() { <HistoryRow it={it} entry={entry}/> }
+    </ol>
+  </article>
+}
+
+view Whereabouts(point: Point) {
+  <p class="muted whereabouts">
+    if point.address.is_empty() { {point.kind.label} } else { {point.address} }
+    " · fed by "
+    if point.feeder() is some(id) {
+      <PointLink point={store.book.network.points[id]}/>
+    } else {
+      "the head end"
+    }
+  </p>
+}
+
+view Figures(it: Standing) {
+  latest = it.latest else return
+
+  <dl class="figures">
+    <div>
+      <dt>"Read {locale.relative_date(latest.date, store.today)}"</dt>
+      <dd>"{signed(latest.level)} " <small>"dBm"</small></dd>
+    </div>
+    if latest.baseline is some(baseline) and latest.change() is some(change) {
+      <div><dt>"Baseline"</dt><dd>"{signed(baseline)} " <small>"dBm"</small></dd></div>
+      <div>
+        <dt>"Change"</dt>
+        <dd class.danger={latest.verdict == :faded}>"{signed(change)} " <small>"dB"</small></dd>
+      </div>
+    }
+  </dl>
+}
+
+view Commands(point: Point) {
+  <div class="row">
+    <button class="small" on.click={dialogs.open(:reading(point.id))}>
+      <Icon name={icons.gauge}/>"Reading here"
+    </button>
+    <button class="small" on.click={dialogs.open(:repair(point.id))}>
+      <Icon name={icons.wrench}/>"Repair here"
+    </button>
+  </div>
+}
+
+view HistoryRow(it: Standing, entry: Entry) {
+  <li>
+    <time class="muted">{locale.date(entry.date)}</time>
+    if it.readings.first_where(reading => reading.id == entry.id) is some(reading) {
+      <span class="level">"{signed(reading.level)} dBm"</span>
+      <span class="outcome" class.danger={reading.verdict == :faded}>
+        if reading.change() is some(change) { "{signed(change)} dB" } else { "Baseline" }
+      </span>
+    } else {
+      <span class="repair">
+        "Repaired {wording.cable_name(store.book.network.points[entry.point])}"
+      </span>
+    }
+    <EraseButton entry={entry}/>
+    if not entry.note.is_empty() { <small class="muted note">{entry.note}</small> }
+  </li>
+}

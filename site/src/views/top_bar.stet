@@ -1,0 +1,48 @@
+// The page's title, and the commands that apply everywhere.
+import icons { Icon }
+import ../dialogs
+import ../scene
+import ../store
+
+pub view TopBar() {
+  <header class="bar">
+    <img src="/icon.svg" alt="" width="36" height="36"/>
+    <hgroup>
+      <h1>"Fiber Light Level History"</h1>
+      <p>{store.book.settings.title}</p>
+    </hgroup>
+    <div class="row commands">
+      <button
+        class="ghost icon"
+        aria-label="Undo"
+        data-tip="Undo"
+        disabled={not store.can_undo}
+        on.click={store.undo()}
+      >
+        <Icon name={icons.undo_2}/>
+      </button>
+      <button
+        class="ghost icon"
+        aria-label="Redo"
+        data-tip="Redo"
+        disabled={not store.can_redo}
+        on.click={store.redo()}
+      >
+        <Icon name={icons.redo_2}/>
+      </button>
+      <button
+        disabled={scene.all.is_empty()}
+        on.click={dialogs.open(:repair(scene.selected?.point.id))}
+      >
+        "Log repair"
+      </button>
+      <button
+        class="primary"
+        disabled={scene.all.is_empty()}
+        on.click={dialogs.open(:reading(scene.selected?.point.id))}
+      >
+        "Log reading"
+      </button>
+    </div>
+  </header>
+}
