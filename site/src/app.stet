@@ -8,13 +8,14 @@ import ./views/finding_cards { FindingCards }
 import ./views/network_map { NetworkMap }
 import ./views/next_reading { NextReading }
 import ./views/point_panel { PointPanel }
+import ./views/timeline { Timeline }
 import ./views/top_bar { TopBar }
 
 view Page() {
   <div class="page">
     <TopBar/>
     <main>
-      <div class="workspace"><NetworkMap/></div>
+      <div class="workspace"><NetworkMap/><Timeline/></div>
       <aside>
         if scene.selected is some(it) { <PointPanel key={it.point.id} it={it}/> }
         <NextReading/>

@@ -1,9 +1,15 @@
 // Which dialog is open. There's never more than one.
 import ./rules/network { PointId }
+import ./scene
 
 pub type Choice = reading(PointId?) | repair(PointId?)
 
 pub var current: Choice? = none
 
-pub fn open(choice: Choice) { @current = choice }
+// The page comes back to today first, or a new entry would seem not to have been saved.
+pub fn open(choice: Choice) {
+  scene.go_back(0)
+  @current = choice
+}
+
 pub fn close() { @current = none }

@@ -57,7 +57,7 @@ view FindingCard(finding: Finding) {
         <li class="series-{i % 6}"><PointLink point={it.point}/>" {signed(change)} dB"</li>
       }
     </ul>
-    if finding.is_blame() {
+    if finding.is_blame() and not scene.is_past {
       <button
         class="small"
         aria-label="Log a repair of {wording.cable_name(store.book.network.points[finding.at])}"
