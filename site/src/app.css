@@ -7,7 +7,7 @@
   padding: 0.75rem 1.25rem 2rem;
 }
 
-main {
+.desk {
   display: grid;
   grid-template-columns: minmax(0, 1fr) 24rem;
   gap: 1.25rem;
@@ -18,5 +18,5 @@ main {
 
 @media (max-width: 60rem) {
   .page { padding-inline: 0.75rem; }
-  main { grid-template-columns: minmax(0, 1fr); }
+  .desk { grid-template-columns: minmax(0, 1fr); }
 }

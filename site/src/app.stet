@@ -1,28 +1,41 @@
 // A technician's log of light levels, which traces fading to where it most likely begins.
+import widgets/dialog
 import widgets/toasts
 import widgets/tooltips
 import ./dialogs
 import ./scene
+import ./store
 import ./views/entry_form { EntryForm }
 import ./views/finding_cards { FindingCards }
 import ./views/network_map { NetworkMap }
 import ./views/next_reading { NextReading }
+import ./views/point_form { PointForm }
 import ./views/point_panel { PointPanel }
 import ./views/timeline { Timeline }
 import ./views/top_bar { TopBar }
+import ./views/welcome { EmptyNetwork, ExampleBanner }
+
+// The whole logbook is never swapped for another without asking.
+claim before store.replace_book(_) { dialog.confirm returned true }
 
 view Page() {
   <div class="page">
     <TopBar/>
-    <main>
-      <div class="workspace"><NetworkMap/><Timeline/></div>
-      <aside>
-        if scene.selected is some(it) { <PointPanel key={it.point.id} it={it}/> }
-        <NextReading/>
-        <FindingCards/>
-      </aside>
-    </main>
+    if store.is_example { <ExampleBanner/> }
+    if scene.all.is_empty() {
+      <main><EmptyNetwork/></main>
+    } else {
+      <main class="desk">
+        <div class="workspace"><NetworkMap/><Timeline/></div>
+        <aside>
+          if scene.selected is some(it) { <PointPanel key={it.point.id} it={it}/> }
+          <NextReading/>
+          <FindingCards/>
+        </aside>
+      </main>
+    }
     <OpenDialog/>
+    <dialog.ConfirmDialog/>
     <toasts.ToastList/>
     <tooltips.Tooltips/>
   </div>
@@ -34,5 +47,12 @@ view OpenDialog() {
   match choice {
     :reading(point) => <EntryForm is_repair={false} start_at={point}/>
     :repair(point) => <EntryForm is_repair={true} start_at={point}/>
+    :new_point(kind, feeder) => <PointForm kind={kind} fed_by={feeder}/>
+    :edit_point(point) => <PointForm
+      key={point.id}
+      kind={point.kind}
+      fed_by={point.feeder()}
+      existing={point}
+    />
   }
 }

@@ -1,8 +1,12 @@
 // Which dialog is open. There's never more than one.
-import ./rules/network { PointId }
+import ./rules/network { Kind, Point, PointId }
 import ./scene
 
-pub type Choice = reading(PointId?) | repair(PointId?)
+pub type Choice =
+  | reading(PointId?)
+  | repair(PointId?)
+  | new_point(kind: Kind, feeder: PointId?)
+  | edit_point(Point)
 
 pub var current: Choice? = none
 

@@ -40,6 +40,12 @@ pub fn go_back(days: Int) {
   @days_back = days
 }
 
+// Another logbook uses the same ids for other points.
+pub fn reset() {
+  select(none)
+  go_back(0)
+}
+
 // Plays the log forward to today, from the day that's showing or else from its start.
 pub action replay() {
   skip if running

@@ -26,6 +26,7 @@ live slot = storage.slot(
 )
 
 pub live book = @slot.value.book
+pub live is_example = @slot.value.is_example
 pub live can_undo = @history.can_undo()
 pub live can_redo = @history.can_redo()
 
@@ -35,6 +36,11 @@ pub fn change<R: Owned, E>(make_change: pure fn(edit Logbook) -> R fails E) -> R
   @history.record(before)
   @today = wall_clock().0
   outcome
+}
+
+pub fn replace_book(other: Logbook) {
+  @history.record(@slot.value)
+  @slot.set(Saved { book: other, is_example: false })
 }
 
 pub fn undo() {

@@ -36,20 +36,18 @@ pub fn headline(all: [Standing], finding: Finding) -> Text {
   }
 }
 
-// The newest normal reading beyond a cable, as in "Nunes read normal on Feb 23".
-fn newest_normal(all: [Standing], cable: PointId) -> Text? {
-  beyond = all.filter(it => it.point.is_beyond(cable))
+// The newest normal reading beyond a cable, as in "Nunes read normal on Feb 23". Any that's recent
+// holds back the blame, but a cable is only cleared by a point that's still normal.
+fn newest_normal(all: [Standing], cable: PointId, is_still_normal: Bool) -> Text? {
+  beyond =
+    all.filter(it => it.point.is_beyond(cable) and (it.status == :normal or not is_still_normal))
   (date, name) = try beyond.filter_map(it => ((try it.recent_normal).date, "{it.point.name}")).max()
   "{name} read normal on {locale.date(date, :month_and_day)}"
 }
 
-// Any recent normal reading holds back the blame, but only these points clear a cable.
-fn still_normal(all: [Standing]) -> List<Standing> { all.filter(it => it.status == :normal) }
-
 pub fn evidence(all: [Standing], finding: Finding) -> Text {
   count = faded_count(all, finding.at)
-  witnesses = if finding.cause == :on_hold { all } else { still_normal(all) }
-  normal = newest_normal(witnesses, finding.at) else ""
+  normal = newest_normal(all, finding.at, is_still_normal: finding.cause != :on_hold) else ""
   match finding.cause {
     :shared_cable =>
       "{count} points beyond it have faded, and no recent reading beyond it is normal."
@@ -63,7 +61,7 @@ pub fn evidence(all: [Standing], finding: Finding) -> Text {
 
 fn household_evidence(all: [Standing], home: Point) -> Text {
   box = standing_at(all, home.feeder() else return "It shares no cable with any other point.").point
-  normal = newest_normal(still_normal(all), box.id)
+  normal = newest_normal(all, box.id, is_still_normal: true)
     else return "It's the only point beyond {box.name} that's known to have faded."
   "{normal}, which clears {cable_name(box)}."
 }

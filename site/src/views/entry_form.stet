@@ -56,7 +56,6 @@ pub view EntryForm(is_repair: Bool, start_at: PointId?) {
 
   <FormDialog
     title={if is_repair { "Log a repair" } else { "Log a reading" }}
-    accept="Save"
     problem={@mistake?.message}
     on.submit={submit() catch found { @mistake = found }}
   >

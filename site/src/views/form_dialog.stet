@@ -3,7 +3,7 @@ import widgets/dialog
 import ../dialogs
 
 // A click outside doesn't close it, so a stray tap can't throw away what has been typed.
-pub view FormDialog(title: Str, accept: Str, problem: Str?, children: view(), on.submit) {
+pub view FormDialog(title: Str, problem: Str?, children: view(), on.submit) {
   <dialog.AlertDialog aria-label={title} class="form-dialog" on.close={dialogs.close()}>
     <form on.submit={on.submit()}>
       <h2>{title}</h2>
@@ -11,7 +11,7 @@ pub view FormDialog(title: Str, accept: Str, problem: Str?, children: view(), on
       if problem is some(message) { <p class="alert danger" role="alert">{message}</p> }
       <footer>
         <button type="button" on.click={dialogs.close()}>"Cancel"</button>
-        <button class="primary">{accept}</button>
+        <button class="primary">"Save"</button>
       </footer>
     </form>
   </dialog.AlertDialog>

@@ -93,7 +93,13 @@ view Marker(it: Standing, at: Position) {
 }
 
 fn shortened(name: Str) -> Text {
-  if name.char_count() <= longest_label { name } else { "{name.first_bytes(longest_label - 1)}…" }
+  if name.char_count() <= longest_label { return name }
+  var start = ""
+  for letter in name.chars {
+    if start.char_count() < longest_label - 1 { start.push_char(letter) }
+  }
+
+  "{start}…"
 }
 
 view Legend() {

@@ -1,7 +1,6 @@
 // One home or box: how it stands, and all that has been logged about it.
 import icons { Icon }
 import locale
-import ../dialogs
 import ../rules/entries { Entry }
 import ../rules/levels { signed }
 import ../rules/network { Point }
@@ -11,6 +10,7 @@ import ../store
 import ../wording
 import ./charts { LevelChart }
 import ./parts { EraseButton, PointLink, StatusBadge }
+import ./point_commands { PointCommands }
 
 pub view PointPanel(it: Standing) {
   <article
@@ -34,7 +34,7 @@ pub view PointPanel(it: Standing) {
         "The next reading here becomes its baseline. Until there's another, it counts as unknown."
       </p>
     }
-    <Commands point={it.point}/>
+    <PointCommands point={it.point}/>
     <ol class="history">
       for entry in it.history.reversed() { <HistoryRow it={it} entry={entry}/> }
     </ol>
@@ -69,17 +69,6 @@ view Figures(it: Standing) {
       </div>
     }
   </dl>
-}
-
-view Commands(point: Point) {
-  <div class="row">
-    <button class="small" on.click={dialogs.open(:reading(point.id))}>
-      <Icon name={icons.gauge}/>"Reading here"
-    </button>
-    <button class="small" on.click={dialogs.open(:repair(point.id))}>
-      <Icon name={icons.wrench}/>"Repair here"
-    </button>
-  </div>
 }
 
 view HistoryRow(it: Standing, entry: Entry) {

@@ -1,0 +1,60 @@
+// What can be done at the selected point.
+import icons { Icon }
+import widgets/dialog
+import widgets/menus { Menu, MenuItem }
+import widgets/toasts
+import ../dialogs
+import ../rules/network { Point }
+import ../store
+
+pub view PointCommands(point: Point) {
+  <div class="row">
+    <button
+      class="small"
+      aria-label="Log a reading here"
+      on.click={dialogs.open(:reading(point.id))}
+    >
+      <Icon name={icons.gauge}/>"Reading"
+    </button>
+    <button class="small" aria-label="Log a repair here" on.click={dialogs.open(:repair(point.id))}>
+      <Icon name={icons.wrench}/>"Repair"
+    </button>
+    if point.kind == :box {
+      <button class="small" on.click={dialogs.open(:new_point(:home, point.id))}>
+        <Icon name={icons.house_plus}/>"Add home"
+      </button>
+    }
+    <Menu class="ghost icon small end" aria-label="More for this point">
+      view label() { <Icon name={icons.ellipsis}/> }
+      if point.kind == :box {
+        <MenuItem on.click={dialogs.open(:new_point(:box, point.id))}>
+          "Add a box beyond it"
+        </MenuItem>
+      }
+      <MenuItem on.click={dialogs.open(:edit_point(point))}>"Edit or move"</MenuItem>
+      <MenuItem disabled={store.book.network.is_feeder(point.id)} on.click={remove(point)}>
+        "Remove"
+      </MenuItem>
+    </Menu>
+  </div>
+}
+
+action remove(point: Point) {
+  skip if running
+
+  count = store.book.entries.count(entry => entry.point == point.id)
+  is_sure = await dialog.confirm(
+    "Remove {point.name}?",
+    detail: if count == 0 {
+      ""
+    } else {
+      "This also erases {count.with_noun("entry", "entries")} from the log."
+    },
+    accept: "Remove",
+    is_destructive: true,
+  )
+  if not is_sure { return }
+  store.change(book => book.remove_point(point.id)) catch _ {
+    toasts.show("{point.name} now feeds other points, so it stays.", kind: :error)
+  }
+}

@@ -1,0 +1,89 @@
+import test_tabs { BrowserTab, open_tab }
+import ./pages { fill_reading, log_reading, texts }
+
+with test_tabs
+
+fn choose(tab: BrowserTab, command: Str) {
+  tab.click("More for this point")
+  tab.click(command)
+}
+
+fn save_as(tab: BrowserTab, name: Str) {
+  tab.type("Name", name)
+  tab.click("Save")
+}
+
+test "a technician draws a network from nothing, and finds a fading cable in it" {
+  tab = open_tab("/")
+  tab.click("Start my own network")
+  tab.click("Start empty")
+  expect tab.is_disabled("Log reading") and not tab.is_visible("Start my own network")
+  tab.click("Add the first box")
+  save_as(tab, "CTO 1")
+  tab.click("CTO 1: Never measured")
+  for name in ["Silva", "Silvana"] {
+    tab.click("Add home")
+    save_as(tab, name)
+    fill_reading(tab, name, "20")
+    tab.type("Date", "2027-01-01")
+    tab.click("Save")
+  }
+
+  log_reading(tab, "Silva", "23")
+  expect texts(tab, ".finding h3") == ["Suspect the drop to Silva"]
+  log_reading(tab, "Silvana", "23")
+  tab.reload()
+  expect texts(tab, ".finding h3") == ["Suspect the cable into CTO 1"]
+}
+
+test "declining to start afresh keeps everything" {
+  tab = open_tab("/")
+  tab.click("Start my own network")
+  tab.click("Cancel")
+  expect tab.is_visible("Rocha: Faded")
+}
+
+test "a name can't be blank or taken" {
+  tab = open_tab("/")
+  tab.click("Rocha: Faded")
+  choose(tab, "Edit or move")
+  save_as(tab, "  ")
+  expect texts(tab, "dialog [role=alert]") == ["Give it a name."]
+  save_as(tab, "GONCALVES")
+  expect texts(tab, "dialog [role=alert]") == ["Another point already has that name."]
+  save_as(tab, "Conceição da Rocha")
+  expect texts(tab, ".marker.faded .name").last() == "Conceição da…"
+}
+
+test "a home that was drawn on the wrong box takes its evidence with it" {
+  tab = open_tab("/")
+  tab.click("Rocha: Faded")
+  choose(tab, "Edit or move")
+  tab.type("Fed by", "CTO Jatobá")
+  tab.click("Save")
+  expect texts(tab, ".finding h3") == ["Suspect the cable into CEO Matriz"]
+}
+
+test "a home can be removed and brought back, but a box that feeds others stays" {
+  tab = open_tab("/")
+  tab.click("Rocha: Faded")
+  choose(tab, "Remove")
+  expect tab.is_visible("This also erases 5 entries from the log.")
+  tab.click("Remove")
+  expect texts(tab, ".finding h3, #point-panel") == ["Suspect the cable into CTO Ipês"]
+  tab.click("Undo")
+  expect tab.is_visible("Rocha: Faded")
+  tab.click("CTO Pitangas: Normal")
+  tab.click("More for this point")
+  expect tab.is_disabled("Remove")
+}
+
+test "a point that another tab removes can't be saved over" {
+  (first, second) = (open_tab("/"), open_tab("/"))
+  for tab in [first, second] { tab.click("Rocha: Faded") }
+  choose(first, "Edit or move")
+  choose(second, "Remove")
+  second.click("Remove")
+  save_as(first, "Rochas")
+  expect first.is_visible("That point, or the box that feeds it, has been removed.")
+}
