@@ -14,7 +14,7 @@
   align-items: start;
 }
 
-.workspace, aside { display: grid; grid-template-columns: minmax(0, 1fr); gap: 0.75rem; }
+aside { display: grid; grid-template-columns: minmax(0, 1fr); gap: 0.75rem; }
 
 @media (max-width: 60rem) {
   .page { padding-inline: 0.75rem; }

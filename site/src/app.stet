@@ -7,13 +7,12 @@ import ./scene
 import ./store
 import ./views/entry_form { EntryForm }
 import ./views/finding_cards { FindingCards }
-import ./views/network_map { NetworkMap }
 import ./views/next_reading { NextReading }
 import ./views/point_form { PointForm }
 import ./views/point_panel { PointPanel }
-import ./views/timeline { Timeline }
 import ./views/top_bar { TopBar }
 import ./views/welcome { EmptyNetwork, ExampleBanner }
+import ./views/workspace { Workspace }
 
 // The whole logbook is never swapped for another without asking.
 claim before store.replace_book(_) { dialog.confirm returned true }
@@ -26,7 +25,7 @@ view Page() {
       <main><EmptyNetwork/></main>
     } else {
       <main class="desk">
-        <div class="workspace"><NetworkMap/><Timeline/></div>
+        <Workspace/>
         <aside>
           if scene.selected is some(it) { <PointPanel key={it.point.id} it={it}/> }
           <NextReading/>

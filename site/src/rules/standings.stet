@@ -1,7 +1,7 @@
 // What's known about each point on a given day.
 import time { Date }
 import ./entries { Entry }
-import ./levels { Level }
+import ./levels { Decibels, Level }
 import ./logbook { Logbook, Settings }
 import ./network { Point, PointId }
 import ./readings { Reading, baseline_for, reading_at }
@@ -29,6 +29,11 @@ pub data Standing {
   recent_normal: Reading?,
   // What one more reading on this day would be compared with.
   baseline: Level?,
+}
+
+// It's none for a point that's unknown, so that an old figure isn't taken for a current one.
+pub fn Standing.recent_change(self) -> Decibels? {
+  if @status.is_unknown() { none } else { @latest?.change() }
 }
 
 // Its readings, divided at each repair.

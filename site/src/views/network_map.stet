@@ -80,7 +80,7 @@ view Marker(it: Standing, at: Position) {
       }
     }
     <text class="name" y="31">{shortened(it.point.name)}</text>
-    if not it.status.is_unknown() and it.latest?.change() is some(change) {
+    if it.recent_change() is some(change) {
       <text class="change" y="46">"{signed(change)} dB"</text>
     }
     if @is_next {

@@ -1,0 +1,67 @@
+import csv
+import test_tabs { css, open_tab, role }
+import ../rules/fixtures { log_at, two_streets, with_todays }
+import ../rules/logbook { Logbook }
+import ./pages { open_with, texts }
+
+with test_tabs
+
+test "the outline has every point with its status, and marks the suspect" {
+  tab = open_with(with_todays(["Davi", "Eva"], normal: ["Bia"]))
+  tab.click("Outline")
+  expect texts(tab, ".outline-row .name")
+    == ["Trunk", "East", "Ana", "Bia", "Caio", "West", "Davi", "Eva"]
+  expect texts(tab, ".outline-row .figure").filter(it => it != "")
+    == ["−0.2 dB", "−3.0 dB", "−3.0 dB"]
+  expect texts(tab, ".outline-row .badge")[2..4] == ["No recent reading", "Normal"]
+  expect texts(tab, ".outline-row:has(strong) .name") == ["West"]
+  tab.click(css(".outline-row .name", text: "Caio"))
+  expect texts(tab, "#point-panel h2") == ["Caio"]
+}
+
+test "a point is found by its address, without the accents" {
+  tab = open_tab("/")
+  tab.type("Find a home or box", "jatoba, 21")
+  tab.press("enter")
+  expect texts(tab, "#point-panel h2") == ["Gonçalves"] and tab.value("Find a home or box") == ""
+}
+
+fn one_visit_with_a_repair() -> Logbook {
+  var book = two_streets()
+  log_at(edit book, "Ana", 9, 8, :reading(-20))
+  log_at(edit book, "Ana", 2, 14, :reading(-23.25))
+  log_at(edit book, "East", 2, 14, :repair)
+  log_at(edit book, "Ana", 2, 14, :reading(-20.5))
+  book
+}
+
+test "the log lists the newest first, and judges again when a repair is erased" {
+  tab = open_with(one_visit_with_a_repair())
+  tab.click(role(:tab, "Log"))
+  expect texts(tab, "tbody .link") == ["Ana", "East", "Ana", "Ana"]
+  expect texts(tab, "tbody .badge") == ["Baseline", "Repair", "Faded", "Baseline"]
+  expect texts(tab, "tbody tr:has(.danger) > *")[..4]
+    == ["Ana", "Feb 27, 2027 14:00", "−23.25", "−3.25"]
+  tab.click("Erase the repair at East of Feb 27, 2027")
+  expect texts(tab, "tbody .badge") == ["Normal", "Faded", "Baseline"]
+  tab.type("Day shown", "-3")
+  expect texts(tab, "tbody .badge") == ["Baseline"]
+}
+
+test "the log downloads as a spreadsheet" {
+  tab = open_with(one_visit_with_a_repair())
+  tab.click(role(:tab, "Log"))
+  tab.click("Download CSV")
+  expect csv.rows(tab.downloads()[0].text(), ',')[1..].map(cells => cells.join(",")) == [
+    "2027-02-27,14:00,Ana,-20.50,,Baseline,",
+    "2027-02-27,14:00,East,,,Repair,",
+    "2027-02-27,14:00,Ana,-23.25,-3.25,Faded,",
+    "2027-02-20,08:00,Ana,-20.00,,Baseline,",
+  ]
+}
+
+test "an empty log says so" {
+  tab = open_with(two_streets())
+  tab.click(role(:tab, "Log"))
+  expect tab.is_visible("Nothing has been logged yet.")
+}
