@@ -5,21 +5,24 @@ import widgets/tooltips
 import ./dialogs
 import ./scene
 import ./store
+import ./views/backup_dialog { BackupDialog }
 import ./views/entry_form { EntryForm }
 import ./views/finding_cards { FindingCards }
 import ./views/next_reading { NextReading }
 import ./views/point_form { PointForm }
 import ./views/point_panel { PointPanel }
+import ./views/settings_form { SettingsForm }
 import ./views/top_bar { TopBar }
-import ./views/welcome { EmptyNetwork, ExampleBanner }
+import ./views/welcome { EmptyNetwork, ExampleBanner, UnreadableNotice }
 import ./views/workspace { Workspace }
 
 // The whole logbook is never swapped for another without asking.
-claim before store.replace_book(_) { dialog.confirm returned true }
+claim before store.replace_book(_, _) { dialog.confirm returned true }
 
 view Page() {
   <div class="page">
     <TopBar/>
+    if store.is_unreadable { <UnreadableNotice/> }
     if store.is_example { <ExampleBanner/> }
     if scene.all.is_empty() {
       <main><EmptyNetwork/></main>
@@ -44,6 +47,8 @@ view OpenDialog() {
   choice = dialogs.current else return
 
   match choice {
+    :settings => <SettingsForm/>
+    :backup => <BackupDialog/>
     :reading(point) => <EntryForm is_repair={false} start_at={point}/>
     :repair(point) => <EntryForm is_repair={true} start_at={point}/>
     :new_point(kind, feeder) => <PointForm kind={kind} fed_by={feeder}/>

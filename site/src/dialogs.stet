@@ -7,6 +7,8 @@ pub type Choice =
   | repair(PointId?)
   | new_point(kind: Kind, feeder: PointId?)
   | edit_point(Point)
+  | settings
+  | backup
 
 pub var current: Choice? = none
 

@@ -7,6 +7,7 @@ import extra/undo { History }
 import ./example
 import ./rules/logbook { Logbook }
 
+const storage_key = "fiber-log"
 const most_undo_steps = 50
 
 data Saved { book: Logbook, is_example: Bool }
@@ -19,7 +20,7 @@ var history = History<Saved>.new(max_steps: most_undo_steps)
 // A phone may kill the browser at any moment, which the area :unsent outlasts. Undo is forgotten
 // when another tab saves, or it would erase that tab's work.
 live slot = storage.slot(
-  "fiber-log",
+  storage_key,
   Saved { book: example.logbook_on(@today), is_example: true },
   area: :unsent,
   on.outside_change: @history.clear(),
@@ -27,6 +28,7 @@ live slot = storage.slot(
 
 pub live book = @slot.value.book
 pub live is_example = @slot.value.is_example
+pub live is_unreadable = @slot.is_unreadable
 pub live can_undo = @history.can_undo()
 pub live can_redo = @history.can_redo()
 
@@ -38,9 +40,9 @@ pub fn change<R: Owned, E>(make_change: pure fn(edit Logbook) -> R fails E) -> R
   outcome
 }
 
-pub fn replace_book(other: Logbook) {
+pub fn replace_book(other: Logbook, is_made_up: Bool) {
   @history.record(@slot.value)
-  @slot.set(Saved { book: other, is_example: false })
+  @slot.set(Saved { book: other, is_example: is_made_up })
 }
 
 pub fn undo() {
@@ -52,6 +54,8 @@ pub fn redo() {
   var saved = copy @slot.value
   if @history.redo(edit saved) { @slot.set(saved) }
 }
+
+pub fn saved_text() -> Text { Storage.get(:unsent, storage_key) else "" }
 
 // The date and the minute where the person is.
 pub fn wall_clock() -> (Date, TimeOfDay) {

@@ -23,3 +23,8 @@ pub fn log_reading(tab: BrowserTab, name: Str, level: Str) {
   fill_reading(tab, name, level)
   tab.click("Save")
 }
+
+pub fn pick_from_menu(tab: BrowserTab, item: Str) {
+  tab.click("Menu")
+  tab.click(item)
+}

@@ -1,5 +1,7 @@
 // The page's title, and the commands that apply everywhere.
 import icons { Icon }
+import widgets/menus { Menu, MenuItem }
+import ../backups
 import ../dialogs
 import ../scene
 import ../store
@@ -43,6 +45,17 @@ pub view TopBar() {
       >
         "Log reading"
       </button>
+      <MoreMenu/>
     </div>
   </header>
+}
+
+view MoreMenu() {
+  <Menu class="ghost icon" aria-label="Menu">
+    view label() { <Icon name={icons.ellipsis_vertical}/> }
+    <MenuItem on.click={dialogs.open(:settings)}>"Settings"</MenuItem>
+    <MenuItem on.click={dialogs.open(:backup)}>"Back up or restore"</MenuItem>
+    <MenuItem on.click={backups.start_afresh()}>"Start an empty network"</MenuItem>
+    <MenuItem on.click={backups.load_example()}>"Load the example"</MenuItem>
+  </Menu>
 }

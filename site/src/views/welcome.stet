@@ -1,9 +1,8 @@
 // What a newcomer sees: first the example, and then an empty network of their own.
+import browser
 import icons { Icon }
-import widgets/dialog
+import ../backups
 import ../dialogs
-import ../rules/logbook { Logbook }
-import ../scene
 import ../store
 
 pub view ExampleBanner() {
@@ -11,22 +10,8 @@ pub view ExampleBanner() {
     <span>
       "This is a made-up neighborhood. Pick a home, log a reading, or replay how it faded."
     </span>
-    <button class="link" on.click={start_afresh()}>"Start my own network"</button>
+    <button class="link" on.click={backups.start_afresh()}>"Start my own network"</button>
   </p>
-}
-
-pub action start_afresh() {
-  skip if running
-
-  is_sure = await dialog.confirm(
-    "Start an empty network?",
-    detail: "This removes {store.book.settings.title} and all its readings from this browser.",
-    accept: "Start empty",
-    is_destructive: true,
-  )
-  if not is_sure { return }
-  store.replace_book(Logbook())
-  scene.reset()
 }
 
 pub view EmptyNetwork() {
@@ -40,4 +25,16 @@ pub view EmptyNetwork() {
       "Add the first box"
     </button>
   </div>
+}
+
+// Without this, the example would take a damaged log's place and nobody would know why.
+pub view UnreadableNotice() {
+  <p class="alert danger" role="alert">
+    <span>
+      "The log that's saved in this browser couldn't be read. "
+      <button class="link" on.click={Files.download(File([store.saved_text()], "damaged-log.txt"))}>
+        "Download it before you change anything"
+      </button>
+    </span>
+  </p>
 }

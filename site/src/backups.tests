@@ -1,0 +1,42 @@
+import test_tabs { BrowserTab, css, open_tab }
+import ./views/pages { log_reading, pick_from_menu, texts }
+
+with test_tabs
+
+fn drop(tab: BrowserTab, contents: [u8]) {
+  pick_from_menu(tab, "Back up or restore")
+  tab.add_file("log.json", "application/json", contents)
+  tab.drop_files(css(".drop-zone"), ["log.json"])
+}
+
+test "a backup takes the log to another device" {
+  laptop = open_tab("/")
+  log_reading(laptop, "Lima", "25")
+  pick_from_menu(laptop, "Back up or restore")
+  laptop.click("Download a backup")
+
+  phone = open_tab("/", browser: "phone")
+  drop(phone, laptop.downloads()[0].body)
+  phone.click("Restore")
+  expect texts(phone, ".finding h3")[0] == "Suspect the cable into CEO Matriz"
+  pick_from_menu(phone, "Load the example")
+  phone.click("Load it")
+  expect phone.is_visible("Lima: Baseline only")
+  phone.click("Undo")
+  expect phone.is_visible("Lima: Faded")
+}
+
+test "a file that isn't a backup changes nothing" {
+  tab = open_tab("/")
+  drop(tab, each("", "\{}", "Date,Time").bytes)
+  expect tab.is_visible("That file isn't a backup from this page. Nothing was changed.")
+  tab.click("Done")
+  expect tab.is_disabled("Undo")
+}
+
+test "a saved log that's damaged is reported, and can be rescued" {
+  tab = open_tab("/")
+  tab.store(:unsent, "fiber-log", "half a log")
+  tab.click("Download it before you change anything")
+  expect tab.downloads()[0].text() == "half a log"
+}

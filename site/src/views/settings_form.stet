@@ -1,0 +1,38 @@
+// The network's name, and the two limits that readings are judged by.
+import ../dialogs
+import ../rules/logbook { FadeLimit, RecentDays, Settings }
+import ../rules/network { Name }
+import ../store
+import ./form_dialog { FormDialog }
+
+pub view SettingsForm() {
+  var title = "{store.book.settings.title}"
+  var fade_limit: FadeLimit? = store.book.settings.fade_limit
+  var recent_days: RecentDays? = store.book.settings.recent_days
+  var problem: Text? = none
+
+  fn submit() {
+    (some(name), some(limit), some(days)) = (
+      Name.of(@title.trim()),
+      @fade_limit,
+      @recent_days,
+    ) else {
+      @problem = "Fill in all three fields."
+      return
+    }
+
+    settings = Settings { title: name, fade_limit: limit, recent_days: days }
+    store.change(book => book.settings = settings)
+    dialogs.close()
+  }
+
+  <FormDialog title="Settings" problem={@problem} on.submit={submit()}>
+    <label>"Network name" <input value={edit @title}/></label>
+    <label>
+      "Loss that counts as faded, in dB" <input inputmode="decimal" value={edit @fade_limit}/>
+    </label>
+    <label>
+      "Days that a reading stays recent" <input inputmode="numeric" value={edit @recent_days}/>
+    </label>
+  </FormDialog>
+}

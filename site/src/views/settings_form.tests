@@ -1,0 +1,29 @@
+import test_tabs { open_tab }
+import ./pages { pick_from_menu, texts }
+
+with test_tabs
+
+test "a higher limit leaves one faded home where there were three" {
+  tab = open_tab("/")
+  pick_from_menu(tab, "Settings")
+  tab.type("Loss that counts as faded, in dB", "3.4")
+  tab.click("Save")
+  expect texts(tab, ".finding h3") == ["Suspect the drop to Duarte", "Suspect the drop to Rocha"]
+}
+
+test "a longer memory brings back normal readings, which hold back the blame" {
+  tab = open_tab("/")
+  pick_from_menu(tab, "Settings")
+  tab.type("Days that a reading stays recent", "44")
+  tab.click("Save")
+  expect texts(tab, ".finding .badge") == ["On hold", "One household"]
+}
+
+test "limits that are blank or out of range aren't saved" {
+  tab = open_tab("/")
+  pick_from_menu(tab, "Settings")
+  tab.type("Days that a reading stays recent", each("", "0", "soon"))
+  tab.click("Save")
+  tab.click("Cancel")
+  expect tab.is_disabled("Undo")
+}
