@@ -1,14 +1,16 @@
 // A technician's log of light levels, which traces fading to where it most likely begins.
 import widgets/dialog
+import widgets/shortcuts
 import widgets/toasts
 import widgets/tooltips
 import ./dialogs
+import ./keys
 import ./scene
 import ./store
 import ./views/backup_dialog { BackupDialog }
 import ./views/entry_form { EntryForm }
 import ./views/finding_cards { FindingCards }
-import ./views/next_reading { NextReading }
+import ./views/help_dialog { HelpDialog }
 import ./views/point_form { PointForm }
 import ./views/point_panel { PointPanel }
 import ./views/settings_form { SettingsForm }
@@ -20,7 +22,12 @@ import ./views/workspace { Workspace }
 claim before store.replace_book(_, _) { dialog.confirm returned true }
 
 view Page() {
-  <div class="page">
+  var listener = shortcuts.Listener()
+
+  <div
+    class="page"
+    on.keydown={if @listener.press(event, keys.commands) is some(it) { keys.run(it) }}
+  >
     <TopBar/>
     if store.is_unreadable { <UnreadableNotice/> }
     if store.is_example { <ExampleBanner/> }
@@ -31,7 +38,6 @@ view Page() {
         <Workspace/>
         <aside>
           if scene.selected is some(it) { <PointPanel key={it.point.id} it={it}/> }
-          <NextReading/>
           <FindingCards/>
         </aside>
       </main>
@@ -48,6 +54,7 @@ view OpenDialog() {
 
   match choice {
     :settings => <SettingsForm/>
+    :help => <HelpDialog/>
     :backup => <BackupDialog/>
     :reading(point) => <EntryForm is_repair={false} start_at={point}/>
     :repair(point) => <EntryForm is_repair={true} start_at={point}/>

@@ -9,6 +9,7 @@ pub type Choice =
   | edit_point(Point)
   | settings
   | backup
+  | help
 
 pub var current: Choice? = none
 

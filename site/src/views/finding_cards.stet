@@ -7,12 +7,21 @@ import ../scene
 import ../store
 import ../wording
 import ./charts { LossChart }
+import ./next_reading { NextReading }
 import ./parts { PointLink }
 
+// The next reading follows the most urgent finding, so that both fit on the first screen.
 pub view FindingCards() {
   <h2 class="sr-only">"Findings"</h2>
-  for finding in scene.found { <FindingCard finding={finding}/> }
-  if scene.found.is_empty() { <NothingFound/> }
+  if scene.found.first() is some(urgent) {
+    <FindingCard finding={urgent}/>
+  } else {
+    <NothingFound/>
+  }
+  <NextReading/>
+  for i, finding in scene.found {
+    if i > 0 { <FindingCard finding={finding}/> }
+  }
 }
 
 // No news is only good news where someone has looked, so this says how much is unknown.

@@ -3,6 +3,7 @@ import icons { Icon }
 import widgets/menus { Menu, MenuItem }
 import ../backups
 import ../dialogs
+import ../keys
 import ../scene
 import ../store
 
@@ -32,17 +33,8 @@ pub view TopBar() {
       >
         <Icon name={icons.redo_2}/>
       </button>
-      <button
-        disabled={scene.all.is_empty()}
-        on.click={dialogs.open(:repair(scene.selected?.point.id))}
-      >
-        "Log repair"
-      </button>
-      <button
-        class="primary"
-        disabled={scene.all.is_empty()}
-        on.click={dialogs.open(:reading(scene.selected?.point.id))}
-      >
+      <button disabled={scene.all.is_empty()} on.click={keys.run(:log_repair)}>"Log repair"</button>
+      <button class="primary" disabled={scene.all.is_empty()} on.click={keys.run(:log_reading)}>
         "Log reading"
       </button>
       <MoreMenu/>
@@ -53,6 +45,7 @@ pub view TopBar() {
 view MoreMenu() {
   <Menu class="ghost icon" aria-label="Menu">
     view label() { <Icon name={icons.ellipsis_vertical}/> }
+    <MenuItem on.click={dialogs.open(:help)}>"How it works"</MenuItem>
     <MenuItem on.click={dialogs.open(:settings)}>"Settings"</MenuItem>
     <MenuItem on.click={dialogs.open(:backup)}>"Back up or restore"</MenuItem>
     <MenuItem on.click={backups.start_afresh()}>"Start an empty network"</MenuItem>

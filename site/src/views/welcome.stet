@@ -10,6 +10,7 @@ pub view ExampleBanner() {
     <span>
       "This is a made-up neighborhood. Pick a home, log a reading, or replay how it faded."
     </span>
+    <button class="link" on.click={dialogs.open(:help)}>"How is blame decided?"</button>
     <button class="link" on.click={backups.start_afresh()}>"Start my own network"</button>
   </p>
 }

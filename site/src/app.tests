@@ -1,0 +1,38 @@
+import test_tabs { css, open_tab, role }
+import ./views/pages { texts }
+
+with test_tabs
+
+test "a reading can be logged and undone from the keyboard" {
+  tab = open_tab("/")
+  tab.press_in("Lima: Baseline only", "enter")
+  tab.press("l")
+  tab.type("Level in dBm", "21")
+  tab.press("enter")
+  expect tab.is_visible("Lima: Normal")
+  tab.press("ctrl+z")
+  expect tab.is_visible("Lima: Baseline only")
+}
+
+test "the help gives the limits that are in force" {
+  tab = open_tab("/")
+  tab.press("?")
+  expect tab.has_text(role(:dialog), "lost 2.0 dB") and tab.has_text(role(:dialog), "last 30 days")
+}
+
+test "every view fits a phone" {
+  tab = open_tab("/")
+  tab.resize(360, 740)
+  tab.click("CTO Buritis: Normal")
+  expect texts(tab, "#point-panel h2") == ["CTO Buritis"]
+  expect 0.0 <= tab.bounding_box(css("#point-panel h2")).y < 700.0
+  for name in ["Outline", "Log", "Map"] {
+    tab.click(role(:tab, name))
+    expect not tab.overflows_horizontally(css("html"))
+  }
+}
+
+test "clicking about at random never breaks the page" {
+  set_time_limit(120s)
+  open_tab("/").run_random_steps(150)
+}

@@ -1,0 +1,25 @@
+// The keyboard's shortcuts.
+import widgets/shortcuts { Command }
+import ./dialogs
+import ./scene
+import ./store
+
+pub type Shortcut = log_reading | log_repair | undo | redo | help
+
+pub live commands: List<Command<Shortcut>> = [
+  Command { id: :log_reading, label: "Log a reading", keys: "l" },
+  Command { id: :log_repair, label: "Log a repair", keys: "r" },
+  Command { id: :undo, label: "Undo", keys: "mod+z" },
+  Command { id: :redo, label: "Redo", keys: "mod+shift+z" },
+  Command { id: :help, label: "How it works", keys: "?" },
+]
+
+pub fn run(shortcut: Shortcut) {
+  match shortcut {
+    :log_reading => dialogs.open(:reading(scene.selected?.point.id))
+    :log_repair => dialogs.open(:repair(scene.selected?.point.id))
+    :undo => store.undo()
+    :redo => store.redo()
+    :help => dialogs.open(:help)
+  }
+}

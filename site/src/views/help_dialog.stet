@@ -1,0 +1,33 @@
+// The rules in plain words, with the limits that are in force.
+import widgets/dialog
+import widgets/shortcuts
+import ../dialogs
+import ../keys
+import ../rules/levels { figure }
+import ../store
+
+pub view HelpDialog() {
+  live settings = store.book.settings
+
+  <dialog.Dialog aria-label="How it works" class="help stack" on.close={dialogs.close()}>
+    <h2 tabindex="-1" autofocus>"How it works"</h2>
+    <p>
+      <strong>"Each point is compared with itself. "</strong>
+      "Its baseline is its strongest reading from an earlier day. It has faded once it has lost {figure(@settings.fade_limit)} dB, however slowly. At a box, always measure the same port."
+    </p>
+    <p>
+      <strong>"Blame needs evidence. "</strong>
+      "A shared cable is blamed only when at least two points beyond it have faded, and no reading beyond it in the last {@settings.recent_days.with_noun("day", "days")} is normal. A home that fades alone points to its drop: its own cable, connectors and equipment."
+    </p>
+    <p>
+      <strong>"Unknown isn't normal. "</strong>
+      "A point with no recent reading, or nothing to compare one with, is gray on the map. It counts neither for a cable nor against it."
+    </p>
+    <p>
+      <strong>"A repair starts a new baseline, "</strong>
+      "but only for the points beyond it."
+    </p>
+    <div class="wide-only"><shortcuts.Sheet commands={keys.commands}/></div>
+    <footer><button on.click={dialogs.close()}>"Done"</button></footer>
+  </dialog.Dialog>
+}
