@@ -35,6 +35,12 @@ pub fn select(id: PointId?) {
   if id is not none { Window.focus("point-panel") }
 }
 
+// The focus goes back to the map, which on a phone also scrolls back to it.
+pub fn close_panel() {
+  id = @selected_id.take() else return
+  Window.focus("marker-{id}")
+}
+
 pub fn go_back(days: Int) {
   replay.stop()
   @days_back = days

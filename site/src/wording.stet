@@ -75,7 +75,7 @@ pub fn not_ruled_out(all: [Standing], finding: Finding) -> Text? {
 pub fn reason(all: [Standing], suggestion: Suggestion) -> Text {
   about = standing_at(all, suggestion.about).point
   match suggestion.purpose {
-    :narrow_down => "It best narrows down the fading around {about.name}."
+    :narrow_down => "A reading here does the most to narrow down where the fading begins."
     :recheck => "The readings beyond {cable_name(about)} disagree, and a fresh one may settle it."
     :was_faded => "It had faded when it was last read, and no repair has been logged."
     :new_baseline => "It needs a new baseline after its repair."

@@ -2,18 +2,19 @@
 // like streets, each with a drop of its own that comes in overhead.
 import ../rules/network { Network, Point, PointId }
 
-const homes_in_row = 5
 const row_height = 106
-const box_spacing = 150
 const home_spacing = 90
 const drop_gap = 4
 const drop_length = 34
 const top_margin = 52
 const head_end_x = 48
+const least_rows = 2
 
-// A small network is given this much room anyway, or it would be blown up to fill the frame.
-const least_width = 880
-const least_rows = 3
+// A small network is given `least_width` anyway, or it would be blown up to fill the frame.
+pub table Shape | homes_in_row: Int | box_spacing: Int | least_width: Int {
+  wide          | 5                 | 150              | 880
+  narrow        | 3                 | 96               | 480
+}
 
 pub data Position { x: Int, y: Int }
 
@@ -22,7 +23,7 @@ pub data Spot { key id: PointId, at: Position, cable: Text }
 
 pub data Layout { width: Int, height: Int, head_end: Position, spots: List<Spot> }
 
-type Placer { spots: List<Spot> = [], rows: Int = 0 }
+type Placer { shape: Shape, spots: List<Spot> = [], rows: Int = 0 }
 
 fn Placer.next_row(edit self) -> Int {
   @rows += 1
@@ -32,6 +33,7 @@ fn Placer.next_row(edit self) -> Int {
 // Places all that a box or the head end feeds, and returns its own position, which is level with
 // the middle of them.
 fn Placer.place(edit self, network: Network, feeder: PointId?, x: Int) -> Position {
+  (homes_in_row, box_spacing) = (@shape.homes_in_row, @shape.box_spacing)
   fed = network.fed_by(feeder)
   homes = fed.filter(point => point.kind == :home)
   var streets = List<Int>(), boxes = List<(PointId, Position)>()
@@ -45,7 +47,7 @@ fn Placer.place(edit self, network: Network, feeder: PointId?, x: Int) -> Positi
   from = Position { x, y: (top + (lines.last() else top)) / 2 }
 
   for (id, at) in boxes {
-    @spots.push(Spot { id, at, cable: "{bend(from, at.y, 110)} H{at.x}" })
+    @spots.push(Spot { id, at, cable: "{bend(from, at.y, box_spacing - 20)} H{at.x}" })
   }
 
   for row, y in streets {
@@ -67,16 +69,17 @@ fn Placer.place_street(edit self, homes: [Point], from: Position, y: Int) {
 }
 
 fn bend(from: Position, to_y: Int, length: Int) -> Text {
+  // It turns late, to stay clear of the label below the box.
   middle = from.x + length * 2 / 3
   "M{from.x} {from.y} C{middle + 20} {from.y} {middle - 20} {to_y} {from.x + length} {to_y}"
 }
 
-pub fn lay_out(network: Network) -> Layout {
-  var placer = Placer {}
+pub fn lay_out(network: Network, shape: Shape) -> Layout {
+  var placer = Placer { shape }
   head_end = placer.place(network, none, head_end_x)
   rightmost = placer.spots.map(spot => spot.at.x).max() else 0
   Layout {
-    width: max(least_width, rightmost + 60),
+    width: max(shape.least_width, rightmost + 50),
     height: top_margin + max(least_rows, placer.rows) * row_height + 16,
     head_end,
     spots: placer.spots.sorted_by(spot => (spot.at.y, spot.at.x)),

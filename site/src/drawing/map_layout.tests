@@ -12,8 +12,8 @@ fn grow(steps: [(Bool, u8)]) -> Network {
   grown
 }
 
-test "every point has room of its own on the map" (steps: List<(Bool, u8)>) {
-  layout = lay_out(grow(steps))
+test "every point has room of its own on the map" (steps: List<(Bool, u8)>, shape: Shape) {
+  layout = lay_out(grow(steps), shape)
   expect layout.spots.map(spot => spot.id).sorted() == grow(steps).points.keys()
   for i, spot in layout.spots {
     expect 0 < spot.at.x <= layout.width - 45 and 0 < spot.at.y <= layout.height - 50
@@ -23,9 +23,9 @@ test "every point has room of its own on the map" (steps: List<(Bool, u8)>) {
   }
 }
 
-test "every cable runs from a point's feeder to the point" (steps: List<(Bool, u8)>) {
+test "every cable runs from a point's feeder to the point" (steps: List<(Bool, u8)>, shape: Shape) {
   grown = grow(steps)
-  layout = lay_out(grown)
+  layout = lay_out(grown, shape)
   for spot in layout.spots {
     point = grown.points[spot.id]
     from = layout.spots.first_where(it => it.id == point.feeder())?.at else layout.head_end

@@ -1,3 +1,3 @@
 .help { --gap: 0.75rem; width: 36rem; }
 h2 { outline: none; }
-p { margin: 0; }
+p { margin: 0; color: inherit; }

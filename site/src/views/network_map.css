@@ -66,8 +66,8 @@ text { text-anchor: middle; font-size: 13px; fill: currentColor; }
   flex-wrap: wrap;
   gap: 0.25rem 1.1rem;
   margin: 0;
-  padding: 0.6rem 1rem;
-  border-top: 1px solid #ffffff1a;
+  padding: 0.4rem 1rem;
+  border-bottom: 1px solid #ffffff1a;
   background: var(--night);
   font-size: 0.8rem;
   list-style: none;
@@ -75,3 +75,9 @@ text { text-anchor: middle; font-size: 13px; fill: currentColor; }
 
 .legend li { display: flex; align-items: center; gap: 0.35rem; margin: 0; }
 .legend svg { width: 26px; overflow: visible; }
+
+@media (max-width: 36rem) {
+  /* This keeps the last street clear of the zoom buttons. */
+  .tree { padding-bottom: 1.5rem; }
+  .name, .change { font-size: 14.5px; }
+}

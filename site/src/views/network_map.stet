@@ -8,15 +8,26 @@ import ../scene
 import ../store
 
 const longest_label = 13
+const phone_width = 600
 
 pub view NetworkMap() {
+  var window_width = Window.size().0
+
   live network = store.book.network
-  live layout = lay_out(@network)
+  live layout = lay_out(@network, if @window_width < phone_width { :narrow } else { :wide })
   live cables = @layout.spots
     .map(spot => (spot, glow_into(@network.points[spot.id], scene.all, scene.found)))
     .sorted_by(((_, look)) => Int(look))
 
+  task follow_the_window {
+    loop {
+      await Window.wait_for(["resize"])
+      @window_width = Window.size().0
+    }
+  }
+
   <div class="map dark">
+    <Legend/>
     <Zoomable label="Network map">
       <svg viewBox="0 0 {@layout.width} {@layout.height}" class="tree">
         for finding in scene.found {
@@ -41,7 +52,6 @@ pub view NetworkMap() {
         }
       </svg>
     </Zoomable>
-    <Legend/>
   </div>
 }
 

@@ -3,6 +3,7 @@
   background: var(--selected);
 }
 
+.next-reading > button { border: 1px solid var(--primary); background: var(--card); }
 h2 { display: flex; align-items: center; gap: 0.4rem; }
 
 .outcomes {

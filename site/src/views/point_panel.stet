@@ -17,12 +17,12 @@ pub view PointPanel(it: Standing) {
     id="point-panel"
     class="card panel-card"
     tabindex="-1"
-    on.keydown.escape={scene.select(none)}
+    on.keydown.escape={scene.close_panel()}
   >
     <header class="row">
       <h2>{it.point.name}</h2>
       <StatusBadge status={it.status}/>
-      <button class="ghost icon small end" aria-label="Close" on.click={scene.select(none)}>
+      <button class="ghost icon small end" aria-label="Close" on.click={scene.close_panel()}>
         <Icon name={icons.x}/>
       </button>
     </header>
@@ -31,7 +31,7 @@ pub view PointPanel(it: Standing) {
     <LevelChart it={it}/>
     if it.baseline is none and it.latest is none {
       <p>
-        "The next reading here becomes its baseline. Until there's another, it counts as unknown."
+        "The next reading here becomes its baseline. Until there's another on a later day, it counts as unknown."
       </p>
     }
     <PointCommands point={it.point}/>

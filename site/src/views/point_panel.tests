@@ -11,7 +11,7 @@ test "a home shows its figures and its readings, newest first" {
   expect texts(tab, ".history .level") == ["−23.1 dBm", "−21.4 dBm", "−20.2 dBm", "−20.1 dBm"]
   expect texts(tab, ".history .outcome") == ["−3.0 dB", "−1.3 dB", "−0.1 dB", "Baseline"]
   tab.press("escape")
-  expect texts(tab, "#point-panel").is_empty()
+  expect texts(tab, "#point-panel").is_empty() and tab.is_focused("Barbosa: Faded")
 }
 
 test "a repair upstream is in a home's history, and its baseline starts again there" {

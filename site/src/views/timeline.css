@@ -17,6 +17,5 @@
 .mark.repair { bottom: 2px; width: 9px; height: 9px; rotate: 45deg; background: var(--primary-text); }
 
 @media (max-width: 36rem) {
-  .timeline { grid-template-columns: 5.6rem 1fr; }
-  .track { grid-area: 1 / 1 / 2 / 3; }
+  .timeline { column-gap: 0.4rem; padding-inline: 0.6rem; }
 }

@@ -41,8 +41,8 @@ pub view Workspace() {
           }
         />
       </div>
-      <button class="ghost" on.click={dialogs.open(:new_point(:box, none))}>
-        <Icon name={icons.plus}/>"Add box"
+      <button class="ghost" aria-label="Add box" on.click={dialogs.open(:new_point(:box, none))}>
+        <Icon name={icons.plus}/><span class="wide-only">"Add box"</span>
       </button>
     </div>
     <Timeline/>
