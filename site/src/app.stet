@@ -11,6 +11,7 @@ import ./views/backup_dialog { BackupDialog }
 import ./views/entry_form { EntryForm }
 import ./views/finding_cards { FindingCards }
 import ./views/help_dialog { HelpDialog }
+import ./views/loose_ends { LooseEnds }
 import ./views/point_form { PointForm }
 import ./views/point_panel { PointPanel }
 import ./views/settings_form { SettingsForm }
@@ -39,6 +40,7 @@ view Page() {
         <aside>
           if scene.selected is some(it) { <PointPanel key={it.point.id} it={it}/> }
           <FindingCards/>
+          <LooseEnds/>
         </aside>
       </main>
     }

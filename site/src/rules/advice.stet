@@ -70,7 +70,7 @@ fn recheck(all: [Standing], suspect: Standing, cause: Cause) -> Suggestion? {
 // With no finding to settle, a reading is worth as many homes as are in the dark along with it.
 fn routine(all: [Standing], it: Standing) -> Suggestion? {
   purpose: Purpose = match it.status {
-    :out_of_date => if it.latest?.verdict == :faded { :was_faded } else { :overdue }
+    :out_of_date => if it.was_faded() { :was_faded } else { :overdue }
     :repaired => :new_baseline
     :unmeasured => :first_baseline
     :faded | :normal | :baseline_only => return none

@@ -36,6 +36,17 @@ pub fn Standing.recent_change(self) -> Decibels? {
   if @status.is_unknown() { none } else { @latest?.change() }
 }
 
+pub fn Standing.was_faded(self) -> Bool { @status == :out_of_date and @latest?.verdict == :faded }
+
+// A new baseline would hide a repair that didn't work. So while the point has only that, this says
+// how far it is below the best of the readings before the repair.
+pub fn Standing.loss_across_repair(self) -> Decibels? {
+  if @status != :baseline_only { return none }
+  runs = @runs()
+  before = try runs[..runs.size - 1].last_where(run => not run.is_empty())
+  try before.map(reading => reading.level).max() - (try @latest).level
+}
+
 // Its readings, divided at each repair.
 pub fn Standing.runs(self) -> List<List<Reading>> {
   var runs: List<List<Reading>> = [[]], next = 0

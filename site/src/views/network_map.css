@@ -15,6 +15,9 @@
 .tree { display: block; width: 100%; }
 text { text-anchor: middle; font-size: 13px; fill: currentColor; }
 
+/* The outline keeps a label readable where a cable passes behind it. */
+.name, .change { paint-order: stroke; stroke: var(--night); stroke-width: 3; stroke-linejoin: round; }
+
 .branch { fill: #ff7a6617; stroke: #ff7a6655; }
 
 .cable { fill: none; stroke-width: 1.75; stroke-linecap: round; }

@@ -1,0 +1,27 @@
+// Lost light that the rules no longer count, and that would otherwise drop out of sight.
+import locale
+import ../rules/levels { figure }
+import ../rules/standings { Standing }
+import ../scene
+import ../store
+import ./parts { PointLink }
+
+pub view LooseEnds() {
+  live remarks = scene.all.filter_map(it => (it.point, try remark_on(it)))
+
+  if @remarks.is_empty() { return }
+  <article class="card panel-card loose-ends">
+    <h3>"Worth another look"</h3>
+    for (point, remark) in @remarks key point.id { <p><PointLink point={point}/>" {remark}"</p> }
+  </article>
+}
+
+fn remark_on(it: Standing) -> Text? {
+  if it.was_faded() {
+    return "had faded by {locale.date((try it.latest).date)}, which is too long ago to count."
+  }
+
+  loss = try it.loss_across_repair()
+  if loss < store.book.settings.fade_limit { return none }
+  "is still {figure(loss)} dB below its best from before the repair."
+}

@@ -1,0 +1,22 @@
+import test_tabs { open_tab }
+import ../rules/fixtures { measure, repair, with_baselines }
+import ./pages { open_with, texts }
+
+with test_tabs
+
+test "neither time nor a repair that didn't work hides a loss" {
+  var book = with_baselines()
+  measure(edit book, "Eva", 31, -25)
+  repair(edit book, "East", 2)
+  repair(edit book, "Ana", 1)
+  measure(edit book, "Ana", 1, -22)
+  measure(edit book, "Bia", 1, -21.9)
+  expect texts(open_with(book), ".loose-ends p") == [
+    "Ana is still 2.0 dB below its best from before the repair.",
+    "Eva had faded by Jan 29, 2027, which is too long ago to count.",
+  ]
+}
+
+test "a repair that worked leaves nothing to look at" {
+  expect texts(open_tab("/"), ".loose-ends").is_empty()
+}
