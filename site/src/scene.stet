@@ -32,7 +32,10 @@ pub live selected = @all.first_where(it => it.point.id == @selected_id)
 
 pub fn select(id: PointId?) {
   @selected_id = id
-  if id is not none { Window.focus("point-panel") }
+  if id is some(point) {
+    Window.scroll_into_view("marker-{point}")
+    Window.focus("point-panel")
+  }
 }
 
 // The focus goes back to the map, which on a phone also scrolls back to it.

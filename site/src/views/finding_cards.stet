@@ -66,14 +66,25 @@ view FindingCard(finding: Finding) {
         <li class="series-{i % 6}"><PointLink point={it.point}/>" {signed(change)} dB"</li>
       }
     </ul>
+    <FindingCommands finding={finding}/>
+  </article>
+}
+
+view FindingCommands(finding: Finding) {
+  live cable = wording.cable_name(store.book.network.points[finding.at])
+
+  <div class="row">
+    <button class="small" aria-label="Show {@cable}" on.click={scene.select(finding.at)}>
+      <Icon name={icons.map_pin}/>"Show"
+    </button>
     if finding.is_blame() and not scene.is_past {
       <button
         class="small"
-        aria-label="Log a repair of {wording.cable_name(store.book.network.points[finding.at])}"
+        aria-label="Log a repair of {@cable}"
         on.click={dialogs.open(:repair(finding.at))}
       >
         <Icon name={icons.wrench}/>"Log a repair"
       </button>
     }
-  </article>
+  </div>
 }

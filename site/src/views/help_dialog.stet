@@ -21,7 +21,7 @@ pub view HelpDialog() {
     </p>
     <p>
       <strong>"Unknown isn't normal. "</strong>
-      "A point with no recent reading, or nothing to compare one with, is gray on the map. It counts neither for a cable nor against it."
+      "A point with no recent reading, or nothing to compare one with, is gray on the map. Being unknown counts neither for a cable nor against it."
     </p>
     <p>
       <strong>"A repair starts a new baseline, "</strong>

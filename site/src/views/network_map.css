@@ -33,10 +33,17 @@ text { text-anchor: middle; font-size: 13px; fill: currentColor; }
   stroke-width: 2;
   stroke-linecap: round;
   stroke-dasharray: 5 395;
-  animation: travel 5s linear infinite;
+  opacity: 0;
+
+  /* It ends, so that a page that's left open doesn't drain a phone's battery. */
+  animation: travel 5s linear 3;
 }
 
-@keyframes travel { to { stroke-dashoffset: -400; } }
+@keyframes travel {
+  from { opacity: 1; }
+  to { opacity: 1; stroke-dashoffset: -400; }
+}
+
 @media (prefers-reduced-motion: reduce) { .pulse { display: none; } }
 
 .head-end circle { fill: #eafffa; filter: drop-shadow(0 0 8px var(--lit)); }

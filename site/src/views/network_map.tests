@@ -1,5 +1,6 @@
 import test_tabs { BrowserTab, css, open_tab }
-import ../rules/fixtures { two_streets, with_todays }
+import ../rules/fixtures { measure, two_streets, with_todays }
+import ../rules/network { Details }
 import ./pages { open_with, texts }
 
 with test_tabs
@@ -40,4 +41,23 @@ test "the shaded branch holds just the points beyond the suspect cable" {
   points = two_streets().network.points.values()
   inside = points.filter(it => tab.bounding_box(css("#marker-{it.id} .body")).overlaps(branch))
   expect inside.map(it => "{it.name}") == ["West", "Davi", "Eva"]
+}
+
+test "a suspect far down a large network is brought into view, beside its history" {
+  var book = two_streets()
+  for street in 0..48 {
+    box = book.add_point(:box, Details { name: "Box {street}" })
+    for door in 0..10 {
+      _ = book.add_point(:home, Details { name: "{street}/{door}", feeder: box })
+    }
+  }
+
+  measure(edit book, "30/4", 50, -20)
+  measure(edit book, "30/4", 1, -24)
+  tab = open_with(book)
+  tab.resize(1280, 800)
+  tab.click("Show the drop to 30/4")
+  for selector in [".marker.faded .body", "#point-panel h2"] {
+    expect 0.0 <= tab.bounding_box(css(selector)).y < 780.0
+  }
 }
