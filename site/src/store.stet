@@ -29,6 +29,7 @@ live slot = storage.slot(
 pub live book = @slot.value.book
 pub live is_example = @slot.value.is_example
 pub live is_unreadable = @slot.is_unreadable
+pub live has_save_failed = @slot.has_failed
 pub live can_undo = @history.can_undo()
 pub live can_redo = @history.can_redo()
 

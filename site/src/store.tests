@@ -35,3 +35,12 @@ test "a reading ages while the page is left open" {
   expect texts(tab, ".reason")
     == ["It had faded when it was last read, and no repair has been logged."]
 }
+
+test "a reading that couldn't be saved isn't reported as logged" {
+  tab = open_tab("/")
+  is_full = each(false, true)
+  tab.set_storage_full(is_full)
+  log_reading(tab, "Lima", "25")
+  expect tab.is_visible("Reading logged.") == not is_full
+  expect tab.screen().contains("Your changes couldn't be saved") == is_full
+}

@@ -50,8 +50,11 @@ pub view EntryForm(is_repair: Bool, start_at: PointId?) {
     entry = filled_in()
     if (entry.date, entry.time) > store.wall_clock() { fail Mistake.in_the_future }
     store.change(book => book.log(entry)) catch _ { fail Mistake.no_point }
-    toasts.show(if is_repair { "Repair logged." } else { "Reading logged." }, kind: :success)
     dialogs.close()
+
+    // The storage shows a notice of its own when it fails.
+    if store.has_save_failed { return }
+    toasts.show(if is_repair { "Repair logged." } else { "Reading logged." }, kind: :success)
   }
 
   <FormDialog
@@ -61,7 +64,11 @@ pub view EntryForm(is_repair: Bool, start_at: PointId?) {
   >
     <label>
       if is_repair { "Repaired at, or on the cable into" } else { "Home or box" }
-      <PointPicker text={edit @name} autofocus={start_at is none} on.pick={Window.focus("level")}/>
+      <PointPicker
+        text={edit @name}
+        autofocus={start_at is none}
+        on.pick={if not is_repair { Window.focus("level") }}
+      />
     </label>
     if is_repair {
       if @point is some(id) { <RepairReach cable={id}/> }
