@@ -30,6 +30,16 @@ pub fn Logbook.new() -> Logbook { Logbook { network: Network(), entries: [], nex
 
 // A point's own readings, and the repairs that it's beyond, up to the end of `day`.
 pub fn Logbook.history(self, point: Point, day: Date) -> List<Entry> {
+  claim every entry in result {
+    if entry.event is :repair { point.route().has(entry.point) } else { entry.point == point.id }
+  }
+
+  claim every entry in @entries {
+    if entry.point == point.id or (entry.event is :repair and point.route().has(entry.point)) {
+      result.has(entry) == (entry.date <= day)
+    }
+  }
+
   @entries.filter(entry => entry.concerns(point) and entry.date <= day)
 }
 

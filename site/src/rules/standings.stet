@@ -63,6 +63,8 @@ pub fn Standing.runs(self) -> List<List<Reading>> {
 }
 
 pub fn is_recent(date: Date, day: Date, settings: Settings) -> Bool {
+  claim result == (date.day_number() + settings.recent_days >= day.day_number())
+
   time.days_between(date, day) <= settings.recent_days
 }
 
