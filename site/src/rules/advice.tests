@@ -1,6 +1,7 @@
 import ./findings { diagnose, is_cleared }
 import ./fixtures { measure, repair, today, two_streets, with_baselines, with_todays }
 import ./logbook { Logbook }
+import ./network { Details }
 import ./standings { survey }
 
 fn advice_for(book: Logbook) -> List<Text> {
@@ -78,4 +79,16 @@ test "what a suggestion promises is what happens once the reading is logged" (vi
     expect not cables.is_empty()
       and cables.all(cable => is_cleared(survey(if_normal, today), cable))
   }
+}
+
+test "a long run of unknown cables is split in the middle" {
+  var book = Logbook(), feeder: PointId? = none
+  for number in 1..=5 {
+    feeder = book.add_point(:box, Details { name: "Box {number}", feeder })
+  }
+
+  _ = book.add_point(:home, Details { name: "Farm", feeder })
+  for point in book.network.points.values() { measure(edit book, point.name, 100, -20) }
+  measure(edit book, "Farm", 0, -24)
+  expect advice_for(book)[0] == "narrow_down Box 3"
 }

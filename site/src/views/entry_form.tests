@@ -93,3 +93,18 @@ test "the form starts at the time on the technician's own clock" {
   tab.click("Log reading")
   expect tab.value("Date") == "2027-02-28" and tab.value("Time") == "23:00"
 }
+
+test "a reading in the same minute as a repair comes after it" {
+  tab = open_tab("/")
+  tab.click("Rocha: Faded")
+  tab.click("Log a repair here")
+  tab.type("Note", "New connector")
+  tab.click("Save")
+  tab.click("Log a reading here")
+  tab.type("Level in dBm", "19.5")
+  expect texts(tab, ".preview")
+    == ["−19.5 dBm has no earlier day to be compared with, so it sets the baseline."]
+  tab.click("Save")
+  expect tab.is_visible("Rocha: Baseline only")
+    and texts(tab, ".history .note") == ["New connector"]
+}

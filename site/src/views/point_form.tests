@@ -87,3 +87,13 @@ test "a point that another tab removes can't be saved over" {
   save_as(first, "Rochas")
   expect first.is_visible("That point, or the box that feeds it, has been removed.")
 }
+
+test "a box is added beyond another, and its exact name is found before longer ones" {
+  tab = open_tab("/")
+  tab.click("CTO Cajueiro: Normal")
+  choose(tab, "Add a box beyond it")
+  save_as(tab, "Caju")
+  tab.type("Find a home or box", "caju")
+  tab.press("enter")
+  expect texts(tab, ".whereabouts") == ["Junction box · fed by CTO Cajueiro"]
+}
