@@ -35,5 +35,3 @@
 .form-dialog { width: 28rem; }
 .form-dialog .alert { margin: 0; }
 .pair { display: grid; grid-template-columns: 1fr 1fr; gap: 0.75rem; align-items: start; }
-
-.example-banner { --gap: 0 0.5rem; margin: 0; color: var(--muted-foreground); font-size: 0.85rem; }

@@ -55,7 +55,7 @@ pub fn evidence(all: [Standing], finding: Finding) -> Text {
     :on_hold => "{count} points have faded, but {normal}. Their cable isn't blamed while that reading is recent."
     :lone_box => "One faded point isn't enough to blame a shared cable."
     :conflict =>
-      "{normal}, so its cable isn't blamed. One of the readings may be wrong or overtaken."
+      "{normal}, so its cable isn't blamed. One of the readings may be wrong, or no longer true."
   }
 }
 
