@@ -19,10 +19,16 @@ pub data Entry {
 }
 
 pub fn Entry.level(self) -> Level? {
+  claim @event == if result is some(level) { Event.reading(level) } else { Event.repair }
+
   if @event is :reading(level) { level } else { none }
 }
 
-pub fn Entry.is_repair(self) -> Bool { @event is :repair }
+pub fn Entry.is_repair(self) -> Bool {
+  claim result == (@level() is none)
+
+  @event is :repair
+}
 
 // A number that grows with the entry's date and time.
 pub fn Entry.order(self) -> Int {

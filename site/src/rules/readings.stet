@@ -13,7 +13,15 @@ pub table Verdict | label: Str {
 pub data Reading { key id: EntryId, date: Date, level: Level, baseline: Level?, verdict: Verdict }
 
 // It's negative if light has been lost.
-pub fn Reading.change(self) -> Decibels? { @level - try @baseline }
+pub fn Reading.change(self) -> Decibels? {
+  claim if @baseline is some(best) {
+    result is some(it) and best + it == @level
+  } else {
+    result is none
+  }
+
+  @level - try @baseline
+}
 
 spec fn counts_toward_baseline(history: [Entry], at: Int, day: Date) -> Bool {
   0 <= at < history.size
@@ -56,8 +64,43 @@ pub fn verdict_for(level: Level, baseline: Level?, fade_limit: Decibels) -> Verd
   if loss >= fade_limit { :faded } else { :normal }
 }
 
+// The next three say what "faded" and "normal" mean, from the entries alone. They call none of the
+// code, so that a slip there can't change the rules too.
+
+// Both are readings, the first is from an earlier day, and no repair came between them.
+pub spec fn are_comparable(history: [Entry], earlier: Int, at: Int) -> Bool {
+  0 <= earlier < at < history.size
+    and history[earlier].date < history[at].date
+    and every between in earlier..=at { history[between].event is :reading(_) }
+}
+
+pub spec fn reads_faded(history: [Entry], at: Int, fade_limit: Decibels) -> Bool {
+  any earlier in 0..at {
+    are_comparable(history, earlier, at)
+      and history[earlier].event is :reading(before)
+      and history[at].event is :reading(level)
+      and level + fade_limit <= before
+  }
+}
+
+pub spec fn reads_normal(history: [Entry], at: Int, fade_limit: Decibels) -> Bool {
+  not reads_faded(history, at, fade_limit)
+    and any earlier in 0..at { are_comparable(history, earlier, at) }
+}
+
 // Returns none for a repair.
 pub fn reading_at(history: [Entry], at: Size, fade_limit: Decibels) -> Reading? {
+  claim (result is not none) == (at < history.size and history[at].event is :reading(_))
+  claim if result is some(it) {
+    it.id == history[at].id
+      and it.date == history[at].date
+      and history[at].event == :reading(it.level)
+      and it.baseline == baseline_for(history[..at], it.date)
+  }
+
+  claim (result?.verdict == :faded) == reads_faded(history, at, fade_limit)
+  claim (result?.verdict == :normal) == reads_normal(history, at, fade_limit)
+
   entry = try history.get(at)
   level = try entry.level()
   baseline = baseline_for(history[..at], entry.date)

@@ -4,7 +4,7 @@ import ./entries { Entry }
 import ./levels { Decibels, Level }
 import ./logbook { Logbook, Settings }
 import ./network { Point, PointId }
-import ./readings { Reading, baseline_for, reading_at }
+import ./readings { Reading, baseline_for, reading_at, reads_faded, reads_normal }
 
 // Every status but the first two counts as unknown.
 pub table Status | label: Str {
@@ -71,17 +71,14 @@ pub fn is_recent(date: Date, day: Date, settings: Settings) -> Bool {
 // The last thing that happened at the point is a reading, which is recent and has faded.
 pub spec fn has_faded(history: [Entry], day: Date, settings: Settings) -> Bool {
   history.size > 0
-    and reading_at(history, history.size - 1, settings.fade_limit) is some(last)
-    and last.verdict == :faded
-    and is_recent(last.date, day, settings)
+    and reads_faded(history, history.size - 1, settings.fade_limit)
+    and is_recent(history[history.size - 1].date, day, settings)
 }
 
 // This is about every recent reading, and not just the latest.
 pub spec fn has_recent_normal(history: [Entry], day: Date, settings: Settings) -> Bool {
   any at in 0..history.size {
-    reading_at(history, at, settings.fade_limit) is some(reading)
-      and reading.verdict == :normal
-      and is_recent(reading.date, day, settings)
+    reads_normal(history, at, settings.fade_limit) and is_recent(history[at].date, day, settings)
   }
 }
 
@@ -107,6 +104,10 @@ fn standing_of(point: Point, history: [Entry], day: Date, settings: Settings) ->
 
   var readings = List<Reading>(), latest: Reading? = none, recent_normal: Reading? = none
   for at in 0..history.size {
+    invariant (recent_normal is not none) == any i in 0..at {
+      reads_normal(history, i, settings.fade_limit) and is_recent(history[i].date, day, settings)
+    }
+
     latest = reading_at(history, at, settings.fade_limit)
     reading = latest else continue
     readings.push(reading)
