@@ -2,7 +2,7 @@
 import time { Date }
 import ./logbook { Logbook }
 import ./network { Point, PointId }
-import ./standings { Standing, has_faded, has_recent_normal, survey }
+import ./standings { Standing, has_faded, has_recent_normal, is_still_normal, survey }
 
 pub type Cause =
   // At least two points beyond the cable have faded, and no recent reading beyond it is normal.
@@ -120,6 +120,49 @@ pub proof fn blame_needs_evidence(book: Logbook, day: Date, cable: PointId) {
   }
 
   prove may_blame(survey(book, day), cable)
+  evidence_is_the_logs(book, day, cable)
+}
+
+// The claims above are worded with these three helpers, so this says what each means in the log. An
+// unknown point neither counts against a cable nor clears it.
+pub proof fn evidence_is_the_logs(book: Logbook, day: Date, cable: PointId) {
+  spec all = survey(book, day)
+  spec points = book.network.points.values()
+  claim faded_count(all, cable) == points.count(
+    point => point.is_beyond(cable) and has_faded(book.history(point, day), day, book.settings)
+  )
+  claim is_cleared(all, cable) == any point in points {
+    point.is_beyond(cable) and is_still_normal(book.history(point, day), day, book.settings)
+  }
+
+  spec is_held_back = any point in points {
+    point.is_beyond(cable) and has_recent_normal(book.history(point, day), day, book.settings)
+  }
+
+  claim may_blame(all, cable) == (faded_count(all, cable) >= 2 and not is_held_back)
+
+  prove all.size == points.size and every i in 0..all.size { all[i].point == points[i] }
+  counts_agree(
+    all,
+    points,
+    it => it.point.is_beyond(cable) and it.status == :faded,
+    point => point.is_beyond(cable) and has_faded(book.history(point, day), day, book.settings),
+  )
+}
+
+proof fn counts_agree(
+  all: [Standing],
+  points: [Point],
+  f: fn(Standing) -> Bool,
+  g: fn(Point) -> Bool,
+) {
+  require all.size == points.size and every i in 0..all.size { f(all[i]) == g(points[i]) }
+
+  claim all.count(f) == points.count(g)
+
+  if all.size > 0 {
+    counts_agree(all[..all.size - 1], points[..all.size - 1], f, g)
+  }
 }
 
 pub fn homes_beyond(all: [Standing], cable: PointId) -> Int {

@@ -16,7 +16,11 @@ pub table Status | label: Str {
   unmeasured     | "Never measured"
 }
 
-pub fn Status.is_unknown(self) -> Bool { self != :faded and self != :normal }
+pub fn Status.is_unknown(self) -> Bool {
+  claim result == (self is :out_of_date | :baseline_only | :repaired | :unmeasured)
+
+  self != :faded and self != :normal
+}
 
 pub data Standing {
   point: Point,
@@ -75,6 +79,21 @@ pub spec fn has_faded(history: [Entry], day: Date, settings: Settings) -> Bool {
     and is_recent(history[history.size - 1].date, day, settings)
 }
 
+// The last thing that happened at the point is a reading, which is recent and normal.
+pub spec fn is_still_normal(history: [Entry], day: Date, settings: Settings) -> Bool {
+  history.size > 0
+    and reads_normal(history, history.size - 1, settings.fade_limit)
+    and is_recent(history[history.size - 1].date, day, settings)
+}
+
+// Why a point is unknown, given that it's neither faded nor normal.
+pub spec fn why_unknown(history: [Entry], day: Date, settings: Settings) -> Status {
+  if every entry in history { entry.event is :repair } { return :unmeasured }
+  last = history[history.size - 1]
+  if last.event is :repair { return :repaired }
+  if is_recent(last.date, day, settings) { :baseline_only } else { :out_of_date }
+}
+
 // This is about every recent reading, and not just the latest.
 pub spec fn has_recent_normal(history: [Entry], day: Date, settings: Settings) -> Bool {
   any at in 0..history.size {
@@ -94,6 +113,8 @@ fn status_of(reading: Reading, day: Date, settings: Settings) -> Status {
 fn standing_of(point: Point, history: [Entry], day: Date, settings: Settings) -> Standing {
   claim result.point == point
   claim (result.status == :faded) == has_faded(history, day, settings)
+  claim (result.status == :normal) == is_still_normal(history, day, settings)
+  claim if result.status.is_unknown() { result.status == why_unknown(history, day, settings) }
   claim (result.recent_normal is not none) == has_recent_normal(history, day, settings)
   claim if result.status == :normal { result.recent_normal is not none }
 
@@ -104,6 +125,9 @@ fn standing_of(point: Point, history: [Entry], day: Date, settings: Settings) ->
 
   var readings = List<Reading>(), latest: Reading? = none, recent_normal: Reading? = none
   for at in 0..history.size {
+    invariant latest
+      == if at == 0 { none } else { reading_at(history, at - 1, settings.fade_limit) }
+    invariant readings.is_empty() == every i in 0..at { history[i].event is :repair }
     invariant (recent_normal is not none) == any i in 0..at {
       reads_normal(history, i, settings.fade_limit) and is_recent(history[i].date, day, settings)
     }
@@ -128,6 +152,12 @@ pub fn standing_on(book: Logbook, point: Point, day: Date) -> Standing {
   standing_of(point, book.history(point, day), day, book.settings)
 }
 
+pub spec fn was_measured(book: Logbook, point: Point, day: Date) -> Bool {
+  any entry in book.entries {
+    entry.point == point.id and entry.event is :reading(_) and entry.date <= day
+  }
+}
+
 pub fn survey(book: Logbook, day: Date) -> List<Standing> {
   claim result.map(it => it.point) == book.network.points.values()
   claim every it in result {
@@ -137,6 +167,27 @@ pub fn survey(book: Logbook, day: Date) -> List<Standing> {
   claim every it in result {
     (it.recent_normal is not none)
       == has_recent_normal(book.history(it.point, day), day, book.settings)
+  }
+
+  // Rule 2. A point is normal only on the word of its latest reading, and otherwise it's unknown.
+  claim every it in result {
+    (it.status == :normal) == is_still_normal(book.history(it.point, day), day, book.settings)
+  }
+
+  claim every it in result {
+    if it.status.is_unknown() {
+      it.status == why_unknown(book.history(it.point, day), day, book.settings)
+    }
+  }
+
+  claim every it in result {
+    if not was_measured(book, it.point, day) {
+      it.status == :unmeasured and it.recent_normal is none
+    }
+  }
+
+  claim every it in result {
+    if it.status == :normal { it.recent_normal is not none }
   }
 
   book.network.points.values().map(point => standing_on(book, point, day))
