@@ -35,6 +35,19 @@ pub fn Entry.order(self) -> Int {
   Int(@date.day_number()) * 24h.ms() + @time.ms_since_midnight()
 }
 
+pub spec fn is_earlier(a: Entry, b: Entry) -> Bool {
+  a.date < b.date or (a.date == b.date and a.time < b.time)
+}
+
+// The log is sorted by `order`, so that has to agree with the calendar and the clock.
+pub proof fn order_follows_time(a: Entry, b: Entry) {
+  about is_earlier(a, b)
+  claim (a.order() < b.order()) == is_earlier(a, b)
+
+  time.epoch_day_is_monotonic(a.date, b.date)
+  time.epoch_day_is_monotonic(b.date, a.date)
+}
+
 // A reading concerns just its own point, and a repair concerns every point beyond it.
 pub fn Entry.concerns(self, point: Point) -> Bool {
   if @is_repair() { point.is_beyond(@point) } else { @point == point.id }

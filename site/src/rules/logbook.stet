@@ -1,7 +1,7 @@
 // All that's saved: the network, what was logged on it, and the limits that it's judged by.
 import json { Json }
 import time { Date }
-import ./entries { Entry, EntryId }
+import ./entries { Entry, EntryId, is_earlier }
 import ./levels { Decibels }
 import ./network { Details, Kind, Name, Network, Point, PointId, Refusal }
 
@@ -28,6 +28,17 @@ pub Logbook is Json
 
 pub fn Logbook.new() -> Logbook { Logbook { network: Network(), entries: [], next_id: 1 } }
 
+pub spec fn is_in_order(entries: [Entry]) -> Bool {
+  every later in 0..entries.size {
+    every at in 0..later { not is_earlier(entries[later], entries[at]) }
+  }
+}
+
+pub spec fn belongs_in_history(entry: Entry, point: Point, day: Date) -> Bool {
+  entry.date <= day
+    and (entry.point == point.id or (entry.event is :repair and point.upstream.has(entry.point)))
+}
+
 // A point's own readings, and the repairs that it's beyond, up to the end of `day`.
 pub fn Logbook.history(self, point: Point, day: Date) -> List<Entry> {
   claim every entry in result {
@@ -40,7 +51,25 @@ pub fn Logbook.history(self, point: Point, day: Date) -> List<Entry> {
     }
   }
 
+  // The baseline depends on the order, which is the log's own, and so the oldest comes first.
+  claim result == @entries.filter(entry => belongs_in_history(entry, point, day))
+  claim is_in_order(result)
+
   @entries.filter(entry => entry.concerns(point) and entry.date <= day)
+}
+
+// The entry has gone in at `at`, after all that's as old as it or older, and nothing else has
+// changed.
+pub spec fn is_logged_at(before: Logbook, after: Logbook, entry: Entry, at: Int) -> Bool {
+  0 <= at <= before.entries.size
+    and after.entries.size == before.entries.size + 1
+    and after.entries[at] == Entry { ..entry, id: after.entries[at].id }
+    and after.entries == before.entries[..at] + [after.entries[at]] + before.entries[at..]
+    and (every i, other in before.entries {
+      other.id != after.entries[at].id and is_earlier(entry, other) == (i >= at)
+    })
+    and identical(after.network, before.network)
+    and after.settings == before.settings
 }
 
 // Gives the entry its id. Entries of the same minute stay in the order that they were logged in, so
@@ -53,6 +82,12 @@ pub fn Logbook.log(edit self, entry: Entry) {
         and @entries[..at] + @entries[at + 1..] == old @entries
     }
   }
+
+  claim if succeeds {
+    any at in 0..@entries.size { is_logged_at(old self, self, entry, at) }
+  }
+
+  claim if fails { identical(self, old self) }
 
   // A repair leaves the history of every point that isn't beyond it exactly as it was.
   claim every point: Point, day: Date {
