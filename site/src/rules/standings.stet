@@ -72,6 +72,10 @@ pub fn is_recent(date: Date, day: Date, settings: Settings) -> Bool {
   time.days_between(date, day) <= settings.recent_days
 }
 
+pub spec fn last_reading(history: [Entry], settings: Settings) -> Reading? {
+  if history.is_empty() { none } else { reading_at(history, history.size - 1, settings.fade_limit) }
+}
+
 // The last thing that happened at the point is a reading, which is recent and has faded.
 pub spec fn has_faded(history: [Entry], day: Date, settings: Settings) -> Bool {
   history.size > 0
@@ -112,6 +116,8 @@ fn status_of(reading: Reading, day: Date, settings: Settings) -> Status {
 
 fn standing_of(point: Point, history: [Entry], day: Date, settings: Settings) -> Standing {
   claim result.point == point
+  claim result.history == history and result.baseline == baseline_for(history, day)
+  claim result.latest == last_reading(history, settings)
   claim (result.status == :faded) == has_faded(history, day, settings)
   claim (result.status == :normal) == is_still_normal(history, day, settings)
   claim if result.status.is_unknown() { result.status == why_unknown(history, day, settings) }
@@ -160,6 +166,7 @@ pub spec fn was_measured(book: Logbook, point: Point, day: Date) -> Bool {
 
 pub fn survey(book: Logbook, day: Date) -> List<Standing> {
   claim result.map(it => it.point) == book.network.points.values()
+  claim every it in result { it == standing_on(book, it.point, day) }
   claim every it in result {
     (it.status == :faded) == has_faded(book.history(it.point, day), day, book.settings)
   }
