@@ -4,8 +4,8 @@ import time { Date }
 import ./entries { Entry, is_earlier }
 import ./logbook { Logbook, Settings, belongs_in_history, is_logged_at }
 import ./network { Point }
-import ./readings { baseline_for }
-import ./standings { last_reading, standing_on }
+import ./readings { Reading, baseline_for, reading_at }
+import ./standings { has_faded, is_still_normal, last_reading, preview, standing_on }
 
 // Half of rule 3: a repair changes nothing for a point that isn't beyond it, or on a day before it.
 pub proof fn repair_leaves_the_rest(
@@ -41,8 +41,8 @@ pub proof fn repair_starts_a_baseline(
   spec it = standing_on(after, point, day)
   claim it.baseline == baseline_for(since, day)
   claim it.latest == last_reading(since, before.settings)
-  claim (it.status == :faded) == standings.has_faded(since, day, before.settings)
-  claim (it.status == :normal) == standings.is_still_normal(since, day, before.settings)
+  claim (it.status == :faded) == has_faded(since, day, before.settings)
+  claim (it.status == :normal) == is_still_normal(since, day, before.settings)
   claim if since.is_empty() { it.baseline is none and it.status is :repaired | :unmeasured }
 
   spec until = before.entries[..at].filter(entry => belongs_in_history(entry, point, day))
@@ -50,6 +50,62 @@ pub proof fn repair_starts_a_baseline(
   prove it.history[until.size + 1..] == since
   repair_hides_the_past(it.history, until.size, day)
   last_is_judged_afresh(it.history, until.size, before.settings)
+}
+
+// The baseline and the verdict that the form shows are those that the reading has once it's saved,
+// on its own day and on every later one.
+pub proof fn preview_comes_true(before: Logbook, after: Logbook, entry: Entry, at: Int, day: Date) {
+  require entry.event is :reading(_) and is_logged_at(before, after, entry, at)
+  require entry.date <= day
+
+  spec id = after.entries[at].id
+  spec point = after.network.points[entry.point]
+  spec saved = standing_on(after, point, day).readings
+  claim preview(before, entry) is some(shown)
+    and saved.has(Reading { ..shown, id })
+    and every reading in saved { reading.id != id or reading == Reading { ..shown, id } }
+
+  spec until = before.entries[..at].filter(other => belongs_in_history(other, point, day))
+  spec history = after.history(point, day)
+  history_gains(before, after, entry, at, point, day)
+  preview_sees_the_same(before, after, entry, at, point, day)
+  prove history[..until.size] == until and history[until.size] == after.entries[at]
+  prove (until + [entry])[..until.size] == until
+  prove every i, other in history { i == until.size or other.id != id }
+  prove preview(before, entry) is some(shown)
+    and reading_at(history, until.size, after.settings.fade_limit) == Reading { ..shown, id }
+}
+
+proof fn preview_sees_the_same(
+  before: Logbook,
+  after: Logbook,
+  entry: Entry,
+  at: Int,
+  point: Point,
+  day: Date,
+) {
+  require is_logged_at(before, after, entry, at) and entry.date <= day
+
+  claim before.history(point, entry.date).filter(other => other.order() <= entry.order())
+    == before.entries[..at].filter(other => belongs_in_history(other, point, day))
+
+  spec until = before.entries[..at].filter(other => belongs_in_history(other, point, entry.date))
+  spec since = before.entries[at..].filter(other => belongs_in_history(other, point, entry.date))
+  prove before.entries == before.entries[..at] + before.entries[at..]
+  filter_join(
+    before.entries[..at],
+    before.entries[at..],
+    other => belongs_in_history(other, point, entry.date),
+  )
+  prove before.history(point, entry.date) == until + since
+  filter_all(until, other => other.order() <= entry.order())
+  filter_none(since, other => other.order() <= entry.order())
+  filter_join(until, since, other => other.order() <= entry.order())
+  filter_same(
+    before.entries[..at],
+    other => belongs_in_history(other, point, day),
+    other => belongs_in_history(other, point, entry.date),
+  )
 }
 
 proof fn history_gains(

@@ -118,6 +118,16 @@ fn standing_of(point: Point, history: [Entry], day: Date, settings: Settings) ->
   claim result.point == point
   claim result.history == history and result.baseline == baseline_for(history, day)
   claim result.latest == last_reading(history, settings)
+  claim every at in 0..history.size {
+    if reading_at(history, at, settings.fade_limit) is some(reading) {
+      result.readings.has(reading)
+    }
+  }
+
+  claim every reading in result.readings {
+    any at in 0..history.size { reading_at(history, at, settings.fade_limit) == reading }
+  }
+
   claim (result.status == :faded) == has_faded(history, day, settings)
   claim (result.status == :normal) == is_still_normal(history, day, settings)
   claim if result.status.is_unknown() { result.status == why_unknown(history, day, settings) }
@@ -153,15 +163,19 @@ fn standing_of(point: Point, history: [Entry], day: Date, settings: Settings) ->
   Standing { point, status, history, readings, latest, recent_normal, baseline }
 }
 
-// Nothing that was logged after `day` is looked at, so a past day shows what was known then.
-pub fn standing_on(book: Logbook, point: Point, day: Date) -> Standing {
-  standing_of(point, book.history(point, day), day, book.settings)
-}
-
 pub spec fn was_measured(book: Logbook, point: Point, day: Date) -> Bool {
   any entry in book.entries {
     entry.point == point.id and entry.event is :reading(_) and entry.date <= day
   }
+}
+
+// Nothing that was logged after `day` is looked at, so a past day shows what was known then.
+pub fn standing_on(book: Logbook, point: Point, day: Date) -> Standing {
+  claim if not was_measured(book, point, day) {
+    result.status == :unmeasured and result.recent_normal is none
+  }
+
+  standing_of(point, book.history(point, day), day, book.settings)
 }
 
 pub fn survey(book: Logbook, day: Date) -> List<Standing> {

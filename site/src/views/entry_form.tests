@@ -1,5 +1,6 @@
 import test_tabs { open_blank_tab, open_tab }
-import ./pages { fill_reading, log_reading, texts }
+import ../rules/fixtures { days_ago, log_at, measure, with_baselines }
+import ./pages { fill_reading, log_reading, open_with, texts }
 
 with test_tabs
 
@@ -107,4 +108,31 @@ test "a reading in the same minute as a repair comes after it" {
   tab.click("Save")
   expect tab.is_visible("Rocha: Baseline only")
     and texts(tab, ".history .note") == ["New connector"]
+}
+
+test "a reading on either side of a repair's minute is saved as it was previewed" {
+  var book = with_baselines()
+  book.settings.fade_limit = 1.5
+  log_at(edit book, "East", 5, 14, :repair)
+  measure(edit book, "Ana", 2, -18)
+  (minute, previewed, saved) = each(
+    ("13:59", "Faded: −21.5 dBm is −1.5 dB from its baseline of −20.0.", "−1.5 dB"),
+    (
+      "14:00",
+      "−21.5 dBm has no earlier day to be compared with, so it sets the baseline.",
+      "Baseline",
+    ),
+  )
+
+  tab = open_with(book)
+  fill_reading(tab, "Ana", "21.5")
+  tab.type("Date", "{days_ago(5)}")
+  tab.type("Time", minute)
+  expect texts(tab, ".preview") == [previewed]
+  is_alarming = not texts(tab, ".preview.danger").is_empty()
+  tab.click("Save")
+  tab.type("Find a home or box", "Ana")
+  tab.press("enter")
+  expect texts(tab, ".history .outcome")[1] == saved
+  expect texts(tab, ".history .outcome.danger").size == Int(is_alarming)
 }
