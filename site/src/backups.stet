@@ -13,11 +13,16 @@ pub fn download() {
   Files.download(File([json.encode(store.book)], "fiber-log-{store.today}.json"))
 }
 
+fn read_backup(text: Str) -> Logbook? {
+  book = try json.try_decode<Logbook>(text)
+  if book.has_distinct_ids() { book } else { none }
+}
+
 pub action restore(file: File) {
   skip if running
 
   text = await Files.read_text(file) else ""
-  book = json.try_decode<Logbook>(text) else {
+  book = read_backup(text) else {
     toasts.show("That file isn't a backup from this page. Nothing was changed.", kind: :error)
     return
   }

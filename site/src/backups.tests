@@ -1,4 +1,6 @@
+import json
 import test_tabs { BrowserTab, css, open_tab }
+import ./rules/fixtures { with_todays }
 import ./views/pages { log_reading, pick_from_menu, texts }
 
 with test_tabs
@@ -32,6 +34,16 @@ test "a file that isn't a backup changes nothing" {
   expect tab.is_visible("That file isn't a backup from this page. Nothing was changed.")
   tab.click("Done")
   expect tab.is_disabled("Undo")
+}
+
+test "a backup in which two entries share an id is refused, or Erase would take the wrong one" {
+  is_repeated = each(false, true)
+  backup = json.encode(with_todays(["Ana"]))
+  tab = open_tab("/")
+  drop(tab, if is_repeated { backup.replace(`"id":9,"point"`, `"id":1,"point"`) } else { backup })
+  expect tab.is_visible("That file isn't a backup from this page. Nothing was changed.")
+    == is_repeated
+  expect tab.is_visible("Restore My network?") == not is_repeated
 }
 
 test "a saved log that's damaged is reported, and can be rescued" {

@@ -102,6 +102,26 @@ pub fn Logbook.log(edit self, entry: Entry) {
   @next_id += 1
 }
 
+// `log` never repeats an id, but a file that was merged by hand may, and `erase` would then take
+// the wrong entry.
+pub fn Logbook.has_distinct_ids(self) -> Bool {
+  claim result == @entries.all_distinct(entry => entry.id)
+
+  var seen = Set<EntryId>()
+  for at, entry in @entries {
+    invariant every id: EntryId {
+      seen.has(id) == any i in 0..at { @entries[i].id == id }
+    }
+
+    invariant @entries[..at].all_distinct(it => it.id)
+
+    if seen.has(entry.id) { return false }
+    seen.add(entry.id)
+  }
+
+  true
+}
+
 pub fn Logbook.erase(edit self, id: EntryId) {
   if @entries.find_where(entry => entry.id == id) is some(position) { @entries.remove(position) }
 }
