@@ -2,8 +2,8 @@
 // starts from what the change itself claims, such as the `is_logged_at` of `Logbook.log`.
 import time { Date }
 import ./entries { Entry, is_earlier }
-import ./logbook { Logbook, Settings, belongs_in_history, is_logged_at }
-import ./network { Point }
+import ./logbook { Logbook, Settings, belongs_in_history, is_corrected, is_erased_at, is_logged_at }
+import ./network { Details, Point, PointId }
 import ./readings { Reading, baseline_for, reading_at }
 import ./standings { has_faded, is_still_normal, last_reading, preview, standing_on }
 
@@ -74,6 +74,91 @@ pub proof fn preview_comes_true(before: Logbook, after: Logbook, entry: Entry, a
   prove every i, other in history { i == until.size or other.id != id }
   prove preview(before, entry) is some(shown)
     and reading_at(history, until.size, after.settings.fade_limit) == Reading { ..shown, id }
+}
+
+// An erased entry leaves the histories that it was in, and the other points stand as they did.
+pub proof fn erasing_leaves_the_rest(
+  before: Logbook,
+  after: Logbook,
+  at: Int,
+  point: Point,
+  day: Date,
+) {
+  require is_erased_at(before, after, at)
+
+  spec erased = before.entries[at]
+  spec until = before.entries[..at].filter(other => belongs_in_history(other, point, day))
+  spec since = before.entries[at + 1..].filter(other => belongs_in_history(other, point, day))
+  claim if belongs_in_history(erased, point, day) {
+    before.history(point, day) == until + [erased] + since
+      and after.history(point, day) == until + since
+  } else {
+    standing_on(after, point, day) == standing_on(before, point, day)
+  }
+
+  prove before.entries == before.entries[..at] + [erased] + before.entries[at + 1..]
+  filter_join(before.entries[..at], [erased], other => belongs_in_history(other, point, day))
+  filter_join(
+    before.entries[..at] + [erased],
+    before.entries[at + 1..],
+    other => belongs_in_history(other, point, day),
+  )
+  prove after.history(point, day) == until + since
+  prove if not belongs_in_history(erased, point, day) {
+    before.history(point, day) == until + since
+  }
+}
+
+// So erasing a repair that was logged by mistake brings back the old baselines.
+pub proof fn erasing_undoes_logging(
+  start: Logbook,
+  logged: Logbook,
+  erased: Logbook,
+  entry: Entry,
+  at: Int,
+  erased_at: Int,
+  point: Point,
+  day: Date,
+) {
+  require is_logged_at(start, logged, entry, at) and is_erased_at(logged, erased, erased_at)
+  require logged.entries[erased_at].id == logged.entries[at].id
+
+  claim standing_on(erased, point, day) == standing_on(start, point, day)
+
+  prove erased_at == at
+  prove erased.entries == start.entries
+  prove erased.history(point, day) == start.history(point, day)
+}
+
+// A corrected point keeps all that was logged at it, and the repairs that count for it are those on
+// its new route. Every other point stands as it did, and so does one that's only renamed.
+pub proof fn correcting_follows_the_route(
+  before: Logbook,
+  after: Logbook,
+  id: PointId,
+  details: Details,
+  day: Date,
+) {
+  require is_corrected(before, after, id, details)
+
+  claim every other, point in before.network.points {
+    if other != id {
+      standing_on(after, after.network.points[other], day) == standing_on(before, point, day)
+    }
+  }
+
+  spec was = standing_on(before, before.network.points[id], day)
+  spec now = standing_on(after, after.network.points[id], day)
+  claim now.history == before.history(now.point, day)
+  claim now.point.upstream
+    == if details.feeder is some(box) { before.network.points[box].route() } else { [] }
+  claim if details.feeder == was.point.feeder() {
+    now.history == was.history and now.status == was.status and now.baseline == was.baseline
+  }
+
+  prove every _, point in before.network.points {
+    after.history(point, day) == before.history(point, day)
+  }
 }
 
 proof fn preview_sees_the_same(

@@ -122,15 +122,48 @@ pub fn Logbook.has_distinct_ids(self) -> Bool {
   true
 }
 
+// The entry that was at `at` has gone, and nothing else has changed.
+pub spec fn is_erased_at(before: Logbook, after: Logbook, at: Int) -> Bool {
+  0 <= at < before.entries.size
+    and after.entries == before.entries[..at] + before.entries[at + 1..]
+    and identical(after.network, before.network)
+    and after.settings == before.settings
+}
+
 pub fn Logbook.erase(edit self, id: EntryId) {
+  claim if (old @entries).all(entry => entry.id != id) {
+    identical(self, old self)
+  } else {
+    any at in 0..(old @entries).size {
+      (old @entries)[at].id == id and is_erased_at(old self, self, at)
+    }
+  }
+
+  claim if (old @entries).all_distinct(entry => entry.id) {
+    @entries.all_distinct(entry => entry.id) and @entries.all(entry => entry.id != id)
+  }
+
   if @entries.find_where(entry => entry.id == id) is some(position) { @entries.remove(position) }
 }
 
 pub fn Logbook.add_point(edit self, kind: Kind, details: Details) -> PointId {
+  claim @entries == old @entries and @settings == old @settings
+  claim every id, point in old @network.points { @network.points.get(id) == point }
+
   @network.add(kind, details)
 }
 
+// The point has its new details, and nothing else has changed.
+pub spec fn is_corrected(before: Logbook, after: Logbook, id: PointId, details: Details) -> Bool {
+  network.is_corrected(before.network, after.network, id, details)
+    and after.entries == before.entries
+    and after.settings == before.settings
+}
+
 pub fn Logbook.correct_point(edit self, id: PointId, details: Details) {
+  claim succeeds == network.may_correct(old @network, id, details)
+  claim if succeeds { is_corrected(old self, self, id, details) } else { identical(self, old self) }
+
   @network.correct(id, details)
 }
 
@@ -139,6 +172,8 @@ pub fn Logbook.remove_point(edit self, id: PointId) {
   claim if succeeds {
     @entries == (old @entries).filter(entry => entry.point != id)
   }
+
+  claim if fails { identical(self, old self) }
 
   @network.remove(id)
   @entries.retain(entry => entry.point != id)

@@ -81,8 +81,17 @@ pub fn Network.is_feeder(self, id: PointId) -> Bool {
 // What a person says about a point, and may correct later.
 pub data Details { name: Name, address: Text = "", feeder: PointId? = none }
 
+pub spec fn has_details(point: Point, details: Details) -> Bool {
+  point.name == details.name
+    and point.address == details.address
+    and point.upstream.last() == details.feeder
+}
+
 pub fn Network.add(edit self, kind: Kind, details: Details) -> PointId {
   claim every id, point in old @points { @points.get(id) == point }
+  claim if succeeds {
+    @points.get(result) is some(added) and added.kind == kind and has_details(added, details)
+  }
 
   if @named(details.name) is not none { fail Refusal.name_taken }
   upstream = @route_through(details.feeder)
@@ -92,9 +101,28 @@ pub fn Network.add(edit self, kind: Kind, details: Details) -> PointId {
   id
 }
 
+pub spec fn may_correct(network: Network, id: PointId, details: Details) -> Bool {
+  network.points.get(id) is some(point)
+    and (network.named(details.name) else id) == id
+    and (details.feeder == point.feeder()
+      or every _, other in network.points { other.feeder() != id })
+    and if details.feeder is some(box) { box != id and network.points.get(box)?.kind == :box }
+}
+
+pub spec fn is_corrected(before: Network, after: Network, id: PointId, details: Details) -> Bool {
+  after.points.get(id) is some(point)
+    and point.kind == before.points.get(id)?.kind
+    and has_details(point, details)
+    and every other: PointId {
+      other == id or after.points.get(other) == before.points.get(other)
+    }
+}
+
 // A box can only be moved while it feeds nothing.
 pub fn Network.correct(edit self, id: PointId, details: Details) {
   claim every other, _ in old @points { @points.has(other) }
+  claim succeeds == may_correct(old self, id, details)
+  claim if succeeds { is_corrected(old self, self, id, details) } else { identical(self, old self) }
 
   point = copy (@points.get(id) else fail Refusal.no_such_point)
   if @named(details.name) is some(other) and other != id { fail Refusal.name_taken }

@@ -1,4 +1,7 @@
-import ./fixtures { days_ago, measure, point_named, repair, today, two_streets, with_baselines }
+import ./fixtures {
+  days_ago, id_of, measure, point_named, repair, today, two_streets, with_baselines, with_todays,
+}
+import ./network { Details }
 
 fn standing(book: Logbook, name: Str) -> Standing {
   standing_on(book, point_named(book, name), today)
@@ -65,4 +68,20 @@ test "a reading just before a repair belongs to the old baseline" {
   expect standing(book, "Ana").readings.map(it => it.verdict) == [:first, :faded, :first]
   expect standing(book, "Ana").baseline == -21
   expect standing_on(book, point_named(book, "Ana"), days_ago(2)).baseline == -20
+}
+
+test "erasing a repair brings back the baselines from before it" {
+  var book = with_todays(["Ana"])
+  repair(edit book, "East", 10)
+  expect standing(book, "Ana").status == :baseline_only
+  book.erase(book.entries.filter(entry => entry.is_repair())[0].id)
+  expect standing(book, "Ana").status == :faded and standing(book, "Bia").baseline == -20
+}
+
+test "a home that's moved leaves its old street's repairs, and takes on those of the new one" {
+  var book = with_todays(["Ana", "Davi"])
+  repair(edit book, "East", 10)
+  book.correct_point(id_of(book, "Ana"), Details { name: "Ana", feeder: id_of(book, "West") })
+  book.correct_point(id_of(book, "Davi"), Details { name: "Davi", feeder: id_of(book, "East") })
+  expect standing(book, "Ana").status == :faded and standing(book, "Davi").status == :baseline_only
 }
