@@ -20,7 +20,11 @@ pub type Cause =
 pub data Finding { key at: PointId, cause: Cause }
 
 // The other causes leave it open where the fading begins.
-pub fn Finding.is_blame(self) -> Bool { @cause is :shared_cable | :household }
+pub fn Finding.is_blame(self) -> Bool {
+  claim result == not (@cause is :on_hold | :lone_box | :conflict)
+
+  @cause is :shared_cable | :household
+}
 
 pub fn faded_count(all: [Standing], cable: PointId) -> Int {
   all.count(it => it.point.is_beyond(cable) and it.status == :faded)
@@ -86,6 +90,14 @@ pub fn trace_back(all: [Standing], faded: Point) -> Finding {
 pub fn diagnose(all: [Standing]) -> List<Finding> {
   claim every finding in result {
     if finding.cause == :shared_cable { may_blame(all, finding.at) }
+  }
+
+  claim every finding in result {
+    if finding.cause == :household {
+      any it in all {
+        it.point.id == finding.at and it.point.kind == :home and it.status == :faded
+      }
+    }
   }
 
   // Every faded point is accounted for, and nothing else is reported.

@@ -41,6 +41,23 @@ fn is_attached(point: Point, points: Map<PointId, Point>) -> Bool {
   points.get(feeder) is some(box) and box.kind == :box and point.upstream == box.route()
 }
 
+// All the rules speak of "beyond". Whatever is beyond a point is beyond every cable that leads to
+// that point too, and nothing else is beyond a home.
+pub proof fn beyond_follows_the_tree(network: Network, id: PointId, cable: PointId) {
+  require network.points.get(id) is some(point) and point.is_beyond(cable)
+
+  spec far = network.points[id]
+  claim network.points.get(cable) is some(near)
+    and (id == cable or near.kind == :box)
+    and every earlier in near.upstream { far.upstream.has(earlier) }
+
+  decreases network.points[id].upstream.size
+
+  if id != cable and far.feeder() is some(feeder) {
+    beyond_follows_the_tree(network, feeder, cable)
+  }
+}
+
 pub fn Network.new() -> Network { Network {} }
 
 pub fn Network.name_of(self, id: PointId) -> Str {
