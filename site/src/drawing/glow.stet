@@ -1,9 +1,10 @@
-// How each cable is drawn on the map.
+// How each cable is drawn on the map, and which branches are shaded.
 import time { Date }
 import ../rules/findings { Finding, by_urgency, diagnose, faded_count, is_cleared }
 import ../rules/logbook { Logbook }
-import ../rules/network { Point, PointId, beyond_follows_the_tree }
+import ../rules/network { Network, Point, PointId, beyond_follows_the_tree }
 import ../rules/standings { Standing, survey }
+import ./map_layout { Area, Layout, is_inside }
 
 // Where cables overlap, a later one of these is drawn on top.
 pub table Glow | label: Str {
@@ -39,6 +40,32 @@ pub fn glow_into(point: Point, all: [Standing], found: [Finding]) -> Glow {
   if faded_count(all, point.id) == 0 { return :unknown }
   if found.any(it => it.is_blame() and it.at == point.id) { return :suspect }
   if found.any(it => it.is_blame() and point.is_beyond(it.at)) { :dimmed } else { :possible }
+}
+
+pub data Branch { key cable: PointId, area: Area }
+
+pub fn shaded_branches(layout: Layout, network: Network, found: [Finding]) -> List<Branch> {
+  claim every branch in result { is_blamed(found, branch.cable) }
+  claim every finding in found {
+    every spot in layout.spots {
+      if finding.is_blame()
+          and network.points.get(spot.id) is some(point)
+          and point.is_beyond(finding.at) {
+        any branch in result {
+          branch.cable == finding.at and is_inside(spot.at, branch.area)
+        }
+      }
+    }
+  }
+
+  var branches = List<Branch>()
+  for finding in found {
+    if finding.is_blame() and layout.area_beyond(network, finding.at) is some(area) {
+      branches.push(Branch { cable: finding.at, area })
+    }
+  }
+
+  branches
 }
 
 // A cable is highlighted exactly when it's blamed. No other look can hide the blame.

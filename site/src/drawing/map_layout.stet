@@ -88,8 +88,18 @@ pub fn lay_out(network: Network, shape: Shape) -> Layout {
 
 pub data Area { x: Int, y: Int, width: Int, height: Int }
 
+pub spec fn is_inside(at: Position, area: Area) -> Bool {
+  area.x < at.x < area.x + area.width and area.y < at.y < area.y + area.height
+}
+
 // The rectangle around the points beyond a cable, with room for their labels.
 pub fn Layout.area_beyond(self, network: Network, cable: PointId) -> Area? {
+  claim every spot in @spots {
+    if network.points.get(spot.id) is some(point) and point.is_beyond(cable) {
+      result is some(area) and is_inside(spot.at, area)
+    }
+  }
+
   inside = @spots.filter(spot => network.points[spot.id].is_beyond(cable))
   (xs, ys) = (inside.map(spot => spot.at.x), inside.map(spot => spot.at.y))
   (x, y) = (try xs.min() - 44, try ys.min() - 22)

@@ -1,6 +1,6 @@
 // The tree of the network, drawn as a neighborhood at night.
 import extra/zoomable { Zoomable }
-import ../drawing/glow { Glow, glow_into }
+import ../drawing/glow { Glow, glow_into, shaded_branches }
 import ../drawing/map_layout { Position, lay_out }
 import ../rules/levels { signed }
 import ../rules/standings { Standing, standing_at }
@@ -30,17 +30,16 @@ pub view NetworkMap() {
     <Legend/>
     <Zoomable label="Network map">
       <svg viewBox="0 0 {@layout.width} {@layout.height}" class="tree">
-        for finding in scene.found {
-          if finding.is_blame() and @layout.area_beyond(@network, finding.at) is some(area) {
-            <rect
-              class="branch"
-              x={area.x}
-              y={area.y}
-              width={area.width}
-              height={area.height}
-              rx="14"
-            />
-          }
+        for branch in shaded_branches(@layout, @network, scene.found) {
+          area = branch.area
+          <rect
+            class="branch"
+            x={area.x}
+            y={area.y}
+            width={area.width}
+            height={area.height}
+            rx="14"
+          />
         }
         for (spot, look) in @cables key spot.id {
           <path id="cable-{spot.id}" class="cable {look.name}" d={spot.cable}/>
