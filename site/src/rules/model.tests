@@ -1,35 +1,53 @@
 // Checks the rules against a slow model that's written straight from the spec, on generated
 // networks and logs. The model shares no code with them.
-import ./findings { diagnose }
-import ./fixtures { id_of, measure, repair, today }
+import random
+import ../drawing/glow { Glow, glow_into }
+import ./entries { Event }
+import ./findings { Cause, diagnose }
+import ./fixtures { days_ago, id_of, log_at, today }
 import ./levels { Decibels, Level }
 import ./logbook { Logbook }
 import ./network { Details }
-import ./standings { survey }
+import ./standings { Status, standing_at, survey }
 
 const box_count = 3
-const point_count = 7
+pub const point_count = 7
 
 type Place = Int where 0 <= it < point_count
 type Loss = Int where 0 <= it <= 4
+type Hour = Int where 0 <= it <= 1
 
 // Ages come in steps of ten days, so that ties and the edge of "recent" are common.
+pub const age_step = 10
 type Age = Int where -1 <= it <= 5
 
 // A visit with no loss is a repair.
-data Visit { place: Place, age: Age, loss: Loss? }
+pub data Visit { place: Place, age: Age, hour: Hour = 0, loss: Loss? }
 
 // The first points are boxes, and each point is fed by an earlier box or by the head end.
-data World { feeders: List<Int?>, visits: List<Visit> }
+pub data World {
+  feeders: List<Int?>,
+  visits: List<Visit>,
+  // The age of the day that's being looked at.
+  shown: Int = 0,
+  fade_limit: Decibels = 2,
+  recent_days: Int = 30,
+}
+
+pub fn places() -> List<Int> { List.filled_by(point_count, i => Int(i)) }
+
+fn level_for(loss: Int) -> Level { Decibels.units(-2000 - 100 * loss) }
 
 fn World.is_beyond(self, place: Int, cable: Int) -> Bool {
   place == cable or (@feeders[place] is some(feeder) and @is_beyond(feeder, cable))
 }
 
-fn World.is_before(self, a: Int, b: Int) -> Bool { (-@visits[a].age, a) < (-@visits[b].age, b) }
+fn World.is_before(self, a: Int, b: Int) -> Bool {
+  (-@visits[a].age, @visits[a].hour, a) < (-@visits[b].age, @visits[b].hour, b)
+}
 
 fn World.past(self) -> List<Int> {
-  List.filled_by(@visits.size, i => Int(i)).filter(i => @visits[i].age >= 0)
+  List.filled_by(@visits.size, i => Int(i)).filter(i => @visits[i].age >= @shown)
 }
 
 fn World.resets(self, visit: Int, place: Int) -> Bool {
@@ -37,61 +55,132 @@ fn World.resets(self, visit: Int, place: Int) -> Bool {
 }
 
 // It's none for a repair, and for a reading with nothing to be compared with.
-fn World.is_faded(self, visit: Int) -> Bool? {
+fn World.change(self, visit: Int) -> Decibels? {
   now = @visits[visit]
   earlier = @past().filter(i => {
-    is_reset = @past().any(j => @resets(j, now.place) and @is_before(i, j) and @is_before(j, visit))
-    @visits[i].place == now.place and @visits[i].age > now.age and not is_reset
+    @visits[i].place == now.place
+      and @visits[i].age > now.age
+      and not @past().any(j => @resets(j, now.place) and @is_before(i, j) and @is_before(j, visit))
   })
 
-  try now.loss - try earlier.filter_map(i => @visits[i].loss).min() >= 2
+  level_for(try now.loss) - level_for(try earlier.filter_map(i => @visits[i].loss).min())
 }
+
+fn World.is_faded(self, visit: Int) -> Bool? { try @change(visit) + @fade_limit <= 0 }
 
 fn World.is_latest(self, visit: Int) -> Bool {
   place = @visits[visit].place
   not @past().any(i => @is_before(visit, i) and (@visits[i].place == place or @resets(i, place)))
 }
 
+fn World.is_recent(self, visit: Int) -> Bool {
+  (@visits[visit].age - @shown) * age_step <= @recent_days
+}
+
+fn World.readings_at(self, place: Int) -> List<Int> {
+  @past().filter(i => @visits[i].place == place and @visits[i].loss is not none)
+}
+
+fn World.latest(self, place: Int) -> Int? { @readings_at(place).first_where(i => @is_latest(i)) }
+
+pub fn World.status(self, place: Int) -> Status {
+  if @readings_at(place).is_empty() { return :unmeasured }
+  visit = @latest(place) else return :repaired
+  if not @is_recent(visit) { return :out_of_date }
+  has_faded = @is_faded(visit) else return :baseline_only
+  if has_faded { :faded } else { :normal }
+}
+
+pub fn World.recent_change(self, place: Int) -> Decibels? {
+  visit = try @latest(place)
+  if @is_recent(visit) { @change(visit) } else { none }
+}
+
+fn World.baseline(self, place: Int) -> Level? {
+  counted = @readings_at(place).filter(i => {
+    @visits[i].age > @shown and not @past().any(j => @resets(j, place) and @is_before(i, j))
+  })
+
+  level_for(try counted.filter_map(i => @visits[i].loss).min())
+}
+
 fn World.recent_beyond(self, cable: Int) -> List<Int> {
-  @past().filter(i => @visits[i].age <= 3 and @is_beyond(@visits[i].place, cable))
+  @past().filter(i => @is_recent(i) and @is_beyond(@visits[i].place, cable))
 }
 
 fn World.faded_beyond(self, cable: Int) -> Int {
   @recent_beyond(cable).count(i => @is_latest(i) and @is_faded(i) == true)
 }
 
+fn World.is_lit(self, cable: Int) -> Bool {
+  @recent_beyond(cable).any(i => @is_latest(i) and @is_faded(i) == false)
+}
+
 fn World.qualifies(self, cable: Int) -> Bool {
   @faded_beyond(cable) >= 2 and not @recent_beyond(cable).any(i => @is_faded(i) == false)
 }
 
-// No cable before it explains more, and none beyond it explains as much.
-fn World.is_blamed(self, cable: Int) -> Bool {
+// No candidate before it explains more, and none beyond it explains as much.
+fn World.is_best(self, cable: Int, is_candidate: fn(Int) -> Bool) -> Bool {
+  if not is_candidate(cable) { return false }
   for other in 0..point_count {
-    if other == cable or not @qualifies(other) { continue }
+    if other == cable or not is_candidate(other) { continue }
     if @is_beyond(cable, other) and @faded_beyond(other) > @faded_beyond(cable) { return false }
     if @is_beyond(other, cable) and @faded_beyond(other) == @faded_beyond(cable) { return false }
   }
 
-  @qualifies(cable)
+  true
 }
 
-fn World.to_logbook(self) -> Logbook {
-  var book = Logbook()
-  for place, fed_by in @feeders {
-    details = Details {
-      name: "Point {place}",
-      feeder: fed_by.map(box => id_of(book, "Point {box}")),
-    }
+fn World.is_blamed(self, cable: Int) -> Bool { @is_best(cable, it => @qualifies(it)) }
 
-    _ = book.add_point(if place < box_count { :box } else { :home }, details)
+fn World.is_fading_together(self, cable: Int) -> Bool {
+  @faded_beyond(cable) >= 2 and not @is_lit(cable)
+}
+
+fn World.is_unexplained(self, place: Int) -> Bool {
+  @status(place) == :faded and not places().any(it => @is_beyond(place, it) and @is_blamed(it))
+}
+
+fn World.is_on_hold(self, cable: Int) -> Bool {
+  @is_best(cable, it => @is_fading_together(it))
+    and places().any(it => @is_beyond(it, cable) and @is_unexplained(it))
+}
+
+// The finding at a point, or on the cable into it. There's never more than one.
+pub fn World.cause(self, place: Int) -> Cause? {
+  if @is_blamed(place) { return :shared_cable }
+  if @is_on_hold(place) { return :on_hold }
+  if not @is_unexplained(place) { return none }
+  if places().any(it => @is_beyond(place, it) and @is_on_hold(it)) { return none }
+  if place >= box_count { return :household }
+  if @is_lit(place) { :conflict } else { :lone_box }
+}
+
+pub fn World.look(self, cable: Int) -> Glow {
+  suspects =
+    places().filter(it => @is_beyond(cable, it) and @cause(it) is some(:shared_cable | :household))
+  if suspects.has(cable) { return :suspect }
+  if @is_lit(cable) { return :clear }
+  if @faded_beyond(cable) == 0 { return :unknown }
+  if suspects.is_empty() { :possible } else { :dimmed }
+}
+
+fn World.details(self, book: Logbook, place: Int) -> Details {
+  Details { name: "Point {place}", feeder: @feeders[place].map(box => id_of(book, "Point {box}")) }
+}
+
+pub fn World.to_logbook(self) -> Logbook {
+  var book = Logbook()
+  book.settings.fade_limit = @fade_limit
+  book.settings.recent_days = @recent_days
+  for place in places() {
+    _ = book.add_point(if place < box_count { :box } else { :home }, @details(book, place))
   }
 
   for visit in @visits {
-    name = "Point {visit.place}"
-    match visit.loss {
-      some(loss) => measure(edit book, name, visit.age * 10, Decibels.units(-2000 - 100 * loss))
-      none => repair(edit book, name, visit.age * 10)
-    }
+    event: Event = if visit.loss is some(loss) { :reading(level_for(loss)) } else { :repair }
+    log_at(edit book, "Point {visit.place}", visit.age * age_step, visit.hour, event)
   }
 
   book
@@ -117,5 +206,107 @@ test "just the cables that the model blames are blamed" (
   found = diagnose(survey(book, today)).filter(finding => finding.cause == :shared_cable)
   for place in 0..point_count {
     expect found.any(it => it.at == id_of(book, "Point {place}")) == world.is_blamed(place)
+  }
+}
+
+// Each limit is at an edge: exactly a loss or an age that visits have, or just past one.
+const fade_limits: List<Decibels> = [0.1, 1, 1.01, 2, 2.01, 3]
+const recent_limits: List<Int> = [1, 9, 10, 19, 20, 30, 365]
+
+// Generated lists are mostly too short to add up to a fault, so this makes a busy world from a
+// seed.
+pub fn busy_world(seed: Int) -> World {
+  var dice = random.new(seed)
+  var world = World {
+    feeders: [none],
+    visits: [],
+    shown: dice.below(4),
+    fade_limit: fade_limits[dice.below(fade_limits.size)],
+    recent_days: recent_limits[dice.below(recent_limits.size)],
+  }
+
+  for place in 1..point_count {
+    world.feeders.push(if dice.below(8) == 0 { none } else { dice.below(min(place, box_count)) })
+  }
+
+  for place in 0..point_count {
+    if dice.below(5) > 0 {
+      world.visits.push(Visit { place, age: 5, loss: dice.below(2) })
+    }
+  }
+
+  for _ in 0..dice.below(30) {
+    loss: Loss? = if dice.below(10) == 0 { none } else { dice.below(5) }
+    world.visits.push(Visit {
+      place: dice.below(point_count),
+      age: dice.below(6) - 1,
+      hour: dice.below(2),
+      loss,
+    })
+  }
+
+  world
+}
+
+fn expect_agreement(world: World, book: Logbook) {
+  all = survey(book, days_ago(world.shown * age_step))
+  found = diagnose(all)
+  for place in places() {
+    it = standing_at(all, id_of(book, "Point {place}"))
+    expect it.status == world.status(place)
+    expect it.baseline == world.baseline(place)
+    expect it.recent_change() == world.recent_change(place)
+
+    here = found.filter(finding => finding.at == it.point.id)
+    expect here.size <= 1 and here.first()?.cause == world.cause(place)
+    expect glow_into(it.point, all, found) == world.look(place)
+  }
+}
+
+test "every status, finding and look is the model's, on any day and with any limits" (seed: u32) {
+  world = busy_world(seed)
+  expect_agreement(world, world.to_logbook())
+}
+
+test "the busy worlds reach every status, finding and look" {
+  var statuses = Set<Status>(), causes = Set<Cause>(), looks = Set<Glow>()
+  for seed in 0..300 {
+    world = busy_world(seed)
+    expect_agreement(world, world.to_logbook())
+    for place in places() {
+      statuses.add(world.status(place))
+      looks.add(world.look(place))
+      if world.cause(place) is some(cause) { causes.add(cause) }
+    }
+  }
+
+  expect (statuses.size, causes.size, looks.size)
+    == (Status.all.size, Cause.all.size, Glow.all.size)
+}
+
+type Correction = erase(pick: u8) | move(home: u8, box: u8?)
+
+test "they still agree as entries are erased and homes are moved" (
+  seed: u32,
+  corrections: [Correction; 4],
+) {
+  var world = busy_world(seed)
+  var book = world.to_logbook()
+  var ids = book.entries.map(entry => entry.id).sorted()
+  for correction in corrections {
+    match correction {
+      :erase(pick) => if not ids.is_empty() {
+        visit = Int(pick) % ids.size
+        world.visits.remove(visit)
+        book.erase(ids.remove(visit))
+      }
+      :move(home, box) => {
+        place = box_count + Int(home) % (point_count - box_count)
+        world.feeders[place] = box.map(pick => Int(pick) % box_count)
+        book.correct_point(id_of(book, "Point {place}"), world.details(book, place))
+      }
+    }
+
+    expect_agreement(world, book)
   }
 }
