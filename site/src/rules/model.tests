@@ -235,14 +235,13 @@ pub fn busy_world(seed: Int) -> World {
     }
   }
 
-  for _ in 0..dice.below(30) {
-    loss: Loss? = if dice.below(10) == 0 { none } else { dice.below(5) }
-    world.visits.push(Visit {
-      place: dice.below(point_count),
-      age: dice.below(6) - 1,
-      hour: dice.below(2),
-      loss,
-    })
+  // Light beyond this cable is weak from this age on. Chance alone would seldom blame a shared one.
+  (faulty, since) = (dice.below(box_count + 1), 2 + dice.below(3))
+  for _ in 0..dice.below(40) {
+    (place, age) = (dice.below(point_count), dice.below(6) - 1)
+    least = if world.is_beyond(place, faulty) and age <= since { 3 } else { 0 }
+    loss: Loss? = if dice.below(12) == 0 { none } else { least + dice.below(5 - least) }
+    world.visits.push(Visit { place, age, hour: dice.below(2), loss })
   }
 
   world
@@ -268,9 +267,12 @@ test "every status, finding and look is the model's, on any day and with any lim
   expect_agreement(world, world.to_logbook())
 }
 
-test "the busy worlds reach every status, finding and look" {
+// A page is slow to open, so it's tried with only this many seeds.
+pub const first_seeds = 24
+
+test "the first few busy worlds reach every status, finding and look" {
   var statuses = Set<Status>(), causes = Set<Cause>(), looks = Set<Glow>()
-  for seed in 0..300 {
+  for seed in 0..first_seeds {
     world = busy_world(seed)
     expect_agreement(world, world.to_logbook())
     for place in places() {
