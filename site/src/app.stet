@@ -5,6 +5,7 @@ import widgets/toasts
 import widgets/tooltips
 import ./dialogs
 import ./keys
+import ./rules/logbook { Logbook }
 import ./scene
 import ./store
 import ./views/backup_dialog { BackupDialog }
@@ -21,6 +22,9 @@ import ./views/workspace { Workspace }
 
 // The whole logbook is never swapped for another without asking.
 claim before store.replace_book(_, _) { dialog.confirm returned true }
+
+// Nor is a point removed, with all that was logged at it.
+claim before Logbook.remove_point(_, _) { dialog.confirm returned true }
 
 view Page() {
   var listener = shortcuts.Listener()

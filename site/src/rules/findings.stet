@@ -78,6 +78,16 @@ pub fn trace_back(all: [Standing], faded: Point) -> Finding {
   // Nobody is sent to a home when a shared cable can be blamed for its fading.
   claim (result.cause == :shared_cable) == faded.route().any(cable => may_blame(all, cable))
 
+  // Nor while a neighbor has faded too, on a cable that no normal point has cleared.
+  claim if result.cause == :household {
+    every cable in faded.route() { faded_count(all, cable) < 2 or is_cleared(all, cable) }
+  }
+
+  // No other cable that could be blamed for it explains more of the fading.
+  claim every cable in faded.route() {
+    if may_blame(all, cable) { faded_count(all, cable) <= faded_count(all, result.at) }
+  }
+
   blamable = faded.route().filter(cable => may_blame(all, cable))
   if likeliest(all, blamable) is some(at) { return Finding { at, cause: :shared_cable } }
 
