@@ -20,3 +20,13 @@ test "neither time nor a repair that didn't work hides a loss" {
 test "a repair that worked leaves nothing to look at" {
   expect texts(open_tab("/"), ".loose-ends").is_empty()
 }
+
+test "a loss across a repair is judged by the limit that's set" {
+  var book = with_baselines()
+  book.settings.fade_limit = 1
+  repair(edit book, "East", 2)
+  measure(edit book, "Ana", 1, -21)
+  measure(edit book, "Bia", 1, -20.99)
+  expect texts(open_with(book), ".loose-ends p")
+    == ["Ana is still 1.0 dB below its best from before the repair."]
+}

@@ -27,3 +27,9 @@ test "a first reading promises only a baseline" {
   expect texts(tab, ".reason") == ["It has never been measured, so it needs a baseline."]
   expect texts(tab, ".outcomes").is_empty()
 }
+
+test "the level that decides it follows the limit that's set" {
+  var book = with_todays(["Ana"], normal: ["Trunk"])
+  book.settings.fade_limit = 2.75
+  expect texts(open_with(book), ".outcomes dt")[0] == "−22.75 dBm or weaker"
+}
