@@ -25,7 +25,8 @@ pub proof fn repair_leaves_the_rest(
 }
 
 // The other half: a point beyond a repair is judged only by what happened after it. There may be
-// such entries already, since a repair can be logged late.
+// such entries already, since a repair can be logged late. `recent_normal` is left out on purpose,
+// since a normal reading holds back the blame even after a repair.
 pub proof fn repair_starts_a_baseline(
   before: Logbook,
   after: Logbook,
@@ -97,12 +98,6 @@ pub proof fn erasing_leaves_the_rest(
   }
 
   prove before.entries == before.entries[..at] + [erased] + before.entries[at + 1..]
-  filter_join(before.entries[..at], [erased], other => belongs_in_history(other, point, day))
-  filter_join(
-    before.entries[..at] + [erased],
-    before.entries[at + 1..],
-    other => belongs_in_history(other, point, day),
-  )
   prove after.history(point, day) == until + since
   prove if not belongs_in_history(erased, point, day) {
     before.history(point, day) == until + since
@@ -125,9 +120,8 @@ pub proof fn erasing_undoes_logging(
 
   claim standing_on(erased, point, day) == standing_on(start, point, day)
 
+  // No other entry has the new one's id, so it's the one that goes.
   prove erased_at == at
-  prove erased.entries == start.entries
-  prove erased.history(point, day) == start.history(point, day)
 }
 
 // A corrected point keeps all that was logged at it, and the repairs that count for it are those on
@@ -176,16 +170,8 @@ proof fn preview_sees_the_same(
 
   spec until = before.entries[..at].filter(other => belongs_in_history(other, point, entry.date))
   spec since = before.entries[at..].filter(other => belongs_in_history(other, point, entry.date))
-  prove before.entries == before.entries[..at] + before.entries[at..]
-  filter_join(
-    before.entries[..at],
-    before.entries[at..],
-    other => belongs_in_history(other, point, entry.date),
-  )
-  prove before.history(point, entry.date) == until + since
   filter_all(until, other => other.order() <= entry.order())
   filter_none(since, other => other.order() <= entry.order())
-  filter_join(until, since, other => other.order() <= entry.order())
   filter_same(
     before.entries[..at],
     other => belongs_in_history(other, point, day),
@@ -208,16 +194,13 @@ proof fn history_gains(
   claim after.history(point, day) == until + [after.entries[at]] + since
   claim since == before.history(point, day).filter(other => is_earlier(entry, other))
 
-  prove before.entries == before.entries[..at] + before.entries[at..]
   filter_join(
     before.entries[..at],
     before.entries[at..],
     other => belongs_in_history(other, point, day),
   )
-  prove before.history(point, day) == until + since
   filter_none(until, other => is_earlier(entry, other))
   filter_all(since, other => is_earlier(entry, other))
-  filter_join(until, since, other => is_earlier(entry, other))
 }
 
 proof fn repair_hides_the_past(history: [Entry], at: Int, day: Date) {
@@ -230,10 +213,4 @@ proof fn last_is_judged_afresh(history: [Entry], at: Int, settings: Settings) {
   require 0 <= at < history.size and history[at].event is :repair
 
   claim last_reading(history, settings) == last_reading(history[at + 1..], settings)
-
-  last = history.size - 1
-  if at < last {
-    repair_hides_the_past(history[..last], at, history[last].date)
-    prove history[..last][at + 1..] == history[at + 1..][..last - at - 1]
-  }
 }

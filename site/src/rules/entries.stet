@@ -43,9 +43,6 @@ pub spec fn is_earlier(a: Entry, b: Entry) -> Bool {
 pub proof fn order_follows_time(a: Entry, b: Entry) {
   about is_earlier(a, b)
   claim (a.order() < b.order()) == is_earlier(a, b)
-
-  time.epoch_day_is_monotonic(a.date, b.date)
-  time.epoch_day_is_monotonic(b.date, a.date)
 }
 
 // A reading concerns just its own point, and a repair concerns every point beyond it.

@@ -141,7 +141,6 @@ pub proof fn blame_needs_evidence(book: Logbook, day: Date, cable: PointId) {
     not (point.is_beyond(cable) and has_recent_normal(book.history(point, day), day, book.settings))
   }
 
-  prove may_blame(survey(book, day), cable)
   evidence_is_the_logs(book, day, cable)
 }
 
@@ -164,27 +163,6 @@ pub proof fn evidence_is_the_logs(book: Logbook, day: Date, cable: PointId) {
   claim may_blame(all, cable) == (faded_count(all, cable) >= 2 and not is_held_back)
 
   prove all.size == points.size and every i in 0..all.size { all[i].point == points[i] }
-  counts_agree(
-    all,
-    points,
-    it => it.point.is_beyond(cable) and it.status == :faded,
-    point => point.is_beyond(cable) and has_faded(book.history(point, day), day, book.settings),
-  )
-}
-
-proof fn counts_agree(
-  all: [Standing],
-  points: [Point],
-  f: fn(Standing) -> Bool,
-  g: fn(Point) -> Bool,
-) {
-  require all.size == points.size and every i in 0..all.size { f(all[i]) == g(points[i]) }
-
-  claim all.count(f) == points.count(g)
-
-  if all.size > 0 {
-    counts_agree(all[..all.size - 1], points[..all.size - 1], f, g)
-  }
 }
 
 pub fn homes_beyond(all: [Standing], cable: PointId) -> Int {

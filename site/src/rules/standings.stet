@@ -141,8 +141,6 @@ fn standing_of(point: Point, history: [Entry], day: Date, settings: Settings) ->
 
   var readings = List<Reading>(), latest: Reading? = none, recent_normal: Reading? = none
   for at in 0..history.size {
-    invariant latest
-      == if at == 0 { none } else { reading_at(history, at - 1, settings.fade_limit) }
     invariant readings.is_empty() == every i in 0..at { history[i].event is :repair }
     invariant (recent_normal is not none) == any i in 0..at {
       reads_normal(history, i, settings.fade_limit) and is_recent(history[i].date, day, settings)
