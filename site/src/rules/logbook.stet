@@ -149,6 +149,9 @@ pub fn Logbook.erase(edit self, id: EntryId) {
 pub fn Logbook.add_point(edit self, kind: Kind, details: Details) -> PointId {
   claim @entries == old @entries and @settings == old @settings
   claim every id, point in old @network.points { @network.points.get(id) == point }
+  claim if succeeds {
+    @network.points.get(result) is some(added) and network.has_details(added, details)
+  }
 
   @network.add(kind, details)
 }
@@ -173,7 +176,7 @@ pub fn Logbook.remove_point(edit self, id: PointId) {
     @entries == (old @entries).filter(entry => entry.point != id)
   }
 
-  claim if fails { identical(self, old self) }
+  claim if fails { identical(self, old self) } else { not @network.points.has(id) }
 
   @network.remove(id)
   @entries.retain(entry => entry.point != id)

@@ -41,7 +41,16 @@ fn is_attached(point: Point, points: Map<PointId, Point>) -> Bool {
   points.get(feeder) is some(box) and box.kind == :box and point.upstream == box.route()
 }
 
-// All the rules speak of "beyond". Whatever is beyond a point is beyond every cable that leads to
+// All the rules speak of "beyond", so this says what it means without the help of `route`.
+pub proof fn beyond_follows_the_feeder(network: Network, point: Point, cable: PointId) {
+  require network.points.get(point.id) == point
+
+  claim point.is_beyond(cable)
+    == (point.id == cable
+      or (point.upstream.last() is some(box) and network.points[box].is_beyond(cable)))
+}
+
+// Whatever is beyond a point is beyond every cable that leads to
 // that point too, and nothing else is beyond a home.
 pub proof fn beyond_follows_the_tree(network: Network, id: PointId, cable: PointId) {
   require network.points.get(id) is some(point) and point.is_beyond(cable)
@@ -150,7 +159,8 @@ pub fn Network.correct(edit self, id: PointId, details: Details) {
 }
 
 pub fn Network.remove(edit self, id: PointId) {
-  claim if fails { identical(self, old self) }
+  claim fails == any _, point in old @points { point.upstream.last() == id }
+  claim if fails { identical(self, old self) } else { not @points.has(id) }
   claim every other, point in old @points { other == id or @points.get(other) == point }
 
   if @is_feeder(id) { fail Refusal.box_in_use }
