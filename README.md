@@ -30,25 +30,38 @@ The spec leaves these open, so they're decided here.
 - A faded home that no shared cable explains is the suspect itself. A faded box alone isn't blamed.
 - The next reading is the one that most evenly splits the places where a fault could be, weighted by the homes at stake.
 - A loss that has aged out, or that's still there on the first visit after a repair, is listed under **Worth another look**.
+- Moving a point corrects the drawing, for the past too. It keeps its own entries, and the repairs that count for it are those on its new route.
 
 ## What's proved
 
-For every network and log (the code is in site/src/rules):
+These hold for every network, log, day and setting. They're about the functions in site/src/rules and site/src/drawing, and say nothing of a call that panics.
 
-- Rule 1 holds, from the log's entries through to the findings. A faded point beyond a cable that meets the rule is always traced to a shared cable, and not to its home. Every faded point is traced to a finding, and nothing else is reported.
-- A point that has never been measured is neither faded nor normal, and holds back no blame.
-- A point's history has its own readings and the repairs that it's beyond, and nothing else. Logging a repair leaves every other point's history as it was.
-- The baseline worked out from a history is its strongest reading from an earlier day with no repair after it. A level is faded exactly when it's at least the limit below its baseline.
-- Every point is fed by a box or the head end, and the log stays in order of time.
-- A cable is given the map's "Suspect" look only if a finding blames it.
+- **Faded and normal.** A reading has faded exactly when it's at least the limit below one from an earlier day, with no repair between them. It's normal exactly when it has such a reading to be compared with, and hasn't faded. The rules below use these definitions, which don't call the code that judges a reading.
+- **Rule 1** holds, from the log's entries through to the findings. A faded point beyond a cable that meets the rule is always traced to a shared cable, and no other that meets the rule on its route explains more. A home is blamed only if it has faded, and every cable that it shares with another faded point has a normal point beyond it. Every faded point is traced to a finding, and nothing else is reported.
+- **Rule 2.** A point is normal, or faded, exactly when its latest reading says so, is recent, and has no repair after it. Otherwise it's unknown, and the right one of the four reasons is given. Only a normal point clears a cable, and one that has never been measured holds back no blame.
+- **Rule 3.** Once a repair is logged, even late, a point beyond it gets its baseline, and is faded or normal, only by the entries after the repair. Nothing changes for any other point, or for an earlier day. A normal reading from before the repair still holds back the blame, as decided above.
+- **Histories.** A point's history is exactly its own readings and the repairs that it's beyond, oldest first. A new entry goes after those of the same minute. The baseline is the strongest reading from an earlier day with no repair after it.
+- **Erasing** takes out one entry, with the id that's given, and changes nothing for a point whose history didn't have it. Erasing what was just logged puts every point back as it stood.
+- **Correcting a point** changes no entry, and no other point's standing. A moved point follows the repairs on its new route, and one that's only renamed keeps its status and baseline. A valid correction is accepted, and a refused one changes nothing. Every point is always fed by a box or the head end.
+- **The preview** has the baseline and the verdict that the reading gets when it's saved to the same log, on its own day and every later one.
+- **The map.** A cable's look is "Suspect" exactly when it's blamed, "Normal light" exactly when a point beyond it is normal, and "Unknown" exactly when all beyond it are unknown. Only a blamed cable has a shaded branch, and that covers every point beyond it that has been laid out.
 
-It's also proved, on Stet's experimental model of pages, that starting afresh, loading the example and restoring a backup all ask first.
+It's also proved, on Stet's experimental model of pages, that starting afresh, loading the example, restoring a backup and removing a point all ask first.
+
+## What's checked at run time
+
+- A saved log or a backup is read only if its network is a tree, its entries are in order and at points that exist, and its levels and limits are in range.
+- A backup is also refused if two of its entries share an id. The page itself is proved never to give a new entry an id that's in use.
 
 ## What's only tested
 
-- Pairing each reading with the part of the history before it, which the proof of rule 1 shares with the code, and which of several cables is the suspect. Both are compared with a separate, slow model on generated networks.
-- The other kinds of unknown point, the findings that blame nothing, and the choice of the next reading. What a suggestion promises is checked by logging that reading.
-- All that the page draws and says, its forms, saving, Undo, backups and two tabs at once. The tests use a simulated browser and Chromium, and no other browser has been tried.
+A separate, slow model is compared with every status, baseline, finding and cable's look on generated networks of seven points. It varies the day and both limits, and follows erasures and moves. The page's map and cards are compared with it too, on 24 of those networks.
+
+- Which cable is the suspect when several explain as much, and which finding a faded point gets when no shared cable can be blamed. The model checks both.
+- That the views hand the rules the right log, day and entry, and draw what comes back. No proof says what a view draws.
+- That every point has a place on the map, and that a shaded branch touches no other point's marker. Both are tried on generated networks.
+- The choice of the next reading, the order of the findings, **Worth another look**, and when two names count as the same. What a suggestion promises is checked by logging that reading.
+- The page's wording, its forms, saving, Undo, backups and two tabs at once. The tests use a simulated browser and Chromium, and no other browser has been tried.
 
 With 534 points and 8,000 readings, saving one more took about a quarter of a second in desktop Chromium, and the log took 0.8 MB of the browser's roughly 5 MB.
 
