@@ -1,5 +1,5 @@
 import test_tabs { BrowserTab, css }
-import ../rules/fixtures { measure, repair, with_baselines }
+import ../rules/fixtures { measure, repair, two_streets, with_baselines }
 import ./pages { open_with, texts }
 
 with test_tabs
@@ -37,4 +37,13 @@ test "a point's line breaks at a repair, and its limit follows the new baseline"
   expect drawn(tab, ".chart .repair", "x1") == "185"
   expect drawn(tab, ".limit", "x1") == "216" and drawn(tab, ".limit", "y1") == "98.5"
   expect drawn(tab, ".dot.faded", "cx") == "154"
+}
+
+test "a home that was dark on its first visit has a chart" {
+  var book = two_streets()
+  measure(edit book, "Ana", 5, -70)
+  tab = open_with(book)
+  tab.click("Ana: Baseline only")
+  expect texts(tab, ".chart .tick") == ["−70", "−71", "−72"]
+  expect drawn(tab, ".limit", "y1") == "128"
 }
