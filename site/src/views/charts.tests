@@ -1,5 +1,7 @@
 import test_tabs { BrowserTab, css }
 import ../rules/fixtures { measure, repair, two_streets, with_baselines }
+import ../rules/levels { Level }
+import ../rules/logbook { FadeLimit }
 import ./pages { open_with, texts }
 
 with test_tabs
@@ -46,4 +48,18 @@ test "a home that was dark on its first visit has a chart" {
   tab.click("Ana: Baseline only")
   expect texts(tab, ".chart .tick") == ["−70", "−71", "−72"]
   expect drawn(tab, ".limit", "y1") == "128"
+}
+
+test "the limit is drawn below the baseline, for any level and any setting" (
+  level: Level,
+  fade_limit: FadeLimit,
+) {
+  var book = two_streets()
+  book.settings.fade_limit = fade_limit
+  measure(edit book, "Ana", 5, level)
+  tab = open_with(book)
+  tab.click("Ana: Baseline only")
+  expect drawn(tab, ".chart .dot", "cy")?.to_float() is some(baseline)
+    and drawn(tab, ".limit", "y1")?.to_float() is some(limit)
+    and 10.0 <= baseline < limit <= 128.0
 }
