@@ -11,8 +11,7 @@ import ../store
 pub view LevelChart(it: Standing) {
   first = it.readings.first() else return
   fades_at = it.baseline.map(level => level - store.book.settings.fade_limit)
-  values = it.readings.map(reading => some(reading.level)) + [fades_at]
-  chart = Plot(first.date, scene.day, values.filter_map(value => value), 150)
+  chart = Plot(first.date, scene.day, levels_and_limit(it, fades_at), 150)
   baseline_day = it.runs().last()?.first_where(reading => reading.level == it.baseline)?.date
   repairs = it.history.filter(entry => entry.is_repair() and entry.date >= first.date)
 
@@ -40,6 +39,14 @@ pub view LevelChart(it: Standing) {
       />
     }
   </Frame>
+}
+
+// The limit isn't a Level, since it may be below what a meter can show.
+fn levels_and_limit(it: Standing, fades_at: Decibels?) -> List<Decibels> {
+  var values = List<Decibels>()
+  for reading in it.readings { values.push(reading.level) }
+  if fades_at is some(limit) { values.push(limit) }
+  values
 }
 
 // Each point against its own baseline, so that neighbors that faded together run together.
