@@ -44,3 +44,15 @@ test "a reading that couldn't be saved isn't reported as logged" {
   expect tab.is_visible("Reading logged.") == not is_full
   expect tab.screen().contains("Your changes couldn't be saved") == is_full
 }
+
+test "Undo in a tab that couldn't save keeps what another tab has saved since" {
+  behind = open_with(with_baselines())
+  other = open_tab("/")
+  behind.set_storage_full(true)
+  log_reading(behind, "Ana", "25")
+  behind.set_storage_full(false)
+  log_reading(other, "Caio", "25")
+  behind.click("Undo")
+  other.reload()
+  expect texts(other, ".marker.faded .name") == ["Caio"]
+}
