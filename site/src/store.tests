@@ -1,6 +1,6 @@
 import test_tabs { open_tab, wait }
 import ./rules/fixtures { measure, with_baselines }
-import ./views/pages { log_reading, open_with, texts }
+import ./views/pages { log_reading, open_with, pick_from_menu, texts }
 
 with test_tabs
 
@@ -55,4 +55,30 @@ test "Undo in a tab that couldn't save keeps what another tab has saved since" {
   behind.click("Undo")
   other.reload()
   expect texts(other, ".marker.faded .name") == ["Caio"]
+}
+
+type Saving = log | undo | redo | start_afresh
+
+test "no way of saving writes over a reading that the tab hasn't seen" {
+  behind = open_with(with_baselines())
+  other = open_tab("/")
+  behind.set_storage_full(true)
+  for name in ["Ana", "Bia"] { log_reading(behind, name, "25") }
+  behind.click("Undo")
+  behind.set_storage_full(false)
+  log_reading(other, "Caio", "25")
+
+  match Saving.all[each(0..Saving.all.size)] {
+    :log => log_reading(behind, "Eva", "25")
+    :undo => behind.click("Undo")
+    :redo => behind.click("Redo")
+    :start_afresh => {
+      pick_from_menu(behind, "Start an empty network")
+      behind.click("Start empty")
+    }
+  }
+
+  other.reload()
+  expect texts(other, ".marker.faded .name") == ["Caio"]
+  expect behind.screen().contains("Your changes couldn't be saved")
 }
