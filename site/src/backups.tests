@@ -52,3 +52,12 @@ test "a saved log that's damaged is reported, and can be rescued" {
   tab.click("Download it before you change anything")
   expect tab.downloads()[0].text() == "half a log"
 }
+
+test "a backup can be restored over a damaged log" {
+  tab = open_tab("/")
+  tab.store(:unsent, "fiber-log", "half a log")
+  drop(tab, json.encode(with_todays(["Ana"])))
+  tab.click("Restore")
+  tab.reload()
+  expect tab.is_visible("Ana: Faded") and tab.stored(:unsent, "fiber-log.unread") == "half a log"
+}

@@ -43,18 +43,22 @@ pub fn change<R: Owned, E>(make_change: pure fn(edit Logbook) -> R fails E) -> R
 
 pub fn replace_book(other: Logbook, is_made_up: Bool) {
   @history.record(@slot.value)
-  @slot.set(Saved { book: other, is_example: is_made_up })
+  save(Saved { book: other, is_example: is_made_up })
 }
 
 pub fn undo() {
   var saved = copy @slot.value
-  if @history.undo(edit saved) { @slot.set(saved) }
+  if @history.undo(edit saved) { save(saved) }
 }
 
 pub fn redo() {
   var saved = copy @slot.value
-  if @history.redo(edit saved) { @slot.set(saved) }
+  if @history.redo(edit saved) { save(saved) }
 }
+
+// After a failed save, the slot stops hearing other tabs. Its `set` would then erase what they have
+// saved, while its `change` goes on failing.
+fn save(whole: Saved) { @slot.change(saved => saved = whole) }
 
 pub fn saved_text() -> Text { Storage.get(:unsent, storage_key) else "" }
 

@@ -63,7 +63,7 @@ test "no way of saving writes over a reading that the tab hasn't seen" {
   behind = open_with(with_baselines())
   other = open_tab("/")
   behind.set_storage_full(true)
-  for name in ["Ana", "Bia"] { log_reading(behind, name, "25") }
+  for name in ["Ana", "Bia", "Davi"] { log_reading(behind, name, "25") }
   behind.click("Undo")
   behind.set_storage_full(false)
   log_reading(other, "Caio", "25")
