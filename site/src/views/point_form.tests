@@ -1,5 +1,6 @@
 import test_tabs { BrowserTab, open_tab }
-import ./pages { fill_reading, log_reading, texts }
+import ../rules/fixtures { with_todays }
+import ./pages { fill_reading, log_reading, open_with, texts }
 
 with test_tabs
 
@@ -96,4 +97,29 @@ test "a box is added beyond another, and its exact name is found before longer o
   tab.type("Find a home or box", "caju")
   tab.press("enter")
   expect texts(tab, ".whereabouts") == ["Junction box · fed by CTO Cajueiro"]
+}
+
+test "a form that was left open doesn't take back another tab's move" {
+  (first, second) = (open_tab("/"), open_tab("/"))
+  for tab in [first, second] {
+    tab.click("Rocha: Faded")
+    choose(tab, "Edit or move")
+  }
+
+  second.type("Fed by", "CTO Jatobá")
+  second.click("Save")
+  save_as(first, "Rochas")
+  expect texts(second, ".whereabouts") == ["Rua das Pitangas, 52 · fed by CTO Jatobá"]
+  expect texts(first, "dialog [role=alert]")
+    == ["Another tab has changed this point. Cancel, and open it again."]
+}
+
+test "agreeing to remove a home doesn't remove the one that has its id in another logbook" {
+  first = open_tab("/")
+  first.click("Almeida: Faded")
+  choose(first, "Remove")
+  second = open_with(with_todays(["Ana"]))
+  first.click("Remove")
+  expect second.is_visible("Ana: Faded")
+  expect first.is_visible("Another tab has changed Almeida, so nothing was removed.")
 }

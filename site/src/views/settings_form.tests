@@ -27,3 +27,15 @@ test "limits that are blank or out of range aren't saved" {
   tab.click("Cancel")
   expect tab.is_disabled("Undo")
 }
+
+test "a form that was left open doesn't take back another tab's settings" {
+  (first, second) = (open_tab("/"), open_tab("/"))
+  for tab in [first, second] { pick_from_menu(tab, "Settings") }
+  second.type("Network name", "Vila Nova")
+  second.click("Save")
+  first.type("Days that a reading stays recent", "44")
+  first.click("Save")
+  expect texts(second, "hgroup p") == ["Vila Nova"]
+  expect texts(first, "dialog [role=alert]")
+    == ["Another tab has changed the settings. Cancel, and open them again."]
+}
