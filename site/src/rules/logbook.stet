@@ -163,21 +163,44 @@ pub spec fn is_corrected(before: Logbook, after: Logbook, id: PointId, details: 
     and after.settings == before.settings
 }
 
-pub fn Logbook.correct_point(edit self, id: PointId, details: Details) {
-  claim succeeds == network.may_correct(old @network, id, details)
-  claim if succeeds { is_corrected(old self, self, id, details) } else { identical(self, old self) }
+// `seen` is the point as the person saw it. Another tab may have changed it since, or put in
+// another logbook, where its id is some other point's.
+pub fn Logbook.correct_point(edit self, seen: Point, details: Details) {
+  claim succeeds
+    == (old @network.points.get(seen.id) == seen
+      and network.may_correct(old @network, seen.id, details))
+  claim if succeeds {
+    is_corrected(old self, self, seen.id, details)
+  } else {
+    identical(self, old self)
+  }
 
-  @network.correct(id, details)
+  @network.correct(seen.id, details)
 }
 
 // What was logged at the point goes with it.
-pub fn Logbook.remove_point(edit self, id: PointId) {
+pub fn Logbook.remove_point(edit self, seen: Point) {
+  spec points = old @network.points
+  claim succeeds
+    == (points.get(seen.id) == seen
+      and every _, point in points { point.upstream.last() != seen.id })
   claim if succeeds {
-    @entries == (old @entries).filter(entry => entry.point != id)
+    @entries == (old @entries).filter(entry => entry.point != seen.id)
   }
 
-  claim if fails { identical(self, old self) } else { not @network.points.has(id) }
+  claim if fails { identical(self, old self) } else { not @network.points.has(seen.id) }
+  claim every id, point in points { point == seen or @network.points.get(id) == point }
 
-  @network.remove(id)
-  @entries.retain(entry => entry.point != id)
+  @network.remove(seen.id)
+  @entries.retain(entry => entry.point != seen.id)
+}
+
+pub fn Logbook.change_settings(edit self, seen: Settings, settings: Settings) fails Refusal {
+  claim succeeds == (old @settings == seen)
+  claim identical(self, Logbook {
+    ..old self,
+    settings: if succeeds { settings } else { old @settings },
+  })
+
+  @settings = settings
 }

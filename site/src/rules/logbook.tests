@@ -29,7 +29,7 @@ test "an entry can be erased, and a point takes its entries with it" {
   var book = two_streets()
   for name in ["Ana", "Bia", "Caio"] { measure(edit book, name, 1, -20) }
   book.erase(2)
-  book.remove_point(id_of(book, "Caio"))
+  book.remove_point(point_named(book, "Caio"))
   expect book.entries.map(entry => entry.point) == [id_of(book, "Ana")]
 }
 

@@ -4,7 +4,7 @@ import random
 import ../drawing/glow { Glow, glow_into }
 import ./entries { Event }
 import ./findings { Cause, diagnose }
-import ./fixtures { days_ago, id_of, log_at, today }
+import ./fixtures { days_ago, id_of, log_at, point_named, today }
 import ./levels { Decibels, Level }
 import ./logbook { Logbook }
 import ./network { Details }
@@ -305,7 +305,7 @@ test "they still agree as entries are erased and homes are moved" (
       :move(home, box) => {
         place = box_count + Int(home) % (point_count - box_count)
         world.feeders[place] = box.map(pick => Int(pick) % box_count)
-        book.correct_point(id_of(book, "Point {place}"), world.details(book, place))
+        book.correct_point(point_named(book, "Point {place}"), world.details(book, place))
       }
     }
 

@@ -81,7 +81,11 @@ test "erasing a repair brings back the baselines from before it" {
 test "a home that's moved leaves its old street's repairs, and takes on those of the new one" {
   var book = with_todays(["Ana", "Davi"])
   repair(edit book, "East", 10)
-  book.correct_point(id_of(book, "Ana"), Details { name: "Ana", feeder: id_of(book, "West") })
-  book.correct_point(id_of(book, "Davi"), Details { name: "Davi", feeder: id_of(book, "East") })
+  book.correct_point(point_named(book, "Ana"), Details { name: "Ana", feeder: id_of(book, "West") })
+  book.correct_point(point_named(book, "Davi"), Details {
+    name: "Davi",
+    feeder: id_of(book, "East"),
+  })
+
   expect standing(book, "Ana").status == :faded and standing(book, "Davi").status == :baseline_only
 }

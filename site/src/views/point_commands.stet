@@ -54,7 +54,7 @@ action remove(point: Point) {
     is_destructive: true,
   )
   if not is_sure { return }
-  store.change(book => book.remove_point(point.id)) catch _ {
+  store.change(book => book.remove_point(point)) catch _ {
     toasts.show("{point.name} now feeds other points, so it stays.", kind: :error)
   }
 }

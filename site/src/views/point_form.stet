@@ -27,7 +27,7 @@ pub view PointForm(kind: Kind, fed_by: PointId?, existing: Point? = none) {
     }
 
     details = Details { name: valid_name, address: @address.trim(), feeder: @feeder }
-    save(kind, existing?.id, details) catch refusal { @problem = explain(refusal) }
+    save(kind, existing, details) catch refusal { @problem = explain(refusal) }
   }
 
   <FormDialog
@@ -52,9 +52,9 @@ pub view PointForm(kind: Kind, fed_by: PointId?, existing: Point? = none) {
   </FormDialog>
 }
 
-fn save(kind: Kind, existing: PointId?, details: Details) {
+fn save(kind: Kind, existing: Point?, details: Details) {
   match existing {
-    some(id) => store.change(book => book.correct_point(id, details))
+    some(seen) => store.change(book => book.correct_point(seen, details))
     none => _ = store.change(book => book.add_point(kind, details))
   }
 

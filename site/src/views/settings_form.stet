@@ -6,6 +6,7 @@ import ../store
 import ./form_dialog { FormDialog }
 
 pub view SettingsForm() {
+  var opened_with = store.book.settings
   var title = "{store.book.settings.title}"
   var fade_limit: FadeLimit? = store.book.settings.fade_limit
   var recent_days: RecentDays? = store.book.settings.recent_days
@@ -22,7 +23,12 @@ pub view SettingsForm() {
     }
 
     settings = Settings { title: name, fade_limit: limit, recent_days: days }
-    store.change(book => book.settings = settings)
+    seen = copy @opened_with
+    store.change(book => book.change_settings(seen, settings)) catch _ {
+      @problem = "Another tab has changed the settings. Cancel, and open them again."
+      return
+    }
+
     dialogs.close()
   }
 
