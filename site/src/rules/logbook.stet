@@ -165,6 +165,11 @@ pub spec fn is_corrected(before: Logbook, after: Logbook, id: PointId, details: 
 
 // `seen` is the point as the person saw it. Another tab may have changed it since, or put in
 // another logbook, where its id is some other point's.
+fn Logbook.check_unchanged(self, seen: Point) {
+  point = @network.points.get(seen.id) else fail Refusal.no_such_point
+  if point != seen { fail Refusal.changed_since }
+}
+
 pub fn Logbook.correct_point(edit self, seen: Point, details: Details) {
   claim succeeds
     == (old @network.points.get(seen.id) == seen
@@ -175,6 +180,7 @@ pub fn Logbook.correct_point(edit self, seen: Point, details: Details) {
     identical(self, old self)
   }
 
+  @check_unchanged(seen)
   @network.correct(seen.id, details)
 }
 
@@ -191,16 +197,20 @@ pub fn Logbook.remove_point(edit self, seen: Point) {
   claim if fails { identical(self, old self) } else { not @network.points.has(seen.id) }
   claim every id, point in points { point == seen or @network.points.get(id) == point }
 
+  @check_unchanged(seen)
   @network.remove(seen.id)
+  prove every id, point in points { id == seen.id or @network.points.get(id) == point }
+  prove every entry in @entries { entry.point == seen.id or @network.points.has(entry.point) }
   @entries.retain(entry => entry.point != seen.id)
 }
 
-pub fn Logbook.change_settings(edit self, seen: Settings, settings: Settings) fails Refusal {
+pub fn Logbook.change_settings(edit self, seen: Settings, settings: Settings) {
   claim succeeds == (old @settings == seen)
   claim identical(self, Logbook {
     ..old self,
     settings: if succeeds { settings } else { old @settings },
   })
 
+  if @settings != seen { fail Refusal.changed_since }
   @settings = settings
 }

@@ -54,7 +54,13 @@ action remove(point: Point) {
     is_destructive: true,
   )
   if not is_sure { return }
-  store.change(book => book.remove_point(point)) catch _ {
-    toasts.show("{point.name} now feeds other points, so it stays.", kind: :error)
+  store.change(book => book.remove_point(point)) catch refusal {
+    message = if refusal == :box_in_use {
+      "{point.name} now feeds other points, so it stays."
+    } else {
+      "Another tab has changed {point.name}, so nothing was removed."
+    }
+
+    toasts.show(message, kind: :error)
   }
 }
