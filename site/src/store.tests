@@ -1,6 +1,7 @@
+import json
 import test_tabs { open_tab, wait }
-import ./rules/fixtures { measure, with_baselines }
-import ./views/pages { log_reading, open_with, pick_from_menu, texts }
+import ./rules/fixtures { measure, with_baselines, with_todays }
+import ./views/pages { log_reading, open_with, open_with_text, pick_from_menu, texts }
 
 with test_tabs
 
@@ -81,4 +82,13 @@ test "no way of saving writes over a reading that the tab hasn't seen" {
   other.reload()
   expect texts(other, ".marker.faded .name") == ["Caio"]
   expect behind.screen().contains("Your changes couldn't be saved")
+}
+
+test "Erase takes the right reading from a saved log in which two share an id" {
+  tab = open_with_text(
+    json.encode(with_todays(["Ana"])).replace(`"id":9,"point"`, `"id":1,"point"`)
+  )
+  tab.click("Ana: Faded")
+  tab.click("Erase the reading at Ana of Mar 1, 2027")
+  expect tab.is_visible("Ana: No recent reading") and tab.is_visible("Trunk: No recent reading")
 }

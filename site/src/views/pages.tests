@@ -4,9 +4,12 @@ import test_tabs { BrowserTab, css, open_tab }
 import ../rules/logbook { Logbook }
 
 // Opens the page with a logbook already saved.
-pub fn open_with(book: Logbook) -> BrowserTab {
+pub fn open_with(book: Logbook) -> BrowserTab { open_with_text(json.encode(book)) }
+
+// The same, for JSON that the page itself wouldn't write.
+pub fn open_with_text(book: Str) -> BrowserTab {
   tab = open_tab("/")
-  tab.store(:unsent, "fiber-log", "\{\"book\":{json.encode(book)},\"is_example\":false}")
+  tab.store(:unsent, "fiber-log", "\{\"book\":{book},\"is_example\":false}")
   tab
 }
 
