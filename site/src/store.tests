@@ -1,6 +1,6 @@
 import json
 import test_tabs { open_tab, wait }
-import ./rules/fixtures { measure, with_baselines, with_todays }
+import ./rules/fixtures { measure, two_streets, with_baselines, with_todays }
 import ./views/pages { log_reading, open_with, open_with_text, pick_from_menu, texts }
 
 with test_tabs
@@ -91,4 +91,29 @@ test "Erase takes the right reading from a saved log in which two share an id" {
   tab.click("Ana: Faded")
   tab.click("Erase the reading at Ana of Mar 1, 2027")
   expect tab.is_visible("Ana: No recent reading") and tab.is_visible("Trunk: No recent reading")
+}
+
+const visited: List<Text> = ["Ana", "Bia", "Davi"]
+type SmallId = Int where 1 <= it <= 3
+
+test "whatever ids were saved, each entry stays itself, and the log can be backed up" (
+  ids: [SmallId; 3],
+  erased: SmallId,
+) {
+  var saved = two_streets()
+  for name in visited { measure(edit saved, name, 0, -20) }
+  var text = json.encode(saved)
+  for i, entry in saved.entries {
+    text = text.replace("{entry.id},\"point\":{entry.point}", "{ids[i]},\"point\":{entry.point}")
+  }
+
+  name = visited[erased - 1]
+  tab = open_with_text(text)
+  tab.click("{name}: Baseline only")
+  tab.click("Erase the reading at {name} of Mar 1, 2027")
+  expect texts(tab, ".marker.baseline_only .name") == visited.filter(other => other != name)
+
+  pick_from_menu(tab, "Back up or restore")
+  tab.click("Download a backup")
+  expect json.try_decode<Logbook>(tab.downloads()[0].text())?.has_distinct_ids() == true
 }
