@@ -13,6 +13,13 @@ const most_undo_steps = 50
 data Saved { book: Logbook, is_example: Bool }
 Saved is Json
 
+// A log that repeats an id is mended and not refused, since it may be the only copy.
+fn read_saved(text: Str) -> Saved? {
+  var saved = try json.try_decode<Saved>(text)
+  if not saved.book.has_distinct_ids() { saved.book.renumber() }
+  saved
+}
+
 pub var today = wall_clock().0
 
 var history = History<Saved>.new(max_steps: most_undo_steps)
@@ -22,6 +29,7 @@ var history = History<Saved>.new(max_steps: most_undo_steps)
 live slot = storage.slot(
   storage_key,
   Saved { book: example.logbook_on(@today), is_example: true },
+  from_text: read_saved,
   area: :unsent,
   on.outside_change: @history.clear(),
 )

@@ -122,6 +122,17 @@ pub fn Logbook.has_distinct_ids(self) -> Bool {
   true
 }
 
+// Gives every entry an id of its own.
+pub fn Logbook.renumber(edit self) {
+  claim @entries.all_distinct(entry => entry.id)
+  claim @entries.size == (old @entries).size
+  claim every at, entry in old @entries { @entries[at] == Entry { ..entry, id: @entries[at].id } }
+  claim identical(@network, old @network) and @settings == old @settings
+
+  @entries = List.filled_by(@entries.size, at => Entry { ..@entries[at], id: at + 1 })
+  @next_id = @entries.size + 1
+}
+
 // The entry that was at `at` has gone, and nothing else has changed.
 pub spec fn is_erased_at(before: Logbook, after: Logbook, at: Int) -> Bool {
   0 <= at < before.entries.size
