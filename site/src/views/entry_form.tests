@@ -1,6 +1,7 @@
-import test_tabs { open_blank_tab, open_tab }
+import json
+import test_tabs { BrowserTab, css, open_blank_tab, open_tab }
 import ../rules/fixtures { days_ago, log_at, measure, with_baselines }
-import ./pages { fill_reading, log_reading, open_with, texts }
+import ./pages { fill_reading, log_reading, open_with, open_with_text, texts }
 
 with test_tabs
 
@@ -135,4 +136,18 @@ test "a reading on either side of a repair's minute is saved as it was previewed
   tab.press("enter")
   expect texts(tab, ".history .outcome")[1] == saved
   expect texts(tab, ".history .outcome.danger").size == Int(is_alarming)
+}
+
+// A backup that was merged by hand can have two points of one name. Davi's id is 7.
+fn open_with_davi_named(name: Str) -> BrowserTab {
+  open_with_text(json.encode(with_baselines()).replace("Davi", name))
+}
+
+test "a reading at the second of two homes with one name isn't logged at the first" {
+  tab = open_with_davi_named("Ana")
+  tab.click(css("#marker-7"))
+  tab.click("Log a reading here")
+  tab.type("Level in dBm", "25")
+  tab.click("Save")
+  expect tab.attribute(css(".marker.faded"), "id") == "marker-7"
 }
