@@ -151,3 +151,23 @@ test "a reading at the second of two homes with one name isn't logged at the fir
   tab.click("Save")
   expect tab.attribute(css(".marker.faded"), "id") == "marker-7"
 }
+
+type Choosing = on_the_map | from_the_list | by_typing
+
+test "an entry goes to the point that was chosen, whatever it's called, or else nowhere" {
+  name = each("Davi", " Davi ", "Ana", "ÁNA")
+  how = Choosing.all[each(0..Choosing.all.size)]
+  is_shared = not name.contains("Davi")
+  tab = open_with_davi_named(name)
+  if how == :on_the_map { tab.click(css("#marker-7")) }
+  tab.click("Log repair")
+  if how != :on_the_map { tab.type("Repaired at, or on the cable into", name) }
+  if how == :from_the_list { tab.click(css("dialog [role=option]:last-child")) }
+  tab.click("Save")
+
+  if is_shared and how == :by_typing {
+    expect texts(tab, "dialog [role=alert]") == ["Choose a home or a box from the list."]
+  } else {
+    expect tab.attribute(css(".marker.repaired"), "id") == "marker-7"
+  }
+}
