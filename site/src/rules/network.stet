@@ -93,6 +93,15 @@ pub fn Network.named(self, name: Str) -> PointId? {
   none
 }
 
+// The point that a person means by `typed`, having last picked `picked`. A backup may repeat a
+// name, and then only a pick can tell those points apart.
+pub fn Network.meant_by(self, typed: Str, picked: PointId?) -> PointId? {
+  if picked is some(id) and @points.get(id) is some(point) and point.name == typed { return id }
+  wanted = text_search.fold(typed.trim())
+  [only] = @points.values().filter(it => text_search.fold(it.name.trim()) == wanted) else return none
+  only.id
+}
+
 fn Network.route_through(self, feeder: PointId?) -> List<PointId> {
   id = feeder else return []
   box = @points.get(id) else fail Refusal.no_such_point

@@ -24,13 +24,14 @@ const earliest_year = 1980
 
 pub view EntryForm(is_repair: Bool, start_at: PointId?) {
   var name = start_at.map(id => "{store.book.network.name_of(id)}") else ""
+  var picked = start_at
   var level = ""
   var date: Date? = store.wall_clock().0
   var time_of_day: TimeOfDay? = store.wall_clock().1
   var note = ""
   var mistake: Mistake? = none
 
-  live point = store.book.network.named(@name)
+  live point = store.book.network.meant_by(@name, @picked)
   live draft: Entry? = some(filled_in()) catch _ { none }
 
   fn filled_in() -> Entry {
@@ -67,7 +68,10 @@ pub view EntryForm(is_repair: Bool, start_at: PointId?) {
       <PointPicker
         text={edit @name}
         autofocus={start_at is none}
-        on.pick={if not is_repair { Window.focus("level") }}
+        on.pick={
+          @picked = value.id
+          if not is_repair { Window.focus("level") }
+        }
       />
     </label>
     if is_repair {
