@@ -30,3 +30,22 @@ test "a loss across a repair is judged by the limit that's set" {
   expect texts(open_with(book), ".loose-ends p")
     == ["Ana is still 1.0 dB below its best from before the repair."]
 }
+
+test "a loss is still listed after a second repair that didn't work" {
+  var book = with_baselines()
+  for (place, days) in [("East", 5), ("Ana", 2)] {
+    repair(edit book, place, days)
+    measure(edit book, "Ana", days, -25)
+  }
+
+  expect texts(open_with(book), ".loose-ends p")
+    == ["Ana is still 5.0 dB below its best from before the repair."]
+}
+
+test "a loss that a repair left is still listed once that visit is old" {
+  var book = with_baselines()
+  repair(edit book, "Ana", 31)
+  measure(edit book, "Ana", 31, -25)
+  expect texts(open_with(book), ".loose-ends p")
+    == ["Ana was still 5.0 dB below its best from before the repair on Jan 29, 2027."]
+}
