@@ -89,3 +89,23 @@ test "a home that's moved leaves its old street's repairs, and takes on those of
 
   expect standing(book, "Ana").status == :faded and standing(book, "Davi").status == :baseline_only
 }
+
+type Days = Int where 0 <= it <= 40
+data Attempt { days_later: Days, is_at_home: Bool, levels: List<Level> }
+
+test "however many repairs are tried, and however long ago, what's still lost is known" (
+  attempts: List<Attempt>,
+  days_since: Days,
+) {
+  var book = two_streets(), days = attempts.sum(it => it.days_later) + days_since
+  measure(edit book, "Ana", days + 2, 10)
+  measure(edit book, "Ana", days + 1, -25)
+  for attempt in attempts {
+    days -= attempt.days_later
+    repair(edit book, if attempt.is_at_home { "Ana" } else { "East" }, days)
+    for level in attempt.levels { measure(edit book, "Ana", days, level) }
+  }
+
+  last = attempts.last()?.levels.last()
+  expect standing(book, "Ana").loss_across_repair() == last.map(level => 10 - level)
+}
