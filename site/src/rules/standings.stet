@@ -45,10 +45,14 @@ pub fn Standing.was_faded(self) -> Bool { @status == :out_of_date and @latest?.v
 // A new baseline would hide a repair that didn't work. So while the point has only that, this says
 // how far it is below the best of the readings before the repair.
 pub fn Standing.loss_across_repair(self) -> Decibels? {
-  if @status != :baseline_only { return none }
+  last = try @latest
+  if last.verdict != :first { return none }
   runs = @runs()
-  before = try runs[..runs.size - 1].last_where(run => not run.is_empty())
-  try before.map(reading => reading.level).max() - (try @latest).level
+
+  // Several repairs may be tried in turn, so this goes back to when the point was last judged.
+  from = runs.find_last_where(run => run.any(reading => reading.verdict != :first)) else 0
+  before = runs[from..runs.size - 1].flat_map(run => run)
+  try before.map(reading => reading.level).max() - last.level
 }
 
 // Its readings, divided at each repair.

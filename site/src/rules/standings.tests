@@ -109,3 +109,14 @@ test "however many repairs are tried, and however long ago, what's still lost is
   last = attempts.last()?.levels.last()
   expect standing(book, "Ana").loss_across_repair() == last.map(level => 10 - level)
 }
+
+test "a level that the point has since been judged by isn't held against a later repair" {
+  var book = with_baselines()
+  repair(edit book, "East", 80)
+  for days in [80, 60] { measure(edit book, "Ana", days, -23) }
+  expect standing(book, "Ana").loss_across_repair() is none
+  repair(edit book, "Ana", 1)
+  measure(edit book, "Ana", 1, -23.5)
+  expect standing(book, "Ana").loss_across_repair() == 0.5
+  expect standing(book, "Eva").loss_across_repair() is none
+}

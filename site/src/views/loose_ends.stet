@@ -17,11 +17,17 @@ pub view LooseEnds() {
 }
 
 fn remark_on(it: Standing) -> Text? {
+  read_on = (try it.latest).date
   if it.was_faded() {
-    return "had faded by {locale.date((try it.latest).date)}, which is too long ago to count."
+    return "had faded by {locale.date(read_on)}, which is too long ago to count."
   }
 
   loss = try it.loss_across_repair()
   if loss < store.book.settings.fade_limit { return none }
-  "is still {figure(loss)} dB below its best from before the repair."
+  shortfall = "{figure(loss)} dB below its best from before the repair"
+  if it.status == :out_of_date {
+    "was still {shortfall} on {locale.date(read_on)}."
+  } else {
+    "is still {shortfall}."
+  }
 }
