@@ -65,3 +65,13 @@ test "an empty log says so" {
   tab.click(role(:tab, "Log"))
   expect tab.is_visible("Nothing has been logged yet.")
 }
+
+test "a reading that was logged while the clock ran ahead can be seen and erased" {
+  var book = two_streets()
+  log_at(edit book, "Ana", -366, 8, :reading(-20))
+  tab = open_with(book)
+  tab.click(role(:tab, "Log"))
+  expect texts(tab, "tbody .badge") == ["Baseline"]
+  tab.click("Erase the reading at Ana of Mar 1, 2028")
+  expect tab.is_visible("Nothing has been logged yet.")
+}
