@@ -2,6 +2,7 @@ import csv
 import test_tabs { css, open_tab, role }
 import ../rules/fixtures { log_at, two_streets, with_todays }
 import ../rules/logbook { Logbook }
+import ../rules/model { busy_world }
 import ./pages { open_with, texts }
 
 with test_tabs
@@ -74,4 +75,14 @@ test "a reading that was logged while the clock ran ahead can be seen and erased
   expect texts(tab, "tbody .badge") == ["Baseline"]
   tab.click("Erase the reading at Ana of Mar 1, 2028")
   expect tab.is_visible("Nothing has been logged yet.")
+}
+
+test "today's spreadsheet has every entry, whatever its date" {
+  book = busy_world(each(0..4)).to_logbook()
+  tab = open_with(book)
+  tab.click(role(:tab, "Log"))
+  tab.click("Download CSV")
+  rows = csv.rows(tab.downloads()[0].text(), ',')[1..].reversed()
+  expect rows.map(cells => "{cells[0]} {cells[2]} {cells[5] == "Repair"}")
+    == book.entries.map(it => "{it.date} {book.network.name_of(it.point)} {it.is_repair()}")
 }
