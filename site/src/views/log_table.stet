@@ -6,6 +6,7 @@ import extra/data_table { DataTable, column }
 import ../log_rows { LogRow, rows_until, to_csv }
 import ../rules/levels { signed }
 import ../rules/readings { Verdict }
+import ../rules/standings { survey }
 import ../scene
 import ../store
 import ./parts { EraseButton, PointLink }
@@ -20,7 +21,11 @@ pub view LogTable() {
     column("note", "Note", cell_class: "wrap"),
     data_table.actions_column("Erase"),
   ]
-  live rows = rows_until(store.book, scene.all, scene.day)
+
+  // A clock that was wrong can leave entries after today. They don't count yet, but are listed.
+  live last_day = if scene.is_past { scene.day } else { max(scene.day, store.book.entries.last()?.date else scene.day) }
+  live all = if @last_day == scene.day { scene.all } else { survey(store.book, @last_day) }
+  live rows = rows_until(store.book, @all, @last_day)
   live table = data_table.table(@rows, row => "{row.id}", @columns, default_sort: "-position")
 
   <div class="card">
