@@ -171,3 +171,12 @@ test "an entry goes to the point that was chosen, whatever it's called, or else 
     expect tab.attribute(css(".marker.repaired"), "id") == "marker-7"
   }
 }
+
+test "a weaker reading on a first visit isn't said to set the baseline" {
+  tab = open_tab("/")
+  log_reading(tab, "Esteves", "12.4")
+  fill_reading(tab, "Esteves", "21.4")
+  expect texts(tab, ".preview") == [
+    "−21.4 dBm has no earlier day to be compared with. That day's stronger −12.4 stays the baseline, unless you erase it.",
+  ]
+}
