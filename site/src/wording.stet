@@ -2,7 +2,7 @@
 import locale
 import ./rules/advice { Suggestion, finding_if_faded, would_clear }
 import ./rules/findings { Cause, Finding, faded_count, uncleared_route }
-import ./rules/levels { Decibels, signed }
+import ./rules/levels { Decibels, Level, signed }
 import ./rules/network { Point, PointId }
 import ./rules/readings { Reading }
 import ./rules/standings { Standing, standing_at }
@@ -100,10 +100,20 @@ pub fn if_normal(all: [Standing], suggestion: Suggestion) -> Text {
   "Clears {cable_names(all, cables)}."
 }
 
-pub fn verdict(reading: Reading, fade_limit: Decibels) -> Text {
+fn first_verdict(level: Level, rival: Level?) -> Text {
+  start = "{signed(level)} dBm has no earlier day to be compared with"
+  if rival is some(best) and best > level {
+    return "{start}. That day's stronger {signed(best)} stays the baseline, unless you erase it."
+  }
+
+  "{start}, so it sets the baseline."
+}
+
+// `rival` is the baseline that the day would leave without this reading.
+pub fn verdict(reading: Reading, rival: Level?, fade_limit: Decibels) -> Text {
   level = "{signed(reading.level)} dBm"
   (some(baseline), some(change)) = (reading.baseline, reading.change())
-    else return "{level} has no earlier day to be compared with, so it sets the baseline."
+    else return first_verdict(reading.level, rival)
   comparison = "{level} is {signed(change)} dB from its baseline of {signed(baseline)}."
   if change >= fade_limit {
     return "{comparison} Check the number, or log the repair first."

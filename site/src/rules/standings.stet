@@ -226,3 +226,10 @@ pub fn preview(book: Logbook, entry: Entry) -> Reading? {
   earlier = book.history(point, entry.date).filter(other => other.order() <= entry.order())
   reading_at(earlier + [entry], earlier.size, book.settings.fade_limit)
 }
+
+// The baseline that the entry's day would leave without it, up to the next repair.
+pub fn baseline_without(book: Logbook, entry: Entry) -> Level? {
+  history = book.history(try book.network.points.get(entry.point), entry.date)
+  end = history.find_where(it => it.is_repair() and it.order() > entry.order()) else history.size
+  baseline_for(history[..end], try entry.date.plus_days(1))
+}

@@ -5,7 +5,7 @@ import ../dialogs
 import ../rules/entries { Entry, Event }
 import ../rules/levels { parse_level, signed }
 import ../rules/network { PointId }
-import ../rules/standings { preview }
+import ../rules/standings { baseline_without, preview }
 import ../store
 import ../wording
 import ./form_dialog { FormDialog }
@@ -106,8 +106,8 @@ view ReadingPreview(entry: Entry?) {
     class.danger={@reading?.verdict == :faded}
     class.success={@reading?.verdict == :normal}
   >
-    if @reading is some(it) {
-      {wording.verdict(it, store.book.settings.fade_limit)}
+    if @reading is some(it) and entry is some(draft) {
+      {wording.verdict(it, baseline_without(store.book, draft), store.book.settings.fade_limit)}
     } else {
       "You can leave out the minus sign: 21,4 is read as −21.4."
     }
