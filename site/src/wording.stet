@@ -112,8 +112,8 @@ fn first_verdict(level: Level, rival: Level?) -> Text {
 // `rival` is the baseline that the day would leave without this reading.
 pub fn verdict(reading: Reading, rival: Level?, fade_limit: Decibels) -> Text {
   level = "{signed(reading.level)} dBm"
-  (some(baseline), some(change)) = (reading.baseline, reading.change())
-    else return first_verdict(reading.level, rival)
+  (some(baseline), some(change)) =
+    (reading.baseline, reading.change()) else return first_verdict(reading.level, rival)
   comparison = "{level} is {signed(change)} dB from its baseline of {signed(baseline)}."
   if change >= fade_limit {
     return "{comparison} Check the number, or log the repair first."

@@ -98,7 +98,8 @@ pub fn Network.named(self, name: Str) -> PointId? {
 pub fn Network.meant_by(self, typed: Str, picked: PointId?) -> PointId? {
   if picked is some(id) and @points.get(id) is some(point) and point.name == typed { return id }
   wanted = text_search.fold(typed.trim())
-  [only] = @points.values().filter(it => text_search.fold(it.name.trim()) == wanted) else return none
+  [only] =
+    @points.values().filter(it => text_search.fold(it.name.trim()) == wanted) else return none
   only.id
 }
 

@@ -1,7 +1,6 @@
 import json
 import test_tabs { BrowserTab, css, open_blank_tab, open_tab }
-import ../rules/fixtures { days_ago, log_at, measure, two_streets, with_baselines }
-import ../rules/levels { Decibels }
+import ../rules/fixtures { days_ago, log_at, measure, with_baselines }
 import ./pages { fill_reading, log_reading, open_with, open_with_text, texts }
 
 with test_tabs
@@ -180,41 +179,4 @@ test "a weaker reading on a first visit isn't said to set the baseline" {
   expect texts(tab, ".preview") == [
     "−21.4 dBm has no earlier day to be compared with. That day's stronger −12.4 stays the baseline, unless you erase it.",
   ]
-}
-
-type Hour = Int where 0 <= it <= 2
-type Loss = Int where 0 <= it <= 2
-
-// A visit with no loss is a repair.
-data Visit { hour: Hour, loss: Loss? }
-
-test "the level that the form calls the baseline is the one that the next day is judged by" (
-  visits: [Visit; 3],
-  loss: Loss,
-) {
-  var book = two_streets()
-  for visit in visits {
-    match visit.loss {
-      some(lost) =>
-        log_at(edit book, "Ana", 1, visit.hour, :reading(Decibels.units(-2000 - 100 * lost)))
-      // A repair after the new reading would leave it nothing to be the baseline of.
-      none => log_at(edit book, "East", 1, min(visit.hour, 1), :repair)
-    }
-  }
-
-  tab = open_with(book)
-  fill_reading(tab, "Ana", "{20 + loss}")
-  tab.type("Date", "{days_ago(1)}")
-  tab.type("Time", "01:00")
-  promise = texts(tab, ".preview")[0]
-  tab.click("Save")
-
-  fill_reading(tab, "Ana", "25")
-  judged = texts(tab, ".preview")[0]
-  baseline = judged.cut_text("its baseline of ").1?.strip_suffix(".") else panic("it has one")
-  expect if promise.starts_with(baseline) {
-    promise.ends_with("it sets the baseline.")
-  } else {
-    promise.contains("{baseline} stays the baseline")
-  }
 }

@@ -23,7 +23,12 @@ pub view LogTable() {
   ]
 
   // A clock that was wrong can leave entries after today. They don't count yet, but are listed.
-  live last_day = if scene.is_past { scene.day } else { max(scene.day, store.book.entries.last()?.date else scene.day) }
+  live last_day = if scene.is_past {
+    scene.day
+  } else {
+    max(scene.day, store.book.entries.last()?.date else scene.day)
+  }
+
   live all = if @last_day == scene.day { scene.all } else { survey(store.book, @last_day) }
   live rows = rows_until(store.book, @all, @last_day)
   live table = data_table.table(@rows, row => "{row.id}", @columns, default_sort: "-position")
