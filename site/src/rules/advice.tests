@@ -1,6 +1,7 @@
 import ./findings { diagnose, is_cleared }
-import ./fixtures { measure, repair, today, two_streets, with_baselines, with_todays }
+import ./fixtures { log_at, measure, repair, today, two_streets, with_baselines, with_todays }
 import ./logbook { Logbook }
+import ./model { busy_world }
 import ./network { Details }
 import ./standings { survey }
 
@@ -91,4 +92,23 @@ test "a long run of unknown cables is split in the middle" {
   for point in book.network.points.values() { measure(edit book, point.name, 100, -20) }
   measure(edit book, "Farm", 0, -24)
   expect advice_for(book)[0] == "narrow_down Box 3"
+}
+
+test "suggestions keep their promises on generated networks, with repairs and any limits" (
+  seed: u32,
+) {
+  book = busy_world(seed).to_logbook()
+  all = survey(book, today)
+  for it in advise(all, diagnose(all)).filter(it => it.purpose == :narrow_down) {
+    baseline = standing_at(all, it.point.id).baseline else panic("nothing else can decide it")
+    deciding = baseline - book.settings.fade_limit
+    var if_faded = copy book, if_normal = copy book
+    log_at(edit if_faded, it.point.name, 0, 9, :reading(deciding))
+    log_at(edit if_normal, it.point.name, 0, 9, :reading(deciding + 0.01))
+    expect diagnose(survey(if_faded, today)).has(finding_if_faded(all, it.point))
+
+    cables = would_clear(all, standing_at(all, it.about).point, it.point)
+    expect not cables.is_empty()
+      and cables.all(cable => is_cleared(survey(if_normal, today), cable))
+  }
 }
