@@ -6,6 +6,15 @@ A technician's log of optical readings. It compares each home and junction box w
     stet test           # runs the tests
     stet prove          # proves the claims
 
+## Questions for the owner
+
+The rules as written allow each of these, and each can send a technician to the wrong place or keep them from the right one. Please decide them before a release.
+
+1. **Should a home whose repair didn't work clear its street?** Say three homes are 5 dB down, and one has its drop repaired in vain. Its next day's reading is normal against its new baseline, so the street's cable is cleared, the other two drops are blamed, and the home leaves **Worth another look**. A home that's connected after the fading does the same. The alternative is that a normal reading counts only if its baseline is older than its neighbors' fading.
+2. **Should a normal reading hold back the blame after its point has faded or been repaired?** It does, so a street that's all 6 dB down can stay **On hold** for up to 30 days. The alternative is to count only each point's latest reading.
+3. **Should a normal reading from before the fading put the blame on the homes?** While it's recent, each home that has faded since is a suspect of its own, though the page asks for that reading again. The alternative is to put the cable on hold.
+4. **Does moving a home correct the drawing, or record a new cable?** It corrects the drawing, so a reading taken on the old street clears the new one, or holds it if a repair is logged too. The alternative is to date each move, which changes what's saved.
+
 ## Using it
 
 The first visit opens a made-up neighborhood. **Start my own network** clears it, and you add your own boxes and homes.
@@ -15,6 +24,7 @@ The first visit opens a made-up neighborhood. **Start my own network** clears it
 - **Read next** names the most useful next reading. If that would narrow down a fault, it gives the level that decides it, and what follows either way.
 - The **timeline** shows what was known on any earlier day, or replays the whole log.
 - The log is kept only in this browser. The menu has backups and settings, and the **Log** tab has a CSV download.
+- Tabs share the log. A change to a point or to the settings is refused if another tab has changed them since it was begun.
 
 ## The rules
 
@@ -29,7 +39,8 @@ The spec leaves these open, so they're decided here.
 - Of several cables that could be blamed, the suspect is the one that explains the most faded points, and then the one nearest to them.
 - A faded home that no shared cable explains is the suspect itself. A faded box alone isn't blamed.
 - The next reading is the one that most evenly splits the places where a fault could be, weighted by the homes at stake.
-- A loss that has aged out, or that's still there on the first visit after a repair, is listed under **Worth another look**.
+- A loss that has aged out, or that's still there on the first visit after a repair, is listed under **Worth another look**. The second kind is listed after each further repair that fails, and goes once the point is read on a later day with no repair between.
+- An entry dated after today, as a wrong clock leaves, is listed in the **Log** and doesn't count until its day.
 - Moving a point corrects the drawing, for the past too. It keeps its own entries, and the repairs that count for it are those on its new route.
 
 ## What's proved
@@ -39,10 +50,11 @@ These hold for every network, log, day and setting. They're about the functions 
 - **Faded and normal.** A reading has faded exactly when it's at least the limit below one from an earlier day, with no repair between them. It's normal exactly when it has such a reading to be compared with, and hasn't faded. The rules below use these definitions, which don't call the code that judges a reading.
 - **Rule 1** holds, from the log's entries through to the findings. A faded point beyond a cable that meets the rule is always traced to a shared cable, and no other that meets the rule on its route explains more. A home is blamed only if it has faded, and every cable that it shares with another faded point has a normal point beyond it. Every faded point is traced to a finding, and nothing else is reported.
 - **Rule 2.** A point is normal, or faded, exactly when its latest reading says so, is recent, and has no repair after it. Otherwise it's unknown, and the right one of the four reasons is given. Only a normal point clears a cable, and one that has never been measured holds back no blame.
-- **Rule 3.** Once a repair is logged, even late, a point beyond it gets its baseline, and is faded or normal, only by the entries after the repair. Nothing changes for any other point, or for an earlier day. A normal reading from before the repair still holds back the blame, as decided above.
+- **Rule 3.** Once a repair is logged, even late, a point beyond it gets its baseline, and is faded or normal, only by the entries after the repair. No other point's status or baseline changes, nor any on an earlier day, though the blame for a neighbor's fading may move. A normal reading from before the repair still holds back the blame, as decided above.
 - **Histories.** A point's history is exactly its own readings and the repairs that it's beyond, oldest first. A new entry goes after those of the same minute. The baseline is the strongest reading from an earlier day with no repair after it.
-- **Erasing** takes out one entry, with the id that's given, and changes nothing for a point whose history didn't have it. Erasing what was just logged puts every point back as it stood.
-- **Correcting a point** changes no entry, and no other point's standing. A moved point follows the repairs on its new route, and one that's only renamed keeps its status and baseline. A valid correction is accepted, and a refused one changes nothing. Every point is always fed by a box or the head end.
+- **Erasing** takes out one entry, with the id that's given, and changes the standing of no point whose history didn't have it. Erasing what was just logged puts every point back as it stood.
+- **Correcting a point** changes no entry, and no other point's standing. A moved point follows the repairs on its new route, and one that's only renamed keeps its status and baseline. A correction is accepted exactly when it's valid and the point is still as it was seen, and a refused one changes nothing. Every point is always fed by a box or the head end.
+- **Removing a point** is accepted exactly when it's still as it was seen and feeds nothing, and takes no other point or its entries. **Changing the settings** is accepted exactly when they're still as they were seen.
 - **The preview** has the baseline and the verdict that the reading gets when it's saved to the same log, on its own day and every later one.
 - **The map.** A cable's look is "Suspect" exactly when it's blamed, "Normal light" exactly when a point beyond it is normal, and "Unknown" exactly when all beyond it are unknown. Only a blamed cable has a shaded branch, and that covers every point beyond it that has been laid out.
 
@@ -51,7 +63,7 @@ It's also proved, on Stet's experimental model of pages, that starting afresh, l
 ## What's checked at run time
 
 - A saved log or a backup is read only if its network is a tree, its entries are in order and at points that exist, and its levels and limits are in range.
-- A backup is also refused if two of its entries share an id. The page itself is proved never to give a new entry an id that's in use.
+- A backup is also refused if two of its entries share an id. A saved log like that is renumbered as it's read, which is proved to change only the ids. The page itself is proved never to give a new entry an id that's in use.
 
 ## What's only tested
 
@@ -60,10 +72,10 @@ A separate, slow model is compared with every status, baseline, finding and cabl
 - Which cable is the suspect when several explain as much, and which finding a faded point gets when no shared cable can be blamed. The model checks both.
 - That the views hand the rules the right log, day and entry, and draw what comes back. No proof says what a view draws.
 - That every point has a place on the map, and that a shaded branch touches no other point's marker. Both are tried on generated networks.
-- The choice of the next reading, the order of the findings, **Worth another look**, and when two names count as the same. What a suggestion promises is checked by logging that reading.
+- The choice of the next reading, the order of the findings, **Worth another look**, when two names count as the same, and which point a name in a form means. What a suggestion promises is checked by logging that reading.
 - The page's wording, its forms, saving, Undo, backups and two tabs at once. The tests use a simulated browser and Chromium, and no other browser has been tried.
 
-With 534 points and 8,000 readings, saving one more took about a quarter of a second in desktop Chromium, and the log took 0.8 MB of the browser's roughly 5 MB.
+With 534 points and 8,000 readings, saving one more took about a quarter of a second in desktop Chromium, and the log took 0.8 MB of the browser's roughly 5 MB. With 2,128 points and 21,000 readings, it took 1.5 to 2 seconds, and 2.3 MB.
 
 ## Stet's parts
 
