@@ -30,6 +30,24 @@ pub fn with_baselines() -> Logbook {
   book
 }
 
+// A longer street, with every point read at -20 dBm a hundred days ago, unless it's `unread`.
+//
+//     CEO ─┬─ CTO1 ─── A, B, C, D
+//          └─ CTO2 ─── E, F
+pub fn lettered_streets(unread: [Str] = []) -> Logbook {
+  var book = Logbook()
+  trunk = book.add_point(:box, Details { name: "CEO" })
+  first = book.add_point(:box, Details { name: "CTO1", feeder: trunk })
+  for name in ["A", "B", "C", "D"] { _ = book.add_point(:home, Details { name, feeder: first }) }
+  second = book.add_point(:box, Details { name: "CTO2", feeder: trunk })
+  for name in ["E", "F"] { _ = book.add_point(:home, Details { name, feeder: second }) }
+  for point in book.network.points.values() {
+    if not unread.has(point.name) { measure(edit book, point.name, 100, -20) }
+  }
+
+  book
+}
+
 pub fn id_of(book: Logbook, name: Str) -> PointId {
   book.network.named(name) else panic("no point is named {name}")
 }

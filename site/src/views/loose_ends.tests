@@ -1,5 +1,7 @@
 import test_tabs { open_tab }
-import ../rules/fixtures { measure, repair, with_baselines }
+import ../rules/fixtures { lettered_streets, measure, repair, with_baselines }
+import ../rules/levels { Level }
+import ../rules/logbook { Logbook }
 import ./pages { open_with, texts }
 
 with test_tabs
@@ -48,4 +50,28 @@ test "a loss that a repair left is still listed once that visit is old" {
   measure(edit book, "Ana", 31, -25)
   expect texts(open_with(book), ".loose-ends p")
     == ["Ana was still 5.0 dB below its best from before the repair on Jan 29, 2027."]
+}
+
+// A's drop was repaired in vain 40 days ago, and it has been read once since that day.
+fn read_again(days: Int, level: Level) -> Logbook {
+  var book = lettered_streets()
+  repair(edit book, "A", 40)
+  measure(edit book, "A", 40, -25)
+  measure(edit book, "A", days, level)
+  book
+}
+
+test "a failed repair is listed until the point is read more than 30 days after that visit" {
+  expect texts(open_with(read_again(10, -25)), ".loose-ends p")
+    == ["A is still 5.0 dB below its best from before the repair."]
+  expect texts(open_with(read_again(9, -25)), ".loose-ends p").is_empty()
+  expect texts(open_with(read_again(10, -21.99)), ".loose-ends p").is_empty()
+}
+
+test "a second failed repair is held against the best from before the first" {
+  var book = read_again(10, -25)
+  repair(edit book, "A", 0)
+  measure(edit book, "A", 0, -25)
+  expect texts(open_with(book), ".loose-ends p")
+    == ["A is still 5.0 dB below its best from before the repair."]
 }
