@@ -1,6 +1,6 @@
 import test_tabs { css }
 import ./rules/fixtures { id_of }
-import ./rules/levels { signed }
+import ./rules/levels { figure, signed }
 import ./rules/model { age_step, busy_world, first_seeds, places }
 import ./views/pages { open_with, texts }
 import ./wording
@@ -22,6 +22,12 @@ test "the page shows what the model says, on any day and with any limits" {
     expect texts(tab, "#marker-{id} .change").first()
       == world.recent_change(place).map(change => "{signed(change)} dB")
     expect tab.attribute(css("#cable-{id}"), "class") == "cable {world.look(place).name}"
+
+    remark = texts(tab, ".loose-ends p").first_where(it => it.starts_with("Point {place} ")) else ""
+    expect match world.shortfall(place) {
+      some(loss) => remark.contains("still {figure(loss)} dB below")
+      none => not remark.contains("below")
+    }
 
     badges = texts(tab, ".finding:has([aria-label$='Point {place}']) .badge")
     expect badges.first() == world.cause(place).map(cause => "{wording.cause_label(cause)}")

@@ -104,6 +104,26 @@ fn World.baseline(self, place: Int) -> Level? {
   level_for(try counted.filter_map(i => @visits[i].loss).min())
 }
 
+fn World.readings_since_repair(self, place: Int) -> List<Int> {
+  @readings_at(place).filter(i => not @past().any(j => @resets(j, place) and @is_before(i, j)))
+}
+
+// The age of its first reading since its last repair, or ever if it has had none.
+fn World.first_age(self, place: Int) -> Int? {
+  @readings_since_repair(place).map(i => Int(@visits[i].age)).max()
+}
+
+// It's none unless the point is short after a repair.
+pub fn World.shortfall(self, place: Int) -> Decibels? {
+  visit = try @latest(place)
+  if @is_faded(visit) == true { return none }
+  if (try @first_age(place) - @visits[visit].age) * age_step > @recent_days { return none }
+  before = @readings_at(place).filter(i => not @readings_since_repair(place).has(i))
+  best = level_for(try before.filter_map(i => @visits[i].loss).min())
+  gap = best - level_for(try @visits[visit].loss)
+  if gap >= @fade_limit { gap } else { none }
+}
+
 fn World.recent_beyond(self, cable: Int) -> List<Int> {
   @past().filter(i => @is_recent(i) and @is_beyond(@visits[i].place, cable))
 }
@@ -255,6 +275,13 @@ fn expect_agreement(world: World, book: Logbook) {
     expect it.status == world.status(place)
     expect it.baseline == world.baseline(place)
     expect it.recent_change() == world.recent_change(place)
+    listed = if it.loss_across_repair() is some(loss) and loss >= world.fade_limit {
+      some(loss)
+    } else {
+      none
+    }
+
+    expect listed == world.shortfall(place)
 
     here = found.filter(finding => finding.at == it.point.id)
     expect here.size <= 1 and here.first()?.cause == world.cause(place)
