@@ -39,7 +39,7 @@ The spec leaves these open, so they're decided here.
 - Of several cables that could be blamed, the suspect is the one that explains the most faded points, and then the one nearest to them.
 - A faded home that no shared cable explains is the suspect itself. A faded box alone isn't blamed.
 - The next reading is the one that most evenly splits the places where a fault could be, weighted by the homes at stake.
-- A loss that has aged out, or that's still there on the first visit after a repair, is listed under **Worth another look**. The second kind is listed after each further repair that fails, and goes once the point is read on a later day with no repair between.
+- A point is *short after a repair* when its latest reading comes after its last repair, hasn't faded, and is at least the fade limit below its strongest reading from any time before that repair. That ends once it's read more than the recent days after its first reading since the repair. Until then it's listed under **Worth another look**, as is a loss that has aged out.
 - An entry dated after today, as a wrong clock leaves, is listed in the **Log** and doesn't count until its day.
 - Moving a point corrects the drawing, for the past too. It keeps its own entries, and the repairs that count for it are those on its new route.
 

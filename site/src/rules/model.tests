@@ -275,13 +275,7 @@ fn expect_agreement(world: World, book: Logbook) {
     expect it.status == world.status(place)
     expect it.baseline == world.baseline(place)
     expect it.recent_change() == world.recent_change(place)
-    listed = if it.loss_across_repair() is some(loss) and loss >= world.fade_limit {
-      some(loss)
-    } else {
-      none
-    }
-
-    expect listed == world.shortfall(place)
+    expect it.shortfall == world.shortfall(place)
 
     here = found.filter(finding => finding.at == it.point.id)
     expect here.size <= 1 and here.first()?.cause == world.cause(place)

@@ -5,6 +5,7 @@ import ./levels { Decibels, Level }
 import ./logbook { Logbook, Settings }
 import ./network { Point, PointId }
 import ./readings { Reading, baseline_for, reading_at, reads_faded, reads_normal }
+import ./repairs { is_short, shortfall_of }
 
 // Every status but the first two counts as unknown.
 pub table Status | label: Str {
@@ -33,6 +34,8 @@ pub data Standing {
   recent_normal: Reading?,
   // What one more reading on this day would be compared with.
   baseline: Level?,
+  // How far it's below its best from before its last repair, while it's short after that repair.
+  shortfall: Decibels?,
 }
 
 // It's none for a point that's unknown, so that an old figure isn't taken for a current one.
@@ -41,19 +44,6 @@ pub fn Standing.recent_change(self) -> Decibels? {
 }
 
 pub fn Standing.was_faded(self) -> Bool { @status == :out_of_date and @latest?.verdict == :faded }
-
-// A new baseline would hide a repair that didn't work. So while the point has only that, this says
-// how far it is below the best of the readings before the repair.
-pub fn Standing.loss_across_repair(self) -> Decibels? {
-  last = try @latest
-  if last.verdict != :first { return none }
-  runs = @runs()
-
-  // Several repairs may be tried in turn, so this goes back to when the point was last judged.
-  from = runs.find_last_where(run => run.any(reading => reading.verdict != :first)) else 0
-  before = runs[from..runs.size - 1].flat_map(run => run)
-  try before.map(reading => reading.level).max() - last.level
-}
 
 // Its readings, divided at each repair.
 pub fn Standing.runs(self) -> List<List<Reading>> {
@@ -137,6 +127,7 @@ fn standing_of(point: Point, history: [Entry], day: Date, settings: Settings) ->
   claim if result.status.is_unknown() { result.status == why_unknown(history, day, settings) }
   claim (result.recent_normal is not none) == has_recent_normal(history, day, settings)
   claim if result.status == :normal { result.recent_normal is not none }
+  claim (result.shortfall is not none) == is_short(history, settings)
 
   // A point that has never been measured is unknown, and speaks neither for a cable nor against it.
   claim if history.all(entry => entry.is_repair()) {
@@ -162,7 +153,8 @@ fn standing_of(point: Point, history: [Entry], day: Date, settings: Settings) ->
   }
 
   baseline = baseline_for(history, day)
-  Standing { point, status, history, readings, latest, recent_normal, baseline }
+  shortfall = shortfall_of(history, settings)
+  Standing { point, status, history, readings, latest, recent_normal, baseline, shortfall }
 }
 
 pub spec fn was_measured(book: Logbook, point: Point, day: Date) -> Bool {
@@ -190,6 +182,10 @@ pub fn survey(book: Logbook, day: Date) -> List<Standing> {
   claim every it in result {
     (it.recent_normal is not none)
       == has_recent_normal(book.history(it.point, day), day, book.settings)
+  }
+
+  claim every it in result {
+    (it.shortfall is not none) == is_short(book.history(it.point, day), book.settings)
   }
 
   // Rule 2. A point is normal only on the word of its latest reading, and otherwise it's unknown.

@@ -107,16 +107,27 @@ test "however many repairs are tried, and however long ago, what's still lost is
   }
 
   last = attempts.last()?.levels.last()
-  expect standing(book, "Ana").loss_across_repair() == last.map(level => 10 - level)
+  expect standing(book, "Ana").shortfall
+    == if last is some(level) and level <= 8 { some(10 - level) } else { none }
 }
 
-test "a level that the point has since been judged by isn't held against a later repair" {
+test "a shortfall that has ended is held against the next repair too" {
   var book = with_baselines()
   repair(edit book, "East", 80)
-  for days in [80, 60] { measure(edit book, "Ana", days, -23) }
-  expect standing(book, "Ana").loss_across_repair() is none
+  for days in [80, 49] { measure(edit book, "Ana", days, -23) }
+  expect standing(book, "Ana").shortfall is none
   repair(edit book, "Ana", 1)
   measure(edit book, "Ana", 1, -23.5)
-  expect standing(book, "Ana").loss_across_repair() == 0.5
-  expect standing(book, "Eva").loss_across_repair() is none
+  expect standing(book, "Ana").shortfall == 3.5
+  expect standing(book, "Eva").shortfall is none
+}
+
+test "a point that has faded again since its repair is faded, and not short" {
+  var book = with_baselines()
+  repair(edit book, "Ana", 9)
+  measure(edit book, "Ana", 9, -23)
+  measure(edit book, "Ana", 5, -24.99)
+  expect standing(book, "Ana").shortfall == 4.99
+  measure(edit book, "Ana", 1, -25)
+  expect standing(book, "Ana").status == :faded and standing(book, "Ana").shortfall is none
 }

@@ -3,7 +3,6 @@ import locale
 import ../rules/levels { figure }
 import ../rules/standings { Standing }
 import ../scene
-import ../store
 import ./parts { PointLink }
 
 pub view LooseEnds() {
@@ -22,9 +21,7 @@ fn remark_on(it: Standing) -> Text? {
     return "had faded by {locale.date(read_on)}, which is too long ago to count."
   }
 
-  loss = try it.loss_across_repair()
-  if loss < store.book.settings.fade_limit { return none }
-  shortfall = "{figure(loss)} dB below its best from before the repair"
+  shortfall = "{figure(try it.shortfall)} dB below its best from before the repair"
   if it.status == :out_of_date {
     "was still {shortfall} on {locale.date(read_on)}."
   } else {
