@@ -1,0 +1,93 @@
+// Which normal readings clear a street, as the page shows it.
+import test_tabs { BrowserTab, css }
+import ../rules/fixtures { id_of, lettered_streets, measure, repair }
+import ../rules/logbook { Logbook }
+import ./pages { open_with, texts }
+
+with test_tabs
+
+fn headlines(book: Logbook) -> List<Text> { texts(open_with(book), ".finding h3") }
+
+// How the cables into CEO and CTO1 are drawn.
+fn looks(book: Logbook) -> List<Text> {
+  tab = open_with(book)
+  ["CEO", "CTO1"].filter_map(name => tab.attribute(css("#cable-{id_of(book, name)}"), "class"))
+}
+
+fn normal_before_the_fading() -> Logbook {
+  var book = lettered_streets()
+  measure(edit book, "D", 25, -20)
+  for name in ["A", "B", "C"] { measure(edit book, name, 1, -26) }
+  book
+}
+
+test "a normal reading from before the fading puts the street on hold" {
+  book = normal_before_the_fading()
+  expect headlines(book) == ["Neighbors are fading beyond CTO1"]
+  expect looks(book) == ["cable possible", "cable possible"]
+}
+
+test "reading that home again clears the street if it's still normal" {
+  var book = normal_before_the_fading()
+  measure(edit book, "D", 0, -20)
+  expect headlines(book) == ["A", "B", "C"].map(name => "Suspect the drop to {name}")
+  expect looks(book) == ["cable clear", "cable clear"]
+}
+
+test "the street stays on hold if that home has faded too" {
+  var book = normal_before_the_fading()
+  measure(edit book, "D", 0, -26)
+  expect headlines(book) == ["Neighbors are fading beyond CTO1"]
+}
+
+fn normal_after_a_failed_repair() -> Logbook {
+  var book = lettered_streets()
+  measure(edit book, "A", 10, -25)
+  repair(edit book, "A", 9)
+  for days in [9, 8, 1] { measure(edit book, "A", days, -25) }
+  for name in ["B", "C"] { measure(edit book, name, 2, -25) }
+  book
+}
+
+test "a home whose repair failed reads normal, and doesn't clear its street" {
+  tab = open_with(normal_after_a_failed_repair())
+  expect tab.is_visible("A: Normal")
+  expect texts(tab, ".loose-ends p") == ["A is still 5.0 dB below its best from before the repair."]
+  expect texts(tab, ".finding h3") == ["Neighbors are fading beyond CTO1"]
+}
+
+// A and B faded ten days ago.
+fn newcomer(days: Int) -> Logbook {
+  var book = lettered_streets(unread: ["D"])
+  for name in ["A", "B"] { measure(edit book, name, 10, -25) }
+  for ago in [days, 2] { measure(edit book, "D", ago, -25) }
+  book
+}
+
+test "a new home clears its street only if it was first read before the fading" {
+  expect headlines(newcomer(10)) == ["Neighbors are fading beyond CTO1"]
+  expect headlines(newcomer(11)) == ["Suspect the drop to A", "Suspect the drop to B"]
+}
+
+fn normal_between_two_fades() -> Logbook {
+  var book = lettered_streets()
+  for days in [10, 0] { measure(edit book, "A", days, -25) }
+  measure(edit book, "C", 5, -20)
+  measure(edit book, "E", 0, -25)
+  book
+}
+
+test "a cable can be cleared for one home and not for another" {
+  book = normal_between_two_fades()
+  expect headlines(book) == ["Suspect the drop to A", "Suspect the drop to E"]
+  expect looks(book) == ["cable possible", "cable clear"]
+}
+
+test "a faded box is doubted only by a home that has read normal since" {
+  var book = lettered_streets()
+  measure(edit book, "A", 3, -20)
+  measure(edit book, "CTO1", 0, -25)
+  expect headlines(book) == ["Only CTO1 has faded"]
+  measure(edit book, "A", 0, -20)
+  expect headlines(book) == ["CTO1 has faded, but light gets past it"]
+}
