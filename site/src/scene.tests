@@ -1,7 +1,7 @@
 import test_tabs { css }
 import ./rules/fixtures { id_of }
 import ./rules/levels { figure, signed }
-import ./rules/model { age_step, busy_world, first_seeds, places }
+import ./rules/model { age_step, busy_world, first_seeds, places, staggered_world }
 import ./views/pages { open_with, texts }
 import ./wording
 
@@ -9,7 +9,8 @@ with test_tabs
 
 // No claim says what a view draws, or that it's handed the right day and findings.
 test "the page shows what the model says, on any day and with any limits" {
-  world = busy_world(each(0..first_seeds))
+  seed = each(0..first_seeds)
+  world = if each(false, true) { staggered_world(seed) } else { busy_world(seed) }
   book = world.to_logbook()
   tab = open_with(book)
   tab.type("Day shown", "{-world.shown * age_step}")
@@ -30,9 +31,9 @@ test "the page shows what the model says, on any day and with any limits" {
     }
 
     badges = texts(tab, ".finding:has([aria-label$='Point {place}']) .badge")
-    expect badges.first() == world.cause(place).map(cause => "{wording.cause_label(cause)}")
+    expect badges == world.causes(place).map(cause => "{wording.cause_label(cause)}")
   }
 
-  expect tab.count(css(".finding")) == places().count(place => world.cause(place) is not none)
+  expect tab.count(css(".finding")) == places().sum(place => world.causes(place).size)
   expect tab.count(css(".branch")) == places().count(place => world.look(place) == :suspect)
 }

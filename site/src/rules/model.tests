@@ -154,34 +154,57 @@ fn World.is_best(self, cable: Int, is_candidate: fn(Int) -> Bool) -> Bool {
 
 fn World.is_blamed(self, cable: Int) -> Bool { @is_best(cable, it => @qualifies(it)) }
 
-fn World.is_fading_together(self, cable: Int) -> Bool {
-  @faded_beyond(cable) >= 2 and not @is_lit(cable)
+// The age of the first reading in its latest unbroken run of faded ones.
+fn World.first_faded_age(self, place: Int) -> Int? {
+  readings = @readings_at(place)
+  unfaded = readings.filter(i => @is_faded(i) != true)
+  run = readings.filter(i => unfaded.all(j => @is_before(j, i)))
+  run.map(i => Int(@visits[i].age)).max()
 }
 
-fn World.is_unexplained(self, place: Int) -> Bool {
-  @status(place) == :faded and not places().any(it => @is_beyond(place, it) and @is_blamed(it))
+// Whether `witness` meets the three conditions for the faded point at `place`.
+pub fn World.clears(self, witness: Int, place: Int) -> Bool {
+  @status(witness) == :normal
+    and @first_faded_age(place) is some(faded_age)
+    and @latest(witness) is some(visit)
+    and @visits[visit].age <= faded_age
+    and @first_age(witness) is some(first_age)
+    and first_age > faded_age
+    and @shortfall(witness) is none
 }
 
-fn World.is_on_hold(self, cable: Int) -> Bool {
-  @is_best(cable, it => @is_fading_together(it))
-    and places().any(it => @is_beyond(it, cable) and @is_unexplained(it))
+// The faded points beyond a cable for which it isn't cleared.
+pub fn World.uncleared(self, cable: Int) -> List<Int> {
+  beyond = places().filter(it => @is_beyond(it, cable))
+  beyond.filter(it => @status(it) == :faded and not beyond.any(witness => @clears(witness, it)))
 }
 
-// The finding at a point, or on the cable into it. There's never more than one.
-pub fn World.cause(self, place: Int) -> Cause? {
-  if @is_blamed(place) { return :shared_cable }
-  if @is_on_hold(place) { return :on_hold }
-  if not @is_unexplained(place) { return none }
-  if places().any(it => @is_beyond(place, it) and @is_on_hold(it)) { return none }
-  if place >= box_count { return :household }
-  if @is_lit(place) { :conflict } else { :lone_box }
+// Where a point's fading is traced to, and why. It's none for one that hasn't faded.
+pub fn World.traced(self, place: Int) -> (Int, Cause)? {
+  if @status(place) != :faded { return none }
+  route = places().filter(it => @is_beyond(place, it))
+  if route.first_where(it => @is_blamed(it)) is some(cable) { return (cable, :shared_cable) }
+
+  // A box has a lower number than all that it feeds, so the nearest cable has the highest.
+  open = route.map(it => (it, @uncleared(it))).filter(it => it.1.has(place))
+  (count, cable) = open.map(it => (it.1.size, it.0)).max() else return (place, :conflict)
+  if count >= 2 { return (cable, :on_hold) }
+  (place, if place >= box_count { :household } else { :lone_box })
+}
+
+// The findings at a point, or on the cable into it, with the most urgent first.
+pub fn World.causes(self, place: Int) -> List<Cause> {
+  traced = places().filter(it => @is_beyond(it, place)).filter_map(it => @traced(it))
+  Cause.all.filter(cause => traced.has((place, cause)))
 }
 
 pub fn World.look(self, cable: Int) -> Glow {
-  suspects =
-    places().filter(it => @is_beyond(cable, it) and @cause(it) is some(:shared_cable | :household))
+  suspects = places().filter(it => {
+    @is_beyond(cable, it) and (@is_blamed(it) or @traced(it) == (it, Cause.household))
+  })
+
   if suspects.has(cable) { return :suspect }
-  if @is_lit(cable) { return :clear }
+  if @is_lit(cable) and @uncleared(cable).is_empty() { return :clear }
   if @faded_beyond(cable) == 0 { return :unknown }
   if suspects.is_empty() { :possible } else { :dimmed }
 }
@@ -267,6 +290,25 @@ pub fn busy_world(seed: Int) -> World {
   world
 }
 
+// Each point fades at a time of its own, if ever, and may be new or have had a repair. So a normal
+// reading often clears a cable for some of them and not for the rest.
+pub fn staggered_world(seed: Int) -> World {
+  var dice = random.new(seed)
+  var world = World { feeders: [none], visits: [], recent_days: [20, 30, 365][dice.below(3)] }
+  for place in 1..point_count { world.feeders.push(dice.below(min(place, box_count))) }
+  for place in 0..point_count {
+    (first_read, faded_from, repaired_at) = (5 - dice.below(8) / 3, dice.below(8) - 3, dice.below(12))
+    for age in reverse 0..=first_read {
+      if age == repaired_at { world.visits.push(Visit { place, age, loss: none }) }
+      if age < first_read and dice.below(2) == 0 { continue }
+      loss: Loss = if age <= faded_from { 2 + dice.below(3) } else { dice.below(2) }
+      world.visits.push(Visit { place, age, loss })
+    }
+  }
+
+  world
+}
+
 fn expect_agreement(world: World, book: Logbook) {
   all = survey(book, days_ago(world.shown * age_step))
   found = diagnose(all)
@@ -278,13 +320,18 @@ fn expect_agreement(world: World, book: Logbook) {
     expect it.shortfall == world.shortfall(place)
 
     here = found.filter(finding => finding.at == it.point.id)
-    expect here.size <= 1 and here.first()?.cause == world.cause(place)
+    expect here.map(finding => finding.cause).sorted_by(cause => Int(cause)) == world.causes(place)
     expect glow_into(it.point, all, found) == world.look(place)
   }
 }
 
 test "every status, finding and look is the model's, on any day and with any limits" (seed: u32) {
   world = busy_world(seed)
+  expect_agreement(world, world.to_logbook())
+}
+
+test "they're the model's too when each point fades at a time of its own" (seed: u32) {
+  world = staggered_world(seed)
   expect_agreement(world, world.to_logbook())
 }
 
@@ -299,7 +346,7 @@ test "the first few busy worlds reach every status, finding and look" {
     for place in places() {
       statuses.add(world.status(place))
       looks.add(world.look(place))
-      if world.cause(place) is some(cause) { causes.add(cause) }
+      for cause in world.causes(place) { causes.add(cause) }
     }
   }
 
