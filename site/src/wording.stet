@@ -1,7 +1,8 @@
 // Puts findings and suggestions into sentences.
 import locale
-import ./rules/advice { Suggestion, finding_if_faded, would_clear }
-import ./rules/findings { Cause, Finding, faded_count, uncleared_route }
+import ./rules/advice { Suggestion, finding_if_faded, left_open_by }
+import ./rules/clearing { Fade, is_lit }
+import ./rules/findings { Cause, Finding, faded_count }
 import ./rules/levels { Decibels, Level, signed }
 import ./rules/network { Point, PointId }
 import ./rules/readings { Reading }
@@ -23,6 +24,12 @@ pub fn cable_name(point: Point) -> Text {
 
 fn cable_names(all: [Standing], cables: [PointId]) -> Text {
   locale.list(cables.map(id => cable_name(standing_at(all, id).point)))
+}
+
+// Names a cable that's said to be cleared, and the faded points for which that isn't so.
+fn cleared_cable(point: Point, left_open: [Fade]) -> Text {
+  if left_open.is_empty() { return cable_name(point) }
+  "{cable_name(point)} (but not for {some_names(left_open.map(it => it.point))})"
 }
 
 pub fn headline(all: [Standing], finding: Finding) -> Text {
@@ -68,7 +75,7 @@ fn household_evidence(all: [Standing], home: Point) -> Text {
 
 // The cables before a finding that could be its cause just as well.
 pub fn not_ruled_out(all: [Standing], finding: Finding) -> Text? {
-  cables = uncleared_route(all, standing_at(all, finding.at).point).filter(it => it != finding.at)
+  cables = standing_at(all, finding.at).point.upstream.filter(it => not is_lit(all, it))
   if cables.is_empty() { none } else { "Not ruled out: {cable_names(all, cables)}." }
 }
 
@@ -95,9 +102,13 @@ pub fn if_faded(all: [Standing], found: [Finding], suggestion: Suggestion) -> Te
   }
 }
 
-pub fn if_normal(all: [Standing], suggestion: Suggestion) -> Text {
-  cables = would_clear(all, standing_at(all, suggestion.about).point, suggestion.point)
-  "Clears {cable_names(all, cables)}."
+pub fn if_normal(all: [Standing], fades: [Fade], suggestion: Suggestion) -> Text {
+  probe = standing_at(all, suggestion.point.id)
+  cables = suggestion.would_clear.map(cable => {
+    cleared_cable(standing_at(all, cable).point, left_open_by(probe, fades, cable))
+  })
+
+  "Clears {locale.list(cables)}."
 }
 
 fn first_verdict(level: Level, rival: Level?) -> Text {

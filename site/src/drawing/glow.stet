@@ -1,6 +1,7 @@
 // How each cable is drawn on the map, and which branches are shaded.
 import time { Date }
-import ../rules/findings { Finding, by_urgency, diagnose, faded_count, is_cleared }
+import ../rules/clearing { is_cleared, is_left_open, is_lit }
+import ../rules/findings { Finding, by_urgency, diagnose, faded_count }
 import ../rules/logbook { Logbook }
 import ../rules/network { Network, Point, PointId, beyond_follows_the_tree }
 import ../rules/standings { Standing, survey }
@@ -29,9 +30,10 @@ pub fn glow_into(point: Point, all: [Standing], found: [Finding]) -> Glow {
 
   spec has_normal = any it in all { it.point.is_beyond(point.id) and it.status == :normal }
   spec has_faded = any it in all { it.point.is_beyond(point.id) and it.status == :faded }
-  claim (result == :clear) == has_normal
+  spec is_open = any it in all { is_left_open(all, point.id, it) }
+  claim (result == :clear) == (has_normal and not is_open)
   claim (result == :unknown) == not (has_normal or has_faded)
-  claim if has_faded and not has_normal {
+  claim if is_open {
     (result == :suspect) == is_blamed(found, point.id)
       and (result == :possible) == every cable in point.route() { not is_blamed(found, cable) }
   }
@@ -83,7 +85,7 @@ proof fn blamed_home_is_dark(book: Logbook, day: Date, home: PointId) {
   require diagnose(survey(book, day)).has(Finding { at: home, cause: :household })
 
   spec all = survey(book, day)
-  claim faded_count(all, home) > 0 and not is_cleared(all, home)
+  claim faded_count(all, home) > 0 and not is_lit(all, home)
 
   prove every it in all { book.network.points.get(it.point.id) == it.point }
   prove any it in all {

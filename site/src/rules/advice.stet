@@ -1,5 +1,6 @@
 // Works out where one more reading would help most.
-import ./findings { Cause, Finding, faded_count, homes_beyond, trace_back, uncleared_route }
+import ./clearing { Fade, clears, fade_of, fades_in, is_lit, uncleared_route }
+import ./findings { Cause, Finding, faded_count, fades_behind, homes_beyond, trace_back }
 import ./network { Point, PointId }
 import ./standings { Standing, standing_at }
 
@@ -8,48 +9,73 @@ pub type Purpose = narrow_down | recheck | was_faded | new_baseline | overdue | 
 
 // `about` is the cable or home that the reading would shed light on. `worth` only compares
 // suggestions that have the same purpose.
-pub data Suggestion { point: Point, purpose: Purpose, about: PointId, worth: Int }
-
-// The cables that a normal reading at `probe` would rule out as the cause of a finding at
-// `suspect`.
-pub fn would_clear(all: [Standing], suspect: Point, probe: Point) -> List<PointId> {
-  uncleared_route(all, suspect).filter(cable => probe.is_beyond(cable))
+pub data Suggestion {
+  point: Point,
+  purpose: Purpose,
+  about: PointId,
+  worth: Int,
+  // The cables up to `about` that a normal reading would clear, for some of the fading or for all.
+  would_clear: List<PointId> = [],
 }
 
-// What the fading would be traced to, if a point that's unknown turned out to have faded.
+// The faded points that a cable still wouldn't be cleared for after a normal reading at `probe`.
+pub fn left_open_by(probe: Standing, fades: [Fade], cable: PointId) -> List<Fade> {
+  fades.filter(it => it.uncleared.has(cable) and not probe.was_read_before(it.since))
+}
+
+// What the fading would be traced to, if a point that's unknown or normal turned out to have faded.
 pub fn finding_if_faded(all: [Standing], probe: Point) -> Finding {
   imagined =
     all.map(it => if it.point.id == probe.id { Standing { ..it, status: :faded } } else { it })
-  trace_back(imagined, probe)
+  trace_back(imagined, fades_in(imagined), fade_of(imagined, standing_at(imagined, probe.id)))
 }
 
 // A point with no baseline can't read as faded or as normal, so a trip there would settle nothing.
-fn can_tell(it: Standing) -> Bool { it.status.is_unknown() and it.baseline is not none }
+// One that has faded, or that was read on this very day, has given its answer.
+fn can_tell(it: Standing) -> Bool {
+  it.baseline is not none and it.status != :faded and it.latest?.date != it.day
+}
+
+// Unless its light has come back by itself, a reading would find it short again.
+fn is_long_shot(it: Standing) -> Bool { it.shortfall is not none and it.best_to_regain is not none }
 
 // The fading may begin on any uncleared cable that leads to the suspect. A reading divides those
 // places into the ones before it and the rest, and as in a binary search, an even split is best.
-fn probes(all: [Standing], suspect: Standing, cause: Cause) -> List<Suggestion> {
-  cables = uncleared_route(all, suspect.point)
+fn probes(all: [Standing], suspect: Standing, cause: Cause, behind: [Fade]) -> List<Suggestion> {
+  about = suspect.point.id
+  cables = uncleared_route(suspect.point, behind)
   homes_at_stake = max(1, homes_beyond(all, cables.first() else return []))
 
-  // Until a box and a point beyond it have both faded, it may be that no shared cable is at fault.
-  may_be_chance = suspect.status != :faded or cause == :lone_box
+  // Until a cable is blamed and its box has faded, it may be that no shared cable is at fault.
+  may_be_chance = suspect.status != :faded or cause is :lone_box | :on_hold
   places = cables.size + Int(may_be_chance)
+  if places == 1 { return [] }
 
-  all.filter_map(it => {
-    if not can_tell(it) { return none }
-    before = cables.count(cable => it.point.is_beyond(cable))
-    if before == 0 or before == places { return none }
-    worth = 100 * homes_at_stake * before * (places - before) / places
-    Suggestion { point: it.point, purpose: :narrow_down, about: suspect.point.id, worth }
+  options = all.filter_map(it => {
+    if not can_tell(it) or not it.point.is_beyond(cables[0]) { return none }
+    would_clear = cables.filter(cable => {
+      it.point.is_beyond(cable)
+        and behind.any(fade => it.was_read_before(fade.since) and fade.uncleared.has(cable))
+    })
+
+    before = would_clear.size
+    if before == 0 { return none }
+    helped = if is_long_shot(it) { 0 } else { behind.count(fade => it.was_read_before(fade.since)) }
+    worth = 100 * homes_at_stake * before * (places - before) * helped / (places * behind.size)
+    Suggestion { point: it.point, purpose: :narrow_down, about, worth, would_clear }
   })
+
+  // Until the box itself has faded, the first thing to settle is the cable that's on hold.
+  if cause != :on_hold or suspect.status == :faded { return options }
+  settling = options.filter(it => it.worth > 0 and it.would_clear.has(about))
+  if settling.is_empty() { options } else { settling }
 }
 
-// A cable may have been cleared before it began to fade. If all the normal readings beyond it are
-// older than the faded one, this returns a point to read again.
+// A fault may have grown since its cable was cleared. If all the readings that clear it are older
+// than the latest faded one, this returns a point to read again.
 fn older_witness(all: [Standing], cable: PointId, faded: Standing) -> Point? {
   faded_on = (try faded.latest).date
-  witnesses = all.filter(it => it.point.is_beyond(cable) and it.status == :normal)
+  witnesses = all.filter(it => it.point.is_beyond(cable) and clears(it, faded.first_faded_day()))
   if witnesses.any(it => it.latest is some(reading) and reading.date >= faded_on) { return none }
   witnesses.min_by(it => it.point.upstream.size)?.point
 }
@@ -76,7 +102,7 @@ fn routine(all: [Standing], it: Standing) -> Suggestion? {
     :faded | :normal | :baseline_only => return none
   }
 
-  about = uncleared_route(all, it.point).first() else it.point.id
+  about = it.point.route().first_where(cable => not is_lit(all, cable)) else it.point.id
   Suggestion { point: it.point, purpose, about, worth: homes_beyond(all, about) }
 }
 
@@ -89,10 +115,11 @@ fn rank(all: [Standing], it: Suggestion) -> (Int, Int, Bool, Int, Int) {
 
 // The best comes first. There's at most one for each point, and one for each open question.
 pub fn advise(all: [Standing], found: [Finding]) -> List<Suggestion> {
+  fades = fades_in(all)
   var options = all.filter_map(it => routine(all, it))
   for finding in found {
     suspect = standing_at(all, finding.at)
-    options.append(probes(all, suspect, finding.cause))
+    options.append(probes(all, suspect, finding.cause, fades_behind(all, fades, finding)))
     if recheck(all, suspect, finding.cause) is some(option) { options.push(option) }
   }
 

@@ -1,7 +1,8 @@
-import ./findings { diagnose, is_cleared }
-import ./fixtures { log_at, measure, repair, today, two_streets, with_baselines, with_todays }
+import ./findings { diagnose }
+import ./fixtures { id_of, log_at, measure, repair, today, two_streets, with_baselines, with_todays }
+import ./levels { Level }
 import ./logbook { Logbook }
-import ./model { busy_world }
+import ./model { busy_world, staggered_world }
 import ./network { Details }
 import ./standings { survey }
 
@@ -35,12 +36,44 @@ test "a finding that's settled needs no more readings" {
   expect advice == ["overdue Bia", "overdue West"]
 }
 
-test "a normal reading that's older than the fading is taken again" {
+test "a street that's on hold is settled at its box, or else where it read normal" {
   var book = with_todays(["Ana", "Bia"])
   measure(edit book, "Caio", 20, -20)
-  expect advice_for(book)[0] == "recheck Caio"
+  expect advice_for(book)[0] == "narrow_down East"
+
+  var without_baseline = copy book
+  without_baseline.erase(book.entries.filter(it => it.point == id_of(book, "East"))[0].id)
+  expect advice_for(without_baseline)[0] == "narrow_down Caio"
+
   measure(edit book, "Caio", 0, -20)
   expect advice_for(book)[0] == "overdue Trunk"
+}
+
+test "once the box of a street on hold has faded, the cable before it is settled first" {
+  var book = with_todays(["Ana", "Bia", "East"])
+  measure(edit book, "Caio", 20, -20)
+  expect advice_for(book)[0] == "narrow_down Trunk"
+  measure(edit book, "Trunk", 0, -20)
+  expect advice_for(book)[0] == "narrow_down Caio"
+}
+
+test "a home that's short after a repair is the last to be asked" {
+  var book = with_todays(["Ana", "East"])
+  repair(edit book, "Bia", 9)
+  for days in [9, 8] { measure(edit book, "Bia", days, -25) }
+  measure(edit book, "Trunk", 0, -20)
+  expect advice_for(book)[0] == "narrow_down Caio"
+  measure(edit book, "Caio", 0, -23)
+  expect advice_for(book)[0] == "narrow_down Bia"
+  measure(edit book, "Bia", 0, -25)
+  expect advice_for(book) == ["overdue West"]
+}
+
+test "a normal reading that clears a street is taken again if the homes have been read since" {
+  var book = with_todays(["Ana", "Bia"])
+  for name in ["Ana", "Bia"] { measure(edit book, name, 25, -23) }
+  measure(edit book, "Caio", 20, -20)
+  expect advice_for(book)[0] == "recheck Caio"
 }
 
 test "a box that disagrees with a home on the same day is read again" {
@@ -60,6 +93,43 @@ test "a new network starts at the box that feeds the most, and an empty one need
   expect advice_for(Logbook()).is_empty()
 }
 
+fn after_reading(book: Logbook, point: Point, level: Level) -> List<Standing> {
+  var changed = copy book
+  log_at(edit changed, point.name, 0, 9, :reading(level))
+  survey(changed, today)
+}
+
+// The names of the faded points that a cable isn't cleared for.
+fn open_for(fades: [Fade], cable: PointId) -> List<Text> {
+  fades.filter(it => it.uncleared.has(cable)).map(it => "{it.point.name}")
+}
+
+// Logs a reading on each side of the levels that a suggestion gives.
+fn expect_promises_kept(book: Logbook) {
+  all = survey(book, today)
+  fades = fades_in(all)
+  for it in advise(all, diagnose(all)).filter(it => it.purpose == :narrow_down) {
+    probe = standing_at(all, it.point.id)
+    baseline = probe.baseline else panic("nothing else can decide it")
+    faded_at = baseline - book.settings.fade_limit
+    expect diagnose(after_reading(book, it.point, faded_at)).has(finding_if_faded(all, it.point))
+
+    short_at = max(baseline, probe.best_to_regain else baseline) - book.settings.fade_limit
+    if short_at > faded_at {
+      if_short = after_reading(book, it.point, short_at)
+      expect standing_at(if_short, it.point.id).shortfall is not none
+    }
+
+    if_normal = fades_in(after_reading(book, it.point, short_at + 0.01))
+    expect not it.would_clear.is_empty()
+    for cable in it.would_clear {
+      left = open_for(if_normal, cable)
+      expect left == open_for(left_open_by(probe, fades, cable), cable)
+      expect left.size < open_for(fades, cable).size
+    }
+  }
+}
+
 type Visit = skipped | faded | normal | normal_then_faded
 
 test "what a suggestion promises is what happens once the reading is logged" (visits: [Visit; 8]) {
@@ -69,17 +139,7 @@ test "what a suggestion promises is what happens once the reading is logged" (vi
     if visits[i] is :faded | :normal_then_faded { measure(edit book, point.name, 2, -24) }
   }
 
-  all = survey(book, today)
-  for it in advise(all, diagnose(all)).filter(it => it.purpose == :narrow_down) {
-    var if_faded = copy book, if_normal = copy book
-    measure(edit if_faded, it.point.name, 0, -22)
-    measure(edit if_normal, it.point.name, 0, -21.99)
-    expect diagnose(survey(if_faded, today)).has(finding_if_faded(all, it.point))
-
-    cables = would_clear(all, standing_at(all, it.about).point, it.point)
-    expect not cables.is_empty()
-      and cables.all(cable => is_cleared(survey(if_normal, today), cable))
-  }
+  expect_promises_kept(book)
 }
 
 test "a long run of unknown cables is split in the middle" {
@@ -97,18 +157,29 @@ test "a long run of unknown cables is split in the middle" {
 test "suggestions keep their promises on generated networks, with repairs and any limits" (
   seed: u32,
 ) {
-  book = busy_world(seed).to_logbook()
-  all = survey(book, today)
-  for it in advise(all, diagnose(all)).filter(it => it.purpose == :narrow_down) {
-    baseline = standing_at(all, it.point.id).baseline else panic("nothing else can decide it")
-    deciding = baseline - book.settings.fade_limit
-    var if_faded = copy book, if_normal = copy book
-    log_at(edit if_faded, it.point.name, 0, 9, :reading(deciding))
-    log_at(edit if_normal, it.point.name, 0, 9, :reading(deciding + 0.01))
-    expect diagnose(survey(if_faded, today)).has(finding_if_faded(all, it.point))
+  for world in [busy_world(seed), staggered_world(seed)] {
+    expect_promises_kept(world.to_logbook())
+  }
+}
 
-    cables = would_clear(all, standing_at(all, it.about).point, it.point)
-    expect not cables.is_empty()
-      and cables.all(cable => is_cleared(survey(if_normal, today), cable))
+test "if a reading could clear a cable that's on hold or before a finding, one is proposed" (seed: u32) {
+  book = staggered_world(seed).to_logbook()
+  all = survey(book, today)
+  (found, fades) = (diagnose(all), fades_in(all))
+  proposed = advise(all, found).filter(it => it.purpose == :narrow_down)
+  unanswered = all.filter(it => it.status != :faded and it.latest?.date != today)
+  for finding in found {
+    at = standing_at(all, finding.at).point
+    cables = if finding.cause == :on_hold { at.route() } else { at.upstream }
+    behind = fades_behind(all, fades, finding)
+    settling = unanswered.filter(probe => {
+      fades_in(after_reading(book, probe.point, 0)).any(now => {
+        behind.any(was => {
+          was.point == now.point and cables.any(it => was.uncleared.has(it) and not now.uncleared.has(it))
+        })
+      })
+    })
+
+    expect settling.is_empty() or settling.any(probe => proposed.any(it => it.point == probe.point))
   }
 }

@@ -1,5 +1,6 @@
 // Traces each faded point to where its fading most likely begins.
 import time { Date }
+import ./clearing { Fade, fade_of, fades_in, is_lit, uncleared_count }
 import ./logbook { Logbook }
 import ./network { Point, PointId }
 import ./standings { Standing, has_faded, has_recent_normal, is_still_normal, survey }
@@ -7,17 +8,19 @@ import ./standings { Standing, has_faded, has_recent_normal, is_still_normal, su
 pub type Cause =
   // At least two points beyond the cable have faded, and no recent reading beyond it is normal.
   | shared_cable
-  // Neighbors have faded, but an earlier reading that's still recent was normal.
+  // Neighbors have faded. A recent normal reading holds back the blame, but doesn't clear the
+  // cable.
   | on_hold
   // A box has faded, and nothing beyond it can confirm that.
   | lone_box
-  // A box has faded, and yet a point beyond it is normal.
+  // A box has faded, and yet a point beyond it clears its cable.
   | conflict
   // A home has faded, and no shared cable explains that.
   | household
 
-// `at` is the home, the box, or the box that the cable leads into.
-pub data Finding { key at: PointId, cause: Cause }
+// `at` is the home, the box, or the box that the cable leads into. A box that's in conflict may
+// have its cable on hold too, for homes that faded later.
+pub data Finding { at: PointId, cause: Cause }
 
 // The other causes leave it open where the fading begins.
 pub fn Finding.is_blame(self) -> Bool {
@@ -30,70 +33,73 @@ pub fn faded_count(all: [Standing], cable: PointId) -> Int {
   all.count(it => it.point.is_beyond(cable) and it.status == :faded)
 }
 
-// Light is getting through the cable as well as it used to.
-pub fn is_cleared(all: [Standing], cable: PointId) -> Bool {
-  all.any(it => it.point.is_beyond(cable) and it.status == :normal)
-}
-
 pub fn may_blame(all: [Standing], cable: PointId) -> Bool {
   faded_count(all, cable) >= 2
     and not all.any(it => it.point.is_beyond(cable) and it.recent_normal is not none)
 }
 
-// The cables on a point's route that no normal point has cleared, from the head end onward.
-pub fn uncleared_route(all: [Standing], point: Point) -> List<PointId> {
-  point.route().filter(cable => not is_cleared(all, cable))
-}
-
 // Of the cables along one route, picks the one that explains the most fading. A tie goes to the
 // farthest from the head end, since the others add only points that nobody has measured.
-fn likeliest(all: [Standing], cables: [PointId]) -> PointId? {
+fn likeliest(cables: [PointId], explained_by: pure fn(PointId) -> Int) -> PointId? {
   claim (result is none) == cables.is_empty()
   claim if result is some(best) {
-    cables.has(best) and cables.all(cable => faded_count(all, cable) <= faded_count(all, best))
+    cables.has(best) and cables.all(cable => explained_by(cable) <= explained_by(best))
   }
 
   var best: PointId? = none, most = 0
   for at, cable in cables {
-    invariant if best is some(it) {
-      cables.has(it) and most == faded_count(all, it)
-    } else {
-      at == 0 and most == 0
-    }
+    invariant if best is some(it) { cables.has(it) and most == explained_by(it) } else { at == 0 }
 
-    invariant every earlier in 0..at { faded_count(all, cables[earlier]) <= most }
+    invariant every earlier in 0..at { explained_by(cables[earlier]) <= most }
 
-    count = faded_count(all, cable)
-    if count >= most { (best, most) = (cable, count) }
+    count = explained_by(cable)
+    if best is none or count >= most { (best, most) = (cable, count) }
   }
 
   best
 }
 
-pub fn trace_back(all: [Standing], faded: Point) -> Finding {
-  claim faded.is_beyond(result.at)
+pub fn trace_back(all: [Standing], fades: [Fade], fade: Fade) -> Finding {
+  proved require every cable in fade.uncleared { fade.point.is_beyond(cable) }
+
+  claim fade.point.is_beyond(result.at)
   claim if result.cause == :shared_cable { may_blame(all, result.at) }
-  claim if result.cause == :household { result.at == faded.id and faded.kind == :home }
+  claim if result.cause == :household { result.at == fade.point.id and fade.point.kind == :home }
 
   // Nobody is sent to a home when a shared cable can be blamed for its fading.
-  claim (result.cause == :shared_cable) == faded.route().any(cable => may_blame(all, cable))
+  claim (result.cause == :shared_cable) == fade.point.route().any(cable => may_blame(all, cable))
 
-  // Nor while a neighbor has faded too, on a cable that no normal point has cleared.
-  claim if result.cause == :household {
-    every cable in faded.route() { faded_count(all, cable) < 2 or is_cleared(all, cable) }
+  // Nor while a neighbor has faded too, on a cable that's cleared for neither of them.
+  claim if result.cause is :household | :lone_box {
+    every cable in fade.uncleared { uncleared_count(fades, cable) < 2 }
   }
 
   // No other cable that could be blamed for it explains more of the fading.
-  claim every cable in faded.route() {
+  claim every cable in fade.point.route() {
     if may_blame(all, cable) { faded_count(all, cable) <= faded_count(all, result.at) }
   }
 
-  blamable = faded.route().filter(cable => may_blame(all, cable))
-  if likeliest(all, blamable) is some(at) { return Finding { at, cause: :shared_cable } }
+  claim if result.cause != :shared_cable {
+    (result.cause == :conflict) == fade.uncleared.is_empty()
+  }
 
-  at = likeliest(all, uncleared_route(all, faded))
+  claim if result.cause == :on_hold {
+    fade.uncleared.has(result.at)
+      and uncleared_count(fades, result.at) >= 2
+      and every cable in fade.uncleared {
+        uncleared_count(fades, cable) <= uncleared_count(fades, result.at)
+      }
+  }
+
+  faded = fade.point
+  blamable = faded.route().filter(cable => may_blame(all, cable))
+  if likeliest(blamable, cable => faded_count(all, cable)) is some(at) {
+    return Finding { at, cause: :shared_cable }
+  }
+
+  at = likeliest(fade.uncleared, cable => uncleared_count(fades, cable))
     else return Finding { at: faded.id, cause: :conflict }
-  if faded_count(all, at) >= 2 { return Finding { at, cause: :on_hold } }
+  if uncleared_count(fades, at) >= 2 { return Finding { at, cause: :on_hold } }
   Finding { at: faded.id, cause: if faded.kind == :home { :household } else { :lone_box } }
 }
 
@@ -112,21 +118,28 @@ pub fn diagnose(all: [Standing]) -> List<Finding> {
 
   // Every faded point is accounted for, and nothing else is reported.
   claim every it in all {
-    if it.status == :faded { result.has(trace_back(all, it.point)) }
+    if it.status == :faded { result.has(trace_back(all, fades_in(all), fade_of(all, it))) }
   }
 
   claim every finding in result {
-    any it in all { it.status == :faded and finding == trace_back(all, it.point) }
+    any it in all {
+      it.status == :faded and finding == trace_back(all, fades_in(all), fade_of(all, it))
+    }
   }
 
+  fades = fades_in(all)
   var findings = List<Finding>()
-  for it in all {
-    if it.status != :faded { continue }
-    finding = trace_back(all, it.point)
+  for fade in fades {
+    finding = trace_back(all, fades, fade)
     if not findings.has(finding) { findings.push(finding) }
   }
 
   findings
+}
+
+// The faded points that are traced to a finding. Others beyond it may have findings of their own.
+pub fn fades_behind(all: [Standing], fades: [Fade], finding: Finding) -> List<Fade> {
+  fades.filter(it => it.point.is_beyond(finding.at) and trace_back(all, fades, it) == finding)
 }
 
 // The spec's rule, stated from the logbook's entries all the way to the findings.
@@ -152,7 +165,7 @@ pub proof fn evidence_is_the_logs(book: Logbook, day: Date, cable: PointId) {
   claim faded_count(all, cable) == points.count(
     point => point.is_beyond(cable) and has_faded(book.history(point, day), day, book.settings)
   )
-  claim is_cleared(all, cable) == any point in points {
+  claim is_lit(all, cable) == any point in points {
     point.is_beyond(cable) and is_still_normal(book.history(point, day), day, book.settings)
   }
 

@@ -297,7 +297,8 @@ pub fn staggered_world(seed: Int) -> World {
   var world = World { feeders: [none], visits: [], recent_days: [20, 30, 365][dice.below(3)] }
   for place in 1..point_count { world.feeders.push(dice.below(min(place, box_count))) }
   for place in 0..point_count {
-    (first_read, faded_from, repaired_at) = (5 - dice.below(8) / 3, dice.below(8) - 3, dice.below(12))
+    (first_read, faded_from, repaired_at) =
+      (5 - dice.below(8) / 3, dice.below(8) - 3, dice.below(12))
     for age in reverse 0..=first_read {
       if age == repaired_at { world.visits.push(Visit { place, age, loss: none }) }
       if age < first_read and dice.below(2) == 0 { continue }
@@ -338,10 +339,13 @@ test "they're the model's too when each point fades at a time of its own" (seed:
 // A page is slow to open, so it's tried with only this many seeds.
 pub const first_seeds = 24
 
-test "the first few busy worlds reach every status, finding and look" {
+fn first_worlds() -> List<World> {
+  List.filled_by(first_seeds, seed => busy_world(seed)) + List.filled_by(first_seeds, seed => staggered_world(seed))
+}
+
+test "the first few worlds reach every status, finding and look" {
   var statuses = Set<Status>(), causes = Set<Cause>(), looks = Set<Glow>()
-  for seed in 0..first_seeds {
-    world = busy_world(seed)
+  for world in first_worlds() {
     expect_agreement(world, world.to_logbook())
     for place in places() {
       statuses.add(world.status(place))

@@ -107,3 +107,10 @@ pub fn reading_at(history: [Entry], at: Size, fade_limit: Decibels) -> Reading? 
   verdict = verdict_for(level, baseline, fade_limit)
   Reading { id: entry.id, date: entry.date, level, baseline, verdict }
 }
+
+// The point's latest unbroken run of faded readings starts at `from`, and hasn't ended.
+pub spec fn is_fading_from(history: [Entry], from: Int, fade_limit: Decibels) -> Bool {
+  0 <= from < history.size
+    and not reads_faded(history, from - 1, fade_limit)
+    and every at in from..history.size { reads_faded(history, at, fade_limit) }
+}

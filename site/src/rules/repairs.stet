@@ -36,12 +36,24 @@ fn count_until_repair(history: [Entry]) -> Size {
   (history.find_last_where(entry => entry.is_repair()) else return 0) + 1
 }
 
+// The day of the first reading since the last repair, or ever if there has been none.
+pub fn first_day_since_repair(history: [Entry]) -> Date? {
+  claim every at in 0..history.size {
+    if is_first_since_repair(history, at) { result == history[at].date }
+  }
+
+  claim if result is not none {
+    any at in 0..history.size { is_first_since_repair(history, at) }
+  }
+
+  history.get(count_until_repair(history))?.date
+}
+
 // The strongest reading from any time before the last repair, if a reading on `day` is still held
 // against it.
-fn best_to_regain(history: [Entry], day: Date, settings: Settings) -> Level? {
-  until = count_until_repair(history)
-  if not is_recent((try history.get(until)).date, day, settings) { return none }
-  history[..until].filter_map(entry => entry.level()).max()
+pub fn best_to_regain(history: [Entry], day: Date, settings: Settings) -> Level? {
+  if not is_recent(try first_day_since_repair(history), day, settings) { return none }
+  history[..count_until_repair(history)].filter_map(entry => entry.level()).max()
 }
 
 // How far the latest reading is below that best, if the point is short after a repair.

@@ -5,7 +5,7 @@ import ./levels { Decibels, Level }
 import ./logbook { Logbook, Settings }
 import ./network { Point, PointId }
 import ./readings { Reading, baseline_for, reading_at, reads_faded, reads_normal }
-import ./repairs { is_short, shortfall_of }
+import ./repairs { best_to_regain, first_day_since_repair, is_short, shortfall_of }
 
 // Every status but the first two counts as unknown.
 pub table Status | label: Str {
@@ -25,6 +25,7 @@ pub fn Status.is_unknown(self) -> Bool {
 
 pub data Standing {
   point: Point,
+  day: Date,
   status: Status,
   history: List<Entry>,
   readings: List<Reading>,
@@ -34,8 +35,14 @@ pub data Standing {
   recent_normal: Reading?,
   // What one more reading on this day would be compared with.
   baseline: Level?,
+  // What that reading would be held against too, to see if the point is short after its repair.
+  best_to_regain: Level?,
   // How far it's below its best from before its last repair, while it's short after that repair.
   shortfall: Decibels?,
+  // The day of its first reading since its last repair, or ever if it has had none.
+  read_since: Date?,
+  // The day that its latest unbroken run of faded readings began, if `latest` is one of them.
+  faded_since: Date?,
 }
 
 // It's none for a point that's unknown, so that an old figure isn't taken for a current one.
@@ -44,6 +51,15 @@ pub fn Standing.recent_change(self) -> Decibels? {
 }
 
 pub fn Standing.was_faded(self) -> Bool { @status == :out_of_date and @latest?.verdict == :faded }
+
+// For a point that's no longer fading, or never was, it's the day that a faded reading would give
+// it.
+pub fn Standing.first_faded_day(self) -> Date { @faded_since else @day }
+
+// Only then could a reading of it show a loss that began on `date`.
+pub fn Standing.was_read_before(self, date: Date) -> Bool {
+  @read_since is some(first) and first < date
+}
 
 // Its readings, divided at each repair.
 pub fn Standing.runs(self) -> List<List<Reading>> {
@@ -135,6 +151,7 @@ fn standing_of(point: Point, history: [Entry], day: Date, settings: Settings) ->
   }
 
   var readings = List<Reading>(), latest: Reading? = none, recent_normal: Reading? = none
+  var faded_since: Date? = none
   for at in 0..history.size {
     invariant readings.is_empty() == every i in 0..at { history[i].event is :repair }
     invariant (recent_normal is not none) == any i in 0..at {
@@ -142,6 +159,7 @@ fn standing_of(point: Point, history: [Entry], day: Date, settings: Settings) ->
     }
 
     latest = reading_at(history, at, settings.fade_limit)
+    faded_since = if latest?.verdict == :faded { faded_since else history[at].date } else { none }
     reading = latest else continue
     readings.push(reading)
     if status_of(reading, day, settings) == :normal { recent_normal = reading }
@@ -152,9 +170,20 @@ fn standing_of(point: Point, history: [Entry], day: Date, settings: Settings) ->
     none => if readings.is_empty() { :unmeasured } else { :repaired }
   }
 
-  baseline = baseline_for(history, day)
-  shortfall = shortfall_of(history, settings)
-  Standing { point, status, history, readings, latest, recent_normal, baseline, shortfall }
+  Standing {
+    point,
+    day,
+    status,
+    history,
+    readings,
+    latest,
+    recent_normal,
+    baseline: baseline_for(history, day),
+    best_to_regain: best_to_regain(history, day, settings),
+    shortfall: shortfall_of(history, settings),
+    read_since: first_day_since_repair(history),
+    faded_since,
+  }
 }
 
 pub spec fn was_measured(book: Logbook, point: Point, day: Date) -> Bool {

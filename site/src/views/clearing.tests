@@ -91,3 +91,12 @@ test "a faded box is doubted only by a home that has read normal since" {
   measure(edit book, "A", 0, -20)
   expect headlines(book) == ["CTO1 has faded, but light gets past it"]
 }
+
+test "a box can be in conflict while its cable is on hold for homes that faded later" {
+  var book = lettered_streets()
+  measure(edit book, "CTO1", 10, -25)
+  measure(edit book, "D", 5, -20)
+  for name in ["A", "B"] { measure(edit book, name, 1, -25) }
+  expect headlines(book)
+    == ["Neighbors are fading beyond CTO1", "CTO1 has faded, but light gets past it"]
+}

@@ -19,7 +19,7 @@ pub view FindingCards() {
     <NothingFound/>
   }
   <NextReading/>
-  for i, finding in scene.found {
+  for i, finding in scene.found key finding {
     if i > 0 { <FindingCard finding={finding}/> }
   }
 }

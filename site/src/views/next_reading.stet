@@ -35,12 +35,18 @@ pub view NextReading() {
 }
 
 view Outcomes(suggestion: Suggestion) {
-  baseline = standing_at(scene.all, suggestion.point.id).baseline else return
+  probe = standing_at(scene.all, suggestion.point.id)
+  baseline = probe.baseline else return
+  fade_limit = store.book.settings.fade_limit
 
   <dl class="outcomes">
-    <dt class="danger">"{signed(baseline - store.book.settings.fade_limit)} dBm or weaker"</dt>
+    <dt class="danger">"{signed(baseline - fade_limit)} dBm or weaker"</dt>
     <dd>{wording.if_faded(scene.all, scene.found, suggestion)}</dd>
+    if probe.best_to_regain is some(best) and best > baseline {
+      <dt>"Up to {signed(best - fade_limit)} dBm"</dt>
+      <dd>"Leaves it short after its repair, and clears nothing."</dd>
+    }
     <dt class="success">"Anything stronger"</dt>
-    <dd>{wording.if_normal(scene.all, suggestion)}</dd>
+    <dd>{wording.if_normal(scene.all, scene.fades, suggestion)}</dd>
   </dl>
 }

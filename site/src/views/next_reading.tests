@@ -1,5 +1,5 @@
 import test_tabs { open_tab }
-import ../rules/fixtures { two_streets, with_todays }
+import ../rules/fixtures { lettered_streets, measure, repair, two_streets, with_todays }
 import ./pages { open_with, texts }
 
 with test_tabs
@@ -32,4 +32,30 @@ test "the level that decides it follows the limit that's set" {
   var book = with_todays(["Ana"], normal: ["Trunk"])
   book.settings.fade_limit = 2.75
   expect texts(open_with(book), ".outcomes dt")[0] == "−22.75 dBm or weaker"
+}
+
+test "a reading that could be normal and still short after a repair has three outcomes" {
+  var book = with_todays(["Ana"], normal: ["Trunk"])
+  repair(edit book, "East", 9)
+  measure(edit book, "East", 9, -21)
+  measure(edit book, "Ana", 9, -20)
+  expect texts(open_with(book), ".outcomes > *") == [
+    "−23.0 dBm or weaker",
+    "Puts the blame on the cable into East.",
+    "Up to −22.0 dBm",
+    "Leaves it short after its repair, and clears nothing.",
+    "Anything stronger",
+    "Clears the cable into East.",
+  ]
+}
+
+test "a point that's too new for some of the fading doesn't promise to clear all of it" {
+  var book = lettered_streets(unread: ["CEO", "CTO1", "C", "D", "CTO2", "E", "F"])
+  measure(edit book, "A", 10, -25)
+  measure(edit book, "D", 5, -20)
+  measure(edit book, "B", 2, -25)
+  tab = open_with(book)
+  expect texts(tab, ".next-reading h2") == ["Read next at D"]
+  expect texts(tab, ".outcomes dd")[1]
+    == "Clears the cable into CEO (but not for A) and the cable into CTO1 (but not for A)."
 }

@@ -1,0 +1,66 @@
+// A normal reading speaks for a cable only if it would have shown the fading. So a cable may be
+// cleared for one faded point, and not for another that faded at another time.
+import time { Date }
+import ./network { Point, PointId }
+import ./standings { Standing }
+
+// Why a point's recent normal reading says nothing about some fading.
+pub type Objection = has_faded | was_repaired | is_short | too_new | too_old
+
+// It's none for a point that clears its route for whatever first faded on `faded_since`. `witness`
+// has a recent normal reading.
+pub fn objection_to(witness: Standing, faded_since: Date) -> Objection? {
+  if witness.status == :faded { return :has_faded }
+  if witness.status != :normal { return :was_repaired }
+  if witness.shortfall is not none { return :is_short }
+  if not witness.was_read_before(faded_since) { return :too_new }
+  if witness.latest is some(latest) and latest.date >= faded_since { none } else { :too_old }
+}
+
+pub fn clears(witness: Standing, faded_since: Date) -> Bool {
+  objection_to(witness, faded_since) is none
+}
+
+pub fn is_cleared_for(all: [Standing], cable: PointId, faded_since: Date) -> Bool {
+  all.any(it => clears(it, faded_since) and it.point.is_beyond(cable))
+}
+
+// Some point beyond the cable is normal, whether or not that clears it.
+pub fn is_lit(all: [Standing], cable: PointId) -> Bool {
+  all.any(it => it.point.is_beyond(cable) and it.status == :normal)
+}
+
+// Light is getting through the cable, and no fading beyond it is left for it to explain.
+pub fn is_cleared(all: [Standing], cable: PointId) -> Bool {
+  is_lit(all, cable) and all.all(it => not is_left_open(all, cable, it))
+}
+
+// The point has faded beyond the cable, and the cable isn't cleared for it.
+pub fn is_left_open(all: [Standing], cable: PointId, it: Standing) -> Bool {
+  it.status == :faded
+    and it.point.is_beyond(cable)
+    and not is_cleared_for(all, cable, it.first_faded_day())
+}
+
+// A faded point, with its first faded day and the cables on its route that aren't cleared for it,
+// from the head end onward.
+pub data Fade { point: Point, since: Date, uncleared: List<PointId> }
+
+pub fn fade_of(all: [Standing], faded: Standing) -> Fade {
+  since = faded.first_faded_day()
+  uncleared = faded.point.route().filter(cable => not is_cleared_for(all, cable, since))
+  Fade { point: faded.point, since, uncleared }
+}
+
+pub fn fades_in(all: [Standing]) -> List<Fade> {
+  all.filter(it => it.status == :faded).map(it => fade_of(all, it))
+}
+
+pub fn uncleared_count(fades: [Fade], cable: PointId) -> Int {
+  fades.count(it => it.uncleared.has(cable))
+}
+
+// The cables on a point's route that aren't cleared for at least one of the fades.
+pub fn uncleared_route(point: Point, fades: [Fade]) -> List<PointId> {
+  point.route().filter(cable => fades.any(it => it.uncleared.has(cable)))
+}
