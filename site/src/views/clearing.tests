@@ -100,3 +100,66 @@ test "a box can be in conflict while its cable is on hold for homes that faded l
   expect headlines(book)
     == ["Neighbors are fading beyond CTO1", "CTO1 has faded, but light gets past it"]
 }
+
+fn evidence(book: Logbook) -> List<Text> { texts(open_with(book), ".evidence") }
+
+test "a card that's on hold says why its normal reading doesn't clear the cable" {
+  ending =
+    "Their cable isn't blamed while that reading is recent. Not ruled out: the cable into CEO."
+  var book = normal_before_the_fading()
+  expect evidence(book) == [
+    "3 points have faded, but D read normal on Feb 4. That doesn't clear the cable, since the reading is older than the fading. {ending}",
+  ]
+  measure(edit book, "D", 0, -26)
+  expect evidence(book) == [
+    "4 points have faded, but D read normal on Feb 4. That doesn't clear the cable, since D has now faded too. {ending}",
+  ]
+  repair(edit book, "D", 0)
+  expect evidence(book) == [
+    "3 points have faded, but D read normal on Feb 4. That doesn't clear the cable, since D has had a repair after it. {ending}",
+  ]
+  expect evidence(normal_after_a_failed_repair()) == [
+    "2 points have faded, but A read normal on Feb 28. That doesn't clear the cable, since A is still short after its repair. {ending}",
+  ]
+  expect evidence(newcomer(10)) == [
+    "2 points have faded, but D read normal on Feb 27. That doesn't clear the cable, since D has no baseline from before the fading. {ending}",
+  ]
+}
+
+test "it names the points, where the reason isn't the same for all" {
+  var book = lettered_streets(unread: ["D"])
+  for days in [15, 5] { measure(edit book, "D", days, -20) }
+  for (name, days) in [("A", 20), ("B", 10), ("C", 1)] { measure(edit book, name, days, -25) }
+  expect evidence(book)[0].contains(
+    "since D has no baseline from before the fading at A, and the reading is older than the fading at C."
+  )
+}
+
+test "each home's card has the cables that are cleared for it, and those that aren't" {
+  expect evidence(normal_between_two_fades()) == [
+    "C read normal on Feb 24, which clears the cable into CTO1.",
+    "It's the only point beyond CTO2 that's known to have faded. Not ruled out: the cable into CEO and the cable into CTO2.",
+  ]
+}
+
+test "a card doesn't say that a point is alone if a neighbor faded earlier" {
+  var book = normal_between_two_fades()
+  measure(edit book, "E", 0, -20)
+  measure(edit book, "B", 0, -25)
+  expect evidence(book) == [
+    "C read normal on Feb 24, which clears the cable into CTO1 (but not for B).",
+    "The cable into CTO1 is cleared for every other faded point beyond it. Not ruled out: the cable into CTO1.",
+  ]
+  repair(edit book, "B", 0)
+  measure(edit book, "CTO1", 0, -25)
+  expect headlines(book) == ["Suspect the drop to A", "CTO1 has faded on its own"]
+}
+
+test "a card for several points has the cables beyond its own that aren't ruled out" {
+  var book = normal_before_the_fading()
+  measure(edit book, "E", 1, -26)
+  expect headlines(book) == ["Neighbors are fading beyond CEO"]
+  expect texts(open_with(book), ".further") == [
+    "Not ruled out beyond it: the cable into CTO1, the cable into CTO2, and the drops to A, B, C, and E.",
+  ]
+}
