@@ -1,7 +1,12 @@
+import messages { Intl }
 import time { TimeOfDay }
 import ./rules/entries { Entry }
+import ./rules/findings { diagnose }
 import ./rules/fixtures { days_ago, id_of, log_at, point_named, today, two_streets }
-import ./rules/standings { baseline_without, preview, standing_on }
+import ./rules/model { places, staggered_world }
+import ./rules/standings { baseline_without, preview, standing_on, survey }
+
+with Intl = messages.English {}
 
 type Hour = Int where 0 <= it <= 2
 
@@ -32,5 +37,36 @@ test "the level that the form calls the baseline is the one that the next day is
     promise.ends_with("it sets the baseline.")
   } else {
     promise.contains("{signed(baseline)} stays the baseline")
+  }
+}
+
+test "a card says that a cable is cleared, or isn't ruled out, just as the model does" (seed: u32) {
+  world = staggered_world(seed)
+  book = world.to_logbook()
+  all = survey(book, today)
+  for finding in diagnose(all) {
+    at = places().first_where(it => id_of(book, "Point {it}") == finding.at) else panic("it's one")
+    behind = places().filter(it => world.traced(it) == (at, finding.cause))
+    doubts = not_ruled_out(all, finding) else ""
+    for cable in places() {
+      is_open = world.uncleared(cable).any(it => behind.has(it))
+      expect doubts.contains("Point {cable}") == (is_open and cable != at)
+    }
+
+    words = evidence(all, finding)
+    witness = places().first_where(it => words.starts_with("Point {it} read normal"))
+    if witness is some(it) { expect world.clears(it, at) }
+    match finding.cause {
+      :household => if world.feeders[at] is some(box) {
+        is_open = world.uncleared(box).has(at)
+        expect (witness is none) == is_open
+        expect words.contains("only point") == (is_open and world.faded_beyond(box) == 1)
+      }
+      :lone_box =>
+        expect headline(all, finding).starts_with("Only") == (world.faded_beyond(at) == 1)
+      :conflict => expect witness is not none
+      :on_hold => expect words.contains("That doesn't clear the cable, since")
+      :shared_cable => expect witness is none
+    }
   }
 }

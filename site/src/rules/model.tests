@@ -128,7 +128,7 @@ fn World.recent_beyond(self, cable: Int) -> List<Int> {
   @past().filter(i => @is_recent(i) and @is_beyond(@visits[i].place, cable))
 }
 
-fn World.faded_beyond(self, cable: Int) -> Int {
+pub fn World.faded_beyond(self, cable: Int) -> Int {
   @recent_beyond(cable).count(i => @is_latest(i) and @is_faded(i) == true)
 }
 
