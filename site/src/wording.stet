@@ -1,7 +1,7 @@
 // Puts findings and suggestions into sentences.
 import locale
 import ./rules/advice { Suggestion, finding_if_faded, left_open_by }
-import ./rules/clearing { Fade, is_lit }
+import ./rules/clearing { Fade, Objection, clears, objection_to, uncleared_route }
 import ./rules/findings { Cause, Finding, faded_count }
 import ./rules/levels { Decibels, Level, signed }
 import ./rules/network { Point, PointId }
@@ -38,45 +38,109 @@ pub fn headline(all: [Standing], finding: Finding) -> Text {
     :shared_cable => "Suspect the cable into {name}"
     :household => "Suspect the drop to {name}"
     :on_hold => "Neighbors are fading beyond {name}"
+    :lone_box if faded_count(all, finding.at) > 1 => "{name} has faded on its own"
     :lone_box => "Only {name} has faded"
     :conflict => "{name} has faded, but light gets past it"
   }
 }
 
-// The newest normal reading beyond a cable, as in "Nunes read normal on Feb 23". Any that's recent
-// holds back the blame, but a cable is only cleared by a point that's still normal.
-fn newest_normal(all: [Standing], cable: PointId, is_still_normal: Bool) -> Text? {
-  beyond =
-    all.filter(it => it.point.is_beyond(cable) and (it.status == :normal or not is_still_normal))
-  (date, name) = try beyond.filter_map(it => ((try it.recent_normal).date, "{it.point.name}")).max()
-  "{name} read normal on {locale.date(date, :month_and_day)}"
+// Of the points that `counts`, the one beyond the cable with the newest normal reading, and words
+// for that, as in "Nunes read normal on Feb 23".
+fn newest_normal(
+  all: [Standing],
+  cable: PointId,
+  counts: fn(Standing) -> Bool,
+) -> (PointId, Text)? {
+  (date, name, id) = try all
+    .filter_map(it => {
+      if not it.point.is_beyond(cable) or not counts(it) { return none }
+      ((try it.recent_normal).date, "{it.point.name}", it.point.id)
+    })
+    .max()
+  (id, "{name} read normal on {locale.date(date, :month_and_day)}")
 }
 
-pub fn evidence(all: [Standing], finding: Finding) -> Text {
+// The newest reading that clears a cable for a faded point.
+fn clearing_reading(all: [Standing], cable: PointId, faded: Standing) -> Text? {
+  newest_normal(all, cable, it => clears(it, faded.first_faded_day()))?.1
+}
+
+pub fn evidence(all: [Standing], fades: [Fade], finding: Finding) -> Text {
+  subject = standing_at(all, finding.at)
   count = faded_count(all, finding.at)
-  normal = newest_normal(all, finding.at, is_still_normal: finding.cause != :on_hold) else ""
   match finding.cause {
     :shared_cable =>
       "{count} points beyond it have faded, and no recent reading beyond it is normal."
-    :household => household_evidence(all, standing_at(all, finding.at).point)
-    :on_hold => "{count} points have faded, but {normal}. Their cable isn't blamed while that reading is recent."
+    :household => household_evidence(all, fades, subject)
+    :on_hold => hold_evidence(all, fades, finding.at)
+    :lone_box if count > 1 => "Its cable is cleared for every other faded point beyond it, and one isn't enough to blame a shared cable."
     :lone_box => "One faded point isn't enough to blame a shared cable."
-    :conflict =>
+    :conflict => {
+      normal = clearing_reading(all, finding.at, subject) else panic("that's what conflicts")
       "{normal}, so its cable isn't blamed. One of the readings may be wrong, or no longer true."
+    }
   }
 }
 
-fn household_evidence(all: [Standing], home: Point) -> Text {
-  box = standing_at(all, home.feeder() else return "It shares no cable with any other point.").point
-  normal = newest_normal(all, box.id, is_still_normal: true)
-    else return "It's the only point beyond {box.name} that's known to have faded."
-  "{normal}, which clears {cable_name(box)}."
+fn household_evidence(all: [Standing], fades: [Fade], home: Standing) -> Text {
+  feeder = home.point.feeder() else return "It shares no cable with any other point."
+  box = standing_at(all, feeder).point
+  if clearing_reading(all, feeder, home) is some(normal) {
+    "{normal}, which clears {cleared_cable(box, fades.filter(it => it.uncleared.has(feeder)))}."
+  } else if faded_count(all, feeder) > 1 {
+    "The cable into {box.name} is cleared for every other faded point beyond it."
+  } else {
+    "It's the only point beyond {box.name} that's known to have faded."
+  }
 }
 
-// The cables before a finding that could be its cause just as well.
-pub fn not_ruled_out(all: [Standing], finding: Finding) -> Text? {
-  cables = standing_at(all, finding.at).point.upstream.filter(it => not is_lit(all, it))
+// Any recent normal reading holds back the blame, and the newest does so the longest.
+fn hold_evidence(all: [Standing], fades: [Fade], cable: PointId) -> Text {
+  (id, normal) = newest_normal(all, cable, _ => true) else panic("or the cable would be blamed")
+  witness = standing_at(all, id)
+  count = faded_count(all, cable)
+  held = fades.filter(it => it.uncleared.has(cable))
+  reasons = Objection.all.filter_map(objection => {
+    points = held.filter(it => objection_to(witness, it.since) == objection).map(it => it.point)
+    if points.is_empty() { return none }
+    fading = if points.size == count { "the fading" } else { "the fading at {some_names(points)}" }
+    objection_text(objection, witness.point.name, fading)
+  })
+
+  why = "That doesn't clear the cable, since {reasons.join(", and ")}."
+  "{count} points have faded, but {normal}. {why} Their cable isn't blamed while that reading is recent."
+}
+
+fn objection_text(objection: Objection, name: Str, fading: Str) -> Text {
+  match objection {
+    :has_faded => "{name} has now faded too"
+    :was_repaired => "{name} has had a repair after it"
+    :is_short => "{name} is still short after its repair"
+    :too_new => "{name} has no baseline from before {fading}"
+    :too_old => "the reading is older than {fading}"
+  }
+}
+
+// The cables before a finding that could be its cause just as well. `behind` has its faded points.
+pub fn not_ruled_out(all: [Standing], behind: [Fade], finding: Finding) -> Text? {
+  cables =
+    uncleared_route(standing_at(all, finding.at).point, behind).filter(it => it != finding.at)
   if cables.is_empty() { none } else { "Not ruled out: {cable_names(all, cables)}." }
+}
+
+// The cables between a finding and its faded points, each of which could have a fault of its own.
+pub fn not_ruled_out_beyond(all: [Standing], behind: [Fade], finding: Finding) -> Text? {
+  open = Set.of(behind.flat_map(it => it.uncleared))
+  points = all
+    .filter(it => open.has(it.point.id) and it.point.upstream.has(finding.at))
+    .map(it => it.point)
+  if points.is_empty() { return none }
+
+  var names = points.filter(it => it.kind == :box).map(it => cable_name(it))
+  homes = points.filter(it => it.kind == :home)
+  if homes.size == 1 { names.push(cable_name(homes[0])) }
+  if homes.size > 1 { names.push("the drops to {some_names(homes)}") }
+  "Not ruled out beyond it: {locale.list(names)}."
 }
 
 pub fn reason(all: [Standing], suggestion: Suggestion) -> Text {

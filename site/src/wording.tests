@@ -1,9 +1,10 @@
 import messages { Intl }
 import time { TimeOfDay }
+import ./rules/clearing { fades_in }
 import ./rules/entries { Entry }
-import ./rules/findings { diagnose }
+import ./rules/findings { diagnose, fades_behind }
 import ./rules/fixtures { days_ago, id_of, log_at, point_named, today, two_streets }
-import ./rules/model { places, staggered_world }
+import ./rules/model { age_step, busy_world, places, staggered_world }
 import ./rules/standings { baseline_without, preview, standing_on, survey }
 
 with Intl = messages.English {}
@@ -40,20 +41,26 @@ test "the level that the form calls the baseline is the one that the next day is
   }
 }
 
-test "a card says that a cable is cleared, or isn't ruled out, just as the model does" (seed: u32) {
-  world = staggered_world(seed)
+test "a card says that a cable is cleared, or isn't ruled out, just as the model does" (
+  seed: u32,
+  is_busy: Bool,
+) {
+  world = if is_busy { busy_world(seed) } else { staggered_world(seed) }
   book = world.to_logbook()
-  all = survey(book, today)
+  all = survey(book, days_ago(world.shown * age_step))
+  fades = fades_in(all)
   for finding in diagnose(all) {
     at = places().first_where(it => id_of(book, "Point {it}") == finding.at) else panic("it's one")
     behind = places().filter(it => world.traced(it) == (at, finding.cause))
-    doubts = not_ruled_out(all, finding) else ""
+    traced = fades_behind(all, fades, finding)
+    doubts = (not_ruled_out(all, traced, finding) else "")
+      + (not_ruled_out_beyond(all, traced, finding) else "")
     for cable in places() {
       is_open = world.uncleared(cable).any(it => behind.has(it))
       expect doubts.contains("Point {cable}") == (is_open and cable != at)
     }
 
-    words = evidence(all, finding)
+    words = evidence(all, fades, finding)
     witness = places().first_where(it => words.starts_with("Point {it} read normal"))
     if witness is some(it) { expect world.clears(it, at) }
     match finding.cause {

@@ -152,7 +152,7 @@ test "a card doesn't say that a point is alone if a neighbor faded earlier" {
   ]
   repair(edit book, "B", 0)
   measure(edit book, "CTO1", 0, -25)
-  expect headlines(book) == ["Suspect the drop to A", "CTO1 has faded on its own"]
+  expect headlines(book) == ["CTO1 has faded on its own", "Suspect the drop to A"]
 }
 
 test "a card for several points has the cables beyond its own that aren't ruled out" {

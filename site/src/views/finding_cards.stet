@@ -1,7 +1,7 @@
 // Where the fading most likely begins, and the evidence for that.
 import icons { Icon }
 import ../dialogs
-import ../rules/findings { Finding, homes_beyond }
+import ../rules/findings { Finding, fades_behind, homes_beyond }
 import ../rules/levels { signed }
 import ../scene
 import ../store
@@ -42,6 +42,7 @@ view NothingFound() {
 view FindingCard(finding: Finding) {
   live beyond = scene.all.filter(it => it.point.is_beyond(finding.at))
   live faded = @beyond.filter(it => it.status == :faded)
+  live behind = fades_behind(scene.all, scene.fades, finding)
   live unknown_homes = @beyond.count(it => it.point.kind == :home and it.status.is_unknown())
 
   <article class="card panel-card finding">
@@ -56,8 +57,8 @@ view FindingCard(finding: Finding) {
     </p>
     <h3>{wording.headline(scene.all, finding)}</h3>
     <p class="evidence">
-      {wording.evidence(scene.all, finding)}
-      if wording.not_ruled_out(scene.all, finding) is some(doubt) { " {doubt}" }
+      {wording.evidence(scene.all, scene.fades, finding)}
+      if wording.not_ruled_out(scene.all, @behind, finding) is some(doubt) { " {doubt}" }
     </p>
     <LossChart faded={@faded}/>
     <ul class="witnesses">
@@ -66,6 +67,9 @@ view FindingCard(finding: Finding) {
         <li class="series-{i % 6}"><PointLink point={it.point}/>" {signed(change)} dB"</li>
       }
     </ul>
+    if wording.not_ruled_out_beyond(scene.all, @behind, finding) is some(doubt) {
+      <small class="muted further">{doubt}</small>
+    }
     <FindingCommands finding={finding}/>
   </article>
 }
