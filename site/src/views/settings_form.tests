@@ -1,4 +1,4 @@
-import test_tabs { open_tab }
+import test_tabs { open_tab, role }
 import ./pages { pick_from_menu, texts }
 
 with test_tabs
@@ -38,4 +38,26 @@ test "a form that was left open doesn't take back another tab's settings" {
   expect texts(second, "hgroup p") == ["Vila Nova"]
   expect texts(first, "dialog [role=alert]")
     == ["Another tab has changed the settings. Cancel, and open them again."]
+}
+
+test "the fade limit may have a comma or a point, in an English-language browser" {
+  tab = open_tab("/")
+  pick_from_menu(tab, "Settings")
+  tab.type("Loss that counts as faded, in dB", each("1,5", "1.5"))
+  tab.click("Save")
+  expect not tab.is_disabled("Undo")
+  pick_from_menu(tab, "How it works")
+  expect tab.has_text(role(:dialog), "lost 1.5 dB")
+}
+
+test "a fade limit that isn't a number from 0.1 to 20 is refused" {
+  tab = open_tab("/")
+  pick_from_menu(tab, "Settings")
+  tab.type(
+    "Loss that counts as faded, in dB",
+    each("1,5,0", "1.5,0", "", "0,09", "20,01", "-1,5", "1,234"),
+  )
+  tab.click("Save")
+  tab.click("Cancel")
+  expect tab.is_disabled("Undo")
 }
