@@ -1,5 +1,5 @@
-import test_tabs { open_tab, role }
-import ./pages { pick_from_menu, texts }
+import test_tabs { open_blank_tab, open_tab, role }
+import ./pages { fill_reading, pick_from_menu, texts }
 
 with test_tabs
 
@@ -60,4 +60,20 @@ test "a fade limit that isn't a number from 0.1 to 20 is refused" {
   tab.click("Save")
   tab.click("Cancel")
   expect tab.is_disabled("Undo")
+}
+
+test "every field for a decimal takes either mark, in any language" {
+  tab = open_blank_tab()
+  tab.set_language(each("en-US", "pt-BR"))
+  tab.visit("/")
+  (mark, limit) = (each(",", "."), each("0.1", "19.99"))
+  pick_from_menu(tab, "Settings")
+  tab.type("Loss that counts as faded, in dB", limit.replace(".", mark))
+  tab.click("Save")
+  fill_reading(tab, "Lima", "21{mark}3")
+  verdict = if limit == "0.1" { "Faded" } else { "Normal" }
+  expect texts(tab, ".preview") == ["{verdict}: −21.3 dBm is −0.5 dB from its baseline of −20.8."]
+  tab.click("Cancel")
+  pick_from_menu(tab, "How it works")
+  expect tab.has_text(role(:dialog), "lost {limit} dB")
 }
