@@ -1,5 +1,6 @@
 // The network's name, and the two limits that readings are judged by.
 import ../dialogs
+import ../rules/levels { parse_decibels }
 import ../rules/logbook { FadeLimit, RecentDays, Settings }
 import ../rules/network { Name }
 import ../store
@@ -8,17 +9,18 @@ import ./form_dialog { FormDialog }
 pub view SettingsForm() {
   var opened_with = store.book.settings
   var title = "{store.book.settings.title}"
-  var fade_limit: FadeLimit? = store.book.settings.fade_limit
+  var fade_limit = store.book.settings.fade_limit.text()
   var recent_days: RecentDays? = store.book.settings.recent_days
   var problem: Text? = none
 
   fn submit() {
-    (some(name), some(limit), some(days)) = (
-      Name.of(@title.trim()),
-      @fade_limit,
-      @recent_days,
-    ) else {
+    (some(name), some(days)) = (Name.of(@title.trim()), @recent_days) else {
       @problem = "Fill in all three fields."
+      return
+    }
+
+    limit = parse_limit(@fade_limit) else {
+      @problem = "Enter a loss from 0.1 to 20 dB."
       return
     }
 
@@ -42,3 +44,5 @@ pub view SettingsForm() {
     </label>
   </FormDialog>
 }
+
+fn parse_limit(typed: Str) -> FadeLimit? { FadeLimit.of(try parse_decibels(typed)) }

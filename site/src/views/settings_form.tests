@@ -58,6 +58,7 @@ test "a fade limit that isn't a number from 0.1 to 20 is refused" {
     each("1,5,0", "1.5,0", "", "0,09", "20,01", "-1,5", "1,234"),
   )
   tab.click("Save")
+  expect texts(tab, "dialog [role=alert]") == ["Enter a loss from 0.1 to 20 dB."]
   tab.click("Cancel")
   expect tab.is_disabled("Undo")
 }
