@@ -86,3 +86,13 @@ test "today's spreadsheet has every entry, whatever its date" {
   expect rows.map(cells => "{cells[0]} {cells[2]} {cells[5] == "Repair"}")
     == book.entries.map(it => "{it.date} {book.network.name_of(it.point)} {it.is_repair()}")
 }
+
+test "closing a panel that was opened from Outline or Log returns the focus there" {
+  tab = open_tab("/")
+  (shown, link) = each(("Outline", ".outline-row .name"), ("Log", "tr:has(.danger) .link"))
+  tab.click(role(:tab, shown))
+  tab.click(css(link, text: "Rocha"))
+  expect tab.is_focused(css("#point-panel"))
+  tab.click("Close")
+  expect tab.count(css("[role=tabpanel] :focus")) == 1
+}
