@@ -96,3 +96,11 @@ test "closing a panel that was opened from Outline or Log returns the focus ther
   tab.click("Close")
   expect tab.count(css("[role=tabpanel] :focus")) == 1
 }
+
+test "whichever view is showing gets the focus, however the panel is closed" {
+  tab = open_with(two_streets())
+  tab.click("Eva: Never measured")
+  tab.click(role(:tab, Tab.all[each(0..Tab.all.size)].label))
+  if each(false, true) { tab.click("Close") } else { tab.press_in(css("#point-panel"), "escape") }
+  expect tab.count(css("#point-panel")) == 0 and tab.count(css("[role=tabpanel] :focus")) == 1
+}
