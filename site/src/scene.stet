@@ -40,10 +40,10 @@ pub fn select(id: PointId?) {
   }
 }
 
-// The focus goes back to the map, which on a phone also scrolls back to it.
+// The focus goes back to whichever view is showing, which on a phone also scrolls back to it.
 pub fn close_panel() {
   id = @selected_id.take() else return
-  Window.focus("marker-{id}")
+  Window.focus_match("#marker-{id}, #outline [role=tree], #log", 0)
 }
 
 pub fn go_back(days: Int) {

@@ -33,7 +33,7 @@ pub view LogTable() {
   live rows = rows_until(store.book, @all, @last_day)
   live table = data_table.table(@rows, row => "{row.id}", @columns, default_sort: "-position")
 
-  <div class="card">
+  <div id="log" class="card" role="group" aria-label="Log" tabindex="-1">
     <DataTable table={@table} label="Readings and repairs" empty="Nothing has been logged yet.">
       view cell(row, field) { <Cell row={row} field={field}/> }
       view buttons() {

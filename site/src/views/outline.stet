@@ -10,7 +10,7 @@ import ./parts { StatusBadge }
 pub view Outline() {
   live selected: Text? = scene.selected_id.map(id => "{id}")
 
-  <div class="card">
+  <div id="outline" class="card">
     <tree_view.Tree
       class="outline"
       items={items_fed_by(store.book.network, none)}
