@@ -1,5 +1,5 @@
 import test_tabs { css, open_tab, role }
-import ./views/pages { texts }
+import ./views/pages { pick_from_menu, texts }
 
 with test_tabs
 
@@ -12,6 +12,14 @@ test "a reading can be logged and undone from the keyboard" {
   expect tab.is_visible("Lima: Normal")
   tab.press("ctrl+z")
   expect tab.is_visible("Lima: Baseline only")
+}
+
+test "L and R open nothing on an empty network" {
+  tab = open_tab("/")
+  pick_from_menu(tab, "Start an empty network")
+  tab.click("Start empty")
+  tab.press(each("l", "r"))
+  expect tab.count(css("dialog")) == 0
 }
 
 test "the help gives the limits that are in force" {
