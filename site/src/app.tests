@@ -1,5 +1,6 @@
 import test_tabs { css, open_tab, role }
-import ./views/pages { pick_from_menu, texts }
+import ./rules/fixtures { two_streets }
+import ./views/pages { open_with, pick_from_menu, texts }
 
 with test_tabs
 
@@ -20,6 +21,14 @@ test "L and R open nothing on an empty network" {
   tab.click("Start empty")
   tab.press(each("l", "r"))
   expect tab.count(css("dialog")) == 0
+}
+
+test "a key opens its form exactly when its button can" {
+  tab = open_with(each(Logbook(), two_streets()))
+  (key, button) = each(("l", "Log reading"), ("r", "Log repair"))
+  can_open = not tab.is_disabled(button)
+  tab.press(key)
+  expect tab.count(css("dialog")) == Int(can_open)
 }
 
 test "the help gives the limits that are in force" {
