@@ -14,10 +14,12 @@ pub live commands: List<Command<Shortcut>> = [
   Command { id: :help, label: "How it works", keys: "?" },
 ]
 
+pub live can_log = not scene.all.is_empty()
+
 pub fn run(shortcut: Shortcut) {
   match shortcut {
-    :log_reading => dialogs.open(:reading(scene.selected?.point.id))
-    :log_repair => dialogs.open(:repair(scene.selected?.point.id))
+    :log_reading => if @can_log { dialogs.open(:reading(scene.selected?.point.id)) }
+    :log_repair => if @can_log { dialogs.open(:repair(scene.selected?.point.id)) }
     :undo => store.undo()
     :redo => store.redo()
     :help => dialogs.open(:help)

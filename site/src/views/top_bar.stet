@@ -4,7 +4,6 @@ import widgets/menus { Menu, MenuItem }
 import ../backups
 import ../dialogs
 import ../keys
-import ../scene
 import ../store
 
 pub view TopBar() {
@@ -33,8 +32,8 @@ pub view TopBar() {
       >
         <Icon name={icons.redo_2}/>
       </button>
-      <button disabled={scene.all.is_empty()} on.click={keys.run(:log_repair)}>"Log repair"</button>
-      <button class="primary" disabled={scene.all.is_empty()} on.click={keys.run(:log_reading)}>
+      <button disabled={not keys.can_log} on.click={keys.run(:log_repair)}>"Log repair"</button>
+      <button class="primary" disabled={not keys.can_log} on.click={keys.run(:log_reading)}>
         "Log reading"
       </button>
       <MoreMenu/>
