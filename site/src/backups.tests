@@ -61,3 +61,15 @@ test "a backup can be restored over a damaged log" {
   tab.reload()
   expect tab.is_visible("Ana: Faded") and tab.stored(:unsent, "fiber-log.unread") == "half a log"
 }
+
+test "undoing a swap of logbooks doesn't select the point that had the same id" {
+  tab = open_tab("/")
+  pick_from_menu(tab, "Start an empty network")
+  tab.click("Start empty")
+  tab.click("Add the first box")
+  tab.type("Name", "First")
+  tab.click("Save")
+  tab.click("First: Never measured")
+  for _ in 0..2 { tab.click("Undo") }
+  expect tab.is_visible("Rocha: Faded") and texts(tab, "#point-panel h2").is_empty()
+}
