@@ -1,7 +1,7 @@
 import json
 import test_tabs { BrowserTab, css, open_tab }
 import ./rules/fixtures { with_todays }
-import ./views/pages { log_reading, pick_from_menu, texts }
+import ./views/pages { log_reading, open_with, pick_from_menu, texts }
 
 with test_tabs
 
@@ -72,4 +72,22 @@ test "undoing a swap of logbooks doesn't select the point that had the same id" 
   tab.click("First: Never measured")
   for _ in 0..2 { tab.click("Undo") }
   expect tab.is_visible("Rocha: Faded") and texts(tab, "#point-panel h2").is_empty()
+}
+
+test "Undo and Redo keep the selection, except across a swap" {
+  tab = open_with(with_todays([]))
+  log_reading(tab, "Ana", "25")
+  pick_from_menu(tab, "Load the example")
+  tab.click("Load it")
+  log_reading(tab, "Lima", "25")
+
+  // Three steps back and then three forward, of which the middle one is the swap.
+  uses_keys = each(false, true)
+  for (button, key) in [("Undo", "ctrl+z"), ("Redo", "ctrl+shift+z")] {
+    for is_swap in [false, true, false] {
+      tab.press_in(css("#marker-1"), "enter")
+      if uses_keys { tab.press(key) } else { tab.click(button) }
+      expect tab.count(css("#point-panel")) == Int(not is_swap)
+    }
+  }
 }
