@@ -20,8 +20,8 @@ pub fn run(shortcut: Shortcut) {
   match shortcut {
     :log_reading => if @can_log { dialogs.open(:reading(scene.selected?.point.id)) }
     :log_repair => if @can_log { dialogs.open(:repair(scene.selected?.point.id)) }
-    :undo => store.undo()
-    :redo => store.redo()
+    :undo => if store.undo() { scene.select(none) }
+    :redo => if store.redo() { scene.select(none) }
     :help => dialogs.open(:help)
   }
 }

@@ -22,7 +22,11 @@ fn read_saved(text: Str) -> Saved? {
 
 pub var today = wall_clock().0
 
-var history = History<Saved>.new(max_steps: most_undo_steps)
+// How many times this tab has swapped the logbook for another. Undo takes it back too.
+var swaps = 0
+data Version { saved: Saved, swaps: Int }
+
+var history = History<Version>.new(max_steps: most_undo_steps)
 
 // A phone may kill the browser at any moment, which the area :unsent outlasts. Undo is forgotten
 // when another tab saves, or it would erase that tab's work.
@@ -42,7 +46,7 @@ pub live can_undo = @history.can_undo()
 pub live can_redo = @history.can_redo()
 
 pub fn change<R: Owned, E>(make_change: pure fn(edit Logbook) -> R fails E) -> R fails E {
-  before = copy @slot.value
+  before = current()
   outcome = @slot.change(saved => make_change(edit saved.book))
   @history.record(before)
   @today = wall_clock().0
@@ -50,18 +54,29 @@ pub fn change<R: Owned, E>(make_change: pure fn(edit Logbook) -> R fails E) -> R
 }
 
 pub fn replace_book(other: Logbook, is_made_up: Bool) {
-  @history.record(@slot.value)
+  @history.record(current())
+  @swaps += 1
   save(Saved { book: other, is_example: is_made_up })
 }
 
-pub fn undo() {
-  var saved = copy @slot.value
-  if @history.undo(edit saved) { save(saved) }
+// These two return whether the step was a swap, after which an id may mean another point.
+pub fn undo() -> Bool {
+  var version = current()
+  @history.undo(edit version) and go_to(version)
 }
 
-pub fn redo() {
-  var saved = copy @slot.value
-  if @history.redo(edit saved) { save(saved) }
+pub fn redo() -> Bool {
+  var version = current()
+  @history.redo(edit version) and go_to(version)
+}
+
+fn current() -> Version { Version { saved: @slot.value, swaps: @swaps } }
+
+fn go_to(version: Version) -> Bool {
+  is_swap = version.swaps != @swaps
+  @swaps = version.swaps
+  save(version.saved)
+  is_swap
 }
 
 // After a failed save, the slot stops hearing other tabs. Its `set` would then erase what they have

@@ -19,7 +19,7 @@ pub view TopBar() {
         aria-label="Undo"
         data-tip="Undo"
         disabled={not store.can_undo}
-        on.click={store.undo()}
+        on.click={keys.run(:undo)}
       >
         <Icon name={icons.undo_2}/>
       </button>
@@ -28,7 +28,7 @@ pub view TopBar() {
         aria-label="Redo"
         data-tip="Redo"
         disabled={not store.can_redo}
-        on.click={store.redo()}
+        on.click={keys.run(:redo)}
       >
         <Icon name={icons.redo_2}/>
       </button>
