@@ -108,8 +108,8 @@ fn routine(all: [Standing], it: Standing) -> Suggestion? {
 
 // Among equals, a box comes first, since nobody has to be at home for it. Next is whichever shares
 // the most cable with the place in question, and then whichever is nearest to that cable.
-fn rank(all: [Standing], it: Suggestion) -> (Int, Int, Bool, Int, Int) {
-  shared = standing_at(all, it.about).point.route().count(cable => it.point.is_beyond(cable))
+fn rank(routes: Map<PointId, List<PointId>>, it: Suggestion) -> (Int, Int, Bool, Int, Int) {
+  shared = routes[it.about].count(cable => it.point.is_beyond(cable))
   (Int(it.purpose), -it.worth, it.point.kind == :home, -shared, it.point.upstream.size)
 }
 
@@ -123,8 +123,9 @@ pub fn advise(all: [Standing], found: [Finding]) -> List<Suggestion> {
     if recheck(all, suspect, finding.cause) is some(option) { options.push(option) }
   }
 
+  routes = Map.of(all, it => (it.point.id, it.point.route()))
   var chosen = List<Suggestion>()
-  for option in options.sorted_by(it => rank(all, it)) {
+  for option in options.sorted_by(it => rank(routes, it)) {
     if chosen.any(it => it.about == option.about or it.point.id == option.point.id) { continue }
     chosen.push(option)
   }

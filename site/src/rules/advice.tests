@@ -1,5 +1,7 @@
 import ./findings { diagnose }
-import ./fixtures { id_of, log_at, measure, repair, today, two_streets, with_baselines, with_todays }
+import ./fixtures {
+  id_of, log_at, measure, repair, today, two_streets, with_baselines, with_todays,
+}
 import ./levels { Level }
 import ./logbook { Logbook }
 import ./model { busy_world, staggered_world }
@@ -162,7 +164,9 @@ test "suggestions keep their promises on generated networks, with repairs and an
   }
 }
 
-test "if a reading could clear a cable that's on hold or before a finding, one is proposed" (seed: u32) {
+test "if a reading could clear a cable that's on hold or before a finding, one is proposed" (
+  seed: u32,
+) {
   book = staggered_world(seed).to_logbook()
   all = survey(book, today)
   (found, fades) = (diagnose(all), fades_in(all))
@@ -175,7 +179,8 @@ test "if a reading could clear a cable that's on hold or before a finding, one i
     settling = unanswered.filter(probe => {
       fades_in(after_reading(book, probe.point, 0)).any(now => {
         behind.any(was => {
-          was.point == now.point and cables.any(it => was.uncleared.has(it) and not now.uncleared.has(it))
+          was.point == now.point
+            and cables.any(it => was.uncleared.has(it) and not now.uncleared.has(it))
         })
       })
     })

@@ -22,7 +22,7 @@ pub fn clears(witness: Standing, faded_since: Date) -> Bool {
 }
 
 pub fn is_cleared_for(all: [Standing], cable: PointId, faded_since: Date) -> Bool {
-  all.any(it => clears(it, faded_since) and it.point.is_beyond(cable))
+  all.any(it => it.point.is_beyond(cable) and clears(it, faded_since))
 }
 
 // Some point beyond the cable is normal, whether or not that clears it.

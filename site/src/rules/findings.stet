@@ -137,9 +137,13 @@ pub fn diagnose(all: [Standing]) -> List<Finding> {
   findings
 }
 
-// The faded points that are traced to a finding. Others beyond it may have findings of their own.
+// The faded points that are traced to a finding. A blamed cable explains all that are beyond it,
+// but beyond another finding, some may have findings of their own.
 pub fn fades_behind(all: [Standing], fades: [Fade], finding: Finding) -> List<Fade> {
-  fades.filter(it => it.point.is_beyond(finding.at) and trace_back(all, fades, it) == finding)
+  fades.filter(it => {
+    it.point.is_beyond(finding.at)
+      and (finding.cause == :shared_cable or trace_back(all, fades, it) == finding)
+  })
 }
 
 // The spec's rule, stated from the logbook's entries all the way to the findings.

@@ -340,7 +340,8 @@ test "they're the model's too when each point fades at a time of its own" (seed:
 pub const first_seeds = 24
 
 fn first_worlds() -> List<World> {
-  List.filled_by(first_seeds, seed => busy_world(seed)) + List.filled_by(first_seeds, seed => staggered_world(seed))
+  List.filled_by(first_seeds, seed => busy_world(seed))
+    + List.filled_by(first_seeds, seed => staggered_world(seed))
 }
 
 test "the first few worlds reach every status, finding and look" {
