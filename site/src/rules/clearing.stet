@@ -1,8 +1,12 @@
 // A normal reading speaks for a cable only if it would have shown the fading. So a cable may be
 // cleared for one faded point, and not for another that faded at another time.
 import time { Date }
+import ./entries { Entry }
+import ./logbook { Logbook, Settings }
 import ./network { Point, PointId }
-import ./standings { Standing }
+import ./readings { is_fading_from }
+import ./repairs { is_first_since_repair, is_short }
+import ./standings { Standing, has_faded, is_still_normal, standing_on }
 
 // Why a point's recent normal reading says nothing about some fading.
 pub type Objection = has_faded | was_repaired | is_short | too_new | too_old
@@ -19,6 +23,37 @@ pub fn objection_to(witness: Standing, faded_since: Date) -> Objection? {
 
 pub fn clears(witness: Standing, faded_since: Date) -> Bool {
   objection_to(witness, faded_since) is none
+}
+
+// The three conditions, from the two points' entries alone.
+pub spec fn meets_the_conditions(
+  witness: [Entry],
+  faded: [Entry],
+  day: Date,
+  settings: Settings,
+) -> Bool {
+  is_still_normal(witness, day, settings)
+    and not is_short(witness, settings)
+    and any from in 0..faded.size {
+      is_fading_from(faded, from, settings.fade_limit)
+        and witness[witness.size - 1].date >= faded[from].date
+        and any first in 0..witness.size {
+          is_first_since_repair(witness, first) and witness[first].date < faded[from].date
+        }
+    }
+}
+
+// The other claims are worded with `clears`, so this says what it means in the log.
+pub proof fn clearing_is_the_logs(book: Logbook, day: Date, witness: Point, faded: Point) {
+  require has_faded(book.history(faded, day), day, book.settings)
+
+  claim clears(standing_on(book, witness, day), standing_on(book, faded, day).first_faded_day())
+    == meets_the_conditions(
+      book.history(witness, day),
+      book.history(faded, day),
+      day,
+      book.settings,
+    )
 }
 
 pub fn is_cleared_for(all: [Standing], cable: PointId, faded_since: Date) -> Bool {
@@ -44,16 +79,50 @@ pub fn is_left_open(all: [Standing], cable: PointId, it: Standing) -> Bool {
 
 // A faded point, with its first faded day and the cables on its route that aren't cleared for it,
 // from the head end onward.
-pub data Fade { point: Point, since: Date, uncleared: List<PointId> }
+pub type Fade {
+  pub readonly point: Point,
+  pub readonly since: Date,
+  pub readonly uncleared: List<PointId>,
+}
+  claim every cable in @uncleared { @point.is_beyond(cable) }
 
 pub fn fade_of(all: [Standing], faded: Standing) -> Fade {
+  claim result.point == faded.point and result.since == faded.first_faded_day()
+  claim every cable: PointId {
+    result.uncleared.has(cable)
+      == (faded.point.is_beyond(cable) and not any it in all {
+        it.point.is_beyond(cable) and clears(it, faded.first_faded_day())
+      })
+  }
+
   since = faded.first_faded_day()
   uncleared = faded.point.route().filter(cable => not is_cleared_for(all, cable, since))
   Fade { point: faded.point, since, uncleared }
 }
 
 pub fn fades_in(all: [Standing]) -> List<Fade> {
-  all.filter(it => it.status == :faded).map(it => fade_of(all, it))
+  claim every it in all {
+    if it.status == :faded { result.has(fade_of(all, it)) }
+  }
+
+  claim every fade in result {
+    any it in all { it.status == :faded and fade == fade_of(all, it) }
+  }
+
+  claim every cable: PointId {
+    uncleared_count(result, cable) == all.count(it => is_left_open(all, cable, it))
+  }
+
+  var fades = List<Fade>()
+  for at, standing in all {
+    invariant every cable: PointId {
+      uncleared_count(fades, cable) == all[..at].count(it => is_left_open(all, cable, it))
+    }
+
+    if standing.status == :faded { fades.push(fade_of(all, standing)) }
+  }
+
+  fades
 }
 
 pub fn uncleared_count(fades: [Fade], cable: PointId) -> Int {

@@ -1,6 +1,6 @@
 // Traces each faded point to where its fading most likely begins.
 import time { Date }
-import ./clearing { Fade, fade_of, fades_in, is_lit, uncleared_count }
+import ./clearing { Fade, fade_of, fades_in, is_cleared_for, is_left_open, is_lit, uncleared_count }
 import ./logbook { Logbook }
 import ./network { Point, PointId }
 import ./standings { Standing, has_faded, has_recent_normal, is_still_normal, survey }
@@ -60,8 +60,6 @@ fn likeliest(cables: [PointId], explained_by: pure fn(PointId) -> Int) -> PointI
 }
 
 pub fn trace_back(all: [Standing], fades: [Fade], fade: Fade) -> Finding {
-  proved require every cable in fade.uncleared { fade.point.is_beyond(cable) }
-
   claim fade.point.is_beyond(result.at)
   claim if result.cause == :shared_cable { may_blame(all, result.at) }
   claim if result.cause == :household { result.at == fade.point.id and fade.point.kind == :home }
@@ -129,7 +127,12 @@ pub fn diagnose(all: [Standing]) -> List<Finding> {
 
   fades = fades_in(all)
   var findings = List<Finding>()
-  for fade in fades {
+  for at, fade in fades {
+    invariant every i in 0..at { findings.has(trace_back(all, fades, fades[i])) }
+    invariant every finding in findings {
+      any i in 0..at { finding == trace_back(all, fades, fades[i]) }
+    }
+
     finding = trace_back(all, fades, fade)
     if not findings.has(finding) { findings.push(finding) }
   }
@@ -180,6 +183,23 @@ pub proof fn evidence_is_the_logs(book: Logbook, day: Date, cable: PointId) {
   claim may_blame(all, cable) == (faded_count(all, cable) >= 2 and not is_held_back)
 
   prove all.size == points.size and every i in 0..all.size { all[i].point == points[i] }
+}
+
+// The harm to rule out: a good drop is replaced while the street is at fault. If a neighbor has
+// faded too, a home is blamed only when each cable that they share is cleared for one of the two.
+pub proof fn good_drops_are_spared(all: [Standing], home: Int, neighbor: Int, cable: PointId) {
+  require 0 <= home < all.size and 0 <= neighbor < all.size and home != neighbor
+  require all[home].status == :faded and all[home].point.is_beyond(cable)
+  require all[neighbor].status == :faded and all[neighbor].point.is_beyond(cable)
+  require trace_back(all, fades_in(all), fade_of(all, all[home])).cause == :household
+
+  claim is_cleared_for(all, cable, all[home].first_faded_day())
+    or is_cleared_for(all, cable, all[neighbor].first_faded_day())
+
+  if is_left_open(all, cable, all[home]) and is_left_open(all, cable, all[neighbor]) {
+    prove all.count(it => is_left_open(all, cable, it)) >= 2
+    prove fade_of(all, all[home]).uncleared.has(cable)
+  }
 }
 
 pub fn homes_beyond(all: [Standing], cable: PointId) -> Int {

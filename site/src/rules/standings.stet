@@ -4,7 +4,7 @@ import ./entries { Entry }
 import ./levels { Decibels, Level }
 import ./logbook { Logbook, Settings }
 import ./network { Point, PointId }
-import ./readings { Reading, baseline_for, reading_at, reads_faded, reads_normal }
+import ./readings { Reading, baseline_for, is_fading_from, reading_at, reads_faded, reads_normal }
 import ./repairs { best_to_regain, first_day_since_repair, is_short, shortfall_of }
 
 // Every status but the first two counts as unknown.
@@ -144,6 +144,13 @@ fn standing_of(point: Point, history: [Entry], day: Date, settings: Settings) ->
   claim (result.recent_normal is not none) == has_recent_normal(history, day, settings)
   claim if result.status == :normal { result.recent_normal is not none }
   claim (result.shortfall is not none) == is_short(history, settings)
+  claim result.read_since == first_day_since_repair(history)
+  claim if result.status == :faded {
+    any from in 0..history.size {
+      is_fading_from(history, from, settings.fade_limit)
+        and result.faded_since == history[from].date
+    }
+  }
 
   // A point that has never been measured is unknown, and speaks neither for a cable nor against it.
   claim if history.all(entry => entry.is_repair()) {
@@ -156,6 +163,16 @@ fn standing_of(point: Point, history: [Entry], day: Date, settings: Settings) ->
     invariant readings.is_empty() == every i in 0..at { history[i].event is :repair }
     invariant (recent_normal is not none) == any i in 0..at {
       reads_normal(history, i, settings.fade_limit) and is_recent(history[i].date, day, settings)
+    }
+
+    invariant if reads_faded(history, at - 1, settings.fade_limit) {
+      any from in 0..at {
+        not reads_faded(history, from - 1, settings.fade_limit)
+          and faded_since == history[from].date
+          and every i in from..at { reads_faded(history, i, settings.fade_limit) }
+      }
+    } else {
+      faded_since is none
     }
 
     latest = reading_at(history, at, settings.fade_limit)
