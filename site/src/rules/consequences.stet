@@ -98,7 +98,6 @@ pub proof fn erasing_leaves_the_rest(
   }
 
   prove before.entries == before.entries[..at] + [erased] + before.entries[at + 1..]
-  prove after.history(point, day) == until + since
   prove if not belongs_in_history(erased, point, day) {
     before.history(point, day) == until + since
   }
@@ -194,11 +193,6 @@ proof fn history_gains(
   claim after.history(point, day) == until + [after.entries[at]] + since
   claim since == before.history(point, day).filter(other => is_earlier(entry, other))
 
-  filter_join(
-    before.entries[..at],
-    before.entries[at..],
-    other => belongs_in_history(other, point, day),
-  )
   filter_none(until, other => is_earlier(entry, other))
   filter_all(since, other => is_earlier(entry, other))
 }

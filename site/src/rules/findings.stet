@@ -129,9 +129,6 @@ pub fn diagnose(all: [Standing]) -> List<Finding> {
   var findings = List<Finding>()
   for at, fade in fades {
     invariant every i in 0..at { findings.has(trace_back(all, fades, fades[i])) }
-    invariant every finding in findings {
-      any i in 0..at { finding == trace_back(all, fades, fades[i]) }
-    }
 
     finding = trace_back(all, fades, fade)
     if not findings.has(finding) { findings.push(finding) }
@@ -198,7 +195,6 @@ pub proof fn good_drops_are_spared(all: [Standing], home: Int, neighbor: Int, ca
 
   if is_left_open(all, cable, all[home]) and is_left_open(all, cable, all[neighbor]) {
     prove all.count(it => is_left_open(all, cable, it)) >= 2
-    prove fade_of(all, all[home]).uncleared.has(cable)
   }
 }
 

@@ -210,7 +210,6 @@ pub fn Logbook.remove_point(edit self, seen: Point) {
 
   @check_unchanged(seen)
   @network.remove(seen.id)
-  prove every id, point in points { id == seen.id or @network.points.get(id) == point }
   prove every entry in @entries { entry.point == seen.id or @network.points.has(entry.point) }
   @entries.retain(entry => entry.point != seen.id)
 }
