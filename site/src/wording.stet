@@ -158,6 +158,7 @@ pub fn reason(all: [Standing], suggestion: Suggestion) -> Text {
 pub fn if_faded(all: [Standing], found: [Finding], suggestion: Suggestion) -> Text {
   finding = finding_if_faded(all, suggestion.point)
   cable = cable_name(standing_at(all, finding.at).point)
+  if finding.cause == :conflict { return "Disagrees with a normal reading beyond it." }
   if not finding.is_blame() { return "Points to {cable}, though it can't be blamed yet." }
   if found.has(finding) {
     "Backs up the case against {cable}."

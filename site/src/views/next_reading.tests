@@ -59,3 +59,12 @@ test "a point that's too new for some of the fading doesn't promise to clear all
   expect texts(tab, ".outcomes dd")[1]
     == "Clears the cable into CEO (but not for A) and the cable into CTO1 (but not for A)."
 }
+
+test "a faded reading isn't said to point to a cable that would be cleared for it" {
+  var book = lettered_streets(unread: ["D"])
+  for name in ["A", "B"] { measure(edit book, name, 10, -25) }
+  for days in [5, 0] { measure(edit book, "D", days, -25) }
+  tab = open_with(book)
+  expect texts(tab, ".next-reading h2") == ["Read next at CTO1"]
+  expect texts(tab, ".outcomes dd")[0] == "Disagrees with a normal reading beyond it."
+}
