@@ -20,6 +20,10 @@ pub view HelpDialog() {
       "A shared cable is blamed only when at least two points beyond it have faded, and no reading beyond it in the last {@settings.recent_days.with_noun("day", "days")} is normal. A home that fades alone points to its drop: its own cable, connectors and equipment."
     </p>
     <p>
+      <strong>"A normal reading can miss the fading. "</strong>
+      "It clears a cable only if it's from the day that the fading was first read or later, its point has a baseline from before that day, and no repair has left that point short of its old level."
+    </p>
+    <p>
       <strong>"Unknown isn't normal. "</strong>
       "A point with no recent reading, or nothing to compare one with, is gray on the map. Being unknown counts neither for a cable nor against it."
     </p>
