@@ -68,12 +68,12 @@ It's also proved, on Stet's experimental model of pages, that starting afresh, l
 
 ## What's only tested
 
-A separate, slow model is compared with every status, baseline, shortfall, finding and cable's look on generated networks of seven points. It varies the day and both limits, and follows erasures and moves. So is what each card says is cleared or not ruled out. The page's map, cards and shortfalls are compared with it on 48 of those networks.
+A separate, slow model is compared with every status, baseline, shortfall, finding and cable's look on generated networks of seven points. It varies the day and both limits, and follows erasures and moves. It also checks which cables each card calls cleared or not ruled out. The page's map, cards and shortfalls are compared with it on 48 of those networks.
 
 - Which cable is the suspect, or on hold, when several explain as much, and that a faded home with a count of one is always blamed. The model checks both.
 - That the views hand the rules the right log, day and entry, and draw what comes back. No proof says what a view draws.
 - That every point has a place on the map, and that a shaded branch touches no other point's marker. Both are tried on generated networks.
-- The choice of the next reading, the order of the findings, the figures under **Worth another look** and the losses there that have aged out, when two names count as the same, and which point a name in a form means. What a suggestion promises is checked by logging that reading, and that there is one when a reading could help, by logging one at each point.
+- The choice of the next reading, the order of the findings, the figures under **Worth another look** and the losses there that have aged out, when two names count as the same, and which point a name in a form means. What a suggestion promises is checked by logging that reading, and that one is made when a reading could clear a cable on hold or before a finding, by logging one at each point.
 - The page's wording, its forms, saving, Undo, backups and two tabs at once. The tests use a simulated browser and Chromium, and no other browser has been tried.
 
 With 534 points and 8,000 readings, saving one more took about a quarter of a second in desktop Chromium, and the log took 0.8 MB of the browser's roughly 5 MB. With 2,128 points and 21,000 readings, it took 1 to 2 seconds, even with half the homes faded, and 2.3 MB.
