@@ -10,7 +10,7 @@ A technician's log of optical readings. It compares each home and junction box w
 
 The first visit opens a made-up neighborhood. **Start my own network** clears it, and you add your own boxes and homes.
 
-- **Log reading** on every visit. `21,4` is read as −21.4 dBm, and the form gives its verdict before you save. **Log repair** says which points get a new baseline.
+- **Log reading** on every visit. `21,4` is read as −21.4 dBm, and the form gives its verdict before you save. **Log repair** says which points get a new baseline. At a box that feeds something, it's of the cable or the box, or else of its outputs only.
 - The **map** highlights the suspect branch. Cards beside it give the evidence, and say what hasn't been ruled out. Pick any point to see its history.
 - **Read next** names the most useful next reading. If that would narrow down a fault, it gives the level that decides it, and what follows either way.
 - The **timeline** shows what was known on any earlier day, or replays the whole log.
@@ -20,18 +20,29 @@ The first visit opens a made-up neighborhood. **Start my own network** clears it
 
 ## The rules
 
-1. **A shared cable is blamed only when at least two points beyond it have faded, and no recent reading beyond it is normal.** The box at a cable's far end counts as beyond it.
+1. **A shared cable is blamed only when at least two points beyond it have faded, and no recent reading beyond it is normal.** The box at a cable's far end counts as beyond it. The same rule holds for a box's outputs.
 2. **Unmeasured homes are unknown.** So is a point whose last reading is old, came before a repair, or has nothing to be compared with.
-3. **A repair starts a new baseline only for the points beyond it.**
+3. **A repair starts a new baseline only for the points beyond it.** After a repair of its outputs, a box keeps its own baseline and status.
+4. **A drop is never blamed while a neighbor on its box has faded or slipped with it,** unless a point beyond that box's outputs clears them for one of the two.
 
 A cable that can't be blamed isn't always cleared.
 
 - A faded point's *first faded day* is that of the first reading in its latest unbroken run of faded readings.
-- A cable is *cleared for that point* only by a normal point beyond the cable that meets three conditions. Its latest reading is from that day or later. Its first reading since its last repair, or ever, is from before that day. And it isn't short after a repair.
+- A point's *loss* is how far its latest reading is below its baseline. A normal point has *slipped with* a faded one if its loss is at least half of that point's. It stays Normal, still holds back the blame, and never counts as faded.
+- A cable is *cleared for a faded point* only by a normal point beyond the cable that hasn't slipped with it, and meets three conditions. Its latest reading is from the first faded day or later. Its first reading since its last repair, or ever, is from before that day. And it isn't short after a repair.
 - A point is *short after a repair* when its latest reading comes after its last repair, hasn't faded, and is at least the fade limit below its strongest reading from any time before that repair. That ends once it's read more than the recent days after its first reading since the repair. Until then it's listed under **Worth another look**, as is a loss that has aged out.
-- When no shared cable can be blamed for a faded point, each cable on its route that isn't cleared for it counts the faded points beyond it for which it isn't cleared. The highest count wins, and then the nearest cable. With two or more, that cable is **On hold**. With one, a home is the suspect, and a box needs a second point. If every cable is cleared, the readings disagree. So a box can have two cards: one for its own reading, and one for homes that faded later.
+- When no shared cable can be blamed for a faded point, each cable on its route that isn't cleared for it counts the faded points beyond it for which it isn't cleared. The highest count wins, and then the nearest cable. With two or more, that cable is **On hold**. With one, the nearest of those cables that has a point beyond it that slipped with the faded one is On hold. If there's none, a home is the suspect, and a box needs a second point. If every cable is cleared, the readings disagree. So a box can have two cards: one for its own reading, and one for homes that faded later.
 - A cable that isn't cleared for a faded point is never "Normal light" on the map. It's **Not ruled out** on the card that the point is traced to, unless it's that card's subject. Those beyond the subject, drops included, have a line of their own.
 - **One limit:** a home that was connected after a fade began, but before the fade was first read, can still clear its street. Its baseline already has the loss in it, and the log can't show that.
+
+A box's *outputs* are whatever its branches share after the place where it's read: splitter, connectors, and cables that leave together. All that the box feeds, directly or not, is beyond them. The box itself isn't.
+
+- They're *in question* when, for some faded point beyond them, the box is the only point that clears its own cable. Otherwise they play no part in any finding.
+- Outputs in question are one more shared cable, just after the cable into the box. They're blamed, cleared, counted, put on hold and not ruled out by the same rules, ties included.
+- Their card names the box's reading, says what to check there, and opens **Log a repair** with the outputs chosen. The map marks the box and shades what it feeds, and the cable into the box keeps its own look.
+- **One limit:** two drops that are each bad look like bad outputs until a neighbor reads normal.
+
+An **On hold** card names the points that slipped, with their losses, offers **Log a repair**, and gives the last day on which the reading that holds back the blame is recent. Where a normal reading could have slipped, **Read next** gives the level that it takes to clear for all the card's faded points, and promises no clearing at or below that.
 
 The spec leaves these open too.
 
