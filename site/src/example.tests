@@ -4,7 +4,8 @@ import ./rules/standings { survey }
 
 fn found(days: Int) -> List<Text> {
   book = logbook_on(fixtures.today)
-  diagnose(survey(book, days_ago(days))).map(it => "{it.cause.name} {book.network.name_of(it.at)}")
+  diagnose(survey(book, days_ago(days)))
+    .map(it => "{it.cause.name} {book.network.name_of(it.at.point())}")
 }
 
 test "the example tells its story" {

@@ -4,7 +4,7 @@ import ./rules/advice { Suggestion, finding_if_faded, left_open_by }
 import ./rules/clearing { Fade, Objection, clears, objection_to, uncleared_route }
 import ./rules/findings { Cause, Finding, faded_count }
 import ./rules/levels { Decibels, Level, signed }
-import ./rules/network { Point, PointId }
+import ./rules/network { Point, PointId, Segment }
 import ./rules/readings { Reading }
 import ./rules/standings { Standing, standing_at }
 
@@ -18,22 +18,23 @@ pub table cause_label(cause: Cause) -> Str {
   :conflict     => "Readings disagree"
 }
 
-pub fn cable_name(point: Point) -> Text {
-  if point.kind == :home { "the drop to {point.name}" } else { "the cable into {point.name}" }
+pub fn segment_name(all: [Standing], segment: Segment) -> Text {
+  point = standing_at(all, segment.point()).point
+  match segment {
+    :outputs(_) => "the outputs of {point.name}"
+    :cable(_) if point.kind == :home => "the drop to {point.name}"
+    :cable(_) => "the cable into {point.name}"
+  }
 }
 
-fn cable_names(all: [Standing], cables: [PointId]) -> Text {
-  locale.list(cables.map(id => cable_name(standing_at(all, id).point)))
-}
-
-// Names a cable that's said to be cleared, and the faded points for which that isn't so.
-fn cleared_cable(point: Point, left_open: [Fade]) -> Text {
-  if left_open.is_empty() { return cable_name(point) }
-  "{cable_name(point)} (but not for {some_names(left_open.map(it => it.point))})"
+// Names a segment that's said to be cleared, and the faded points for which that isn't so.
+fn cleared_name(all: [Standing], segment: Segment, left_open: [Fade]) -> Text {
+  if left_open.is_empty() { return segment_name(all, segment) }
+  "{segment_name(all, segment)} (but not for {some_names(left_open.map(it => it.point))})"
 }
 
 pub fn headline(all: [Standing], finding: Finding) -> Text {
-  name = standing_at(all, finding.at).point.name
+  name = standing_at(all, finding.at.point()).point.name
   match finding.cause {
     :shared_cable => "Suspect the cable into {name}"
     :household => "Suspect the drop to {name}"
@@ -48,12 +49,12 @@ pub fn headline(all: [Standing], finding: Finding) -> Text {
 // for that, as in "Nunes read normal on Feb 23".
 fn newest_normal(
   all: [Standing],
-  cable: PointId,
+  segment: Segment,
   counts: fn(Standing) -> Bool,
 ) -> (PointId, Text)? {
   (date, name, id) = try all
     .filter_map(it => {
-      if not it.point.is_beyond(cable) or not counts(it) { return none }
+      if not it.point.is_beyond(segment) or not counts(it) { return none }
       ((try it.recent_normal).date, "{it.point.name}", it.point.id)
     })
     .max()
@@ -61,12 +62,12 @@ fn newest_normal(
 }
 
 // The newest reading that clears a cable for a faded point.
-fn clearing_reading(all: [Standing], cable: PointId, faded: Standing) -> Text? {
+fn clearing_reading(all: [Standing], cable: Segment, faded: Standing) -> Text? {
   newest_normal(all, cable, it => clears(it, faded.first_faded_day()))?.1
 }
 
 pub fn evidence(all: [Standing], fades: [Fade], finding: Finding) -> Text {
-  subject = standing_at(all, finding.at)
+  subject = standing_at(all, finding.at.point())
   count = faded_count(all, finding.at)
   match finding.cause {
     :shared_cable =>
@@ -85,9 +86,10 @@ pub fn evidence(all: [Standing], fades: [Fade], finding: Finding) -> Text {
 fn household_evidence(all: [Standing], fades: [Fade], home: Standing) -> Text {
   feeder = home.point.feeder() else return "It shares no cable with any other point."
   box = standing_at(all, feeder).point
-  if clearing_reading(all, feeder, home) is some(normal) {
-    "{normal}, which clears {cleared_cable(box, fades.filter(it => it.uncleared.has(feeder)))}."
-  } else if faded_count(all, feeder) > 1 {
+  cable = Segment.cable(feeder)
+  if clearing_reading(all, cable, home) is some(normal) {
+    "{normal}, which clears {cleared_name(all, cable, fades.filter(it => it.uncleared.has(cable)))}."
+  } else if faded_count(all, cable) > 1 {
     "The cable into {box.name} is cleared for every other faded point beyond it."
   } else {
     "It's the only point beyond {box.name} that's known to have faded."
@@ -95,11 +97,11 @@ fn household_evidence(all: [Standing], fades: [Fade], home: Standing) -> Text {
 }
 
 // Any recent normal reading holds back the blame, and the newest does so the longest.
-fn hold_evidence(all: [Standing], fades: [Fade], cable: PointId) -> Text {
-  (id, normal) = newest_normal(all, cable, _ => true) else panic("or the cable would be blamed")
+fn hold_evidence(all: [Standing], fades: [Fade], segment: Segment) -> Text {
+  (id, normal) = newest_normal(all, segment, _ => true) else panic("or the cable would be blamed")
   witness = standing_at(all, id)
-  count = faded_count(all, cable)
-  held = fades.filter(it => it.uncleared.has(cable))
+  count = faded_count(all, segment)
+  held = fades.filter(it => it.uncleared.has(segment))
   reasons = Objection.all.filter_map(objection => {
     points = held.filter(it => objection_to(witness, it.since) == objection).map(it => it.point)
     if points.is_empty() { return none }
@@ -121,33 +123,34 @@ fn objection_text(objection: Objection, name: Str, fading: Str) -> Text {
   }
 }
 
-// The cables before a finding that could be its cause just as well. `behind` has its faded points.
+// The segments before a finding that could be its cause just as well. `behind` has its faded
+// points.
 pub fn not_ruled_out(all: [Standing], behind: [Fade], finding: Finding) -> Text? {
-  cables =
-    uncleared_route(standing_at(all, finding.at).point, behind).filter(it => it != finding.at)
-  if cables.is_empty() { none } else { "Not ruled out: {cable_names(all, cables)}." }
+  segments = uncleared_route(all, finding.at, behind).filter(it => it != finding.at)
+  if segments.is_empty() { return none }
+  "Not ruled out: {locale.list(segments.map(it => segment_name(all, it)))}."
 }
 
-// The cables between a finding and its faded points, each of which could have a fault of its own.
+// The segments between a finding and its faded points, each of which could have a fault of its own.
 pub fn not_ruled_out_beyond(all: [Standing], behind: [Fade], finding: Finding) -> Text? {
-  open = Set.of(behind.flat_map(it => it.uncleared))
+  open = Set.of(behind.flat_map(it => it.uncleared).filter(it => it != finding.at))
   points = all
-    .filter(it => open.has(it.point.id) and it.point.upstream.has(finding.at))
+    .filter(it => it.point.is_beyond(finding.at) and open.has(:cable(it.point.id)))
     .map(it => it.point)
   if points.is_empty() { return none }
 
-  var names = points.filter(it => it.kind == :box).map(it => cable_name(it))
+  var names = points.filter(it => it.kind == :box).map(it => segment_name(all, :cable(it.id)))
   homes = points.filter(it => it.kind == :home)
-  if homes.size == 1 { names.push(cable_name(homes[0])) }
+  if homes.size == 1 { names.push(segment_name(all, :cable(homes[0].id))) }
   if homes.size > 1 { names.push("the drops to {some_names(homes)}") }
   "Not ruled out beyond it: {locale.list(names)}."
 }
 
 pub fn reason(all: [Standing], suggestion: Suggestion) -> Text {
-  about = standing_at(all, suggestion.about).point
+  about = segment_name(all, :cable(suggestion.about))
   match suggestion.purpose {
     :narrow_down => "A reading here does the most to narrow down where the fading begins."
-    :recheck => "The readings beyond {cable_name(about)} disagree, and a fresh one may settle it."
+    :recheck => "The readings beyond {about} disagree, and a fresh one may settle it."
     :was_faded => "It had faded when it was last read, and no repair has been logged."
     :new_baseline => "It needs a new baseline after its repair."
     :overdue => "It has no recent reading."
@@ -157,7 +160,7 @@ pub fn reason(all: [Standing], suggestion: Suggestion) -> Text {
 
 pub fn if_faded(all: [Standing], found: [Finding], suggestion: Suggestion) -> Text {
   finding = finding_if_faded(all, suggestion.point)
-  cable = cable_name(standing_at(all, finding.at).point)
+  cable = segment_name(all, finding.at)
   if finding.cause == :conflict { return "Disagrees with a normal reading beyond it." }
   if not finding.is_blame() { return "Points to {cable}, though it can't be blamed yet." }
   if found.has(finding) {
@@ -169,11 +172,11 @@ pub fn if_faded(all: [Standing], found: [Finding], suggestion: Suggestion) -> Te
 
 pub fn if_normal(all: [Standing], fades: [Fade], suggestion: Suggestion) -> Text {
   probe = standing_at(all, suggestion.point.id)
-  cables = suggestion.would_clear.map(cable => {
-    cleared_cable(standing_at(all, cable).point, left_open_by(probe, fades, cable))
+  names = suggestion.would_clear.map(segment => {
+    cleared_name(all, segment, left_open_by(probe, fades, segment))
   })
 
-  "Clears {locale.list(cables)}."
+  "Clears {locale.list(names)}."
 }
 
 fn first_verdict(level: Level, rival: Level?) -> Text {

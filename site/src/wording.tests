@@ -50,7 +50,8 @@ test "a card says that a cable is cleared, or isn't ruled out, just as the model
   all = survey(book, days_ago(world.shown * age_step))
   fades = fades_in(all)
   for finding in diagnose(all) {
-    at = places().first_where(it => id_of(book, "Point {it}") == finding.at) else panic("it's one")
+    at = places().first_where(it => finding.at == :cable(id_of(book, "Point {it}")))
+      else panic("it's one")
     behind = places().filter(it => world.traced(it) == (at, finding.cause))
     traced = fades_behind(all, fades, finding)
     doubts = (not_ruled_out(all, traced, finding) else "")

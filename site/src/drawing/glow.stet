@@ -3,7 +3,7 @@ import time { Date }
 import ../rules/clearing { is_cleared, is_left_open, is_lit }
 import ../rules/findings { Finding, by_urgency, diagnose, faded_count }
 import ../rules/logbook { Logbook }
-import ../rules/network { Network, Point, PointId, beyond_follows_the_tree }
+import ../rules/network { Network, Point, PointId, Segment, beyond_follows_the_tree }
 import ../rules/standings { Standing, survey }
 import ./map_layout { Area, Layout, is_inside }
 
@@ -16,45 +16,46 @@ pub table Glow | label: Str {
   suspect      | "Suspect"
 }
 
-pub spec fn is_blamed(found: [Finding], cable: PointId) -> Bool {
-  found.has(Finding { at: cable, cause: :shared_cable })
-    or found.has(Finding { at: cable, cause: :household })
+pub spec fn is_blamed(found: [Finding], segment: Segment) -> Bool {
+  found.has(Finding { at: segment, cause: :shared_cable })
+    or found.has(Finding { at: segment, cause: :household })
 }
 
 pub fn glow_into(point: Point, all: [Standing], found: [Finding]) -> Glow {
-  // Only a finding can mark a cable as the suspect, so the map never blames more than they do.
-  claim if result == :suspect {
-    found.has(Finding { at: point.id, cause: :shared_cable })
-      or found.has(Finding { at: point.id, cause: :household })
-  }
+  spec own = Segment.cable(point.id)
 
-  spec has_normal = any it in all { it.point.is_beyond(point.id) and it.status == :normal }
-  spec has_faded = any it in all { it.point.is_beyond(point.id) and it.status == :faded }
-  spec is_open = any it in all { is_left_open(all, point.id, it) }
+  // Only a finding can mark a cable as the suspect, so the map never blames more than they do.
+  claim if result == :suspect { is_blamed(found, own) }
+
+  spec has_normal = any it in all { it.point.is_beyond(own) and it.status == :normal }
+  spec has_faded = any it in all { it.point.is_beyond(own) and it.status == :faded }
+  spec is_open = any it in all { is_left_open(all, own, it) }
   claim (result == :clear) == (has_normal and not is_open)
   claim (result == :unknown) == not (has_normal or has_faded)
   claim if is_open {
-    (result == :suspect) == is_blamed(found, point.id)
-      and (result == :possible) == every cable in point.route() { not is_blamed(found, cable) }
+    (result == :suspect) == is_blamed(found, own)
+      and (result == :possible)
+        == every segment in point.segments() { not is_blamed(found, segment) }
   }
 
-  if is_cleared(all, point.id) { return :clear }
-  if faded_count(all, point.id) == 0 { return :unknown }
-  if found.any(it => it.is_blame() and it.at == point.id) { return :suspect }
+  cable = Segment.cable(point.id)
+  if is_cleared(all, cable) { return :clear }
+  if faded_count(all, cable) == 0 { return :unknown }
+  if found.any(it => it.is_blame() and it.at == cable) { return :suspect }
   if found.any(it => it.is_blame() and point.is_beyond(it.at)) { :dimmed } else { :possible }
 }
 
-pub data Branch { key cable: PointId, area: Area }
+pub data Branch { key segment: Segment, area: Area }
 
 pub fn shaded_branches(layout: Layout, network: Network, found: [Finding]) -> List<Branch> {
-  claim every branch in result { is_blamed(found, branch.cable) }
+  claim every branch in result { is_blamed(found, branch.segment) }
   claim every finding in found {
     every spot in layout.spots {
       if finding.is_blame()
           and network.points.get(spot.id) is some(point)
           and point.is_beyond(finding.at) {
         any branch in result {
-          branch.cable == finding.at and is_inside(spot.at, branch.area)
+          branch.segment == finding.at and is_inside(spot.at, branch.area)
         }
       }
     }
@@ -63,7 +64,7 @@ pub fn shaded_branches(layout: Layout, network: Network, found: [Finding]) -> Li
   var branches = List<Branch>()
   for finding in found {
     if finding.is_blame() and layout.area_beyond(network, finding.at) is some(area) {
-      branches.push(Branch { cable: finding.at, area })
+      branches.push(Branch { segment: finding.at, area })
     }
   }
 
@@ -74,18 +75,18 @@ pub fn shaded_branches(layout: Layout, network: Network, found: [Finding]) -> Li
 pub proof fn blame_is_highlighted(book: Logbook, day: Date, point: Point) {
   spec all = survey(book, day)
   spec found = by_urgency(all, diagnose(all))
-  claim (glow_into(point, all, found) == :suspect) == is_blamed(found, point.id)
+  claim (glow_into(point, all, found) == :suspect) == is_blamed(found, :cable(point.id))
 
-  if found.has(Finding { at: point.id, cause: :household }) {
+  if found.has(Finding { at: :cable(point.id), cause: :household }) {
     blamed_home_is_dark(book, day, point.id)
   }
 }
 
 proof fn blamed_home_is_dark(book: Logbook, day: Date, home: PointId) {
-  require diagnose(survey(book, day)).has(Finding { at: home, cause: :household })
+  require diagnose(survey(book, day)).has(Finding { at: :cable(home), cause: :household })
 
   spec all = survey(book, day)
-  claim faded_count(all, home) > 0 and not is_lit(all, home)
+  claim faded_count(all, :cable(home)) > 0 and not is_lit(all, :cable(home))
 
   prove every it in all { book.network.points.get(it.point.id) == it.point }
   prove any it in all {
@@ -93,7 +94,7 @@ proof fn blamed_home_is_dark(book: Logbook, day: Date, home: PointId) {
   }
 
   prove every it in all {
-    if it.point.is_beyond(home) { it.point.id == home }
+    if it.point.is_beyond(:cable(home)) { it.point.id == home }
   } by {
     beyond_follows_the_tree(book.network, it.point.id, home)
   }

@@ -1,6 +1,6 @@
 // Places the network on the map. Light runs from left to right, and a box's homes stand in rows
 // like streets, each with a drop of its own that comes in overhead.
-import ../rules/network { Network, Point, PointId }
+import ../rules/network { Network, Point, PointId, Segment }
 
 const row_height = 106
 const home_spacing = 90
@@ -92,15 +92,15 @@ pub spec fn is_inside(at: Position, area: Area) -> Bool {
   area.x < at.x < area.x + area.width and area.y < at.y < area.y + area.height
 }
 
-// The rectangle around the points beyond a cable, with room for their labels.
-pub fn Layout.area_beyond(self, network: Network, cable: PointId) -> Area? {
+// The rectangle around the points beyond a segment, with room for their labels.
+pub fn Layout.area_beyond(self, network: Network, segment: Segment) -> Area? {
   claim every spot in @spots {
-    if network.points.get(spot.id) is some(point) and point.is_beyond(cable) {
+    if network.points.get(spot.id) is some(point) and point.is_beyond(segment) {
       result is some(area) and is_inside(spot.at, area)
     }
   }
 
-  inside = @spots.filter(spot => network.points[spot.id].is_beyond(cable))
+  inside = @spots.filter(spot => network.points[spot.id].is_beyond(segment))
   (xs, ys) = (inside.map(spot => spot.at.x), inside.map(spot => spot.at.y))
   (x, y) = (try xs.min() - 44, try ys.min() - 22)
   Area { x, y, width: try xs.max() + 44 - x, height: try ys.max() + 54 - y }

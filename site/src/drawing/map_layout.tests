@@ -42,11 +42,12 @@ test "a branch covers the markers beyond its cable, and touches no other" (
   layout = lay_out(grown, shape)
   marker_radius = 15
   for cable, _ in grown.points {
-    area = layout.area_beyond(grown, cable) else panic("a cable has its own point beyond it")
+    area =
+      layout.area_beyond(grown, :cable(cable)) else panic("a cable has its own point beyond it")
     for spot in layout.spots {
       (x, y) = (spot.at.x - area.x, spot.at.y - area.y)
       depth = min(min(x, area.width - x), min(y, area.height - y))
-      expect if grown.points[spot.id].is_beyond(cable) {
+      expect if grown.points[spot.id].is_beyond(:cable(cable)) {
         depth > marker_radius
       } else {
         depth < -marker_radius

@@ -1,7 +1,7 @@
 // Works out where one more reading would help most.
 import ./clearing { Fade, clears, fade_of, fades_in, is_lit, uncleared_route }
 import ./findings { Cause, Finding, faded_count, fades_behind, homes_beyond, trace_back }
-import ./network { Point, PointId }
+import ./network { Point, PointId, Segment }
 import ./standings { Standing, standing_at }
 
 // The most pressing comes first.
@@ -14,13 +14,14 @@ pub data Suggestion {
   purpose: Purpose,
   about: PointId,
   worth: Int,
-  // The cables up to `about` that a normal reading would clear, for some of the fading or for all.
-  would_clear: List<PointId> = [],
+  // The segments up to the finding that a normal reading would clear, for some of the fading or for
+  // all.
+  would_clear: List<Segment> = [],
 }
 
 // The faded points that a cable still wouldn't be cleared for after a normal reading at `probe`.
-pub fn left_open_by(probe: Standing, fades: [Fade], cable: PointId) -> List<Fade> {
-  fades.filter(it => it.uncleared.has(cable) and not probe.was_read_before(it.since))
+pub fn left_open_by(probe: Standing, fades: [Fade], segment: Segment) -> List<Fade> {
+  fades.filter(it => it.uncleared.has(segment) and not probe.was_read_before(it.since))
 }
 
 // What the fading would be traced to, if a point that's unknown or normal turned out to have faded.
@@ -39,23 +40,24 @@ fn can_tell(it: Standing) -> Bool {
 // Unless its light has come back by itself, a reading would find it short again.
 fn is_long_shot(it: Standing) -> Bool { it.shortfall is not none and it.best_to_regain is not none }
 
-// The fading may begin on any uncleared cable that leads to the suspect. A reading divides those
+// The fading may begin on any uncleared segment that leads to the suspect. A reading divides those
 // places into the ones before it and the rest, and as in a binary search, an even split is best.
-fn probes(all: [Standing], suspect: Standing, cause: Cause, behind: [Fade]) -> List<Suggestion> {
-  about = suspect.point.id
-  cables = uncleared_route(suspect.point, behind)
-  homes_at_stake = max(1, homes_beyond(all, cables.first() else return []))
+fn probes(all: [Standing], finding: Finding, behind: [Fade]) -> List<Suggestion> {
+  (about, cause) = (finding.at.point(), finding.cause)
+  suspect = standing_at(all, about)
+  segments = uncleared_route(all, finding.at, behind)
+  homes_at_stake = max(1, homes_beyond(all, segments.first() else return []))
 
   // Until a cable is blamed and its box has faded, it may be that no shared cable is at fault.
   may_be_chance = suspect.status != :faded or cause is :lone_box | :on_hold
-  places = cables.size + Int(may_be_chance)
+  places = segments.size + Int(may_be_chance)
   if places == 1 { return [] }
 
   options = all.filter_map(it => {
-    if not can_tell(it) or not it.point.is_beyond(cables[0]) { return none }
-    would_clear = cables.filter(cable => {
-      it.point.is_beyond(cable)
-        and behind.any(fade => it.was_read_before(fade.since) and fade.uncleared.has(cable))
+    if not can_tell(it) or not it.point.is_beyond(segments[0]) { return none }
+    would_clear = segments.filter(segment => {
+      it.point.is_beyond(segment)
+        and behind.any(fade => it.was_read_before(fade.since) and fade.uncleared.has(segment))
     })
 
     before = would_clear.size
@@ -67,13 +69,13 @@ fn probes(all: [Standing], suspect: Standing, cause: Cause, behind: [Fade]) -> L
 
   // Until the box itself has faded, the first thing to settle is the cable that's on hold.
   if cause != :on_hold or suspect.status == :faded { return options }
-  settling = options.filter(it => it.worth > 0 and it.would_clear.has(about))
+  settling = options.filter(it => it.worth > 0 and it.would_clear.has(finding.at))
   if settling.is_empty() { options } else { settling }
 }
 
 // A fault may have grown since its cable was cleared. If all the readings that clear it are older
 // than the latest faded one, this returns a point to read again.
-fn older_witness(all: [Standing], cable: PointId, faded: Standing) -> Point? {
+fn older_witness(all: [Standing], cable: Segment, faded: Standing) -> Point? {
   faded_on = (try faded.latest).date
   witnesses = all.filter(it => it.point.is_beyond(cable) and clears(it, faded.first_faded_day()))
   if witnesses.any(it => it.latest is some(reading) and reading.date >= faded_on) { return none }
@@ -87,10 +89,10 @@ fn recheck(all: [Standing], suspect: Standing, cause: Cause) -> Suggestion? {
     :shared_cable | :on_hold | :lone_box => return none
   }
 
-  if cause == :household and faded_count(all, about) < 2 { return none }
-  witness = older_witness(all, about, suspect)
+  if cause == :household and faded_count(all, :cable(about)) < 2 { return none }
+  witness = older_witness(all, :cable(about), suspect)
   point = if cause == :conflict { witness else suspect.point } else { try witness }
-  Suggestion { point, purpose: :recheck, about, worth: homes_beyond(all, about) }
+  Suggestion { point, purpose: :recheck, about, worth: homes_beyond(all, :cable(about)) }
 }
 
 // With no finding to settle, a reading is worth as many homes as are in the dark along with it.
@@ -102,14 +104,14 @@ fn routine(all: [Standing], it: Standing) -> Suggestion? {
     :faded | :normal | :baseline_only => return none
   }
 
-  about = it.point.route().first_where(cable => not is_lit(all, cable)) else it.point.id
-  Suggestion { point: it.point, purpose, about, worth: homes_beyond(all, about) }
+  about = it.point.route().first_where(cable => not is_lit(all, :cable(cable))) else it.point.id
+  Suggestion { point: it.point, purpose, about, worth: homes_beyond(all, :cable(about)) }
 }
 
 // Among equals, a box comes first, since nobody has to be at home for it. Next is whichever shares
 // the most cable with the place in question, and then whichever is nearest to that cable.
 fn rank(routes: Map<PointId, List<PointId>>, it: Suggestion) -> (Int, Int, Bool, Int, Int) {
-  shared = routes[it.about].count(cable => it.point.is_beyond(cable))
+  shared = routes[it.about].count(cable => it.point.is_beyond(:cable(cable)))
   (Int(it.purpose), -it.worth, it.point.kind == :home, -shared, it.point.upstream.size)
 }
 
@@ -118,8 +120,8 @@ pub fn advise(all: [Standing], found: [Finding]) -> List<Suggestion> {
   fades = fades_in(all)
   var options = all.filter_map(it => routine(all, it))
   for finding in found {
-    suspect = standing_at(all, finding.at)
-    options.append(probes(all, suspect, finding.cause, fades_behind(all, fades, finding)))
+    suspect = standing_at(all, finding.at.point())
+    options.append(probes(all, finding, fades_behind(all, fades, finding)))
     if recheck(all, suspect, finding.cause) is some(option) { options.push(option) }
   }
 

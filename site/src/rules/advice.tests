@@ -102,7 +102,7 @@ fn after_reading(book: Logbook, point: Point, level: Level) -> List<Standing> {
 }
 
 // The names of the faded points that a cable isn't cleared for.
-fn open_for(fades: [Fade], cable: PointId) -> List<Text> {
+fn open_for(fades: [Fade], cable: Segment) -> List<Text> {
   fades.filter(it => it.uncleared.has(cable)).map(it => "{it.point.name}")
 }
 
@@ -173,8 +173,8 @@ test "if a reading could clear a cable that's on hold or before a finding, one i
   proposed = advise(all, found).filter(it => it.purpose == :narrow_down)
   unanswered = all.filter(it => it.status != :faded and it.latest?.date != today)
   for finding in found {
-    at = standing_at(all, finding.at).point
-    cables = if finding.cause == :on_hold { at.route() } else { at.upstream }
+    route = standing_at(all, finding.at.point()).point.segments()
+    cables = route.filter(it => it != finding.at or finding.cause == :on_hold)
     behind = fades_behind(all, fades, finding)
     settling = unanswered.filter(probe => {
       fades_in(after_reading(book, probe.point, 0)).any(now => {

@@ -3,10 +3,10 @@
 import time { Date }
 import ./entries { Entry }
 import ./logbook { Logbook, Settings }
-import ./network { Point, PointId }
+import ./network { Point, Segment }
 import ./readings { is_fading_from }
 import ./repairs { is_first_since_repair, is_short }
-import ./standings { Standing, has_faded, is_still_normal, standing_on }
+import ./standings { Standing, has_faded, is_still_normal, standing_at, standing_on }
 
 // Why a point's recent normal reading says nothing about some fading.
 pub type Objection = has_faded | was_repaired | is_short | too_new | too_old
@@ -56,48 +56,56 @@ pub proof fn clearing_is_the_logs(book: Logbook, day: Date, witness: Point, fade
     )
 }
 
-pub fn is_cleared_for(all: [Standing], cable: PointId, faded_since: Date) -> Bool {
-  all.any(it => it.point.is_beyond(cable) and clears(it, faded_since))
+pub fn is_cleared_for(all: [Standing], segment: Segment, faded_since: Date) -> Bool {
+  all.any(it => it.point.is_beyond(segment) and clears(it, faded_since))
 }
 
 // Some point beyond the cable is normal, whether or not that clears it.
-pub fn is_lit(all: [Standing], cable: PointId) -> Bool {
-  all.any(it => it.point.is_beyond(cable) and it.status == :normal)
+pub fn is_lit(all: [Standing], segment: Segment) -> Bool {
+  all.any(it => it.point.is_beyond(segment) and it.status == :normal)
 }
 
 // Light is getting through the cable, and no fading beyond it is left for it to explain.
-pub fn is_cleared(all: [Standing], cable: PointId) -> Bool {
-  is_lit(all, cable) and all.all(it => not is_left_open(all, cable, it))
+pub fn is_cleared(all: [Standing], segment: Segment) -> Bool {
+  is_lit(all, segment) and all.all(it => not is_left_open(all, segment, it))
 }
 
 // The point has faded beyond the cable, and the cable isn't cleared for it.
-pub fn is_left_open(all: [Standing], cable: PointId, it: Standing) -> Bool {
+pub fn is_left_open(all: [Standing], segment: Segment, it: Standing) -> Bool {
   it.status == :faded
-    and it.point.is_beyond(cable)
-    and not is_cleared_for(all, cable, it.first_faded_day())
+    and it.point.is_beyond(segment)
+    and not is_cleared_for(all, segment, it.first_faded_day())
 }
 
-// A faded point, with its first faded day and the cables on its route that aren't cleared for it,
-// from the head end onward.
+// A faded point, with its first faded day and the segments where its fading could begin, from the
+// head end onward.
 pub type Fade {
   pub readonly point: Point,
   pub readonly since: Date,
-  pub readonly uncleared: List<PointId>,
+  pub readonly route: List<Segment>,
+  // Those of them that aren't cleared for it.
+  pub readonly uncleared: List<Segment>,
 }
-  claim every cable in @uncleared { @point.is_beyond(cable) }
+  claim every segment in @route { @point.is_beyond(segment) }
+  claim every segment in @uncleared { @route.has(segment) }
 
 pub fn fade_of(all: [Standing], faded: Standing) -> Fade {
   claim result.point == faded.point and result.since == faded.first_faded_day()
-  claim every cable: PointId {
-    result.uncleared.has(cable)
-      == (faded.point.is_beyond(cable) and not any it in all {
-        it.point.is_beyond(cable) and clears(it, faded.first_faded_day())
+  claim every segment: Segment {
+    result.route.has(segment) == (faded.point.is_beyond(segment) and segment is :cable(_))
+  }
+
+  claim every segment: Segment {
+    result.uncleared.has(segment)
+      == (result.route.has(segment) and not any it in all {
+        it.point.is_beyond(segment) and clears(it, faded.first_faded_day())
       })
   }
 
   since = faded.first_faded_day()
-  uncleared = faded.point.route().filter(cable => not is_cleared_for(all, cable, since))
-  Fade { point: faded.point, since, uncleared }
+  route = faded.point.segments().filter(segment => segment is :cable(_))
+  uncleared = route.filter(segment => not is_cleared_for(all, segment, since))
+  Fade { point: faded.point, since, route, uncleared }
 }
 
 pub fn fades_in(all: [Standing]) -> List<Fade> {
@@ -109,14 +117,14 @@ pub fn fades_in(all: [Standing]) -> List<Fade> {
     any it in all { it.status == :faded and fade == fade_of(all, it) }
   }
 
-  claim every cable: PointId {
-    uncleared_count(result, cable) == all.count(it => is_left_open(all, cable, it))
+  claim every segment: Segment {
+    uncleared_count(result, segment) == all.count(it => is_left_open(all, segment, it))
   }
 
   var fades = List<Fade>()
   for at, standing in all {
-    invariant every cable: PointId {
-      uncleared_count(fades, cable) == all[..at].count(it => is_left_open(all, cable, it))
+    invariant every segment: Segment {
+      uncleared_count(fades, segment) == all[..at].count(it => is_left_open(all, segment, it))
     }
 
     if standing.status == :faded { fades.push(fade_of(all, standing)) }
@@ -125,11 +133,13 @@ pub fn fades_in(all: [Standing]) -> List<Fade> {
   fades
 }
 
-pub fn uncleared_count(fades: [Fade], cable: PointId) -> Int {
-  fades.count(it => it.uncleared.has(cable))
+pub fn uncleared_count(fades: [Fade], segment: Segment) -> Int {
+  fades.count(it => it.uncleared.has(segment))
 }
 
-// The cables on a point's route that aren't cleared for at least one of the fades.
-pub fn uncleared_route(point: Point, fades: [Fade]) -> List<PointId> {
-  point.route().filter(cable => fades.any(it => it.uncleared.has(cable)))
+// The segments from the head end to `end` that aren't cleared for at least one of the fades.
+pub fn uncleared_route(all: [Standing], end: Segment, fades: [Fade]) -> List<Segment> {
+  var route = standing_at(all, end.point()).point.segments()
+  if end is :outputs(_) { route.push(end) }
+  route.filter(segment => fades.any(it => it.uncleared.has(segment)))
 }

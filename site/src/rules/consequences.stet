@@ -17,7 +17,7 @@ pub proof fn repair_leaves_the_rest(
   day: Date,
 ) {
   require repair.event is :repair and is_logged_at(before, after, repair, at)
-  require not point.is_beyond(repair.point) or day < repair.date
+  require not point.is_beyond(:cable(repair.point)) or day < repair.date
 
   claim standing_on(after, point, day) == standing_on(before, point, day)
 
@@ -36,7 +36,7 @@ pub proof fn repair_starts_a_baseline(
   day: Date,
 ) {
   require repair.event is :repair and is_logged_at(before, after, repair, at)
-  require point.is_beyond(repair.point) and repair.date <= day
+  require point.is_beyond(:cable(repair.point)) and repair.date <= day
 
   spec since = before.history(point, day).filter(entry => is_earlier(repair, entry))
   spec it = standing_on(after, point, day)

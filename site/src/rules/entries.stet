@@ -47,5 +47,5 @@ pub proof fn order_follows_time(a: Entry, b: Entry) {
 
 // A reading concerns just its own point, and a repair concerns every point beyond it.
 pub fn Entry.concerns(self, point: Point) -> Bool {
-  if @is_repair() { point.is_beyond(@point) } else { @point == point.id }
+  if @is_repair() { point.is_beyond(:cable(@point)) } else { @point == point.id }
 }

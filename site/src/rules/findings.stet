@@ -2,7 +2,7 @@
 import time { Date }
 import ./clearing { Fade, fade_of, fades_in, is_cleared_for, is_left_open, is_lit, uncleared_count }
 import ./logbook { Logbook }
-import ./network { Point, PointId }
+import ./network { Point, Segment }
 import ./standings { Standing, has_faded, has_recent_normal, is_still_normal, survey }
 
 pub type Cause =
@@ -18,9 +18,9 @@ pub type Cause =
   // A home has faded, and no shared cable explains that.
   | household
 
-// `at` is the home, the box, or the box that the cable leads into. A box that's in conflict may
-// have its cable on hold too, for homes that faded later.
-pub data Finding { at: PointId, cause: Cause }
+// For a home or a box that has faded by itself, `at` is its own cable. A box that's in conflict may
+// have that cable on hold too, for homes that faded later.
+pub data Finding { at: Segment, cause: Cause }
 
 // The other causes leave it open where the fading begins.
 pub fn Finding.is_blame(self) -> Bool {
@@ -29,31 +29,31 @@ pub fn Finding.is_blame(self) -> Bool {
   @cause is :shared_cable | :household
 }
 
-pub fn faded_count(all: [Standing], cable: PointId) -> Int {
-  all.count(it => it.point.is_beyond(cable) and it.status == :faded)
+pub fn faded_count(all: [Standing], segment: Segment) -> Int {
+  all.count(it => it.point.is_beyond(segment) and it.status == :faded)
 }
 
-pub fn may_blame(all: [Standing], cable: PointId) -> Bool {
-  faded_count(all, cable) >= 2
-    and not all.any(it => it.point.is_beyond(cable) and it.recent_normal is not none)
+pub fn may_blame(all: [Standing], segment: Segment) -> Bool {
+  faded_count(all, segment) >= 2
+    and not all.any(it => it.point.is_beyond(segment) and it.recent_normal is not none)
 }
 
-// Of the cables along one route, picks the one that explains the most fading. A tie goes to the
+// Of the segments along one route, picks the one that explains the most fading. A tie goes to the
 // farthest from the head end, since the others add only points that nobody has measured.
-fn likeliest(cables: [PointId], explained_by: pure fn(PointId) -> Int) -> PointId? {
-  claim (result is none) == cables.is_empty()
+fn likeliest(segments: [Segment], explained_by: pure fn(Segment) -> Int) -> Segment? {
+  claim (result is none) == segments.is_empty()
   claim if result is some(best) {
-    cables.has(best) and cables.all(cable => explained_by(cable) <= explained_by(best))
+    segments.has(best) and segments.all(segment => explained_by(segment) <= explained_by(best))
   }
 
-  var best: PointId? = none, most = 0
-  for at, cable in cables {
-    invariant if best is some(it) { cables.has(it) and most == explained_by(it) } else { at == 0 }
+  var best: Segment? = none, most = 0
+  for at, segment in segments {
+    invariant if best is some(it) { segments.has(it) and most == explained_by(it) } else { at == 0 }
 
-    invariant every earlier in 0..at { explained_by(cables[earlier]) <= most }
+    invariant every earlier in 0..at { explained_by(segments[earlier]) <= most }
 
-    count = explained_by(cable)
-    if best is none or count >= most { (best, most) = (cable, count) }
+    count = explained_by(segment)
+    if best is none or count >= most { (best, most) = (segment, count) }
   }
 
   best
@@ -62,19 +62,21 @@ fn likeliest(cables: [PointId], explained_by: pure fn(PointId) -> Int) -> PointI
 pub fn trace_back(all: [Standing], fades: [Fade], fade: Fade) -> Finding {
   claim fade.point.is_beyond(result.at)
   claim if result.cause == :shared_cable { may_blame(all, result.at) }
-  claim if result.cause == :household { result.at == fade.point.id and fade.point.kind == :home }
+  claim if result.cause == :household {
+    result.at == :cable(fade.point.id) and fade.point.kind == :home
+  }
 
   // Nobody is sent to a home when a shared cable can be blamed for its fading.
-  claim (result.cause == :shared_cable) == fade.point.route().any(cable => may_blame(all, cable))
+  claim (result.cause == :shared_cable) == fade.route.any(segment => may_blame(all, segment))
 
   // Nor while a neighbor has faded too, on a cable that's cleared for neither of them.
   claim if result.cause is :household | :lone_box {
-    every cable in fade.uncleared { uncleared_count(fades, cable) < 2 }
+    every segment in fade.uncleared { uncleared_count(fades, segment) < 2 }
   }
 
   // No other cable that could be blamed for it explains more of the fading.
-  claim every cable in fade.point.route() {
-    if may_blame(all, cable) { faded_count(all, cable) <= faded_count(all, result.at) }
+  claim every segment in fade.route {
+    if may_blame(all, segment) { faded_count(all, segment) <= faded_count(all, result.at) }
   }
 
   claim if result.cause != :shared_cable {
@@ -84,21 +86,21 @@ pub fn trace_back(all: [Standing], fades: [Fade], fade: Fade) -> Finding {
   claim if result.cause == :on_hold {
     fade.uncleared.has(result.at)
       and uncleared_count(fades, result.at) >= 2
-      and every cable in fade.uncleared {
-        uncleared_count(fades, cable) <= uncleared_count(fades, result.at)
+      and every segment in fade.uncleared {
+        uncleared_count(fades, segment) <= uncleared_count(fades, result.at)
       }
   }
 
   faded = fade.point
-  blamable = faded.route().filter(cable => may_blame(all, cable))
-  if likeliest(blamable, cable => faded_count(all, cable)) is some(at) {
+  blamable = fade.route.filter(segment => may_blame(all, segment))
+  if likeliest(blamable, segment => faded_count(all, segment)) is some(at) {
     return Finding { at, cause: :shared_cable }
   }
 
-  at = likeliest(fade.uncleared, cable => uncleared_count(fades, cable))
-    else return Finding { at: faded.id, cause: :conflict }
+  at = likeliest(fade.uncleared, segment => uncleared_count(fades, segment))
+    else return Finding { at: :cable(faded.id), cause: :conflict }
   if uncleared_count(fades, at) >= 2 { return Finding { at, cause: :on_hold } }
-  Finding { at: faded.id, cause: if faded.kind == :home { :household } else { :lone_box } }
+  Finding { at: :cable(faded.id), cause: if faded.kind == :home { :household } else { :lone_box } }
 }
 
 pub fn diagnose(all: [Standing]) -> List<Finding> {
@@ -109,7 +111,7 @@ pub fn diagnose(all: [Standing]) -> List<Finding> {
   claim every finding in result {
     if finding.cause == :household {
       any it in all {
-        it.point.id == finding.at and it.point.kind == :home and it.status == :faded
+        finding.at == :cable(it.point.id) and it.point.kind == :home and it.status == :faded
       }
     }
   }
@@ -147,59 +149,60 @@ pub fn fades_behind(all: [Standing], fades: [Fade], finding: Finding) -> List<Fa
 }
 
 // The spec's rule, stated from the logbook's entries all the way to the findings.
-pub proof fn blame_needs_evidence(book: Logbook, day: Date, cable: PointId) {
-  require diagnose(survey(book, day)).has(Finding { at: cable, cause: :shared_cable })
+pub proof fn blame_needs_evidence(book: Logbook, day: Date, segment: Segment) {
+  require diagnose(survey(book, day)).has(Finding { at: segment, cause: :shared_cable })
 
   spec points = book.network.points.values()
   claim points.count(
-    point => point.is_beyond(cable) and has_faded(book.history(point, day), day, book.settings)
+    point => point.is_beyond(segment) and has_faded(book.history(point, day), day, book.settings)
   ) >= 2
   claim every point in points {
-    not (point.is_beyond(cable) and has_recent_normal(book.history(point, day), day, book.settings))
+    not (point.is_beyond(segment)
+      and has_recent_normal(book.history(point, day), day, book.settings))
   }
 
-  evidence_is_the_logs(book, day, cable)
+  evidence_is_the_logs(book, day, segment)
 }
 
 // The claims above are worded with these three helpers, so this says what each means in the log. An
 // unknown point neither counts against a cable nor clears it.
-pub proof fn evidence_is_the_logs(book: Logbook, day: Date, cable: PointId) {
+pub proof fn evidence_is_the_logs(book: Logbook, day: Date, segment: Segment) {
   spec all = survey(book, day)
   spec points = book.network.points.values()
-  claim faded_count(all, cable) == points.count(
-    point => point.is_beyond(cable) and has_faded(book.history(point, day), day, book.settings)
+  claim faded_count(all, segment) == points.count(
+    point => point.is_beyond(segment) and has_faded(book.history(point, day), day, book.settings)
   )
-  claim is_lit(all, cable) == any point in points {
-    point.is_beyond(cable) and is_still_normal(book.history(point, day), day, book.settings)
+  claim is_lit(all, segment) == any point in points {
+    point.is_beyond(segment) and is_still_normal(book.history(point, day), day, book.settings)
   }
 
   spec is_held_back = any point in points {
-    point.is_beyond(cable) and has_recent_normal(book.history(point, day), day, book.settings)
+    point.is_beyond(segment) and has_recent_normal(book.history(point, day), day, book.settings)
   }
 
-  claim may_blame(all, cable) == (faded_count(all, cable) >= 2 and not is_held_back)
+  claim may_blame(all, segment) == (faded_count(all, segment) >= 2 and not is_held_back)
 
   prove all.size == points.size and every i in 0..all.size { all[i].point == points[i] }
 }
 
 // The harm to rule out: a good drop is replaced while the street is at fault. If a neighbor has
 // faded too, a home is blamed only when each cable that they share is cleared for one of the two.
-pub proof fn good_drops_are_spared(all: [Standing], home: Int, neighbor: Int, cable: PointId) {
+pub proof fn good_drops_are_spared(all: [Standing], home: Int, neighbor: Int, segment: Segment) {
   require 0 <= home < all.size and 0 <= neighbor < all.size and home != neighbor
-  require all[home].status == :faded and all[home].point.is_beyond(cable)
-  require all[neighbor].status == :faded and all[neighbor].point.is_beyond(cable)
+  require all[home].status == :faded and all[home].point.is_beyond(segment)
+  require all[neighbor].status == :faded and all[neighbor].point.is_beyond(segment)
   require trace_back(all, fades_in(all), fade_of(all, all[home])).cause == :household
 
-  claim is_cleared_for(all, cable, all[home].first_faded_day())
-    or is_cleared_for(all, cable, all[neighbor].first_faded_day())
+  claim is_cleared_for(all, segment, all[home].first_faded_day())
+    or is_cleared_for(all, segment, all[neighbor].first_faded_day())
 
-  if is_left_open(all, cable, all[home]) and is_left_open(all, cable, all[neighbor]) {
-    prove all.count(it => is_left_open(all, cable, it)) >= 2
+  if is_left_open(all, segment, all[home]) and is_left_open(all, segment, all[neighbor]) {
+    prove all.count(it => is_left_open(all, segment, it)) >= 2
   }
 }
 
-pub fn homes_beyond(all: [Standing], cable: PointId) -> Int {
-  all.count(it => it.point.is_beyond(cable) and it.point.kind == :home)
+pub fn homes_beyond(all: [Standing], segment: Segment) -> Int {
+  all.count(it => it.point.is_beyond(segment) and it.point.kind == :home)
 }
 
 // Shared cables come first, and then whatever has the most homes beyond it.

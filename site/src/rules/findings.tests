@@ -2,7 +2,7 @@ import ./fixtures { measure, repair, today, two_streets, with_baselines, with_to
 
 fn found(book: Logbook) -> List<Text> {
   all = survey(book, today)
-  by_urgency(all, diagnose(all)).map(it => "{it.cause.name} {book.network.name_of(it.at)}")
+  by_urgency(all, diagnose(all)).map(it => "{it.cause.name} {book.network.name_of(it.at.point())}")
 }
 
 test "nothing is found where nothing has faded" {

@@ -91,7 +91,7 @@ pub fn Logbook.log(edit self, entry: Entry) {
 
   // A repair leaves the history of every point that isn't beyond it exactly as it was.
   claim every point: Point, day: Date {
-    if entry.is_repair() and not point.is_beyond(entry.point) {
+    if entry.is_repair() and not point.is_beyond(:cable(entry.point)) {
       @history(point, day) == (old self).history(point, day)
     }
   }

@@ -248,7 +248,7 @@ test "just the cables that the model blames are blamed" (
   book = world.to_logbook()
   found = diagnose(survey(book, today)).filter(finding => finding.cause == :shared_cable)
   for place in 0..point_count {
-    expect found.any(it => it.at == id_of(book, "Point {place}")) == world.is_blamed(place)
+    expect found.any(it => it.at == :cable(id_of(book, "Point {place}"))) == world.is_blamed(place)
   }
 }
 
@@ -320,7 +320,7 @@ fn expect_agreement(world: World, book: Logbook) {
     expect it.recent_change() == world.recent_change(place)
     expect it.shortfall == world.shortfall(place)
 
-    here = found.filter(finding => finding.at == it.point.id)
+    here = found.filter(finding => finding.at == :cable(it.point.id))
     expect here.map(finding => finding.cause).sorted_by(cause => Int(cause)) == world.causes(place)
     expect glow_into(it.point, all, found) == world.look(place)
   }

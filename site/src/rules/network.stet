@@ -17,11 +17,33 @@ pub data Point { key id: PointId, kind: Kind, name: Name, address: Text, upstrea
 // The cables that carry this point's light, from the head end to its own.
 pub fn Point.route(self) -> List<PointId> { @upstream + [@id] }
 
-// The point at a cable's far end is beyond it too, since its light has crossed the whole cable.
-pub fn Point.is_beyond(self, cable: PointId) -> Bool {
-  claim result == @route().has(cable)
+// A place where a fault can be: the cable into a point, or a box's outputs. Those are whatever its
+// branches share after the place where it's read, such as its splitter.
+pub type Segment = cable(PointId) | outputs(PointId)
 
-  @id == cable or @upstream.has(cable)
+// The point that the cable leads into, or the box that has the outputs.
+pub fn Segment.point(self) -> PointId {
+  match self {
+    :cable(id) | :outputs(id) => id
+  }
+}
+
+// The point at a cable's far end is beyond it too, since its light has crossed the whole cable. A
+// box isn't beyond its own outputs.
+pub fn Point.is_beyond(self, segment: Segment) -> Bool {
+  claim if segment is :cable(id) { result == @route().has(id) }
+
+  match segment {
+    :cable(id) => @id == id or @upstream.has(id)
+    :outputs(box) => @upstream.has(box)
+  }
+}
+
+// All that this point is beyond, from the head end to its own cable.
+pub fn Point.segments(self) -> List<Segment> {
+  claim every segment: Segment { result.has(segment) == @is_beyond(segment) }
+
+  @upstream.flat_map(box => [Segment.cable(box), Segment.outputs(box)]) + [Segment.cable(@id)]
 }
 
 // The box that feeds this point, or none if the head end does.
@@ -42,18 +64,19 @@ fn is_attached(point: Point, points: Map<PointId, Point>) -> Bool {
 }
 
 // All the rules speak of "beyond", so this says what it means without the help of `route`.
-pub proof fn beyond_follows_the_feeder(network: Network, point: Point, cable: PointId) {
+pub proof fn beyond_follows_the_feeder(network: Network, point: Point, id: PointId) {
   require network.points.get(point.id) == point
 
-  claim point.is_beyond(cable)
-    == (point.id == cable
-      or (point.upstream.last() is some(box) and network.points[box].is_beyond(cable)))
+  spec is_fed_through =
+    point.upstream.last() is some(box) and network.points[box].is_beyond(:cable(id))
+  claim point.is_beyond(:cable(id)) == (point.id == id or is_fed_through)
+  claim point.is_beyond(:outputs(id)) == is_fed_through
 }
 
 // Whatever is beyond a point is beyond every cable that leads to
 // that point too, and nothing else is beyond a home.
 pub proof fn beyond_follows_the_tree(network: Network, id: PointId, cable: PointId) {
-  require network.points.get(id) is some(point) and point.is_beyond(cable)
+  require network.points.get(id) is some(point) and point.is_beyond(:cable(cable))
 
   spec far = network.points[id]
   claim network.points.get(cable) is some(near)

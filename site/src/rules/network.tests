@@ -9,14 +9,20 @@ fn chain() -> Network {
   network
 }
 
-fn names_beyond(network: Network, cable: PointId) -> List<Text> {
-  network.points.values().filter(point => point.is_beyond(cable)).map(point => "{point.name}")
+fn names_beyond(network: Network, segment: Segment) -> List<Text> {
+  network.points.values().filter(point => point.is_beyond(segment)).map(point => "{point.name}")
 }
 
 test "a cable has its own point beyond it, and all that this feeds" {
-  expect names_beyond(chain(), 1) == ["Trunk", "Street", "João"]
-  expect names_beyond(chain(), 2) == ["Street", "João"]
-  expect names_beyond(chain(), 3) == ["João"]
+  expect names_beyond(chain(), :cable(1)) == ["Trunk", "Street", "João"]
+  expect names_beyond(chain(), :cable(2)) == ["Street", "João"]
+  expect names_beyond(chain(), :cable(3)) == ["João"]
+}
+
+test "all that a box feeds is beyond its outputs, and the box isn't" {
+  expect names_beyond(chain(), :outputs(1)) == ["Street", "João"]
+  expect names_beyond(chain(), :outputs(2)) == ["João"]
+  expect chain().points[2].segments() == [:cable(1), :outputs(1), :cable(2)]
 }
 
 test "a point needs a name of its own, and only a box can feed it" {

@@ -115,7 +115,7 @@ view ReadingPreview(entry: Entry?) {
 }
 
 view RepairReach(cable: PointId) {
-  live beyond = store.book.network.points.values().filter(it => it.is_beyond(cable))
+  live beyond = store.book.network.points.values().filter(it => it.is_beyond(:cable(cable)))
 
   <p class="alert preview" role="status">
     "Starts a new baseline for {wording.some_names(@beyond)}, and for no other point."

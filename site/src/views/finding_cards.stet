@@ -4,7 +4,6 @@ import ../dialogs
 import ../rules/findings { Finding, fades_behind, homes_beyond }
 import ../rules/levels { signed }
 import ../scene
-import ../store
 import ../wording
 import ./charts { LossChart }
 import ./next_reading { NextReading }
@@ -75,17 +74,17 @@ view FindingCard(finding: Finding) {
 }
 
 view FindingCommands(finding: Finding) {
-  live cable = wording.cable_name(store.book.network.points[finding.at])
+  live subject = wording.segment_name(scene.all, finding.at)
 
   <div class="row">
-    <button class="small" aria-label="Show {@cable}" on.click={scene.select(finding.at)}>
+    <button class="small" aria-label="Show {@subject}" on.click={scene.select(finding.at.point())}>
       <Icon name={icons.map_pin}/>"Show"
     </button>
     if finding.is_blame() and not scene.is_past {
       <button
         class="small"
-        aria-label="Log a repair of {@cable}"
-        on.click={dialogs.open(:repair(finding.at))}
+        aria-label="Log a repair of {@subject}"
+        on.click={dialogs.open(:repair(finding.at.point()))}
       >
         <Icon name={icons.wrench}/>"Log a repair"
       </button>

@@ -39,7 +39,7 @@ view OutlineRow(row: Row) {
   <span class="outline-row">
     <Icon name={if it.point.kind == :box { icons.split } else { icons.house }}/>
     <span class="name">{it.point.name}</span>
-    if scene.found.any(finding => finding.at == it.point.id and finding.is_blame()) {
+    if scene.found.any(finding => finding.at == :cable(it.point.id) and finding.is_blame()) {
       <strong class="danger">"Suspect"</strong>
     }
     <span class="figure muted">

@@ -80,9 +80,7 @@ view HistoryRow(it: Standing, entry: Entry) {
         if reading.change() is some(change) { "{signed(change)} dB" } else { "Baseline" }
       </span>
     } else {
-      <span class="repair">
-        "Repaired {wording.cable_name(store.book.network.points[entry.point])}"
-      </span>
+      <span class="repair">"Repaired {wording.segment_name(scene.all, :cable(entry.point))}"</span>
     }
     <EraseButton entry={entry}/>
     if not entry.note.is_empty() { <small class="muted note">{entry.note}</small> }
