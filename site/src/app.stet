@@ -63,7 +63,11 @@ view OpenDialog() {
     :help => <HelpDialog/>
     :backup => <BackupDialog/>
     :reading(point) => <EntryForm is_repair={false} start_at={point}/>
-    :repair(point) => <EntryForm is_repair={true} start_at={point}/>
+    :repair(segment) => <EntryForm
+      is_repair={true}
+      start_at={segment?.point()}
+      starts_at_outputs={segment is some(:outputs(_))}
+    />
     :new_point(kind, feeder) => <PointForm kind={kind} fed_by={feeder}/>
     :edit_point(point) => <PointForm
       key={point.id}

@@ -1,15 +1,9 @@
 import json
-import test_tabs { BrowserTab, css, open_tab }
+import test_tabs { css, open_tab }
 import ./rules/fixtures { with_todays }
-import ./views/pages { log_reading, open_with, pick_from_menu, texts }
+import ./views/pages { drop_backup, log_reading, open_with, pick_from_menu, texts }
 
 with test_tabs
-
-fn drop(tab: BrowserTab, contents: [u8]) {
-  pick_from_menu(tab, "Back up or restore")
-  tab.add_file("log.json", "application/json", contents)
-  tab.drop_files(css(".drop-zone"), ["log.json"])
-}
 
 test "a backup takes the log to another device" {
   laptop = open_tab("/")
@@ -18,7 +12,7 @@ test "a backup takes the log to another device" {
   laptop.click("Download a backup")
 
   phone = open_tab("/", browser: "phone")
-  drop(phone, laptop.downloads()[0].body)
+  drop_backup(phone, laptop.downloads()[0].body)
   phone.click("Restore")
   expect texts(phone, ".finding h3")[0] == "Suspect the cable into CEO Matriz"
   pick_from_menu(phone, "Load the example")
@@ -30,7 +24,7 @@ test "a backup takes the log to another device" {
 
 test "a file that isn't a backup changes nothing" {
   tab = open_tab("/")
-  drop(tab, each("", "\{}", "Date,Time").bytes)
+  drop_backup(tab, each("", "\{}", "Date,Time").bytes)
   expect tab.is_visible("That file isn't a backup from this page. Nothing was changed.")
   tab.click("Done")
   expect tab.is_disabled("Undo")
@@ -40,7 +34,10 @@ test "a backup in which two entries share an id is refused, or Erase would take 
   is_repeated = each(false, true)
   backup = json.encode(with_todays(["Ana"]))
   tab = open_tab("/")
-  drop(tab, if is_repeated { backup.replace(`"id":9,"point"`, `"id":1,"point"`) } else { backup })
+  drop_backup(
+    tab,
+    if is_repeated { backup.replace(`"id":9,"point"`, `"id":1,"point"`) } else { backup },
+  )
   expect tab.is_visible("That file isn't a backup from this page. Nothing was changed.")
     == is_repeated
   expect tab.is_visible("Restore My network?") == not is_repeated
@@ -56,7 +53,7 @@ test "a saved log that's damaged is reported, and can be rescued" {
 test "a backup can be restored over a damaged log" {
   tab = open_tab("/")
   tab.store(:unsent, "fiber-log", "half a log")
-  drop(tab, json.encode(with_todays(["Ana"])))
+  drop_backup(tab, json.encode(with_todays(["Ana"])))
   tab.click("Restore")
   tab.reload()
   expect tab.is_visible("Ana: Faded") and tab.stored(:unsent, "fiber-log.unread") == "half a log"

@@ -1,10 +1,10 @@
 // Which dialog is open. There's never more than one.
-import ./rules/network { Kind, Point, PointId }
+import ./rules/network { Kind, Point, PointId, Segment }
 import ./scene
 
 pub type Choice =
   | reading(PointId?)
-  | repair(PointId?)
+  | repair(Segment?)
   | new_point(kind: Kind, feeder: PointId?)
   | edit_point(Point)
   | settings

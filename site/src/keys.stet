@@ -1,6 +1,7 @@
 // The keyboard's shortcuts.
 import widgets/shortcuts { Command }
 import ./dialogs
+import ./rules/network { Segment }
 import ./scene
 import ./store
 
@@ -19,7 +20,9 @@ pub live can_log = not scene.all.is_empty()
 pub fn run(shortcut: Shortcut) {
   match shortcut {
     :log_reading => if @can_log { dialogs.open(:reading(scene.selected?.point.id)) }
-    :log_repair => if @can_log { dialogs.open(:repair(scene.selected?.point.id)) }
+    :log_repair => if @can_log {
+      dialogs.open(:repair(scene.selected.map(it => Segment.cable(it.point.id))))
+    }
     :undo => if store.undo() { scene.select(none) }
     :redo => if store.redo() { scene.select(none) }
     :help => dialogs.open(:help)

@@ -31,6 +31,7 @@ pub fn rows_until(book: Logbook, all: [Standing], day: Date) -> List<LogRow> {
   for position, entry in book.entries {
     if entry.date > day { break }
     reading = readings.get(entry.id)
+    repair = if entry.event == :outputs_repair { "Repair of outputs" } else { "Repair" }
     rows.push(LogRow {
       id: entry.id,
       point: entry.point,
@@ -40,7 +41,7 @@ pub fn rows_until(book: Logbook, all: [Standing], day: Date) -> List<LogRow> {
       name: book.network.name_of(entry.point),
       level: entry.level(),
       change: reading?.change(),
-      outcome: reading?.verdict.label else "Repair",
+      outcome: reading?.verdict.label else repair,
       note: entry.note,
     })
   }

@@ -2,7 +2,9 @@
 // starts from what the change itself claims, such as the `is_logged_at` of `Logbook.log`.
 import time { Date }
 import ./entries { Entry, is_earlier }
-import ./logbook { Logbook, Settings, belongs_in_history, is_corrected, is_erased_at, is_logged_at }
+import ./logbook {
+  Logbook, Settings, belongs_in_history, is_about, is_corrected, is_erased_at, is_logged_at,
+}
 import ./network { Details, Point, PointId }
 import ./readings { Reading, baseline_for, reading_at }
 import ./standings { has_faded, is_still_normal, last_reading, preview, standing_on }
@@ -16,8 +18,8 @@ pub proof fn repair_leaves_the_rest(
   point: Point,
   day: Date,
 ) {
-  require repair.event is :repair and is_logged_at(before, after, repair, at)
-  require not point.is_beyond(:cable(repair.point)) or day < repair.date
+  require repair.event is not :reading(_) and is_logged_at(before, after, repair, at)
+  require not is_about(repair, point) or day < repair.date
 
   claim standing_on(after, point, day) == standing_on(before, point, day)
 
@@ -35,8 +37,8 @@ pub proof fn repair_starts_a_baseline(
   point: Point,
   day: Date,
 ) {
-  require repair.event is :repair and is_logged_at(before, after, repair, at)
-  require point.is_beyond(:cable(repair.point)) and repair.date <= day
+  require repair.event is not :reading(_) and is_logged_at(before, after, repair, at)
+  require is_about(repair, point) and repair.date <= day
 
   spec since = before.history(point, day).filter(entry => is_earlier(repair, entry))
   spec it = standing_on(after, point, day)
@@ -198,13 +200,13 @@ proof fn history_gains(
 }
 
 proof fn repair_hides_the_past(history: [Entry], at: Int, day: Date) {
-  require 0 <= at < history.size and history[at].event is :repair
+  require 0 <= at < history.size and history[at].event is not :reading(_)
 
   claim baseline_for(history, day) == baseline_for(history[at + 1..], day)
 }
 
 proof fn last_is_judged_afresh(history: [Entry], at: Int, settings: Settings) {
-  require 0 <= at < history.size and history[at].event is :repair
+  require 0 <= at < history.size and history[at].event is not :reading(_)
 
   claim last_reading(history, settings) == last_reading(history[at + 1..], settings)
 }

@@ -1,12 +1,13 @@
 // What a technician writes down: a reading or a repair.
 import time { Date, TimeOfDay }
 import ./levels { Level }
-import ./network { Point, PointId }
+import ./network { Point, PointId, Segment }
 
 pub type EntryId = Int
 
-// A repair is of the cable into a point, or of the point itself, such as a box's splitter.
-pub type Event = reading(Level) | repair
+// A plain repair is of the cable into a point, or of the point itself. One of a box's outputs is
+// after the place where the box is read, so it's no repair of the box.
+pub type Event = reading(Level) | repair | outputs_repair
 
 // The date and time are those on the technician's own clock.
 pub data Entry {
@@ -19,7 +20,7 @@ pub data Entry {
 }
 
 pub fn Entry.level(self) -> Level? {
-  claim @event == if result is some(level) { Event.reading(level) } else { Event.repair }
+  claim if result is some(level) { @event == :reading(level) } else { @event is not :reading(_) }
 
   if @event is :reading(level) { level } else { none }
 }
@@ -27,7 +28,16 @@ pub fn Entry.level(self) -> Level? {
 pub fn Entry.is_repair(self) -> Bool {
   claim result == (@level() is none)
 
-  @event is :repair
+  @event is :repair | :outputs_repair
+}
+
+// It's none for a reading.
+pub fn Entry.repaired(self) -> Segment? {
+  match @event {
+    :reading(_) => none
+    :repair => Segment.cable(@point)
+    :outputs_repair => Segment.outputs(@point)
+  }
 }
 
 // A number that grows with the entry's date and time.
@@ -47,5 +57,5 @@ pub proof fn order_follows_time(a: Entry, b: Entry) {
 
 // A reading concerns just its own point, and a repair concerns every point beyond it.
 pub fn Entry.concerns(self, point: Point) -> Bool {
-  if @is_repair() { point.is_beyond(:cable(@point)) } else { @point == point.id }
+  if @repaired() is some(segment) { point.is_beyond(segment) } else { @point == point.id }
 }

@@ -48,6 +48,14 @@ pub fn lettered_streets(unread: [Str] = []) -> Logbook {
   book
 }
 
+// The lettered streets, where yesterday CTO1 read -20 and all its homes read -24.
+pub fn bad_outputs() -> Logbook {
+  var book = lettered_streets()
+  measure(edit book, "CTO1", 1, -20)
+  for name in ["A", "B", "C", "D"] { measure(edit book, name, 1, -24) }
+  book
+}
+
 pub fn id_of(book: Logbook, name: Str) -> PointId {
   book.network.named(name) else panic("no point is named {name}")
 }

@@ -34,21 +34,24 @@ pub spec fn is_in_order(entries: [Entry]) -> Bool {
   }
 }
 
+// It's the point's own reading, or a repair that the point is beyond.
+pub spec fn is_about(entry: Entry, point: Point) -> Bool {
+  match entry.event {
+    :reading(_) => entry.point == point.id
+    :repair => entry.point == point.id or point.upstream.has(entry.point)
+    :outputs_repair => point.upstream.has(entry.point)
+  }
+}
+
 pub spec fn belongs_in_history(entry: Entry, point: Point, day: Date) -> Bool {
-  entry.date <= day
-    and (entry.point == point.id or (entry.event is :repair and point.upstream.has(entry.point)))
+  entry.date <= day and is_about(entry, point)
 }
 
 // A point's own readings, and the repairs that it's beyond, up to the end of `day`.
 pub fn Logbook.history(self, point: Point, day: Date) -> List<Entry> {
-  claim every entry in result {
-    if entry.event is :repair { point.route().has(entry.point) } else { entry.point == point.id }
-  }
-
+  claim every entry in result { is_about(entry, point) }
   claim every entry in @entries {
-    if entry.point == point.id or (entry.event is :repair and point.route().has(entry.point)) {
-      result.has(entry) == (entry.date <= day)
-    }
+    if is_about(entry, point) { result.has(entry) == (entry.date <= day) }
   }
 
   // The baseline depends on the order, which is the log's own, and so the oldest comes first.
@@ -91,7 +94,7 @@ pub fn Logbook.log(edit self, entry: Entry) {
 
   // A repair leaves the history of every point that isn't beyond it exactly as it was.
   claim every point: Point, day: Date {
-    if entry.is_repair() and not point.is_beyond(:cable(entry.point)) {
+    if entry.repaired() is some(segment) and not point.is_beyond(segment) {
       @history(point, day) == (old self).history(point, day)
     }
   }

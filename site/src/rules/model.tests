@@ -21,8 +21,8 @@ type Hour = Int where 0 <= it <= 1
 pub const age_step = 10
 type Age = Int where -1 <= it <= 5
 
-// A visit with no loss is a repair.
-pub data Visit { place: Place, age: Age, hour: Hour = 0, loss: Loss? }
+// A visit with no loss is a repair, which may be of the outputs only.
+pub data Visit { place: Place, age: Age, hour: Hour = 0, loss: Loss?, is_of_outputs: Bool = false }
 
 // The first points are boxes, and each point is fed by an earlier box or by the head end.
 pub data World {
@@ -51,7 +51,8 @@ fn World.past(self) -> List<Int> {
 }
 
 fn World.resets(self, visit: Int, place: Int) -> Bool {
-  @visits[visit].loss is none and @is_beyond(place, @visits[visit].place)
+  it = @visits[visit]
+  it.loss is none and @is_beyond(place, it.place) and not (it.is_of_outputs and place == it.place)
 }
 
 // It's none for a repair, and for a reading with nothing to be compared with.
@@ -70,7 +71,10 @@ fn World.is_faded(self, visit: Int) -> Bool? { try @change(visit) + @fade_limit 
 
 fn World.is_latest(self, visit: Int) -> Bool {
   place = @visits[visit].place
-  not @past().any(i => @is_before(visit, i) and (@visits[i].place == place or @resets(i, place)))
+  not @past().any(i => {
+    @is_before(visit, i)
+      and ((@visits[i].place == place and @visits[i].loss is not none) or @resets(i, place))
+  })
 }
 
 fn World.is_recent(self, visit: Int) -> Bool {
@@ -222,7 +226,8 @@ pub fn World.to_logbook(self) -> Logbook {
   }
 
   for visit in @visits {
-    event: Event = if visit.loss is some(loss) { :reading(level_for(loss)) } else { :repair }
+    repair: Event = if visit.is_of_outputs { :outputs_repair } else { :repair }
+    event: Event = if visit.loss is some(loss) { :reading(level_for(loss)) } else { repair }
     log_at(edit book, "Point {visit.place}", visit.age * age_step, visit.hour, event)
   }
 
@@ -284,7 +289,8 @@ pub fn busy_world(seed: Int) -> World {
     (place, age) = (dice.below(point_count), dice.below(6) - 1)
     least = if world.is_beyond(place, faulty) and age <= since { 3 } else { 0 }
     loss: Loss? = if dice.below(12) == 0 { none } else { least + dice.below(5 - least) }
-    world.visits.push(Visit { place, age, hour: dice.below(2), loss })
+    is_of_outputs = loss is none and place < box_count and dice.below(2) == 0
+    world.visits.push(Visit { place, age, hour: dice.below(2), loss, is_of_outputs })
   }
 
   world

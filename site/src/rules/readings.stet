@@ -48,7 +48,7 @@ pub fn baseline_for(history: [Entry], day: Date) -> Level? {
   var strongest: Level? = none
   for entry in history {
     match entry.event {
-      :repair => strongest = none
+      :repair | :outputs_repair => strongest = none
       :reading(level) => if entry.date < day { strongest = max(level, strongest else level) }
     }
   }

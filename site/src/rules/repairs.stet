@@ -10,7 +10,7 @@ import ./standings { is_recent }
 // It's the point's first reading since its last repair, or ever if it has had none.
 pub spec fn is_first_since_repair(history: [Entry], at: Int) -> Bool {
   0 <= at < history.size
-    and (at == 0 or history[at - 1].event is :repair)
+    and (at == 0 or history[at - 1].event is not :reading(_))
     and every later in at..history.size { history[later].event is :reading(_) }
 }
 

@@ -102,9 +102,9 @@ pub spec fn is_still_normal(history: [Entry], day: Date, settings: Settings) -> 
 
 // Why a point is unknown, given that it's neither faded nor normal.
 pub spec fn why_unknown(history: [Entry], day: Date, settings: Settings) -> Status {
-  if every entry in history { entry.event is :repair } { return :unmeasured }
+  if every entry in history { entry.event is not :reading(_) } { return :unmeasured }
   last = history[history.size - 1]
-  if last.event is :repair { return :repaired }
+  if last.event is not :reading(_) { return :repaired }
   if is_recent(last.date, day, settings) { :baseline_only } else { :out_of_date }
 }
 
@@ -160,7 +160,7 @@ fn standing_of(point: Point, history: [Entry], day: Date, settings: Settings) ->
   var readings = List<Reading>(), latest: Reading? = none, recent_normal: Reading? = none
   var faded_since: Date? = none
   for at in 0..history.size {
-    invariant readings.is_empty() == every i in 0..at { history[i].event is :repair }
+    invariant readings.is_empty() == every i in 0..at { history[i].event is not :reading(_) }
     invariant (recent_normal is not none) == any i in 0..at {
       reads_normal(history, i, settings.fade_limit) and is_recent(history[i].date, day, settings)
     }

@@ -4,7 +4,7 @@ import widgets/toasts
 import ../dialogs
 import ../rules/entries { Entry, Event }
 import ../rules/levels { parse_level, signed }
-import ../rules/network { PointId }
+import ../rules/network { PointId, Segment }
 import ../rules/standings { baseline_without, preview }
 import ../store
 import ../wording
@@ -22,9 +22,10 @@ table Mistake   | message: Str {
 // A mistyped year would stretch every chart over centuries.
 const earliest_year = 1980
 
-pub view EntryForm(is_repair: Bool, start_at: PointId?) {
+pub view EntryForm(is_repair: Bool, start_at: PointId?, starts_at_outputs: Bool = false) {
   var name = start_at.map(id => "{store.book.network.name_of(id)}") else ""
   var picked = start_at
+  var wants_outputs = starts_at_outputs
   var level = ""
   var date: Date? = store.wall_clock().0
   var time_of_day: TimeOfDay? = store.wall_clock().1
@@ -32,12 +33,14 @@ pub view EntryForm(is_repair: Bool, start_at: PointId?) {
   var mistake: Mistake? = none
 
   live point = store.book.network.meant_by(@name, @picked)
+  live has_outputs = @point is some(id) and store.book.network.is_feeder(id)
+  live is_of_outputs = @wants_outputs and @has_outputs
   live draft: Entry? = some(filled_in()) catch _ { none }
 
   fn filled_in() -> Entry {
     id = @point else fail Mistake.no_point
     what: Event = if is_repair {
-      :repair
+      if @is_of_outputs { :outputs_repair } else { :repair }
     } else {
       :reading(parse_level(@level) else fail Mistake.no_level)
     }
@@ -75,7 +78,10 @@ pub view EntryForm(is_repair: Bool, start_at: PointId?) {
       />
     </label>
     if is_repair {
-      if @point is some(id) { <RepairReach cable={id}/> }
+      if @has_outputs { <RepairChoice is_of_outputs={edit @wants_outputs}/> }
+      if @point is some(id) {
+        <RepairReach segment={if @is_of_outputs { :outputs(id) } else { :cable(id) }}/>
+      }
     } else {
       <label>
         "Level in dBm"
@@ -114,8 +120,29 @@ view ReadingPreview(entry: Entry?) {
   </p>
 }
 
-view RepairReach(cable: PointId) {
-  live beyond = store.book.network.points.values().filter(it => it.is_beyond(:cable(cable)))
+view RepairChoice(edit is_of_outputs: Bool) {
+  <fieldset>
+    <legend>"What was repaired"</legend>
+    for (choice, label) in [(false, "The cable or the box"), (true, "Its outputs only")]
+        key choice {
+      <label>
+        <input
+          type="radio"
+          name="repaired"
+          checked={@is_of_outputs == choice}
+          on.change={@is_of_outputs = choice}
+        />
+        {label}
+      </label>
+    }
+    <small class="muted">
+      "Its outputs come after the place where it's read: splitter, connectors, and cables that leave together."
+    </small>
+  </fieldset>
+}
+
+view RepairReach(segment: Segment) {
+  live beyond = store.book.network.points.values().filter(it => it.is_beyond(segment))
 
   <p class="alert preview" role="status">
     "Starts a new baseline for {wording.some_names(@beyond)}, and for no other point."

@@ -84,7 +84,7 @@ view FindingCommands(finding: Finding) {
       <button
         class="small"
         aria-label="Log a repair of {@subject}"
-        on.click={dialogs.open(:repair(finding.at.point()))}
+        on.click={dialogs.open(:repair(finding.at))}
       >
         <Icon name={icons.wrench}/>"Log a repair"
       </button>

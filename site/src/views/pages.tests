@@ -31,3 +31,9 @@ pub fn pick_from_menu(tab: BrowserTab, item: Str) {
   tab.click("Menu")
   tab.click(item)
 }
+
+pub fn drop_backup(tab: BrowserTab, contents: [u8]) {
+  pick_from_menu(tab, "Back up or restore")
+  tab.add_file("log.json", "application/json", contents)
+  tab.drop_files(css(".drop-zone"), ["log.json"])
+}

@@ -19,7 +19,12 @@ pub view StatusBadge(status: Status) {
 }
 
 pub view EraseButton(entry: Entry) {
-  live what = if entry.is_repair() { "repair" } else { "reading" }
+  live what = match entry.event {
+    :reading(_) => "reading"
+    :repair => "repair"
+    :outputs_repair => "repair of the outputs"
+  }
+
   live place = store.book.network.name_of(entry.point)
 
   fn erase() {

@@ -4,7 +4,7 @@ import widgets/dialog
 import widgets/menus { Menu, MenuItem }
 import widgets/toasts
 import ../dialogs
-import ../rules/network { Point }
+import ../rules/network { Point, Segment }
 import ../store
 
 pub view PointCommands(point: Point) {
@@ -16,7 +16,11 @@ pub view PointCommands(point: Point) {
     >
       <Icon name={icons.gauge}/>"Reading"
     </button>
-    <button class="small" aria-label="Log a repair here" on.click={dialogs.open(:repair(point.id))}>
+    <button
+      class="small"
+      aria-label="Log a repair here"
+      on.click={dialogs.open(:repair(Segment.cable(point.id)))}
+    >
       <Icon name={icons.wrench}/>"Repair"
     </button>
     if point.kind == :box {

@@ -13,6 +13,11 @@ import ./parts { EraseButton, PointLink, StatusBadge }
 import ./point_commands { PointCommands }
 
 pub view PointPanel(it: Standing) {
+  // A repair of a box's outputs isn't part of its own history, but this is where it's looked for.
+  live entries = store.book.entries.filter(entry => {
+    entry.date <= it.day and (entry.concerns(it.point) or entry.point == it.point.id)
+  })
+
   <article
     id="point-panel"
     class="card panel-card"
@@ -36,7 +41,7 @@ pub view PointPanel(it: Standing) {
     }
     <PointCommands point={it.point}/>
     <ol class="history">
-      for entry in it.history.reversed() { <HistoryRow it={it} entry={entry}/> }
+      for entry in @entries.reversed() { <HistoryRow it={it} entry={entry}/> }
     </ol>
   </article>
 }
@@ -79,8 +84,8 @@ view HistoryRow(it: Standing, entry: Entry) {
       <span class="outcome" class.danger={reading.verdict == :faded}>
         if reading.change() is some(change) { "{signed(change)} dB" } else { "Baseline" }
       </span>
-    } else {
-      <span class="repair">"Repaired {wording.segment_name(scene.all, :cable(entry.point))}"</span>
+    } else if entry.repaired() is some(segment) {
+      <span class="repair">"Repaired {wording.segment_name(scene.all, segment)}"</span>
     }
     <EraseButton entry={entry}/>
     if not entry.note.is_empty() { <small class="muted note">{entry.note}</small> }

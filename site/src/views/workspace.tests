@@ -83,8 +83,12 @@ test "today's spreadsheet has every entry, whatever its date" {
   tab.click(role(:tab, "Log"))
   tab.click("Download CSV")
   rows = csv.rows(tab.downloads()[0].text(), ',')[1..].reversed()
-  expect rows.map(cells => "{cells[0]} {cells[2]} {cells[5] == "Repair"}")
-    == book.entries.map(it => "{it.date} {book.network.name_of(it.point)} {it.is_repair()}")
+  expect rows.map(
+    cells => "{cells[0]} {cells[2]} {cells[5] == "Repair"} {cells[5] == "Repair of outputs"}"
+  )
+    == book.entries.map(
+      it => "{it.date} {book.network.name_of(it.point)} {it.event == :repair} {it.event == :outputs_repair}"
+    )
 }
 
 test "closing a panel that was opened from Outline or Log returns the focus there" {
