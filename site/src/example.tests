@@ -13,6 +13,7 @@ test "the example tells its story" {
   expect found(112) == ["household Teixeira"]
   expect found(104) == ["shared_cable CTO Buritis"]
   expect found(82).is_empty()
-  expect found(16) == ["household Almeida"]
+  expect found(16) == ["on_hold CTO Ipês"]  // Duarte has slipped with Almeida.
+  expect found(13) == ["household Almeida"]
   expect found(0) == ["shared_cable CTO Ipês", "household Rocha"]
 }

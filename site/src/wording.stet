@@ -1,7 +1,7 @@
 // Puts findings and suggestions into sentences.
 import locale
-import ./rules/advice { Suggestion, finding_if_faded, left_open_by }
-import ./rules/clearing { Fade, Objection, clears, objection_to, uncleared_route }
+import ./rules/advice { Margins, Suggestion, findings_if_faded, left_in_doubt_by, left_open_by }
+import ./rules/clearing { Fade, Objection, clears, fading_of, objection_to, uncleared_route }
 import ./rules/findings { Cause, Finding, faded_count }
 import ./rules/levels { Decibels, Level, signed }
 import ./rules/network { Point, PointId, Segment }
@@ -27,10 +27,21 @@ pub fn segment_name(all: [Standing], segment: Segment) -> Text {
   }
 }
 
-// Names a segment that's said to be cleared, and the faded points for which that isn't so.
-fn cleared_name(all: [Standing], segment: Segment, left_open: [Fade]) -> Text {
-  if left_open.is_empty() { return segment_name(all, segment) }
-  "{segment_name(all, segment)} (but not for {some_names(left_open.map(it => it.point))})"
+fn names_of(fades: [Fade]) -> Text { some_names(fades.map(it => it.point)) }
+
+// Names a segment that's said to be cleared, and the faded points for which that isn't so, or may
+// not be.
+fn cleared_name(
+  all: [Standing],
+  segment: Segment,
+  left_open: [Fade],
+  in_doubt: [Fade] = [],
+) -> Text {
+  var provisos = List<Text>()
+  if not left_open.is_empty() { provisos.push("not for {names_of(left_open)}") }
+  if not in_doubt.is_empty() { provisos.push("perhaps not for {names_of(in_doubt)}") }
+  name = segment_name(all, segment)
+  if provisos.is_empty() { name } else { "{name} (but {provisos.join(", and ")})" }
 }
 
 pub fn headline(all: [Standing], finding: Finding) -> Text {
@@ -63,7 +74,7 @@ fn newest_normal(
 
 // The newest reading that clears a cable for a faded point.
 fn clearing_reading(all: [Standing], cable: Segment, faded: Standing) -> Text? {
-  newest_normal(all, cable, it => clears(it, faded.first_faded_day()))?.1
+  newest_normal(all, cable, it => clears(it, fading_of(faded)))?.1
 }
 
 pub fn evidence(all: [Standing], fades: [Fade], finding: Finding) -> Text {
@@ -103,13 +114,17 @@ fn hold_evidence(all: [Standing], fades: [Fade], segment: Segment) -> Text {
   count = faded_count(all, segment)
   held = fades.filter(it => it.uncleared.has(segment))
   reasons = Objection.all.filter_map(objection => {
-    points = held.filter(it => objection_to(witness, it.since) == objection).map(it => it.point)
+    points = held.filter(it => objection_to(witness, it.fading) == objection).map(it => it.point)
     if points.is_empty() { return none }
     fading = if points.size == count { "the fading" } else { "the fading at {some_names(points)}" }
     objection_text(objection, witness.point.name, fading)
   })
 
   why = "That doesn't clear the cable, since {reasons.join(", and ")}."
+  if count == 1 {
+    return "{names_of(held)} has faded, and {normal}. {why} So the fault may be one that they share."
+  }
+
   "{count} points have faded, but {normal}. {why} Their cable isn't blamed while that reading is recent."
 }
 
@@ -117,6 +132,7 @@ fn objection_text(objection: Objection, name: Str, fading: Str) -> Text {
   match objection {
     :has_faded => "{name} has now faded too"
     :was_repaired => "{name} has had a repair after it"
+    :has_slipped => "{name} has slipped with {fading}"
     :is_short => "{name} is still short after its repair"
     :too_new => "{name} has no baseline from before {fading}"
     :too_old => "the reading is older than {fading}"
@@ -158,22 +174,45 @@ pub fn reason(all: [Standing], suggestion: Suggestion) -> Text {
   }
 }
 
-pub fn if_faded(all: [Standing], found: [Finding], suggestion: Suggestion) -> Text {
-  finding = finding_if_faded(all, suggestion.point)
-  cable = segment_name(all, finding.at)
+fn if_traced_to(all: [Standing], found: [Finding], finding: Finding) -> Text {
+  subject = segment_name(all, finding.at)
   if finding.cause == :conflict { return "Disagrees with a normal reading beyond it." }
-  if not finding.is_blame() { return "Points to {cable}, though it can't be blamed yet." }
+  if not finding.is_blame() { return "Points to {subject}, though it can't be blamed yet." }
   if found.has(finding) {
-    "Backs up the case against {cable}."
+    "Backs up the case against {subject}."
   } else {
-    "Puts the blame on {cable}."
+    "Puts the blame on {subject}."
   }
 }
 
-pub fn if_normal(all: [Standing], fades: [Fade], suggestion: Suggestion) -> Text {
+// What a faded reading would mean, from each loss on. The greatest loss comes first.
+pub fn if_faded(
+  all: [Standing],
+  found: [Finding],
+  probe: Point,
+  fade_limit: Decibels,
+) -> List<(Decibels, Text)> {
+  var meanings = List<(Decibels, Text)>()
+  for (loss, finding) in findings_if_faded(all, probe, fade_limit) {
+    meaning = if_traced_to(all, found, finding)
+    if meanings.last()?.1 != meaning { meanings.push((loss, meaning)) }
+  }
+
+  meanings.reversed()
+}
+
+// `loss` is how far `level` is below the baseline.
+pub fn if_slipped(behind: [Fade], loss: Decibels, level: Decibels) -> Text {
+  faintest = behind.filter(it => it.fading.least_slip() <= loss)
+  them = if faintest.size == 1 { "it" } else { "them" }
+  "Has slipped with {names_of(faintest)}. It takes a reading stronger than {signed(level)} dBm to clear anything for {them}."
+}
+
+pub fn if_normal(all: [Standing], fades: [Fade], suggestion: Suggestion, margins: Margins) -> Text {
   probe = standing_at(all, suggestion.point.id)
   names = suggestion.would_clear.map(segment => {
-    cleared_name(all, segment, left_open_by(probe, fades, segment))
+    in_doubt = left_in_doubt_by(all, probe, margins, fades, segment)
+    cleared_name(all, segment, left_open_by(probe, fades, segment), in_doubt: in_doubt)
   })
 
   "Clears {locale.list(names)}."

@@ -1,6 +1,9 @@
 // Works out where one more reading would help most.
-import ./clearing { Fade, clears, fade_of, fades_in, is_lit, uncleared_route }
+import ./clearing {
+  Fade, clears, fade_of, fades_in, fading_of, has_slipped, is_lit, uncleared_route,
+}
 import ./findings { Cause, Finding, faded_count, fades_behind, homes_beyond, trace_back }
+import ./levels { Decibels }
 import ./network { Point, PointId, Segment }
 import ./standings { Standing, standing_at }
 
@@ -14,21 +17,100 @@ pub data Suggestion {
   purpose: Purpose,
   about: PointId,
   worth: Int,
-  // The segments up to the finding that a normal reading would clear, for some of the fading or for
-  // all.
+  // The finding that it would narrow down, and the segments up to there that a strong enough
+  // reading would clear, for some of the fading or for all.
+  finding: Finding? = none,
   would_clear: List<Segment> = [],
+  // It has slipped with one of that finding's faded points.
+  has_slipped: Bool = false,
 }
 
-// The faded points that a cable still wouldn't be cleared for after a normal reading at `probe`.
+// What a reading would mean is decided by how much it has lost. Each of these is the least loss
+// with its outcome, and is none if a worse outcome leaves it no room.
+pub data Margins { faded: Decibels, short: Decibels?, slipped: Decibels? }
+
+// A reading is promised to clear only if it has lost less than this.
+pub fn Margins.clearing(self) -> Decibels { @slipped else @short else @faded }
+
+// `behind` has the faded points of the finding that's to be narrowed down.
+pub fn margins_at(probe: Standing, behind: [Fade], fade_limit: Decibels) -> Margins {
+  // No clearing is promised of a reading that would fade, or slip with any of them.
+  claim result.clearing() <= fade_limit
+  claim every fade in behind { result.clearing() <= fade.fading.least_slip() }
+
+  // Nor is more asked than that takes.
+  claim if result.slipped is some(loss) {
+    any fade in behind { loss == fade.fading.least_slip() }
+  }
+
+  var margins = Margins { faded: fade_limit, short: none, slipped: none }
+  if probe.baseline is some(baseline) and probe.best_to_regain is some(best) and best > baseline {
+    margins.short = fade_limit - (best - baseline)
+  }
+
+  if behind.map(it => it.fading.least_slip()).min() is some(least) and least < margins.clearing() {
+    margins.slipped = least
+  }
+
+  margins
+}
+
+// The faded points that a segment still wouldn't be cleared for after any reading at `probe`.
 pub fn left_open_by(probe: Standing, fades: [Fade], segment: Segment) -> List<Fade> {
-  fades.filter(it => it.uncleared.has(segment) and not probe.was_read_before(it.since))
+  fades.filter(it => it.uncleared.has(segment) and not probe.was_read_before(it.fading.since))
+}
+
+// Those that it may or may not be cleared for, since a reading within the margins could still slip
+// with them. They belong to other findings, and may rest on the probe's last reading.
+pub fn left_in_doubt_by(
+  all: [Standing],
+  probe: Standing,
+  margins: Margins,
+  fades: [Fade],
+  segment: Segment,
+) -> List<Fade> {
+  others = all.filter(it => it.point.is_beyond(segment) and it.point.id != probe.point.id)
+  fades.filter(it => {
+    it.point.is_beyond(segment)
+      and probe.was_read_before(it.fading.since)
+      and it.fading.least_slip() < margins.clearing()
+      and not others.any(other => clears(other, it.fading))
+  })
 }
 
 // What the fading would be traced to, if a point that's unknown or normal turned out to have faded.
-pub fn finding_if_faded(all: [Standing], probe: Point) -> Finding {
-  imagined =
-    all.map(it => if it.point.id == probe.id { Standing { ..it, status: :faded } } else { it })
+fn finding_if_faded(all: [Standing], probe: Point, loss: Decibels) -> Finding {
+  imagined = all.map(it => if it.point.id == probe.id {
+    Standing { ..it, status: :faded, loss }
+  } else {
+    it
+  })
+
   trace_back(imagined, fades_in(imagined), fade_of(imagined, standing_at(imagined, probe.id)))
+}
+
+// The more it has lost, the fewer points have slipped with it. This has each finding that can
+// follow, with the least loss that leads to it. One that a greater loss has ruled out never comes
+// back.
+pub fn findings_if_faded(
+  all: [Standing],
+  probe: Point,
+  fade_limit: Decibels,
+) -> List<(Decibels, Finding)> {
+  var turns = Set.of([fade_limit])
+  for it in all {
+    if it.status == :normal and it.loss * 2 >= fade_limit { turns.add(it.loss * 2 + 0.01) }
+  }
+
+  losses = turns.keys().sorted()
+  var outcomes = List<(Decibels, Finding)>(), at = 0
+  while at < losses.size {
+    finding = finding_if_faded(all, probe, losses[at])
+    outcomes.push((losses[at], finding))
+    at += 1 + losses[at + 1..].partition_point(it => finding_if_faded(all, probe, it) == finding)
+  }
+
+  outcomes
 }
 
 // A point with no baseline can't read as faded or as normal, so a trip there would settle nothing.
@@ -57,14 +139,29 @@ fn probes(all: [Standing], finding: Finding, behind: [Fade]) -> List<Suggestion>
     if not can_tell(it) or not it.point.is_beyond(segments[0]) { return none }
     would_clear = segments.filter(segment => {
       it.point.is_beyond(segment)
-        and behind.any(fade => it.was_read_before(fade.since) and fade.uncleared.has(segment))
+        and behind.any(
+          fade => it.was_read_before(fade.fading.since) and fade.uncleared.has(segment)
+        )
     })
 
     before = would_clear.size
     if before == 0 { return none }
-    helped = if is_long_shot(it) { 0 } else { behind.count(fade => it.was_read_before(fade.since)) }
+    helped = if is_long_shot(it) {
+      0
+    } else {
+      behind.count(fade => it.was_read_before(fade.fading.since))
+    }
+
     worth = 100 * homes_at_stake * before * (places - before) * helped / (places * behind.size)
-    Suggestion { point: it.point, purpose: :narrow_down, about, worth, would_clear }
+    Suggestion {
+      point: it.point,
+      purpose: :narrow_down,
+      about,
+      worth,
+      finding,
+      would_clear,
+      has_slipped: behind.any(fade => has_slipped(it, fade.fading)),
+    }
   })
 
   // Until the box itself has faded, the first thing to settle is the cable that's on hold.
@@ -77,7 +174,7 @@ fn probes(all: [Standing], finding: Finding, behind: [Fade]) -> List<Suggestion>
 // than the latest faded one, this returns a point to read again.
 fn older_witness(all: [Standing], cable: Segment, faded: Standing) -> Point? {
   faded_on = (try faded.latest).date
-  witnesses = all.filter(it => it.point.is_beyond(cable) and clears(it, faded.first_faded_day()))
+  witnesses = all.filter(it => it.point.is_beyond(cable) and clears(it, fading_of(faded)))
   if witnesses.any(it => it.latest is some(reading) and reading.date >= faded_on) { return none }
   witnesses.min_by(it => it.point.upstream.size)?.point
 }
@@ -108,11 +205,19 @@ fn routine(all: [Standing], it: Standing) -> Suggestion? {
   Suggestion { point: it.point, purpose, about, worth: homes_beyond(all, :cable(about)) }
 }
 
-// Among equals, a box comes first, since nobody has to be at home for it. Next is whichever shares
-// the most cable with the place in question, and then whichever is nearest to that cable.
-fn rank(routes: Map<PointId, List<PointId>>, it: Suggestion) -> (Int, Int, Bool, Int, Int) {
+// Among equals, one that has slipped comes last, since it would likely do so again. Otherwise a box
+// comes first, since nobody has to be at home for it. Next is whichever shares the most cable with
+// the place in question, and then whichever is nearest to that cable.
+fn rank(routes: Map<PointId, List<PointId>>, it: Suggestion) -> (Int, Int, Bool, Bool, Int, Int) {
   shared = routes[it.about].count(cable => it.point.is_beyond(:cable(cable)))
-  (Int(it.purpose), -it.worth, it.point.kind == :home, -shared, it.point.upstream.size)
+  (
+    Int(it.purpose),
+    -it.worth,
+    it.has_slipped,
+    it.point.kind == :home,
+    -shared,
+    it.point.upstream.size,
+  )
 }
 
 // The best comes first. There's at most one for each point, and one for each open question.

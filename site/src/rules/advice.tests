@@ -1,10 +1,11 @@
+import ./clearing { is_left_open }
 import ./findings { diagnose }
 import ./fixtures {
   id_of, log_at, measure, repair, today, two_streets, with_baselines, with_todays,
 }
 import ./levels { Level }
 import ./logbook { Logbook }
-import ./model { busy_world, staggered_world }
+import ./model { busy_world, slipping_world, staggered_world }
 import ./network { Details }
 import ./standings { survey }
 
@@ -71,6 +72,16 @@ test "a home that's short after a repair is the last to be asked" {
   expect advice_for(book) == ["overdue West"]
 }
 
+test "a point that has slipped is asked after those that would tell as much" {
+  var book = with_todays(["Ana", "Bia"])
+  measure(edit book, "East", 1, -21.49)
+  expect advice_for(book)[0] == "narrow_down East"
+  measure(edit book, "East", 1, -21.5)
+  expect advice_for(book)[0] == "narrow_down Caio"
+  measure(edit book, "Caio", 0, -21.5)
+  expect advice_for(book)[0] == "narrow_down East"
+}
+
 test "a normal reading that clears a street is taken again if the homes have been read since" {
   var book = with_todays(["Ana", "Bia"])
   for name in ["Ana", "Bia"] { measure(edit book, name, 25, -23) }
@@ -101,33 +112,51 @@ fn after_reading(book: Logbook, point: Point, level: Level) -> List<Standing> {
   survey(changed, today)
 }
 
-// The names of the faded points that a cable isn't cleared for.
-fn open_for(fades: [Fade], cable: Segment) -> List<Text> {
-  fades.filter(it => it.uncleared.has(cable)).map(it => "{it.point.name}")
+// The faded points that a segment isn't cleared for.
+fn open_for(all: [Standing], segment: Segment) -> List<PointId> {
+  all.filter(it => is_left_open(all, segment, it)).map(it => it.point.id)
 }
 
-// Logs a reading on each side of the levels that a suggestion gives.
+fn ids(fades: [Fade]) -> List<PointId> { fades.map(it => it.point.id) }
+
+// Logs a reading on each side of the levels that a suggestion gives, and some between them.
 fn expect_promises_kept(book: Logbook) {
   all = survey(book, today)
-  fades = fades_in(all)
+  (fades, limit) = (fades_in(all), book.settings.fade_limit)
   for it in advise(all, diagnose(all)).filter(it => it.purpose == :narrow_down) {
     probe = standing_at(all, it.point.id)
     baseline = probe.baseline else panic("nothing else can decide it")
-    faded_at = baseline - book.settings.fade_limit
-    expect diagnose(after_reading(book, it.point, faded_at)).has(finding_if_faded(all, it.point))
+    behind = fades_behind(all, fades, it.finding else panic("it narrows one down"))
+    margins = margins_at(probe, behind, limit)
 
-    short_at = max(baseline, probe.best_to_regain else baseline) - book.settings.fade_limit
-    if short_at > faded_at {
-      if_short = after_reading(book, it.point, short_at)
+    outcomes = findings_if_faded(all, it.point, limit)
+    edges = outcomes.flat_map(((loss, _)) => [loss, max(limit, loss - 0.01)])
+    for loss in edges + [limit, limit + 1, limit * 2] {
+      now = after_reading(book, it.point, baseline - loss)
+      traced = trace_back(now, fades_in(now), fade_of(now, standing_at(now, it.point.id)))
+      expect outcomes.last_where(((least, _)) => least <= loss)?.1 == traced
+    }
+
+    if margins.short is some(loss) {
+      if_short = after_reading(book, it.point, baseline - loss)
       expect standing_at(if_short, it.point.id).shortfall is not none
     }
 
-    if_normal = fades_in(after_reading(book, it.point, short_at + 0.01))
+    if margins.slipped is some(loss) {
+      slipped = standing_at(after_reading(book, it.point, baseline - loss), it.point.id)
+      expect behind.any(fade => has_slipped(slipped, fade.fading))
+    }
+
+    barely = after_reading(book, it.point, baseline - margins.clearing() + 0.01)
+    strongly = after_reading(book, it.point, 0)
     expect not it.would_clear.is_empty()
-    for cable in it.would_clear {
-      left = open_for(if_normal, cable)
-      expect left == open_for(left_open_by(probe, fades, cable), cable)
-      expect left.size < open_for(fades, cable).size
+    for segment in it.would_clear {
+      left = ids(left_open_by(probe, fades, segment))
+      in_doubt = ids(left_in_doubt_by(all, probe, margins, fades, segment))
+      expect open_for(strongly, segment) == left
+      expect open_for(barely, segment) == (left + in_doubt).sorted()
+      expect left.size < open_for(all, segment).size
+      expect ids(behind).all(id => not in_doubt.has(id))
     }
   }
 }
@@ -159,7 +188,7 @@ test "a long run of unknown cables is split in the middle" {
 test "suggestions keep their promises on generated networks, with repairs and any limits" (
   seed: u32,
 ) {
-  for world in [busy_world(seed), staggered_world(seed)] {
+  for world in [busy_world(seed), staggered_world(seed), slipping_world(seed)] {
     expect_promises_kept(world.to_logbook())
   }
 }

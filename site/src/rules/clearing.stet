@@ -1,28 +1,59 @@
 // A normal reading speaks for a cable only if it would have shown the fading. So a cable may be
-// cleared for one faded point, and not for another that faded at another time.
+// cleared for one faded point, and not for another that faded at another time, or
+// lost less.
 import time { Date }
 import ./entries { Entry }
+import ./levels { Decibels }
 import ./logbook { Logbook, Settings }
 import ./network { Point, Segment }
-import ./readings { is_fading_from }
+import ./readings { are_comparable, is_fading_from, lost_since }
 import ./repairs { is_first_since_repair, is_short }
 import ./standings { Standing, has_faded, is_still_normal, standing_at, standing_on }
 
-// Why a point's recent normal reading says nothing about some fading.
-pub type Objection = has_faded | was_repaired | is_short | too_new | too_old
+// What a faded point holds a normal one against: its first faded day, and its loss.
+pub data Fading { since: Date, loss: Decibels }
 
-// It's none for a point that clears its route for whatever first faded on `faded_since`. `witness`
-// has a recent normal reading.
-pub fn objection_to(witness: Standing, faded_since: Date) -> Objection? {
-  if witness.status == :faded { return :has_faded }
-  if witness.status != :normal { return :was_repaired }
-  if witness.shortfall is not none { return :is_short }
-  if not witness.was_read_before(faded_since) { return :too_new }
-  if witness.latest is some(latest) and latest.date >= faded_since { none } else { :too_old }
+pub fn fading_of(faded: Standing) -> Fading {
+  Fading { since: faded.first_faded_day(), loss: faded.loss }
 }
 
-pub fn clears(witness: Standing, faded_since: Date) -> Bool {
-  objection_to(witness, faded_since) is none
+// The least that a normal point loses if it has slipped with this one.
+pub fn Fading.least_slip(self) -> Decibels {
+  claim every loss: Decibels { (loss >= result) == (loss + loss >= @loss) }
+
+  Decibels.units(@loss.units.ceil_div(2))
+}
+
+pub fn has_slipped(it: Standing, fading: Fading) -> Bool {
+  it.status == :normal and it.loss * 2 >= fading.loss
+}
+
+// Why a point's recent normal reading says nothing about some fading.
+pub type Objection = has_faded | was_repaired | has_slipped | is_short | too_new | too_old
+
+// It's none for a point that clears its route for the fading. `witness` has a recent normal
+// reading.
+pub fn objection_to(witness: Standing, fading: Fading) -> Objection? {
+  if witness.status == :faded { return :has_faded }
+  if witness.status != :normal { return :was_repaired }
+  if has_slipped(witness, fading) { return :has_slipped }
+  if witness.shortfall is not none { return :is_short }
+  if not witness.was_read_before(fading.since) { return :too_new }
+  if witness.latest is some(latest) and latest.date >= fading.since { none } else { :too_old }
+}
+
+pub fn clears(witness: Standing, fading: Fading) -> Bool { objection_to(witness, fading) is none }
+
+// What "slipped with" means, from the two points' entries alone. A point's loss is the most that it
+// has lost since any reading that its latest is compared with.
+pub spec fn slipped_with(witness: [Entry], faded: [Entry], day: Date, settings: Settings) -> Bool {
+  is_still_normal(witness, day, settings) and any best in 0..witness.size {
+    are_comparable(witness, best, witness.size - 1) and every earlier in 0..faded.size {
+      if are_comparable(faded, earlier, faded.size - 1) {
+        2 * lost_since(witness, best) >= lost_since(faded, earlier)
+      }
+    }
+  }
 }
 
 // The three conditions, from the two points' entries alone.
@@ -43,21 +74,32 @@ pub spec fn meets_the_conditions(
     }
 }
 
-// The other claims are worded with `clears`, so this says what it means in the log.
+// The other claims are worded with `has_slipped` and `clears`, so these two say what they mean in
+// the log.
+pub proof fn slipping_is_the_logs(book: Logbook, day: Date, witness: Point, faded: Point) {
+  require has_faded(book.history(faded, day), day, book.settings)
+
+  claim has_slipped(standing_on(book, witness, day), fading_of(standing_on(book, faded, day)))
+    == slipped_with(book.history(witness, day), book.history(faded, day), day, book.settings)
+}
+
 pub proof fn clearing_is_the_logs(book: Logbook, day: Date, witness: Point, faded: Point) {
   require has_faded(book.history(faded, day), day, book.settings)
 
-  claim clears(standing_on(book, witness, day), standing_on(book, faded, day).first_faded_day())
-    == meets_the_conditions(
-      book.history(witness, day),
-      book.history(faded, day),
-      day,
-      book.settings,
-    )
+  spec (theirs, its) = (book.history(witness, day), book.history(faded, day))
+  claim clears(standing_on(book, witness, day), fading_of(standing_on(book, faded, day)))
+    == (meets_the_conditions(theirs, its, day, book.settings)
+      and not slipped_with(theirs, its, day, book.settings))
+
+  slipping_is_the_logs(book, day, witness, faded)
 }
 
-pub fn is_cleared_for(all: [Standing], segment: Segment, faded_since: Date) -> Bool {
-  all.any(it => it.point.is_beyond(segment) and clears(it, faded_since))
+pub fn is_cleared_for(all: [Standing], segment: Segment, fading: Fading) -> Bool {
+  all.any(it => it.point.is_beyond(segment) and clears(it, fading))
+}
+
+pub fn has_slip_beyond(all: [Standing], segment: Segment, fading: Fading) -> Bool {
+  all.any(it => it.point.is_beyond(segment) and has_slipped(it, fading))
 }
 
 // Some point beyond the cable is normal, whether or not that clears it.
@@ -74,14 +116,14 @@ pub fn is_cleared(all: [Standing], segment: Segment) -> Bool {
 pub fn is_left_open(all: [Standing], segment: Segment, it: Standing) -> Bool {
   it.status == :faded
     and it.point.is_beyond(segment)
-    and not is_cleared_for(all, segment, it.first_faded_day())
+    and not is_cleared_for(all, segment, fading_of(it))
 }
 
-// A faded point, with its first faded day and the segments where its fading could begin, from the
+// A faded point, with the segments where its fading could begin, from the
 // head end onward.
 pub type Fade {
   pub readonly point: Point,
-  pub readonly since: Date,
+  pub readonly fading: Fading,
   pub readonly route: List<Segment>,
   // Those of them that aren't cleared for it.
   pub readonly uncleared: List<Segment>,
@@ -90,22 +132,21 @@ pub type Fade {
   claim every segment in @uncleared { @route.has(segment) }
 
 pub fn fade_of(all: [Standing], faded: Standing) -> Fade {
-  claim result.point == faded.point and result.since == faded.first_faded_day()
+  claim result.point == faded.point and result.fading == fading_of(faded)
   claim every segment: Segment {
     result.route.has(segment) == (faded.point.is_beyond(segment) and segment is :cable(_))
   }
 
   claim every segment: Segment {
     result.uncleared.has(segment)
-      == (result.route.has(segment) and not any it in all {
-        it.point.is_beyond(segment) and clears(it, faded.first_faded_day())
-      })
+      == (result.route.has(segment)
+        and not any it in all { it.point.is_beyond(segment) and clears(it, fading_of(faded)) })
   }
 
-  since = faded.first_faded_day()
+  fading = fading_of(faded)
   route = faded.point.segments().filter(segment => segment is :cable(_))
-  uncleared = route.filter(segment => not is_cleared_for(all, segment, since))
-  Fade { point: faded.point, since, route, uncleared }
+  uncleared = route.filter(segment => not is_cleared_for(all, segment, fading))
+  Fade { point: faded.point, fading, route, uncleared }
 }
 
 pub fn fades_in(all: [Standing]) -> List<Fade> {

@@ -1,6 +1,9 @@
 // Traces each faded point to where its fading most likely begins.
 import time { Date }
-import ./clearing { Fade, fade_of, fades_in, is_cleared_for, is_left_open, is_lit, uncleared_count }
+import ./clearing {
+  Fade, fade_of, fades_in, fading_of, has_slip_beyond, is_cleared_for, is_left_open, is_lit,
+  uncleared_count,
+}
 import ./logbook { Logbook }
 import ./network { Point, Segment }
 import ./standings { Standing, has_faded, has_recent_normal, is_still_normal, survey }
@@ -8,8 +11,8 @@ import ./standings { Standing, has_faded, has_recent_normal, is_still_normal, su
 pub type Cause =
   // At least two points beyond the cable have faded, and no recent reading beyond it is normal.
   | shared_cable
-  // Neighbors have faded. A recent normal reading holds back the blame, but doesn't clear the
-  // cable.
+  // Neighbors have faded or slipped. A recent normal reading holds back the blame, but doesn't
+  // clear the cable.
   | on_hold
   // A box has faded, and nothing beyond it can confirm that.
   | lone_box
@@ -69,9 +72,12 @@ pub fn trace_back(all: [Standing], fades: [Fade], fade: Fade) -> Finding {
   // Nobody is sent to a home when a shared cable can be blamed for its fading.
   claim (result.cause == :shared_cable) == fade.route.any(segment => may_blame(all, segment))
 
-  // Nor while a neighbor has faded too, on a cable that's cleared for neither of them.
+  // Nor while a neighbor has faded too, on a cable that's cleared for neither of them, or has
+  // slipped with it beyond one that isn't cleared.
   claim if result.cause is :household | :lone_box {
-    every segment in fade.uncleared { uncleared_count(fades, segment) < 2 }
+    every segment in fade.uncleared {
+      uncleared_count(fades, segment) < 2 and not has_slip_beyond(all, segment, fade.fading)
+    }
   }
 
   // No other cable that could be blamed for it explains more of the fading.
@@ -85,9 +91,12 @@ pub fn trace_back(all: [Standing], fades: [Fade], fade: Fade) -> Finding {
 
   claim if result.cause == :on_hold {
     fade.uncleared.has(result.at)
-      and uncleared_count(fades, result.at) >= 2
-      and every segment in fade.uncleared {
-        uncleared_count(fades, segment) <= uncleared_count(fades, result.at)
+      and if any segment in fade.uncleared { uncleared_count(fades, segment) >= 2 } {
+        every segment in fade.uncleared {
+          uncleared_count(fades, segment) <= uncleared_count(fades, result.at)
+        }
+      } else {
+        has_slip_beyond(all, result.at, fade.fading)
       }
   }
 
@@ -100,6 +109,10 @@ pub fn trace_back(all: [Standing], fades: [Fade], fade: Fade) -> Finding {
   at = likeliest(fade.uncleared, segment => uncleared_count(fades, segment))
     else return Finding { at: :cable(faded.id), cause: :conflict }
   if uncleared_count(fades, at) >= 2 { return Finding { at, cause: :on_hold } }
+  if fade.uncleared.last_where(it => has_slip_beyond(all, it, fade.fading)) is some(nearest) {
+    return Finding { at: nearest, cause: :on_hold }
+  }
+
   Finding { at: :cable(faded.id), cause: if faded.kind == :home { :household } else { :lone_box } }
 }
 
@@ -193,8 +206,8 @@ pub proof fn good_drops_are_spared(all: [Standing], home: Int, neighbor: Int, se
   require all[neighbor].status == :faded and all[neighbor].point.is_beyond(segment)
   require trace_back(all, fades_in(all), fade_of(all, all[home])).cause == :household
 
-  claim is_cleared_for(all, segment, all[home].first_faded_day())
-    or is_cleared_for(all, segment, all[neighbor].first_faded_day())
+  claim is_cleared_for(all, segment, fading_of(all[home]))
+    or is_cleared_for(all, segment, fading_of(all[neighbor]))
 
   if is_left_open(all, segment, all[home]) and is_left_open(all, segment, all[neighbor]) {
     prove all.count(it => is_left_open(all, segment, it)) >= 2

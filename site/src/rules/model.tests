@@ -166,7 +166,15 @@ fn World.first_faded_age(self, place: Int) -> Int? {
   run.map(i => Int(@visits[i].age)).max()
 }
 
-// Whether `witness` meets the three conditions for the faded point at `place`.
+// Whether `witness` is normal, and has lost at least half as much as the faded point at `place`.
+pub fn World.has_slipped(self, witness: Int, place: Int) -> Bool {
+  @status(witness) == :normal
+    and @recent_change(witness) is some(change)
+    and @recent_change(place) is some(fade)
+    and change + change <= fade
+}
+
+// Whether `witness` meets the three conditions for the faded point at `place`, and hasn't slipped.
 pub fn World.clears(self, witness: Int, place: Int) -> Bool {
   @status(witness) == :normal
     and @first_faded_age(place) is some(faded_age)
@@ -175,6 +183,7 @@ pub fn World.clears(self, witness: Int, place: Int) -> Bool {
     and @first_age(witness) is some(first_age)
     and first_age > faded_age
     and @shortfall(witness) is none
+    and not @has_slipped(witness, place)
 }
 
 // The faded points beyond a cable for which it isn't cleared.
@@ -193,6 +202,9 @@ pub fn World.traced(self, place: Int) -> (Int, Cause)? {
   open = route.map(it => (it, @uncleared(it))).filter(it => it.1.has(place))
   (count, cable) = open.map(it => (it.1.size, it.0)).max() else return (place, :conflict)
   if count >= 2 { return (cable, :on_hold) }
+  slipped = places().filter(it => @has_slipped(it, place))
+  held = open.map(it => it.0).filter(it => slipped.any(witness => @is_beyond(witness, it)))
+  if held.max() is some(nearest) { return (nearest, :on_hold) }
   (place, if place >= box_count { :household } else { :lone_box })
 }
 
@@ -316,6 +328,23 @@ pub fn staggered_world(seed: Int) -> World {
   world
 }
 
+// With a limit of 3 dB, a point that has lost 2 has slipped with any that has faded, and one that
+// has lost 1 hasn't. With 2 dB, that depends on the faded point. Most readings are from the last
+// visit.
+pub fn slipping_world(seed: Int) -> World {
+  var dice = random.new(seed)
+  var world = World { feeders: [none], visits: [], fade_limit: fade_limits[3 + dice.below(3)] }
+  for place in 1..point_count { world.feeders.push(dice.below(min(place, box_count))) }
+  for place in 0..point_count {
+    world.visits.push(Visit { place, age: 5, loss: 0 })
+    if dice.below(4) == 0 { continue }
+    loss = dice.below(if place < box_count { 3 } else { 5 })
+    world.visits.push(Visit { place, age: [0, 0, 1, 1, 2][dice.below(5)], loss })
+  }
+
+  world
+}
+
 fn expect_agreement(world: World, book: Logbook) {
   all = survey(book, days_ago(world.shown * age_step))
   found = diagnose(all)
@@ -339,6 +368,11 @@ test "every status, finding and look is the model's, on any day and with any lim
 
 test "they're the model's too when each point fades at a time of its own" (seed: u32) {
   world = staggered_world(seed)
+  expect_agreement(world, world.to_logbook())
+}
+
+test "they're the model's too when points slip together" (seed: u32) {
+  world = slipping_world(seed)
   expect_agreement(world, world.to_logbook())
 }
 

@@ -88,6 +88,13 @@ pub spec fn reads_normal(history: [Entry], at: Int, fade_limit: Decibels) -> Boo
     and any earlier in 0..at { are_comparable(history, earlier, at) }
 }
 
+// How far the last reading is below the one at `earlier`, in hundredths of a dB.
+pub spec fn lost_since(history: [Entry], earlier: Int) -> Int {
+  (:reading(before), :reading(level)) =
+    (history[earlier].event, history[history.size - 1].event) else return 0
+  before.units - level.units
+}
+
 // Returns none for a repair.
 pub fn reading_at(history: [Entry], at: Size, fade_limit: Decibels) -> Reading? {
   claim (result is not none) == (at < history.size and history[at].event is :reading(_))

@@ -31,6 +31,8 @@ pub data Standing {
   readings: List<Reading>,
   // The last reading, unless a repair came after it.
   latest: Reading?,
+  // How far `latest` is below its baseline. Without both, nothing is known to be lost.
+  loss: Decibels,
   // The last of its recent readings that was normal, even if it has faded or been repaired since.
   recent_normal: Reading?,
   // What one more reading on this day would be compared with.
@@ -194,6 +196,7 @@ fn standing_of(point: Point, history: [Entry], day: Date, settings: Settings) ->
     history,
     readings,
     latest,
+    loss: -(latest?.change() else 0),
     recent_normal,
     baseline: baseline_for(history, day),
     best_to_regain: best_to_regain(history, day, settings),

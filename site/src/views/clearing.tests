@@ -2,11 +2,9 @@
 import test_tabs { BrowserTab, css }
 import ../rules/fixtures { id_of, lettered_streets, measure, repair }
 import ../rules/logbook { Logbook }
-import ./pages { open_with, texts }
+import ./pages { headlines, open_with, texts }
 
 with test_tabs
-
-fn headlines(book: Logbook) -> List<Text> { texts(open_with(book), ".finding h3") }
 
 // How the cables into CEO and CTO1 are drawn.
 fn looks(book: Logbook) -> List<Text> {

@@ -22,6 +22,8 @@ test "a normal reading takes the blame off the cable, but a first reading doesn'
   for _ in 0..2 { log_reading(tab, "Esteves", "19") }
   expect texts(tab, ".finding .badge") == ["Shared cable", "One household"]
   log_reading(tab, "cto ipes", "19.59")
+  expect texts(tab, ".finding .badge") == ["On hold", "One household"]
+  log_reading(tab, "cto ipes", "19.09")
   expect texts(tab, ".finding .badge") == List.filled(4, "One household")
 }
 

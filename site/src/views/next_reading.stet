@@ -1,7 +1,8 @@
 // Where one more reading would help most, and what it would settle.
 import icons { Icon }
 import ../dialogs
-import ../rules/advice { Suggestion }
+import ../rules/advice { Suggestion, margins_at }
+import ../rules/findings { Finding, fades_behind }
 import ../rules/levels { signed }
 import ../rules/standings { standing_at }
 import ../scene
@@ -18,7 +19,7 @@ pub view NextReading() {
   <article class="card panel-card next-reading">
     <h2><Icon name={icons.crosshair}/>"Read next at {best.point.name}"</h2>
     <p class="reason">{wording.reason(scene.all, best)}</p>
-    if best.purpose == :narrow_down { <Outcomes suggestion={best}/> }
+    if best.finding is some(finding) { <Outcomes suggestion={best} finding={finding}/> }
     <button class="small" on.click={dialogs.open(:reading(best.point.id))}>
       "Log this reading"
     </button>
@@ -34,19 +35,30 @@ pub view NextReading() {
   </article>
 }
 
-view Outcomes(suggestion: Suggestion) {
+view Outcomes(suggestion: Suggestion, finding: Finding) {
   probe = standing_at(scene.all, suggestion.point.id)
   baseline = probe.baseline else return
-  fade_limit = store.book.settings.fade_limit
+  behind = fades_behind(scene.all, scene.fades, finding)
+  margins = margins_at(probe, behind, store.book.settings.fade_limit)
 
   <dl class="outcomes">
-    <dt class="danger">"{signed(baseline - fade_limit)} dBm or weaker"</dt>
-    <dd>{wording.if_faded(scene.all, scene.found, suggestion)}</dd>
-    if probe.best_to_regain is some(best) and best > baseline {
-      <dt>"Up to {signed(best - fade_limit)} dBm"</dt>
+    for i, (loss, meaning) in wording.if_faded(scene.all, scene.found, probe.point, margins.faded)
+        key i {
+      level = "{signed(baseline - loss)} dBm"
+      <dt class="danger">
+        if i == 0 { "{level} or weaker" } else { "Up to {level}" }
+      </dt>
+      <dd>{meaning}</dd>
+    }
+    if margins.short is some(loss) {
+      <dt>"Up to {signed(baseline - loss)} dBm"</dt>
       <dd>"Leaves it short after its repair, and clears nothing."</dd>
     }
+    if margins.slipped is some(loss) {
+      <dt>"Up to {signed(baseline - loss)} dBm"</dt>
+      <dd>{wording.if_slipped(behind, loss, baseline - loss)}</dd>
+    }
     <dt class="success">"Anything stronger"</dt>
-    <dd>{wording.if_normal(scene.all, scene.fades, suggestion)}</dd>
+    <dd>{wording.if_normal(scene.all, scene.fades, suggestion, margins)}</dd>
   </dl>
 }

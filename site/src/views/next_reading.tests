@@ -10,6 +10,8 @@ test "the suggestion gives the level that decides it, and what follows either wa
   expect texts(tab, ".outcomes > *") == [
     "−19.6 dBm or weaker",
     "Backs up the case against the cable into CTO Ipês.",
+    "Up to −19.1 dBm",
+    "Has slipped with Barbosa. It takes a reading stronger than −19.1 dBm to clear anything for it.",
     "Anything stronger",
     "Clears the cable into CEO Matriz and the cable into CTO Ipês.",
   ]
@@ -18,8 +20,11 @@ test "the suggestion gives the level that decides it, and what follows either wa
 
 test "a second faded point would move the blame from a home to its street" {
   tab = open_with(with_todays(["Ana"], normal: ["Trunk"]))
-  expect texts(tab, ".outcomes dd")
-    == ["Puts the blame on the cable into East.", "Clears the cable into East."]
+  expect texts(tab, ".outcomes dd") == [
+    "Puts the blame on the cable into East.",
+    "Has slipped with Ana. It takes a reading stronger than −21.5 dBm to clear anything for it.",
+    "Clears the cable into East.",
+  ]
 }
 
 test "a first reading promises only a baseline" {

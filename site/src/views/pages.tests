@@ -15,6 +15,8 @@ pub fn open_with_text(book: Str) -> BrowserTab {
 
 pub fn texts(tab: BrowserTab, selector: Str) -> List<Text> { tab.texts(css(selector)) }
 
+pub fn headlines(book: Logbook) -> List<Text> { texts(open_with(book), ".finding h3") }
+
 // Opens the form for a reading, and fills it in without saving.
 pub fn fill_reading(tab: BrowserTab, name: Str, level: Str) {
   tab.click("Log reading")

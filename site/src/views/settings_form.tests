@@ -8,7 +8,11 @@ test "a higher limit leaves one faded home where there were three" {
   pick_from_menu(tab, "Settings")
   tab.type("Loss that counts as faded, in dB", "3.4")
   tab.click("Save")
-  expect texts(tab, ".finding h3") == ["Suspect the drop to Duarte", "Suspect the drop to Rocha"]
+  expect texts(tab, ".marker.faded .name") == ["Duarte", "Rocha"]
+
+  // The other two are now normal, but have slipped with Duarte.
+  expect texts(tab, ".finding h3")
+    == ["Neighbors are fading beyond CTO Ipês", "Suspect the drop to Rocha"]
 }
 
 test "a longer memory brings back normal readings, which hold back the blame" {
