@@ -1,12 +1,17 @@
 // Puts findings and suggestions into sentences.
 import locale
+import time { Date }
 import ./rules/advice { Margins, Suggestion, findings_if_faded, left_in_doubt_by, left_open_by }
-import ./rules/clearing { Fade, Objection, clears, fading_of, objection_to, uncleared_route }
+import ./rules/clearing {
+  Fade, Objection, clears, fading_of, objection_to, slipped_beyond, uncleared_count,
+  uncleared_route,
+}
 import ./rules/findings { Cause, Finding, faded_count }
 import ./rules/levels { Decibels, Level, signed }
+import ./rules/logbook { Settings }
 import ./rules/network { Point, PointId, Segment }
 import ./rules/readings { Reading }
-import ./rules/standings { Standing, standing_at }
+import ./rules/standings { Standing, last_recent_day, standing_at }
 
 const most_names = 8
 
@@ -56,25 +61,28 @@ pub fn headline(all: [Standing], finding: Finding) -> Text {
   }
 }
 
-// Of the points that `counts`, the one beyond the cable with the newest normal reading, and words
-// for that, as in "Nunes read normal on Feb 23".
-fn newest_normal(
-  all: [Standing],
-  segment: Segment,
-  counts: fn(Standing) -> Bool,
-) -> (PointId, Text)? {
-  (date, name, id) = try all
+// A point's last recent reading that was normal. They're ordered by date.
+data Normal { date: Date, name: Text, id: PointId }
+Normal is Ordered
+
+// As in "Nunes read normal on Feb 23".
+fn Normal.words(self) -> Text {
+  "{@name} read normal on {locale.date(@date, :month_and_day)}"
+}
+
+// Of the points beyond the segment that `counts`, the one with the newest normal reading.
+fn newest_normal(all: [Standing], segment: Segment, counts: fn(Standing) -> Bool) -> Normal? {
+  all
     .filter_map(it => {
       if not it.point.is_beyond(segment) or not counts(it) { return none }
-      ((try it.recent_normal).date, "{it.point.name}", it.point.id)
+      Normal { date: (try it.recent_normal).date, name: it.point.name, id: it.point.id }
     })
     .max()
-  (id, "{name} read normal on {locale.date(date, :month_and_day)}")
 }
 
 // The newest reading that clears a cable for a faded point.
 fn clearing_reading(all: [Standing], cable: Segment, faded: Standing) -> Text? {
-  newest_normal(all, cable, it => clears(it, fading_of(faded)))?.1
+  newest_normal(all, cable, it => clears(it, fading_of(faded)))?.words()
 }
 
 pub fn evidence(all: [Standing], fades: [Fade], finding: Finding) -> Text {
@@ -108,9 +116,13 @@ fn household_evidence(all: [Standing], fades: [Fade], home: Standing) -> Text {
 }
 
 // Any recent normal reading holds back the blame, and the newest does so the longest.
+fn holding_reading(all: [Standing], segment: Segment) -> Normal {
+  newest_normal(all, segment, _ => true) else panic("or the segment would be blamed")
+}
+
 fn hold_evidence(all: [Standing], fades: [Fade], segment: Segment) -> Text {
-  (id, normal) = newest_normal(all, segment, _ => true) else panic("or the cable would be blamed")
-  witness = standing_at(all, id)
+  reading = holding_reading(all, segment)
+  (witness, normal) = (standing_at(all, reading.id), reading.words())
   count = faded_count(all, segment)
   held = fades.filter(it => it.uncleared.has(segment))
   reasons = Objection.all.filter_map(objection => {
@@ -126,6 +138,23 @@ fn hold_evidence(all: [Standing], fades: [Fade], segment: Segment) -> Text {
   }
 
   "{count} points have faded, but {normal}. {why} Their cable isn't blamed while that reading is recent."
+}
+
+// A hold for just one faded point lasts only as long as a slip does, and that reading may be older.
+pub fn hold_ending(all: [Standing], fades: [Fade], segment: Segment, settings: Settings) -> Text {
+  newest = holding_reading(all, segment)
+  var readings: List<Normal> = [newest]
+  if uncleared_count(fades, segment) == 1
+      and newest_normal(slipped_beyond(all, fades, segment), segment, _ => true) is some(slip)
+      and slip.date < newest.date {
+    readings.push(slip)
+  }
+
+  readings
+    .map(it => {
+      "The normal reading at {it.name} is recent through {locale.date(last_recent_day(it.date, settings))}."
+    })
+    .join(" ")
 }
 
 fn objection_text(objection: Objection, name: Str, fading: Str) -> Text {

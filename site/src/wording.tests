@@ -4,7 +4,7 @@ import ./rules/clearing { fades_in }
 import ./rules/entries { Entry }
 import ./rules/findings { diagnose, fades_behind }
 import ./rules/fixtures { days_ago, id_of, log_at, point_named, today, two_streets }
-import ./rules/model { age_step, busy_world, places, staggered_world }
+import ./rules/model { age_step, busy_world, places, slipping_world, staggered_world }
 import ./rules/standings { baseline_without, preview, standing_on, survey }
 
 with Intl = messages.English {}
@@ -43,9 +43,9 @@ test "the level that the form calls the baseline is the one that the next day is
 
 test "a card says that a cable is cleared, or isn't ruled out, just as the model does" (
   seed: u32,
-  is_busy: Bool,
+  kind: u8,
 ) {
-  world = if is_busy { busy_world(seed) } else { staggered_world(seed) }
+  world = [busy_world(seed), staggered_world(seed), slipping_world(seed)][kind % 3]
   book = world.to_logbook()
   all = survey(book, days_ago(world.shown * age_step))
   fades = fades_in(all)
@@ -73,7 +73,15 @@ test "a card says that a cable is cleared, or isn't ruled out, just as the model
       :lone_box =>
         expect headline(all, finding).starts_with("Only") == (world.faded_beyond(at) == 1)
       :conflict => expect witness is not none
-      :on_hold => expect words.contains("That doesn't clear the cable, since")
+      :on_hold => {
+        expect words.contains("That doesn't clear the cable, since")
+        slipped = places().filter(it => {
+          world.is_beyond(it, at) and world.uncleared(at).any(faded => world.has_slipped(it, faded))
+        })
+
+        expect slipped_beyond(all, fades, finding.at).map(it => "{it.point.name}")
+          == slipped.map(it => "Point {it}")
+      }
       :shared_cable => expect witness is none
     }
   }

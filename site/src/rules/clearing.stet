@@ -178,6 +178,12 @@ pub fn uncleared_count(fades: [Fade], segment: Segment) -> Int {
   fades.count(it => it.uncleared.has(segment))
 }
 
+// The points beyond a segment that have slipped with a faded point for which it isn't cleared.
+pub fn slipped_beyond(all: [Standing], fades: [Fade], segment: Segment) -> List<Standing> {
+  faintest = fades.filter(it => it.uncleared.has(segment)).min_by(it => it.fading.loss) else return []
+  all.filter(it => it.point.is_beyond(segment) and has_slipped(it, faintest.fading))
+}
+
 // The segments from the head end to `end` that aren't cleared for at least one of the fades.
 pub fn uncleared_route(all: [Standing], end: Segment, fades: [Fade]) -> List<Segment> {
   var route = standing_at(all, end.point()).point.segments()

@@ -38,7 +38,7 @@ pub fn places() -> List<Int> { List.filled_by(point_count, i => Int(i)) }
 
 fn level_for(loss: Int) -> Level { Decibels.units(-2000 - 100 * loss) }
 
-fn World.is_beyond(self, place: Int, cable: Int) -> Bool {
+pub fn World.is_beyond(self, place: Int, cable: Int) -> Bool {
   place == cable or (@feeders[place] is some(feeder) and @is_beyond(feeder, cable))
 }
 

@@ -84,6 +84,12 @@ pub fn is_recent(date: Date, day: Date, settings: Settings) -> Bool {
   time.days_between(date, day) <= settings.recent_days
 }
 
+pub fn last_recent_day(date: Date, settings: Settings) -> Date {
+  claim every day: Date { is_recent(date, day, settings) == (day <= result) }
+
+  date.plus_days(settings.recent_days) else panic("the reading is from today or earlier")
+}
+
 pub spec fn last_reading(history: [Entry], settings: Settings) -> Reading? {
   if history.is_empty() { none } else { reading_at(history, history.size - 1, settings.fade_limit) }
 }

@@ -1,9 +1,12 @@
 // Where the fading most likely begins, and the evidence for that.
 import icons { Icon }
 import ../dialogs
+import ../rules/clearing { slipped_beyond }
 import ../rules/findings { Finding, fades_behind, homes_beyond }
-import ../rules/levels { signed }
+import ../rules/levels { figure, signed }
+import ../rules/network { Segment }
 import ../scene
+import ../store
 import ../wording
 import ./charts { LossChart }
 import ./next_reading { NextReading }
@@ -66,11 +69,31 @@ view FindingCard(finding: Finding) {
         <li class="series-{i % 6}"><PointLink point={it.point}/>" {signed(change)} dB"</li>
       }
     </ul>
+    if finding.cause == :on_hold { <HoldDetails segment={finding.at}/> }
     if wording.not_ruled_out_beyond(scene.all, @behind, finding) is some(doubt) {
       <small class="muted further">{doubt}</small>
     }
     <FindingCommands finding={finding}/>
   </article>
+}
+
+view HoldDetails(segment: Segment) {
+  live slipped = slipped_beyond(scene.all, scene.fades, segment)
+
+  if not @slipped.is_empty() {
+    <p class="slipped">
+      "Normal, but slipped: "
+      for i, it in @slipped key it.point.id {
+        if i > 0 { ", " }
+        <PointLink point={it.point}/>
+        " by {figure(it.loss)} dB"
+      }
+      "."
+    </p>
+  }
+  <p class="hold-ending">
+    {wording.hold_ending(scene.all, scene.fades, segment, store.book.settings)}
+  </p>
 }
 
 view FindingCommands(finding: Finding) {
@@ -80,7 +103,7 @@ view FindingCommands(finding: Finding) {
     <button class="small" aria-label="Show {@subject}" on.click={scene.select(finding.at.point())}>
       <Icon name={icons.map_pin}/>"Show"
     </button>
-    if finding.is_blame() and not scene.is_past {
+    if (finding.is_blame() or finding.cause == :on_hold) and not scene.is_past {
       <button
         class="small"
         aria-label="Log a repair of {@subject}"

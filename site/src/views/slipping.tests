@@ -27,6 +27,7 @@ test "a home that has lost nearly as much stays normal, and doesn't clear its st
   expect texts(tab, ".evidence")[0].starts_with(
     "3 points have faded, but D read normal on Feb 28. That doesn't clear the cable, since D has slipped with the fading."
   )
+  expect texts(tab, ".slipped") == ["Normal, but slipped: D by 1.9 dB."]
 }
 
 test "it has slipped from exactly half of each point's loss" {
@@ -59,6 +60,51 @@ test "a faded box is on hold, and not in conflict, if a home beyond it has slipp
   measure(edit book, "CTO1", 0, -23)
   measure(edit book, "A", 0, -21.5)
   expect headlines(book) == [on_hold]
+}
+
+test "a card on hold names all that slipped beyond it, and no other" {
+  var book = one_faded("B", -21.5)
+  measure(edit book, "CTO1", 12, -21.75)
+  measure(edit book, "D", 15, -21.49)
+  measure(edit book, "E", 10, -21.9)
+  tab = open_with(book)
+  expect texts(tab, ".evidence") == [
+    "A has faded, and B read normal on Feb 19. That doesn't clear the cable, since B has slipped with the fading. So the fault may be one that they share. Not ruled out: the cable into CEO.",
+  ]
+  expect texts(tab, ".slipped") == ["Normal, but slipped: CTO1 by 1.75 dB, B by 1.5 dB."]
+}
+
+test "it gives the last day of the hold, by the limit that's set" {
+  var book = one_faded("B", -21.5)
+  expect texts(open_with(book), ".hold-ending")
+    == ["The normal reading at B is recent through Mar 21, 2027."]
+  book.settings.recent_days = 10
+  expect texts(open_with(book), ".hold-ending")
+    == ["The normal reading at B is recent through Mar 1, 2027."]
+  book.settings.recent_days = 9
+  expect headlines(book) == drops_to(["A"])
+}
+
+test "it gives the slip's last day too, if the hold would end with that" {
+  var book = one_faded("B", -21.5)
+  measure(edit book, "C", 5, -20)
+  expect texts(open_with(book), ".hold-ending") == [
+    "The normal reading at C is recent through Mar 26, 2027. The normal reading at B is recent through Mar 21, 2027.",
+  ]
+  measure(edit book, "D", 0, -23)
+  expect texts(open_with(book), ".hold-ending")
+    == ["The normal reading at C is recent through Mar 26, 2027."]
+}
+
+test "it offers a repair, except on an earlier day" {
+  tab = open_with(slow_street(-21.9))
+  tab.type("Day shown", "-1")
+  expect texts(tab, ".finding button.small") == ["Show"] and texts(tab, ".finding h3") == [on_hold]
+  tab.click("Back to today")
+  tab.click("Log a repair of the cable into CTO1")
+  expect tab.is_checked("The cable or the box")
+  tab.click("Save")
+  expect texts(tab, ".marker.repaired .name") == ["CTO1", "A", "B", "C", "D"]
 }
 
 fn two_faded() -> Logbook {
