@@ -15,12 +15,24 @@ import ./rules/standings { Standing, last_recent_day, standing_at }
 
 const most_names = 8
 
-pub table cause_label(cause: Cause) -> Str {
+table cause_label(cause: Cause) -> Str {
   :shared_cable => "Shared cable"
   :household    => "One household"
   :on_hold      => "On hold"
   :lone_box     => "Needs a second point"
   :conflict     => "Readings disagree"
+}
+
+pub fn badge(finding: Finding) -> Str {
+  if finding is Finding { at: :outputs(_), cause: :shared_cable } {
+    "Shared outputs"
+  } else {
+    cause_label(finding.cause)
+  }
+}
+
+fn it_or_them(segment: Segment) -> Str {
+  if segment is :outputs(_) { "them" } else { "it" }
 }
 
 pub fn segment_name(all: [Standing], segment: Segment) -> Text {
@@ -52,8 +64,8 @@ fn cleared_name(
 pub fn headline(all: [Standing], finding: Finding) -> Text {
   name = standing_at(all, finding.at.point()).point.name
   match finding.cause {
-    :shared_cable => "Suspect the cable into {name}"
-    :household => "Suspect the drop to {name}"
+    :shared_cable | :household => "Suspect {segment_name(all, finding.at)}"
+    :on_hold if finding.at is :outputs(_) => "Neighbors are fading beyond the outputs of {name}"
     :on_hold => "Neighbors are fading beyond {name}"
     :lone_box if faded_count(all, finding.at) > 1 => "{name} has faded on its own"
     :lone_box => "Only {name} has faded"
@@ -89,8 +101,10 @@ pub fn evidence(all: [Standing], fades: [Fade], finding: Finding) -> Text {
   subject = standing_at(all, finding.at.point())
   count = faded_count(all, finding.at)
   match finding.cause {
-    :shared_cable =>
-      "{count} points beyond it have faded, and no recent reading beyond it is normal."
+    :shared_cable => {
+      beyond = "beyond {it_or_them(finding.at)}"
+      "{count} points {beyond} have faded, and no recent reading {beyond} is normal."
+    }
     :household => household_evidence(all, fades, subject)
     :on_hold => hold_evidence(all, fades, finding.at)
     :lone_box if count > 1 => "Its cable is cleared for every other faded point beyond it, and one isn't enough to blame a shared cable."
@@ -100,6 +114,13 @@ pub fn evidence(all: [Standing], fades: [Fade], finding: Finding) -> Text {
       "{normal}, so its cable isn't blamed. One of the readings may be wrong, or no longer true."
     }
   }
+}
+
+// For a card about a box's outputs.
+pub fn what_to_check(box: Standing) -> Text {
+  reading = box.latest else panic("or its outputs wouldn't be in question")
+  day = locale.date(reading.date, :month_and_day)
+  "{box.point.name} itself read normal on {day}, at {signed(reading.level)} dBm. Check its splitter, its connectors, and the cables that leave it together."
 }
 
 fn household_evidence(all: [Standing], fades: [Fade], home: Standing) -> Text {
@@ -132,12 +153,18 @@ fn hold_evidence(all: [Standing], fades: [Fade], segment: Segment) -> Text {
     objection_text(objection, witness.point.name, fading)
   })
 
-  why = "That doesn't clear the cable, since {reasons.join(", and ")}."
+  (what, is_spared) = if segment is :outputs(_) {
+    ("outputs", "The outputs aren't")
+  } else {
+    ("cable", "Their cable isn't")
+  }
+
+  why = "That doesn't clear the {what}, since {reasons.join(", and ")}."
   if count == 1 {
     return "{names_of(held)} has faded, and {normal}. {why} So the fault may be one that they share."
   }
 
-  "{count} points have faded, but {normal}. {why} Their cable isn't blamed while that reading is recent."
+  "{count} points have faded, but {normal}. {why} {is_spared} blamed while that reading is recent."
 }
 
 // A hold for just one faded point lasts only as long as a slip does, and that reading may be older.
@@ -179,16 +206,17 @@ pub fn not_ruled_out(all: [Standing], behind: [Fade], finding: Finding) -> Text?
 // The segments between a finding and its faded points, each of which could have a fault of its own.
 pub fn not_ruled_out_beyond(all: [Standing], behind: [Fade], finding: Finding) -> Text? {
   open = Set.of(behind.flat_map(it => it.uncleared).filter(it => it != finding.at))
-  points = all
-    .filter(it => it.point.is_beyond(finding.at) and open.has(:cable(it.point.id)))
-    .map(it => it.point)
-  if points.is_empty() { return none }
-
-  var names = points.filter(it => it.kind == :box).map(it => segment_name(all, :cable(it.id)))
-  homes = points.filter(it => it.kind == :home)
+  points = all.filter(it => it.point.is_beyond(finding.at)).map(it => it.point)
+  var names = points
+    .filter(it => it.kind == :box)
+    .flat_map(box => [Segment.cable(box.id), Segment.outputs(box.id)])
+    .filter(it => open.has(it))
+    .map(it => segment_name(all, it))
+  homes = points.filter(it => it.kind == :home and open.has(:cable(it.id)))
   if homes.size == 1 { names.push(segment_name(all, :cable(homes[0].id))) }
   if homes.size > 1 { names.push("the drops to {some_names(homes)}") }
-  "Not ruled out beyond it: {locale.list(names)}."
+  if names.is_empty() { return none }
+  "Not ruled out beyond {it_or_them(finding.at)}: {locale.list(names)}."
 }
 
 pub fn reason(all: [Standing], suggestion: Suggestion) -> Text {
@@ -206,7 +234,10 @@ pub fn reason(all: [Standing], suggestion: Suggestion) -> Text {
 fn if_traced_to(all: [Standing], found: [Finding], finding: Finding) -> Text {
   subject = segment_name(all, finding.at)
   if finding.cause == :conflict { return "Disagrees with a normal reading beyond it." }
-  if not finding.is_blame() { return "Points to {subject}, though it can't be blamed yet." }
+  if not finding.is_blame() {
+    return "Points to {subject}, though {if finding.at is :outputs(_) { "they" } else { "it" }} can't be blamed yet."
+  }
+
   if found.has(finding) {
     "Backs up the case against {subject}."
   } else {

@@ -4,7 +4,7 @@ import ./rules/clearing { fades_in }
 import ./rules/entries { Entry }
 import ./rules/findings { diagnose, fades_behind }
 import ./rules/fixtures { days_ago, id_of, log_at, point_named, today, two_streets }
-import ./rules/model { age_step, busy_world, places, slipping_world, staggered_world }
+import ./rules/model { Link, age_step, busy_world, links, places, slipping_world, staggered_world }
 import ./rules/standings { baseline_without, preview, standing_on, survey }
 
 with Intl = messages.English {}
@@ -50,15 +50,22 @@ test "a card says that a cable is cleared, or isn't ruled out, just as the model
   all = survey(book, days_ago(world.shown * age_step))
   fades = fades_in(all)
   for finding in diagnose(all) {
-    at = places().first_where(it => finding.at == :cable(id_of(book, "Point {it}")))
-      else panic("it's one")
-    behind = places().filter(it => world.traced(it) == (at, finding.cause))
+    link = links().first_where(it => it.segment(book) == finding.at) else panic("it's one")
+    at = link.place
+    behind = places().filter(it => world.traced(it) == (link, finding.cause))
     traced = fades_behind(all, fades, finding)
     doubts = (not_ruled_out(all, traced, finding) else "")
       + (not_ruled_out_beyond(all, traced, finding) else "")
-    for cable in places() {
-      is_open = world.uncleared(cable).any(it => behind.has(it))
-      expect doubts.contains("Point {cable}") == (is_open and cable != at)
+    for other in links() {
+      is_open = world.uncleared(other).any(it => behind.has(it))
+      name = "Point {other.place}"
+      is_named = if other.is_outputs {
+        doubts.contains("outputs of {name}")
+      } else {
+        doubts.replace("outputs of {name}", "").contains(name)
+      }
+
+      expect is_named == (is_open and other != link)
     }
 
     words = evidence(all, fades, finding)
@@ -66,17 +73,20 @@ test "a card says that a cable is cleared, or isn't ruled out, just as the model
     if witness is some(it) { expect world.clears(it, at) }
     match finding.cause {
       :household => if world.feeders[at] is some(box) {
-        is_open = world.uncleared(box).has(at)
+        is_open = world.uncleared(Link { place: box }).has(at)
         expect (witness is none) == is_open
-        expect words.contains("only point") == (is_open and world.faded_beyond(box) == 1)
+        expect words.contains("only point")
+          == (is_open and world.faded_beyond(Link { place: box }) == 1)
       }
       :lone_box =>
-        expect headline(all, finding).starts_with("Only") == (world.faded_beyond(at) == 1)
+        expect headline(all, finding).starts_with("Only") == (world.faded_beyond(link) == 1)
       :conflict => expect witness is not none
       :on_hold => {
-        expect words.contains("That doesn't clear the cable, since")
+        expect words.contains(
+          "That doesn't clear the {if link.is_outputs { "outputs" } else { "cable" }}, since"
+        )
         slipped = places().filter(it => {
-          world.is_beyond(it, at) and world.uncleared(at).any(faded => world.has_slipped(it, faded))
+          world.feeds(link, it) and world.uncleared(link).any(faded => world.has_slipped(it, faded))
         })
 
         expect slipped_beyond(all, fades, finding.at).map(it => "{it.point.name}")

@@ -24,7 +24,12 @@ test "once a cable is confirmed, the next reading looks upstream" {
 }
 
 test "a faded box alone is confirmed at a home beyond it" {
-  expect advice_for(with_todays(["West"], normal: ["Trunk"]))[0] == "narrow_down Davi"
+  expect advice_for(with_todays(["West"], normal: ["Trunk", "East"]))[0] == "narrow_down Davi"
+}
+
+test "outputs in question are one more place, which is settled on another branch" {
+  expect advice_for(with_todays(["West"], normal: ["Trunk"]))[0] == "narrow_down East"
+  expect advice_for(with_todays(["Ana", "East"], normal: ["Trunk"]))[0] == "narrow_down West"
 }
 
 test "a point with no baseline isn't asked to settle anything" {
@@ -35,8 +40,8 @@ test "a point with no baseline isn't asked to settle anything" {
 }
 
 test "a finding that's settled needs no more readings" {
-  advice = advice_for(with_todays(["Ana", "East"], normal: ["Trunk"]))
-  expect advice == ["overdue Bia", "overdue West"]
+  advice = advice_for(with_todays(["Ana", "East"], normal: ["Trunk", "Davi"]))
+  expect advice == ["overdue Bia", "overdue West", "overdue Eva"]
 }
 
 test "a street that's on hold is settled at its box, or else where it read normal" {
@@ -57,6 +62,8 @@ test "once the box of a street on hold has faded, the cable before it is settled
   measure(edit book, "Caio", 20, -20)
   expect advice_for(book)[0] == "narrow_down Trunk"
   measure(edit book, "Trunk", 0, -20)
+  expect advice_for(book)[0] == "narrow_down West"
+  measure(edit book, "West", 0, -20)
   expect advice_for(book)[0] == "narrow_down Caio"
 }
 
@@ -64,7 +71,7 @@ test "a home that's short after a repair is the last to be asked" {
   var book = with_todays(["Ana", "East"])
   repair(edit book, "Bia", 9)
   for days in [9, 8] { measure(edit book, "Bia", days, -25) }
-  measure(edit book, "Trunk", 0, -20)
+  for name in ["Trunk", "Davi", "Eva"] { measure(edit book, name, 0, -20) }
   expect advice_for(book)[0] == "narrow_down Caio"
   measure(edit book, "Caio", 0, -23)
   expect advice_for(book)[0] == "narrow_down Bia"
@@ -195,14 +202,16 @@ test "suggestions keep their promises on generated networks, with repairs and an
 
 test "if a reading could clear a cable that's on hold or before a finding, one is proposed" (
   seed: u32,
+  has_slips: Bool,
 ) {
-  book = staggered_world(seed).to_logbook()
+  world = if has_slips { slipping_world(seed) } else { staggered_world(seed) }
+  book = world.to_logbook()
   all = survey(book, today)
   (found, fades) = (diagnose(all), fades_in(all))
   proposed = advise(all, found).filter(it => it.purpose == :narrow_down)
   unanswered = all.filter(it => it.status != :faded and it.latest?.date != today)
   for finding in found {
-    route = standing_at(all, finding.at.point()).point.segments()
+    route = standing_at(all, finding.at.point()).point.segments() + [finding.at]
     cables = route.filter(it => it != finding.at or finding.cause == :on_hold)
     behind = fades_behind(all, fades, finding)
     settling = unanswered.filter(probe => {

@@ -5,7 +5,7 @@ import time { Date }
 import ./entries { Entry }
 import ./levels { Decibels }
 import ./logbook { Logbook, Settings }
-import ./network { Point, Segment }
+import ./network { Point, PointId, Segment }
 import ./readings { are_comparable, is_fading_from, lost_since }
 import ./repairs { is_first_since_repair, is_short }
 import ./standings { Standing, has_faded, is_still_normal, standing_at, standing_on }
@@ -119,6 +119,27 @@ pub fn is_left_open(all: [Standing], segment: Segment, it: Standing) -> Bool {
     and not is_cleared_for(all, segment, fading_of(it))
 }
 
+// For some faded point beyond its outputs, the box is the only point that clears its own cable.
+pub fn is_in_question(all: [Standing], box: PointId) -> Bool {
+  all.any(
+    it => is_left_open(all, :outputs(box), it) and is_cleared_for(all, :cable(box), fading_of(it))
+  )
+}
+
+// Outputs that aren't in question play no part in any finding.
+pub spec fn plays_a_part(all: [Standing], segment: Segment) -> Bool {
+  if segment is :outputs(box) { is_in_question(all, box) } else { true }
+}
+
+pub fn outputs_in_question(all: [Standing]) -> Set<PointId> {
+  claim every box: PointId { result.has(box) == is_in_question(all, box) }
+
+  feeders = Set.of(all.flat_map(it => it.point.upstream))
+  normal_boxes =
+    all.filter(it => it.status == :normal and feeders.has(it.point.id)).map(it => it.point.id)
+  Set.of(normal_boxes.filter(box => is_in_question(all, box)))
+}
+
 // A faded point, with the segments where its fading could begin, from the
 // head end onward.
 pub type Fade {
@@ -134,7 +155,7 @@ pub type Fade {
 pub fn fade_of(all: [Standing], faded: Standing) -> Fade {
   claim result.point == faded.point and result.fading == fading_of(faded)
   claim every segment: Segment {
-    result.route.has(segment) == (faded.point.is_beyond(segment) and segment is :cable(_))
+    result.route.has(segment) == (faded.point.is_beyond(segment) and plays_a_part(all, segment))
   }
 
   claim every segment: Segment {
@@ -143,8 +164,12 @@ pub fn fade_of(all: [Standing], faded: Standing) -> Fade {
         and not any it in all { it.point.is_beyond(segment) and clears(it, fading_of(faded)) })
   }
 
+  fade_given(all, outputs_in_question(all), faded)
+}
+
+fn fade_given(all: [Standing], in_question: Set<PointId>, faded: Standing) -> Fade {
   fading = fading_of(faded)
-  route = faded.point.segments().filter(segment => segment is :cable(_))
+  route = faded.point.segments().filter(it => it is :cable(_) or in_question.has(it.point()))
   uncleared = route.filter(segment => not is_cleared_for(all, segment, fading))
   Fade { point: faded.point, fading, route, uncleared }
 }
@@ -159,16 +184,27 @@ pub fn fades_in(all: [Standing]) -> List<Fade> {
   }
 
   claim every segment: Segment {
-    uncleared_count(result, segment) == all.count(it => is_left_open(all, segment, it))
+    uncleared_count(result, segment)
+      == if plays_a_part(all, segment) {
+        all.count(it => is_left_open(all, segment, it))
+      } else {
+        0
+      }
   }
 
+  in_question = outputs_in_question(all)
   var fades = List<Fade>()
   for at, standing in all {
     invariant every segment: Segment {
-      uncleared_count(fades, segment) == all[..at].count(it => is_left_open(all, segment, it))
+      uncleared_count(fades, segment)
+        == if plays_a_part(all, segment) {
+          all[..at].count(it => is_left_open(all, segment, it))
+        } else {
+          0
+        }
     }
 
-    if standing.status == :faded { fades.push(fade_of(all, standing)) }
+    if standing.status == :faded { fades.push(fade_given(all, in_question, standing)) }
   }
 
   fades
@@ -180,7 +216,8 @@ pub fn uncleared_count(fades: [Fade], segment: Segment) -> Int {
 
 // The points beyond a segment that have slipped with a faded point for which it isn't cleared.
 pub fn slipped_beyond(all: [Standing], fades: [Fade], segment: Segment) -> List<Standing> {
-  faintest = fades.filter(it => it.uncleared.has(segment)).min_by(it => it.fading.loss) else return []
+  faintest =
+    fades.filter(it => it.uncleared.has(segment)).min_by(it => it.fading.loss) else return []
   all.filter(it => it.point.is_beyond(segment) and has_slipped(it, faintest.fading))
 }
 

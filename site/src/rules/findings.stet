@@ -9,7 +9,8 @@ import ./network { Point, Segment }
 import ./standings { Standing, has_faded, has_recent_normal, is_still_normal, survey }
 
 pub type Cause =
-  // At least two points beyond the cable have faded, and no recent reading beyond it is normal.
+  // At least two points beyond the segment have faded, and no recent reading beyond it is normal.
+  // Outputs count as one more shared cable.
   | shared_cable
   // Neighbors have faded or slipped. A recent normal reading holds back the blame, but doesn't
   // clear the cable.

@@ -1,8 +1,18 @@
-import ./fixtures { measure, repair, today, two_streets, with_baselines, with_todays }
+import ./fixtures { id_of, measure, repair, today, two_streets, with_baselines, with_todays }
+import ./network { Details }
 
 fn found(book: Logbook) -> List<Text> {
   all = survey(book, today)
-  by_urgency(all, diagnose(all)).map(it => "{it.cause.name} {book.network.name_of(it.at.point())}")
+  by_urgency(all, diagnose(all)).map(it => {
+    part = if it.at is :outputs(_) { " outputs" } else { "" }
+    "{it.cause.name} {book.network.name_of(it.at.point())}{part}"
+  })
+}
+
+// It's fed by the trunk itself, so it clears the trunk's outputs and neither street.
+fn add_normal_home(edit book: Logbook) {
+  _ = book.add_point(:home, Details { name: "Farm", feeder: id_of(book, "Trunk") })
+  for days in [100, 0] { measure(edit book, "Farm", days, -20) }
 }
 
 test "nothing is found where nothing has faded" {
@@ -21,12 +31,14 @@ test "two faded points blame the nearest cable that they share" {
 }
 
 test "one normal reading beyond a cable clears it" {
-  book = with_todays(["Ana", "Bia"], normal: [each("Caio", "East")])
-  expect found(book) == ["household Ana", "household Bia"]
+  expect found(with_todays(["Ana", "Bia"], normal: ["Caio"])) == ["household Ana", "household Bia"]
+  expect found(with_todays(["Ana", "Bia"], normal: ["East"])) == ["shared_cable East outputs"]
 }
 
 test "a normal reading before a cable doesn't clear it" {
-  book = with_todays(["Davi", "Eva", "Ana", "Bia"], normal: ["Trunk"])
+  var book = with_todays(["Davi", "Eva", "Ana", "Bia"], normal: ["Trunk"])
+  expect found(book) == ["shared_cable Trunk outputs"]
+  add_normal_home(edit book)
   expect found(book) == ["shared_cable East", "shared_cable West"]
 }
 
@@ -52,6 +64,7 @@ test "a faded box needs a second point, and is doubted if one beyond it is norma
 
 test "a repair settles what's beyond it, and leaves the rest" {
   var book = with_todays(["Ana", "Davi", "Eva"], normal: ["Trunk"])
+  add_normal_home(edit book)
   expect found(book) == ["shared_cable West", "household Ana"]
   repair(edit book, "West", 0)
   expect found(book) == ["household Ana"]

@@ -7,7 +7,7 @@ import ./findings { Cause, diagnose }
 import ./fixtures { days_ago, id_of, log_at, point_named, today }
 import ./levels { Decibels, Level }
 import ./logbook { Logbook }
-import ./network { Details }
+import ./network { Details, Segment }
 import ./standings { Status, standing_at, survey }
 
 const box_count = 3
@@ -34,12 +34,35 @@ pub data World {
   recent_days: Int = 30,
 }
 
+// The cable into a place, or its outputs. A box has a lower number than all that it feeds, so the
+// greater of two links on a route is the nearer to its end.
+pub data Link { place: Int, is_outputs: Bool = false }
+pub Link is Ordered
+
+pub fn links() -> List<Link> {
+  places().flat_map(place => [Link { place }, Link { place, is_outputs: true }])
+}
+
+pub fn Link.segment(self, book: Logbook) -> Segment {
+  id = id_of(book, "Point {@place}")
+  if @is_outputs { :outputs(id) } else { :cable(id) }
+}
+
 pub fn places() -> List<Int> { List.filled_by(point_count, i => Int(i)) }
 
 fn level_for(loss: Int) -> Level { Decibels.units(-2000 - 100 * loss) }
 
-pub fn World.is_beyond(self, place: Int, cable: Int) -> Bool {
+fn World.is_beyond(self, place: Int, cable: Int) -> Bool {
   place == cable or (@feeders[place] is some(feeder) and @is_beyond(feeder, cable))
+}
+
+pub fn World.feeds(self, link: Link, place: Int) -> Bool {
+  @is_beyond(place, link.place) and not (link.is_outputs and place == link.place)
+}
+
+// Whether all light that reaches `later` has passed `link`.
+fn World.leads_to(self, link: Link, later: Link) -> Bool {
+  link <= later and @is_beyond(later.place, link.place)
 }
 
 fn World.is_before(self, a: Int, b: Int) -> Bool {
@@ -52,7 +75,7 @@ fn World.past(self) -> List<Int> {
 
 fn World.resets(self, visit: Int, place: Int) -> Bool {
   it = @visits[visit]
-  it.loss is none and @is_beyond(place, it.place) and not (it.is_of_outputs and place == it.place)
+  it.loss is none and @feeds(Link { place: it.place, is_outputs: it.is_of_outputs }, place)
 }
 
 // It's none for a repair, and for a reading with nothing to be compared with.
@@ -128,35 +151,46 @@ pub fn World.shortfall(self, place: Int) -> Decibels? {
   if gap >= @fade_limit { gap } else { none }
 }
 
-fn World.recent_beyond(self, cable: Int) -> List<Int> {
-  @past().filter(i => @is_recent(i) and @is_beyond(@visits[i].place, cable))
+fn World.recent_beyond(self, link: Link) -> List<Int> {
+  @past().filter(i => @is_recent(i) and @feeds(link, @visits[i].place))
 }
 
-pub fn World.faded_beyond(self, cable: Int) -> Int {
-  @recent_beyond(cable).count(i => @is_latest(i) and @is_faded(i) == true)
+pub fn World.faded_beyond(self, link: Link) -> Int {
+  @recent_beyond(link).count(i => @is_latest(i) and @is_faded(i) == true)
 }
 
-fn World.is_lit(self, cable: Int) -> Bool {
-  @recent_beyond(cable).any(i => @is_latest(i) and @is_faded(i) == false)
+fn World.is_lit(self, link: Link) -> Bool {
+  @recent_beyond(link).any(i => @is_latest(i) and @is_faded(i) == false)
 }
 
-fn World.qualifies(self, cable: Int) -> Bool {
-  @faded_beyond(cable) >= 2 and not @recent_beyond(cable).any(i => @is_faded(i) == false)
+// Every cable plays a part, and so do outputs that are in question.
+pub fn World.plays_a_part(self, link: Link) -> Bool {
+  if not link.is_outputs { return true }
+  witnesses = places().filter(it => @is_beyond(it, link.place))
+  places().any(faded => {
+    @feeds(link, faded)
+      and @status(faded) == :faded
+      and witnesses.filter(it => @clears(it, faded)) == [link.place]
+  })
 }
 
-// No candidate before it explains more, and none beyond it explains as much.
-fn World.is_best(self, cable: Int, is_candidate: fn(Int) -> Bool) -> Bool {
-  if not is_candidate(cable) { return false }
-  for other in 0..point_count {
-    if other == cable or not is_candidate(other) { continue }
-    if @is_beyond(cable, other) and @faded_beyond(other) > @faded_beyond(cable) { return false }
-    if @is_beyond(other, cable) and @faded_beyond(other) == @faded_beyond(cable) { return false }
+fn World.qualifies(self, link: Link) -> Bool {
+  @faded_beyond(link) >= 2
+    and not @recent_beyond(link).any(i => @is_faded(i) == false)
+    and @plays_a_part(link)
+}
+
+// No other that qualifies before it explains more, and none beyond it explains as much.
+fn World.is_blamed(self, link: Link) -> Bool {
+  if not @qualifies(link) { return false }
+  for other in links() {
+    if other == link or not @qualifies(other) { continue }
+    if @leads_to(other, link) and @faded_beyond(other) > @faded_beyond(link) { return false }
+    if @leads_to(link, other) and @faded_beyond(other) == @faded_beyond(link) { return false }
   }
 
   true
 }
-
-fn World.is_blamed(self, cable: Int) -> Bool { @is_best(cable, it => @qualifies(it)) }
 
 // The age of the first reading in its latest unbroken run of faded ones.
 fn World.first_faded_age(self, place: Int) -> Int? {
@@ -186,42 +220,42 @@ pub fn World.clears(self, witness: Int, place: Int) -> Bool {
     and not @has_slipped(witness, place)
 }
 
-// The faded points beyond a cable for which it isn't cleared.
-pub fn World.uncleared(self, cable: Int) -> List<Int> {
-  beyond = places().filter(it => @is_beyond(it, cable))
+// The faded points beyond a link for which it isn't cleared.
+pub fn World.uncleared(self, link: Link) -> List<Int> {
+  if not @plays_a_part(link) { return [] }
+  beyond = places().filter(it => @feeds(link, it))
   beyond.filter(it => @status(it) == :faded and not beyond.any(witness => @clears(witness, it)))
 }
 
 // Where a point's fading is traced to, and why. It's none for one that hasn't faded.
-pub fn World.traced(self, place: Int) -> (Int, Cause)? {
+pub fn World.traced(self, place: Int) -> (Link, Cause)? {
   if @status(place) != :faded { return none }
-  route = places().filter(it => @is_beyond(place, it))
-  if route.first_where(it => @is_blamed(it)) is some(cable) { return (cable, :shared_cable) }
+  route = links().filter(it => @feeds(it, place))
+  if route.first_where(it => @is_blamed(it)) is some(link) { return (link, :shared_cable) }
 
-  // A box has a lower number than all that it feeds, so the nearest cable has the highest.
   open = route.map(it => (it, @uncleared(it))).filter(it => it.1.has(place))
-  (count, cable) = open.map(it => (it.1.size, it.0)).max() else return (place, :conflict)
-  if count >= 2 { return (cable, :on_hold) }
+  (count, link) = open.map(it => (it.1.size, it.0)).max() else return (Link { place }, :conflict)
+  if count >= 2 { return (link, :on_hold) }
   slipped = places().filter(it => @has_slipped(it, place))
-  held = open.map(it => it.0).filter(it => slipped.any(witness => @is_beyond(witness, it)))
+  held = open.map(it => it.0).filter(it => slipped.any(witness => @feeds(it, witness)))
   if held.max() is some(nearest) { return (nearest, :on_hold) }
-  (place, if place >= box_count { :household } else { :lone_box })
+  (Link { place }, if place >= box_count { :household } else { :lone_box })
 }
 
-// The findings at a point, or on the cable into it, with the most urgent first.
-pub fn World.causes(self, place: Int) -> List<Cause> {
-  traced = places().filter(it => @is_beyond(it, place)).filter_map(it => @traced(it))
-  Cause.all.filter(cause => traced.has((place, cause)))
+// The findings at a link, with the most urgent first.
+pub fn World.causes(self, link: Link) -> List<Cause> {
+  traced = places().filter(it => @feeds(link, it)).filter_map(it => @traced(it))
+  Cause.all.filter(cause => traced.has((link, cause)))
 }
 
-pub fn World.look(self, cable: Int) -> Glow {
-  suspects = places().filter(it => {
-    @is_beyond(cable, it) and (@is_blamed(it) or @traced(it) == (it, Cause.household))
+pub fn World.look(self, link: Link) -> Glow {
+  suspects = links().filter(it => {
+    @leads_to(it, link) and (@is_blamed(it) or @traced(it.place) == (it, Cause.household))
   })
 
-  if suspects.has(cable) { return :suspect }
-  if @is_lit(cable) and @uncleared(cable).is_empty() { return :clear }
-  if @faded_beyond(cable) == 0 { return :unknown }
+  if suspects.has(link) { return :suspect }
+  if @is_lit(link) and @uncleared(link).is_empty() { return :clear }
+  if @faded_beyond(link) == 0 { return :unknown }
   if suspects.is_empty() { :possible } else { :dimmed }
 }
 
@@ -264,8 +298,8 @@ test "just the cables that the model blames are blamed" (
 
   book = world.to_logbook()
   found = diagnose(survey(book, today)).filter(finding => finding.cause == :shared_cable)
-  for place in 0..point_count {
-    expect found.any(it => it.at == :cable(id_of(book, "Point {place}"))) == world.is_blamed(place)
+  for link in links() {
+    expect found.any(it => it.at == link.segment(book)) == world.is_blamed(link)
   }
 }
 
@@ -328,9 +362,8 @@ pub fn staggered_world(seed: Int) -> World {
   world
 }
 
-// With a limit of 3 dB, a point that has lost 2 has slipped with any that has faded, and one that
-// has lost 1 hasn't. With 2 dB, that depends on the faded point. Most readings are from the last
-// visit.
+// Losses are close together, so a normal point has often slipped with one faded point and not with
+// another. Boxes lose less than homes, so their outputs are often in question.
 pub fn slipping_world(seed: Int) -> World {
   var dice = random.new(seed)
   var world = World { feeders: [none], visits: [], fade_limit: fade_limits[3 + dice.below(3)] }
@@ -338,8 +371,12 @@ pub fn slipping_world(seed: Int) -> World {
   for place in 0..point_count {
     world.visits.push(Visit { place, age: 5, loss: 0 })
     if dice.below(4) == 0 { continue }
-    loss = dice.below(if place < box_count { 3 } else { 5 })
-    world.visits.push(Visit { place, age: [0, 0, 1, 1, 2][dice.below(5)], loss })
+    losses = if place < box_count { [0, 0, 0, 1, 2] } else { [1, 2, 3, 4, dice.below(5)] }
+    world.visits.push(Visit {
+      place,
+      age: [0, 0, 1, 1, 2][dice.below(5)],
+      loss: losses[dice.below(5)],
+    })
   }
 
   world
@@ -354,10 +391,12 @@ fn expect_agreement(world: World, book: Logbook) {
     expect it.baseline == world.baseline(place)
     expect it.recent_change() == world.recent_change(place)
     expect it.shortfall == world.shortfall(place)
+    expect glow_into(it.point, all, found) == world.look(Link { place })
+  }
 
-    here = found.filter(finding => finding.at == :cable(it.point.id))
-    expect here.map(finding => finding.cause).sorted_by(cause => Int(cause)) == world.causes(place)
-    expect glow_into(it.point, all, found) == world.look(place)
+  for link in links() {
+    here = found.filter(finding => finding.at == link.segment(book))
+    expect here.map(finding => finding.cause).sorted_by(cause => Int(cause)) == world.causes(link)
   }
 }
 
@@ -382,21 +421,26 @@ pub const first_seeds = 24
 fn first_worlds() -> List<World> {
   List.filled_by(first_seeds, seed => busy_world(seed))
     + List.filled_by(first_seeds, seed => staggered_world(seed))
+    + List.filled_by(first_seeds, seed => slipping_world(seed))
 }
 
 test "the first few worlds reach every status, finding and look" {
-  var statuses = Set<Status>(), causes = Set<Cause>(), looks = Set<Glow>()
+  var statuses = Set<Status>(), causes = Set<(Bool, Cause)>(), looks = Set<Glow>()
   for world in first_worlds() {
     expect_agreement(world, world.to_logbook())
     for place in places() {
       statuses.add(world.status(place))
-      looks.add(world.look(place))
-      for cause in world.causes(place) { causes.add(cause) }
+      looks.add(world.look(Link { place }))
+    }
+
+    for link in links() {
+      for cause in world.causes(link) { causes.add((link.is_outputs, cause)) }
     }
   }
 
+  // Outputs can only be blamed or on hold.
   expect (statuses.size, causes.size, looks.size)
-    == (Status.all.size, Cause.all.size, Glow.all.size)
+    == (Status.all.size, Cause.all.size + 2, Glow.all.size)
 }
 
 type Correction = erase(pick: u8) | move(home: u8, box: u8?)

@@ -24,6 +24,8 @@ test "a normal reading takes the blame off the cable, but a first reading doesn'
   log_reading(tab, "cto ipes", "19.59")
   expect texts(tab, ".finding .badge") == ["On hold", "One household"]
   log_reading(tab, "cto ipes", "19.09")
+  expect texts(tab, ".finding .badge") == ["Shared outputs", "One household"]
+  log_reading(tab, "Cardoso", "19")
   expect texts(tab, ".finding .badge") == List.filled(4, "One household")
 }
 

@@ -5,6 +5,7 @@ import ../rules/clearing { slipped_beyond }
 import ../rules/findings { Finding, fades_behind, homes_beyond }
 import ../rules/levels { figure, signed }
 import ../rules/network { Segment }
+import ../rules/standings { standing_at }
 import ../scene
 import ../store
 import ../wording
@@ -50,7 +51,7 @@ view FindingCard(finding: Finding) {
   <article class="card panel-card finding">
     <p class="row">
       <span class="badge" class.danger={finding.is_blame()} class.warning={not finding.is_blame()}>
-        {wording.cause_label(finding.cause)}
+        {wording.badge(finding)}
       </span>
       if finding.cause != :household {
         homes = homes_beyond(scene.all, finding.at).with_noun("home", "homes")
@@ -62,6 +63,9 @@ view FindingCard(finding: Finding) {
       {wording.evidence(scene.all, scene.fades, finding)}
       if wording.not_ruled_out(scene.all, @behind, finding) is some(doubt) { " {doubt}" }
     </p>
+    if finding.at is :outputs(box) {
+      <p class="to-check">{wording.what_to_check(standing_at(scene.all, box))}</p>
+    }
     <LossChart faded={@faded}/>
     <ul class="witnesses">
       for i, it in @faded key it.point.id {

@@ -32,7 +32,7 @@ test "a cable that's on hold names the reading that holds it, and isn't drawn as
   tab = open_with(book)
   expect texts(tab, ".finding .badge") == ["On hold"]
   expect texts(tab, ".evidence") == [
-    "2 points have faded, but Bia read normal on Feb 20. That doesn't clear the cable, since Bia has now faded too. Their cable isn't blamed while that reading is recent.",
+    "2 points have faded, but Bia read normal on Feb 20. That doesn't clear the cable, since Bia has now faded too. Their cable isn't blamed while that reading is recent. Not ruled out: the outputs of Trunk.",
   ]
   expect texts(tab, ".tree .suspect, .branch").is_empty()
 }

@@ -23,7 +23,7 @@ test "a second faded point would move the blame from a home to its street" {
   expect texts(tab, ".outcomes dd") == [
     "Puts the blame on the cable into East.",
     "Has slipped with Ana. It takes a reading stronger than −21.5 dBm to clear anything for it.",
-    "Clears the cable into East.",
+    "Clears the outputs of Trunk and the cable into East.",
   ]
 }
 
@@ -50,7 +50,7 @@ test "a reading that could be normal and still short after a repair has three ou
     "Up to −22.0 dBm",
     "Leaves it short after its repair, and clears nothing.",
     "Anything stronger",
-    "Clears the cable into East.",
+    "Clears the outputs of Trunk and the cable into East.",
   ]
 }
 

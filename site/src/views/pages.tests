@@ -17,6 +17,8 @@ pub fn texts(tab: BrowserTab, selector: Str) -> List<Text> { tab.texts(css(selec
 
 pub fn headlines(book: Logbook) -> List<Text> { texts(open_with(book), ".finding h3") }
 
+pub fn drops_to(names: [Str]) -> List<Text> { names.map(name => "Suspect the drop to {name}") }
+
 // Opens the form for a reading, and fills it in without saving.
 pub fn fill_reading(tab: BrowserTab, name: Str, level: Str) {
   tab.click("Log reading")

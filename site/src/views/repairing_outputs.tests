@@ -3,7 +3,7 @@ import csv
 import test_tabs { BrowserTab, css, open_tab, role }
 import ../rules/fixtures { bad_outputs, log_at }
 import ../rules/network { Details }
-import ./pages { drop_backup, open_with, open_with_text, texts }
+import ./pages { drop_backup, log_reading, open_with, open_with_text, pick_from_menu, texts }
 
 with test_tabs
 
@@ -66,6 +66,38 @@ test "the histories, the log and the spreadsheet say that it was of the outputs"
   tab.click("Download CSV")
   expect csv.rows(tab.downloads()[0].text(), ',')[1].join(",")
     == "2027-03-01,08:00,CTO1,,,Repair of outputs,"
+}
+
+fn expect_failed_repair(tab: BrowserTab) {
+  expect texts(tab, ".finding h3").is_empty() and repaired(tab) == ["B", "C", "D"]
+  expect texts(tab, ".loose-ends p") == ["A is still 4.0 dB below its best from before the repair."]
+  tab.click("CTO1: Normal")
+  expect texts(tab, ".figures dd") == ["−20.0 dBm", "−20.0 dBm", "0.0 dB"]
+}
+
+test "a repair from the card settles the finding, can leave a home short, is kept and can be erased" {
+  tab = open_with(bad_outputs())
+  tab.click("Log a repair of the outputs of CTO1")
+  expect texts(tab, ".preview")
+    == ["Starts a new baseline for A, B, C, and D, and for no other point."]
+  tab.click("Save")
+  expect texts(tab, ".finding h3").is_empty() and repaired(tab) == ["A", "B", "C", "D"]
+  log_reading(tab, "A", "24")
+  expect_failed_repair(tab)
+  tab.reload()
+  expect_failed_repair(tab)
+
+  pick_from_menu(tab, "Back up or restore")
+  tab.click("Download a backup")
+  phone = open_tab("/", browser: "phone")
+  drop_backup(phone, tab.downloads()[0].body)
+  phone.click("Restore")
+  expect_failed_repair(phone)
+
+  phone.click("A: Baseline only")
+  phone.click("Erase the reading at A of Mar 1, 2027")
+  phone.click("Erase the repair of the outputs at CTO1 of Mar 1, 2027")
+  expect texts(phone, ".finding h3") == ["Suspect the outputs of CTO1"]
 }
 
 test "a repair in an older backup or saved log is still of the box too" {

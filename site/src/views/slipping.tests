@@ -3,13 +3,11 @@ import test_tabs
 import ../rules/fixtures { lettered_streets, measure }
 import ../rules/levels { Level }
 import ../rules/logbook { Logbook }
-import ./pages { headlines, open_with, texts }
+import ./pages { drops_to, headlines, open_with, texts }
 
 with test_tabs
 
 const on_hold = "Neighbors are fading beyond CTO1"
-
-fn drops_to(names: [Str]) -> List<Text> { names.map(name => "Suspect the drop to {name}") }
 
 // Yesterday A, B and C had just faded, and D read `level`.
 fn slow_street(level: Level) -> Logbook {
@@ -128,6 +126,9 @@ test "the next reading has to be strong enough not to have slipped" {
   ]
   measure(edit book, "CTO1", 0, -21.5)
   expect headlines(book) == [on_hold]
+  book = two_faded()
+  measure(edit book, "CTO1", 0, -21.49)
+  expect headlines(book) == ["Suspect the outputs of CTO1"]
 }
 
 test "that level goes by the card's smallest loss, and is left out if nothing normal could slip" {
