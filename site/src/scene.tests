@@ -27,6 +27,11 @@ test "the page shows what the model says, on any day and with any limits" {
       == world.recent_change(place).map(change => "{signed(change)} dB")
     expect tab.attribute(css("#cable-{id}"), "class") == "cable {world.look(Link { place }).name}"
 
+    outputs = Link { place, is_outputs: true }
+    rings = Int(world.plays_a_part(outputs))
+    expect tab.count(css("#marker-{id} .outputs")) == rings
+    expect tab.count(css("#marker-{id} .outputs.{world.look(outputs).name}")) == rings
+
     remark = texts(tab, ".loose-ends p").first_where(it => it.starts_with("Point {place} ")) else ""
     expect match world.shortfall(place) {
       some(loss) => remark.contains("still {figure(loss)} dB below")

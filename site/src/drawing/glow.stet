@@ -1,6 +1,6 @@
-// How each cable is drawn on the map, and which branches are shaded.
+// How each cable and each box's outputs are drawn on the map, and which branches are shaded.
 import time { Date }
-import ../rules/clearing { is_cleared, is_left_open, is_lit }
+import ../rules/clearing { is_cleared, is_in_question, is_left_open, is_lit, outputs_in_question }
 import ../rules/findings { Finding, by_urgency, diagnose, faded_count }
 import ../rules/logbook { Logbook }
 import ../rules/network { Network, Point, PointId, Segment, beyond_follows_the_tree }
@@ -43,6 +43,22 @@ pub fn glow_into(point: Point, all: [Standing], found: [Finding]) -> Glow {
   if faded_count(all, cable) == 0 { return :unknown }
   if found.any(it => it.is_blame() and it.at == cable) { return :suspect }
   if found.any(it => it.is_blame() and point.is_beyond(it.at)) { :dimmed } else { :possible }
+}
+
+// The look of the ring that's drawn around each box whose outputs are in question.
+pub fn output_rings(all: [Standing], found: [Finding]) -> Map<PointId, Glow> {
+  claim every box: PointId { result.has(box) == is_in_question(all, box) }
+  claim every box, look in result {
+    look == if is_blamed(found, :outputs(box)) { Glow.suspect } else { Glow.possible }
+  }
+
+  var rings = Map<PointId, Glow>()
+  for box in outputs_in_question(all) {
+    is_suspect = found.any(it => it.is_blame() and it.at == :outputs(box))
+    rings[box] = if is_suspect { :suspect } else { :possible }
+  }
+
+  rings
 }
 
 pub data Branch { key segment: Segment, area: Area }

@@ -34,20 +34,19 @@ test "every cable runs from a point's feeder to the point" (steps: List<(Bool, u
   }
 }
 
-test "a branch covers the markers beyond its cable, and touches no other" (
+test "a branch covers the markers beyond its cable or outputs, and touches no other" (
   steps: List<(Bool, u8)>,
   shape: Shape,
 ) {
   grown = grow(steps)
   layout = lay_out(grown, shape)
   marker_radius = 15
-  for cable, _ in grown.points {
-    area =
-      layout.area_beyond(grown, :cable(cable)) else panic("a cable has its own point beyond it")
+  for segment in Set.of(grown.points.values().flat_map(it => it.segments())) {
+    area = layout.area_beyond(grown, segment) else panic("it has a point beyond it")
     for spot in layout.spots {
       (x, y) = (spot.at.x - area.x, spot.at.y - area.y)
       depth = min(min(x, area.width - x), min(y, area.height - y))
-      expect if grown.points[spot.id].is_beyond(:cable(cable)) {
+      expect if grown.points[spot.id].is_beyond(segment) {
         depth > marker_radius
       } else {
         depth < -marker_radius

@@ -16,7 +16,7 @@
 text { text-anchor: middle; font-size: 13px; fill: currentColor; }
 
 /* The outline keeps a label readable where a cable passes behind it. */
-.name, .change { paint-order: stroke; stroke: var(--night); stroke-width: 3; stroke-linejoin: round; }
+.name, .change, .blame { paint-order: stroke; stroke: var(--night); stroke-width: 3; stroke-linejoin: round; }
 
 .branch { fill: #ff7a6617; stroke: #ff7a6655; }
 
@@ -62,6 +62,7 @@ text { text-anchor: middle; font-size: 13px; fill: currentColor; }
 .unmeasured .window { display: none; }
 .change { fill: var(--tone); font-size: 12px; font-variant-numeric: tabular-nums; }
 .faded .change { font-weight: 700; }
+.blame { fill: var(--faded); font-size: 12px; font-weight: 700; }
 
 .target { fill: transparent; }
 .marker:hover .target { fill: #ffffff12; }

@@ -1,6 +1,6 @@
 // The tree of the network, drawn as a neighborhood at night.
 import extra/zoomable { Zoomable }
-import ../drawing/glow { Glow, glow_into, shaded_branches }
+import ../drawing/glow { Glow, glow_into, output_rings, shaded_branches }
 import ../drawing/map_layout { Position, lay_out }
 import ../rules/levels { signed }
 import ../rules/standings { Standing, standing_at }
@@ -18,6 +18,7 @@ pub view NetworkMap() {
   live cables = @layout.spots
     .map(spot => (spot, glow_into(@network.points[spot.id], scene.all, scene.found)))
     .sorted_by(((_, look)) => Int(look))
+  live rings = output_rings(scene.all, scene.found)
 
   task follow_the_window {
     loop {
@@ -47,7 +48,7 @@ pub view NetworkMap() {
         }
         <HeadEnd at={@layout.head_end}/>
         for spot in @layout.spots {
-          <Marker it={standing_at(scene.all, spot.id)} at={spot.at}/>
+          <Marker it={standing_at(scene.all, spot.id)} at={spot.at} ring={@rings.get(spot.id)}/>
         }
       </svg>
     </Zoomable>
@@ -62,7 +63,7 @@ view HeadEnd(at: Position) {
   </g>
 }
 
-view Marker(it: Standing, at: Position) {
+view Marker(it: Standing, at: Position, ring: Glow?) {
   live is_next = scene.suggestions.first()?.point.id == it.point.id
 
   <g
@@ -72,12 +73,16 @@ view Marker(it: Standing, at: Position) {
     role="button"
     tabindex="0"
     aria-label="{it.point.name}: {it.status.label}"
+    aria-description={ring.map(look => "Outputs: {look.label}")}
     aria-pressed={scene.selected_id == it.point.id}
     on.click={scene.select(it.point.id)}
     on.keydown.enter={scene.select(it.point.id)}
     on.keydown.space.prevent={scene.select(it.point.id)}
   >
     <rect class="target" x="-42" y="-20" width="84" height="72" rx="12"/>
+    if ring is some(look) {
+      <rect class="cable outputs {look.name}" x="-19" y="-18" width="38" height="36" rx="10"/>
+    }
     match it.point.kind {
       :box => {
         <rect class="body" x="-15" y="-14" width="30" height="28" rx="7"/>
@@ -92,6 +97,7 @@ view Marker(it: Standing, at: Position) {
     if it.recent_change() is some(change) {
       <text class="change" y="46">"{signed(change)} dB"</text>
     }
+    if ring == :suspect { <text class="blame" y="61">"Suspect outputs"</text> }
     if @is_next {
       <g class="next">
         <path d="M-28 -42 H28 a10 10 0 0 1 0 20 H6 L0 -16 L-6 -22 H-28 a10 10 0 0 1 0 -20 Z"/>

@@ -43,6 +43,23 @@ test "the shaded branch holds just the points beyond the suspect cable" {
   expect inside.map(it => "{it.name}") == ["West", "Davi", "Eva"]
 }
 
+test "a box is marked when its outputs are blamed, and its own cable keeps its look" {
+  tab = open_with(with_todays(["Davi", "Eva"], normal: ["West"]))
+  expect texts(tab, ".marker:has(.suspect) :is(.name, .blame)") == ["West", "Suspect outputs"]
+  expect tab.attribute("West: Normal", "aria-description") == "Outputs: Suspect"
+  expect cables(tab, :clear) == ["Trunk", "West"]
+  expect cables(tab, :dimmed) == ["Davi", "Eva"]
+  expect cables(tab, :suspect).is_empty() and tab.count(css(".branch")) == 1
+  tab.click("Outline")
+  expect texts(tab, ".outline-row:has(strong) :is(.name, strong)") == ["West", "Suspect outputs"]
+}
+
+test "outputs that are only in question are drawn as not ruled out" {
+  tab = open_with(with_todays(["Davi"], normal: ["West"]))
+  expect texts(tab, ".marker:has(.possible) :is(.name, .blame)") == ["West"]
+  expect texts(tab, ".marker:has(.suspect)").is_empty()
+}
+
 test "a suspect far down a large network is brought into view, beside its history" {
   var book = two_streets()
   for street in 0..48 {

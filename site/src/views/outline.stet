@@ -1,6 +1,7 @@
 // The same tree as the map, as a list that suits a phone, a keyboard or a screen reader.
 import icons { Icon }
 import extra/tree_view { Item, Row }
+import ../rules/findings { Finding }
 import ../rules/levels { signed }
 import ../rules/network { Network, PointId }
 import ../scene
@@ -41,6 +42,9 @@ view OutlineRow(row: Row) {
     <span class="name">{it.point.name}</span>
     if scene.found.any(finding => finding.at == :cable(it.point.id) and finding.is_blame()) {
       <strong class="danger">"Suspect"</strong>
+    }
+    if scene.found.has(Finding { at: :outputs(it.point.id), cause: :shared_cable }) {
+      <strong class="danger">"Suspect outputs"</strong>
     }
     <span class="figure muted">
       if it.recent_change() is some(change) { "{signed(change)} dB" }
