@@ -1,7 +1,5 @@
 // Works out where one more reading would help most.
-import ./clearing {
-  Fade, clears, fade_of, fades_in, fading_of, has_slipped, is_lit, uncleared_route,
-}
+import ./clearing { Fade, clears, fades_in, fading_of, has_slipped, is_lit, uncleared_route }
 import ./findings { Cause, Finding, faded_count, fades_behind, homes_beyond, trace_back }
 import ./levels { Decibels }
 import ./network { Point, PointId, Segment }
@@ -86,7 +84,9 @@ fn finding_if_faded(all: [Standing], probe: Point, loss: Decibels) -> Finding {
     it
   })
 
-  trace_back(imagined, fades_in(imagined), fade_of(imagined, standing_at(imagined, probe.id)))
+  fades = fades_in(imagined)
+  fade = fades.first_where(it => it.point.id == probe.id) else panic("it's imagined to have faded")
+  trace_back(imagined, fades, fade)
 }
 
 // The more it has lost, the fewer points have slipped with it. This has each finding that can
@@ -103,14 +103,14 @@ pub fn findings_if_faded(
   }
 
   losses = turns.keys().sorted()
+  deepest = finding_if_faded(all, probe, losses[losses.size - 1])
   var outcomes = List<(Decibels, Finding)>(), at = 0
-  while at < losses.size {
-    finding = finding_if_faded(all, probe, losses[at])
+  loop {
+    finding = if at == losses.size - 1 { deepest } else { finding_if_faded(all, probe, losses[at]) }
     outcomes.push((losses[at], finding))
+    if finding == deepest { return outcomes }
     at += 1 + losses[at + 1..].partition_point(it => finding_if_faded(all, probe, it) == finding)
   }
-
-  outcomes
 }
 
 // A point with no baseline can't read as faded or as normal, so a trip there would settle nothing.

@@ -1,4 +1,4 @@
-import ./clearing { is_left_open }
+import ./clearing { fade_of, is_left_open }
 import ./findings { diagnose }
 import ./fixtures {
   id_of, log_at, measure, repair, today, two_streets, with_baselines, with_todays,

@@ -95,16 +95,17 @@ pub proof fn clearing_is_the_logs(book: Logbook, day: Date, witness: Point, fade
 }
 
 pub fn is_cleared_for(all: [Standing], segment: Segment, fading: Fading) -> Bool {
-  all.any(it => it.point.is_beyond(segment) and clears(it, fading))
+  // The status is tested first only because that's quick, and this is the page's busiest loop.
+  all.any(it => it.status == :normal and it.point.is_beyond(segment) and clears(it, fading))
 }
 
 pub fn has_slip_beyond(all: [Standing], segment: Segment, fading: Fading) -> Bool {
-  all.any(it => it.point.is_beyond(segment) and has_slipped(it, fading))
+  all.any(it => has_slipped(it, fading) and it.point.is_beyond(segment))
 }
 
 // Some point beyond the cable is normal, whether or not that clears it.
 pub fn is_lit(all: [Standing], segment: Segment) -> Bool {
-  all.any(it => it.point.is_beyond(segment) and it.status == :normal)
+  all.any(it => it.status == :normal and it.point.is_beyond(segment))
 }
 
 // Light is getting through the cable, and no fading beyond it is left for it to explain.

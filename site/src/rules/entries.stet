@@ -57,5 +57,6 @@ pub proof fn order_follows_time(a: Entry, b: Entry) {
 
 // A reading concerns just its own point, and a repair concerns every point beyond it.
 pub fn Entry.concerns(self, point: Point) -> Bool {
-  if @repaired() is some(segment) { point.is_beyond(segment) } else { @point == point.id }
+  if @event is :reading(_) { return @point == point.id }
+  @repaired() is some(segment) and point.is_beyond(segment)
 }

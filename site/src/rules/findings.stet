@@ -34,12 +34,12 @@ pub fn Finding.is_blame(self) -> Bool {
 }
 
 pub fn faded_count(all: [Standing], segment: Segment) -> Int {
-  all.count(it => it.point.is_beyond(segment) and it.status == :faded)
+  all.count(it => it.status == :faded and it.point.is_beyond(segment))
 }
 
 pub fn may_blame(all: [Standing], segment: Segment) -> Bool {
-  faded_count(all, segment) >= 2
-    and not all.any(it => it.point.is_beyond(segment) and it.recent_normal is not none)
+  not all.any(it => it.recent_normal is not none and it.point.is_beyond(segment))
+    and faded_count(all, segment) >= 2
 }
 
 // Of the segments along one route, picks the one that explains the most fading. A tie goes to the
