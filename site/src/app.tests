@@ -37,6 +37,18 @@ test "the help gives the limits that are in force" {
   expect tab.has_text(role(:dialog), "lost 2.0 dB") and tab.has_text(role(:dialog), "last 30 days")
 }
 
+test "the help explains slipping and outputs, and fits a phone" {
+  tab = open_tab("/")
+  tab.resize(360, 640)
+  tab.press("?")
+  for words in ["has slipped with it", "look like bad outputs until a neighbor reads normal"] {
+    expect tab.has_text(role(:dialog), words)
+  }
+
+  tab.click("Done")
+  expect tab.count(css("dialog")) == 0
+}
+
 test "every view fits a phone" {
   tab = open_tab("/")
   tab.resize(360, 740)

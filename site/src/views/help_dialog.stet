@@ -24,12 +24,20 @@ pub view HelpDialog() {
       "It clears a cable only if it's from the day that the fading was first read or later, its point has a baseline from before that day, and no repair has left that point short of its old level."
     </p>
     <p>
+      <strong>"Neighbors slip together. "</strong>
+      "A normal point that has lost at least half as much as a faded one has slipped with it, and clears nothing for it. It stays Normal and holds back the blame, so the cable that they share goes on hold, unless another point clears it. That card gives the last day on which the reading counts, and you can log a repair from it."
+    </p>
+    <p>
+      <strong>"A box that reads normal can still be at fault. "</strong>
+      "Its outputs are what its branches share after the place where it's read: splitter, connectors, and cables that leave together. When only the box clears its own cable for a faded point, they're judged as one more shared cable. One limit: two drops that are each bad look like bad outputs until a neighbor reads normal."
+    </p>
+    <p>
       <strong>"Unknown isn't normal. "</strong>
       "A point with no recent reading, or nothing to compare one with, is gray on the map. Being unknown counts neither for a cable nor against it."
     </p>
     <p>
       <strong>"A repair starts a new baseline, "</strong>
-      "but only for the points beyond it."
+      "but only for the points beyond it. After a repair of its outputs only, a box keeps its own."
     </p>
     <div class="wide-only"><shortcuts.Sheet commands={keys.commands}/></div>
     <footer><button on.click={dialogs.close()}>"Done"</button></footer>
