@@ -98,6 +98,12 @@ pub proof fn blame_is_highlighted(book: Logbook, day: Date, point: Point) {
   }
 }
 
+// And so is a box, exactly when its outputs are.
+pub proof fn blamed_outputs_are_ringed(all: [Standing], box: PointId) {
+  spec found = by_urgency(all, diagnose(all))
+  claim (output_rings(all, found).get(box) == Glow.suspect) == is_blamed(found, :outputs(box))
+}
+
 proof fn blamed_home_is_dark(book: Logbook, day: Date, home: PointId) {
   require diagnose(survey(book, day)).has(Finding { at: :cable(home), cause: :household })
 

@@ -6,7 +6,7 @@ import ./entries { Entry }
 import ./levels { Decibels }
 import ./logbook { Logbook, Settings }
 import ./network { Point, PointId, Segment }
-import ./readings { are_comparable, is_fading_from, lost_since }
+import ./readings { are_comparable, has_lost, is_fading_from, lost_since }
 import ./repairs { is_first_since_repair, is_short }
 import ./standings { Standing, has_faded, is_still_normal, standing_at, standing_on }
 
@@ -25,7 +25,7 @@ pub fn Fading.least_slip(self) -> Decibels {
 }
 
 pub fn has_slipped(it: Standing, fading: Fading) -> Bool {
-  it.status == :normal and it.loss * 2 >= fading.loss
+  it.status == :normal and it.loss >= fading.least_slip()
 }
 
 // Why a point's recent normal reading says nothing about some fading.
@@ -81,6 +81,31 @@ pub proof fn slipping_is_the_logs(book: Logbook, day: Date, witness: Point, fade
 
   claim has_slipped(standing_on(book, witness, day), fading_of(standing_on(book, faded, day)))
     == slipped_with(book.history(witness, day), book.history(faded, day), day, book.settings)
+
+  if is_still_normal(book.history(witness, day), day, book.settings) {
+    losses_decide_slipping(
+      book.history(witness, day),
+      standing_on(book, witness, day).loss,
+      book.history(faded, day),
+      standing_on(book, faded, day).loss,
+      day,
+      book.settings,
+    )
+  }
+}
+
+proof fn losses_decide_slipping(
+  witness: [Entry],
+  lost: Decibels,
+  faded: [Entry],
+  loss: Decibels,
+  day: Date,
+  settings: Settings,
+) {
+  require is_still_normal(witness, day, settings)
+  require has_lost(witness, lost) and has_lost(faded, loss)
+
+  claim slipped_with(witness, faded, day, settings) == (lost + lost >= loss)
 }
 
 pub proof fn clearing_is_the_logs(book: Logbook, day: Date, witness: Point, faded: Point) {
@@ -125,6 +150,18 @@ pub fn is_in_question(all: [Standing], box: PointId) -> Bool {
   all.any(
     it => is_left_open(all, :outputs(box), it) and is_cleared_for(all, :cable(box), fading_of(it))
   )
+}
+
+// That's worded by what's cleared, so this says it by who does the clearing.
+pub proof fn only_the_box_clears(all: [Standing], box: PointId) {
+  claim is_in_question(all, box) == any faded in all {
+    faded.status == :faded
+      and faded.point.upstream.has(box)
+      and (any it in all { it.point.id == box and clears(it, fading_of(faded)) })
+      and every it in all {
+        not (it.point.upstream.has(box) and clears(it, fading_of(faded)))
+      }
+  }
 }
 
 // Outputs that aren't in question play no part in any finding.

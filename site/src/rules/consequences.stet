@@ -5,7 +5,7 @@ import ./entries { Entry, is_earlier }
 import ./logbook {
   Logbook, Settings, belongs_in_history, is_about, is_corrected, is_erased_at, is_logged_at,
 }
-import ./network { Details, Point, PointId }
+import ./network { Details, Point, PointId, outputs_lead_away }
 import ./readings { Reading, baseline_for, reading_at }
 import ./standings { has_faded, is_still_normal, last_reading, preview, standing_on }
 
@@ -26,9 +26,26 @@ pub proof fn repair_leaves_the_rest(
   prove after.history(point, day) == before.history(point, day)
 }
 
-// The other half: a point beyond a repair is judged only by what happened after it. There may be
-// such entries already, since a repair can be logged late. `recent_normal` is left out on purpose,
-// since a normal reading holds back the blame even after a repair.
+// So after a repair of its outputs, a box stands as it did.
+pub proof fn box_keeps_its_baseline(
+  before: Logbook,
+  after: Logbook,
+  repair: Entry,
+  at: Int,
+  day: Date,
+) {
+  require repair.event is :outputs_repair and is_logged_at(before, after, repair, at)
+
+  spec box = after.network.points[repair.point]
+  claim standing_on(after, box, day) == standing_on(before, box, day)
+
+  if box.is_beyond(:outputs(box.id)) { outputs_lead_away(after.network, box.id, box.id) }
+  repair_leaves_the_rest(before, after, repair, at, box, day)
+}
+
+// The other half of rule 3: a point beyond a repair is judged only by what happened after it. There
+// may be such entries already, since a repair can be logged late. `recent_normal` is left out on
+// purpose, since a normal reading holds back the blame even after a repair.
 pub proof fn repair_starts_a_baseline(
   before: Logbook,
   after: Logbook,

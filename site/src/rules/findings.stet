@@ -1,11 +1,11 @@
 // Traces each faded point to where its fading most likely begins.
 import time { Date }
 import ./clearing {
-  Fade, fade_of, fades_in, fading_of, has_slip_beyond, is_cleared_for, is_left_open, is_lit,
-  uncleared_count,
+  Fade, fade_of, fades_in, fading_of, has_slip_beyond, has_slipped, is_cleared_for, is_in_question,
+  plays_a_part, is_left_open, is_lit, uncleared_count,
 }
 import ./logbook { Logbook }
-import ./network { Point, Segment }
+import ./network { Point, PointId, Segment }
 import ./standings { Standing, has_faded, has_recent_normal, is_still_normal, survey }
 
 pub type Cause =
@@ -65,6 +65,7 @@ fn likeliest(segments: [Segment], explained_by: pure fn(Segment) -> Int) -> Segm
 
 pub fn trace_back(all: [Standing], fades: [Fade], fade: Fade) -> Finding {
   claim fade.point.is_beyond(result.at)
+  claim result.at is :cable(_) or fade.route.has(result.at)
   claim if result.cause == :shared_cable { may_blame(all, result.at) }
   claim if result.cause == :household {
     result.at == :cable(fade.point.id) and fade.point.kind == :home
@@ -129,6 +130,8 @@ pub fn diagnose(all: [Standing]) -> List<Finding> {
       }
     }
   }
+
+  claim every finding in result { plays_a_part(all, finding.at) }
 
   // Every faded point is accounted for, and nothing else is reported.
   claim every it in all {
@@ -205,6 +208,7 @@ pub proof fn good_drops_are_spared(all: [Standing], home: Int, neighbor: Int, se
   require 0 <= home < all.size and 0 <= neighbor < all.size and home != neighbor
   require all[home].status == :faded and all[home].point.is_beyond(segment)
   require all[neighbor].status == :faded and all[neighbor].point.is_beyond(segment)
+  require plays_a_part(all, segment)
   require trace_back(all, fades_in(all), fade_of(all, all[home])).cause == :household
 
   claim is_cleared_for(all, segment, fading_of(all[home]))
@@ -212,6 +216,69 @@ pub proof fn good_drops_are_spared(all: [Standing], home: Int, neighbor: Int, se
 
   if is_left_open(all, segment, all[home]) and is_left_open(all, segment, all[neighbor]) {
     prove all.count(it => is_left_open(all, segment, it)) >= 2
+  }
+}
+
+// If the neighbor has only slipped with it, each has to be cleared for the home.
+pub proof fn slips_spare_a_drop(all: [Standing], home: Int, neighbor: Int, segment: Segment) {
+  require 0 <= home < all.size and 0 <= neighbor < all.size
+  require all[home].status == :faded and all[home].point.is_beyond(segment)
+  require has_slipped(all[neighbor], fading_of(all[home]))
+    and all[neighbor].point.is_beyond(segment)
+  require plays_a_part(all, segment)
+  require trace_back(all, fades_in(all), fade_of(all, all[home])).cause == :household
+
+  claim is_cleared_for(all, segment, fading_of(all[home]))
+
+  prove has_slip_beyond(all, segment, fading_of(all[home]))
+  prove not fade_of(all, all[home]).uncleared.has(segment)
+}
+
+// Nor is one replaced while its box is at fault. If a neighbor on that box has faded or slipped
+// with it, a home is blamed only when the box's outputs are cleared for one of the two, whether or
+// not they're in question.
+pub proof fn neighbors_on_a_box_are_spared(
+  all: [Standing],
+  home: Int,
+  neighbor: Int,
+  box: PointId,
+) {
+  require 0 <= home < all.size and 0 <= neighbor < all.size and home != neighbor
+  require all[home].point.feeder() == box and all[neighbor].point.feeder() == box
+  require all[home].status == :faded
+  require all[neighbor].status == :faded or has_slipped(all[neighbor], fading_of(all[home]))
+  require trace_back(all, fades_in(all), fade_of(all, all[home])).cause == :household
+
+  claim is_cleared_for(all, :outputs(box), fading_of(all[home]))
+    or (all[neighbor].status == :faded
+      and is_cleared_for(all, :outputs(box), fading_of(all[neighbor])))
+
+  prove all[home].point.is_beyond(:outputs(box)) and all[neighbor].point.is_beyond(:outputs(box))
+
+  if all[neighbor].status == :faded {
+    good_drops_are_spared(all, home, neighbor, :cable(box))
+    if is_in_question(all, box) {
+      good_drops_are_spared(all, home, neighbor, :outputs(box))
+    } else {
+      outputs_follow_the_cable(all, home, box)
+      outputs_follow_the_cable(all, neighbor, box)
+    }
+  } else {
+    slips_spare_a_drop(all, home, neighbor, :cable(box))
+    if is_in_question(all, box) {
+      slips_spare_a_drop(all, home, neighbor, :outputs(box))
+    } else {
+      outputs_follow_the_cable(all, home, box)
+    }
+  }
+}
+
+proof fn outputs_follow_the_cable(all: [Standing], at: Int, box: PointId) {
+  require 0 <= at < all.size and all[at].status == :faded and all[at].point.is_beyond(:outputs(box))
+  require not is_in_question(all, box)
+
+  claim if is_cleared_for(all, :cable(box), fading_of(all[at])) {
+    is_cleared_for(all, :outputs(box), fading_of(all[at]))
   }
 }
 

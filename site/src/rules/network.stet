@@ -90,6 +90,19 @@ pub proof fn beyond_follows_the_tree(network: Network, id: PointId, cable: Point
   }
 }
 
+// A box is nearer the head end than all that's beyond its outputs, so it's never beyond them
+// itself.
+pub proof fn outputs_lead_away(network: Network, id: PointId, box: PointId) {
+  require network.points.get(id) is some(point) and point.is_beyond(:outputs(box))
+
+  spec far = network.points[id]
+  claim network.points.get(box) is some(near) and near.upstream.size < far.upstream.size
+
+  decreases network.points[id].upstream.size
+
+  if far.feeder() is some(feeder) and feeder != box { outputs_lead_away(network, feeder, box) }
+}
+
 pub fn Network.new() -> Network { Network {} }
 
 pub fn Network.name_of(self, id: PointId) -> Str {

@@ -95,6 +95,17 @@ pub spec fn lost_since(history: [Entry], earlier: Int) -> Int {
   before.units - level.units
 }
 
+// A point's loss is the most that it has lost since any reading that its last is compared with.
+pub spec fn has_lost(history: [Entry], loss: Decibels) -> Bool {
+  last = history.size - 1
+  (any best in 0..last {
+    are_comparable(history, best, last) and lost_since(history, best) == loss.units
+  })
+    and every earlier in 0..last {
+      if are_comparable(history, earlier, last) { lost_since(history, earlier) <= loss.units }
+    }
+}
+
 // Returns none for a repair.
 pub fn reading_at(history: [Entry], at: Size, fade_limit: Decibels) -> Reading? {
   claim (result is not none) == (at < history.size and history[at].event is :reading(_))

@@ -4,7 +4,9 @@ import ./entries { Entry }
 import ./levels { Decibels, Level }
 import ./logbook { Logbook, Settings }
 import ./network { Point, PointId }
-import ./readings { Reading, baseline_for, is_fading_from, reading_at, reads_faded, reads_normal }
+import ./readings {
+  Reading, baseline_for, has_lost, is_fading_from, reading_at, reads_faded, reads_normal,
+}
 import ./repairs { best_to_regain, first_day_since_repair, is_short, shortfall_of }
 
 // Every status but the first two counts as unknown.
@@ -151,6 +153,7 @@ fn standing_of(point: Point, history: [Entry], day: Date, settings: Settings) ->
   claim if result.status.is_unknown() { result.status == why_unknown(history, day, settings) }
   claim (result.recent_normal is not none) == has_recent_normal(history, day, settings)
   claim if result.status == :normal { result.recent_normal is not none }
+  claim if not result.status.is_unknown() { has_lost(history, result.loss) }
   claim (result.shortfall is not none) == is_short(history, settings)
   claim result.read_since == first_day_since_repair(history)
   claim if result.status == :faded {
