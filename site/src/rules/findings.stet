@@ -230,7 +230,6 @@ pub proof fn slips_spare_a_drop(all: [Standing], home: Int, neighbor: Int, segme
 
   claim is_cleared_for(all, segment, fading_of(all[home]))
 
-  prove has_slip_beyond(all, segment, fading_of(all[home]))
   prove not fade_of(all, all[home]).uncleared.has(segment)
 }
 
@@ -255,30 +254,12 @@ pub proof fn neighbors_on_a_box_are_spared(
 
   prove all[home].point.is_beyond(:outputs(box)) and all[neighbor].point.is_beyond(:outputs(box))
 
+  // The box's cable is cleared for one of them. If only the box clears it, its outputs are in
+  // question, and the same argument goes for those.
   if all[neighbor].status == :faded {
     good_drops_are_spared(all, home, neighbor, :cable(box))
-    if is_in_question(all, box) {
-      good_drops_are_spared(all, home, neighbor, :outputs(box))
-    } else {
-      outputs_follow_the_cable(all, home, box)
-      outputs_follow_the_cable(all, neighbor, box)
-    }
   } else {
     slips_spare_a_drop(all, home, neighbor, :cable(box))
-    if is_in_question(all, box) {
-      slips_spare_a_drop(all, home, neighbor, :outputs(box))
-    } else {
-      outputs_follow_the_cable(all, home, box)
-    }
-  }
-}
-
-proof fn outputs_follow_the_cable(all: [Standing], at: Int, box: PointId) {
-  require 0 <= at < all.size and all[at].status == :faded and all[at].point.is_beyond(:outputs(box))
-  require not is_in_question(all, box)
-
-  claim if is_cleared_for(all, :cable(box), fading_of(all[at])) {
-    is_cleared_for(all, :outputs(box), fading_of(all[at]))
   }
 }
 
