@@ -12,7 +12,7 @@ The first visit opens a made-up neighborhood. **Start my own network** clears it
 
 - **Log reading** on every visit. `21,4` is read as −21.4 dBm, and the form gives its verdict before you save. **Log repair** says which points get a new baseline. At a box that feeds something, it's of the cable or the box, or else of its outputs only.
 - The **map** highlights the suspect branch. Cards beside it give the evidence, and say what hasn't been ruled out. Pick any point to see its history.
-- **Read next** names the most useful next reading. If that would narrow down a fault, it gives the level that decides it, and what follows either way.
+- **Read next** names the most useful next reading. If that would narrow down a fault, it gives the levels that decide it, and what follows from each.
 - The **timeline** shows what was known on any earlier day, or replays the whole log.
 - The log is kept only in this browser. The menu has backups and settings, and the **Log** tab has a CSV download.
 - Tabs share the log. A change to a point or to the settings is refused if another tab has changed them since it was begun.
@@ -39,7 +39,7 @@ A box's *outputs* are whatever its branches share after the place where it's rea
 
 - They're *in question* when, for some faded point beyond them, the box is the only point that clears its own cable. Otherwise they play no part in any finding.
 - Outputs in question are one more shared cable, just after the cable into the box. They're blamed, cleared, counted, put on hold and not ruled out by the same rules, ties included.
-- Their card names the box's reading, says what to check there, and opens **Log a repair** with the outputs chosen. The map marks the box and shades what it feeds, and the cable into the box keeps its own look.
+- Their card names the box's reading, says what to check there, and opens **Log a repair** with the outputs chosen. The map marks the box and shades what it feeds, and the cable into the box keeps its own look. Outputs that are in question and not blamed get a ring in the look of **Not ruled out**.
 - **One limit:** two drops that are each bad look like bad outputs until a neighbor reads normal.
 
 An **On hold** card names the points that slipped, with their losses, offers **Log a repair**, and gives the last day on which the reading that holds back the blame is recent. Where a normal reading could have slipped, **Read next** gives the level that it takes to clear for all the card's faded points, and promises no clearing at or below that.
@@ -49,7 +49,10 @@ The spec leaves these open too.
 - A *baseline* is a point's strongest reading from an earlier day, since its last repair. It has *faded* at 2 dB below that, and a reading is *recent* for 30 days. Both numbers are settings.
 - "No recent reading" is taken literally. A normal reading holds back the blame for its 30 days, even if that point has since faded or been repaired. If the cable isn't cleared either, the page shows it as **On hold**, names the reading, and says why it doesn't clear the cable.
 - Of several cables that could be blamed, the suspect is the one that explains the most faded points, and then the one nearest to them.
-- The next reading is the one that most evenly splits the places where a fault could be, weighted by the homes at stake. For a cable on hold whose box hasn't faded, it's one that could clear that cable, if there is one. Only a point that could meet the three conditions is asked to narrow down a fault, and not one that has faded or was read today. One that's short after a repair is asked last. Once a cable is blamed, its box has faded and all before it are cleared, the fault needs no more readings.
+- The reading that holds back the blame is the newest normal one beyond the cable. A hold for just one faded point ends when no slip is recent, so if that day comes sooner, the card gives it too.
+- A card's faded points, for **Read next**, are those traced to it. If a reading that clears for them could still slip with a point on another card, it says "perhaps not for" that one. If what a faded reading points to depends on who has slipped with it, each range of levels has its own line.
+- A repair of a box's outputs is listed in that box's panel too, though it doesn't count for the box.
+- The next reading is the one that most evenly splits the places where a fault could be, weighted by the homes at stake. For a cable on hold whose box hasn't faded, it's one that could clear that cable, if there is one. Only a point that could meet the three conditions is asked to narrow down a fault, and not one that has faded or was read today. One that's short after a repair is asked last, and one that has slipped after those that would tell as much. Once a cable is blamed, its box has faded and all before it are cleared, the fault needs no more readings.
 - An entry dated after today, as a wrong clock leaves, is listed in the **Log** and doesn't count until its day.
 - Moving a point only corrects the drawing, for the past too, so its readings count on its new street. It keeps its own entries, and the repairs that count for it are those on its new route.
 
@@ -58,17 +61,20 @@ The spec leaves these open too.
 These hold for every network, log, day and setting. They're about the functions in site/src/rules and site/src/drawing, and say nothing of a call that panics.
 
 - **Faded and normal.** A reading has faded exactly when it's at least the limit below one from an earlier day, with no repair between them. It's normal exactly when it has such a reading to be compared with, and hasn't faded. The rules below use these definitions, which don't call the code that judges a reading.
-- **Rule 1** holds, from the log's entries through to the findings. A faded point beyond a cable that meets the rule is always traced to a shared cable, and no other that meets the rule on its route explains more. Every faded point is traced to a finding, and nothing else is reported.
-- **Clearing.** A point clears a cable for a faded point exactly when it's beyond the cable, is normal and meets the three conditions. Those, the first faded day and "short after a repair" are stated from the log's entries. A point has a shortfall to list exactly when it's short.
-- **Where no shared cable can be blamed,** the readings disagree exactly when the point's whole route is cleared for it. Otherwise, if a cable that isn't cleared for it counts two or more, one with the highest count is on hold. A home is blamed only if it has faded, and every cable that it shares with another faded point is cleared for one of the two.
+- **Rule 1** holds for cables and for outputs, from the log's entries through to the findings. A faded point beyond a cable, or outputs in question, that meets the rule is always traced to one that does, and no other that meets it on its route explains more. Every faded point is traced to a finding, and nothing else is reported.
+- **Clearing.** A point clears a cable or outputs for a faded point exactly when it's beyond them, is normal, hasn't slipped with it and meets the three conditions. Those, slipping, the first faded day and "short after a repair" are stated from the log's entries. A point has a shortfall to list exactly when it's short.
+- **Outputs** are in question exactly when, for a faded point beyond them, the box clears and no point beyond them does. No finding is about outputs that aren't in question.
+- **Where no shared cable can be blamed,** counting outputs in question as cables, the readings disagree exactly when the point's whole route is cleared for it. Otherwise, if a cable that isn't cleared for it counts two or more, one with the highest count is on hold. If none does, one is on hold exactly when a point beyond one of them has slipped with it, and it's such a cable. A home is blamed only if it has faded, every cable that it shares with another faded point is cleared for one of the two, and every cable that it shares with a point that slipped with it is cleared for it.
+- **Rule 4** holds, whether or not the outputs are in question.
 - **Rule 2.** A point is normal, or faded, exactly when its latest reading says so, is recent, and has no repair after it. Otherwise it's unknown, and the right one of the four reasons is given. Only a normal point clears a cable, and one that has never been measured holds back no blame.
-- **Rule 3.** Once a repair is logged, even late, a point beyond it gets its baseline, and is faded or normal, only by the entries after the repair. No other point's status or baseline changes, nor any on an earlier day, though the blame for a neighbor's fading may move. A normal reading from before the repair still holds back the blame, as decided above.
+- **Rule 3.** Once a repair is logged, even late, a point beyond it gets its baseline, and is faded or normal, only by the entries after the repair. No other point's status or baseline changes, not even the box's own if the repair is of its outputs, nor any on an earlier day, though the blame for a neighbor's fading may move. A normal reading from before the repair still holds back the blame, as decided above.
 - **Histories.** A point's history is exactly its own readings and the repairs that it's beyond, oldest first. A new entry goes after those of the same minute. The baseline is the strongest reading from an earlier day with no repair after it.
 - **Erasing** takes out one entry, with the id that's given, and changes the standing of no point whose history didn't have it. Erasing what was just logged puts every point back as it stood.
 - **Correcting a point** changes no entry, and no other point's standing. A moved point follows the repairs on its new route, and one that's only renamed keeps its status and baseline. A correction is accepted exactly when it's valid and the point is still as it was seen, and a refused one changes nothing. Every point is always fed by a box or the head end.
 - **Removing a point** is accepted exactly when it's still as it was seen and feeds nothing, and takes no other point or its entries. **Changing the settings** is accepted exactly when they're still as they were seen.
 - **The preview** has the baseline and the verdict that the reading gets when it's saved to the same log, on its own day and every later one.
-- **The map.** A cable's look is "Suspect" exactly when it's blamed, "Normal light" exactly when a point beyond it is normal and it's cleared for every faded point beyond it, and "Unknown" exactly when all beyond it are unknown. Only a blamed cable has a shaded branch, and that covers every point beyond it that has been laid out.
+- **The map.** A cable's look is "Suspect" exactly when it's blamed, "Normal light" exactly when a point beyond it is normal and it's cleared for every faded point beyond it, and "Unknown" exactly when all beyond it are unknown. A box has a ring exactly when its outputs are in question, which is "Suspect" exactly when they're blamed. Only what's blamed has a shaded branch, and that covers every point beyond it that has been laid out.
+- **Read next** promises clearing only for a loss that's under the fade limit, and under half of each loss that it's given. Which points those are, and turning that loss into a level, are only tested.
 
 It's also proved, on Stet's experimental model of pages, that starting afresh, loading the example, restoring a backup and removing a point all ask first.
 
@@ -79,15 +85,15 @@ It's also proved, on Stet's experimental model of pages, that starting afresh, l
 
 ## What's only tested
 
-A separate, slow model is compared with every status, baseline, shortfall, finding and cable's look on generated networks of seven points. It varies the day and both limits, and follows erasures and moves. It also checks which cables each card calls cleared or not ruled out. The page's map, cards and shortfalls are compared with it on 48 of those networks.
+A separate, slow model is compared with every status, baseline, shortfall, finding and look on generated networks of seven points. It varies the day and both limits, and follows erasures and moves. It also checks which cables and outputs each card calls cleared or not ruled out, and which points it names as having slipped. The page's map, cards and shortfalls are compared with it on 72 of those networks.
 
-- Which cable is the suspect, or on hold, when several explain as much, and that a faded home with a count of one is always blamed. The model checks both.
+- Which cable or outputs are the suspect, or on hold, when several explain as much or have a slip beyond them, and that a faded home with a count of one and no such slip is always blamed. The model checks both.
 - That the views hand the rules the right log, day and entry, and draw what comes back. No proof says what a view draws.
 - That every point has a place on the map, and that a shaded branch touches no other point's marker. Both are tried on generated networks.
-- The choice of the next reading, the order of the findings, the figures under **Worth another look** and the losses there that have aged out, when two names count as the same, and which point a name in a form means. What a suggestion promises is checked by logging that reading, and that one is made when a reading could clear a cable on hold or before a finding, by logging one at each point.
-- The page's wording, its forms, saving, Undo, backups and two tabs at once. The tests use a simulated browser and Chromium, and no other browser has been tried.
+- The choice of the next reading, the order of the findings, the figures under **Worth another look** and the losses there that have aged out, when two names count as the same, and which point a name in a form means. What a suggestion promises is checked by logging a reading on each side of each level that it gives, and that one is made when a reading could clear a cable on hold or before a finding, by logging one at each point.
+- The page's wording, the last day of a hold, its forms, saving, Undo, backups and two tabs at once. The tests use a simulated browser and Chromium, and no other browser has been tried.
 
-With 534 points and 8,000 readings, saving one more took about a quarter of a second in desktop Chromium, and the log took 0.8 MB of the browser's roughly 5 MB. With 2,128 points and 21,000 readings, it took 1 to 2 seconds, even with half the homes faded, and 2.3 MB.
+With 534 points and 8,000 readings, saving one more took about a quarter of a second in desktop Chromium, and the log took 0.8 MB of the browser's roughly 5 MB. With 2,144 points and 21,000 readings, which take 2.3 MB, an Undo or Redo took under a second with few faults, about 1.3 seconds with half the streets blamed, and about 2 seconds with 900 findings.
 
 ## Stet's parts
 
