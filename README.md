@@ -11,9 +11,10 @@ A technician's log of optical readings. It compares each home and junction box w
 The first visit opens a made-up neighborhood. **Start my own network** clears it, and you add your own boxes and homes.
 
 - **Log reading** on every visit. `21,4` is read as −21.4 dBm, and the form gives its verdict before you save. **Log repair** says which points get a new baseline. At a box that feeds something, it's of the cable or the box, or else of its outputs only.
-- The **map** highlights the suspect branch. Cards beside it give the evidence, and say what hasn't been ruled out. Pick any point to see its history.
+- The **map** highlights the suspect branch. Cards beside it give the evidence, and say what hasn't been ruled out. Pick any point to see its history. A name of more than 13 characters is labeled with its first six and its last six.
 - **Read next** names the most useful next reading. If that would narrow down a fault, it gives the levels that decide it, and what follows from each.
 - The **timeline** shows what was known on any earlier day, or replays the whole log.
+- **Remove**, in a point's menu, works on any home or box. It asks first, and one Undo brings everything back.
 - The log is kept only in this browser. The menu has backups and settings, and the **Log** tab has a CSV download.
 - Tabs share the log. A change to a point or to the settings is refused if another tab has changed them since it was begun.
 - If a tab says that your changes couldn't be saved, and another tab saves meanwhile, the first may stay unable to save. Download the CSV from its **Log**, reload it, and log the missing entries again. Don't restore a backup from that tab, which would replace what the other has saved.
@@ -24,6 +25,8 @@ The first visit opens a made-up neighborhood. **Start my own network** clears it
 2. **Unmeasured homes are unknown.** So is a point whose last reading is old, came before a repair, or has nothing to be compared with.
 3. **A repair starts a new baseline only for the points beyond it.** After a repair of its outputs, a box keeps its own baseline and status.
 4. **A drop is never blamed while a neighbor on its box has faded or slipped with it,** unless a point beyond that box's outputs clears them for one of the two.
+5. **Removing a box never removes another point, or another point's readings.**
+6. **Every point is fed by a box or by the head end.**
 
 A cable that can't be blamed isn't always cleared.
 
@@ -43,6 +46,12 @@ A box's *outputs* are whatever its branches share after the place where it's rea
 - **One limit:** two drops that are each bad look like bad outputs until a neighbor reads normal.
 
 An **On hold** card names the points that slipped, with their losses, offers **Log a repair**, and gives the last day on which the reading that holds back the blame is recent. Where a normal reading could have slipped, **Read next** gives the level that it takes to clear for all the card's faded points, and promises no clearing at or below that.
+
+When a box is *removed*, the points that it fed directly are fed by its own feeder, or by the head end, on earlier days too. They keep their names, addresses and histories, and all that they feed. The question names them and that feeder, and counts the entries that are erased.
+
+- The box's own readings are erased. A home, or a box that feeds nothing, takes its repairs with it too.
+- **The repairs at a box that feeds something are kept,** since they're in the histories beyond it and set those baselines. Each, whether of the cable or the outputs, becomes a repair at every point that the box fed directly, with the same date and time, and a note that names the box. So it counts for the same points as before. From then on, each of those is an entry of its own, to erase or to move with its point.
+- Nothing is removed if another tab has changed the box's name, address or route, or which points it feeds directly, since the question was asked. An entry that's logged meanwhile doesn't stop it, even at the box itself, as with a home. Removing a box changes the route of all that's beyond it, so a form or a question that's open for one of those in another tab has to be begun again.
 
 The spec leaves these open too.
 
