@@ -1,4 +1,5 @@
 // The tree of the network, drawn as a neighborhood at night.
+import unicode
 import extra/zoomable { Zoomable }
 import ../drawing/glow { Glow, glow_into, output_rings, shaded_branches }
 import ../drawing/map_layout { Position, lay_out }
@@ -8,6 +9,7 @@ import ../scene
 import ../store
 
 const longest_label = 13
+const label_end = 6
 const phone_width = 600
 
 pub view NetworkMap() {
@@ -107,14 +109,12 @@ view Marker(it: Standing, at: Position, ring: Glow?) {
   </g>
 }
 
+// Names on one street often differ only at the end. An accent may be stored apart from its letter,
+// so this counts characters as a person sees them.
 fn shortened(name: Str) -> Text {
-  if name.char_count() <= longest_label { return name }
-  var start = ""
-  for letter in name.chars {
-    if start.char_count() < longest_label - 1 { start.push_char(letter) }
-  }
-
-  "{start}…"
+  letters = unicode.graphemes(name).list()
+  if letters.size <= longest_label { return name }
+  "{letters[..label_end].join("")}…{letters[letters.size - label_end..].join("")}"
 }
 
 view Legend() {

@@ -1,5 +1,6 @@
 import test_tabs { BrowserTab, css, open_tab }
 import ../rules/fixtures { measure, two_streets, with_todays }
+import ../rules/logbook { Logbook }
 import ../rules/network { Details }
 import ./pages { open_with, texts }
 
@@ -19,6 +20,23 @@ test "the example's faded homes show how much they've lost" {
   expect texts(tab, ".marker.unmeasured .name") == ["Esteves", "Henriques", "Pereira"]
   expect texts(tab, ".marker.out_of_date .change").is_empty()
   expect texts(tab, ".marker:has(.next) .name") == ["CTO Ipês"]
+}
+
+test "a long name is labeled with its first six characters and its last six" {
+  var book = Logbook()
+  for name in ["Rua das Flores 120", "Rua das Flores 134", "Rua Ipês 1234", "Rua Ipês 12345"] {
+    _ = book.add_point(:home, Details { name })
+  }
+
+  tab = open_with(book)
+  expect texts(tab, ".marker .name")
+    == ["Rua da…es 120", "Rua da…es 134", "Rua Ipês 1234", "Rua Ip… 12345"]
+  expect tab.is_visible("Rua das Flores 120: Never measured")
+}
+
+test "an accent that's stored apart stays with its letter in a label" {
+  expect shortened("Rua Ipe\u{302}s 1234") == "Rua Ipe\u{302}s 1234"
+  expect shortened("Rua Sa\u{303}o Joa\u{303}o 120") == "Rua Sa\u{303}…a\u{303}o 120"
 }
 
 test "the suspect cable stands out from those before it and beyond it" {

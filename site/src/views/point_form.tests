@@ -53,7 +53,7 @@ test "a name can't be blank or taken" {
   save_as(tab, "GONCALVES")
   expect texts(tab, "dialog [role=alert]") == ["Another point already has that name."]
   save_as(tab, "Conceição da Rocha")
-  expect texts(tab, ".marker.faded .name").last() == "Conceição da…"
+  expect texts(tab, ".marker.faded .name").last() == "Concei… Rocha"
 }
 
 test "a home that was drawn on the wrong box takes its evidence with it" {
