@@ -75,6 +75,11 @@ pub fn repair(edit book: Logbook, name: Str, days: Int) {
   log_at(edit book, name, days, 0, :repair)
 }
 
+pub fn remove_named(edit book: Logbook, name: Str) {
+  point = point_named(book, name)
+  book.remove_point(point, book.network.fed_by(point.id).map(it => it.id))
+}
+
 // The network with its baselines, and a reading today at each of the named points.
 pub fn with_todays(faded: [Str], normal: [Str] = []) -> Logbook {
   var book = with_baselines()

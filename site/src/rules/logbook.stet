@@ -198,22 +198,26 @@ pub fn Logbook.correct_point(edit self, seen: Point, details: Details) {
   @network.correct(seen.id, details)
 }
 
-// What was logged at the point goes with it.
-pub fn Logbook.remove_point(edit self, seen: Point) {
+// What was logged at the point goes with it. `seen_fed` has the points that the person saw it feed
+// directly.
+pub fn Logbook.remove_point(edit self, seen: Point, seen_fed: [PointId]) {
   spec points = old @network.points
   claim succeeds
     == (points.get(seen.id) == seen
-      and every _, point in points { point.upstream.last() != seen.id })
+      and seen_fed == points.values().filter(it => it.upstream.last() == seen.id).map(it => it.id))
   claim if succeeds {
     @entries == (old @entries).filter(entry => entry.point != seen.id)
   }
 
-  claim if fails { identical(self, old self) } else { not @network.points.has(seen.id) }
-  claim every id, point in points { point == seen or @network.points.get(id) == point }
+  claim if fails {
+    identical(self, old self)
+  } else {
+    network.is_removed(old @network, @network, seen.id)
+  }
 
   @check_unchanged(seen)
+  if @network.fed_by(seen.id).map(it => it.id) != seen_fed { fail Refusal.feeds_changed }
   @network.remove(seen.id)
-  prove every entry in @entries { entry.point == seen.id or @network.points.has(entry.point) }
   @entries.retain(entry => entry.point != seen.id)
 }
 

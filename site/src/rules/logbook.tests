@@ -1,6 +1,8 @@
 import json
 import ./entries { Event }
-import ./fixtures { days_ago, id_of, log_at, measure, point_named, repair, two_streets }
+import ./fixtures {
+  days_ago, id_of, log_at, measure, point_named, remove_named, repair, two_streets,
+}
 
 fn events(book: Logbook, name: Str, days: Int = 0) -> List<Event> {
   book.history(point_named(book, name), days_ago(days)).map(entry => entry.event)
@@ -29,8 +31,25 @@ test "an entry can be erased, and a point takes its entries with it" {
   var book = two_streets()
   for name in ["Ana", "Bia", "Caio"] { measure(edit book, name, 1, -20) }
   book.erase(2)
-  book.remove_point(point_named(book, "Caio"))
+  book.remove_point(point_named(book, "Caio"), [])
   expect book.entries.map(entry => entry.point) == [id_of(book, "Ana")]
+}
+
+test "a box takes only its own readings with it" {
+  var book = two_streets()
+  for name in ["Trunk", "East", "Ana", "Davi"] { measure(edit book, name, 1, -20) }
+  remove_named(edit book, "East")
+  expect book.entries.map(entry => "{book.network.name_of(entry.point)}")
+    == ["Trunk", "Ana", "Davi"]
+  expect book.network.fed_by(id_of(book, "Trunk")).map(it => "{it.name}")
+    == ["Ana", "Bia", "Caio", "West"]
+}
+
+test "a box stays unless it feeds just the points that it was seen to" {
+  var book = two_streets()
+  seen = each("", "Davi", "Davi Ana", "Davi Eva Ana").words().list().map(name => id_of(book, name))
+  expect book.remove_point(point_named(book, "West"), seen) fails Refusal.feeds_changed
+  expect book == two_streets()
 }
 
 test "a saved logbook reads back, unless it's out of order" {

@@ -49,7 +49,13 @@ pub fn Point.segments(self) -> List<Segment> {
 // The box that feeds this point, or none if the head end does.
 pub fn Point.feeder(self) -> PointId? { @upstream.last() }
 
-pub type Refusal = name_taken | no_such_point | not_a_box | box_in_use | changed_since
+pub type Refusal =
+  | name_taken
+  | no_such_point
+  | not_a_box
+  | box_in_use
+  | changed_since
+  | feeds_changed
 
 pub type Network { pub readonly points: Map<PointId, Point> = Map(), next_id: PointId = 1 }
   claim every id, point in @points { point.id == id and id < @next_id }
@@ -204,11 +210,26 @@ pub fn Network.correct(edit self, id: PointId, details: Details) {
   @points[id] = Point { ..point, name: details.name, address: details.address, upstream }
 }
 
-pub fn Network.remove(edit self, id: PointId) {
-  claim fails == any _, point in old @points { point.upstream.last() == id }
-  claim if fails { identical(self, old self) } else { not @points.has(id) }
-  claim every other, point in old @points { other == id or @points.get(other) == point }
+// The point has gone, and what it fed directly has its feeder. Every other point is as it was, and
+// is beyond the same of what's left.
+pub spec fn is_removed(before: Network, after: Network, id: PointId) -> Bool {
+  before.points.get(id) is some(removed)
+    and (every other: PointId {
+      after.points.has(other) == (other != id and before.points.has(other))
+    })
+    and every other, now in after.points {
+      was = before.points[other]
+      feeder = if was.feeder() == id { removed.feeder() } else { was.feeder() }
+      now.kind == was.kind
+        and has_details(now, Details { name: was.name, address: was.address, feeder })
+        and now.upstream == was.upstream.filter(box => box != id)
+    }
+}
 
-  if @is_feeder(id) { fail Refusal.box_in_use }
+pub fn Network.remove(edit self, id: PointId) {
+  require @points.has(id)
+  claim is_removed(old self, self, id)
+
   @points.retain((other, _) => other != id)
+  for _, edit point in @points { point.upstream.retain(box => box != id) }
 }

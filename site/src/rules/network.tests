@@ -43,11 +43,20 @@ test "a home can move, but a box can't while it feeds something" {
   expect network.correct(2, Details { name: "Avenue", feeder: 2 }) fails Refusal.not_a_box
 }
 
-test "only a point that feeds nothing is removed, and its id isn't used again" {
+test "a removed point's id isn't used again" {
   var network = chain()
-  expect network.remove(2) fails Refusal.box_in_use
   network.remove(3)
   expect network.add(:home, Details { name: "João" }) == 4
+}
+
+fn routes(network: Network) -> List<List<PointId>> { network.points.values().map(it => it.route()) }
+
+test "a box that's removed drops out of every route" {
+  var network = chain()
+  (id, expected) = each((2, "[[1],[1,3]]"), (1, "[[2],[2,3]]"))
+  network.remove(id)
+  expect json.encode(routes(network)) == expected
+  expect json.try_decode<Network>(json.encode(network)) == network
 }
 
 test "a saved network with a loop isn't read" {

@@ -58,8 +58,8 @@ action remove(point: Point) {
     is_destructive: true,
   )
   if not is_sure { return }
-  store.change(book => book.remove_point(point)) catch refusal {
-    message = if refusal == :box_in_use {
+  store.change(book => book.remove_point(point, [])) catch refusal {
+    message = if refusal == :feeds_changed {
       "{point.name} now feeds other points, so it stays."
     } else {
       "Another tab has changed {point.name}, so nothing was removed."

@@ -9,7 +9,7 @@ table explain(refusal: Refusal) -> Str {
   :no_such_point => "That point, or the box that feeds it, has been removed."
   :not_a_box     => "Only another junction box can feed it."
   :box_in_use    => "A box can't be moved while it feeds other points."
-  :changed_since => "Another tab has changed this point. Cancel, and open it again."
+  :changed_since or :feeds_changed => "Another tab has changed this point. Cancel, and open it again."
 }
 
 pub view PointForm(kind: Kind, fed_by: PointId?, existing: Point? = none) {
