@@ -198,15 +198,20 @@ pub fn Logbook.correct_point(edit self, seen: Point, details: Details) {
   @network.correct(seen.id, details)
 }
 
-// What was logged at the point goes with it. `seen_fed` has the points that the person saw it feed
-// directly.
+// The point's readings go with it. Its repairs set the baselines beyond it, so each is handed down
+// to the points that it fed directly. `seen_fed` has those points, as the person saw them.
 pub fn Logbook.remove_point(edit self, seen: Point, seen_fed: [PointId]) {
   spec points = old @network.points
   claim succeeds
     == (points.get(seen.id) == seen
       and seen_fed == points.values().filter(it => it.upstream.last() == seen.id).map(it => it.id))
-  claim if succeeds {
+  claim if succeeds and seen_fed.is_empty() {
     @entries == (old @entries).filter(entry => entry.point != seen.id)
+  }
+
+  claim if succeeds {
+    @entries.filter(entry => entry.event is :reading(_))
+      == (old @entries).filter(entry => entry.event is :reading(_) and entry.point != seen.id)
   }
 
   claim if fails {
@@ -217,8 +222,33 @@ pub fn Logbook.remove_point(edit self, seen: Point, seen_fed: [PointId]) {
 
   @check_unchanged(seen)
   if @network.fed_by(seen.id).map(it => it.id) != seen_fed { fail Refusal.feeds_changed }
+  var kept = List<Entry>()
+  for entry in @entries {
+    if entry.point != seen.id {
+      kept.push(entry)
+    } else if entry.is_repair() {
+      kept.append(handed_down(entry, seen.name, seen_fed, @next_id))
+      @next_id += seen_fed.size
+    }
+  }
+
   @network.remove(seen.id)
-  @entries.retain(entry => entry.point != seen.id)
+  @entries = kept
+}
+
+// A repair at a box, as one at each point that it feeds. Those reach just what it did, where one at
+// the box's feeder would start a new baseline for other streets too.
+fn handed_down(repair: Entry, box_name: Str, fed: [PointId], first_id: EntryId) -> List<Entry> {
+  place = if repair.event == :outputs_repair { "the outputs of {box_name}" } else { "{box_name}" }
+  origin = "Logged at {place}, since removed."
+  note = if repair.note.is_empty() { origin } else { "{repair.note} ({origin})" }
+  List.filled_by(fed.size, i => Entry {
+    ..repair,
+    id: first_id + i,
+    point: fed[i],
+    event: :repair,
+    note,
+  })
 }
 
 pub fn Logbook.change_settings(edit self, seen: Settings, settings: Settings) {

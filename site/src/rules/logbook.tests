@@ -45,6 +45,29 @@ test "a box takes only its own readings with it" {
     == ["Ana", "Bia", "Caio", "West"]
 }
 
+test "a removed box's repairs stay in the same histories, in their place, and reach no others" {
+  var book = two_streets()
+  log_at(edit book, "Ana", 1, 14, :reading(-18))
+  log_at(edit book, "East", 1, 14, each(Event.repair, Event.outputs_repair))
+  log_at(edit book, "Ana", 1, 14, :reading(-21))
+  remove_named(edit book, "East")
+  expect events(book, "Ana") == [:reading(-18), :repair, :reading(-21)]
+  expect events(book, each("Bia", "Caio")) == [:repair]
+  expect events(book, each("Trunk", "West", "Davi")).is_empty()
+  measure(edit book, "Bia", 0, -20)
+  expect book.has_distinct_ids() and json.try_decode<Logbook>(json.encode(book)) == book
+}
+
+test "a repair goes on down as one box after another is removed, and ends with the last point" {
+  var book = two_streets()
+  repair(edit book, "Trunk", 1)
+  for name in ["Trunk", "West", "Davi"] { remove_named(edit book, name) }
+  expect book.entries.map(entry => "{book.network.name_of(entry.point)}: {entry.note}") == [
+    "East: Logged at Trunk, since removed.",
+    "Eva: Logged at Trunk, since removed. (Logged at West, since removed.)",
+  ]
+}
+
 test "a box stays unless it feeds just the points that it was seen to" {
   var book = two_streets()
   seen = each("", "Davi", "Davi Ana", "Davi Eva Ana").words().list().map(name => id_of(book, name))

@@ -4,7 +4,7 @@ import random
 import ../drawing/glow { Glow, glow_into }
 import ./entries { Event }
 import ./findings { Cause, diagnose }
-import ./fixtures { days_ago, id_of, log_at, point_named, today }
+import ./fixtures { days_ago, id_of, log_at, point_named, remove_named, today }
 import ./levels { Decibels, Level }
 import ./logbook { Logbook }
 import ./network { Details, Segment }
@@ -32,6 +32,8 @@ pub data World {
   shown: Int = 0,
   fade_limit: Decibels = 2,
   recent_days: Int = 30,
+  // Each place that has been removed, with the others that were beyond it.
+  removed: Map<Int, List<Int>> = Map(),
 }
 
 // The cable into a place, or its outputs. A box has a lower number than all that it feeds, so the
@@ -75,6 +77,7 @@ fn World.past(self) -> List<Int> {
 
 fn World.resets(self, visit: Int, place: Int) -> Bool {
   it = @visits[visit]
+  if @removed.get(it.place) is some(beyond) { return it.loss is none and beyond.has(place) }
   it.loss is none and @feeds(Link { place: it.place, is_outputs: it.is_of_outputs }, place)
 }
 
@@ -259,6 +262,16 @@ pub fn World.look(self, link: Link) -> Glow {
   if suspects.is_empty() { :possible } else { :dimmed }
 }
 
+// It stays as a place that feeds nothing and has no readings, which plays no part. The others keep
+// their histories, so its repairs still count for those that were beyond it.
+fn World.remove(edit self, gone: Int) {
+  @removed[gone] = places().filter(it => it != gone and @is_beyond(it, gone))
+  @visits.retain(visit => visit.place != gone or visit.loss is none)
+  for place in places() {
+    if @feeders[place] == gone { @feeders[place] = @feeders[gone] }
+  }
+}
+
 fn World.details(self, book: Logbook, place: Int) -> Details {
   Details { name: "Point {place}", feeder: @feeders[place].map(box => id_of(book, "Point {box}")) }
 }
@@ -385,7 +398,7 @@ pub fn slipping_world(seed: Int) -> World {
 fn expect_agreement(world: World, book: Logbook) {
   all = survey(book, days_ago(world.shown * age_step))
   found = diagnose(all)
-  for place in places() {
+  for place in places().filter(it => not world.removed.has(it)) {
     it = standing_at(all, id_of(book, "Point {place}"))
     expect it.status == world.status(place)
     expect it.baseline == world.baseline(place)
@@ -394,7 +407,7 @@ fn expect_agreement(world: World, book: Logbook) {
     expect glow_into(it.point, all, found) == world.look(Link { place })
   }
 
-  for link in links() {
+  for link in links().filter(it => not world.removed.has(it.place)) {
     here = found.filter(finding => finding.at == link.segment(book))
     expect here.map(finding => finding.cause).sorted_by(cause => Int(cause)) == world.causes(link)
   }
@@ -467,5 +480,21 @@ test "they still agree as entries are erased and homes are moved" (
     }
 
     expect_agreement(world, book)
+  }
+}
+
+test "they still agree as boxes and homes are removed" (seed: u32, picks: [Place; 3]) {
+  var world = copy [busy_world(seed), staggered_world(seed), slipping_world(seed)][seed % 3]
+  var book = world.to_logbook()
+  for gone in [picks[0] % box_count, picks[1], picks[2]] {
+    if world.removed.has(gone) { continue }
+    world.remove(gone)
+    remove_named(edit book, "Point {gone}")
+    expect_agreement(world, book)
+    expect book.has_distinct_ids() and book.network.points.size == point_count - world.removed.size
+    for _, point in book.network.points {
+      place = places().first_where(it => point.name == "Point {it}") else panic("it's a place")
+      expect point.feeder() == world.details(book, place).feeder
+    }
   }
 }
