@@ -8,7 +8,7 @@ import ./rules/clearing {
 }
 import ./rules/findings { Cause, Finding, faded_count }
 import ./rules/levels { Decibels, Level, signed }
-import ./rules/logbook { Settings }
+import ./rules/logbook { Logbook, Settings }
 import ./rules/network { Point, PointId, Segment }
 import ./rules/readings { Reading }
 import ./rules/standings { Standing, last_recent_day, standing_at }
@@ -298,6 +298,29 @@ pub fn verdict(reading: Reading, rival: Level?, fade_limit: Decibels) -> Text {
   }
 
   "{reading.verdict.label}: {comparison}"
+}
+
+// What removing a point would do. `fed` has the points that it feeds directly.
+pub fn if_removed(book: Logbook, point: Point, fed: [Point]) -> Text {
+  own = book.entries.filter(entry => entry.point == point.id)
+  kept = if fed.is_empty() { 0 } else { own.count(entry => entry.is_repair()) }
+  erased = own.size - kept
+  var sentences = List<Text>()
+  if not fed.is_empty() {
+    feeder = if point.feeder() is some(id) { book.network.name_of(id) } else { "the head end" }
+    sentences.push("{some_names(fed)} will be fed by {feeder}.")
+  }
+
+  if kept > 0 {
+    repairs = if kept == 1 { "repair" } else { "{kept} repairs" }
+    sentences.push("The {repairs} logged at {point.name} will stay in the histories beyond it.")
+  }
+
+  if erased > 0 {
+    sentences.push("This also erases {erased.with_noun("entry", "entries")} from the log.")
+  }
+
+  sentences.join(" ")
 }
 
 pub fn some_names(points: [Point]) -> Text {

@@ -36,6 +36,12 @@ pub fn pick_from_menu(tab: BrowserTab, item: Str) {
   tab.click(item)
 }
 
+// Picks from the menu of the selected point.
+pub fn choose(tab: BrowserTab, command: Str) {
+  tab.click("More for this point")
+  tab.click(command)
+}
+
 pub fn drop_backup(tab: BrowserTab, contents: [u8]) {
   pick_from_menu(tab, "Back up or restore")
   tab.add_file("log.json", "application/json", contents)

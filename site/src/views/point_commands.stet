@@ -6,6 +6,7 @@ import widgets/toasts
 import ../dialogs
 import ../rules/network { Point, Segment }
 import ../store
+import ../wording
 
 pub view PointCommands(point: Point) {
   <div class="row">
@@ -36,9 +37,7 @@ pub view PointCommands(point: Point) {
         </MenuItem>
       }
       <MenuItem on.click={dialogs.open(:edit_point(point))}>"Edit or move"</MenuItem>
-      <MenuItem disabled={store.book.network.is_feeder(point.id)} on.click={remove(point)}>
-        "Remove"
-      </MenuItem>
+      <MenuItem on.click={remove(point)}>"Remove"</MenuItem>
     </Menu>
   </div>
 }
@@ -46,23 +45,19 @@ pub view PointCommands(point: Point) {
 action remove(point: Point) {
   skip if running
 
-  count = store.book.entries.count(entry => entry.point == point.id)
+  fed = store.book.network.fed_by(point.id)
   is_sure = await dialog.confirm(
     "Remove {point.name}?",
-    detail: if count == 0 {
-      ""
-    } else {
-      "This also erases {count.with_noun("entry", "entries")} from the log."
-    },
+    detail: wording.if_removed(store.book, point, fed),
     accept: "Remove",
     is_destructive: true,
   )
   if not is_sure { return }
-  store.change(book => book.remove_point(point, [])) catch refusal {
-    message = if refusal == :feeds_changed {
-      "{point.name} now feeds other points, so it stays."
-    } else {
-      "Another tab has changed {point.name}, so nothing was removed."
+  store.change(book => book.remove_point(point, fed.map(it => it.id))) catch refusal {
+    message = match refusal {
+      :feeds_changed if fed.is_empty() => "{point.name} now feeds other points, so it stays."
+      :feeds_changed => "Another tab has changed which points {point.name} feeds, so nothing was removed."
+      else => "Another tab has changed {point.name}, so nothing was removed."
     }
 
     toasts.show(message, kind: :error)

@@ -1,13 +1,8 @@
 import test_tabs { BrowserTab, open_tab }
 import ../rules/fixtures { with_todays }
-import ./pages { fill_reading, log_reading, open_with, texts }
+import ./pages { choose, fill_reading, log_reading, open_with, texts }
 
 with test_tabs
-
-fn choose(tab: BrowserTab, command: Str) {
-  tab.click("More for this point")
-  tab.click(command)
-}
 
 fn save_as(tab: BrowserTab, name: Str) {
   tab.type("Name", name)
@@ -65,7 +60,7 @@ test "a home that was drawn on the wrong box takes its evidence with it" {
   expect texts(tab, ".finding h3") == ["Suspect the cable into CEO Matriz"]
 }
 
-test "a home can be removed and brought back, but a box that feeds others stays" {
+test "a home can be removed and brought back" {
   tab = open_tab("/")
   tab.click("Rocha: Faded")
   choose(tab, "Remove")
@@ -74,9 +69,6 @@ test "a home can be removed and brought back, but a box that feeds others stays"
   expect texts(tab, ".finding h3, #point-panel") == ["Suspect the cable into CTO Ipês"]
   tab.click("Undo")
   expect tab.is_visible("Rocha: Faded")
-  tab.click("CTO Pitangas: Normal")
-  tab.click("More for this point")
-  expect tab.is_disabled("Remove")
 }
 
 test "a point that another tab removes can't be saved over" {

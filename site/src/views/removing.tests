@@ -1,0 +1,244 @@
+// Removing a box that feeds other points, as the page asks about it and shows it.
+import test_tabs { BrowserTab, css, open_tab, role }
+import ../rules/entries { Entry, Event }
+import ../rules/fixtures { bad_outputs, days_ago, id_of, lettered_streets, measure, repair }
+import ../rules/logbook { Logbook }
+import ../rules/network { Details }
+import ./pages { choose, drop_backup, drops_to, log_reading, open_with, pick_from_menu, texts }
+
+with test_tabs
+
+fn show(tab: BrowserTab, name: Str) { tab.click(css(".marker[aria-label^='{name}:']")) }
+
+fn ask_to_remove(tab: BrowserTab, name: Str) {
+  show(tab, name)
+  choose(tab, "Remove")
+}
+
+fn remove(tab: BrowserTab, name: Str) {
+  ask_to_remove(tab, name)
+  tab.click("Remove")
+}
+
+fn question(tab: BrowserTab) -> Text { texts(tab, "dialog p").join(" ") }
+
+fn findings(tab: BrowserTab) -> List<Text> { texts(tab, ".finding h3") }
+
+// The outline, with a dash before a name for each box on the way to it.
+fn outline(tab: BrowserTab) -> Text {
+  tab.click(role(:tab, "Outline"))
+  rows = texts(tab, ".outline-row .name").map(name => {
+    level = [1, 2, 3].first_where(it => texts(tab, "[aria-level='{it}'] .name").has(name))
+    "{"-".repeat((level else panic("{name} is too deep")) - 1)}{name}"
+  })
+
+  tab.click(role(:tab, "Map"))
+  rows.join(" ")
+}
+
+fn logged_at(tab: BrowserTab) -> Text {
+  tab.click(role(:tab, "Log"))
+  names = texts(tab, "tbody .link").sorted().join(" ")
+  tab.click(role(:tab, "Map"))
+  names
+}
+
+const with_cto1 = "CEO -CTO1 --A --B --C --D -CTO2 --E --F"
+const without_cto1 = "CEO -A -B -C -D -CTO2 --E --F"
+const into_ceo = "Suspect the cable into CEO"
+
+// The lettered streets, with a reading yesterday at each of the named points.
+fn with_yesterdays(faded: [Str], normal: [Str] = []) -> Logbook {
+  var book = lettered_streets()
+  for name in faded { measure(edit book, name, 1, -24) }
+  for name in normal { measure(edit book, name, 1, -20) }
+  book
+}
+
+test "a box's homes get its feeder once that's agreed to, and its name is free again" {
+  tab = open_with(lettered_streets())
+  ask_to_remove(tab, "CTO1")
+  expect question(tab)
+    == "A, B, C, and D will be fed by CEO. This also erases 1 entry from the log."
+  tab.click("Cancel")
+  expect outline(tab) == with_cto1 and tab.is_disabled("Undo")
+  remove(tab, "CTO1")
+  expect outline(tab) == without_cto1 and logged_at(tab) == "A B C CEO CTO2 D E F"
+
+  show(tab, "CEO")
+  choose(tab, "Add a box beyond it")
+  tab.type("Name", "CTO1")
+  tab.click("Save")
+  expect outline(tab) == "{without_cto1} -CTO1" and tab.is_visible("CTO1: Never measured")
+}
+
+test "the blame moves to the feeder's cable, on earlier days too" {
+  tab = open_with(with_yesterdays(["A", "B"]))
+  expect findings(tab) == ["Suspect the cable into CTO1"]
+  remove(tab, "CTO1")
+  for day in ["0", "-1"] {
+    tab.type("Day shown", day)
+    expect findings(tab) == [into_ceo] and not texts(tab, ".marker .name").has("CTO1")
+    expect texts(tab, ".marker.faded :is(.name, .change)") == ["A", "−4.0 dB", "B", "−4.0 dB"]
+  }
+}
+
+test "a normal home on the next street then clears that cable" {
+  tab = open_with(with_yesterdays(["A", "B"], normal: ["E"]))
+  remove(tab, "CTO1")
+  expect findings(tab) == drops_to(["A", "B"])
+}
+
+test "without the trunk, the head end feeds each street" {
+  tab = open_with(with_yesterdays(["A", "B", "E", "F"]))
+  expect findings(tab) == [into_ceo]
+  ask_to_remove(tab, "CEO")
+  expect question(tab)
+    == "CTO1 and CTO2 will be fed by the head end. This also erases 1 entry from the log."
+  tab.click("Remove")
+  expect outline(tab) == "CTO1 -A -B -C -D CTO2 -E -F"
+  expect findings(tab) == ["Suspect the cable into CTO1", "Suspect the cable into CTO2"]
+}
+
+fn expect_removed(tab: BrowserTab) {
+  expect findings(tab) == [into_ceo] and outline(tab) == without_cto1
+  expect logged_at(tab) == "A A B B C C CEO CTO2 D D E F"
+}
+
+test "one Undo brings it all back, and a removal outlasts Redo, a reload and a backup" {
+  tab = open_with(bad_outputs())
+  ask_to_remove(tab, "CTO1")
+  expect question(tab).ends_with("This also erases 2 entries from the log.")
+  tab.click("Remove")
+  expect_removed(tab)
+  tab.click("Undo")
+  expect findings(tab) == ["Suspect the outputs of CTO1"] and outline(tab) == with_cto1
+  expect logged_at(tab) == "A A B B C C CEO CTO1 CTO1 CTO2 D D E F" and tab.is_disabled("Undo")
+  tab.click("Redo")
+  expect_removed(tab)
+  tab.reload()
+  expect_removed(tab)
+
+  pick_from_menu(tab, "Back up or restore")
+  tab.click("Download a backup")
+  phone = open_tab("/", browser: "phone")
+  drop_backup(phone, tab.downloads()[0].body)
+  phone.click("Restore")
+  expect_removed(phone)
+}
+
+test "a repair at the box still sets its homes' baselines, and no others" {
+  var book = lettered_streets()
+  (event, place) = each((Event.repair, "CTO1"), (Event.outputs_repair, "the outputs of CTO1"))
+  book.log(Entry {
+    ..book.entries[0],
+    point: id_of(book, "CTO1"),
+    date: days_ago(50),
+    event,
+    note: "New splitter",
+  })
+
+  for name in ["A", "E"] {
+    for days in [40, 1] { measure(edit book, name, days, -23) }
+  }
+
+  tab = open_with(book)
+  ask_to_remove(tab, "CTO1")
+  expect question(tab)
+    == "A, B, C, and D will be fed by CEO. The repair logged at CTO1 will stay in the histories beyond it. This also erases 1 entry from the log."
+  tab.click("Remove")
+  expect tab.is_visible("A: Normal") and tab.is_visible("E: Faded")
+  expect texts(tab, ".marker.repaired .name") == ["B", "C", "D"]
+  show(tab, "A")
+  expect texts(tab, ".history .note") == ["New splitter (Logged at {place}, since removed.)"]
+  tab.click("Erase the repair at A of Jan 10, 2027")
+  expect tab.is_visible("A: Faded") and tab.is_visible("B: Not read since repair")
+}
+
+test "a box that feeds nothing takes its repairs with it" {
+  var book = lettered_streets()
+  _ = book.add_point(:box, Details { name: "Spare" })
+  repair(edit book, "Spare", 1)
+  tab = open_with(book)
+  ask_to_remove(tab, "Spare")
+  expect question(tab) == "This also erases 1 entry from the log."
+  tab.click("Remove")
+  expect logged_at(tab) == "A B C CEO CTO1 CTO2 D E F"
+}
+
+test "a long list of homes is shortened" {
+  var book = Logbook()
+  box = book.add_point(:box, Details { name: "Box" })
+  for door in 1..=11 {
+    _ = book.add_point(:home, Details { name: "{door}", feeder: box })
+  }
+
+  tab = open_with(book)
+  ask_to_remove(tab, "Box")
+  expect question(tab) == "1, 2, 3, 4, 5, 6, 7, 8, and 3 more will be fed by the head end."
+}
+
+fn add_home(tab: BrowserTab, box: Str, name: Str) {
+  show(tab, box)
+  tab.click("Add home")
+  tab.type("Name", name)
+  tab.click("Save")
+}
+
+fn correct(tab: BrowserTab, name: Str, field: Str, value: Str) {
+  show(tab, name)
+  choose(tab, "Edit or move")
+  tab.type(field, value)
+  tab.click("Save")
+}
+
+type Meanwhile = add_a_home | move_one_away | swap_one | rename_it | remove_its_feeder | remove_it
+
+test "nothing is removed if another tab has changed the box, or which points it feeds" {
+  tab = open_with(lettered_streets())
+  other = open_tab("/")
+  ask_to_remove(tab, "CTO1")
+  meanwhile = Meanwhile.all[each(0..Meanwhile.all.size)]
+  match meanwhile {
+    :add_a_home => add_home(other, "CTO1", "G")
+    :move_one_away => correct(other, "A", "Fed by", "CTO2")
+    :swap_one => {
+      correct(other, "A", "Fed by", "CTO2")
+      correct(other, "E", "Fed by", "CTO1")
+    }
+    :rename_it => correct(other, "CTO1", "Name", "CTO9")
+    :remove_its_feeder => remove(other, "CEO")
+    :remove_it => remove(other, "CTO1")
+  }
+
+  saved = other.stored(:unsent, "fiber-log")
+  tab.click("Remove")
+  expect tab.stored(:unsent, "fiber-log") == saved and tab.is_disabled("Undo")
+  is_of_fed = meanwhile is :add_a_home | :move_one_away | :swap_one
+  what = if is_of_fed { "which points CTO1 feeds" } else { "CTO1" }
+  expect tab.is_visible("Another tab has changed {what}, so nothing was removed.")
+}
+
+test "a box that fed nothing stays if another tab has given it a home" {
+  var book = lettered_streets()
+  _ = book.add_point(:box, Details { name: "Spare" })
+  tab = open_with(book)
+  ask_to_remove(tab, "Spare")
+  add_home(open_tab("/"), "Spare", "G")
+  tab.click("Remove")
+  expect tab.is_visible("Spare now feeds other points, so it stays.")
+  expect outline(tab) == "{with_cto1} Spare -G"
+}
+
+test "another tab's other work doesn't stop it, and is kept" {
+  tab = open_with(lettered_streets())
+  other = open_tab("/")
+  ask_to_remove(tab, "CTO1")
+  log_reading(other, "E", "24")
+  correct(other, "A", "Address", "Rua A, 1")
+  tab.click("Remove")
+  expect texts(other, ".whereabouts") == ["Rua A, 1 · fed by CEO"]
+  for it in [tab, other] {
+    expect outline(it) == without_cto1 and logged_at(it) == "A B C CEO CTO2 D E E F"
+  }
+}
