@@ -4,10 +4,11 @@ import time { Date }
 import ./entries { Entry, is_earlier }
 import ./logbook {
   Logbook, Settings, belongs_in_history, is_about, is_corrected, is_erased_at, is_logged_at,
+  is_removed, outline_of,
 }
 import ./network { Details, Point, PointId, outputs_lead_away }
 import ./readings { Reading, baseline_for, reading_at }
-import ./standings { has_faded, is_still_normal, last_reading, preview, standing_on }
+import ./standings { has_faded, is_still_normal, last_reading, preview, standing_on, why_unknown }
 
 // Half of rule 3: a repair changes nothing for a point that isn't beyond it, or on a day before it.
 pub proof fn repair_leaves_the_rest(
@@ -171,6 +172,37 @@ pub proof fn correcting_follows_the_route(
   prove every _, point in before.network.points {
     after.history(point, day) == before.history(point, day)
   }
+}
+
+// Removing a box makes no other point look better or worse than it did, on any day.
+pub proof fn removing_leaves_the_rest(
+  before: Logbook,
+  after: Logbook,
+  id: PointId,
+  other: PointId,
+  day: Date,
+) {
+  require is_removed(before, after, id) and before.network.points.has(other) and other != id
+
+  spec was = standing_on(before, before.network.points[other], day)
+  spec now = standing_on(after, after.network.points[other], day)
+  claim now.status == was.status and now.baseline == was.baseline
+
+  prove outline_of(now.history) == outline_of(was.history)
+  judged_alike(now.history, was.history, day, before.settings)
+}
+
+proof fn judged_alike(a: [Entry], b: [Entry], day: Date, settings: Settings) {
+  require outline_of(a) == outline_of(b)
+
+  claim baseline_for(a, day) == baseline_for(b, day)
+  claim has_faded(a, day, settings) == has_faded(b, day, settings)
+  claim is_still_normal(a, day, settings) == is_still_normal(b, day, settings)
+  claim why_unknown(a, day, settings) == why_unknown(b, day, settings)
+
+  prove a.size == b.size
+  prove every at in 0..a.size { outline_of(a)[at] == outline_of(b)[at] }
+  prove every at in 0..a.size { a[at].date == b[at].date and a[at].level() == b[at].level() }
 }
 
 proof fn preview_sees_the_same(

@@ -1,8 +1,9 @@
 // All that's saved: the network, what was logged on it, and the limits that it's judged by.
 import json { Json }
-import time { Date }
+import time { Date, TimeOfDay }
 import ./entries { Entry, EntryId, is_earlier }
-import ./levels { Decibels }
+import ./handing_down { both_tell_the_same, one_is_inherited, tells_the_same }
+import ./levels { Decibels, Level }
 import ./network { Details, Kind, Name, Network, Point, PointId, Refusal }
 
 pub type FadeLimit = Decibels where 0.1 <= it <= 20, "Enter a loss from 0.1 to 20 dB."
@@ -198,6 +199,23 @@ pub fn Logbook.correct_point(edit self, seen: Point, details: Details) {
   @network.correct(seen.id, details)
 }
 
+// When each entry was, and its level if it's a reading. A point is judged by nothing else.
+pub spec fn outline_of(entries: [Entry]) -> [(Date, TimeOfDay, Level?)] {
+  entries.map(entry => (entry.date, entry.time, entry.level()))
+}
+
+// The point has gone, and every other has the same readings and repairs in its history.
+pub spec fn is_removed(before: Logbook, after: Logbook, id: PointId) -> Bool {
+  network.is_removed(before.network, after.network, id)
+    and after.settings == before.settings
+    and every other: PointId, day: Date {
+      if after.network.points.get(other) is some(now) {
+        outline_of(after.history(now, day))
+          == outline_of(before.history(before.network.points[other], day))
+      }
+    }
+}
+
 // The point's readings go with it. Its repairs set the baselines beyond it, so each is handed down
 // to the points that it fed directly. `seen_fed` has those points, as the person saw them.
 pub fn Logbook.remove_point(edit self, seen: Point, seen_fed: [PointId]) {
@@ -205,35 +223,88 @@ pub fn Logbook.remove_point(edit self, seen: Point, seen_fed: [PointId]) {
   claim succeeds
     == (points.get(seen.id) == seen
       and seen_fed == points.values().filter(it => it.upstream.last() == seen.id).map(it => it.id))
-  claim if succeeds and seen_fed.is_empty() {
-    @entries == (old @entries).filter(entry => entry.point != seen.id)
-  }
-
+  claim if fails { identical(self, old self) } else { is_removed(old self, self, seen.id) }
   claim if succeeds {
     @entries.filter(entry => entry.event is :reading(_))
       == (old @entries).filter(entry => entry.event is :reading(_) and entry.point != seen.id)
   }
 
-  claim if fails {
-    identical(self, old self)
-  } else {
-    network.is_removed(old @network, @network, seen.id)
+  claim if succeeds and seen_fed.is_empty() {
+    @entries == (old @entries).filter(entry => entry.point != seen.id)
   }
+
+  claim if (old @entries).all_distinct(it => it.id) { @entries.all_distinct(it => it.id) }
 
   @check_unchanged(seen)
   if @network.fed_by(seen.id).map(it => it.id) != seen_fed { fail Refusal.feeds_changed }
-  var kept = List<Entry>()
-  for entry in @entries {
+  var kept = List<Entry>(), next_id = @next_id
+  for at, entry in @entries {
+    invariant next_id >= @next_id
+    invariant every it in kept {
+      it.id < next_id and it.point != seen.id and points.has(it.point)
+    }
+
+    invariant kept.is_sorted_by(it => it.order())
+    invariant every it in kept { at > 0 and it.order() <= @entries[at - 1].order() }
+    invariant kept.filter(it => it.event is :reading(_))
+      == @entries[..at].filter(it => it.event is :reading(_) and it.point != seen.id)
+    invariant if seen_fed.is_empty() { kept == @entries[..at].filter(it => it.point != seen.id) }
+    invariant if @entries.all_distinct(it => it.id) {
+      kept.all_distinct(it => it.id) and every it in kept {
+        every i in at..@entries.size { @entries[i].id != it.id }
+      }
+    }
+
+    invariant every other: PointId, day: Date {
+      if other != seen.id and points.get(other) is some(was) {
+        tells_the_same(kept, @entries[..at], was, day)
+      }
+    }
+
+    spec so_far = kept
     if entry.point != seen.id {
       kept.push(entry)
     } else if entry.is_repair() {
-      kept.append(handed_down(entry, seen.name, seen_fed, @next_id))
-      @next_id += seen_fed.size
+      kept.append(handed_down(entry, seen.name, seen_fed, next_id))
+      next_id += seen_fed.size
+    }
+
+    spec added = kept[so_far.size..]
+    prove kept == so_far + added and @entries[..at + 1] == @entries[..at] + [entry]
+    prove every other: PointId, day: Date {
+      if other != seen.id and points.get(other) is some(was) {
+        tells_the_same(kept, @entries[..at + 1], was, day)
+      }
+    } by {
+      if other != seen.id and points.get(other) is some(was) {
+        if entry.point == seen.id and entry.is_repair() {
+          one_is_inherited(@network, entry, seen_fed, added, other, day)
+        }
+
+        prove tells_the_same(added, [entry], was, day)
+        both_tell_the_same(so_far, @entries[..at], added, [entry], was, day)
+      }
     }
   }
 
+  spec before = self
   @network.remove(seen.id)
   @entries = kept
+  @next_id = next_id
+  prove every other: PointId, day: Date {
+    if @network.points.get(other) is some(now) {
+      outline_of(@history(now, day)) == outline_of(before.history(points[other], day))
+    }
+  } by {
+    if @network.points.get(other) is some(now) {
+      filter_same(
+        @entries,
+        it => belongs_in_history(it, now, day),
+        it => belongs_in_history(it, points[other], day),
+      )
+      prove tells_the_same(@entries, before.entries, points[other], day)
+    }
+  }
 }
 
 // A repair at a box, as one at each point that it feeds. Those reach just what it did, where one at

@@ -109,6 +109,36 @@ pub proof fn outputs_lead_away(network: Network, id: PointId, box: PointId) {
   if far.feeder() is some(feeder) and feeder != box { outputs_lead_away(network, feeder, box) }
 }
 
+// Whatever is beyond a box's outputs is beyond the cable into just one of the points that it feeds.
+pub proof fn one_branch_leads_there(network: Network, id: PointId, box: PointId) {
+  require network.points.has(id)
+
+  spec far = network.points[id]
+  claim if far.is_beyond(:outputs(box)) {
+    any near, point in network.points { point.feeder() == box and far.is_beyond(:cable(near)) }
+  }
+
+  claim every near, point in network.points {
+    if point.feeder() == box and far.is_beyond(:cable(near)) {
+      far.is_beyond(:outputs(box))
+        and point.upstream.size <= far.upstream.size
+        and (far.upstream + [id])[point.upstream.size] == near
+    }
+  }
+
+  claim every a, first in network.points {
+    every b, second in network.points {
+      if first.feeder() == box and second.feeder() == box {
+        a == b or not (far.is_beyond(:cable(a)) and far.is_beyond(:cable(b)))
+      }
+    }
+  }
+
+  decreases network.points[id].upstream.size
+
+  if far.feeder() is some(feeder) { one_branch_leads_there(network, feeder, box) }
+}
+
 pub fn Network.new() -> Network { Network {} }
 
 pub fn Network.name_of(self, id: PointId) -> Str {
@@ -117,6 +147,8 @@ pub fn Network.name_of(self, id: PointId) -> Str {
 
 // The points that a box feeds directly. With none, it's those that the head end feeds.
 pub fn Network.fed_by(self, feeder: PointId?) -> List<Point> {
+  claim result == @points.values().filter(point => point.upstream.last() == feeder)
+
   var found = List<Point>()
   for _, point in @points {
     if point.feeder() == feeder { found.push(point) }
@@ -226,10 +258,50 @@ pub spec fn is_removed(before: Network, after: Network, id: PointId) -> Bool {
     }
 }
 
+fn Point.bypassing(self, box: PointId) -> Point {
+  Point { ..self, upstream: @upstream.filter(other => other != box) }
+}
+
 pub fn Network.remove(edit self, id: PointId) {
   require @points.has(id)
   claim is_removed(old self, self, id)
 
-  @points.retain((other, _) => other != id)
-  for _, edit point in @points { point.upstream.retain(box => box != id) }
+  var points = Map<PointId, Point>()
+  for other, point in @points {
+    invariant every key: PointId {
+      points.get(key)
+        == if key == id or _rest.has(key) { none } else { @points.get(key)?.bypassing(id) }
+    }
+
+    if other != id { points[other] = point.bypassing(id) }
+  }
+
+  prove every other, point in points {
+    is_attached(point, points)
+      and point.feeder()
+        == if @points[other].feeder() == id {
+          @points[id].feeder()
+        } else {
+          @points[other].feeder()
+        }
+  } by {
+    bypass_follows_the_feeder(self, other, id)
+  }
+
+  @points = points
+}
+
+proof fn bypass_follows_the_feeder(network: Network, id: PointId, removed: PointId) {
+  require network.points.has(id) and network.points.has(removed)
+
+  spec was = network.points[id]
+  spec feeder = if was.feeder() == removed {
+    network.points[removed].feeder()
+  } else {
+    was.feeder()
+  }
+
+  claim feeder != removed
+  claim was.bypassing(removed).upstream
+    == if feeder is some(box) { network.points[box].bypassing(removed).route() } else { [] }
 }

@@ -56,7 +56,8 @@ action remove(point: Point) {
   store.change(book => book.remove_point(point, fed.map(it => it.id))) catch refusal {
     message = match refusal {
       :feeds_changed if fed.is_empty() => "{point.name} now feeds other points, so it stays."
-      :feeds_changed => "Another tab has changed which points {point.name} feeds, so nothing was removed."
+      :feeds_changed =>
+        "Another tab has changed which points {point.name} feeds, so nothing was removed."
       else => "Another tab has changed {point.name}, so nothing was removed."
     }
 
