@@ -188,7 +188,6 @@ pub proof fn removing_leaves_the_rest(
   spec now = standing_on(after, after.network.points[other], day)
   claim now.status == was.status and now.baseline == was.baseline
 
-  prove outline_of(now.history) == outline_of(was.history)
   judged_alike(now.history, was.history, day, before.settings)
 }
 
@@ -201,7 +200,6 @@ proof fn judged_alike(a: [Entry], b: [Entry], day: Date, settings: Settings) {
   claim why_unknown(a, day, settings) == why_unknown(b, day, settings)
 
   prove a.size == b.size
-  prove every at in 0..a.size { outline_of(a)[at] == outline_of(b)[at] }
   prove every at in 0..a.size { a[at].date == b[at].date and a[at].level() == b[at].level() }
 }
 

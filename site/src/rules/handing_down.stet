@@ -2,17 +2,96 @@
 // `Logbook.remove_point` uses.
 import time { Date }
 import ./entries { Entry }
-import ./logbook { belongs_in_history, outline_of }
-import ./network { Network, Point, PointId, one_branch_leads_there }
+import ./logbook { Logbook, belongs_in_history, is_removed, outline_of }
+import ./network { Network, Point, PointId, is_bypassed, one_branch_leads_there }
 
 // The point has the same readings and repairs in both lists.
-pub spec fn tells_the_same(a: [Entry], b: [Entry], point: Point, day: Date) -> Bool {
+spec fn tells_the_same(a: [Entry], b: [Entry], point: Point, day: Date) -> Bool {
   opaque
   outline_of(a.filter(it => belongs_in_history(it, point, day)))
     == outline_of(b.filter(it => belongs_in_history(it, point, day)))
 }
 
-pub proof fn both_tell_the_same(
+// So has every point but `removed`, on every day.
+pub spec fn spares_the_rest(a: [Entry], b: [Entry], network: Network, removed: PointId) -> Bool {
+  every id: PointId, day: Date {
+    if id != removed and network.points.get(id) is some(point) { tells_the_same(a, b, point, day) }
+  }
+}
+
+spec fn ids_fed_by(network: Network, box: PointId) -> [PointId] {
+  network.points.values().filter(it => it.upstream.last() == box).map(it => it.id)
+}
+
+spec fn are_copies(copies: [Entry], repair: Entry, fed: [PointId]) -> Bool {
+  copies.size == fed.size and every i, it in copies {
+    it == Entry { ..repair, id: it.id, point: fed[i], event: :repair, note: it.note }
+  }
+}
+
+// `added` takes the place of the entry at `at`.
+pub proof fn one_more_entry(
+  network: Network,
+  removed: PointId,
+  fed: [PointId],
+  entries: [Entry],
+  at: Int,
+  kept: [Entry],
+  added: [Entry],
+) {
+  require 0 <= at < entries.size and fed == ids_fed_by(network, removed)
+  require spares_the_rest(kept, entries[..at], network, removed)
+  require if entries[at].point != removed {
+    added == [entries[at]]
+  } else if entries[at].is_repair() {
+    are_copies(added, entries[at], fed)
+  } else {
+    added.is_empty()
+  }
+
+  claim spares_the_rest(kept + added, entries[..at + 1], network, removed)
+
+  spec entry = entries[at]
+  prove every id: PointId, day: Date {
+    if id != removed and network.points.get(id) is some(point) {
+      tells_the_same(kept + added, entries[..at + 1], point, day)
+    }
+  } by {
+    if id != removed and network.points.get(id) is some(point) {
+      if entry.point == removed and entry.is_repair() {
+        one_is_inherited(network, entry, fed, added, id, day)
+      }
+
+      both_tell_the_same(kept, entries[..at], added, [entry], point, day)
+    }
+  }
+}
+
+// No entry is left at the removed point, so it makes no difference that it has left the routes.
+pub proof fn histories_stay(before: Logbook, after: Logbook, removed: PointId) {
+  require is_bypassed(before.network, after.network, removed) and after.settings == before.settings
+  require spares_the_rest(after.entries, before.entries, before.network, removed)
+
+  claim is_removed(before, after, removed)
+
+  prove every id: PointId, day: Date {
+    if after.network.points.get(id) is some(now) {
+      outline_of(after.history(now, day))
+        == outline_of(before.history(before.network.points[id], day))
+    }
+  } by {
+    if after.network.points.get(id) is some(now) {
+      spec was = before.network.points[id]
+      filter_same(
+        after.entries,
+        it => belongs_in_history(it, now, day),
+        it => belongs_in_history(it, was, day),
+      )
+    }
+  }
+}
+
+proof fn both_tell_the_same(
   a: [Entry],
   b: [Entry],
   c: [Entry],
@@ -24,8 +103,6 @@ pub proof fn both_tell_the_same(
 
   claim tells_the_same(a + c, b + d, point, day)
 
-  filter_join(a, c, it => belongs_in_history(it, point, day))
-  filter_join(b, d, it => belongs_in_history(it, point, day))
   outlines_join(
     a.filter(it => belongs_in_history(it, point, day)),
     c.filter(it => belongs_in_history(it, point, day)),
@@ -41,7 +118,7 @@ proof fn outlines_join(a: [Entry], b: [Entry]) {
 }
 
 // A point that was beyond a repair is beyond just one of its copies, and any other is beyond none.
-pub proof fn one_is_inherited(
+proof fn one_is_inherited(
   network: Network,
   repair: Entry,
   fed: [PointId],
@@ -50,11 +127,7 @@ pub proof fn one_is_inherited(
   day: Date,
 ) {
   require repair.is_repair() and network.points.has(id) and id != repair.point
-  require fed
-    == network.points.values().filter(it => it.upstream.last() == repair.point).map(it => it.id)
-  require copies.size == fed.size and every i, it in copies {
-    it == Entry { ..repair, id: it.id, point: fed[i], event: :repair, note: it.note }
-  }
+  require fed == ids_fed_by(network, repair.point) and are_copies(copies, repair, fed)
 
   spec point = network.points[id]
   claim tells_the_same(copies, [repair], point, day)

@@ -2,7 +2,7 @@
 import json { Json }
 import time { Date, TimeOfDay }
 import ./entries { Entry, EntryId, is_earlier }
-import ./handing_down { both_tell_the_same, one_is_inherited, tells_the_same }
+import ./handing_down { histories_stay, one_more_entry, spares_the_rest }
 import ./levels { Decibels, Level }
 import ./network { Details, Kind, Name, Network, Point, PointId, Refusal }
 
@@ -206,7 +206,7 @@ pub spec fn outline_of(entries: [Entry]) -> [(Date, TimeOfDay, Level?)] {
 
 // The point has gone, and every other has the same readings and repairs in its history.
 pub spec fn is_removed(before: Logbook, after: Logbook, id: PointId) -> Bool {
-  network.is_removed(before.network, after.network, id)
+  network.is_bypassed(before.network, after.network, id)
     and after.settings == before.settings
     and every other: PointId, day: Date {
       if after.network.points.get(other) is some(now) {
@@ -255,11 +255,7 @@ pub fn Logbook.remove_point(edit self, seen: Point, seen_fed: [PointId]) {
       }
     }
 
-    invariant every other: PointId, day: Date {
-      if other != seen.id and points.get(other) is some(was) {
-        tells_the_same(kept, @entries[..at], was, day)
-      }
-    }
+    invariant spares_the_rest(kept, @entries[..at], @network, seen.id)
 
     spec so_far = kept
     if entry.point != seen.id {
@@ -269,42 +265,15 @@ pub fn Logbook.remove_point(edit self, seen: Point, seen_fed: [PointId]) {
       next_id += seen_fed.size
     }
 
-    spec added = kept[so_far.size..]
-    prove kept == so_far + added and @entries[..at + 1] == @entries[..at] + [entry]
-    prove every other: PointId, day: Date {
-      if other != seen.id and points.get(other) is some(was) {
-        tells_the_same(kept, @entries[..at + 1], was, day)
-      }
-    } by {
-      if other != seen.id and points.get(other) is some(was) {
-        if entry.point == seen.id and entry.is_repair() {
-          one_is_inherited(@network, entry, seen_fed, added, other, day)
-        }
-
-        prove tells_the_same(added, [entry], was, day)
-        both_tell_the_same(so_far, @entries[..at], added, [entry], was, day)
-      }
-    }
+    proof one_more_entry(@network, seen.id, seen_fed, @entries, at, so_far, kept[so_far.size..])
+    prove kept == so_far + kept[so_far.size..]
   }
 
   spec before = self
   @network.remove(seen.id)
   @entries = kept
   @next_id = next_id
-  prove every other: PointId, day: Date {
-    if @network.points.get(other) is some(now) {
-      outline_of(@history(now, day)) == outline_of(before.history(points[other], day))
-    }
-  } by {
-    if @network.points.get(other) is some(now) {
-      filter_same(
-        @entries,
-        it => belongs_in_history(it, now, day),
-        it => belongs_in_history(it, points[other], day),
-      )
-      prove tells_the_same(@entries, before.entries, points[other], day)
-    }
-  }
+  proof histories_stay(before, self, seen.id)
 }
 
 // A repair at a box, as one at each point that it feeds. Those reach just what it did, where one at

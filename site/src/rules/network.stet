@@ -244,7 +244,7 @@ pub fn Network.correct(edit self, id: PointId, details: Details) {
 
 // The point has gone, and what it fed directly has its feeder. Every other point is as it was, and
 // is beyond the same of what's left.
-pub spec fn is_removed(before: Network, after: Network, id: PointId) -> Bool {
+pub spec fn is_bypassed(before: Network, after: Network, id: PointId) -> Bool {
   before.points.get(id) is some(removed)
     and (every other: PointId {
       after.points.has(other) == (other != id and before.points.has(other))
@@ -264,7 +264,7 @@ fn Point.bypassing(self, box: PointId) -> Point {
 
 pub fn Network.remove(edit self, id: PointId) {
   require @points.has(id)
-  claim is_removed(old self, self, id)
+  claim is_bypassed(old self, self, id)
 
   var points = Map<PointId, Point>()
   for other, point in @points {
