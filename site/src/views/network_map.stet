@@ -67,6 +67,7 @@ view HeadEnd(at: Position) {
 
 view Marker(it: Standing, at: Position, ring: Glow?) {
   live is_next = scene.suggestions.first()?.point.id == it.point.id
+  live is_long = unicode.grapheme_count(it.point.name) >= longest_label
 
   <g
     id="marker-{it.point.id}"
@@ -95,7 +96,15 @@ view Marker(it: Standing, at: Position, ring: Glow?) {
         <rect class="window" x="-5" y="-2" width="10" height="10" rx="2"/>
       }
     }
-    <text class="name" y="31">{shortened(it.point.name)}</text>
+    // A label of full length would run under its neighbor's, so it's fitted to the marker.
+    <text
+      class="name"
+      y="31"
+      textLength={if @is_long { 82 } else { none }}
+      lengthAdjust="spacingAndGlyphs"
+    >
+      {shortened(it.point.name)}
+    </text>
     if it.recent_change() is some(change) {
       <text class="change" y="46">"{signed(change)} dB"</text>
     }

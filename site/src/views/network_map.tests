@@ -96,3 +96,15 @@ test "a suspect far down a large network is brought into view, beside its histor
     expect 0.0 <= tab.bounding_box(css(selector)).y < 780.0
   }
 }
+
+test "long labels side by side don't cover each other's last characters" {
+  var book = Logbook()
+  for name in ["Rua das Flores 1200", "Rua das Flores 1340", "Rua Ipês 1234"] {
+    _ = book.add_point(:home, Details { name })
+  }
+
+  tab = open_with(book)
+  tab.resize(each(1280, 390), 800)
+  labels = [1, 2, 3].map(id => tab.bounding_box(css("#marker-{id} .name")))
+  expect not labels[0].overlaps(labels[1]) and not labels[1].overlaps(labels[2])
+}
