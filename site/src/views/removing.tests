@@ -242,3 +242,26 @@ test "another tab's other work doesn't stop it, and is kept" {
     expect outline(it) == without_cto1 and logged_at(it) == "A B C CEO CTO2 D E E F"
   }
 }
+
+test "a repair that another tab logs at the box meanwhile is kept, and a reading there goes" {
+  tab = open_with(lettered_streets())
+  other = open_tab("/")
+  ask_to_remove(tab, "CTO1")
+  log_reading(other, "CTO1", "20")
+  show(other, "CTO1")
+  other.click("Log a repair here")
+  other.click("Save")
+  tab.click("Remove")
+  expect logged_at(other) == "A A B B C C CEO CTO2 D D E F"
+  expect texts(other, ".marker.repaired .name") == ["A", "B", "C", "D"]
+}
+
+test "a form that's open beyond a removed box has to be begun again" {
+  tab = open_with(lettered_streets())
+  show(tab, "A")
+  choose(tab, "Edit or move")
+  remove(open_tab("/"), each("CTO1", "CEO"))
+  tab.click("Save")
+  expect texts(tab, "dialog [role=alert]")
+    == ["Another tab has changed this point. Cancel, and open it again."]
+}
