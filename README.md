@@ -11,7 +11,7 @@ A technician's log of optical readings. It compares each home and junction box w
 The first visit opens a made-up neighborhood. **Start my own network** clears it, and you add your own boxes and homes.
 
 - **Log reading** on every visit. `21,4` is read as −21.4 dBm, and the form gives its verdict before you save. **Log repair** says which points get a new baseline. At a box that feeds something, it's of the cable or the box, or else of its outputs only.
-- The **map** highlights the suspect branch. Cards beside it give the evidence, and say what hasn't been ruled out. Pick any point to see its history. A name of more than 13 characters is labeled with its first six and its last six.
+- The **map** highlights the suspect branch. Cards beside it give the evidence, and say what hasn't been ruled out. Pick any point to see its history. A name of more than 13 characters is labeled with its first six and its last six, and a label of 13 is fitted to its marker's width.
 - **Read next** names the most useful next reading. If that would narrow down a fault, it gives the levels that decide it, and what follows from each.
 - The **timeline** shows what was known on any earlier day, or replays the whole log.
 - **Remove**, in a point's menu, works on any home or box. It asks first, and one Undo brings everything back.
@@ -80,7 +80,8 @@ These hold for every network, log, day and setting. They're about the functions 
 - **Histories.** A point's history is exactly its own readings and the repairs that it's beyond, oldest first. A new entry goes after those of the same minute. The baseline is the strongest reading from an earlier day with no repair after it.
 - **Erasing** takes out one entry, with the id that's given, and changes the standing of no point whose history didn't have it. Erasing what was just logged puts every point back as it stood.
 - **Correcting a point** changes no entry, and no other point's standing. A moved point follows the repairs on its new route, and one that's only renamed keeps its status and baseline. A correction is accepted exactly when it's valid and the point is still as it was seen, and a refused one changes nothing. Every point is always fed by a box or the head end.
-- **Removing a point** is accepted exactly when it's still as it was seen and feeds nothing, and takes no other point or its entries. **Changing the settings** is accepted exactly when they're still as they were seen.
+- **Removing a point** is accepted exactly when it's still as it was seen and feeds the same points directly, and a refused one changes nothing. Rules 5 and 6 hold: just that point and its readings go, and what it fed gets its feeder. Every other point keeps its name and address, and on every day its status, its baseline, and the times and levels of the readings and repairs in its history. A point that feeds nothing takes just its own entries. The notes on the repairs that are kept, and what the question says, are only tested.
+- **Changing the settings** is accepted exactly when they're still as they were seen.
 - **The preview** has the baseline and the verdict that the reading gets when it's saved to the same log, on its own day and every later one.
 - **The map.** A cable's look is "Suspect" exactly when it's blamed, "Normal light" exactly when a point beyond it is normal and it's cleared for every faded point beyond it, and "Unknown" exactly when all beyond it are unknown. A box has a ring exactly when its outputs are in question, which is "Suspect" exactly when they're blamed. Only what's blamed has a shaded branch, and that covers every point beyond it that has been laid out.
 - **Read next** promises clearing only for a loss that's under the fade limit, and under half of each loss that it's given. Which points those are, and turning that loss into a level, are only tested.
@@ -94,15 +95,15 @@ It's also proved, on Stet's experimental model of pages, that starting afresh, l
 
 ## What's only tested
 
-A separate, slow model is compared with every status, baseline, shortfall, finding and look on generated networks of seven points. It varies the day and both limits, and follows erasures and moves. It also checks which cables and outputs each card calls cleared or not ruled out, and which points it names as having slipped. The page's map, cards and shortfalls are compared with it on 72 of those networks.
+A separate, slow model is compared with every status, baseline, shortfall, finding and look on generated networks of seven points. It varies the day and both limits, and follows erasures, moves and removals. It also checks which cables and outputs each card calls cleared or not ruled out, and which points it names as having slipped. The page's map, cards and shortfalls are compared with it on 72 of those networks.
 
 - Which cable or outputs are the suspect, or on hold, when several explain as much or have a slip beyond them, and that a faded home with a count of one and no such slip is always blamed. The model checks both.
 - That the views hand the rules the right log, day and entry, and draw what comes back. No proof says what a view draws.
 - That every point has a place on the map, and that a shaded branch touches no other point's marker. Both are tried on generated networks.
 - The choice of the next reading, the order of the findings, the figures under **Worth another look** and the losses there that have aged out, when two names count as the same, and which point a name in a form means. What a suggestion promises is checked by logging a reading on each side of each level that it gives, and that one is made when a reading could clear a cable on hold or before a finding, by logging one at each point.
-- The page's wording, the last day of a hold, its forms, saving, Undo, backups and two tabs at once. The tests use a simulated browser and Chromium, and no other browser has been tried.
+- The page's wording, the map's labels, the last day of a hold, its forms, saving, Undo, backups and two tabs at once. The tests use a simulated browser and Chromium, and no other browser has been tried.
 
-With 534 points and 8,000 readings, saving one more took about a quarter of a second in desktop Chromium, and the log took 0.8 MB of the browser's roughly 5 MB. With 2,144 points and 21,000 readings, which take 2.3 MB, an Undo or Redo took under a second with few faults, about 1.3 seconds with half the streets blamed, and about 2 seconds with 900 findings.
+With 534 points and 8,000 readings, saving one more took about a quarter of a second in desktop Chromium, and the log took 0.8 MB of the browser's roughly 5 MB. With 2,144 points and 21,000 readings, which take 2.3 MB, an Undo or Redo took under a second with few faults, about 1.3 seconds with half the streets blamed, and about 2 seconds with 900 findings. Removing a box from a network of that size, with few faults, took just over a second.
 
 ## Stet's parts
 
