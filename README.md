@@ -67,26 +67,38 @@ The spec leaves these open too.
 
 ## What's proved
 
-These hold for every network, log, day and setting. They're about the functions in site/src/rules and site/src/drawing, and say nothing of a call that panics.
+These hold for every network, log, day and setting. They're about the rules and the map's geometry, in site/src/rules and site/src/drawing, and say nothing of a call that panics. What the page shows, saving, Undo and two tabs at once are only tested.
 
-- **Faded and normal.** A reading has faded exactly when it's at least the limit below one from an earlier day, with no repair between them. It's normal exactly when it has such a reading to be compared with, and hasn't faded. The rules below use these definitions, which don't call the code that judges a reading.
-- **Rule 1** holds for cables and for outputs, from the log's entries through to the findings. A faded point beyond a cable, or outputs in question, that meets the rule is always traced to one that does, and no other that meets it on its route explains more. Every faded point is traced to a finding, and nothing else is reported.
-- **Clearing.** A point clears a cable or outputs for a faded point exactly when it's beyond them, is normal, hasn't slipped with it and meets the three conditions. Those, slipping, the first faded day and "short after a repair" are stated from the log's entries. A point has a shortfall to list exactly when it's short.
-- **Outputs** are in question exactly when, for a faded point beyond them, the box clears and no point beyond them does. No finding is about outputs that aren't in question.
-- **Where no shared cable can be blamed,** counting outputs in question as cables, the readings disagree exactly when the point's whole route is cleared for it. Otherwise, if a cable that isn't cleared for it counts two or more, one with the highest count is on hold. If none does, one is on hold exactly when a point beyond one of them has slipped with it, and it's such a cable. A home is blamed only if it has faded, every cable that it shares with another faded point is cleared for one of the two, and every cable that it shares with a point that slipped with it is cleared for it.
-- **Rule 4** holds, whether or not the outputs are in question.
-- **Rule 2.** A point is normal, or faded, exactly when its latest reading says so, is recent, and has no repair after it. Otherwise it's unknown, and the right one of the four reasons is given. Only a normal point clears a cable, and one that has never been measured holds back no blame.
-- **Rule 3.** Once a repair is logged, even late, a point beyond it gets its baseline, and is faded or normal, only by the entries after the repair. No other point's status or baseline changes, not even the box's own if the repair is of its outputs, nor any on an earlier day, though the blame for a neighbor's fading may move. A normal reading from before the repair still holds back the blame, as decided above.
+How points are judged:
+
+- **Faded and normal.** A reading has faded exactly when it's at least the limit below one from an earlier day, with no repair between them. It's normal exactly when it has such a reading to be compared with, and hasn't faded.
+- **Rule 2.** A point is normal, or faded, exactly when its latest reading says so, is recent, and has no repair after it. Otherwise it's unknown, and the right reason is given. Only a normal point clears a cable, and one that has never been measured holds back no blame.
 - **Histories.** A point's history is exactly its own readings and the repairs that it's beyond, oldest first. A new entry goes after those of the same minute. The baseline is the strongest reading from an earlier day with no repair after it.
-- **Erasing** takes out one entry, with the id that's given, and changes the standing of no point whose history didn't have it. Erasing what was just logged puts every point back as it stood.
-- **Correcting a point** changes no entry, and no other point's standing. A moved point follows the repairs on its new route, and one that's only renamed keeps its status and baseline. A correction is accepted exactly when it's valid and the point is still as it was seen, and a refused one changes nothing. Every point is always fed by a box or the head end.
-- **Removing a point** is accepted exactly when it's still as it was seen and feeds the same points directly, and a refused one changes nothing. Rules 5 and 6 hold: just that point and its readings go, and what it fed gets its feeder. Every other point keeps its name and address, and on every day its status, its baseline, and the times and levels of the readings and repairs in its history. A point that feeds nothing takes just its own entries. The notes on the repairs that are kept, and what the question says, are only tested.
-- **Changing the settings** is accepted exactly when they're still as they were seen.
-- **The preview** has the baseline and the verdict that the reading gets when it's saved to the same log, on its own day and every later one.
-- **The map.** A cable's look is "Suspect" exactly when it's blamed, "Normal light" exactly when a point beyond it is normal and it's cleared for every faded point beyond it, and "Unknown" exactly when all beyond it are unknown. A box has a ring exactly when its outputs are in question, which is "Suspect" exactly when they're blamed. Only what's blamed has a shaded branch, and that covers every point beyond it that has been laid out.
-- **Read next** promises clearing only for a loss that's under the fade limit, and under half of each loss that it's given. Which points those are, and turning that loss into a level, are only tested.
+- **Rule 3.** Once a repair is logged, even late, a point beyond it is judged only by the entries after the repair. No other point's status or baseline changes, not even the box's own if the repair is of its outputs, and nothing changes on an earlier day. The blame for a neighbor's fading may move, and a normal reading from before the repair still holds back the blame while it's recent.
+- **The preview** in the form has the baseline and the verdict that the reading gets when it's saved to the same log, on its own day and every later one.
 
-It's also proved, on Stet's experimental model of pages, that starting afresh, loading the example, restoring a backup and removing a point all ask first.
+Where the blame goes:
+
+- **Rule 1** holds for cables and for outputs. If any on a faded point's route can be blamed, one of them is, and none of the others explains more faded points. Every faded point is traced to a finding, and nothing else is reported.
+- **Clearing.** A point clears a cable or outputs for a faded point exactly when it's beyond them, is normal, hasn't slipped with it and meets the three conditions above. "Slipped", "first faded day" and "short after a repair" are proved to mean what the rules above say.
+- **Outputs** are in question exactly when, for a faded point beyond them, the box clears its own cable and no point beyond them does. No finding is about outputs that aren't in question.
+- **When no shared cable can be blamed** for a faded point, the readings disagree exactly when its whole route is cleared for it. Otherwise a cable that isn't cleared for it goes on hold if it counts two or more faded points, and it's one with the highest count. Failing that, there's a hold exactly when such a cable has a point beyond it that slipped with the faded one, and the hold is on one that has. Outputs in question count as cables here.
+- **Rule 4** holds, whether or not the outputs are in question. A home is blamed only if it has faded. Every cable that it shares with another faded point is then cleared for one of the two, and every cable that it shares with a point that slipped with it is cleared for the home. Homes that the head end feeds directly share no cable, so each is judged alone.
+- **The map.** A cable's look is "Suspect" exactly when it's blamed, "Normal light" exactly when a point beyond it is normal and it's cleared for every faded point beyond it, and "Unknown" exactly when all beyond it are unknown. A box has a ring exactly when its outputs are in question, and the ring is "Suspect" exactly when they're blamed. Only what's blamed has a shaded branch, which covers every point beyond it that's on the map.
+- **Read next** has just one proved part: it promises clearing only for a loss that's too small to count as faded, or to slip with any of the faded points that it's worked out for. Choosing those points, the level that's shown, and that such a reading does clear the cable are only tested.
+
+What a change does:
+
+- **Erasing** takes out just the entry that's asked for, and changes no point whose history didn't have it. Erasing what was just logged puts every point back as it stood.
+- **Correcting a point** changes no entry, and no other point's status or baseline. A moved point follows the repairs on its new route, and one that's only renamed keeps its status and baseline. It's accepted exactly when the point is unchanged, no other has the name, its feeder is the head end or another box, and it isn't being moved while it feeds others.
+- **Removing a point** keeps rules 5 and 6: just that point and its readings go, and what it fed gets its feeder. Every other point keeps its name and address, and on every day its status, its baseline, and the times and levels in its history. The findings may change. A point that feeds nothing takes just its own entries. Otherwise, the notes on repairs, and which point each is listed at, are only tested.
+- **A removal is accepted** exactly when the point is unchanged and the points that it feeds directly have the same ids as before. That's less than the rule above asks: after an Undo or a restored backup in another tab, a different point can have the same id, and the removal goes ahead (see REVIEWS.md).
+- **Changing the settings** is accepted exactly when they're unchanged.
+- A correction, a removal or a change of settings that's refused changes nothing, and rule 6 always holds.
+
+"Unchanged" means the same as when the form or the question was opened. For a point, that covers its name, address and route, and not what has been logged at it since.
+
+It's also proved, on Stet's experimental model of pages, that starting afresh, loading the example, restoring a backup and removing a point all ask first. Undo and Redo don't ask.
 
 ## What's checked at run time
 
