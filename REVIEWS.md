@@ -36,3 +36,40 @@ I saw each of these. They may well be intended, and README.md gives most of them
 6. **A home that was connected after a fade began clears its street.** A new home G on CTO1 reads −24 ten days ago and yesterday, and A and B read −24 two days ago. The page blames the drops to A and B.
 7. **A tab that couldn't save stays unable to, once another tab has saved.** It says so, but goes on taking readings and showing findings from them, which aren't in the saved log.
 8. **Show doesn't move a map that's zoomed in.** In the example, zoom in twice and press Show on the card for CTO Ipês. Its panel opens, but the map stays on CTO Pitangas, where another finding's red cable is in view.
+
+## 2027-01-08, at 9c7cb9f (a second look, where the first didn't go)
+
+Two more small bugs were found. Nothing was lost, and nothing panicked. The code hasn't changed, so the two bugs above are still open.
+
+**What I tried,** on the built page in Chromium:
+
+- 535 random steps through the forms, Erase, Undo, Redo, moves, removals, settings and the timeline. After each, the map, cards, charts, outline or Log on screen was compared with a fresh tab's. Nothing differed.
+- A browser killed just after a save, and a tab that was frozen, or left and reached again by Back, while another saved.
+- A page left open over midnight in São Paulo's time zone, half-typed and impossible dates, and shortcuts pressed inside a form.
+- Finding a point by its address, the Log's search, sorting, filter and pages, and odd characters through a reload and a backup.
+- Double taps and long names on a phone's screen, a chain of 14 boxes, and Replay on large logs.
+
+The cases use the same network as above, unless they name another.
+
+### Bugs
+
+1. **Typing a home's exact address can log the reading at another home.**
+   - Input: one box feeds Silva, at "Rua das Flores, 120", and Souza, added later, at "Rua das Flores, 12". Both read −20 a hundred days ago. In Log reading, type `Rua das Flores, 12`, Enter, `24`, Enter.
+   - Right answer: the reading is Souza's. The field finds points by address, only Souza has that one, and an exact name does come first.
+   - What it did: Enter chose Silva, the reading was saved there, and the page says "Suspect the drop to Silva". The field does change to "Silva" before the save, but the address is no longer shown. Find a home or box opens Silva too.
+2. **The map's Read next bubble covers the losses of other homes.**
+   - Input: yesterday A read −20, and B, D, E and F read −24. Remove CTO1, so that CEO feeds both homes and a box. Read next is at CTO2.
+   - Right answer: B and D each show "−4.0 dB", as the other faded homes do.
+   - What it did: in a window 1,400 pixels wide, the bubble hides B's minus sign, so it reads "4.0 dB". At 390 pixels it hides D's whole figure, and the foot of its name. The cards and the outline aren't affected.
+
+### For the owner to decide
+
+I saw each of these. They follow README.md, or it's silent, but each could hurt a user.
+
+1. **A morning's reading clears a street that fades that afternoon.** Yesterday C read −20 at 08:00, and A and B read −24 at 17:00 and 17:10. The page blames both drops, says that C "clears the cable into CTO1", and sends the next reading to CEO. Should the times in the log count?
+2. **A repair that didn't work ends as "No fading found".** A to D read −24 45 days ago, CTO1 was repaired 40 days ago, and they read −24 again 39 days ago and yesterday. All four are Normal, and nothing is under Worth another look, though the light never came back.
+3. **A reading that's far too strong clears its street.** A and B read −24 two days ago. Type `2,4` for `24` at C, dated yesterday. The form says to check the number, but once it's saved, the blame moves from the cable to the drops to A and B, and no card doubts it. C's next reading of −20 is Faded by 17.6 dB.
+4. **Moving a faded home can make it Normal.** A read −24 40 days ago and yesterday, and CTO2 was repaired 50 days ago. Move A to CTO2, and the page says "No fading found". The form doesn't mention that the new street's repair will reset A's baseline.
+5. **Restoring an old backup doesn't say that it's old.** With 38 entries in the log and 9 in the backup of the same network, it asks "Restore Net? This removes Net and all its readings from this browser", with no date or count for either. Undo brings them back only until a reload.
+6. **After a first round of readings, there's no Read next.** With every point read just once, 20 days ago, all nine are unknown and none is suggested, though a reading at any of them would give a verdict.
+7. **Replay is slow on a large log.** Two years took 20 s with 548 points and 7,680 readings, and two minutes with 2,192 points and 20,480 readings.
