@@ -1,10 +1,8 @@
 // A field that finds a point by its name or address.
-import text_search
 import widgets/combobox { Combobox }
 import ../rules/network { Point }
+import ../rules/search { matching }
 import ../store
-
-const most_matches = 40
 
 pub view PointPicker(edit text: Text, on.pick: Point, ...input) {
   live matches = matching(store.book.network.points.values(), @text)
@@ -25,12 +23,4 @@ pub view PointPicker(edit text: Text, on.pick: Point, ...input) {
       "{point.name} " <small class="muted">{point.address}</small>
     }
   </Combobox>
-}
-
-// An exact name comes first, so that Enter after "Silva" doesn't pick "Silvana".
-fn matching(points: [Point], typed: Str) -> List<Point> {
-  var found = points.filter(it => text_search.contains("{it.name} {it.address}", typed.trim()))
-  found.sort_by(it => text_search.fold(it.name) != text_search.fold(typed.trim()))
-  found.truncate(most_matches)
-  found
 }
