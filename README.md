@@ -11,6 +11,7 @@ A technician's log of optical readings. It compares each home and junction box w
 The first visit opens a made-up neighborhood. **Start my own network** clears it, and you add your own boxes and homes.
 
 - **Log reading** on every visit. `21,4` is read as −21.4 dBm, and the form gives its verdict before you save. **Log repair** says which points get a new baseline. At a box that feeds something, it's of the cable or the box, or else of its outputs only.
+- Wherever a point is **found by typing**, an exact name comes first, then exact addresses, then the other matches, each in the order that they were added. Case, accents and spaces at the ends don't count.
 - The **map** highlights the suspect branch. Cards beside it give the evidence, and say what hasn't been ruled out. Pick any point to see its history. A name of more than 13 characters is labeled with its first six and its last six, and a label of 13 is fitted to its marker's width.
 - **Read next** names the most useful next reading. If that would narrow down a fault, it gives the levels that decide it, and what follows from each.
 - The **timeline** shows what was known on any earlier day, or replays the whole log.
@@ -86,6 +87,10 @@ Where the blame goes:
 - **Rule 4** holds, whether or not the outputs are in question. A home is blamed only if it has faded. Every cable that it shares with another faded point is then cleared for one of the two, and every cable that it shares with a point that slipped with it is cleared for the home. Homes that the head end feeds directly share no cable, so each is judged alone.
 - **The map.** A cable's look is "Suspect" exactly when it's blamed, "Normal light" exactly when a point beyond it is normal and it's cleared for every faded point beyond it, and "Unknown" exactly when all beyond it are unknown. A box has a ring exactly when its outputs are in question, and the ring is "Suspect" exactly when they're blamed. Only what's blamed has a shaded branch, which covers every point beyond it that's on the map.
 - **Read next** has just one proved part: it promises clearing only for a loss that's too small to count as faded, or to slip with any of the faded points that it's worked out for. Choosing those points, the level that's shown, and that such a reading does clear the cable are only tested.
+
+Finding a point:
+
+- Only another exact name is offered ahead of an exact name, and only an exact name or address ahead of an exact address. If there's either, one is offered. What counts as exact, the other matches and the order of ties are only tested.
 
 What a change does:
 

@@ -5,8 +5,9 @@ import ./network { Point }
 const most_matches = 40
 
 // Case, accents and spaces at the ends don't count. A point with no address has none to be typed.
-spec fn is_exactly(text: Str, typed: Str) -> Bool {
-  not typed.trim().is_empty() and text_search.fold(text.trim()) == text_search.fold(typed.trim())
+fn is_exactly(text: Str, typed: Str) -> Bool {
+  wanted = text_search.fold(typed.trim())
+  not wanted.is_empty() and text_search.fold(text.trim()) == wanted
 }
 
 // Enter picks the first match, so "Silva" mustn't offer "Silvana" first.
@@ -33,8 +34,23 @@ pub fn matching(points: [Point], typed: Str) -> List<Point> {
     }
   }
 
-  var found = points.filter(it => text_search.contains("{it.name} {it.address}", typed.trim()))
-  found.sort_by(it => text_search.fold(it.name) != text_search.fold(typed.trim()))
+  var names = List<Point>(), addresses = List<Point>(), others = List<Point>()
+  for at, it in points {
+    invariant names == points[..at].filter(point => is_exactly(point.name, typed))
+    invariant addresses == points[..at].filter(
+      point => not is_exactly(point.name, typed) and is_exactly(point.address, typed)
+    )
+
+    if is_exactly(it.name, typed) {
+      names.push(it)
+    } else if is_exactly(it.address, typed) {
+      addresses.push(it)
+    } else if text_search.contains("{it.name} {it.address}", typed.trim()) {
+      others.push(it)
+    }
+  }
+
+  var found = names + addresses + others
   found.truncate(most_matches)
   found
 }
