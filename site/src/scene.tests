@@ -1,9 +1,10 @@
-import test_tabs { css }
+import test_tabs { BrowserTab, css }
 import ./rules/findings { Finding }
-import ./rules/fixtures { id_of }
+import ./rules/fixtures { days_ago, id_of }
 import ./rules/levels { figure, signed }
 import ./rules/model {
-  Link, age_step, busy_world, first_seeds, links, places, slipping_world, staggered_world,
+  Link, World, age_step, busy_world, first_seeds, gaining_world, links, places, slipping_world,
+  staggered_world,
 }
 import ./views/pages { open_with, texts }
 import ./wording
@@ -48,4 +49,46 @@ test "the page shows what the model says, on any day and with any limits" {
 
   expect tab.count(css(".finding")) == links().sum(link => world.causes(link).size)
   expect tab.count(css(".branch")) == links().count(link => world.look(link) == :suspect)
+  expect_doubts(tab, world)
+}
+
+test "the page doubts just the points that the model does, where gains are common" {
+  world = gaining_world(each(0..first_seeds))
+  tab = open_with(world.to_logbook())
+  tab.type("Day shown", "{-world.shown * age_step}")
+  expect_doubts(tab, world)
+}
+
+fn expect_doubts(tab: BrowserTab, world: World) {
+  lines = places().filter_map(place => {
+    (level, steps, gain) = try world.doubt(place)
+    when = days_ago(steps * age_step)
+    date = "{["Jan", "Feb", "Mar"][when.month - 1]} {when.day}, {when.year}"
+    "Point {place} is in doubt. It read {signed(level)} dBm on {date}, a gain of {figure(gain)} dB"
+  })
+
+  listed = texts(tab, ".loose-ends p").filter(it => it.contains("doubt"))
+  expect listed.map(it => "{it.cut_text(". Erase").0}") == lines
+  doubted = places().filter(it => world.doubt(it) is not none)
+  for nth in 1..=tab.count(css(".finding")) {
+    card = ":nth-child({nth} of .finding)"
+    expect texts(tab, "{card} .doubt")
+      == doubted
+        .filter(it => is_cited(tab, card, "Point {it}"))
+        .map(it => "A reading at Point {it} is in doubt.")
+  }
+}
+
+// Whether the card's own words name the point as faded, or as having read normal.
+fn is_cited(tab: BrowserTab, card: Str, name: Str) -> Bool {
+  words = texts(tab, "{card} > :not(.doubt)").join(" ")
+  exceptions = words.cut_text("(but not for ").1?.cut(')').0 else ""
+  texts(tab, "{card} :is(.witnesses, .slipped) .link").has(name)
+    or exceptions.contains(name)
+    or [
+      "{name} has faded",
+      "{name} read normal",
+      "{name} itself read",
+      "normal reading at {name}",
+    ].any(it => words.contains(it))
 }

@@ -154,6 +154,18 @@ pub fn World.shortfall(self, place: Int) -> Decibels? {
   if gap >= @fade_limit { gap } else { none }
 }
 
+// The level, age and gain of the strongest reading that puts the point in doubt.
+pub fn World.doubt(self, place: Int) -> (Level, Int, Decibels)? {
+  normal = @readings_at(place).filter(i => @is_faded(i) == false)
+  @readings_since_repair(place)
+    .filter_map(i => {
+      (age, gain) = (Int(@visits[i].age), try @change(i))
+      if gain < @fade_limit or normal.any(j => @visits[j].age < age) { return none }
+      (level_for(try @visits[i].loss), age, gain)
+    })
+    .max()
+}
+
 fn World.recent_beyond(self, link: Link) -> List<Int> {
   @past().filter(i => @is_recent(i) and @feeds(link, @visits[i].place))
 }
@@ -390,6 +402,18 @@ pub fn slipping_world(seed: Int) -> World {
       age: [0, 0, 1, 1, 2][dice.below(5)],
       loss: losses[dice.below(5)],
     })
+  }
+
+  world
+}
+
+// Some points begin with a weak reading, so that a later one is a gain.
+pub fn gaining_world(seed: Int) -> World {
+  var dice = random.new(seed)
+  var world = copy [busy_world(seed), staggered_world(seed), slipping_world(seed)][seed % 3]
+  for place in places() {
+    first = world.visits.find_where(it => it.place == place) else continue
+    if dice.below(2) == 0 { world.visits[first].loss = 4 }
   }
 
   world
