@@ -48,6 +48,13 @@ A box's *outputs* are whatever its branches share after the place where it's rea
 
 An **On hold** card names the points that slipped, with their losses, offers **Log a repair**, and gives the last day on which the reading that holds back the blame is recent. Where a normal reading could have slipped, **Read next** gives the level that it takes to clear for all the card's faded points, and promises no clearing at or below that.
 
+A point is *in doubt* when one of its readings since its last repair is at least the fade limit above that reading's baseline, and the point has no normal reading from a later day. The log can't tell a typo from a repair that nobody logged, so this is only a warning, and changes no status, baseline, finding or suggestion.
+
+- Doubt doesn't age out. The timeline goes by what was known on the day shown.
+- The point is listed under **Worth another look**, after any other remark on it. The line gives the level, date and gain of its strongest such reading, and says to erase that if it's mistyped, or else to log the repair.
+- A finding's card that names the point as faded, or as having read normal, says that a reading there is in doubt. That includes a point that slipped, a box whose outputs the card is about, and a faded point that a cable is cleared "but not for".
+- **One limit:** a mistyped first reading, or a typo that's repeated on a later day, isn't caught.
+
 When a box is *removed*, the points that it fed directly are fed by its own feeder, or by the head end, on earlier days too. They keep their names, addresses and histories, and all that they feed. The question names them and that feeder, and counts the entries that are erased.
 
 - The box's own readings are erased. A home, or a box that feeds nothing, takes its repairs with it too.
@@ -76,6 +83,7 @@ How points are judged:
 - **Rule 2.** A point is normal, or faded, exactly when its latest reading says so, is recent, and has no repair after it. Otherwise it's unknown, and the right reason is given. Only a normal point clears a cable, and one that has never been measured holds back no blame.
 - **Histories.** A point's history is exactly its own readings and the repairs that it's beyond, oldest first. A new entry goes after those of the same minute. The baseline is the strongest reading from an earlier day with no repair after it.
 - **Rule 3.** Once a repair is logged, even late, a point beyond it is judged only by the entries after the repair. No other point's status or baseline changes, not even the box's own if the repair is of its outputs, and nothing changes on an earlier day. The blame for a neighbor's fading may move, and a normal reading from before the repair still holds back the blame while it's recent.
+- **Doubt.** On any day, a point is in doubt exactly when the rule above says so, and the reading that's given for it is its strongest such reading.
 - **The preview** in the form has the baseline and the verdict that the reading gets when it's saved to the same log, on its own day and every later one.
 
 Where the blame goes:
@@ -112,7 +120,7 @@ It's also proved, on Stet's experimental model of pages, that starting afresh, l
 
 ## What's only tested
 
-A separate, slow model is compared with every status, baseline, shortfall, finding and look on generated networks of seven points. It varies the day and both limits, and follows erasures, moves and removals. It also checks which cables and outputs each card calls cleared or not ruled out, and which points it names as having slipped. The page's map, cards and shortfalls are compared with it on 72 of those networks.
+A separate, slow model is compared with every status, baseline, shortfall, doubt, finding and look on generated networks of seven points. It varies the day and both limits, and follows erasures, moves and removals. It also checks which cables and outputs each card calls cleared or not ruled out, and which points it names as having slipped. The page's map, cards and shortfalls are compared with it on 72 of those networks. On 96, so are the doubts that the page lists, and each card's warnings with the points that its own words name.
 
 - Which cable or outputs are the suspect, or on hold, when several explain as much or have a slip beyond them, and that a faded home with a count of one and no such slip is always blamed. The model checks both.
 - That the views hand the rules the right log, day and entry, and draw what comes back. No proof says what a view draws.

@@ -23,6 +23,7 @@ pub live day = store.today.plus_days(-@age) else panic("it's between two dates")
 
 pub live present = survey(store.book, store.today)
 pub live all = if @is_past { survey(store.book, @day) } else { @present }
+pub live doubted = @all.filter(it => it.doubt is not none).map(it => it.point)
 pub live fades = fades_in(@all)
 pub live found = by_urgency(@all, diagnose(@all))
 

@@ -69,11 +69,11 @@ fn expect_doubts(tab: BrowserTab, world: World) {
 
   listed = texts(tab, ".loose-ends p").filter(it => it.contains("doubt"))
   expect listed.map(it => "{it.cut_text(". Erase").0}") == lines
-  doubted = places().filter(it => world.doubt(it) is not none)
+  in_doubt = places().filter(it => world.doubt(it) is not none)
   for nth in 1..=tab.count(css(".finding")) {
     card = ":nth-child({nth} of .finding)"
     expect texts(tab, "{card} .doubt")
-      == doubted
+      == in_doubt
         .filter(it => is_cited(tab, card, "Point {it}"))
         .map(it => "A reading at Point {it} is in doubt.")
   }

@@ -93,8 +93,8 @@ fn newest_normal(all: [Standing], segment: Segment, counts: fn(Standing) -> Bool
 }
 
 // The newest reading that clears a cable for a faded point.
-fn clearing_reading(all: [Standing], cable: Segment, faded: Standing) -> Text? {
-  newest_normal(all, cable, it => clears(it, fading_of(faded)))?.words()
+fn clearing_reading(all: [Standing], cable: Segment, faded: Standing) -> Normal? {
+  newest_normal(all, cable, it => clears(it, fading_of(faded)))
 }
 
 pub fn evidence(all: [Standing], fades: [Fade], finding: Finding) -> Text {
@@ -111,9 +111,33 @@ pub fn evidence(all: [Standing], fades: [Fade], finding: Finding) -> Text {
     :lone_box => "One faded point isn't enough to blame a shared cable."
     :conflict => {
       normal = clearing_reading(all, finding.at, subject) else panic("that's what conflicts")
-      "{normal}, so its cable isn't blamed. One of the readings may be wrong, or no longer true."
+      "{normal.words()}, so its cable isn't blamed. One of the readings may be wrong, or no longer true."
     }
   }
+}
+
+// The points that a finding's card names as faded, or as having read normal.
+pub fn cited_points(all: [Standing], fades: [Fade], finding: Finding) -> Set<PointId> {
+  subject = standing_at(all, finding.at.point())
+  var cited = fades.filter(it => it.point.is_beyond(finding.at)).map(it => it.point.id)
+  if finding.at is :outputs(box) { cited.push(box) }
+  match finding.cause {
+    :shared_cable | :lone_box => {}
+    :household => if subject.point.feeder() is some(box)
+        and clearing_reading(all, :cable(box), subject) is some(normal) {
+      cited.push(normal.id)
+      cited.append(fades.filter(it => it.uncleared.has(:cable(box))).map(it => it.point.id))
+    }
+    :on_hold => {
+      cited.push(holding_reading(all, finding.at).id)
+      cited.append(slipped_beyond(all, fades, finding.at).map(it => it.point.id))
+    }
+    :conflict => if clearing_reading(all, finding.at, subject) is some(normal) {
+      cited.push(normal.id)
+    }
+  }
+
+  Set.of(cited)
 }
 
 // For a card about a box's outputs.
@@ -128,7 +152,7 @@ fn household_evidence(all: [Standing], fades: [Fade], home: Standing) -> Text {
   box = standing_at(all, feeder).point
   cable = Segment.cable(feeder)
   if clearing_reading(all, cable, home) is some(normal) {
-    "{normal}, which clears {cleared_name(all, cable, fades.filter(it => it.uncleared.has(cable)))}."
+    "{normal.words()}, which clears {cleared_name(all, cable, fades.filter(it => it.uncleared.has(cable)))}."
   } else if faded_count(all, cable) > 1 {
     "The cable into {box.name} is cleared for every other faded point beyond it."
   } else {
@@ -293,7 +317,7 @@ pub fn verdict(reading: Reading, rival: Level?, fade_limit: Decibels) -> Text {
   (some(baseline), some(change)) =
     (reading.baseline, reading.change()) else return first_verdict(reading.level, rival)
   comparison = "{level} is {signed(change)} dB from its baseline of {signed(baseline)}."
-  if change >= fade_limit {
+  if reading.is_a_gain(fade_limit) {
     return "{comparison} Check the number, or log the repair first."
   }
 

@@ -428,6 +428,9 @@ fn expect_agreement(world: World, book: Logbook) {
     expect it.baseline == world.baseline(place)
     expect it.recent_change() == world.recent_change(place)
     expect it.shortfall == world.shortfall(place)
+    expect it.doubt.map(reading => (reading.level, reading.date, reading.change()))
+      == world.doubt(place)
+        .map(((level, age, gain)) => (level, days_ago(age * age_step), some(gain)))
     expect glow_into(it.point, all, found) == world.look(Link { place })
   }
 
@@ -449,6 +452,11 @@ test "they're the model's too when each point fades at a time of its own" (seed:
 
 test "they're the model's too when points slip together" (seed: u32) {
   world = slipping_world(seed)
+  expect_agreement(world, world.to_logbook())
+}
+
+test "they're the model's too when points gain light" (seed: u32) {
+  world = gaining_world(seed)
   expect_agreement(world, world.to_logbook())
 }
 

@@ -23,6 +23,11 @@ pub fn Reading.change(self) -> Decibels? {
   @level - try @baseline
 }
 
+// It's as far above its baseline as a faded reading is below.
+pub fn Reading.is_a_gain(self, fade_limit: Decibels) -> Bool {
+  @change() is some(change) and change >= fade_limit
+}
+
 spec fn counts_toward_baseline(history: [Entry], at: Int, day: Date) -> Bool {
   0 <= at < history.size
     and history[at].date < day

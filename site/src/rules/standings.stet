@@ -1,5 +1,6 @@
 // What's known about each point on a given day.
 import time { Date }
+import ./doubts { doubt_in }
 import ./entries { Entry }
 import ./levels { Decibels, Level }
 import ./logbook { Logbook, Settings }
@@ -47,6 +48,8 @@ pub data Standing {
   read_since: Date?,
   // The day that its latest unbroken run of faded readings began, if `latest` is one of them.
   faded_since: Date?,
+  // The strongest reading that puts it in doubt, if it is.
+  doubt: Reading?,
 }
 
 // It's none for a point that's unknown, so that an old figure isn't taken for a current one.
@@ -155,6 +158,7 @@ fn standing_of(point: Point, history: [Entry], day: Date, settings: Settings) ->
   claim if result.status == :normal { result.recent_normal is not none }
   claim if not result.status.is_unknown() { has_lost(history, result.loss) }
   claim (result.shortfall is not none) == is_short(history, settings)
+  claim result.doubt == doubt_in(history, settings.fade_limit)
   claim result.read_since == first_day_since_repair(history)
   claim if result.status == :faded {
     any from in 0..history.size {
@@ -212,6 +216,7 @@ fn standing_of(point: Point, history: [Entry], day: Date, settings: Settings) ->
     shortfall: shortfall_of(history, settings),
     read_since: first_day_since_repair(history),
     faded_since,
+    doubt: doubt_in(history, settings.fade_limit),
   }
 }
 

@@ -86,3 +86,53 @@ test "the strongest reading in doubt is listed, beside any other remark on its p
     line_for("E", "−2.0", "Jan 10, 2027", "18.0"),
   ]
 }
+
+// Each of these names one point that's in doubt, in a way of its own.
+type Citing = outputs_box | holds_back | slipped | conflicts | left_open
+
+test "a card warns of a point however it names it" {
+  var book = lettered_streets()
+  (headline, name) = match Citing.all[each(0..Citing.all.size)] {
+    :outputs_box => {
+      measure(edit book, "CTO1", 1, -2)
+      for home in ["A", "B"] { measure(edit book, home, 1, -24) }
+      ("Suspect the outputs of CTO1", "CTO1")
+    }
+    :holds_back => {
+      measure(edit book, "C", 5, -2)
+      for home in ["A", "B"] { measure(edit book, home, 1, -24) }
+      ("Neighbors are fading beyond CTO1", "C")
+    }
+    :slipped => {
+      measure(edit book, "A", 2, -23)
+      measure(edit book, "C", 2, -2)
+      measure(edit book, "C", 2, -21.9)
+      measure(edit book, "D", 1, -21.9)
+      ("Neighbors are fading beyond CTO1", "C")
+    }
+    :conflicts => {
+      measure(edit book, "CTO1", 1, -24)
+      measure(edit book, "C", 1, -2)
+      ("CTO1 has faded, but light gets past it", "C")
+    }
+    :left_open => {
+      measure(edit book, "A", 5, -24)
+      measure(edit book, "B", 5, -2)
+      measure(edit book, "C", 4, -20)
+      measure(edit book, "B", 1, -20)
+      ("Suspect the drop to A", "B")
+    }
+  }
+
+  tab = open_with(book)
+  expect findings(tab)[0] == headline
+  expect texts(tab, ":nth-child(1 of .finding) .doubt") == ["A reading at {name} is in doubt."]
+}
+
+test "a card that doesn't name the point says nothing of it" {
+  var book = with_a_typo()
+  measure(edit book, "D", 0, -20)
+  tab = open_with(book)
+  expect findings(tab) == drops_to(["A", "B"]) and on_cards(tab).is_empty()
+  expect listed(tab) == [line_for("C", "−2.4", "Feb 28, 2027", "17.6")]
+}

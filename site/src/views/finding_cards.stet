@@ -63,6 +63,7 @@ view FindingCard(finding: Finding) {
       {wording.evidence(scene.all, scene.fades, finding)}
       if wording.not_ruled_out(scene.all, @behind, finding) is some(doubt) { " {doubt}" }
     </p>
+    <Doubts finding={finding}/>
     if finding.at is :outputs(box) {
       <p class="to-check">{wording.what_to_check(standing_at(scene.all, box))}</p>
     }
@@ -79,6 +80,18 @@ view FindingCard(finding: Finding) {
     }
     <FindingCommands finding={finding}/>
   </article>
+}
+
+view Doubts(finding: Finding) {
+  if scene.doubted.is_empty() { return }
+
+  cited = wording.cited_points(scene.all, scene.fades, finding)
+
+  for point in scene.doubted.filter(it => cited.has(it.id)) {
+    <p class="alert warning doubt">
+      <span>"A reading at " <PointLink point={point}/> " is in doubt."</span>
+    </p>
+  }
 }
 
 view HoldDetails(segment: Segment) {

@@ -39,6 +39,10 @@ pub view HelpDialog() {
       <strong>"A repair starts a new baseline, "</strong>
       "but only for the points beyond it. After a repair of its outputs only, a box keeps its own."
     </p>
+    <p>
+      <strong>"A large gain is doubted. "</strong>
+      "A reading that's {figure(@settings.fade_limit)} dB or more above its baseline may be mistyped, or follow a repair that nobody logged. It still counts, but its point is in doubt until it reads normal on a later day, or has a repair."
+    </p>
     <div class="wide-only"><shortcuts.Sheet commands={keys.commands}/></div>
     <footer><button on.click={dialogs.close()}>"Done"</button></footer>
   </dialog.Dialog>

@@ -65,7 +65,11 @@ test "a failed repair is listed until the point is read more than 30 days after 
   expect texts(open_with(read_again(10, -25)), ".loose-ends p")
     == ["A is still 5.0 dB below its best from before the repair."]
   expect texts(open_with(read_again(9, -25)), ".loose-ends p").is_empty()
-  expect texts(open_with(read_again(10, -21.99)), ".loose-ends p").is_empty()
+
+  // It's no longer short, though nothing in the log explains how its light came back.
+  expect texts(open_with(read_again(10, -21.99)), ".loose-ends p") == [
+    "A is in doubt. It read −21.99 dBm on Feb 19, 2027, a gain of 3.01 dB. Erase that reading if it's mistyped, or else log the repair.",
+  ]
 }
 
 test "a second failed repair is held against the best from before the first" {
