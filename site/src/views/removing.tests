@@ -1,4 +1,5 @@
 // Removing a box that feeds other points, as the page asks about it and shows it.
+import json
 import test_tabs { BrowserTab, css, open_tab, role }
 import ../rules/entries { Entry, Event }
 import ../rules/fixtures { bad_outputs, days_ago, id_of, lettered_streets, measure, repair }
@@ -217,6 +218,50 @@ test "nothing is removed if another tab has changed the box, or which points it 
   is_of_fed = meanwhile is :add_a_home | :move_one_away | :swap_one
   what = if is_of_fed { "which points CTO1 feeds" } else { "CTO1" }
   expect tab.is_visible("Another tab has changed {what}, so nothing was removed.")
+}
+
+// After each of these, CTO1 feeds points with the same ids as those that the question named.
+type Swap = undo_and_add | rename_one | readdress_one | restore_others
+
+test "nothing is removed if another tab has changed or replaced a point that the box feeds" {
+  tab = open_with(lettered_streets())
+  other = open_tab("/")
+  swap = Swap.all[each(0..Swap.all.size)]
+  if swap == :undo_and_add { add_home(other, "CTO1", "G") }
+  ask_to_remove(tab, "CTO1")
+  match swap {
+    :undo_and_add => {
+      expect question(tab).starts_with("A, B, C, D, and G will be fed by CEO.")
+      other.click("Undo")
+      add_home(other, "CTO1", "H")
+    }
+    :rename_one => correct(other, "A", "Name", "W")
+    :readdress_one => correct(other, "A", "Address", "Rua A, 1")
+    :restore_others => {
+      var backup = json.encode(lettered_streets())
+      for (was, now) in [("A", "W"), ("B", "X"), ("C", "Y"), ("D", "Z")] {
+        backup = backup.replace("\"{was}\"", "\"{now}\"")
+      }
+
+      drop_backup(other, backup)
+      other.click("Restore")
+    }
+  }
+
+  saved = other.stored(:unsent, "fiber-log")
+  tab.click("Remove")
+  expect tab.stored(:unsent, "fiber-log") == saved and tab.is_disabled("Undo")
+  expect tab.is_visible(
+    "Another tab has changed or replaced a point that CTO1 feeds, so nothing was removed."
+  )
+}
+
+test "a reading that another tab logs at one of those points doesn't stop it, and stays" {
+  tab = open_with(lettered_streets())
+  ask_to_remove(tab, "CTO1")
+  log_reading(open_tab("/"), "A", "24")
+  tab.click("Remove")
+  expect outline(tab) == without_cto1 and tab.is_visible("A: Faded")
 }
 
 test "a box that fed nothing stays if another tab has given it a home" {
