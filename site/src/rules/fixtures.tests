@@ -77,7 +77,7 @@ pub fn repair(edit book: Logbook, name: Str, days: Int) {
 
 pub fn remove_named(edit book: Logbook, name: Str) {
   point = point_named(book, name)
-  book.remove_point(point, book.network.fed_by(point.id).map(it => it.id))
+  book.remove_point(point, book.network.fed_by(point.id))
 }
 
 // The network with its baselines, and a reading today at each of the named points.

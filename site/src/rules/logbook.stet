@@ -218,11 +218,18 @@ pub spec fn is_removed(before: Logbook, after: Logbook, id: PointId) -> Bool {
 
 // The point's readings go with it. Its repairs set the baselines beyond it, so each is handed down
 // to the points that it fed directly. `seen_fed` has those points, as the person saw them.
-pub fn Logbook.remove_point(edit self, seen: Point, seen_fed: [PointId]) {
+pub fn Logbook.remove_point(edit self, seen: Point, seen_fed: [Point]) {
   spec points = old @network.points
   claim succeeds
     == (points.get(seen.id) == seen
-      and seen_fed == points.values().filter(it => it.upstream.last() == seen.id).map(it => it.id))
+      and seen_fed == points.values().filter(it => it.upstream.last() == seen.id))
+
+  // Only a point that the person was asked about gets a new feeder. Its id alone doesn't say which
+  // point that is, since Undo frees an id, and every backup has its own.
+  claim every id, was in points {
+    if @network.points.get(id) is some(now) and now.feeder() != was.feeder() { seen_fed.has(was) }
+  }
+
   claim if fails { identical(self, old self) } else { is_removed(old self, self, seen.id) }
   claim if succeeds {
     @entries.filter(entry => entry.event is :reading(_))
@@ -236,7 +243,8 @@ pub fn Logbook.remove_point(edit self, seen: Point, seen_fed: [PointId]) {
   claim if (old @entries).all_distinct(it => it.id) { @entries.all_distinct(it => it.id) }
 
   @check_unchanged(seen)
-  if @network.fed_by(seen.id).map(it => it.id) != seen_fed { fail Refusal.feeds_changed }
+  fed_ids = seen_fed.map(it => it.id)
+  if @network.fed_by(seen.id).map(it => it.id) != fed_ids { fail Refusal.feeds_changed }
   var kept = List<Entry>(), next_id = @next_id
   for at, entry in @entries {
     invariant next_id >= @next_id
@@ -261,11 +269,11 @@ pub fn Logbook.remove_point(edit self, seen: Point, seen_fed: [PointId]) {
     if entry.point != seen.id {
       kept.push(entry)
     } else if entry.is_repair() {
-      kept.append(handed_down(entry, seen.name, seen_fed, next_id))
-      next_id += seen_fed.size
+      kept.append(handed_down(entry, seen.name, fed_ids, next_id))
+      next_id += fed_ids.size
     }
 
-    proof one_more_entry(@network, seen.id, seen_fed, @entries, at, so_far, kept[so_far.size..])
+    proof one_more_entry(@network, seen.id, fed_ids, @entries, at, so_far, kept[so_far.size..])
     prove kept == so_far + kept[so_far.size..]
   }
 

@@ -70,7 +70,8 @@ test "a repair goes on down as one box after another is removed, and ends with t
 
 test "a box stays unless it feeds just the points that it was seen to" {
   var book = two_streets()
-  seen = each("", "Davi", "Davi Ana", "Davi Eva Ana").words().list().map(name => id_of(book, name))
+  seen =
+    each("", "Davi", "Davi Ana", "Davi Eva Ana").words().list().map(name => point_named(book, name))
   expect book.remove_point(point_named(book, "West"), seen) fails Refusal.feeds_changed
   expect book == two_streets()
 }

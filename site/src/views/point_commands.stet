@@ -53,7 +53,7 @@ action remove(point: Point) {
     is_destructive: true,
   )
   if not is_sure { return }
-  store.change(book => book.remove_point(point, fed.map(it => it.id))) catch refusal {
+  store.change(book => book.remove_point(point, fed)) catch refusal {
     message = match refusal {
       :feeds_changed if fed.is_empty() => "{point.name} now feeds other points, so it stays."
       :feeds_changed =>
