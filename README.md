@@ -59,7 +59,7 @@ When a box is *removed*, the points that it fed directly are fed by its own feed
 
 - The box's own readings are erased. A home, or a box that feeds nothing, takes its repairs with it too.
 - **The repairs at a box that feeds something are kept,** since they're in the histories beyond it and set those baselines. Each, whether of the cable or the outputs, becomes a repair at every point that the box fed directly, with the same date and time, and a note that names the box. So it counts for the same points as before. From then on, each of those is an entry of its own, to erase or to move with its point.
-- Nothing is removed if another tab has changed the box's name, address or route, or which points it feeds directly, since the question was asked. An entry that's logged meanwhile doesn't stop it, even at the box itself, as with a home. Removing a box changes the route of all that's beyond it, so a form or a question that's open for one of those in another tab has to be begun again.
+- Nothing is removed if another tab has changed the box's name, address or route since the question was asked, or has changed the points that it feeds directly in any way: added, moved, removed, replaced or renamed one, or corrected its address. An entry that's logged meanwhile doesn't stop it, even at the box itself, as with a home. Removing a box changes the route of all that's beyond it, so a form or a question that's open for one of those in another tab has to be begun again.
 
 The spec leaves these open too.
 
@@ -105,11 +105,11 @@ What a change does:
 - **Erasing** takes out just the entry that's asked for, and changes no point whose history didn't have it. Erasing what was just logged puts every point back as it stood.
 - **Correcting a point** changes no entry, and no other point's status or baseline. A moved point follows the repairs on its new route, and one that's only renamed keeps its status and baseline. It's accepted exactly when the point is unchanged, no other has the name, its feeder is the head end or another box, and it isn't being moved while it feeds others.
 - **Removing a point** keeps rules 5 and 6: just that point and its readings go, and what it fed gets its feeder. Every other point keeps its name and address, and on every day its status, its baseline, and the times and levels in its history. The findings may change. A point that feeds nothing takes just its own entries. Otherwise, the notes on repairs, and which point each is listed at, are only tested.
-- **A removal is accepted** exactly when the point is unchanged and the points that it feeds directly have the same ids as before. That's less than the rule above asks: after an Undo or a restored backup in another tab, a different point can have the same id, and the removal goes ahead (see REVIEWS.md).
+- **A removal is accepted** exactly when the point is unchanged, and feeds directly just the points that the question was about, in the same order and each unchanged. No other point gets a new feeder.
 - **Changing the settings** is accepted exactly when they're unchanged.
 - A correction, a removal or a change of settings that's refused changes nothing, and rule 6 always holds.
 
-"Unchanged" means the same as when the form or the question was opened. For a point, that covers its name, address and route, and not what has been logged at it since.
+"Unchanged" means the same as when the form or the question was opened. For a point, that covers its id, kind, name, address and route, and not what has been logged at it since.
 
 It's also proved, on Stet's experimental model of pages, that starting afresh, loading the example, restoring a backup and removing a point all ask first. Undo and Redo don't ask.
 

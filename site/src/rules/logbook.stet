@@ -243,8 +243,9 @@ pub fn Logbook.remove_point(edit self, seen: Point, seen_fed: [Point]) {
   claim if (old @entries).all_distinct(it => it.id) { @entries.all_distinct(it => it.id) }
 
   @check_unchanged(seen)
-  fed_ids = seen_fed.map(it => it.id)
-  if @network.fed_by(seen.id).map(it => it.id) != fed_ids { fail Refusal.feeds_changed }
+  (fed, fed_ids) = (@network.fed_by(seen.id), seen_fed.map(it => it.id))
+  if fed.map(it => it.id) != fed_ids { fail Refusal.feeds_changed }
+  if fed != seen_fed { fail Refusal.fed_point_changed }
   var kept = List<Entry>(), next_id = @next_id
   for at, entry in @entries {
     invariant next_id >= @next_id

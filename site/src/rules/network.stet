@@ -56,6 +56,7 @@ pub type Refusal =
   | box_in_use
   | changed_since
   | feeds_changed
+  | fed_point_changed
 
 pub type Network { pub readonly points: Map<PointId, Point> = Map(), next_id: PointId = 1 }
   claim every id, point in @points { point.id == id and id < @next_id }

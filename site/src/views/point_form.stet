@@ -5,11 +5,11 @@ import ../store
 import ./form_dialog { FormDialog }
 
 table explain(refusal: Refusal) -> Str {
-  :name_taken                      => "Another point already has that name."
-  :no_such_point                   => "That point, or the box that feeds it, has been removed."
-  :not_a_box                       => "Only another junction box can feed it."
-  :box_in_use                      => "A box can't be moved while it feeds other points."
-  :changed_since or :feeds_changed => "Another tab has changed this point. Cancel, and open it again."
+  :name_taken    => "Another point already has that name."
+  :no_such_point => "That point, or the box that feeds it, has been removed."
+  :not_a_box     => "Only another junction box can feed it."
+  :box_in_use    => "A box can't be moved while it feeds other points."
+  else           => "Another tab has changed this point. Cancel, and open it again."
 }
 
 pub view PointForm(kind: Kind, fed_by: PointId?, existing: Point? = none) {

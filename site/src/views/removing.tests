@@ -280,9 +280,9 @@ test "another tab's other work doesn't stop it, and is kept" {
   other = open_tab("/")
   ask_to_remove(tab, "CTO1")
   log_reading(other, "E", "24")
-  correct(other, "A", "Address", "Rua A, 1")
+  correct(other, "E", "Address", "Rua E, 1")
   tab.click("Remove")
-  expect texts(other, ".whereabouts") == ["Rua A, 1 · fed by CEO"]
+  expect texts(other, ".whereabouts") == ["Rua E, 1 · fed by CTO2"]
   for it in [tab, other] {
     expect outline(it) == without_cto1 and logged_at(it) == "A B C CEO CTO2 D E E F"
   }
