@@ -1,5 +1,5 @@
 import test_tabs { BrowserTab, css, open_tab }
-import ../rules/fixtures { measure, two_streets, with_todays }
+import ../rules/fixtures { lettered_streets, measure, remove_named, two_streets, with_todays }
 import ../rules/logbook { Logbook }
 import ../rules/network { Details }
 import ./pages { open_with, texts }
@@ -107,4 +107,23 @@ test "long labels side by side don't cover each other's last characters" {
   tab.resize(each(1280, 390), 800)
   labels = [1, 2, 3].map(id => tab.bounding_box(css("#marker-{id} .name")))
   expect not labels[0].overlaps(labels[1]) and not labels[1].overlaps(labels[2])
+}
+
+fn expect_nothing_under_the_bubble(tab: BrowserTab) {
+  bubble = tab.bounding_box(css(".next"))
+  for part in tab.bounding_boxes(css(".body, .outputs, .name, .change, .blame")) {
+    expect not part.overlaps(bubble)
+  }
+}
+
+test "the Read next bubble hides no loss where a box feeds both homes and a box" {
+  var book = lettered_streets()
+  measure(edit book, "A", 1, -20)
+  for name in ["B", "D", "E", "F"] { measure(edit book, name, 1, -24) }
+  remove_named(edit book, "CTO1")
+  tab = open_with(book)
+  tab.resize(each(1400, 390), 900)
+  expect texts(tab, ".marker:has(.next) .name") == ["CTO2"]
+  expect texts(tab, ".marker .change")[..3] == ["0.0 dB", "−4.0 dB", "−4.0 dB"]
+  expect_nothing_under_the_bubble(tab)
 }
