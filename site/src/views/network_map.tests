@@ -1,4 +1,5 @@
-import test_tabs { BrowserTab, css, open_tab }
+import test_tabs { BoundingBox, BrowserTab, css, open_tab }
+import ../drawing/map_layout { Area, bubble_area, marker_area }
 import ../rules/fixtures { lettered_streets, measure, remove_named, two_streets, with_todays }
 import ../rules/logbook { Logbook }
 import ../rules/network { Details }
@@ -126,4 +127,29 @@ test "the Read next bubble hides no loss where a box feeds both homes and a box"
   expect texts(tab, ".marker:has(.next) .name") == ["CTO2"]
   expect texts(tab, ".marker .change")[..3] == ["0.0 dB", "−4.0 dB", "−4.0 dB"]
   expect_nothing_under_the_bubble(tab)
+}
+
+// `part` is on the screen, and `area` is in the map's units, from the middle of the marker.
+fn is_within(tab: BrowserTab, marker: Str, part: BoundingBox, area: Area) -> Bool {
+  target = tab.bounding_box(css("{marker} .target"))
+  scale = target.width / 84.0
+  (x, y) = ((part.x - target.x) / scale - 42.0, (part.y - target.y) / scale - 20.0)
+  F64(area.x) <= x + 0.5
+    and F64(area.y) <= y + 0.5
+    and x + part.width / scale <= F64(area.x + area.width) + 0.5
+    and y + part.height / scale <= F64(area.y + area.height) + 0.5
+}
+
+// The layout's own tests keep these areas apart, on any network.
+test "a marker and the bubble are drawn within the areas that are kept for them" {
+  book = with_todays(["Davi", "Eva"], normal: ["West"])
+  tab = open_with(book)
+  tab.resize(each(1400, 390), 900)
+  expect is_within(tab, ".marker:has(.next)", tab.bounding_box(css(".next")), bubble_area)
+  expect tab.count(css(".blame")) == 1
+  for id, point in book.network.points {
+    for part in tab.bounding_boxes(css("#marker-{id} > :not(.next)")) {
+      expect is_within(tab, "#marker-{id}", part, marker_area(point.kind))
+    }
+  }
 }
