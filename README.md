@@ -13,7 +13,7 @@ The first visit opens a made-up neighborhood. **Start my own network** clears it
 - **Log reading** on every visit. `21,4` is read as −21.4 dBm, and the form gives its verdict before you save. **Log repair** says which points get a new baseline. At a box that feeds something, it's of the cable or the box, or else of its outputs only.
 - Wherever a point is **found by typing**, an exact name comes first, then exact addresses, then the other matches, each in the order that they were added. Case, accents and spaces at the ends don't count.
 - The **map** highlights the suspect branch. Cards beside it give the evidence, and say what hasn't been ruled out. Pick any point to see its history. A name of more than 13 characters is labeled with its first six and its last six, and a label of 13 is fitted to its marker's width.
-- **Read next** names the most useful next reading. If that would narrow down a fault, it gives the levels that decide it, and what follows from each.
+- **Read next** names the most useful next reading. If that would narrow down a fault, it gives the levels that decide it, and what follows from each. Its bubble on the map covers no point's marker, name or figure.
 - The **timeline** shows what was known on any earlier day, or replays the whole log.
 - **Remove**, in a point's menu, works on any home or box. It asks first, and one Undo brings everything back.
 - The log is kept only in this browser. The menu has backups and settings, and the **Log** tab has a CSV download.
@@ -124,7 +124,7 @@ A separate, slow model is compared with every status, baseline, shortfall, doubt
 
 - Which cable or outputs are the suspect, or on hold, when several explain as much or have a slip beyond them, and that a faded home with a count of one and no such slip is always blamed. The model checks both.
 - That the views hand the rules the right log, day and entry, and draw what comes back. No proof says what a view draws.
-- That every point has a place on the map, and that a shaded branch touches no other point's marker. Both are tried on generated networks.
+- That every point has a place on the map, that a shaded branch touches no other point's marker, and that the Read next bubble covers no point. These are tried on generated networks.
 - The choice of the next reading, the order of the findings, the figures under **Worth another look** and the losses there that have aged out, when two names count as the same, and which point a name in a form means. What a suggestion promises is checked by logging a reading on each side of each level that it gives, and that one is made when a reading could clear a cable on hold or before a finding, by logging one at each point.
 - The page's wording, the map's labels, the last day of a hold, its forms, saving, Undo, backups and two tabs at once. The tests use a simulated browser and Chromium, and no other browser has been tried.
 

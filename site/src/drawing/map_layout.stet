@@ -6,6 +6,7 @@ const row_height = 106
 const home_spacing = 90
 const drop_gap = 4
 const drop_length = 34
+const bubble_room = 24
 const top_margin = 52
 const head_end_x = 48
 const least_rows = 2
@@ -23,21 +24,37 @@ pub data Spot { key id: PointId, at: Position, cable: Text }
 
 pub data Layout { width: Int, height: Int, head_end: Position, spots: List<Spot> }
 
-type Placer { shape: Shape, spots: List<Spot> = [], rows: Int = 0 }
+type Placer {
+  shape: Shape,
+  spots: List<Spot> = [],
+  next_y: Int = top_margin,
+  // The x of whatever feeds the row just above, if that's a row of homes.
+  street_start: Int? = none,
+}
 
-fn Placer.next_row(edit self) -> Int {
-  @rows += 1
-  top_margin + (@rows - 1) * row_height
+fn Placer.next_row(edit self, street_start: Int? = none) -> Int {
+  @street_start = street_start
+  @next_y += row_height
+  @next_y - row_height
+}
+
+// Homes hang below their row, where a box on the next one would have its Read next bubble.
+fn Placer.leave_room_above(edit self, x: Int) {
+  if @street_start is some(start) and start < x {
+    @next_y += bubble_room
+    @street_start = none
+  }
 }
 
 // Places all that a box or the head end feeds, and returns its own position, which is level with
 // the middle of them.
 fn Placer.place(edit self, network: Network, feeder: PointId?, x: Int) -> Position {
+  @leave_room_above(x)
   (homes_in_row, box_spacing) = (@shape.homes_in_row, @shape.box_spacing)
   fed = network.fed_by(feeder)
   homes = fed.filter(point => point.kind == :home)
   var streets = List<Int>(), boxes = List<(PointId, Position)>()
-  for _ in 0..homes.size.ceil_div(homes_in_row) { streets.push(@next_row()) }
+  for _ in 0..homes.size.ceil_div(homes_in_row) { streets.push(@next_row(street_start: x)) }
   for box in fed.filter(point => point.kind == :box) {
     boxes.push((box.id, @place(network, box.id, x + box_spacing)))
   }
@@ -80,7 +97,7 @@ pub fn lay_out(network: Network, shape: Shape) -> Layout {
   rightmost = placer.spots.map(spot => spot.at.x).max() else 0
   Layout {
     width: max(shape.least_width, rightmost + 50),
-    height: top_margin + max(least_rows, placer.rows) * row_height + 16,
+    height: max(top_margin + least_rows * row_height, placer.next_y) + 16,
     head_end,
     spots: placer.spots.sorted_by(spot => (spot.at.y, spot.at.x)),
   }

@@ -111,8 +111,8 @@ view Marker(it: Standing, at: Position, ring: Glow?) {
     if ring == :suspect { <text class="blame" y="61">"Suspect outputs"</text> }
     if @is_next {
       <g class="next">
-        <path d="M-28 -42 H28 a10 10 0 0 1 0 20 H6 L0 -16 L-6 -22 H-28 a10 10 0 0 1 0 -20 Z"/>
-        <text y="-28">"Read next"</text>
+        <path d="M-28 -42 H28 a8.5 8.5 0 0 1 0 17 H6 L0 -20 L-6 -25 H-28 a8.5 8.5 0 0 1 0 -17 Z"/>
+        <text y="-29.5">"Read next"</text>
       </g>
     }
   </g>
