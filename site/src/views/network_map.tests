@@ -153,3 +153,26 @@ test "a marker and the bubble are drawn within the areas that are kept for them"
     }
   }
 }
+
+fn one_street(names: [Text]) -> Logbook {
+  var book = Logbook()
+  box = book.add_point(:box, Details { name: "Box" })
+  for name in names { _ = book.add_point(:home, Details { name, feeder: box }) }
+  book
+}
+
+fn expect_labels_apart(tab: BrowserTab) {
+  labels = tab.bounding_boxes(css(".name"))
+  for i, label in labels { expect not labels[..i].any(other => other.overlaps(label)) }
+}
+
+test "neighbors' names in wide letters can each be read whole" {
+  names: List<Text> = [
+    "RUA GOMES 12", "RUA GOMES 13", "RUA GOMES 14", "WWWWWWWWW1", "WWWWWWWWW2", "Ana",
+  ]
+  tab = open_with(one_street(names))
+  tab.resize(each(1400, 390), 900)
+  expect texts(tab, ".marker .name").filter(it => it != "Box") == names
+  expect_labels_apart(tab)
+  expect tab.attribute(css(".name", text: "Ana"), "textLength") is none
+}
