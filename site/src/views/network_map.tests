@@ -176,3 +176,25 @@ test "neighbors' names in wide letters can each be read whole" {
   expect_labels_apart(tab)
   expect tab.attribute(css(".name", text: "Ana"), "textLength") is none
 }
+
+// The width of each home's label in the map's units, where a marker is 84 wide.
+fn label_widths(tab: BrowserTab) -> List<F64> {
+  scale = tab.bounding_box(css("#marker-1 .target")).width / 84.0
+  tab.bounding_boxes(css(".marker:not(#marker-1) .name")).map(it => it.width / scale)
+}
+
+test "a label of any length is as wide as its letters, or else as its marker" {
+  letter = each("i", "n", "W", "Ш", "—", "😀")
+  tab = open_with(one_street(List.filled_by(longest_label, i => letter.repeat(i + 1))))
+
+  // A phone's letters are larger, so the same tab is narrowed and then widened again.
+  for width in [1400, 390, 1400] {
+    tab.resize(width, 900)
+    expect_labels_apart(tab)
+    widths = label_widths(tab)
+    for i, it in widths {
+      natural = widths[0] + F64(i) * (widths[2] - widths[0]) / 2.0
+      expect (it - min(natural, 82.0)).abs() < 2.0
+    }
+  }
+}
