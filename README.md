@@ -12,7 +12,7 @@ The first visit opens a made-up neighborhood. **Start my own network** clears it
 
 - **Log reading** on every visit. `21,4` is read as −21.4 dBm, and the form gives its verdict before you save. **Log repair** says which points get a new baseline. At a box that feeds something, it's of the cable or the box, or else of its outputs only.
 - Wherever a point is **found by typing**, an exact name comes first, then exact addresses, then the other matches, each in the order that they were added. Case, accents and spaces at the ends don't count.
-- The **map** highlights the suspect branch. Cards beside it give the evidence, and say what hasn't been ruled out. Pick any point to see its history. A name of more than 13 characters is labeled with its first six and its last six, and a label of 13 is fitted to its marker's width.
+- The **map** highlights the suspect branch. Cards beside it give the evidence, and say what hasn't been ruled out. Pick any point to see its history. A name of more than 13 characters is labeled with its first six and its last six, and a label that's wider than its marker is squeezed to fit. None is stretched.
 - **Read next** names the most useful next reading. If that would narrow down a fault, it gives the levels that decide it, and what follows from each. Its bubble on the map covers no point's marker, name or figure.
 - The **timeline** shows what was known on any earlier day, or replays the whole log.
 - **Remove**, in a point's menu, works on any home or box. It asks first, and one Undo brings everything back.

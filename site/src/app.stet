@@ -12,6 +12,7 @@ import ./views/backup_dialog { BackupDialog }
 import ./views/entry_form { EntryForm }
 import ./views/finding_cards { FindingCards }
 import ./views/help_dialog { HelpDialog }
+import ./views/lettering { BrowserLettering, Lettering }
 import ./views/loose_ends { LooseEnds }
 import ./views/point_form { PointForm }
 import ./views/point_panel { PointPanel }
@@ -19,6 +20,8 @@ import ./views/settings_form { SettingsForm }
 import ./views/top_bar { TopBar }
 import ./views/welcome { EmptyNetwork, ExampleBanner, UnreadableNotice }
 import ./views/workspace { Workspace }
+
+with Lettering = BrowserLettering {}
 
 // The whole logbook is never swapped for another without asking.
 claim before store.replace_book(_, _) { dialog.confirm returned true }

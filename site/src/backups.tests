@@ -1,9 +1,10 @@
 import json
 import test_tabs { css, open_tab }
 import ./rules/fixtures { with_todays }
-import ./views/pages { drop_backup, log_reading, open_with, pick_from_menu, texts }
+import ./views/lettering { Lettering }
+import ./views/pages { NarrowLettering, drop_backup, log_reading, open_with, pick_from_menu, texts }
 
-with test_tabs
+with test_tabs, Lettering = NarrowLettering {}
 
 test "a backup takes the log to another device" {
   laptop = open_tab("/")

@@ -6,10 +6,11 @@ import ./rules/model {
   Link, World, age_step, busy_world, first_seeds, gaining_world, links, places, slipping_world,
   staggered_world,
 }
-import ./views/pages { open_with, texts }
+import ./views/lettering { Lettering }
+import ./views/pages { NarrowLettering, open_with, texts }
 import ./wording
 
-with test_tabs
+with test_tabs, Lettering = NarrowLettering {}
 
 // No claim says what a view draws, or that it's handed the right day and findings.
 test "the page shows what the model says, on any day and with any limits" {

@@ -1,9 +1,12 @@
 import json
 import test_tabs { open_tab, wait }
 import ./rules/fixtures { measure, two_streets, with_baselines, with_todays }
-import ./views/pages { log_reading, open_with, open_with_text, pick_from_menu, texts }
+import ./views/lettering { Lettering }
+import ./views/pages {
+  NarrowLettering, log_reading, open_with, open_with_text, pick_from_menu, texts,
+}
 
-with test_tabs
+with test_tabs, Lettering = NarrowLettering {}
 
 test "an erased reading stops counting, until Undo brings it back" {
   tab = open_tab("/")

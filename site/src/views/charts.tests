@@ -2,9 +2,10 @@ import test_tabs { BrowserTab, css }
 import ../rules/fixtures { measure, repair, two_streets, with_baselines }
 import ../rules/levels { Level }
 import ../rules/logbook { FadeLimit }
-import ./pages { open_with, texts }
+import ./lettering { Lettering }
+import ./pages { NarrowLettering, open_with, texts }
 
-with test_tabs
+with test_tabs, Lettering = NarrowLettering {}
 
 fn drawn(tab: BrowserTab, selector: Str, name: Str) -> Text? { tab.attribute(css(selector), name) }
 

@@ -2,9 +2,10 @@
 import test_tabs { BrowserTab, css }
 import ../rules/fixtures { id_of, lettered_streets, measure, repair }
 import ../rules/logbook { Logbook }
-import ./pages { headlines, open_with, texts }
+import ./lettering { Lettering }
+import ./pages { NarrowLettering, headlines, open_with, texts }
 
-with test_tabs
+with test_tabs, Lettering = NarrowLettering {}
 
 // How the cables into CEO and CTO1 are drawn.
 fn looks(book: Logbook) -> List<Text> {

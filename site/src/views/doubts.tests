@@ -3,9 +3,10 @@ import test_tabs { BrowserTab }
 import ../rules/fixtures { lettered_streets, log_at, measure, repair }
 import ../rules/levels { Level }
 import ../rules/logbook { Logbook }
-import ./pages { drops_to, log_reading, open_with, texts }
+import ./lettering { Lettering }
+import ./pages { NarrowLettering, drops_to, log_reading, open_with, texts }
 
-with test_tabs
+with test_tabs, Lettering = NarrowLettering {}
 
 fn findings(tab: BrowserTab) -> List<Text> { texts(tab, ".finding h3") }
 

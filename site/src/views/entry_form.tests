@@ -1,9 +1,10 @@
 import json
 import test_tabs { BrowserTab, css, open_blank_tab, open_tab }
 import ../rules/fixtures { days_ago, log_at, measure, with_baselines }
-import ./pages { fill_reading, log_reading, open_with, open_with_text, texts }
+import ./lettering { Lettering }
+import ./pages { NarrowLettering, fill_reading, log_reading, open_with, open_with_text, texts }
 
-with test_tabs
+with test_tabs, Lettering = NarrowLettering {}
 
 test "taking the suggested reading does what the suggestion said, and outlasts a reload" {
   tab = open_tab("/")

@@ -1,8 +1,9 @@
 import test_tabs { open_tab }
 import ../rules/fixtures { measure, with_todays }
-import ./pages { open_with, texts }
+import ./lettering { Lettering }
+import ./pages { NarrowLettering, open_with, texts }
 
-with test_tabs
+with test_tabs, Lettering = NarrowLettering {}
 
 test "the example has a shared cable and a household, each with its evidence" {
   tab = open_tab("/")

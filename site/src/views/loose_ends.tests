@@ -2,9 +2,10 @@ import test_tabs { open_tab }
 import ../rules/fixtures { lettered_streets, measure, repair, with_baselines }
 import ../rules/levels { Level }
 import ../rules/logbook { Logbook }
-import ./pages { open_with, texts }
+import ./lettering { Lettering }
+import ./pages { NarrowLettering, open_with, texts }
 
-with test_tabs
+with test_tabs, Lettering = NarrowLettering {}
 
 test "neither time nor a repair that didn't work hides a loss" {
   var book = with_baselines()

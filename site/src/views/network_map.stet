@@ -4,28 +4,45 @@ import extra/zoomable { Zoomable }
 import ../drawing/glow { Glow, glow_into, output_rings, shaded_branches }
 import ../drawing/map_layout { Position, lay_out }
 import ../rules/levels { signed }
+import ../rules/network { PointId }
 import ../rules/standings { Standing, standing_at }
 import ../scene
 import ../store
+import ./lettering { Lettering }
 
 const longest_label = 13
 const label_end = 6
+const widest_label = 82.0
 const phone_width = 600
 
 pub view NetworkMap() {
   var window_width = Window.size().0
+  var too_wide = Set<PointId>()
 
   live network = store.book.network
   live layout = lay_out(@network, if @window_width < phone_width { :narrow } else { :wide })
   live cables = @layout.spots
     .map(spot => (spot, glow_into(@network.points[spot.id], scene.all, scene.found)))
     .sorted_by(((_, look)) => Int(look))
+  live labels = @network.points.values().map(point => (point.id, shortened(point.name)))
   live rings = output_rings(scene.all, scene.found)
 
   task follow_the_window {
     loop {
       await Window.wait_for(["resize"])
       @window_width = Window.size().0
+    }
+  }
+
+  // The window's width counts too, since the letters are larger on a phone.
+  task measure_labels {
+    restart on @labels, @window_width
+
+    await next_draw()
+    widths = Lettering.widths(@labels.map(it => it.1))
+    @too_wide = Set<PointId>()
+    for i, (id, _) in @labels {
+      if widths[i] > widest_label { @too_wide.add(id) }
     }
   }
 
@@ -50,7 +67,12 @@ pub view NetworkMap() {
         }
         <HeadEnd at={@layout.head_end}/>
         for spot in @layout.spots {
-          <Marker it={standing_at(scene.all, spot.id)} at={spot.at} ring={@rings.get(spot.id)}/>
+          <Marker
+            it={standing_at(scene.all, spot.id)}
+            at={spot.at}
+            ring={@rings.get(spot.id)}
+            is_too_wide={@too_wide.has(spot.id)}
+          />
         }
       </svg>
     </Zoomable>
@@ -61,13 +83,12 @@ view HeadEnd(at: Position) {
   <g class="head-end" transform="translate({at.x} {at.y})">
     <circle class="halo" r="21"/>
     <circle r="10"/>
-    <text class="name" y="38">"Head end"</text>
+    <text id="head-end-name" class="name" y="38">"Head end"</text>
   </g>
 }
 
-view Marker(it: Standing, at: Position, ring: Glow?) {
+view Marker(it: Standing, at: Position, ring: Glow?, is_too_wide: Bool) {
   live is_next = scene.suggestions.first()?.point.id == it.point.id
-  live is_long = unicode.grapheme_count(it.point.name) >= longest_label
 
   <g
     id="marker-{it.point.id}"
@@ -96,11 +117,11 @@ view Marker(it: Standing, at: Position, ring: Glow?) {
         <rect class="window" x="-5" y="-2" width="10" height="10" rx="2"/>
       }
     }
-    // A label of full length would run under its neighbor's, so it's fitted to the marker.
+    // A wide label would run under its neighbor's, so it's squeezed to fit the marker.
     <text
       class="name"
       y="31"
-      textLength={if @is_long { 82 } else { none }}
+      textLength={if is_too_wide { widest_label } else { none }}
       lengthAdjust="spacingAndGlyphs"
     >
       {shortened(it.point.name)}

@@ -3,7 +3,7 @@ import ../drawing/map_layout { Area, bubble_area, marker_area }
 import ../rules/fixtures { lettered_streets, measure, remove_named, two_streets, with_todays }
 import ../rules/logbook { Logbook }
 import ../rules/network { Details }
-import ./pages { open_with, texts }
+import ./pages { choose, open_with, texts }
 
 with test_tabs
 
@@ -196,5 +196,16 @@ test "a label of any length is as wide as its letters, or else as its marker" {
       natural = widths[0] + F64(i) * (widths[2] - widths[0]) / 2.0
       expect (it - min(natural, 82.0)).abs() < 2.0
     }
+  }
+}
+
+test "a label is fitted again when its point is renamed" {
+  tab = open_with(one_street(["Ana"]))
+  tab.click("Ana: Never measured")
+  for (name, is_squeezed) in [("WWWWWWWWW1", true), ("W          1", false)] {
+    choose(tab, "Edit or move")
+    tab.type("Name", name)
+    tab.click("Save")
+    expect (label_widths(tab)[0] > 40.0) == is_squeezed and label_widths(tab)[0] < 84.0
   }
 }

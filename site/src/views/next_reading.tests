@@ -1,8 +1,9 @@
 import test_tabs { open_tab }
 import ../rules/fixtures { lettered_streets, measure, repair, two_streets, with_todays }
-import ./pages { open_with, texts }
+import ./lettering { Lettering }
+import ./pages { NarrowLettering, open_with, texts }
 
-with test_tabs
+with test_tabs, Lettering = NarrowLettering {}
 
 test "the suggestion gives the level that decides it, and what follows either way" {
   tab = open_tab("/")

@@ -2,9 +2,10 @@
 import test_tabs { css }
 import ../rules/fixtures { bad_outputs, lettered_streets, measure }
 import ../rules/logbook { Logbook }
-import ./pages { drops_to, headlines, open_with, texts }
+import ./lettering { Lettering }
+import ./pages { NarrowLettering, drops_to, headlines, open_with, texts }
 
-with test_tabs
+with test_tabs, Lettering = NarrowLettering {}
 
 const blamed = "Suspect the outputs of CTO1"
 

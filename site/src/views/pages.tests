@@ -2,6 +2,14 @@
 import json
 import test_tabs { BrowserTab, css, open_tab }
 import ../rules/logbook { Logbook }
+import ./lettering { Lettering }
+
+// Every label fits. A test that leaves this out has to run in Chromium, which is slower.
+pub data NarrowLettering {}
+
+pub NarrowLettering is Lettering {
+  fn widths(self, labels: [Text]) -> List<F64> { labels.map(_ => 0.0) }
+}
 
 // Opens the page with a logbook already saved.
 pub fn open_with(book: Logbook) -> BrowserTab { open_with_text(json.encode(book)) }

@@ -58,8 +58,7 @@ action remove(point: Point) {
       :feeds_changed if fed.is_empty() => "{point.name} now feeds other points, so it stays."
       :feeds_changed =>
         "Another tab has changed which points {point.name} feeds, so nothing was removed."
-      :fed_point_changed =>
-        "Another tab has changed or replaced a point that {point.name} feeds, so nothing was removed."
+      :fed_point_changed => "Another tab has changed or replaced a point that {point.name} feeds, so nothing was removed."
       else => "Another tab has changed {point.name}, so nothing was removed."
     }
 

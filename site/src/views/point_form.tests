@@ -1,8 +1,9 @@
 import test_tabs { BrowserTab, open_tab }
 import ../rules/fixtures { with_todays }
-import ./pages { choose, fill_reading, log_reading, open_with, texts }
+import ./lettering { Lettering }
+import ./pages { NarrowLettering, choose, fill_reading, log_reading, open_with, texts }
 
-with test_tabs
+with test_tabs, Lettering = NarrowLettering {}
 
 fn save_as(tab: BrowserTab, name: Str) {
   tab.type("Name", name)

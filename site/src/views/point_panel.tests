@@ -1,7 +1,8 @@
 import test_tabs { open_tab }
-import ./pages { texts }
+import ./lettering { Lettering }
+import ./pages { NarrowLettering, texts }
 
-with test_tabs
+with test_tabs, Lettering = NarrowLettering {}
 
 test "a home shows its figures and its readings, newest first" {
   tab = open_tab("/")

@@ -2,9 +2,10 @@ import test_tabs { BrowserTab, css }
 import ../rules/fixtures { measure }
 import ../rules/logbook { Logbook }
 import ../rules/network { Details }
-import ./pages { open_with, texts }
+import ./lettering { Lettering }
+import ./pages { NarrowLettering, open_with, texts }
 
-with test_tabs
+with test_tabs, Lettering = NarrowLettering {}
 
 // Souza's whole address is the start of Silva's.
 fn rua_das_flores() -> Logbook {

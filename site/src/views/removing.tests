@@ -5,9 +5,12 @@ import ../rules/entries { Entry, Event }
 import ../rules/fixtures { bad_outputs, days_ago, id_of, lettered_streets, measure, repair }
 import ../rules/logbook { Logbook }
 import ../rules/network { Details }
-import ./pages { choose, drop_backup, drops_to, log_reading, open_with, pick_from_menu, texts }
+import ./lettering { Lettering }
+import ./pages {
+  NarrowLettering, choose, drop_backup, drops_to, log_reading, open_with, pick_from_menu, texts,
+}
 
-with test_tabs
+with test_tabs, Lettering = NarrowLettering {}
 
 fn show(tab: BrowserTab, name: Str) { tab.click(css(".marker[aria-label^='{name}:']")) }
 

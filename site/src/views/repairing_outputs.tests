@@ -3,9 +3,12 @@ import csv
 import test_tabs { BrowserTab, css, open_tab, role }
 import ../rules/fixtures { bad_outputs, log_at }
 import ../rules/network { Details }
-import ./pages { drop_backup, log_reading, open_with, open_with_text, pick_from_menu, texts }
+import ./lettering { Lettering }
+import ./pages {
+  NarrowLettering, drop_backup, log_reading, open_with, open_with_text, pick_from_menu, texts,
+}
 
-with test_tabs
+with test_tabs, Lettering = NarrowLettering {}
 
 const picker = "Repaired at, or on the cable into"
 

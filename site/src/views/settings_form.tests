@@ -1,7 +1,8 @@
 import test_tabs { open_blank_tab, open_tab, role }
-import ./pages { fill_reading, pick_from_menu, texts }
+import ./lettering { Lettering }
+import ./pages { NarrowLettering, fill_reading, pick_from_menu, texts }
 
-with test_tabs
+with test_tabs, Lettering = NarrowLettering {}
 
 test "a higher limit leaves one faded home where there were three" {
   tab = open_tab("/")

@@ -3,9 +3,10 @@ import test_tabs
 import ../rules/fixtures { lettered_streets, measure }
 import ../rules/levels { Level }
 import ../rules/logbook { Logbook }
-import ./pages { drops_to, headlines, open_with, texts }
+import ./lettering { Lettering }
+import ./pages { NarrowLettering, drops_to, headlines, open_with, texts }
 
-with test_tabs
+with test_tabs, Lettering = NarrowLettering {}
 
 const on_hold = "Neighbors are fading beyond CTO1"
 

@@ -1,8 +1,9 @@
 import test_tabs { css, open_tab, wait }
 import ../rules/fixtures { two_streets }
-import ./pages { log_reading, open_with, texts }
+import ./lettering { Lettering }
+import ./pages { NarrowLettering, log_reading, open_with, texts }
 
-with test_tabs
+with test_tabs, Lettering = NarrowLettering {}
 
 test "an earlier day shows only what was known then" {
   tab = open_tab("/")

@@ -3,9 +3,10 @@ import test_tabs { css, open_tab, role }
 import ../rules/fixtures { log_at, two_streets, with_todays }
 import ../rules/logbook { Logbook }
 import ../rules/model { busy_world }
-import ./pages { open_with, texts }
+import ./lettering { Lettering }
+import ./pages { NarrowLettering, open_with, texts }
 
-with test_tabs
+with test_tabs, Lettering = NarrowLettering {}
 
 test "the outline has every point with its status, and marks the suspect" {
   tab = open_with(with_todays(["Davi", "Eva"], normal: ["Bia"]))
