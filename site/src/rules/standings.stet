@@ -202,6 +202,7 @@ fn standing_of(point: Point, history: [Entry], day: Date, settings: Settings) ->
     none => if readings.is_empty() { :unmeasured } else { :repaired }
   }
 
+  proof loss_is_from_the_baseline(history, settings)
   Standing {
     point,
     day,
@@ -218,6 +219,10 @@ fn standing_of(point: Point, history: [Entry], day: Date, settings: Settings) ->
     faded_since,
     doubt: doubt_in(history, settings.fade_limit),
   }
+}
+
+proof fn loss_is_from_the_baseline(history: [Entry], settings: Settings) {
+  claim if last_reading(history, settings)?.change() is some(change) { has_lost(history, -change) }
 }
 
 pub spec fn was_measured(book: Logbook, point: Point, day: Date) -> Bool {
