@@ -126,9 +126,9 @@ A separate, slow model is compared with every status, baseline, shortfall, doubt
 - That the views hand the rules the right log, day and entry, and draw what comes back. No proof says what a view draws.
 - That every point has a place on the map, that a shaded branch touches no other point's marker, and that the Read next bubble covers no point. These are tried on generated networks.
 - The choice of the next reading, the order of the findings, the figures under **Worth another look** and the losses there that have aged out, when two names count as the same, and which point a name in a form means. What a suggestion promises is checked by logging a reading on each side of each level that it gives, and that one is made when a reading could clear a cable on hold or before a finding, by logging one at each point.
-- The page's wording, the map's labels, the last day of a hold, its forms, saving, Undo, backups and two tabs at once. The tests use a simulated browser and Chromium, and no other browser has been tried.
+- The page's wording, the map's labels and their widths, the last day of a hold, its forms, saving, Undo, backups and two tabs at once. The tests use a simulated browser and Chromium, and no other browser has been tried. Most page tests fake the measuring of labels, which would otherwise move them all to Chromium.
 
-With 534 points and 8,000 readings, saving one more took about a quarter of a second in desktop Chromium, and the log took 0.8 MB of the browser's roughly 5 MB. With 2,144 points and 21,000 readings, which take 2.3 MB, an Undo or Redo took under a second with few faults, about 1.3 seconds with half the streets blamed, and about 2 seconds with 900 findings. Removing a box from a network of that size, with few faults, took just over a second.
+With 534 points and 8,000 readings, saving one more took about a quarter of a second in desktop Chromium, and the log took 0.8 MB of the browser's roughly 5 MB. With 2,144 points and 21,000 readings, which take 2.3 MB, an Undo or Redo took under a second with few faults, about 1.3 seconds with half the streets blamed, about 2 seconds with 900 findings, and 2.5 with some 250 points in doubt as well. Removing a box from a network of that size, with few faults, took just over a second.
 
 ## Stet's parts
 
