@@ -1,6 +1,6 @@
 import test_tabs { css, open_tab, role }
 import ./rules/fixtures { two_streets }
-import ./views/pages { open_with, pick_from_menu, texts }
+import ./views/pages { open_with, pick, pick_from_menu, texts }
 
 with test_tabs
 
@@ -52,7 +52,7 @@ test "the help explains slipping and outputs, and fits a phone" {
 test "every view fits a phone" {
   tab = open_tab("/")
   tab.resize(360, 740)
-  tab.click("CTO Buritis: Normal")
+  pick(tab, "CTO Buritis: Normal")
   expect texts(tab, "#point-panel h2") == ["CTO Buritis"]
   expect 0.0 <= tab.bounding_box(css("#point-panel h2")).y < 700.0
   for name in ["Outline", "Log", "Map"] {

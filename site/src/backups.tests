@@ -2,20 +2,18 @@ import json
 import test_tabs { css, open_tab }
 import ./rules/fixtures { with_todays }
 import ./views/lettering { Lettering }
-import ./views/pages { NarrowLettering, drop_backup, log_reading, open_with, pick_from_menu, texts }
+import ./views/pages {
+  NarrowLettering, drop_backup, headlines, log_reading, open_with, pick, pick_from_menu,
+  restore_backup, restore_in_another_browser, save_as, texts,
+}
 
 with test_tabs, Lettering = NarrowLettering {}
 
 test "a backup takes the log to another device" {
   laptop = open_tab("/")
   log_reading(laptop, "Lima", "25")
-  pick_from_menu(laptop, "Back up or restore")
-  laptop.click("Download a backup")
-
-  phone = open_tab("/", browser: "phone")
-  drop_backup(phone, laptop.downloads()[0].body)
-  phone.click("Restore")
-  expect texts(phone, ".finding h3")[0] == "Suspect the cable into CEO Matriz"
+  phone = restore_in_another_browser(laptop)
+  expect headlines(phone)[0] == "Suspect the cable into CEO Matriz"
   pick_from_menu(phone, "Load the example")
   phone.click("Load it")
   expect phone.is_visible("Lima: Baseline only")
@@ -54,8 +52,7 @@ test "a saved log that's damaged is reported, and can be rescued" {
 test "a backup can be restored over a damaged log" {
   tab = open_tab("/")
   tab.store(:unsent, "fiber-log", "half a log")
-  drop_backup(tab, json.encode(with_todays(["Ana"])))
-  tab.click("Restore")
+  restore_backup(tab, json.encode(with_todays(["Ana"])))
   tab.reload()
   expect tab.is_visible("Ana: Faded") and tab.stored(:unsent, "fiber-log.unread") == "half a log"
 }
@@ -65,9 +62,8 @@ test "undoing a swap of logbooks doesn't select the point that had the same id" 
   pick_from_menu(tab, "Start an empty network")
   tab.click("Start empty")
   tab.click("Add the first box")
-  tab.type("Name", "First")
-  tab.click("Save")
-  tab.click("First: Never measured")
+  save_as(tab, "First")
+  pick(tab, "First: Never measured")
   for _ in 0..2 { tab.click("Undo") }
   expect tab.is_visible("Rocha: Faded") and texts(tab, "#point-panel h2").is_empty()
 }

@@ -3,14 +3,15 @@ import test_tabs { open_tab, wait }
 import ./rules/fixtures { measure, two_streets, with_baselines, with_todays }
 import ./views/lettering { Lettering }
 import ./views/pages {
-  NarrowLettering, log_reading, open_with, open_with_text, pick_from_menu, texts,
+  NarrowLettering, download_backup, fill_reading, log_reading, open_with, open_with_text, pick,
+  pick_from_menu, texts,
 }
 
 with test_tabs, Lettering = NarrowLettering {}
 
 test "an erased reading stops counting, until Undo brings it back" {
   tab = open_tab("/")
-  tab.click("Rocha: Faded")
+  pick(tab, "Rocha: Faded")
   tab.click("Erase the reading at Rocha of Feb 23, 2027")
   expect tab.is_visible("Rocha: No recent reading")
   tab.click("Undo")
@@ -21,7 +22,7 @@ test "an erased reading stops counting, until Undo brings it back" {
 
 test "two tabs keep each other's readings, and neither can undo the other's" {
   (first, second) = (open_tab("/"), open_tab("/"))
-  pages.fill_reading(second, "Cardoso", "25")
+  fill_reading(second, "Cardoso", "25")
   log_reading(first, "Lima", "25")
   second.click("Save")
   expect first.is_visible("Lima: Faded") and first.is_visible("Cardoso: Faded")
@@ -91,7 +92,7 @@ test "Erase takes the right reading from a saved log in which two share an id" {
   tab = open_with_text(
     json.encode(with_todays(["Ana"])).replace(`"id":9,"point"`, `"id":1,"point"`)
   )
-  tab.click("Ana: Faded")
+  pick(tab, "Ana: Faded")
   tab.click("Erase the reading at Ana of Mar 1, 2027")
   expect tab.is_visible("Ana: No recent reading") and tab.is_visible("Trunk: No recent reading")
 }
@@ -112,11 +113,9 @@ test "whatever ids were saved, each entry stays itself, and the log can be backe
 
   name = visited[erased - 1]
   tab = open_with_text(text)
-  tab.click("{name}: Baseline only")
+  pick(tab, "{name}: Baseline only")
   tab.click("Erase the reading at {name} of Mar 1, 2027")
   expect texts(tab, ".marker.baseline_only .name") == visited.filter(other => other != name)
 
-  pick_from_menu(tab, "Back up or restore")
-  tab.click("Download a backup")
-  expect json.try_decode<Logbook>(tab.downloads()[0].text())?.has_distinct_ids() == true
+  expect json.try_decode<Logbook>(download_backup(tab))?.has_distinct_ids() == true
 }

@@ -3,7 +3,7 @@ import ../rules/fixtures { measure, repair, two_streets, with_baselines }
 import ../rules/levels { Level }
 import ../rules/logbook { FadeLimit }
 import ./lettering { Lettering }
-import ./pages { NarrowLettering, open_with, texts }
+import ./pages { NarrowLettering, open_with, pick, texts }
 
 with test_tabs, Lettering = NarrowLettering {}
 
@@ -34,7 +34,7 @@ test "a point's line breaks at a repair, and its limit follows the new baseline"
   measure(edit book, "Eva", 40, -21)
   measure(edit book, "Eva", 0, -22)
   tab = open_with(book)
-  tab.click("Eva: Normal")
+  pick(tab, "Eva: Normal")
   expect drawn(tab, ".chart polyline:first-of-type", "points") == "30,10 154,128"
   expect drawn(tab, ".chart polyline:last-of-type", "points") == "216,39.5 340,69"
   expect drawn(tab, ".chart .repair", "x1") == "185"
@@ -46,7 +46,7 @@ test "a home that was dark on its first visit has a chart" {
   var book = two_streets()
   measure(edit book, "Ana", 5, -70)
   tab = open_with(book)
-  tab.click("Ana: Baseline only")
+  pick(tab, "Ana: Baseline only")
   expect texts(tab, ".chart .tick") == ["−70", "−71", "−72"]
   expect drawn(tab, ".limit", "y1") == "128"
 }
@@ -59,7 +59,7 @@ test "the limit is drawn below the baseline, for any level and any setting" (
   book.settings.fade_limit = fade_limit
   measure(edit book, "Ana", 5, level)
   tab = open_with(book)
-  tab.click("Ana: Baseline only")
+  pick(tab, "Ana: Baseline only")
   expect drawn(tab, ".chart .dot", "cy")?.to_float() is some(baseline)
     and drawn(tab, ".limit", "y1")?.to_float() is some(limit)
     and 10.0 <= baseline < limit <= 128.0

@@ -3,7 +3,7 @@ import test_tabs { BrowserTab, css }
 import ../rules/fixtures { id_of, lettered_streets, measure, repair }
 import ../rules/logbook { Logbook }
 import ./lettering { Lettering }
-import ./pages { NarrowLettering, headlines, open_with, texts }
+import ./pages { NarrowLettering, drops_to, headlines, headlines_for, open_with, texts }
 
 with test_tabs, Lettering = NarrowLettering {}
 
@@ -22,21 +22,21 @@ fn normal_before_the_fading() -> Logbook {
 
 test "a normal reading from before the fading puts the street on hold" {
   book = normal_before_the_fading()
-  expect headlines(book) == ["Neighbors are fading beyond CTO1"]
+  expect headlines_for(book) == ["Neighbors are fading beyond CTO1"]
   expect looks(book) == ["cable possible", "cable possible"]
 }
 
 test "reading that home again clears the street if it's still normal" {
   var book = normal_before_the_fading()
   measure(edit book, "D", 0, -20)
-  expect headlines(book) == ["A", "B", "C"].map(name => "Suspect the drop to {name}")
+  expect headlines_for(book) == drops_to(["A", "B", "C"])
   expect looks(book) == ["cable clear", "cable clear"]
 }
 
 test "the street stays on hold if that home has faded too" {
   var book = normal_before_the_fading()
   measure(edit book, "D", 0, -26)
-  expect headlines(book) == ["Neighbors are fading beyond CTO1"]
+  expect headlines_for(book) == ["Neighbors are fading beyond CTO1"]
 }
 
 fn normal_after_a_failed_repair() -> Logbook {
@@ -52,7 +52,7 @@ test "a home whose repair failed reads normal, and doesn't clear its street" {
   tab = open_with(normal_after_a_failed_repair())
   expect tab.is_visible("A: Normal")
   expect texts(tab, ".loose-ends p") == ["A is still 5.0 dB below its best from before the repair."]
-  expect texts(tab, ".finding h3") == ["Neighbors are fading beyond CTO1"]
+  expect headlines(tab) == ["Neighbors are fading beyond CTO1"]
 }
 
 // A and B faded ten days ago.
@@ -64,8 +64,8 @@ fn newcomer(days: Int) -> Logbook {
 }
 
 test "a new home clears its street only if it was first read before the fading" {
-  expect headlines(newcomer(10)) == ["Neighbors are fading beyond CTO1"]
-  expect headlines(newcomer(11)) == ["Suspect the drop to A", "Suspect the drop to B"]
+  expect headlines_for(newcomer(10)) == ["Neighbors are fading beyond CTO1"]
+  expect headlines_for(newcomer(11)) == ["Suspect the drop to A", "Suspect the drop to B"]
 }
 
 fn normal_between_two_fades() -> Logbook {
@@ -78,7 +78,7 @@ fn normal_between_two_fades() -> Logbook {
 
 test "a cable can be cleared for one home and not for another" {
   book = normal_between_two_fades()
-  expect headlines(book) == ["Suspect the drop to A", "Suspect the drop to E"]
+  expect headlines_for(book) == ["Suspect the drop to A", "Suspect the drop to E"]
   expect looks(book) == ["cable possible", "cable clear"]
 }
 
@@ -86,9 +86,9 @@ test "a faded box is doubted only by a home that has read normal since" {
   var book = lettered_streets()
   measure(edit book, "A", 3, -20)
   measure(edit book, "CTO1", 0, -25)
-  expect headlines(book) == ["Only CTO1 has faded"]
+  expect headlines_for(book) == ["Only CTO1 has faded"]
   measure(edit book, "A", 0, -20)
-  expect headlines(book) == ["CTO1 has faded, but light gets past it"]
+  expect headlines_for(book) == ["CTO1 has faded, but light gets past it"]
 }
 
 test "a box can be in conflict while its cable is on hold for homes that faded later" {
@@ -96,7 +96,7 @@ test "a box can be in conflict while its cable is on hold for homes that faded l
   measure(edit book, "CTO1", 10, -25)
   measure(edit book, "D", 5, -20)
   for name in ["A", "B"] { measure(edit book, name, 1, -25) }
-  expect headlines(book)
+  expect headlines_for(book)
     == ["Neighbors are fading beyond CTO1", "CTO1 has faded, but light gets past it"]
 }
 
@@ -151,13 +151,13 @@ test "a card doesn't say that a point is alone if a neighbor faded earlier" {
   ]
   repair(edit book, "B", 0)
   measure(edit book, "CTO1", 0, -25)
-  expect headlines(book) == ["CTO1 has faded on its own", "Suspect the drop to A"]
+  expect headlines_for(book) == ["CTO1 has faded on its own", "Suspect the drop to A"]
 }
 
 test "a card for several points has the cables beyond its own that aren't ruled out" {
   var book = normal_before_the_fading()
   measure(edit book, "E", 1, -26)
-  expect headlines(book) == ["Neighbors are fading beyond CEO"]
+  expect headlines_for(book) == ["Neighbors are fading beyond CEO"]
   expect texts(open_with(book), ".further") == [
     "Not ruled out beyond it: the cable into CTO1, the cable into CTO2, and the drops to A, B, C, and E.",
   ]

@@ -4,11 +4,9 @@ import ../rules/fixtures { lettered_streets, log_at, measure, repair }
 import ../rules/levels { Level }
 import ../rules/logbook { Logbook }
 import ./lettering { Lettering }
-import ./pages { NarrowLettering, drops_to, log_reading, open_with, texts }
+import ./pages { NarrowLettering, drops_to, headlines, log_reading, open_with, pick, texts }
 
 with test_tabs, Lettering = NarrowLettering {}
-
-fn findings(tab: BrowserTab) -> List<Text> { texts(tab, ".finding h3") }
 
 fn listed(tab: BrowserTab) -> List<Text> { texts(tab, ".loose-ends p") }
 
@@ -32,16 +30,16 @@ fn with_a_typo() -> Logbook {
 
 test "a mistyped reading still moves the blame, but each card that rests on it says so" {
   tab = open_with(with_a_typo())
-  expect tab.is_visible("C: Normal") and findings(tab) == drops_to(["A", "B"])
+  expect tab.is_visible("C: Normal") and headlines(tab) == drops_to(["A", "B"])
   expect on_cards(tab) == [doubt_at_c, doubt_at_c]
   expect listed(tab) == [line_for("C", "−2.4", "Feb 28, 2027", "17.6")]
 
   tab.type("Day shown", "-2")
   expect is_free_of_doubt(tab)
   tab.type("Day shown", "0")
-  tab.click("C: Normal")
+  pick(tab, "C: Normal")
   tab.click("Erase the reading at C of Feb 28, 2027")
-  expect findings(tab) == ["Suspect the cable into CTO1"] and is_free_of_doubt(tab)
+  expect headlines(tab) == ["Suspect the cable into CTO1"] and is_free_of_doubt(tab)
 }
 
 test "a good reading after the typo looks faded, and the doubt stays" {
@@ -49,7 +47,7 @@ test "a good reading after the typo looks faded, and the doubt stays" {
   log_reading(tab, "C", "20")
   expect texts(tab, ".marker[aria-label='C: Faded'] .change") == ["−17.6 dB"]
   expect listed(tab) == [line_for("C", "−2.4", "Feb 28, 2027", "17.6")]
-  expect findings(tab) == ["Neighbors are fading beyond CTO1"] and on_cards(tab) == [doubt_at_c]
+  expect headlines(tab) == ["Neighbors are fading beyond CTO1"] and on_cards(tab) == [doubt_at_c]
 }
 
 test "a normal reading on a later day ends the doubt, and so does a repair" {
@@ -126,7 +124,7 @@ test "a card warns of a point however it names it" {
   }
 
   tab = open_with(book)
-  expect findings(tab)[0] == headline
+  expect headlines(tab)[0] == headline
   expect texts(tab, ":nth-child(1 of .finding) .doubt") == ["A reading at {name} is in doubt."]
 }
 
@@ -134,6 +132,6 @@ test "a card that doesn't name the point says nothing of it" {
   var book = with_a_typo()
   measure(edit book, "D", 0, -20)
   tab = open_with(book)
-  expect findings(tab) == drops_to(["A", "B"]) and on_cards(tab).is_empty()
+  expect headlines(tab) == drops_to(["A", "B"]) and on_cards(tab).is_empty()
   expect listed(tab) == [line_for("C", "−2.4", "Feb 28, 2027", "17.6")]
 }

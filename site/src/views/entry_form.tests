@@ -2,7 +2,9 @@ import json
 import test_tabs { BrowserTab, css, open_blank_tab, open_tab }
 import ../rules/fixtures { days_ago, log_at, measure, with_baselines }
 import ./lettering { Lettering }
-import ./pages { NarrowLettering, fill_reading, log_reading, open_with, open_with_text, texts }
+import ./pages {
+  NarrowLettering, fill_reading, headlines, log_reading, open_with, open_with_text, pick, texts,
+}
 
 with test_tabs, Lettering = NarrowLettering {}
 
@@ -41,7 +43,7 @@ test "a repair says which points it resets, and resets just those" {
   expect texts(tab, ".marker.repaired .name")
     == ["CTO Ipês", "Almeida", "Barbosa", "Cardoso", "Duarte"]
   expect texts(tab, ".marker.normal .change") == normal_before
-  expect texts(tab, ".finding h3") == ["Suspect the drop to Rocha"]
+  expect headlines(tab) == ["Suspect the drop to Rocha"]
 }
 
 test "a reading that's logged late is judged as of its own day" {
@@ -103,7 +105,7 @@ test "the form starts at the time on the technician's own clock" {
 
 test "a reading in the same minute as a repair comes after it" {
   tab = open_tab("/")
-  tab.click("Rocha: Faded")
+  pick(tab, "Rocha: Faded")
   tab.click("Log a repair here")
   tab.type("Note", "New connector")
   tab.click("Save")

@@ -1,14 +1,13 @@
 import test_tabs { open_tab }
 import ../rules/fixtures { measure, with_todays }
 import ./lettering { Lettering }
-import ./pages { NarrowLettering, open_with, texts }
+import ./pages { NarrowLettering, headlines, open_with, texts }
 
 with test_tabs, Lettering = NarrowLettering {}
 
 test "the example has a shared cable and a household, each with its evidence" {
   tab = open_tab("/")
-  expect texts(tab, ".finding h3")
-    == ["Suspect the cable into CTO Ipês", "Suspect the drop to Rocha"]
+  expect headlines(tab) == ["Suspect the cable into CTO Ipês", "Suspect the drop to Rocha"]
   expect texts(tab, ".evidence") == [
     "3 points beyond it have faded, and no recent reading beyond it is normal. Not ruled out: the cable into CEO Matriz.",
     "Nunes read normal on Feb 23, which clears the cable into CTO Pitangas.",
@@ -40,9 +39,9 @@ test "a cable that's on hold names the reading that holds it, and isn't drawn as
 
 test "a faded box is reported without blame" {
   alone = open_with(with_todays(["East"]))
-  expect texts(alone, ".finding h3") == ["Only East has faded"]
+  expect headlines(alone) == ["Only East has faded"]
   doubted = open_with(with_todays(["East"], normal: ["Ana"]))
-  expect texts(doubted, ".finding h3") == ["East has faded, but light gets past it"]
+  expect headlines(doubted) == ["East has faded, but light gets past it"]
 }
 
 test "with no findings, the page says how much is unknown" {

@@ -3,7 +3,7 @@ import ../drawing/map_layout { Area, bubble_area, marker_area }
 import ../rules/fixtures { lettered_streets, measure, remove_named, two_streets, with_todays }
 import ../rules/logbook { Logbook }
 import ../rules/network { Details }
-import ./pages { choose, open_with, texts }
+import ./pages { correct, open_with, texts }
 
 with test_tabs
 
@@ -201,11 +201,10 @@ test "a label of any length is as wide as its letters, or else as its marker" {
 
 test "a label is fitted again when its point is renamed" {
   tab = open_with(one_street(["Ana"]))
-  tab.click("Ana: Never measured")
-  for (name, is_squeezed) in [("WWWWWWWWW1", true), ("W          1", false)] {
-    choose(tab, "Edit or move")
-    tab.type("Name", name)
-    tab.click("Save")
+  for (was, name, is_squeezed) in [
+    ("Ana", "WWWWWWWWW1", true), ("WWWWWWWWW1", "W          1", false),
+  ] {
+    correct(tab, "{was}: Never measured", "Name", name)
     expect (label_widths(tab)[0] > 40.0) == is_squeezed and label_widths(tab)[0] < 84.0
   }
 }

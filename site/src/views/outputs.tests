@@ -3,7 +3,7 @@ import test_tabs { css }
 import ../rules/fixtures { bad_outputs, lettered_streets, measure }
 import ../rules/logbook { Logbook }
 import ./lettering { Lettering }
-import ./pages { NarrowLettering, drops_to, headlines, open_with, texts }
+import ./pages { NarrowLettering, drops_to, headlines, headlines_for, open_with, texts }
 
 with test_tabs, Lettering = NarrowLettering {}
 
@@ -33,7 +33,7 @@ fn with_a_normal_home(days: Int) -> Logbook {
 
 test "a normal home clears the outputs, which then play no part" {
   tab = open_with(with_a_normal_home(1))
-  expect texts(tab, ".finding h3") == drops_to(["A", "B", "C"])
+  expect headlines(tab) == drops_to(["A", "B", "C"])
   expect not tab.has_text(css("main"), "outputs")
 }
 
@@ -64,7 +64,7 @@ fn one_home_and_its_box() -> Logbook {
 
 test "one faded home is still the suspect, and a neighbor can settle the outputs" {
   tab = open_with(one_home_and_its_box())
-  expect texts(tab, ".finding h3") == drops_to(["A"])
+  expect headlines(tab) == drops_to(["A"])
   expect texts(tab, ".evidence") == [
     "CTO1 read normal on Feb 19, which clears the cable into CTO1. Not ruled out: the outputs of CTO1.",
   ]
@@ -77,11 +77,11 @@ test "a second home moves the blame to them, from its own day on" {
   var book = one_home_and_its_box()
   measure(edit book, "B", 0, -24)
   tab = open_with(book)
-  expect texts(tab, ".finding h3") == [blamed]
+  expect headlines(tab) == [blamed]
   expect texts(tab, ".evidence")[0]
     .ends_with("Not ruled out: the cable into CEO and the cable into CTO1.")
   tab.type("Day shown", "-1")
-  expect texts(tab, ".finding h3") == drops_to(["A"])
+  expect headlines(tab) == drops_to(["A"])
 }
 
 test "a neighbor that has slipped puts them on hold" {
@@ -89,7 +89,7 @@ test "a neighbor that has slipped puts them on hold" {
   measure(edit book, "A", 0, -23)
   measure(edit book, "B", 0, -21.5)
   tab = open_with(book)
-  expect texts(tab, ".finding h3") == ["Neighbors are fading beyond the outputs of CTO1"]
+  expect headlines(tab) == ["Neighbors are fading beyond the outputs of CTO1"]
   expect texts(tab, ".slipped") == ["Normal, but slipped: B by 1.5 dB."]
 }
 
@@ -98,8 +98,8 @@ test "a trunk's outputs are blamed for two streets, and lose a tie to the cable 
   measure(edit book, "CEO", 1, -20)
   for name in ["A", "B"] { measure(edit book, name, 1, -24) }
   tab = open_with(book)
-  expect texts(tab, ".finding h3") == ["Suspect the cable into CTO1"]
+  expect headlines(tab) == ["Suspect the cable into CTO1"]
   expect texts(tab, ".evidence")[0].ends_with("Not ruled out: the outputs of CEO.")
   for name in ["E", "F"] { measure(edit book, name, 1, -24) }
-  expect headlines(book) == ["Suspect the outputs of CEO"]
+  expect headlines_for(book) == ["Suspect the outputs of CEO"]
 }

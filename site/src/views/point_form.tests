@@ -1,14 +1,12 @@
 import test_tabs { BrowserTab, open_tab }
 import ../rules/fixtures { with_todays }
 import ./lettering { Lettering }
-import ./pages { NarrowLettering, choose, fill_reading, log_reading, open_with, texts }
+import ./pages {
+  NarrowLettering, add_box, add_home, ask_to_remove, begin_correcting, correct, fill_reading,
+  headlines, log_reading, open_with, remove, save_as, texts,
+}
 
 with test_tabs, Lettering = NarrowLettering {}
-
-fn save_as(tab: BrowserTab, name: Str) {
-  tab.type("Name", name)
-  tab.click("Save")
-}
 
 test "a technician draws a network from nothing, and finds a fading cable in it" {
   tab = open_tab("/")
@@ -17,20 +15,18 @@ test "a technician draws a network from nothing, and finds a fading cable in it"
   expect tab.is_disabled("Log reading") and not tab.is_visible("Start my own network")
   tab.click("Add the first box")
   save_as(tab, "CTO 1")
-  tab.click("CTO 1: Never measured")
   for name in ["Silva", "Silvana"] {
-    tab.click("Add home")
-    save_as(tab, name)
+    add_home(tab, "CTO 1: Never measured", name)
     fill_reading(tab, name, "20")
     tab.type("Date", "2027-01-01")
     tab.click("Save")
   }
 
   log_reading(tab, "Silva", "23")
-  expect texts(tab, ".finding h3") == ["Suspect the drop to Silva"]
+  expect headlines(tab) == ["Suspect the drop to Silva"]
   log_reading(tab, "Silvana", "23")
   tab.reload()
-  expect texts(tab, ".finding h3") == ["Suspect the cable into CTO 1"]
+  expect headlines(tab) == ["Suspect the cable into CTO 1"]
 }
 
 test "declining to start afresh keeps everything" {
@@ -42,8 +38,7 @@ test "declining to start afresh keeps everything" {
 
 test "a name can't be blank or taken" {
   tab = open_tab("/")
-  tab.click("Rocha: Faded")
-  choose(tab, "Edit or move")
+  begin_correcting(tab, "Rocha: Faded")
   save_as(tab, "  ")
   expect texts(tab, "dialog [role=alert]") == ["Give it a name."]
   save_as(tab, "GONCALVES")
@@ -54,39 +49,32 @@ test "a name can't be blank or taken" {
 
 test "a home that was drawn on the wrong box takes its evidence with it" {
   tab = open_tab("/")
-  tab.click("Rocha: Faded")
-  choose(tab, "Edit or move")
-  tab.type("Fed by", "CTO Jatobá")
-  tab.click("Save")
-  expect texts(tab, ".finding h3") == ["Suspect the cable into CEO Matriz"]
+  correct(tab, "Rocha: Faded", "Fed by", "CTO Jatobá")
+  expect headlines(tab) == ["Suspect the cable into CEO Matriz"]
 }
 
 test "a home can be removed and brought back" {
   tab = open_tab("/")
-  tab.click("Rocha: Faded")
-  choose(tab, "Remove")
+  ask_to_remove(tab, "Rocha: Faded")
   expect tab.is_visible("This also erases 5 entries from the log.")
   tab.click("Remove")
-  expect texts(tab, ".finding h3, #point-panel") == ["Suspect the cable into CTO Ipês"]
+  expect headlines(tab) == ["Suspect the cable into CTO Ipês"]
+  expect texts(tab, "#point-panel").is_empty()
   tab.click("Undo")
   expect tab.is_visible("Rocha: Faded")
 }
 
 test "a point that another tab removes can't be saved over" {
   (first, second) = (open_tab("/"), open_tab("/"))
-  for tab in [first, second] { tab.click("Rocha: Faded") }
-  choose(first, "Edit or move")
-  choose(second, "Remove")
-  second.click("Remove")
+  begin_correcting(first, "Rocha: Faded")
+  remove(second, "Rocha: Faded")
   save_as(first, "Rochas")
   expect first.is_visible("That point, or the box that feeds it, has been removed.")
 }
 
 test "a box is added beyond another, and its exact name is found before longer ones" {
   tab = open_tab("/")
-  tab.click("CTO Cajueiro: Normal")
-  choose(tab, "Add a box beyond it")
-  save_as(tab, "Caju")
+  add_box(tab, "CTO Cajueiro: Normal", "Caju")
   tab.type("Find a home or box", "caju")
   tab.press("enter")
   expect texts(tab, ".whereabouts") == ["Junction box · fed by CTO Cajueiro"]
@@ -94,10 +82,7 @@ test "a box is added beyond another, and its exact name is found before longer o
 
 test "a form that was left open doesn't take back another tab's move" {
   (first, second) = (open_tab("/"), open_tab("/"))
-  for tab in [first, second] {
-    tab.click("Rocha: Faded")
-    choose(tab, "Edit or move")
-  }
+  for tab in [first, second] { begin_correcting(tab, "Rocha: Faded") }
 
   second.type("Fed by", "CTO Jatobá")
   second.click("Save")
@@ -109,8 +94,7 @@ test "a form that was left open doesn't take back another tab's move" {
 
 test "agreeing to remove a home doesn't remove the one that has its id in another logbook" {
   first = open_tab("/")
-  first.click("Almeida: Faded")
-  choose(first, "Remove")
+  ask_to_remove(first, "Almeida: Faded")
   second = open_with(with_todays(["Ana"]))
   first.click("Remove")
   expect second.is_visible("Ana: Faded")

@@ -1,12 +1,12 @@
 import test_tabs { open_tab }
 import ./lettering { Lettering }
-import ./pages { NarrowLettering, texts }
+import ./pages { NarrowLettering, pick, texts }
 
 with test_tabs, Lettering = NarrowLettering {}
 
 test "a home shows its figures and its readings, newest first" {
   tab = open_tab("/")
-  tab.click("Barbosa: Faded")
+  pick(tab, "Barbosa: Faded")
   expect texts(tab, ".whereabouts") == ["Rua dos Ipês, 30 · fed by CTO Ipês"]
   expect texts(tab, ".figures dd") == ["−23.1 dBm", "−20.1 dBm", "−3.0 dB"]
   expect texts(tab, ".history .level") == ["−23.1 dBm", "−21.4 dBm", "−20.2 dBm", "−20.1 dBm"]
@@ -24,7 +24,7 @@ test "a repair upstream is in a home's history, and its baseline starts again th
 
 test "a home that was never measured has no figures, and leads to its box" {
   tab = open_tab("/")
-  tab.click("Esteves: Never measured")
+  pick(tab, "Esteves: Never measured")
   expect texts(tab, "#point-panel :is(.figures, .chart)").is_empty()
   tab.click("CTO Ipês")
   expect texts(tab, "#point-panel h2") == ["CTO Ipês"]

@@ -3,7 +3,7 @@ import ../rules/fixtures { measure }
 import ../rules/logbook { Logbook }
 import ../rules/network { Details }
 import ./lettering { Lettering }
-import ./pages { NarrowLettering, open_with, texts }
+import ./pages { NarrowLettering, headlines, open_with, texts }
 
 with test_tabs, Lettering = NarrowLettering {}
 
@@ -33,7 +33,7 @@ test "a reading goes to the home whose exact address was typed" {
   tab.type("Level in dBm", "24")
   tab.press("enter")
   expect texts(tab, ".marker.faded .name") == ["Souza"]
-  expect texts(tab, ".finding h3") == ["Suspect the drop to Souza"]
+  expect headlines(tab) == ["Suspect the drop to Souza"]
 }
 
 test "each field offers an exact name, then an exact address, then the rest as they were added" {

@@ -7,26 +7,13 @@ import ../rules/logbook { Logbook }
 import ../rules/network { Details }
 import ./lettering { Lettering }
 import ./pages {
-  NarrowLettering, choose, drop_backup, drops_to, log_reading, open_with, pick_from_menu, texts,
+  NarrowLettering, add_box, add_home, ask_to_remove, begin_correcting, correct, drops_to, headlines,
+  log_reading, open_with, pick, remove, restore_backup, restore_in_another_browser, texts,
 }
 
 with test_tabs, Lettering = NarrowLettering {}
 
-fn show(tab: BrowserTab, name: Str) { tab.click(css(".marker[aria-label^='{name}:']")) }
-
-fn ask_to_remove(tab: BrowserTab, name: Str) {
-  show(tab, name)
-  choose(tab, "Remove")
-}
-
-fn remove(tab: BrowserTab, name: Str) {
-  ask_to_remove(tab, name)
-  tab.click("Remove")
-}
-
 fn question(tab: BrowserTab) -> Text { texts(tab, "dialog p").join(" ") }
-
-fn findings(tab: BrowserTab) -> List<Text> { texts(tab, ".finding h3") }
 
 // The outline, with a dash before a name for each box on the way to it.
 fn outline(tab: BrowserTab) -> Text {
@@ -69,20 +56,17 @@ test "a box's homes get its feeder once that's agreed to, and its name is free a
   remove(tab, "CTO1")
   expect outline(tab) == without_cto1 and logged_at(tab) == "A B C CEO CTO2 D E F"
 
-  show(tab, "CEO")
-  choose(tab, "Add a box beyond it")
-  tab.type("Name", "CTO1")
-  tab.click("Save")
+  add_box(tab, "CEO", "CTO1")
   expect outline(tab) == "{without_cto1} -CTO1" and tab.is_visible("CTO1: Never measured")
 }
 
 test "the blame moves to the feeder's cable, on earlier days too" {
   tab = open_with(with_yesterdays(["A", "B"]))
-  expect findings(tab) == ["Suspect the cable into CTO1"]
+  expect headlines(tab) == ["Suspect the cable into CTO1"]
   remove(tab, "CTO1")
   for day in ["0", "-1"] {
     tab.type("Day shown", day)
-    expect findings(tab) == [into_ceo] and not texts(tab, ".marker .name").has("CTO1")
+    expect headlines(tab) == [into_ceo] and not texts(tab, ".marker .name").has("CTO1")
     expect texts(tab, ".marker.faded :is(.name, .change)") == ["A", "−4.0 dB", "B", "−4.0 dB"]
   }
 }
@@ -90,22 +74,22 @@ test "the blame moves to the feeder's cable, on earlier days too" {
 test "a normal home on the next street then clears that cable" {
   tab = open_with(with_yesterdays(["A", "B"], normal: ["E"]))
   remove(tab, "CTO1")
-  expect findings(tab) == drops_to(["A", "B"])
+  expect headlines(tab) == drops_to(["A", "B"])
 }
 
 test "without the trunk, the head end feeds each street" {
   tab = open_with(with_yesterdays(["A", "B", "E", "F"]))
-  expect findings(tab) == [into_ceo]
+  expect headlines(tab) == [into_ceo]
   ask_to_remove(tab, "CEO")
   expect question(tab)
     == "CTO1 and CTO2 will be fed by the head end. This also erases 1 entry from the log."
   tab.click("Remove")
   expect outline(tab) == "CTO1 -A -B -C -D CTO2 -E -F"
-  expect findings(tab) == ["Suspect the cable into CTO1", "Suspect the cable into CTO2"]
+  expect headlines(tab) == ["Suspect the cable into CTO1", "Suspect the cable into CTO2"]
 }
 
 fn expect_removed(tab: BrowserTab) {
-  expect findings(tab) == [into_ceo] and outline(tab) == without_cto1
+  expect headlines(tab) == [into_ceo] and outline(tab) == without_cto1
   expect logged_at(tab) == "A A B B C C CEO CTO2 D D E F"
 }
 
@@ -116,18 +100,14 @@ test "one Undo brings it all back, and a removal outlasts Redo, a reload and a b
   tab.click("Remove")
   expect_removed(tab)
   tab.click("Undo")
-  expect findings(tab) == ["Suspect the outputs of CTO1"] and outline(tab) == with_cto1
+  expect headlines(tab) == ["Suspect the outputs of CTO1"] and outline(tab) == with_cto1
   expect logged_at(tab) == "A A B B C C CEO CTO1 CTO1 CTO2 D D E F" and tab.is_disabled("Undo")
   tab.click("Redo")
   expect_removed(tab)
   tab.reload()
   expect_removed(tab)
 
-  pick_from_menu(tab, "Back up or restore")
-  tab.click("Download a backup")
-  phone = open_tab("/", browser: "phone")
-  drop_backup(phone, tab.downloads()[0].body)
-  phone.click("Restore")
+  phone = restore_in_another_browser(tab)
   expect_removed(phone)
 }
 
@@ -153,7 +133,7 @@ test "a repair at the box still sets its homes' baselines, and no others" {
   tab.click("Remove")
   expect tab.is_visible("A: Normal") and tab.is_visible("E: Faded")
   expect texts(tab, ".marker.repaired .name") == ["B", "C", "D"]
-  show(tab, "A")
+  pick(tab, "A")
   expect texts(tab, ".history .note") == ["New splitter (Logged at {place}, since removed.)"]
   tab.click("Erase the repair at A of Jan 10, 2027")
   expect tab.is_visible("A: Faded") and tab.is_visible("B: Not read since repair")
@@ -180,20 +160,6 @@ test "a long list of homes is shortened" {
   tab = open_with(book)
   ask_to_remove(tab, "Box")
   expect question(tab) == "1, 2, 3, 4, 5, 6, 7, 8, and 3 more will be fed by the head end."
-}
-
-fn add_home(tab: BrowserTab, box: Str, name: Str) {
-  show(tab, box)
-  tab.click("Add home")
-  tab.type("Name", name)
-  tab.click("Save")
-}
-
-fn correct(tab: BrowserTab, name: Str, field: Str, value: Str) {
-  show(tab, name)
-  choose(tab, "Edit or move")
-  tab.type(field, value)
-  tab.click("Save")
 }
 
 type Meanwhile = add_a_home | move_one_away | swap_one | rename_it | remove_its_feeder | remove_it
@@ -246,8 +212,7 @@ test "nothing is removed if another tab has changed or replaced a point that the
         backup = backup.replace("\"{was}\"", "\"{now}\"")
       }
 
-      drop_backup(other, backup)
-      other.click("Restore")
+      restore_backup(other, backup)
     }
   }
 
@@ -296,7 +261,7 @@ test "a repair that another tab logs at the box meanwhile is kept, and a reading
   other = open_tab("/")
   ask_to_remove(tab, "CTO1")
   log_reading(other, "CTO1", "20")
-  show(other, "CTO1")
+  pick(other, "CTO1")
   other.click("Log a repair here")
   other.click("Save")
   tab.click("Remove")
@@ -306,8 +271,7 @@ test "a repair that another tab logs at the box meanwhile is kept, and a reading
 
 test "a form that's open beyond a removed box has to be begun again" {
   tab = open_with(lettered_streets())
-  show(tab, "A")
-  choose(tab, "Edit or move")
+  begin_correcting(tab, "A")
   remove(open_tab("/"), each("CTO1", "CEO"))
   tab.click("Save")
   expect texts(tab, "dialog [role=alert]")

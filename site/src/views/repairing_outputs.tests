@@ -5,7 +5,8 @@ import ../rules/fixtures { bad_outputs, log_at }
 import ../rules/network { Details }
 import ./lettering { Lettering }
 import ./pages {
-  NarrowLettering, drop_backup, log_reading, open_with, open_with_text, pick_from_menu, texts,
+  NarrowLettering, headlines, log_reading, open_with, open_with_text, pick, restore_backup,
+  restore_in_another_browser, texts,
 }
 
 with test_tabs, Lettering = NarrowLettering {}
@@ -19,7 +20,7 @@ fn repaired(tab: BrowserTab) -> List<Text> { texts(tab, ".marker.repaired .name"
 
 test "a repair at a box is of the cable or the box, unless its outputs are chosen" {
   tab = open_with(bad_outputs())
-  tab.click("CTO1: Normal")
+  pick(tab, "CTO1: Normal")
   tab.click("Log a repair here")
   expect tab.is_checked("The cable or the box")
   expect texts(tab, ".preview")
@@ -55,13 +56,13 @@ test "the histories, the log and the spreadsheet say that it was of the outputs"
   log_at(edit book, "CTO1", 0, 8, :outputs_repair)
   tab = open_with(book)
   for marker in ["A: Not read since repair", "CTO1: Normal"] {
-    tab.click(marker)
+    pick(tab, marker)
     expect texts(tab, ".history .repair") == ["Repaired the outputs of CTO1"]
   }
 
   // The box's own line goes on unbroken.
   expect tab.count(css("#point-panel .chart .repair")) == 0
-  tab.click("CEO: No recent reading")
+  pick(tab, "CEO: No recent reading")
   expect texts(tab, ".history .repair").is_empty()
 
   tab.click(role(:tab, "Log"))
@@ -72,9 +73,9 @@ test "the histories, the log and the spreadsheet say that it was of the outputs"
 }
 
 fn expect_failed_repair(tab: BrowserTab) {
-  expect texts(tab, ".finding h3").is_empty() and repaired(tab) == ["B", "C", "D"]
+  expect headlines(tab).is_empty() and repaired(tab) == ["B", "C", "D"]
   expect texts(tab, ".loose-ends p") == ["A is still 4.0 dB below its best from before the repair."]
-  tab.click("CTO1: Normal")
+  pick(tab, "CTO1: Normal")
   expect texts(tab, ".figures dd") == ["−20.0 dBm", "−20.0 dBm", "0.0 dB"]
 }
 
@@ -84,32 +85,25 @@ test "a repair from the card settles the finding, can leave a home short, is kep
   expect texts(tab, ".preview")
     == ["Starts a new baseline for A, B, C, and D, and for no other point."]
   tab.click("Save")
-  expect texts(tab, ".finding h3").is_empty() and repaired(tab) == ["A", "B", "C", "D"]
+  expect headlines(tab).is_empty() and repaired(tab) == ["A", "B", "C", "D"]
   log_reading(tab, "A", "24")
   expect_failed_repair(tab)
   tab.reload()
   expect_failed_repair(tab)
 
-  pick_from_menu(tab, "Back up or restore")
-  tab.click("Download a backup")
-  phone = open_tab("/", browser: "phone")
-  drop_backup(phone, tab.downloads()[0].body)
-  phone.click("Restore")
+  phone = restore_in_another_browser(tab)
   expect_failed_repair(phone)
 
-  phone.click("A: Baseline only")
+  pick(phone, "A: Baseline only")
   phone.click("Erase the reading at A of Mar 1, 2027")
   phone.click("Erase the repair of the outputs at CTO1 of Mar 1, 2027")
-  expect texts(phone, ".finding h3") == ["Suspect the outputs of CTO1"]
+  expect headlines(phone) == ["Suspect the outputs of CTO1"]
 }
 
 test "a repair in an older backup or saved log is still of the box too" {
   is_backup = each(false, true)
   tab = if is_backup { open_tab("/") } else { open_with_text(old_backup) }
-  if is_backup {
-    drop_backup(tab, old_backup)
-    tab.click("Restore")
-  }
+  if is_backup { restore_backup(tab, old_backup) }
 
   expect repaired(tab) == ["CTO1", "A", "B", "C", "D"]
   tab.click(role(:tab, "Log"))

@@ -1,6 +1,6 @@
 import test_tabs { open_blank_tab, open_tab, role }
 import ./lettering { Lettering }
-import ./pages { NarrowLettering, fill_reading, pick_from_menu, texts }
+import ./pages { NarrowLettering, fill_reading, headlines, pick_from_menu, texts }
 
 with test_tabs, Lettering = NarrowLettering {}
 
@@ -12,8 +12,7 @@ test "a higher limit leaves one faded home where there were three" {
   expect texts(tab, ".marker.faded .name") == ["Duarte", "Rocha"]
 
   // The other two are now normal, but have slipped with Duarte.
-  expect texts(tab, ".finding h3")
-    == ["Neighbors are fading beyond CTO Ipês", "Suspect the drop to Rocha"]
+  expect headlines(tab) == ["Neighbors are fading beyond CTO Ipês", "Suspect the drop to Rocha"]
 }
 
 test "a longer memory brings back normal readings, which hold back the blame" {

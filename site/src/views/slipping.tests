@@ -4,7 +4,7 @@ import ../rules/fixtures { lettered_streets, measure }
 import ../rules/levels { Level }
 import ../rules/logbook { Logbook }
 import ./lettering { Lettering }
-import ./pages { NarrowLettering, drops_to, headlines, open_with, texts }
+import ./pages { NarrowLettering, drops_to, headlines, headlines_for, open_with, texts }
 
 with test_tabs, Lettering = NarrowLettering {}
 
@@ -22,7 +22,7 @@ fn slow_street(level: Level) -> Logbook {
 
 test "a home that has lost nearly as much stays normal, and doesn't clear its street" {
   tab = open_with(slow_street(-21.9))
-  expect texts(tab, ".finding h3") == [on_hold] and tab.is_visible("D: Normal")
+  expect headlines(tab) == [on_hold] and tab.is_visible("D: Normal")
   expect texts(tab, ".evidence")[0].starts_with(
     "3 points have faded, but D read normal on Feb 28. That doesn't clear the cable, since D has slipped with the fading."
   )
@@ -30,8 +30,8 @@ test "a home that has lost nearly as much stays normal, and doesn't clear its st
 }
 
 test "it has slipped from exactly half of each point's loss" {
-  expect headlines(slow_street(-20.99)) == drops_to(["A", "B", "C"])
-  expect headlines(slow_street(-21.0)) == [on_hold] + drops_to(["A", "B"])
+  expect headlines_for(slow_street(-20.99)) == drops_to(["A", "B", "C"])
+  expect headlines_for(slow_street(-21.0)) == [on_hold] + drops_to(["A", "B"])
 }
 
 // A has faded today, and a neighbor read `level` ten days ago.
@@ -43,22 +43,22 @@ fn one_faded(neighbor: Str, level: Level) -> Logbook {
 }
 
 test "one faded home puts on hold the nearest cable that has a slip beyond it" {
-  expect headlines(one_faded("B", -21.5)) == [on_hold]
-  expect headlines(one_faded("B", -21.49)) == drops_to(["A"])
-  expect headlines(one_faded("E", -21.5)) == ["Neighbors are fading beyond CEO"]
+  expect headlines_for(one_faded("B", -21.5)) == [on_hold]
+  expect headlines_for(one_faded("B", -21.49)) == drops_to(["A"])
+  expect headlines_for(one_faded("E", -21.5)) == ["Neighbors are fading beyond CEO"]
 }
 
 test "a slip doesn't spare a home whose street is cleared for it" {
   var book = one_faded("B", -21.5)
   measure(edit book, "C", 0, -20)
-  expect headlines(book) == drops_to(["A"])
+  expect headlines_for(book) == drops_to(["A"])
 }
 
 test "a faded box is on hold, and not in conflict, if a home beyond it has slipped" {
   var book = lettered_streets()
   measure(edit book, "CTO1", 0, -23)
   measure(edit book, "A", 0, -21.5)
-  expect headlines(book) == [on_hold]
+  expect headlines_for(book) == [on_hold]
 }
 
 test "a card on hold names all that slipped beyond it, and no other" {
@@ -81,7 +81,7 @@ test "it gives the last day of the hold, by the limit that's set" {
   expect texts(open_with(book), ".hold-ending")
     == ["The normal reading at B is recent through Mar 1, 2027."]
   book.settings.recent_days = 9
-  expect headlines(book) == drops_to(["A"])
+  expect headlines_for(book) == drops_to(["A"])
 }
 
 test "it gives the slip's last day too, if the hold would end with that" {
@@ -98,7 +98,7 @@ test "it gives the slip's last day too, if the hold would end with that" {
 test "it offers a repair, except on an earlier day" {
   tab = open_with(slow_street(-21.9))
   tab.type("Day shown", "-1")
-  expect texts(tab, ".finding button.small") == ["Show"] and texts(tab, ".finding h3") == [on_hold]
+  expect texts(tab, ".finding button.small") == ["Show"] and headlines(tab) == [on_hold]
   tab.click("Back to today")
   tab.click("Log a repair of the cable into CTO1")
   expect tab.is_checked("The cable or the box")
@@ -115,7 +115,7 @@ fn two_faded() -> Logbook {
 test "the next reading has to be strong enough not to have slipped" {
   var book = two_faded()
   tab = open_with(book)
-  expect texts(tab, ".finding h3") == ["Suspect the cable into CTO1"]
+  expect headlines(tab) == ["Suspect the cable into CTO1"]
   expect texts(tab, ".next-reading h2") == ["Read next at CTO1"]
   expect texts(tab, ".outcomes > *") == [
     "−22.0 dBm or weaker",
@@ -126,10 +126,10 @@ test "the next reading has to be strong enough not to have slipped" {
     "Clears the cable into CEO and the cable into CTO1.",
   ]
   measure(edit book, "CTO1", 0, -21.5)
-  expect headlines(book) == [on_hold]
+  expect headlines_for(book) == [on_hold]
   book = two_faded()
   measure(edit book, "CTO1", 0, -21.49)
-  expect headlines(book) == ["Suspect the outputs of CTO1"]
+  expect headlines_for(book) == ["Suspect the outputs of CTO1"]
 }
 
 test "that level goes by the card's smallest loss, and is left out if nothing normal could slip" {

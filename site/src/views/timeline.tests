@@ -1,7 +1,7 @@
 import test_tabs { css, open_tab, wait }
 import ../rules/fixtures { two_streets }
 import ./lettering { Lettering }
-import ./pages { NarrowLettering, log_reading, open_with, texts }
+import ./pages { NarrowLettering, headlines, log_reading, open_with, pick, texts }
 
 with test_tabs, Lettering = NarrowLettering {}
 
@@ -9,9 +9,9 @@ test "an earlier day shows only what was known then" {
   tab = open_tab("/")
   tab.type("Day shown", "-100")
   expect texts(tab, ".day strong") == ["Nov 21, 2026"]
-  expect texts(tab, ".finding h3") == ["Suspect the cable into CTO Buritis"]
+  expect headlines(tab) == ["Suspect the cable into CTO Buritis"]
   expect texts(tab, ".next-reading, .marker .next").is_empty()
-  tab.click("Teixeira: Faded")
+  pick(tab, "Teixeira: Faded")
   expect texts(tab, ".history .outcome") == ["−2.4 dB", "−0.8 dB", "Baseline"]
   tab.click("Back to today")
   expect tab.is_visible("Teixeira: Normal")

@@ -4,7 +4,7 @@ import ../rules/fixtures { log_at, two_streets, with_todays }
 import ../rules/logbook { Logbook }
 import ../rules/model { busy_world }
 import ./lettering { Lettering }
-import ./pages { NarrowLettering, open_with, texts }
+import ./pages { NarrowLettering, open_with, pick, texts }
 
 with test_tabs, Lettering = NarrowLettering {}
 
@@ -104,7 +104,7 @@ test "closing a panel that was opened from Outline or Log returns the focus ther
 
 test "whichever view is showing gets the focus, however the panel is closed" {
   tab = open_with(two_streets())
-  tab.click("Eva: Never measured")
+  pick(tab, "Eva: Never measured")
   tab.click(role(:tab, Tab.all[each(0..Tab.all.size)].label))
   if each(false, true) { tab.click("Close") } else { tab.press_in(css("#point-panel"), "escape") }
   expect tab.count(css("#point-panel")) == 0 and tab.count(css("[role=tabpanel] :focus")) == 1
