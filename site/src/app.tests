@@ -1,5 +1,5 @@
 import test_tabs { css, open_tab, role }
-import ./rules/fixtures { two_streets }
+import ./rules/fixtures { east_west_network }
 import ./views/pages { open_with, pick, pick_from_menu, texts }
 
 with test_tabs
@@ -24,7 +24,7 @@ test "L and R open nothing on an empty network" {
 }
 
 test "a key opens its form exactly when its button can" {
-  tab = open_with(each(Logbook(), two_streets()))
+  tab = open_with(each(Logbook(), east_west_network()))
   (key, button) = each(("l", "Log reading"), ("r", "Log repair"))
   can_open = not tab.is_disabled(button)
   tab.press(key)

@@ -1,6 +1,6 @@
 import json
 import test_tabs { css, open_tab }
-import ./rules/fixtures { with_todays }
+import ./rules/fixtures { east_west_today }
 import ./views/lettering { Lettering }
 import ./views/pages {
   NarrowLettering, drop_backup, headlines, log_reading, open_with, pick, pick_from_menu,
@@ -31,7 +31,7 @@ test "a file that isn't a backup changes nothing" {
 
 test "a backup in which two entries share an id is refused, or Erase would take the wrong one" {
   is_repeated = each(false, true)
-  backup = json.encode(with_todays(["Ana"]))
+  backup = json.encode(east_west_today(["Ana"]))
   tab = open_tab("/")
   drop_backup(
     tab,
@@ -52,7 +52,7 @@ test "a saved log that's damaged is reported, and can be rescued" {
 test "a backup can be restored over a damaged log" {
   tab = open_tab("/")
   tab.store(:unsent, "fiber-log", "half a log")
-  restore_backup(tab, json.encode(with_todays(["Ana"])))
+  restore_backup(tab, json.encode(east_west_today(["Ana"])))
   tab.reload()
   expect tab.is_visible("Ana: Faded") and tab.stored(:unsent, "fiber-log.unread") == "half a log"
 }
@@ -69,7 +69,7 @@ test "undoing a swap of logbooks doesn't select the point that had the same id" 
 }
 
 test "Undo and Redo keep the selection, except across a swap" {
-  tab = open_with(with_todays([]))
+  tab = open_with(east_west_today([]))
   log_reading(tab, "Ana", "25")
   pick_from_menu(tab, "Load the example")
   tab.click("Load it")

@@ -3,8 +3,7 @@ import ./rules/findings { Finding }
 import ./rules/fixtures { days_ago, id_of }
 import ./rules/levels { figure, signed }
 import ./rules/model {
-  Link, World, age_step, busy_world, first_seeds, gaining_world, links, places, slipping_world,
-  staggered_world,
+  Link, World, age_step, first_seeds, gaining_world, links, places, worlds_from,
 }
 import ./views/lettering { Lettering }
 import ./views/pages { NarrowLettering, open_with, texts }
@@ -14,8 +13,8 @@ with test_tabs, Lettering = NarrowLettering {}
 
 // No claim says what a view draws, or that it's handed the right day and findings.
 test "the page shows what the model says, on any day and with any limits" {
-  seed = each(0..first_seeds)
-  world = [busy_world(seed), staggered_world(seed), slipping_world(seed)][each(0..3)]
+  worlds = worlds_from(each(0..first_seeds))
+  world = worlds[each(0..worlds.size)]
   book = world.to_logbook()
   tab = open_with(book)
   tab.type("Day shown", "{-world.shown * age_step}")

@@ -1,6 +1,6 @@
 import json
 import test_tabs { open_tab, wait }
-import ./rules/fixtures { measure, two_streets, with_baselines, with_todays }
+import ./rules/fixtures { east_west_baselines, east_west_network, east_west_today, measure }
 import ./views/lettering { Lettering }
 import ./views/pages {
   NarrowLettering, download_backup, fill_reading, log_reading, open_with, open_with_text, pick,
@@ -32,7 +32,7 @@ test "two tabs keep each other's readings, and neither can undo the other's" {
 }
 
 test "a reading ages while the page is left open" {
-  var old_news = with_baselines()
+  var old_news = east_west_baselines()
   measure(edit old_news, "Ana", 30, -25)
   tab = open_with(old_news)
   expect tab.is_visible("Ana: Faded")
@@ -51,7 +51,7 @@ test "a reading that couldn't be saved isn't reported as logged" {
 }
 
 test "Undo in a tab that couldn't save keeps what another tab has saved since" {
-  behind = open_with(with_baselines())
+  behind = open_with(east_west_baselines())
   other = open_tab("/")
   behind.set_storage_full(true)
   log_reading(behind, "Ana", "25")
@@ -65,7 +65,7 @@ test "Undo in a tab that couldn't save keeps what another tab has saved since" {
 type Saving = log | undo | redo | start_afresh
 
 test "no way of saving writes over a reading that the tab hasn't seen" {
-  behind = open_with(with_baselines())
+  behind = open_with(east_west_baselines())
   other = open_tab("/")
   behind.set_storage_full(true)
   for name in ["Ana", "Bia", "Davi"] { log_reading(behind, name, "25") }
@@ -90,7 +90,7 @@ test "no way of saving writes over a reading that the tab hasn't seen" {
 
 test "Erase takes the right reading from a saved log in which two share an id" {
   tab = open_with_text(
-    json.encode(with_todays(["Ana"])).replace(`"id":9,"point"`, `"id":1,"point"`)
+    json.encode(east_west_today(["Ana"])).replace(`"id":9,"point"`, `"id":1,"point"`)
   )
   pick(tab, "Ana: Faded")
   tab.click("Erase the reading at Ana of Mar 1, 2027")
@@ -104,7 +104,7 @@ test "whatever ids were saved, each entry stays itself, and the log can be backe
   ids: [SmallId; 3],
   erased: SmallId,
 ) {
-  var saved = two_streets()
+  var saved = east_west_network()
   for name in visited { measure(edit saved, name, 0, -20) }
   var text = json.encode(saved)
   for i, entry in saved.entries {

@@ -3,8 +3,8 @@ import time { TimeOfDay }
 import ./rules/clearing { fades_in }
 import ./rules/entries { Entry }
 import ./rules/findings { diagnose, fades_behind }
-import ./rules/fixtures { days_ago, id_of, log_at, point_named, today, two_streets }
-import ./rules/model { Link, age_step, busy_world, links, places, slipping_world, staggered_world }
+import ./rules/fixtures { days_ago, east_west_network, id_of, log_at, point_named, today }
+import ./rules/model { Link, age_step, links, places, world_of_kind }
 import ./rules/standings { baseline_without, preview, standing_on, survey }
 
 with Intl = messages.English {}
@@ -18,7 +18,7 @@ test "the level that the form calls the baseline is the one that the next day is
   visits: List<Visit>,
   level: Level,
 ) {
-  var book = two_streets()
+  var book = east_west_network()
   for visit in visits {
     match visit.level {
       some(other) => log_at(edit book, "Ana", 1, visit.hour, :reading(other))
@@ -45,7 +45,7 @@ test "a card says that a cable is cleared, or isn't ruled out, just as the model
   seed: u32,
   kind: u8,
 ) {
-  world = [busy_world(seed), staggered_world(seed), slipping_world(seed)][kind % 3]
+  world = world_of_kind(seed, kind)
   book = world.to_logbook()
   all = survey(book, days_ago(world.shown * age_step))
   fades = fades_in(all)

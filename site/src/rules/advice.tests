@@ -1,11 +1,11 @@
 import ./clearing { fade_of, is_left_open }
 import ./findings { diagnose }
 import ./fixtures {
-  id_of, log_at, measure, repair, today, two_streets, with_baselines, with_todays,
+  east_west_baselines, east_west_network, east_west_today, id_of, log_at, measure, repair, today,
 }
 import ./levels { Level }
 import ./logbook { Logbook }
-import ./model { busy_world, slipping_world, staggered_world }
+import ./model { slipping_world, staggered_world, worlds_from }
 import ./network { Details }
 import ./standings { survey }
 
@@ -15,37 +15,37 @@ fn advice_for(book: Logbook) -> List<Text> {
 }
 
 test "a faded home with unknown neighbors is settled at its own box" {
-  expect advice_for(with_todays(["Ana"]))[0] == "narrow_down East"
+  expect advice_for(east_west_today(["Ana"]))[0] == "narrow_down East"
 }
 
 test "once a cable is confirmed, the next reading looks upstream" {
-  expect advice_for(with_todays(["Ana", "Bia"]))[0] == "narrow_down East"
-  expect advice_for(with_todays(["Ana", "East"]))[0] == "narrow_down Trunk"
+  expect advice_for(east_west_today(["Ana", "Bia"]))[0] == "narrow_down East"
+  expect advice_for(east_west_today(["Ana", "East"]))[0] == "narrow_down Trunk"
 }
 
 test "a faded box alone is confirmed at a home beyond it" {
-  expect advice_for(with_todays(["West"], normal: ["Trunk", "East"]))[0] == "narrow_down Davi"
+  expect advice_for(east_west_today(["West"], normal: ["Trunk", "East"]))[0] == "narrow_down Davi"
 }
 
 test "outputs in question are one more place, which is settled on another branch" {
-  expect advice_for(with_todays(["West"], normal: ["Trunk"]))[0] == "narrow_down East"
-  expect advice_for(with_todays(["Ana", "East"], normal: ["Trunk"]))[0] == "narrow_down West"
+  expect advice_for(east_west_today(["West"], normal: ["Trunk"]))[0] == "narrow_down East"
+  expect advice_for(east_west_today(["Ana", "East"], normal: ["Trunk"]))[0] == "narrow_down West"
 }
 
 test "a point with no baseline isn't asked to settle anything" {
-  var book = two_streets()
+  var book = east_west_network()
   for name in ["Ana", "Caio"] { measure(edit book, name, 100, -20) }
   measure(edit book, "Ana", 0, -24)
   expect advice_for(book)[0] == "narrow_down Caio"
 }
 
 test "a finding that's settled needs no more readings" {
-  advice = advice_for(with_todays(["Ana", "East"], normal: ["Trunk", "Davi"]))
+  advice = advice_for(east_west_today(["Ana", "East"], normal: ["Trunk", "Davi"]))
   expect advice == ["overdue Bia", "overdue West", "overdue Eva"]
 }
 
 test "a street that's on hold is settled at its box, or else where it read normal" {
-  var book = with_todays(["Ana", "Bia"])
+  var book = east_west_today(["Ana", "Bia"])
   measure(edit book, "Caio", 20, -20)
   expect advice_for(book)[0] == "narrow_down East"
 
@@ -58,7 +58,7 @@ test "a street that's on hold is settled at its box, or else where it read norma
 }
 
 test "once the box of a street on hold has faded, the cable before it is settled first" {
-  var book = with_todays(["Ana", "Bia", "East"])
+  var book = east_west_today(["Ana", "Bia", "East"])
   measure(edit book, "Caio", 20, -20)
   expect advice_for(book)[0] == "narrow_down Trunk"
   measure(edit book, "Trunk", 0, -20)
@@ -68,7 +68,7 @@ test "once the box of a street on hold has faded, the cable before it is settled
 }
 
 test "a home that's short after a repair is the last to be asked" {
-  var book = with_todays(["Ana", "East"])
+  var book = east_west_today(["Ana", "East"])
   repair(edit book, "Bia", 9)
   for days in [9, 8] { measure(edit book, "Bia", days, -25) }
   for name in ["Trunk", "Davi", "Eva"] { measure(edit book, name, 0, -20) }
@@ -80,7 +80,7 @@ test "a home that's short after a repair is the last to be asked" {
 }
 
 test "a point that has slipped is asked after those that would tell as much" {
-  var book = with_todays(["Ana", "Bia"])
+  var book = east_west_today(["Ana", "Bia"])
   measure(edit book, "East", 1, -21.49)
   expect advice_for(book)[0] == "narrow_down East"
   measure(edit book, "East", 1, -21.5)
@@ -90,18 +90,18 @@ test "a point that has slipped is asked after those that would tell as much" {
 }
 
 test "a normal reading that clears a street is taken again if the homes have been read since" {
-  var book = with_todays(["Ana", "Bia"])
+  var book = east_west_today(["Ana", "Bia"])
   for name in ["Ana", "Bia"] { measure(edit book, name, 25, -23) }
   measure(edit book, "Caio", 20, -20)
   expect advice_for(book)[0] == "recheck Caio"
 }
 
 test "a box that disagrees with a home on the same day is read again" {
-  expect advice_for(with_todays(["East"], normal: ["Bia"]))[0] == "recheck East"
+  expect advice_for(east_west_today(["East"], normal: ["Bia"]))[0] == "recheck East"
 }
 
 test "a fault that has aged out of the findings comes before routine visits" {
-  var book = with_baselines()
+  var book = east_west_baselines()
   measure(edit book, "Eva", 40, -25)
   measure(edit book, "Trunk", 0, -20)
   repair(edit book, "East", 1)
@@ -109,7 +109,7 @@ test "a fault that has aged out of the findings comes before routine visits" {
 }
 
 test "a new network starts at the box that feeds the most, and an empty one needs nothing" {
-  expect advice_for(two_streets()) == ["first_baseline Trunk"]
+  expect advice_for(east_west_network()) == ["first_baseline Trunk"]
   expect advice_for(Logbook()).is_empty()
 }
 
@@ -171,7 +171,7 @@ fn expect_promises_kept(book: Logbook) {
 type Visit = skipped | faded | normal | normal_then_faded
 
 test "what a suggestion promises is what happens once the reading is logged" (visits: [Visit; 8]) {
-  var book = with_baselines()
+  var book = east_west_baselines()
   for i, point in book.network.points.values() {
     if visits[i] is :normal | :normal_then_faded { measure(edit book, point.name, 5, -20) }
     if visits[i] is :faded | :normal_then_faded { measure(edit book, point.name, 2, -24) }
@@ -195,9 +195,7 @@ test "a long run of unknown cables is split in the middle" {
 test "suggestions keep their promises on generated networks, with repairs and any limits" (
   seed: u32,
 ) {
-  for world in [busy_world(seed), staggered_world(seed), slipping_world(seed)] {
-    expect_promises_kept(world.to_logbook())
-  }
+  for world in worlds_from(seed) { expect_promises_kept(world.to_logbook()) }
 }
 
 test "if a reading could clear a cable that's on hold or before a finding, one is proposed" (

@@ -1,4 +1,4 @@
-import ./fixtures { id_of, measure, repair, today, two_streets, with_baselines, with_todays }
+import ./fixtures { east_west_network, east_west_today, id_of, measure, repair, today }
 import ./network { Details }
 
 fn found(book: Logbook) -> List<Text> {
@@ -16,34 +16,36 @@ fn add_normal_home(edit book: Logbook) {
 }
 
 test "nothing is found where nothing has faded" {
-  expect found(each(Logbook(), two_streets(), with_todays([], normal: ["Ana"]))).is_empty()
+  expect found(each(Logbook(), east_west_network(), east_west_today([], normal: ["Ana"])))
+    .is_empty()
 }
 
 test "one faded home never blames a shared cable, however many neighbors are unknown" {
-  expect found(with_todays(["Ana"])) == ["household Ana"]
+  expect found(east_west_today(["Ana"])) == ["household Ana"]
 }
 
 test "two faded points blame the nearest cable that they share" {
-  expect found(with_todays(["Ana", "Bia"])) == ["shared_cable East"]
-  expect found(with_todays(["Ana", "East"])) == ["shared_cable East"]
-  expect found(with_todays(["Ana", "Davi"])) == ["shared_cable Trunk"]
-  expect found(with_todays(["Ana", "Bia", "Davi"])) == ["shared_cable Trunk"]
+  expect found(east_west_today(["Ana", "Bia"])) == ["shared_cable East"]
+  expect found(east_west_today(["Ana", "East"])) == ["shared_cable East"]
+  expect found(east_west_today(["Ana", "Davi"])) == ["shared_cable Trunk"]
+  expect found(east_west_today(["Ana", "Bia", "Davi"])) == ["shared_cable Trunk"]
 }
 
 test "one normal reading beyond a cable clears it" {
-  expect found(with_todays(["Ana", "Bia"], normal: ["Caio"])) == ["household Ana", "household Bia"]
-  expect found(with_todays(["Ana", "Bia"], normal: ["East"])) == ["shared_cable East outputs"]
+  expect found(east_west_today(["Ana", "Bia"], normal: ["Caio"]))
+    == ["household Ana", "household Bia"]
+  expect found(east_west_today(["Ana", "Bia"], normal: ["East"])) == ["shared_cable East outputs"]
 }
 
 test "a normal reading before a cable doesn't clear it" {
-  var book = with_todays(["Davi", "Eva", "Ana", "Bia"], normal: ["Trunk"])
+  var book = east_west_today(["Davi", "Eva", "Ana", "Bia"], normal: ["Trunk"])
   expect found(book) == ["shared_cable Trunk outputs"]
   add_normal_home(edit book)
   expect found(book) == ["shared_cable East", "shared_cable West"]
 }
 
 test "a normal reading holds back the blame while it's recent, even if its home has since faded" {
-  var book = with_todays(["Ana", "Bia"])
+  var book = east_west_today(["Ana", "Bia"])
   measure(edit book, "Ana", 31, -20)
   expect found(book) == ["shared_cable East"]
   measure(edit book, "Ana", 30, -20)
@@ -51,19 +53,19 @@ test "a normal reading holds back the blame while it's recent, even if its home 
 }
 
 test "a first reading after a home's repair doesn't clear the street's cable" {
-  var book = with_todays(["Ana", "Bia"])
+  var book = east_west_today(["Ana", "Bia"])
   repair(edit book, "Caio", 1)
   measure(edit book, "Caio", 1, -23)
   expect found(book) == ["shared_cable East"]
 }
 
 test "a faded box needs a second point, and is doubted if one beyond it is normal" {
-  expect found(with_todays(["East"])) == ["lone_box East"]
-  expect found(with_todays(["East"], normal: ["Bia"])) == ["conflict East"]
+  expect found(east_west_today(["East"])) == ["lone_box East"]
+  expect found(east_west_today(["East"], normal: ["Bia"])) == ["conflict East"]
 }
 
 test "a repair settles what's beyond it, and leaves the rest" {
-  var book = with_todays(["Ana", "Davi", "Eva"], normal: ["Trunk"])
+  var book = east_west_today(["Ana", "Davi", "Eva"], normal: ["Trunk"])
   add_normal_home(edit book)
   expect found(book) == ["shared_cable West", "household Ana"]
   repair(edit book, "West", 0)

@@ -1,7 +1,11 @@
-// A small network for tests, and short ways to log on it.
+// Two small networks for tests, and short ways to log on them. A fixture's name begins with the
+// network that it builds.
 //
-//     Trunk ─┬─ East ─── Ana, Bia, Caio
-//            └─ West ─── Davi, Eva
+//     east_west:  Trunk ─┬─ East ─── Ana, Bia, Caio
+//                        └─ West ─── Davi, Eva
+//
+//     lettered:   CEO ─┬─ CTO1 ─── A, B, C, D
+//                      └─ CTO2 ─── E, F
 import time { Date, TimeOfDay }
 import ./entries { Entry, Event }
 import ./levels { Level }
@@ -13,7 +17,8 @@ pub const today = Date { year: 2027, month: 3, day: 1 }
 
 pub fn days_ago(days: Int) -> Date { today.plus_days(-days) else panic("that's a date") }
 
-pub fn two_streets() -> Logbook {
+// Nothing has been logged on it.
+pub fn east_west_network() -> Logbook {
   var book = Logbook()
   trunk = book.add_point(:box, Details { name: "Trunk" })
   east = book.add_point(:box, Details { name: "East", feeder: trunk })
@@ -23,18 +28,19 @@ pub fn two_streets() -> Logbook {
   book
 }
 
-// The same network, with every point read at -20 dBm a hundred days ago.
-pub fn with_baselines() -> Logbook {
-  var book = two_streets()
+// Every point read -20 dBm a hundred days ago.
+pub fn east_west_baselines() -> Logbook {
+  var book = east_west_network()
   for point in book.network.points.values() { measure(edit book, point.name, 100, -20) }
   book
 }
 
-// A longer street, with every point read at -20 dBm a hundred days ago, unless it's `unread`.
-//
-//     CEO ─┬─ CTO1 ─── A, B, C, D
-//          └─ CTO2 ─── E, F
-pub fn lettered_streets(unread: [Str] = []) -> Logbook {
+pub fn east_west_today(faded: [Str], normal: [Str] = []) -> Logbook {
+  with_readings(east_west_baselines(), 0, [(faded, -23), (normal, -20.2)])
+}
+
+// Every point read -20 dBm a hundred days ago, unless it's `unread`.
+pub fn lettered_baselines(unread: [Str] = []) -> Logbook {
   var book = Logbook()
   trunk = book.add_point(:box, Details { name: "CEO" })
   first = book.add_point(:box, Details { name: "CTO1", feeder: trunk })
@@ -48,11 +54,20 @@ pub fn lettered_streets(unread: [Str] = []) -> Logbook {
   book
 }
 
-// The lettered streets, where yesterday CTO1 read -20 and all its homes read -24.
-pub fn bad_outputs() -> Logbook {
-  var book = lettered_streets()
-  measure(edit book, "CTO1", 1, -20)
-  for name in ["A", "B", "C", "D"] { measure(edit book, name, 1, -24) }
+pub fn lettered_yesterday(faded: [Str], normal: [Str] = []) -> Logbook {
+  with_readings(lettered_baselines(), 1, [(faded, -24), (normal, -20)])
+}
+
+pub fn lettered_bad_outputs() -> Logbook {
+  lettered_yesterday(["A", "B", "C", "D"], normal: ["CTO1"])
+}
+
+// Each group of points read its level on that day.
+fn with_readings(take book: Logbook, days: Int, groups: [([Str], Level)]) -> Logbook {
+  for (names, level) in groups {
+    for name in names { measure(edit book, name, days, level) }
+  }
+
   book
 }
 
@@ -78,12 +93,4 @@ pub fn repair(edit book: Logbook, name: Str, days: Int) {
 pub fn remove_named(edit book: Logbook, name: Str) {
   point = point_named(book, name)
   book.remove_point(point, book.network.fed_by(point.id))
-}
-
-// The network with its baselines, and a reading today at each of the named points.
-pub fn with_todays(faded: [Str], normal: [Str] = []) -> Logbook {
-  var book = with_baselines()
-  for name in faded { measure(edit book, name, 0, -23) }
-  for name in normal { measure(edit book, name, 0, -20.2) }
-  book
 }

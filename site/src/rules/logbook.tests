@@ -1,7 +1,7 @@
 import json
 import ./entries { Event }
 import ./fixtures {
-  days_ago, id_of, log_at, measure, point_named, remove_named, repair, two_streets,
+  days_ago, east_west_network, id_of, log_at, measure, point_named, remove_named, repair,
 }
 
 fn events(book: Logbook, name: Str, days: Int = 0) -> List<Event> {
@@ -9,7 +9,7 @@ fn events(book: Logbook, name: Str, days: Int = 0) -> List<Event> {
 }
 
 test "entries go in order of date and time, and ties in the order that they were logged" {
-  var book = two_streets()
+  var book = east_west_network()
   log_at(edit book, "Ana", 1, 14, :repair)
   log_at(edit book, "Ana", 1, 14, :reading(-19))
   log_at(edit book, "Ana", 1, 9, :reading(-25))
@@ -19,7 +19,7 @@ test "entries go in order of date and time, and ties in the order that they were
 }
 
 test "a repair is in the history of just the points beyond it" {
-  var book = two_streets()
+  var book = east_west_network()
   measure(edit book, "East", 2, -18)
   repair(edit book, "East", 1)
   expect events(book, "East") == [:reading(-18), :repair]
@@ -28,7 +28,7 @@ test "a repair is in the history of just the points beyond it" {
 }
 
 test "an entry can be erased, and a point takes its entries with it" {
-  var book = two_streets()
+  var book = east_west_network()
   for name in ["Ana", "Bia", "Caio"] { measure(edit book, name, 1, -20) }
   book.erase(2)
   book.remove_point(point_named(book, "Caio"), [])
@@ -36,7 +36,7 @@ test "an entry can be erased, and a point takes its entries with it" {
 }
 
 test "a box takes only its own readings with it" {
-  var book = two_streets()
+  var book = east_west_network()
   for name in ["Trunk", "East", "Ana", "Davi"] { measure(edit book, name, 1, -20) }
   remove_named(edit book, "East")
   expect book.entries.map(entry => "{book.network.name_of(entry.point)}")
@@ -46,7 +46,7 @@ test "a box takes only its own readings with it" {
 }
 
 test "a removed box's repairs stay in the same histories, in their place, and reach no others" {
-  var book = two_streets()
+  var book = east_west_network()
   log_at(edit book, "Ana", 1, 14, :reading(-18))
   log_at(edit book, "East", 1, 14, each(Event.repair, Event.outputs_repair))
   log_at(edit book, "Ana", 1, 14, :reading(-21))
@@ -59,7 +59,7 @@ test "a removed box's repairs stay in the same histories, in their place, and re
 }
 
 test "a repair goes on down as one box after another is removed, and ends with the last point" {
-  var book = two_streets()
+  var book = east_west_network()
   repair(edit book, "Trunk", 1)
   for name in ["Trunk", "West", "Davi"] { remove_named(edit book, name) }
   expect book.entries.map(entry => "{book.network.name_of(entry.point)}: {entry.note}") == [
@@ -69,15 +69,15 @@ test "a repair goes on down as one box after another is removed, and ends with t
 }
 
 test "a box stays unless it feeds just the points that it was seen to" {
-  var book = two_streets()
+  var book = east_west_network()
   seen =
     each("", "Davi", "Davi Ana", "Davi Eva Ana").words().list().map(name => point_named(book, name))
   expect book.remove_point(point_named(book, "West"), seen) fails Refusal.feeds_changed
-  expect book == two_streets()
+  expect book == east_west_network()
 }
 
 test "a saved logbook reads back, unless it's out of order" {
-  var book = two_streets()
+  var book = east_west_network()
   measure(edit book, "Ana", 2, -20.05)
   repair(edit book, "Ana", 1)
   saved = json.encode(book)

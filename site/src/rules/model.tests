@@ -407,10 +407,21 @@ pub fn slipping_world(seed: Int) -> World {
   world
 }
 
+// One world of each of those three kinds.
+pub fn worlds_from(seed: Int) -> List<World> {
+  [busy_world(seed), staggered_world(seed), slipping_world(seed)]
+}
+
+// Any number will do for `kind`.
+pub fn world_of_kind(seed: Int, kind: Int) -> World {
+  worlds = worlds_from(seed)
+  worlds[kind % worlds.size]
+}
+
 // Some points begin with a weak reading, so that a later one is a gain.
 pub fn gaining_world(seed: Int) -> World {
   var dice = random.new(seed)
-  var world = copy [busy_world(seed), staggered_world(seed), slipping_world(seed)][seed % 3]
+  var world = world_of_kind(seed, seed)
   for place in places() {
     first = world.visits.find_where(it => it.place == place) else continue
     if dice.below(2) == 0 { world.visits[first].loss = 4 }
@@ -464,9 +475,7 @@ test "they're the model's too when points gain light" (seed: u32) {
 pub const first_seeds = 24
 
 fn first_worlds() -> List<World> {
-  List.filled_by(first_seeds, seed => busy_world(seed))
-    + List.filled_by(first_seeds, seed => staggered_world(seed))
-    + List.filled_by(first_seeds, seed => slipping_world(seed))
+  List.filled_by(first_seeds, seed => worlds_from(seed)).flat_map(worlds => worlds)
 }
 
 test "the first few worlds reach every status, finding and look" {
@@ -516,7 +525,7 @@ test "they still agree as entries are erased and homes are moved" (
 }
 
 test "they still agree as boxes and homes are removed" (seed: u32, picks: [Place; 3]) {
-  var world = copy [busy_world(seed), staggered_world(seed), slipping_world(seed)][seed % 3]
+  var world = world_of_kind(seed, seed)
   var book = world.to_logbook()
   for gone in [picks[0] % box_count, picks[1], picks[2]] {
     if world.removed.has(gone) { continue }

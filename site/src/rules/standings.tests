@@ -1,5 +1,6 @@
 import ./fixtures {
-  days_ago, id_of, measure, point_named, repair, today, two_streets, with_baselines, with_todays,
+  days_ago, east_west_baselines, east_west_network, east_west_today, id_of, measure, point_named,
+  repair, today,
 }
 import ./network { Details }
 
@@ -8,7 +9,7 @@ fn standing(book: Logbook, name: Str) -> Standing {
 }
 
 test "a fade is caught though no single step of it reaches the limit" {
-  var book = with_baselines()
+  var book = east_west_baselines()
   measure(edit book, "Ana", 60, -20.7)
   measure(edit book, "Ana", 40, -21.4)
   measure(edit book, "Ana", 1, -22.1)
@@ -17,21 +18,21 @@ test "a fade is caught though no single step of it reaches the limit" {
 }
 
 test "a loss counts from exactly the limit" {
-  var book = with_baselines()
+  var book = east_west_baselines()
   measure(edit book, "Ana", 1, -22)
   measure(edit book, "Bia", 1, -21.99)
   expect standing(book, "Ana").status == :faded and standing(book, "Bia").status == :normal
 }
 
 test "a point is compared with its own best, and not with its neighbors or its first reading" {
-  var book = with_baselines()
+  var book = east_west_baselines()
   measure(edit book, "Ana", 50, -16)
   for name in ["Ana", "Bia"] { measure(edit book, name, 1, -20) }
   expect standing(book, "Ana").status == :faded and standing(book, "Bia").status == :normal
 }
 
 test "a first visit gives only a baseline, however many readings it has" {
-  var book = two_streets()
+  var book = east_west_network()
   expect standing(book, "Ana").status == :unmeasured
   for _ in 0..2 { measure(edit book, "Ana", 1, -20) }
   expect standing(book, "Ana").status == :baseline_only
@@ -39,7 +40,7 @@ test "a first visit gives only a baseline, however many readings it has" {
 }
 
 test "a reading is recent for 30 days, and one from the future doesn't count" {
-  var book = with_baselines()
+  var book = east_west_baselines()
   measure(edit book, "Ana", 30, -25)
   measure(edit book, "Bia", 31, -25)
   measure(edit book, "Caio", -1, -25)
@@ -48,7 +49,7 @@ test "a reading is recent for 30 days, and one from the future doesn't count" {
 }
 
 test "a repair starts a new baseline beyond it, and nowhere else" {
-  var book = with_baselines()
+  var book = east_west_baselines()
   repair(edit book, "East", 10)
   expect standing(book, "Ana").status == :repaired
   for point in book.network.points.values() {
@@ -61,7 +62,7 @@ test "a repair starts a new baseline beyond it, and nowhere else" {
 }
 
 test "a reading just before a repair belongs to the old baseline" {
-  var book = with_baselines()
+  var book = east_west_baselines()
   measure(edit book, "Ana", 1, -26)
   repair(edit book, "Ana", 1)
   measure(edit book, "Ana", 1, -21)
@@ -71,7 +72,7 @@ test "a reading just before a repair belongs to the old baseline" {
 }
 
 test "erasing a repair brings back the baselines from before it" {
-  var book = with_todays(["Ana"])
+  var book = east_west_today(["Ana"])
   repair(edit book, "East", 10)
   expect standing(book, "Ana").status == :baseline_only
   book.erase(book.entries.filter(entry => entry.is_repair())[0].id)
@@ -79,7 +80,7 @@ test "erasing a repair brings back the baselines from before it" {
 }
 
 test "a home that's moved leaves its old street's repairs, and takes on those of the new one" {
-  var book = with_todays(["Ana", "Davi"])
+  var book = east_west_today(["Ana", "Davi"])
   repair(edit book, "East", 10)
   book.correct_point(point_named(book, "Ana"), Details { name: "Ana", feeder: id_of(book, "West") })
   book.correct_point(point_named(book, "Davi"), Details {
@@ -97,7 +98,7 @@ test "however many repairs are tried, and however long ago, what's still lost is
   attempts: List<Attempt>,
   days_since: Days,
 ) {
-  var book = two_streets(), days = attempts.sum(it => it.days_later) + days_since
+  var book = east_west_network(), days = attempts.sum(it => it.days_later) + days_since
   measure(edit book, "Ana", days + 2, 10)
   measure(edit book, "Ana", days + 1, -25)
   for attempt in attempts {
@@ -112,7 +113,7 @@ test "however many repairs are tried, and however long ago, what's still lost is
 }
 
 test "a shortfall that has ended is held against the next repair too" {
-  var book = with_baselines()
+  var book = east_west_baselines()
   repair(edit book, "East", 80)
   for days in [80, 49] { measure(edit book, "Ana", days, -23) }
   expect standing(book, "Ana").shortfall is none
@@ -123,7 +124,7 @@ test "a shortfall that has ended is held against the next repair too" {
 }
 
 test "a point that has faded again since its repair is faded, and not short" {
-  var book = with_baselines()
+  var book = east_west_baselines()
   repair(edit book, "Ana", 9)
   measure(edit book, "Ana", 9, -23)
   measure(edit book, "Ana", 5, -24.99)

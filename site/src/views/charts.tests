@@ -1,5 +1,5 @@
 import test_tabs { BrowserTab, css }
-import ../rules/fixtures { measure, repair, two_streets, with_baselines }
+import ../rules/fixtures { east_west_baselines, east_west_network, measure, repair }
 import ../rules/levels { Level }
 import ../rules/logbook { FadeLimit }
 import ./lettering { Lettering }
@@ -11,7 +11,7 @@ fn drawn(tab: BrowserTab, selector: Str, name: Str) -> Text? { tab.attribute(css
 
 // Here a day is 3.1 pixels wide from x = 30, and a decibel is 20 pixels high from y = 10.
 test "neighbors are each drawn against their own baseline, since their last repair" {
-  var book = with_baselines()
+  var book = east_west_baselines()
   measure(edit book, "Ana", 50, -21)
   measure(edit book, "Ana", 0, -24)
   repair(edit book, "Bia", 80)
@@ -28,7 +28,7 @@ test "neighbors are each drawn against their own baseline, since their last repa
 
 // Here a decibel is 29.5 pixels high, from −20 dBm at y = 10.
 test "a point's line breaks at a repair, and its limit follows the new baseline" {
-  var book = with_baselines()
+  var book = east_west_baselines()
   measure(edit book, "Eva", 60, -24)
   repair(edit book, "West", 50)
   measure(edit book, "Eva", 40, -21)
@@ -43,7 +43,7 @@ test "a point's line breaks at a repair, and its limit follows the new baseline"
 }
 
 test "a home that was dark on its first visit has a chart" {
-  var book = two_streets()
+  var book = east_west_network()
   measure(edit book, "Ana", 5, -70)
   tab = open_with(book)
   pick(tab, "Ana: Baseline only")
@@ -55,7 +55,7 @@ test "the limit is drawn below the baseline, for any level and any setting" (
   level: Level,
   fade_limit: FadeLimit,
 ) {
-  var book = two_streets()
+  var book = east_west_network()
   book.settings.fade_limit = fade_limit
   measure(edit book, "Ana", 5, level)
   tab = open_with(book)

@@ -1,6 +1,6 @@
 // Which normal readings clear a street, as the page shows it.
 import test_tabs { BrowserTab, css }
-import ../rules/fixtures { id_of, lettered_streets, measure, repair }
+import ../rules/fixtures { id_of, lettered_baselines, measure, repair }
 import ../rules/logbook { Logbook }
 import ./lettering { Lettering }
 import ./pages { NarrowLettering, drops_to, headlines, headlines_for, open_with, texts }
@@ -14,7 +14,7 @@ fn looks(book: Logbook) -> List<Text> {
 }
 
 fn normal_before_the_fading() -> Logbook {
-  var book = lettered_streets()
+  var book = lettered_baselines()
   measure(edit book, "D", 25, -20)
   for name in ["A", "B", "C"] { measure(edit book, name, 1, -26) }
   book
@@ -40,7 +40,7 @@ test "the street stays on hold if that home has faded too" {
 }
 
 fn normal_after_a_failed_repair() -> Logbook {
-  var book = lettered_streets()
+  var book = lettered_baselines()
   measure(edit book, "A", 10, -25)
   repair(edit book, "A", 9)
   for days in [9, 8, 1] { measure(edit book, "A", days, -25) }
@@ -57,7 +57,7 @@ test "a home whose repair failed reads normal, and doesn't clear its street" {
 
 // A and B faded ten days ago.
 fn newcomer(days: Int) -> Logbook {
-  var book = lettered_streets(unread: ["D"])
+  var book = lettered_baselines(unread: ["D"])
   for name in ["A", "B"] { measure(edit book, name, 10, -25) }
   for ago in [days, 2] { measure(edit book, "D", ago, -25) }
   book
@@ -69,7 +69,7 @@ test "a new home clears its street only if it was first read before the fading" 
 }
 
 fn normal_between_two_fades() -> Logbook {
-  var book = lettered_streets()
+  var book = lettered_baselines()
   for days in [10, 0] { measure(edit book, "A", days, -25) }
   measure(edit book, "C", 5, -20)
   measure(edit book, "E", 0, -25)
@@ -83,7 +83,7 @@ test "a cable can be cleared for one home and not for another" {
 }
 
 test "a faded box is doubted only by a home that has read normal since" {
-  var book = lettered_streets()
+  var book = lettered_baselines()
   measure(edit book, "A", 3, -20)
   measure(edit book, "CTO1", 0, -25)
   expect headlines_for(book) == ["Only CTO1 has faded"]
@@ -92,7 +92,7 @@ test "a faded box is doubted only by a home that has read normal since" {
 }
 
 test "a box can be in conflict while its cable is on hold for homes that faded later" {
-  var book = lettered_streets()
+  var book = lettered_baselines()
   measure(edit book, "CTO1", 10, -25)
   measure(edit book, "D", 5, -20)
   for name in ["A", "B"] { measure(edit book, name, 1, -25) }
@@ -126,7 +126,7 @@ test "a card that's on hold says why its normal reading doesn't clear the cable"
 }
 
 test "it names the points, where the reason isn't the same for all" {
-  var book = lettered_streets(unread: ["D"])
+  var book = lettered_baselines(unread: ["D"])
   for days in [15, 5] { measure(edit book, "D", days, -20) }
   for (name, days) in [("A", 20), ("B", 10), ("C", 1)] { measure(edit book, name, days, -25) }
   expect evidence(book)[0].contains(

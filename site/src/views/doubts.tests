@@ -1,6 +1,6 @@
 // A reading that's too strong to believe, as the page warns of it.
 import test_tabs { BrowserTab }
-import ../rules/fixtures { lettered_streets, log_at, measure, repair }
+import ../rules/fixtures { lettered_baselines, log_at, measure, repair }
 import ../rules/levels { Level }
 import ../rules/logbook { Logbook }
 import ./lettering { Lettering }
@@ -22,7 +22,7 @@ const doubt_at_c = "A reading at C is in doubt."
 
 // Someone typed 2,4 for 24 at C.
 fn with_a_typo() -> Logbook {
-  var book = lettered_streets()
+  var book = lettered_baselines()
   for name in ["A", "B"] { measure(edit book, name, 2, -24) }
   measure(edit book, "C", 1, -2.4)
   book
@@ -60,7 +60,7 @@ test "a normal reading on a later day ends the doubt, and so does a repair" {
 }
 
 test "a gain of just the limit is in doubt, whatever is read later that day, and however old" {
-  var book = lettered_streets()
+  var book = lettered_baselines()
   (days, date) = each((1, "Feb 28, 2027"), (40, "Jan 20, 2027"))
   measure(edit book, "E", days, -18)
   if each(false, true) { log_at(edit book, "E", days, 15, :reading(-20)) }
@@ -68,7 +68,7 @@ test "a gain of just the limit is in doubt, whatever is read later that day, and
 }
 
 test "a smaller gain isn't in doubt, and nor is one that follows a repair" {
-  var book = lettered_streets()
+  var book = lettered_baselines()
   is_repaired = each(false, true)
   if is_repaired { repair(edit book, "E", 2) }
   measure(edit book, "E", 1, if is_repaired { -18 } else { -18.01 })
@@ -76,7 +76,7 @@ test "a smaller gain isn't in doubt, and nor is one that follows a repair" {
 }
 
 test "the strongest reading in doubt is listed, beside any other remark on its point" {
-  var book = lettered_streets()
+  var book = lettered_baselines()
   levels: List<Level> = [-17, -2, -16]
   for level in levels { measure(edit book, "E", 50, level) }
   measure(edit book, "E", 40, -20)
@@ -90,7 +90,7 @@ test "the strongest reading in doubt is listed, beside any other remark on its p
 type Citing = outputs_box | holds_back | slipped | conflicts | left_open
 
 test "a card warns of a point however it names it" {
-  var book = lettered_streets()
+  var book = lettered_baselines()
   (headline, name) = match Citing.all[each(0..Citing.all.size)] {
     :outputs_box => {
       measure(edit book, "CTO1", 1, -2)

@@ -1,6 +1,6 @@
 import json
 import test_tabs { BrowserTab, css, open_blank_tab, open_tab }
-import ../rules/fixtures { days_ago, log_at, measure, with_baselines }
+import ../rules/fixtures { days_ago, east_west_baselines, log_at, measure }
 import ./lettering { Lettering }
 import ./pages {
   NarrowLettering, fill_reading, headlines, log_reading, open_with, open_with_text, pick, texts,
@@ -119,7 +119,7 @@ test "a reading in the same minute as a repair comes after it" {
 }
 
 test "a reading on either side of a repair's minute is saved as it was previewed" {
-  var book = with_baselines()
+  var book = east_west_baselines()
   book.settings.fade_limit = 1.5
   log_at(edit book, "East", 5, 14, :repair)
   measure(edit book, "Ana", 2, -18)
@@ -147,7 +147,7 @@ test "a reading on either side of a repair's minute is saved as it was previewed
 
 // A backup that was merged by hand can have two points of one name. Davi's id is 7.
 fn open_with_davi_named(name: Str) -> BrowserTab {
-  open_with_text(json.encode(with_baselines()).replace("Davi", name))
+  open_with_text(json.encode(east_west_baselines()).replace("Davi", name))
 }
 
 test "a reading at the second of two homes with one name isn't logged at the first" {

@@ -1,5 +1,5 @@
 import test_tabs { open_tab }
-import ../rules/fixtures { measure, with_todays }
+import ../rules/fixtures { east_west_today, measure }
 import ./lettering { Lettering }
 import ./pages { NarrowLettering, headlines, open_with, texts }
 
@@ -18,7 +18,7 @@ test "the example has a shared cable and a household, each with its evidence" {
 }
 
 test "a home whose neighbors are unknown says what hasn't been ruled out" {
-  var book = with_todays(["Ana"])
+  var book = east_west_today(["Ana"])
   measure(edit book, "Ana", 9, -20)  // Its own earlier reading clears nothing.
   tab = open_with(book)
   expect texts(tab, ".evidence") == [
@@ -27,7 +27,7 @@ test "a home whose neighbors are unknown says what hasn't been ruled out" {
 }
 
 test "a cable that's on hold names the reading that holds it, and isn't drawn as the suspect" {
-  var book = with_todays(["Ana", "Bia"], normal: ["Trunk"])
+  var book = east_west_today(["Ana", "Bia"], normal: ["Trunk"])
   measure(edit book, "Bia", 9, -20)
   tab = open_with(book)
   expect texts(tab, ".finding .badge") == ["On hold"]
@@ -38,13 +38,13 @@ test "a cable that's on hold names the reading that holds it, and isn't drawn as
 }
 
 test "a faded box is reported without blame" {
-  alone = open_with(with_todays(["East"]))
+  alone = open_with(east_west_today(["East"]))
   expect headlines(alone) == ["Only East has faded"]
-  doubted = open_with(with_todays(["East"], normal: ["Ana"]))
+  doubted = open_with(east_west_today(["East"], normal: ["Ana"]))
   expect headlines(doubted) == ["East has faded, but light gets past it"]
 }
 
 test "with no findings, the page says how much is unknown" {
-  tab = open_with(with_todays([], normal: ["Ana"]))
+  tab = open_with(east_west_today([], normal: ["Ana"]))
   expect tab.is_visible("1 point reads normal, and 7 are unknown.")
 }

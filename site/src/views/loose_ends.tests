@@ -1,5 +1,5 @@
 import test_tabs { open_tab }
-import ../rules/fixtures { lettered_streets, measure, repair, with_baselines }
+import ../rules/fixtures { east_west_baselines, lettered_baselines, measure, repair }
 import ../rules/levels { Level }
 import ../rules/logbook { Logbook }
 import ./lettering { Lettering }
@@ -8,7 +8,7 @@ import ./pages { NarrowLettering, open_with, texts }
 with test_tabs, Lettering = NarrowLettering {}
 
 test "neither time nor a repair that didn't work hides a loss" {
-  var book = with_baselines()
+  var book = east_west_baselines()
   measure(edit book, "Eva", 31, -25)
   repair(edit book, "East", 2)
   repair(edit book, "Ana", 1)
@@ -25,7 +25,7 @@ test "a repair that worked leaves nothing to look at" {
 }
 
 test "a loss across a repair is judged by the limit that's set" {
-  var book = with_baselines()
+  var book = east_west_baselines()
   book.settings.fade_limit = 1
   repair(edit book, "East", 2)
   measure(edit book, "Ana", 1, -21)
@@ -35,7 +35,7 @@ test "a loss across a repair is judged by the limit that's set" {
 }
 
 test "a loss is still listed after a second repair that didn't work" {
-  var book = with_baselines()
+  var book = east_west_baselines()
   for (place, days) in [("East", 5), ("Ana", 2)] {
     repair(edit book, place, days)
     measure(edit book, "Ana", days, -25)
@@ -46,7 +46,7 @@ test "a loss is still listed after a second repair that didn't work" {
 }
 
 test "a loss that a repair left is still listed once that visit is old" {
-  var book = with_baselines()
+  var book = east_west_baselines()
   repair(edit book, "Ana", 31)
   measure(edit book, "Ana", 31, -25)
   expect texts(open_with(book), ".loose-ends p")
@@ -55,7 +55,7 @@ test "a loss that a repair left is still listed once that visit is old" {
 
 // A's drop was repaired in vain 40 days ago, and it has been read once since that day.
 fn read_again(days: Int, level: Level) -> Logbook {
-  var book = lettered_streets()
+  var book = lettered_baselines()
   repair(edit book, "A", 40)
   measure(edit book, "A", 40, -25)
   measure(edit book, "A", days, level)

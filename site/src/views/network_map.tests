@@ -1,6 +1,8 @@
 import test_tabs { BoundingBox, BrowserTab, css, open_tab }
 import ../drawing/map_layout { Area, bubble_area, marker_area }
-import ../rules/fixtures { lettered_streets, measure, remove_named, two_streets, with_todays }
+import ../rules/fixtures {
+  east_west_network, east_west_today, lettered_baselines, measure, remove_named,
+}
 import ../rules/logbook { Logbook }
 import ../rules/network { Details }
 import ./pages { correct, open_with, texts }
@@ -9,7 +11,7 @@ with test_tabs
 
 // The points of the test network whose cables are drawn this way.
 fn cables(tab: BrowserTab, look: Glow) -> List<Text> {
-  points = two_streets().network.points.values()
+  points = east_west_network().network.points.values()
   points.filter(it => tab.count(css("#cable-{it.id}.{look.name}")) == 1).map(it => "{it.name}")
 }
 
@@ -41,7 +43,7 @@ test "an accent that's stored apart stays with its letter in a label" {
 }
 
 test "the suspect cable stands out from those before it and beyond it" {
-  tab = open_with(with_todays(["Ana", "Bia"]))
+  tab = open_with(east_west_today(["Ana", "Bia"]))
   expect cables(tab, :suspect) == ["East"]
   expect cables(tab, :possible) == ["Trunk"]
   expect cables(tab, :dimmed) == ["Ana", "Bia"]
@@ -49,21 +51,21 @@ test "the suspect cable stands out from those before it and beyond it" {
 }
 
 test "a normal home lights its whole route, and leaves the drops as suspects" {
-  tab = open_with(with_todays(["Ana", "Bia"], normal: ["Caio"]))
+  tab = open_with(east_west_today(["Ana", "Bia"], normal: ["Caio"]))
   expect cables(tab, :clear) == ["Trunk", "East", "Caio"]
   expect cables(tab, :suspect) == ["Ana", "Bia"]
 }
 
 test "the shaded branch holds just the points beyond the suspect cable" {
-  tab = open_with(with_todays(["Davi", "Eva"]))
+  tab = open_with(east_west_today(["Davi", "Eva"]))
   branch = tab.bounding_box(css(".branch"))
-  points = two_streets().network.points.values()
+  points = east_west_network().network.points.values()
   inside = points.filter(it => tab.bounding_box(css("#marker-{it.id} .body")).overlaps(branch))
   expect inside.map(it => "{it.name}") == ["West", "Davi", "Eva"]
 }
 
 test "a box is marked when its outputs are blamed, and its own cable keeps its look" {
-  tab = open_with(with_todays(["Davi", "Eva"], normal: ["West"]))
+  tab = open_with(east_west_today(["Davi", "Eva"], normal: ["West"]))
   expect texts(tab, ".marker:has(.suspect) :is(.name, .blame)") == ["West", "Suspect outputs"]
   expect tab.attribute("West: Normal", "aria-description") == "Outputs: Suspect"
   expect cables(tab, :clear) == ["Trunk", "West"]
@@ -74,13 +76,13 @@ test "a box is marked when its outputs are blamed, and its own cable keeps its l
 }
 
 test "outputs that are only in question are drawn as not ruled out" {
-  tab = open_with(with_todays(["Davi"], normal: ["West"]))
+  tab = open_with(east_west_today(["Davi"], normal: ["West"]))
   expect texts(tab, ".marker:has(.possible) :is(.name, .blame)") == ["West"]
   expect texts(tab, ".marker:has(.suspect)").is_empty()
 }
 
 test "a suspect far down a large network is brought into view, beside its history" {
-  var book = two_streets()
+  var book = east_west_network()
   for street in 0..48 {
     box = book.add_point(:box, Details { name: "Box {street}" })
     for door in 0..10 {
@@ -118,7 +120,7 @@ fn expect_nothing_under_the_bubble(tab: BrowserTab) {
 }
 
 test "the Read next bubble hides no loss where a box feeds both homes and a box" {
-  var book = lettered_streets()
+  var book = lettered_baselines()
   measure(edit book, "A", 1, -20)
   for name in ["B", "D", "E", "F"] { measure(edit book, name, 1, -24) }
   remove_named(edit book, "CTO1")
@@ -142,7 +144,7 @@ fn is_within(tab: BrowserTab, marker: Str, part: BoundingBox, area: Area) -> Boo
 
 // The layout's own tests keep these areas apart, on any network.
 test "a marker and the bubble are drawn within the areas that are kept for them" {
-  book = with_todays(["Davi", "Eva"], normal: ["West"])
+  book = east_west_today(["Davi", "Eva"], normal: ["West"])
   tab = open_with(book)
   tab.resize(each(1400, 390), 900)
   expect is_within(tab, ".marker:has(.next)", tab.bounding_box(css(".next")), bubble_area)

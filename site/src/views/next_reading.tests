@@ -1,5 +1,5 @@
 import test_tabs { open_tab }
-import ../rules/fixtures { lettered_streets, measure, repair, two_streets, with_todays }
+import ../rules/fixtures { east_west_network, east_west_today, lettered_baselines, measure, repair }
 import ./lettering { Lettering }
 import ./pages { NarrowLettering, open_with, texts }
 
@@ -20,7 +20,7 @@ test "the suggestion gives the level that decides it, and what follows either wa
 }
 
 test "a second faded point would move the blame from a home to its street" {
-  tab = open_with(with_todays(["Ana"], normal: ["Trunk"]))
+  tab = open_with(east_west_today(["Ana"], normal: ["Trunk"]))
   expect texts(tab, ".outcomes dd") == [
     "Puts the blame on the cable into East.",
     "Has slipped with Ana. It takes a reading stronger than −21.5 dBm to clear anything for it.",
@@ -29,19 +29,19 @@ test "a second faded point would move the blame from a home to its street" {
 }
 
 test "a first reading promises only a baseline" {
-  tab = open_with(two_streets())
+  tab = open_with(east_west_network())
   expect texts(tab, ".reason") == ["It has never been measured, so it needs a baseline."]
   expect texts(tab, ".outcomes").is_empty()
 }
 
 test "the level that decides it follows the limit that's set" {
-  var book = with_todays(["Ana"], normal: ["Trunk"])
+  var book = east_west_today(["Ana"], normal: ["Trunk"])
   book.settings.fade_limit = 2.75
   expect texts(open_with(book), ".outcomes dt")[0] == "−22.75 dBm or weaker"
 }
 
 test "a reading that could be normal and still short after a repair has three outcomes" {
-  var book = with_todays(["Ana"], normal: ["Trunk"])
+  var book = east_west_today(["Ana"], normal: ["Trunk"])
   repair(edit book, "East", 9)
   measure(edit book, "East", 9, -21)
   measure(edit book, "Ana", 9, -20)
@@ -56,7 +56,7 @@ test "a reading that could be normal and still short after a repair has three ou
 }
 
 test "a point that's too new for some of the fading doesn't promise to clear all of it" {
-  var book = lettered_streets(unread: ["CEO", "CTO1", "C", "D", "CTO2", "E", "F"])
+  var book = lettered_baselines(unread: ["CEO", "CTO1", "C", "D", "CTO2", "E", "F"])
   measure(edit book, "A", 10, -25)
   measure(edit book, "D", 5, -20)
   measure(edit book, "B", 2, -25)
@@ -67,7 +67,7 @@ test "a point that's too new for some of the fading doesn't promise to clear all
 }
 
 test "a faded reading isn't said to point to a cable that would be cleared for it" {
-  var book = lettered_streets(unread: ["D"])
+  var book = lettered_baselines(unread: ["D"])
   for name in ["A", "B"] { measure(edit book, name, 10, -25) }
   for days in [5, 0] { measure(edit book, "D", days, -25) }
   tab = open_with(book)

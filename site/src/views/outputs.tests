@@ -1,6 +1,6 @@
 // A box that reads normal while what it feeds has faded, as the page shows it.
 import test_tabs { css }
-import ../rules/fixtures { bad_outputs, lettered_streets, measure }
+import ../rules/fixtures { lettered_bad_outputs, lettered_baselines, measure }
 import ../rules/logbook { Logbook }
 import ./lettering { Lettering }
 import ./pages { NarrowLettering, drops_to, headlines, headlines_for, open_with, texts }
@@ -10,7 +10,7 @@ with test_tabs, Lettering = NarrowLettering {}
 const blamed = "Suspect the outputs of CTO1"
 
 test "a normal box whose homes have all faded has one finding, which says what to check" {
-  tab = open_with(bad_outputs())
+  tab = open_with(lettered_bad_outputs())
   expect texts(tab, ".finding :is(.badge, .reach, h3, .evidence, .to-check, .further)") == [
     "Shared outputs",
     "Feeds 4 homes, 0 unknown",
@@ -24,7 +24,7 @@ test "a normal box whose homes have all faded has one finding, which says what t
 
 // Yesterday CTO1 was normal, and A, B and C had faded. D was normal when it was last read.
 fn with_a_normal_home(days: Int) -> Logbook {
-  var book = lettered_streets()
+  var book = lettered_baselines()
   measure(edit book, "CTO1", 1, -20)
   for name in ["A", "B", "C"] { measure(edit book, name, 1, -24) }
   measure(edit book, "D", days, -20)
@@ -56,7 +56,7 @@ test "an older normal reading puts them on hold" {
 }
 
 fn one_home_and_its_box() -> Logbook {
-  var book = lettered_streets()
+  var book = lettered_baselines()
   measure(edit book, "CTO1", 10, -20)
   measure(edit book, "A", 10, -24)
   book
@@ -94,7 +94,7 @@ test "a neighbor that has slipped puts them on hold" {
 }
 
 test "a trunk's outputs are blamed for two streets, and lose a tie to the cable into one" {
-  var book = lettered_streets()
+  var book = lettered_baselines()
   measure(edit book, "CEO", 1, -20)
   for name in ["A", "B"] { measure(edit book, name, 1, -24) }
   tab = open_with(book)

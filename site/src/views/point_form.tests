@@ -1,5 +1,5 @@
 import test_tabs { BrowserTab, open_tab }
-import ../rules/fixtures { with_todays }
+import ../rules/fixtures { east_west_today }
 import ./lettering { Lettering }
 import ./pages {
   NarrowLettering, add_box, add_home, ask_to_remove, begin_correcting, correct, fill_reading,
@@ -20,6 +20,7 @@ test "a technician draws a network from nothing, and finds a fading cable in it"
     fill_reading(tab, name, "20")
     tab.type("Date", "2027-01-01")
     tab.click("Save")
+    expect texts(tab, "#point-panel h2") == ["CTO 1"]
   }
 
   log_reading(tab, "Silva", "23")
@@ -95,7 +96,7 @@ test "a form that was left open doesn't take back another tab's move" {
 test "agreeing to remove a home doesn't remove the one that has its id in another logbook" {
   first = open_tab("/")
   ask_to_remove(first, "Almeida: Faded")
-  second = open_with(with_todays(["Ana"]))
+  second = open_with(east_west_today(["Ana"]))
   first.click("Remove")
   expect second.is_visible("Ana: Faded")
   expect first.is_visible("Another tab has changed Almeida, so nothing was removed.")

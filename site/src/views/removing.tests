@@ -2,7 +2,9 @@
 import json
 import test_tabs { BrowserTab, css, open_tab, role }
 import ../rules/entries { Entry, Event }
-import ../rules/fixtures { bad_outputs, days_ago, id_of, lettered_streets, measure, repair }
+import ../rules/fixtures {
+  days_ago, id_of, lettered_bad_outputs, lettered_baselines, lettered_yesterday, measure, repair,
+}
 import ../rules/logbook { Logbook }
 import ../rules/network { Details }
 import ./lettering { Lettering }
@@ -38,16 +40,8 @@ const with_cto1 = "CEO -CTO1 --A --B --C --D -CTO2 --E --F"
 const without_cto1 = "CEO -A -B -C -D -CTO2 --E --F"
 const into_ceo = "Suspect the cable into CEO"
 
-// The lettered streets, with a reading yesterday at each of the named points.
-fn with_yesterdays(faded: [Str], normal: [Str] = []) -> Logbook {
-  var book = lettered_streets()
-  for name in faded { measure(edit book, name, 1, -24) }
-  for name in normal { measure(edit book, name, 1, -20) }
-  book
-}
-
 test "a box's homes get its feeder once that's agreed to, and its name is free again" {
-  tab = open_with(lettered_streets())
+  tab = open_with(lettered_baselines())
   ask_to_remove(tab, "CTO1")
   expect question(tab)
     == "A, B, C, and D will be fed by CEO. This also erases 1 entry from the log."
@@ -61,7 +55,7 @@ test "a box's homes get its feeder once that's agreed to, and its name is free a
 }
 
 test "the blame moves to the feeder's cable, on earlier days too" {
-  tab = open_with(with_yesterdays(["A", "B"]))
+  tab = open_with(lettered_yesterday(["A", "B"]))
   expect headlines(tab) == ["Suspect the cable into CTO1"]
   remove(tab, "CTO1")
   for day in ["0", "-1"] {
@@ -72,13 +66,13 @@ test "the blame moves to the feeder's cable, on earlier days too" {
 }
 
 test "a normal home on the next street then clears that cable" {
-  tab = open_with(with_yesterdays(["A", "B"], normal: ["E"]))
+  tab = open_with(lettered_yesterday(["A", "B"], normal: ["E"]))
   remove(tab, "CTO1")
   expect headlines(tab) == drops_to(["A", "B"])
 }
 
 test "without the trunk, the head end feeds each street" {
-  tab = open_with(with_yesterdays(["A", "B", "E", "F"]))
+  tab = open_with(lettered_yesterday(["A", "B", "E", "F"]))
   expect headlines(tab) == [into_ceo]
   ask_to_remove(tab, "CEO")
   expect question(tab)
@@ -94,7 +88,7 @@ fn expect_removed(tab: BrowserTab) {
 }
 
 test "one Undo brings it all back, and a removal outlasts Redo, a reload and a backup" {
-  tab = open_with(bad_outputs())
+  tab = open_with(lettered_bad_outputs())
   ask_to_remove(tab, "CTO1")
   expect question(tab).ends_with("This also erases 2 entries from the log.")
   tab.click("Remove")
@@ -112,7 +106,7 @@ test "one Undo brings it all back, and a removal outlasts Redo, a reload and a b
 }
 
 test "a repair at the box still sets its homes' baselines, and no others" {
-  var book = lettered_streets()
+  var book = lettered_baselines()
   (event, place) = each((Event.repair, "CTO1"), (Event.outputs_repair, "the outputs of CTO1"))
   book.log(Entry {
     ..book.entries[0],
@@ -140,7 +134,7 @@ test "a repair at the box still sets its homes' baselines, and no others" {
 }
 
 test "a box that feeds nothing takes its repairs with it" {
-  var book = lettered_streets()
+  var book = lettered_baselines()
   _ = book.add_point(:box, Details { name: "Spare" })
   repair(edit book, "Spare", 1)
   tab = open_with(book)
@@ -165,7 +159,7 @@ test "a long list of homes is shortened" {
 type Meanwhile = add_a_home | move_one_away | swap_one | rename_it | remove_its_feeder | remove_it
 
 test "nothing is removed if another tab has changed the box, or which points it feeds" {
-  tab = open_with(lettered_streets())
+  tab = open_with(lettered_baselines())
   other = open_tab("/")
   ask_to_remove(tab, "CTO1")
   meanwhile = Meanwhile.all[each(0..Meanwhile.all.size)]
@@ -193,7 +187,7 @@ test "nothing is removed if another tab has changed the box, or which points it 
 type Swap = undo_and_add | rename_one | readdress_one | restore_others
 
 test "nothing is removed if another tab has changed or replaced a point that the box feeds" {
-  tab = open_with(lettered_streets())
+  tab = open_with(lettered_baselines())
   other = open_tab("/")
   swap = Swap.all[each(0..Swap.all.size)]
   if swap == :undo_and_add { add_home(other, "CTO1", "G") }
@@ -207,7 +201,7 @@ test "nothing is removed if another tab has changed or replaced a point that the
     :rename_one => correct(other, "A", "Name", "W")
     :readdress_one => correct(other, "A", "Address", "Rua A, 1")
     :restore_others => {
-      var backup = json.encode(lettered_streets())
+      var backup = json.encode(lettered_baselines())
       for (was, now) in [("A", "W"), ("B", "X"), ("C", "Y"), ("D", "Z")] {
         backup = backup.replace("\"{was}\"", "\"{now}\"")
       }
@@ -225,7 +219,7 @@ test "nothing is removed if another tab has changed or replaced a point that the
 }
 
 test "a reading that another tab logs at one of those points doesn't stop it, and stays" {
-  tab = open_with(lettered_streets())
+  tab = open_with(lettered_baselines())
   ask_to_remove(tab, "CTO1")
   log_reading(open_tab("/"), "A", "24")
   tab.click("Remove")
@@ -233,7 +227,7 @@ test "a reading that another tab logs at one of those points doesn't stop it, an
 }
 
 test "a box that fed nothing stays if another tab has given it a home" {
-  var book = lettered_streets()
+  var book = lettered_baselines()
   _ = book.add_point(:box, Details { name: "Spare" })
   tab = open_with(book)
   ask_to_remove(tab, "Spare")
@@ -244,7 +238,7 @@ test "a box that fed nothing stays if another tab has given it a home" {
 }
 
 test "another tab's other work doesn't stop it, and is kept" {
-  tab = open_with(lettered_streets())
+  tab = open_with(lettered_baselines())
   other = open_tab("/")
   ask_to_remove(tab, "CTO1")
   log_reading(other, "E", "24")
@@ -257,7 +251,7 @@ test "another tab's other work doesn't stop it, and is kept" {
 }
 
 test "a repair that another tab logs at the box meanwhile is kept, and a reading there goes" {
-  tab = open_with(lettered_streets())
+  tab = open_with(lettered_baselines())
   other = open_tab("/")
   ask_to_remove(tab, "CTO1")
   log_reading(other, "CTO1", "20")
@@ -270,7 +264,7 @@ test "a repair that another tab logs at the box meanwhile is kept, and a reading
 }
 
 test "a form that's open beyond a removed box has to be begun again" {
-  tab = open_with(lettered_streets())
+  tab = open_with(lettered_baselines())
   begin_correcting(tab, "A")
   remove(open_tab("/"), each("CTO1", "CEO"))
   tab.click("Save")

@@ -1,7 +1,7 @@
 // A repair of a box's outputs, as the page logs and shows it.
 import csv
 import test_tabs { BrowserTab, css, open_tab, role }
-import ../rules/fixtures { bad_outputs, log_at }
+import ../rules/fixtures { lettered_bad_outputs, log_at }
 import ../rules/network { Details }
 import ./lettering { Lettering }
 import ./pages {
@@ -13,13 +13,14 @@ with test_tabs, Lettering = NarrowLettering {}
 
 const picker = "Repaired at, or on the cable into"
 
-// The page wrote this before outputs could be repaired. It's `bad_outputs`, with a repair at CTO1.
+// The page wrote this before outputs could be repaired. It's `lettered_bad_outputs`, with a repair
+// at CTO1.
 const old_backup: Str = embed "before_outputs.json"
 
 fn repaired(tab: BrowserTab) -> List<Text> { texts(tab, ".marker.repaired .name") }
 
 test "a repair at a box is of the cable or the box, unless its outputs are chosen" {
-  tab = open_with(bad_outputs())
+  tab = open_with(lettered_bad_outputs())
   pick(tab, "CTO1: Normal")
   tab.click("Log a repair here")
   expect tab.is_checked("The cable or the box")
@@ -35,7 +36,7 @@ test "a repair at a box is of the cable or the box, unless its outputs are chose
 }
 
 test "a point that feeds nothing has no outputs to repair, whatever was chosen before" {
-  var book = bad_outputs()
+  var book = lettered_bad_outputs()
   _ = book.add_point(:box, Details { name: "Spare" })
   name = each("A", "Spare")
   tab = open_with(book)
@@ -52,7 +53,7 @@ test "a point that feeds nothing has no outputs to repair, whatever was chosen b
 }
 
 test "the histories, the log and the spreadsheet say that it was of the outputs" {
-  var book = bad_outputs()
+  var book = lettered_bad_outputs()
   log_at(edit book, "CTO1", 0, 8, :outputs_repair)
   tab = open_with(book)
   for marker in ["A: Not read since repair", "CTO1: Normal"] {
@@ -80,7 +81,7 @@ fn expect_failed_repair(tab: BrowserTab) {
 }
 
 test "a repair from the card settles the finding, can leave a home short, is kept and can be erased" {
-  tab = open_with(bad_outputs())
+  tab = open_with(lettered_bad_outputs())
   tab.click("Log a repair of the outputs of CTO1")
   expect texts(tab, ".preview")
     == ["Starts a new baseline for A, B, C, and D, and for no other point."]

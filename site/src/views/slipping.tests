@@ -1,6 +1,6 @@
 // Neighbors that slip with a faded point, as the page shows them.
 import test_tabs
-import ../rules/fixtures { lettered_streets, measure }
+import ../rules/fixtures { lettered_baselines, measure }
 import ../rules/levels { Level }
 import ../rules/logbook { Logbook }
 import ./lettering { Lettering }
@@ -12,7 +12,7 @@ const on_hold = "Neighbors are fading beyond CTO1"
 
 // Yesterday A, B and C had just faded, and D read `level`.
 fn slow_street(level: Level) -> Logbook {
-  var book = lettered_streets()
+  var book = lettered_baselines()
   measure(edit book, "A", 1, -22.1)
   measure(edit book, "B", 1, -22.2)
   measure(edit book, "C", 1, -22.0)
@@ -36,7 +36,7 @@ test "it has slipped from exactly half of each point's loss" {
 
 // A has faded today, and a neighbor read `level` ten days ago.
 fn one_faded(neighbor: Str, level: Level) -> Logbook {
-  var book = lettered_streets()
+  var book = lettered_baselines()
   measure(edit book, neighbor, 10, level)
   measure(edit book, "A", 0, -23)
   book
@@ -55,7 +55,7 @@ test "a slip doesn't spare a home whose street is cleared for it" {
 }
 
 test "a faded box is on hold, and not in conflict, if a home beyond it has slipped" {
-  var book = lettered_streets()
+  var book = lettered_baselines()
   measure(edit book, "CTO1", 0, -23)
   measure(edit book, "A", 0, -21.5)
   expect headlines_for(book) == [on_hold]
@@ -107,7 +107,7 @@ test "it offers a repair, except on an earlier day" {
 }
 
 fn two_faded() -> Logbook {
-  var book = lettered_streets()
+  var book = lettered_baselines()
   for name in ["A", "B"] { measure(edit book, name, 1, -23) }
   book
 }
@@ -133,7 +133,7 @@ test "the next reading has to be strong enough not to have slipped" {
 }
 
 test "that level goes by the card's smallest loss, and is left out if nothing normal could slip" {
-  var book = lettered_streets()
+  var book = lettered_baselines()
   measure(edit book, "A", 1, -26)
   measure(edit book, "B", 1, -23.99)
   expect texts(open_with(book), ".outcomes dt") == ["−22.0 dBm or weaker", "Anything stronger"]
@@ -142,7 +142,7 @@ test "that level goes by the card's smallest loss, and is left out if nothing no
 }
 
 test "clearing isn't promised for a home on another card that has lost less" {
-  var book = lettered_streets()
+  var book = lettered_baselines()
   measure(edit book, "F", 20, -20)
   measure(edit book, "E", 1, -22)
   for name in ["A", "B"] { measure(edit book, name, 1, -23) }

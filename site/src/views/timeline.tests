@@ -1,5 +1,5 @@
 import test_tabs { css, open_tab, wait }
-import ../rules/fixtures { two_streets }
+import ../rules/fixtures { east_west_network }
 import ./lettering { Lettering }
 import ./pages { NarrowLettering, headlines, log_reading, open_with, pick, texts }
 
@@ -45,5 +45,5 @@ test "faded readings and repairs are marked on their days" {
 }
 
 test "a log with no past has no slider" {
-  expect not open_with(two_streets()).is_visible("Day shown")
+  expect not open_with(east_west_network()).is_visible("Day shown")
 }

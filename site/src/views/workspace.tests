@@ -1,6 +1,6 @@
 import csv
 import test_tabs { css, open_tab, role }
-import ../rules/fixtures { log_at, two_streets, with_todays }
+import ../rules/fixtures { east_west_network, east_west_today, log_at }
 import ../rules/logbook { Logbook }
 import ../rules/model { busy_world }
 import ./lettering { Lettering }
@@ -9,7 +9,7 @@ import ./pages { NarrowLettering, open_with, pick, texts }
 with test_tabs, Lettering = NarrowLettering {}
 
 test "the outline has every point with its status, and marks the suspect" {
-  tab = open_with(with_todays(["Davi", "Eva"], normal: ["Bia"]))
+  tab = open_with(east_west_today(["Davi", "Eva"], normal: ["Bia"]))
   tab.click("Outline")
   expect texts(tab, ".outline-row .name")
     == ["Trunk", "East", "Ana", "Bia", "Caio", "West", "Davi", "Eva"]
@@ -29,7 +29,7 @@ test "a point is found by its address, without the accents" {
 }
 
 fn one_visit_with_a_repair() -> Logbook {
-  var book = two_streets()
+  var book = east_west_network()
   log_at(edit book, "Ana", 9, 8, :reading(-20))
   log_at(edit book, "Ana", 2, 14, :reading(-23.25))
   log_at(edit book, "East", 2, 14, :repair)
@@ -63,13 +63,13 @@ test "the log downloads as a spreadsheet" {
 }
 
 test "an empty log says so" {
-  tab = open_with(two_streets())
+  tab = open_with(east_west_network())
   tab.click(role(:tab, "Log"))
   expect tab.is_visible("Nothing has been logged yet.")
 }
 
 test "a reading that was logged while the clock ran ahead can be seen and erased" {
-  var book = two_streets()
+  var book = east_west_network()
   log_at(edit book, "Ana", -366, 8, :reading(-20))
   tab = open_with(book)
   tab.click(role(:tab, "Log"))
@@ -103,7 +103,7 @@ test "closing a panel that was opened from Outline or Log returns the focus ther
 }
 
 test "whichever view is showing gets the focus, however the panel is closed" {
-  tab = open_with(two_streets())
+  tab = open_with(east_west_network())
   pick(tab, "Eva: Never measured")
   tab.click(role(:tab, Tab.all[each(0..Tab.all.size)].label))
   if each(false, true) { tab.click("Close") } else { tab.press_in(css("#point-panel"), "escape") }
