@@ -1,6 +1,8 @@
 import json
-import test_tabs { open_tab, wait }
-import ./rules/fixtures { east_west_baselines, east_west_network, east_west_today, measure }
+import test_tabs { css, open_tab, role, wait }
+import ./rules/fixtures {
+  east_west_baselines, east_west_network, east_west_today, lettered_baselines, measure,
+}
 import ./views/lettering { Lettering }
 import ./views/pages {
   NarrowLettering, download_backup, fill_reading, log_reading, open_with, open_with_text, pick,
@@ -18,6 +20,24 @@ test "an erased reading stops counting, until Undo brings it back" {
   expect tab.is_visible("Rocha: Faded") and tab.is_disabled("Undo")
   tab.click("Redo")
   expect tab.is_visible("Rocha: No recent reading")
+}
+
+test "Undo takes back the last 50 changes, and no more" {
+  set_time_limit(120s)
+  tab = open_with(lettered_baselines())
+  for _ in 0..51 { log_reading(tab, "A", "24") }
+  for _ in 0..50 { tab.click("Undo") }
+  expect tab.is_disabled("Undo")
+  tab.click(role(:tab, "Log"))
+  expect tab.count(css("tbody tr")) == 10
+}
+
+test "a reload keeps a reading, and forgets how to undo it" {
+  tab = open_with(lettered_baselines())
+  log_reading(tab, "A", "24")
+  expect not tab.is_disabled("Undo")
+  tab.reload()
+  expect tab.is_visible("A: Faded") and tab.is_disabled("Undo")
 }
 
 test "two tabs keep each other's readings, and neither can undo the other's" {

@@ -135,3 +135,20 @@ test "a card that doesn't name the point says nothing of it" {
   expect headlines(tab) == drops_to(["A", "B"]) and on_cards(tab).is_empty()
   expect listed(tab) == [line_for("C", "−2.4", "Feb 28, 2027", "17.6")]
 }
+
+test "a card warns of each point in doubt that it names, and of no other" {
+  var book = lettered_baselines()
+  measure(edit book, "A", 3, -24)
+  measure(edit book, "B", 2, -2.4)
+  measure(edit book, "B", 1, -24)
+  measure(edit book, "C", 1, -17)
+  tab = open_with(book)
+  expect headlines(tab) == drops_to(["A", "B"])
+  expect texts(tab, ":nth-child(1 of .finding) .doubt") == [doubt_at_c]
+  expect texts(tab, ":nth-child(2 of .finding) .doubt")
+    == ["A reading at B is in doubt.", doubt_at_c]
+  expect listed(tab) == [
+    line_for("B", "−2.4", "Feb 27, 2027", "17.6"),
+    line_for("C", "−17.0", "Feb 28, 2027", "3.0"),
+  ]
+}

@@ -1,7 +1,8 @@
 import test_tabs { open_tab }
-import ../rules/fixtures { east_west_today, measure }
+import ../rules/fixtures { east_west_today, lettered_baselines, lettered_yesterday, measure }
+import ../rules/network { Details }
 import ./lettering { Lettering }
-import ./pages { NarrowLettering, headlines, open_with, texts }
+import ./pages { NarrowLettering, drops_to, headlines, open_with, texts }
 
 with test_tabs, Lettering = NarrowLettering {}
 
@@ -47,4 +48,33 @@ test "a faded box is reported without blame" {
 test "with no findings, the page says how much is unknown" {
   tab = open_with(east_west_today([], normal: ["Ana"]))
   expect tab.is_visible("1 point reads normal, and 7 are unknown.")
+}
+
+test "homes that the head end feeds are each judged alone" {
+  var book = lettered_baselines()
+  for name in ["G", "H"] {
+    _ = book.add_point(:home, Details { name })
+    measure(edit book, name, 100, -20)
+    measure(edit book, name, 1, -24)
+  }
+
+  tab = open_with(book)
+  expect headlines(tab) == drops_to(["G", "H"])
+  expect texts(tab, ".evidence") == List.filled(2, "It shares no cable with any other point.")
+}
+
+test "a faded box's card says why it isn't blamed, and offers no repair" {
+  alone = open_with(lettered_yesterday(["CTO1"]))
+  expect texts(alone, ".finding :is(.badge, .evidence, button.small)") == [
+    "Needs a second point",
+    "One faded point isn't enough to blame a shared cable. Not ruled out: the cable into CEO.",
+    "Show",
+  ]
+
+  in_conflict = open_with(lettered_yesterday(["CTO1"], normal: ["A"]))
+  expect texts(in_conflict, ".finding :is(.badge, .evidence, button.small)") == [
+    "Readings disagree",
+    "A read normal on Feb 28, so its cable isn't blamed. One of the readings may be wrong, or no longer true.",
+    "Show",
+  ]
 }

@@ -1,7 +1,9 @@
 import test_tabs { open_tab }
-import ../rules/fixtures { east_west_network, east_west_today, lettered_baselines, measure, repair }
+import ../rules/fixtures {
+  east_west_network, east_west_today, lettered_baselines, lettered_yesterday, measure, repair,
+}
 import ./lettering { Lettering }
-import ./pages { NarrowLettering, open_with, texts }
+import ./pages { NarrowLettering, drops_to, headlines, open_with, texts }
 
 with test_tabs, Lettering = NarrowLettering {}
 
@@ -73,4 +75,17 @@ test "a faded reading isn't said to point to a cable that would be cleared for i
   tab = open_with(book)
   expect texts(tab, ".next-reading h2") == ["Read next at CTO1"]
   expect texts(tab, ".outcomes dd")[0] == "Disagrees with a normal reading beyond it."
+}
+
+test "a reading that cleared a street is asked for again, with no levels" {
+  var book = lettered_yesterday(["A", "B"])
+  for name in ["A", "B"] { measure(edit book, name, 25, -24) }
+  measure(edit book, "C", 20, -20)
+  tab = open_with(book)
+  expect headlines(tab) == drops_to(["A", "B"])
+  expect texts(tab, ".next-reading :is(h2, .reason)") == [
+    "Read next at C",
+    "The readings beyond the cable into CTO1 disagree, and a fresh one may settle it.",
+  ]
+  expect texts(tab, ".outcomes").is_empty()
 }

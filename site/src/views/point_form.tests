@@ -1,5 +1,5 @@
 import test_tabs { BrowserTab, open_tab }
-import ../rules/fixtures { east_west_today }
+import ../rules/fixtures { east_west_today, lettered_baselines }
 import ./lettering { Lettering }
 import ./pages {
   NarrowLettering, add_box, add_home, ask_to_remove, begin_correcting, correct, fill_reading,
@@ -52,6 +52,24 @@ test "a home that was drawn on the wrong box takes its evidence with it" {
   tab = open_tab("/")
   correct(tab, "Rocha: Faded", "Fed by", "CTO Jatobá")
   expect headlines(tab) == ["Suspect the cable into CEO Matriz"]
+}
+
+test "the form says what a move means, for as long as another feeder is chosen" {
+  tab = open_with(lettered_baselines())
+  begin_correcting(tab, "A")
+  tab.type("Fed by", "CTO2")
+  expect texts(tab, "dialog .alert")
+    == ["Its readings move with it. If its cable was really changed, log a repair there too."]
+  tab.type("Fed by", "CTO1")
+  expect texts(tab, "dialog .alert").is_empty()
+}
+
+test "a box that feeds others stays where it is" {
+  tab = open_with(lettered_baselines())
+  correct(tab, "CTO1", "Fed by", "CTO2")
+  expect texts(tab, "dialog [role=alert]") == ["A box can't be moved while it feeds other points."]
+  tab.click("Cancel")
+  expect texts(tab, ".whereabouts") == ["Junction box · fed by CEO"]
 }
 
 test "a home can be removed and brought back" {

@@ -3,7 +3,8 @@ import json
 import test_tabs { BrowserTab, css, open_tab, role }
 import ../rules/entries { Entry, Event }
 import ../rules/fixtures {
-  days_ago, id_of, lettered_bad_outputs, lettered_baselines, lettered_yesterday, measure, repair,
+  days_ago, id_of, lettered_bad_outputs, lettered_baselines, lettered_yesterday, log_at, measure,
+  repair,
 }
 import ../rules/logbook { Logbook }
 import ../rules/network { Details }
@@ -131,6 +132,21 @@ test "a repair at the box still sets its homes' baselines, and no others" {
   expect texts(tab, ".history .note") == ["New splitter (Logged at {place}, since removed.)"]
   tab.click("Erase the repair at A of Jan 10, 2027")
   expect tab.is_visible("A: Faded") and tab.is_visible("B: Not read since repair")
+}
+
+test "repairs of a box and of its outputs both stay, each with a note of its own" {
+  var book = lettered_baselines()
+  repair(edit book, "CTO1", 60)
+  log_at(edit book, "CTO1", 50, 0, :outputs_repair)
+  tab = open_with(book)
+  ask_to_remove(tab, "CTO1")
+  expect question(tab)
+    == "A, B, C, and D will be fed by CEO. The 2 repairs logged at CTO1 will stay in the histories beyond it. This also erases 1 entry from the log."
+  tab.click("Remove")
+  pick(tab, "A")
+  expect tab.has_text(css("#point-panel"), "The next reading here becomes its baseline.")
+  expect texts(tab, ".history .note")
+    == ["Logged at the outputs of CTO1, since removed.", "Logged at CTO1, since removed."]
 }
 
 test "a box that feeds nothing takes its repairs with it" {
