@@ -11,9 +11,9 @@ fn found(days: Int) -> List<Text> {
 test "the example tells its story" {
   expect found(113).is_empty()
   expect found(112) == ["household Teixeira"]
-  expect found(104) == ["shared_cable CTO Buritis"]
+  expect found(104) == ["shared_segment CTO Buritis"]
   expect found(82).is_empty()
   expect found(16) == ["on_hold CTO Ipês"]  // Duarte has slipped with Almeida.
   expect found(13) == ["household Almeida"]
-  expect found(0) == ["shared_cable CTO Ipês", "household Rocha"]
+  expect found(0) == ["shared_segment CTO Ipês", "household Rocha"]
 }

@@ -1,5 +1,4 @@
 import test_tabs { BrowserTab, css }
-import ./rules/findings { Finding }
 import ./rules/fixtures { days_ago, id_of }
 import ./rules/levels { figure, signed }
 import ./rules/model {
@@ -43,8 +42,8 @@ test "the page shows what the model says, on any day and with any limits" {
   for link in links() {
     subject = "[aria-label$='Point {link.place}']"
     kind = if link.is_outputs { "[aria-label*=outputs]" } else { ":not([aria-label*=outputs])" }
-    expect texts(tab, ".finding:has({subject}{kind}) .badge") == world.causes(link)
-      .map(cause => "{wording.badge(Finding { at: link.segment(book), cause })}")
+    expect texts(tab, ".finding:has({subject}{kind}) .badge")
+      == world.causes(link).map(cause => "{wording.badge(cause, link.segment(book))}")
   }
 
   expect tab.count(css(".finding")) == links().sum(link => world.causes(link).size)

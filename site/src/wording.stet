@@ -1,7 +1,7 @@
 // Puts findings and suggestions into sentences.
 import locale
 import time { Date }
-import ./rules/advice { Margins, Suggestion, findings_if_faded, left_in_doubt_by, left_open_by }
+import ./rules/advice { Margins, Suggestion, findings_if_faded, perhaps_left_open_by, left_open_by }
 import ./rules/clearing {
   Fade, Objection, clears, fading_of, objection_to, slipped_beyond, uncleared_count,
   uncleared_route,
@@ -15,20 +15,13 @@ import ./rules/standings { Standing, last_recent_day, standing_at }
 
 const most_names = 8
 
-table cause_label(cause: Cause) -> Str {
-  :shared_cable => "Shared cable"
-  :household    => "One household"
-  :on_hold      => "On hold"
-  :lone_box     => "Needs a second point"
-  :conflict     => "Readings disagree"
-}
-
-pub fn badge(finding: Finding) -> Str {
-  if finding is Finding { at: :outputs(_), cause: :shared_cable } {
-    "Shared outputs"
-  } else {
-    cause_label(finding.cause)
-  }
+pub table badge(cause: Cause, at: Segment) -> Str {
+  :shared_segment | :cable(_)   => "Shared cable"
+  :shared_segment | :outputs(_) => "Shared outputs"
+  :household      | _           => "One household"
+  :on_hold        | _           => "On hold"
+  :lone_box       | _           => "Needs a second point"
+  :conflict       | _           => "Readings disagree"
 }
 
 fn it_or_them(segment: Segment) -> Str {
@@ -52,11 +45,11 @@ fn cleared_name(
   all: [Standing],
   segment: Segment,
   left_open: [Fade],
-  in_doubt: [Fade] = [],
+  perhaps_open: [Fade] = [],
 ) -> Text {
   var provisos = List<Text>()
   if not left_open.is_empty() { provisos.push("not for {names_of(left_open)}") }
-  if not in_doubt.is_empty() { provisos.push("perhaps not for {names_of(in_doubt)}") }
+  if not perhaps_open.is_empty() { provisos.push("perhaps not for {names_of(perhaps_open)}") }
   name = segment_name(all, segment)
   if provisos.is_empty() { name } else { "{name} (but {provisos.join(", and ")})" }
 }
@@ -64,7 +57,7 @@ fn cleared_name(
 pub fn headline(all: [Standing], finding: Finding) -> Text {
   name = standing_at(all, finding.at.point()).point.name
   match finding.cause {
-    :shared_cable | :household => "Suspect {segment_name(all, finding.at)}"
+    :shared_segment | :household => "Suspect {segment_name(all, finding.at)}"
     :on_hold if finding.at is :outputs(_) => "Neighbors are fading beyond the outputs of {name}"
     :on_hold => "Neighbors are fading beyond {name}"
     :lone_box if faded_count(all, finding.at) > 1 => "{name} has faded on its own"
@@ -101,7 +94,7 @@ pub fn evidence(all: [Standing], fades: [Fade], finding: Finding) -> Text {
   subject = standing_at(all, finding.at.point())
   count = faded_count(all, finding.at)
   match finding.cause {
-    :shared_cable => {
+    :shared_segment => {
       beyond = "beyond {it_or_them(finding.at)}"
       "{count} points {beyond} have faded, and no recent reading {beyond} is normal."
     }
@@ -122,7 +115,7 @@ pub fn cited_points(all: [Standing], fades: [Fade], finding: Finding) -> Set<Poi
   var cited = fades.filter(it => it.point.is_beyond(finding.at)).map(it => it.point.id)
   if finding.at is :outputs(box) { cited.push(box) }
   match finding.cause {
-    :shared_cable | :lone_box => {}
+    :shared_segment | :lone_box => {}
     :household => if subject.point.feeder() is some(box)
         and clearing_reading(all, :cable(box), subject) is some(normal) {
       cited.push(normal.id)
@@ -295,8 +288,8 @@ pub fn if_slipped(behind: [Fade], loss: Decibels, level: Decibels) -> Text {
 pub fn if_normal(all: [Standing], fades: [Fade], suggestion: Suggestion, margins: Margins) -> Text {
   probe = standing_at(all, suggestion.point.id)
   names = suggestion.would_clear.map(segment => {
-    in_doubt = left_in_doubt_by(all, probe, margins, fades, segment)
-    cleared_name(all, segment, left_open_by(probe, fades, segment), in_doubt: in_doubt)
+    perhaps_open = perhaps_left_open_by(all, probe, margins, fades, segment)
+    cleared_name(all, segment, left_open_by(probe, fades, segment), perhaps_open: perhaps_open)
   })
 
   "Clears {locale.list(names)}."

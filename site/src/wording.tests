@@ -54,15 +54,15 @@ test "a card says that a cable is cleared, or isn't ruled out, just as the model
     at = link.place
     behind = places().filter(it => world.traced(it) == (link, finding.cause))
     traced = fades_behind(all, fades, finding)
-    doubts = (not_ruled_out(all, traced, finding) else "")
+    open_places = (not_ruled_out(all, traced, finding) else "")
       + (not_ruled_out_beyond(all, traced, finding) else "")
     for other in links() {
       is_open = world.uncleared(other).any(it => behind.has(it))
       name = "Point {other.place}"
       is_named = if other.is_outputs {
-        doubts.contains("outputs of {name}")
+        open_places.contains("outputs of {name}")
       } else {
-        doubts.replace("outputs of {name}", "").contains(name)
+        open_places.replace("outputs of {name}", "").contains(name)
       }
 
       expect is_named == (is_open and other != link)
@@ -92,7 +92,7 @@ test "a card says that a cable is cleared, or isn't ruled out, just as the model
         expect slipped_beyond(all, fades, finding.at).map(it => "{it.point.name}")
           == slipped.map(it => "Point {it}")
       }
-      :shared_cable => expect witness is none
+      :shared_segment => expect witness is none
     }
   }
 }

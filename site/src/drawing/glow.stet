@@ -17,7 +17,7 @@ pub table Glow | label: Str {
 }
 
 pub spec fn is_blamed(found: [Finding], segment: Segment) -> Bool {
-  found.has(Finding { at: segment, cause: :shared_cable })
+  found.has(Finding { at: segment, cause: :shared_segment })
     or found.has(Finding { at: segment, cause: :household })
 }
 

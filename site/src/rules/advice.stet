@@ -60,7 +60,7 @@ pub fn left_open_by(probe: Standing, fades: [Fade], segment: Segment) -> List<Fa
 
 // Those that it may or may not be cleared for, since a reading within the margins could still slip
 // with them. They belong to other findings, and may rest on the probe's last reading.
-pub fn left_in_doubt_by(
+pub fn perhaps_left_open_by(
   all: [Standing],
   probe: Standing,
   margins: Margins,
@@ -130,7 +130,7 @@ fn probes(all: [Standing], finding: Finding, behind: [Fade]) -> List<Suggestion>
   segments = uncleared_route(all, finding.at, behind)
   homes_at_stake = max(1, homes_beyond(all, segments.first() else return []))
 
-  // Until a cable is blamed and its box has faded, it may be that no shared cable is at fault.
+  // Until a segment is blamed and its box has faded, it may be that nothing shared is at fault.
   may_be_chance = suspect.status != :faded or cause is :lone_box | :on_hold
   places = segments.size + Int(may_be_chance)
   if places == 1 { return [] }
@@ -164,7 +164,7 @@ fn probes(all: [Standing], finding: Finding, behind: [Fade]) -> List<Suggestion>
     }
   })
 
-  // Until the box itself has faded, the first thing to settle is the cable that's on hold.
+  // Until the box itself has faded, the first thing to settle is the segment that's on hold.
   if cause != :on_hold or suspect.status == :faded { return options }
   settling = options.filter(it => it.worth > 0 and it.would_clear.has(finding.at))
   if settling.is_empty() { options } else { settling }
@@ -183,7 +183,7 @@ fn recheck(all: [Standing], suspect: Standing, cause: Cause) -> Suggestion? {
   about = match cause {
     :conflict => suspect.point.id
     :household => try suspect.point.feeder()
-    :shared_cable | :on_hold | :lone_box => return none
+    :shared_segment | :on_hold | :lone_box => return none
   }
 
   if cause == :household and faded_count(all, :cable(about)) < 2 { return none }

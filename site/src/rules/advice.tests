@@ -159,11 +159,11 @@ fn expect_promises_kept(book: Logbook) {
     expect not it.would_clear.is_empty()
     for segment in it.would_clear {
       left = ids(left_open_by(probe, fades, segment))
-      in_doubt = ids(left_in_doubt_by(all, probe, margins, fades, segment))
+      perhaps_open = ids(perhaps_left_open_by(all, probe, margins, fades, segment))
       expect open_for(strongly, segment) == left
-      expect open_for(barely, segment) == (left + in_doubt).sorted()
+      expect open_for(barely, segment) == (left + perhaps_open).sorted()
       expect left.size < open_for(all, segment).size
-      expect ids(behind).all(id => not in_doubt.has(id))
+      expect ids(behind).all(id => not perhaps_open.has(id))
     }
   }
 }

@@ -1,6 +1,5 @@
-// A normal reading speaks for a cable only if it would have shown the fading. So a cable may be
-// cleared for one faded point, and not for another that faded at another time, or
-// lost less.
+// A normal reading speaks for a segment only if it would have shown the fading. So a segment may be
+// cleared for one faded point, and not for another that faded at another time, or lost less.
 import time { Date }
 import ./entries { Entry }
 import ./levels { Decibels }
@@ -128,17 +127,17 @@ pub fn has_slip_beyond(all: [Standing], segment: Segment, fading: Fading) -> Boo
   all.any(it => has_slipped(it, fading) and it.point.is_beyond(segment))
 }
 
-// Some point beyond the cable is normal, whether or not that clears it.
+// Some point beyond the segment is normal, whether or not that clears it.
 pub fn is_lit(all: [Standing], segment: Segment) -> Bool {
   all.any(it => it.status == :normal and it.point.is_beyond(segment))
 }
 
-// Light is getting through the cable, and no fading beyond it is left for it to explain.
+// Light is getting through the segment, and no fading beyond it is left for it to explain.
 pub fn is_cleared(all: [Standing], segment: Segment) -> Bool {
   is_lit(all, segment) and all.all(it => not is_left_open(all, segment, it))
 }
 
-// The point has faded beyond the cable, and the cable isn't cleared for it.
+// The point has faded beyond the segment, and the segment isn't cleared for it.
 pub fn is_left_open(all: [Standing], segment: Segment, it: Standing) -> Bool {
   it.status == :faded
     and it.point.is_beyond(segment)

@@ -10,16 +10,15 @@ import ./standings { Standing, has_faded, has_recent_normal, is_still_normal, su
 
 pub type Cause =
   // At least two points beyond the segment have faded, and no recent reading beyond it is normal.
-  // Outputs count as one more shared cable.
-  | shared_cable
+  | shared_segment
   // Neighbors have faded or slipped. A recent normal reading holds back the blame, but doesn't
-  // clear the cable.
+  // clear the segment.
   | on_hold
   // A box has faded, and nothing beyond it can confirm that.
   | lone_box
   // A box has faded, and yet a point beyond it clears its cable.
   | conflict
-  // A home has faded, and no shared cable explains that.
+  // A home has faded, and no shared segment explains that.
   | household
 
 // For a home or a box that has faded by itself, `at` is its own cable. A box that's in conflict may
@@ -30,7 +29,7 @@ pub data Finding { at: Segment, cause: Cause }
 pub fn Finding.is_blame(self) -> Bool {
   claim result == not (@cause is :on_hold | :lone_box | :conflict)
 
-  @cause is :shared_cable | :household
+  @cause is :shared_segment | :household
 }
 
 pub fn faded_count(all: [Standing], segment: Segment) -> Int {
@@ -66,15 +65,15 @@ fn likeliest(segments: [Segment], explained_by: pure fn(Segment) -> Int) -> Segm
 pub fn trace_back(all: [Standing], fades: [Fade], fade: Fade) -> Finding {
   claim fade.point.is_beyond(result.at)
   claim result.at is :cable(_) or fade.route.has(result.at)
-  claim if result.cause == :shared_cable { may_blame(all, result.at) }
+  claim if result.cause == :shared_segment { may_blame(all, result.at) }
   claim if result.cause == :household {
     result.at == :cable(fade.point.id) and fade.point.kind == :home
   }
 
-  // Nobody is sent to a home when a shared cable can be blamed for its fading.
-  claim (result.cause == :shared_cable) == fade.route.any(segment => may_blame(all, segment))
+  // Nobody is sent to a home when a shared segment can be blamed for its fading.
+  claim (result.cause == :shared_segment) == fade.route.any(segment => may_blame(all, segment))
 
-  // Nor while a neighbor has faded too, on a cable that's cleared for neither of them, or has
+  // Nor while a neighbor has faded too, on a segment that's cleared for neither of them, or has
   // slipped with it beyond one that isn't cleared.
   claim if result.cause is :household | :lone_box {
     every segment in fade.uncleared {
@@ -82,12 +81,12 @@ pub fn trace_back(all: [Standing], fades: [Fade], fade: Fade) -> Finding {
     }
   }
 
-  // No other cable that could be blamed for it explains more of the fading.
+  // No other segment that could be blamed for it explains more of the fading.
   claim every segment in fade.route {
     if may_blame(all, segment) { faded_count(all, segment) <= faded_count(all, result.at) }
   }
 
-  claim if result.cause != :shared_cable {
+  claim if result.cause != :shared_segment {
     (result.cause == :conflict) == fade.uncleared.is_empty()
   }
 
@@ -105,7 +104,7 @@ pub fn trace_back(all: [Standing], fades: [Fade], fade: Fade) -> Finding {
   faded = fade.point
   blamable = fade.route.filter(segment => may_blame(all, segment))
   if likeliest(blamable, segment => faded_count(all, segment)) is some(at) {
-    return Finding { at, cause: :shared_cable }
+    return Finding { at, cause: :shared_segment }
   }
 
   at = likeliest(fade.uncleared, segment => uncleared_count(fades, segment))
@@ -120,7 +119,7 @@ pub fn trace_back(all: [Standing], fades: [Fade], fade: Fade) -> Finding {
 
 pub fn diagnose(all: [Standing]) -> List<Finding> {
   claim every finding in result {
-    if finding.cause == :shared_cable { may_blame(all, finding.at) }
+    if finding.cause == :shared_segment { may_blame(all, finding.at) }
   }
 
   claim every finding in result {
@@ -156,18 +155,18 @@ pub fn diagnose(all: [Standing]) -> List<Finding> {
   findings
 }
 
-// The faded points that are traced to a finding. A blamed cable explains all that are beyond it,
+// The faded points that are traced to a finding. A blamed segment explains all that are beyond it,
 // but beyond another finding, some may have findings of their own.
 pub fn fades_behind(all: [Standing], fades: [Fade], finding: Finding) -> List<Fade> {
   fades.filter(it => {
     it.point.is_beyond(finding.at)
-      and (finding.cause == :shared_cable or trace_back(all, fades, it) == finding)
+      and (finding.cause == :shared_segment or trace_back(all, fades, it) == finding)
   })
 }
 
 // The spec's rule, stated from the logbook's entries all the way to the findings.
 pub proof fn blame_needs_evidence(book: Logbook, day: Date, segment: Segment) {
-  require diagnose(survey(book, day)).has(Finding { at: segment, cause: :shared_cable })
+  require diagnose(survey(book, day)).has(Finding { at: segment, cause: :shared_segment })
 
   spec points = book.network.points.values()
   claim points.count(
@@ -182,7 +181,7 @@ pub proof fn blame_needs_evidence(book: Logbook, day: Date, segment: Segment) {
 }
 
 // The claims above are worded with these three helpers, so this says what each means in the log. An
-// unknown point neither counts against a cable nor clears it.
+// unknown point neither counts against a segment nor clears it.
 pub proof fn evidence_is_the_logs(book: Logbook, day: Date, segment: Segment) {
   spec all = survey(book, day)
   spec points = book.network.points.values()
@@ -203,7 +202,7 @@ pub proof fn evidence_is_the_logs(book: Logbook, day: Date, segment: Segment) {
 }
 
 // The harm to rule out: a good drop is replaced while the street is at fault. If a neighbor has
-// faded too, a home is blamed only when each cable that they share is cleared for one of the two.
+// faded too, a home is blamed only when each segment that they share is cleared for one of the two.
 pub proof fn good_drops_are_spared(all: [Standing], home: Int, neighbor: Int, segment: Segment) {
   require 0 <= home < all.size and 0 <= neighbor < all.size and home != neighbor
   require all[home].status == :faded and all[home].point.is_beyond(segment)
@@ -267,7 +266,7 @@ pub fn homes_beyond(all: [Standing], segment: Segment) -> Int {
   all.count(it => it.point.is_beyond(segment) and it.point.kind == :home)
 }
 
-// Shared cables come first, and then whatever has the most homes beyond it.
+// Shared segments come first, and then whatever has the most homes beyond it.
 pub fn by_urgency(all: [Standing], findings: [Finding]) -> List<Finding> {
   claim is_permutation(result, findings)
 

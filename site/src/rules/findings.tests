@@ -25,29 +25,29 @@ test "one faded home never blames a shared cable, however many neighbors are unk
 }
 
 test "two faded points blame the nearest cable that they share" {
-  expect found(east_west_today(["Ana", "Bia"])) == ["shared_cable East"]
-  expect found(east_west_today(["Ana", "East"])) == ["shared_cable East"]
-  expect found(east_west_today(["Ana", "Davi"])) == ["shared_cable Trunk"]
-  expect found(east_west_today(["Ana", "Bia", "Davi"])) == ["shared_cable Trunk"]
+  expect found(east_west_today(["Ana", "Bia"])) == ["shared_segment East"]
+  expect found(east_west_today(["Ana", "East"])) == ["shared_segment East"]
+  expect found(east_west_today(["Ana", "Davi"])) == ["shared_segment Trunk"]
+  expect found(east_west_today(["Ana", "Bia", "Davi"])) == ["shared_segment Trunk"]
 }
 
 test "one normal reading beyond a cable clears it" {
   expect found(east_west_today(["Ana", "Bia"], normal: ["Caio"]))
     == ["household Ana", "household Bia"]
-  expect found(east_west_today(["Ana", "Bia"], normal: ["East"])) == ["shared_cable East outputs"]
+  expect found(east_west_today(["Ana", "Bia"], normal: ["East"])) == ["shared_segment East outputs"]
 }
 
 test "a normal reading before a cable doesn't clear it" {
   var book = east_west_today(["Davi", "Eva", "Ana", "Bia"], normal: ["Trunk"])
-  expect found(book) == ["shared_cable Trunk outputs"]
+  expect found(book) == ["shared_segment Trunk outputs"]
   add_normal_home(edit book)
-  expect found(book) == ["shared_cable East", "shared_cable West"]
+  expect found(book) == ["shared_segment East", "shared_segment West"]
 }
 
 test "a normal reading holds back the blame while it's recent, even if its home has since faded" {
   var book = east_west_today(["Ana", "Bia"])
   measure(edit book, "Ana", 31, -20)
-  expect found(book) == ["shared_cable East"]
+  expect found(book) == ["shared_segment East"]
   measure(edit book, "Ana", 30, -20)
   expect found(book) == ["on_hold East"]
 }
@@ -56,10 +56,10 @@ test "a first reading after a home's repair doesn't clear the street's cable" {
   var book = east_west_today(["Ana", "Bia"])
   repair(edit book, "Caio", 1)
   measure(edit book, "Caio", 1, -23)
-  expect found(book) == ["shared_cable East"]
+  expect found(book) == ["shared_segment East"]
 }
 
-test "a faded box needs a second point, and is doubted if one beyond it is normal" {
+test "a faded box needs a second point, and is in conflict if one beyond it is normal" {
   expect found(east_west_today(["East"])) == ["lone_box East"]
   expect found(east_west_today(["East"], normal: ["Bia"])) == ["conflict East"]
 }
@@ -67,7 +67,7 @@ test "a faded box needs a second point, and is doubted if one beyond it is norma
 test "a repair settles what's beyond it, and leaves the rest" {
   var book = east_west_today(["Ana", "Davi", "Eva"], normal: ["Trunk"])
   add_normal_home(edit book)
-  expect found(book) == ["shared_cable West", "household Ana"]
+  expect found(book) == ["shared_segment West", "household Ana"]
   repair(edit book, "West", 0)
   expect found(book) == ["household Ana"]
 }

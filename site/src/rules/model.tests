@@ -246,7 +246,7 @@ pub fn World.uncleared(self, link: Link) -> List<Int> {
 pub fn World.traced(self, place: Int) -> (Link, Cause)? {
   if @status(place) != :faded { return none }
   route = links().filter(it => @feeds(it, place))
-  if route.first_where(it => @is_blamed(it)) is some(link) { return (link, :shared_cable) }
+  if route.first_where(it => @is_blamed(it)) is some(link) { return (link, :shared_segment) }
 
   open = route.map(it => (it, @uncleared(it))).filter(it => it.1.has(place))
   (count, link) = open.map(it => (it.1.size, it.0)).max() else return (Link { place }, :conflict)
@@ -322,7 +322,7 @@ test "just the cables that the model blames are blamed" (
   }
 
   book = world.to_logbook()
-  found = diagnose(survey(book, today)).filter(finding => finding.cause == :shared_cable)
+  found = diagnose(survey(book, today)).filter(finding => finding.cause == :shared_segment)
   for link in links() {
     expect found.any(it => it.at == link.segment(book)) == world.is_blamed(link)
   }

@@ -82,7 +82,7 @@ test "a cable can be cleared for one home and not for another" {
   expect looks(book) == ["cable possible", "cable clear"]
 }
 
-test "a faded box is doubted only by a home that has read normal since" {
+test "a faded box is in conflict only with a home that has read normal since" {
   var book = lettered_baselines()
   measure(edit book, "A", 3, -20)
   measure(edit book, "CTO1", 0, -25)

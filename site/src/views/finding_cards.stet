@@ -51,7 +51,7 @@ view FindingCard(finding: Finding) {
   <article class="card panel-card finding">
     <p class="row">
       <span class="badge" class.danger={finding.is_blame()} class.warning={not finding.is_blame()}>
-        {wording.badge(finding)}
+        {wording.badge(finding.cause, finding.at)}
       </span>
       if finding.cause != :household {
         homes = homes_beyond(scene.all, finding.at).with_noun("home", "homes")
@@ -61,7 +61,7 @@ view FindingCard(finding: Finding) {
     <h3>{wording.headline(scene.all, finding)}</h3>
     <p class="evidence">
       {wording.evidence(scene.all, scene.fades, finding)}
-      if wording.not_ruled_out(scene.all, @behind, finding) is some(doubt) { " {doubt}" }
+      if wording.not_ruled_out(scene.all, @behind, finding) is some(sentence) { " {sentence}" }
     </p>
     <Doubts finding={finding}/>
     if finding.at is :outputs(box) {
@@ -75,8 +75,8 @@ view FindingCard(finding: Finding) {
       }
     </ul>
     if finding.cause == :on_hold { <HoldDetails segment={finding.at}/> }
-    if wording.not_ruled_out_beyond(scene.all, @behind, finding) is some(doubt) {
-      <small class="muted further">{doubt}</small>
+    if wording.not_ruled_out_beyond(scene.all, @behind, finding) is some(sentence) {
+      <small class="muted further">{sentence}</small>
     }
     <FindingCommands finding={finding}/>
   </article>

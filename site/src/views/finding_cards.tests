@@ -41,8 +41,8 @@ test "a cable that's on hold names the reading that holds it, and isn't drawn as
 test "a faded box is reported without blame" {
   alone = open_with(east_west_today(["East"]))
   expect headlines(alone) == ["Only East has faded"]
-  doubted = open_with(east_west_today(["East"], normal: ["Ana"]))
-  expect headlines(doubted) == ["East has faded, but light gets past it"]
+  in_conflict = open_with(east_west_today(["East"], normal: ["Ana"]))
+  expect headlines(in_conflict) == ["East has faded, but light gets past it"]
 }
 
 test "with no findings, the page says how much is unknown" {

@@ -3,7 +3,7 @@
   --night: #0c1726;
   --lit: #4fe3c1;
   --faded: #ff7a66;
-  --doubt: #f5c356;
+  --possible: #f5c356;
   --unlit: #62748d;
 
   overflow: hidden;
@@ -23,7 +23,7 @@ text { text-anchor: middle; font-size: 13px; fill: currentColor; }
 .cable { fill: none; stroke-width: 1.75; stroke-linecap: round; }
 .cable.unknown { stroke: var(--unlit); stroke-dasharray: 1 5; }
 .cable.clear { stroke: #2fa991; }
-.cable.possible { stroke: var(--doubt); stroke-width: 2.5; stroke-dasharray: 6 7; }
+.cable.possible { stroke: var(--possible); stroke-width: 2.5; stroke-dasharray: 6 7; }
 .cable.dimmed { stroke: #b05e57; }
 .cable.suspect { stroke: var(--faded); stroke-width: 3.75; filter: drop-shadow(0 0 5px var(--faded)); }
 

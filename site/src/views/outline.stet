@@ -43,7 +43,7 @@ view OutlineRow(row: Row) {
     if scene.found.any(finding => finding.at == :cable(it.point.id) and finding.is_blame()) {
       <strong class="danger">"Suspect"</strong>
     }
-    if scene.found.has(Finding { at: :outputs(it.point.id), cause: :shared_cable }) {
+    if scene.found.has(Finding { at: :outputs(it.point.id), cause: :shared_segment }) {
       <strong class="danger">"Suspect outputs"</strong>
     }
     <span class="figure muted">
