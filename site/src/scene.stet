@@ -1,7 +1,7 @@
 // What the person is looking at, and what the rules make of it.
 import time
 import ./rules/advice { Suggestion, advise }
-import ./rules/clearing { fades_in }
+import ./rules/clearing { trails_in }
 import ./rules/findings { by_urgency, diagnose }
 import ./rules/network { PointId }
 import ./rules/standings { survey }
@@ -24,7 +24,7 @@ pub live day = store.today.plus_days(-@age) else panic("it's between two dates")
 pub live present = survey(store.book, store.today)
 pub live all = if @is_past { survey(store.book, @day) } else { @present }
 pub live doubted = @all.filter(it => it.doubt is not none).map(it => it.point)
-pub live fades = fades_in(@all)
+pub live trails = trails_in(@all)
 pub live found = by_urgency(@all, diagnose(@all))
 
 // Nobody can take a reading in the past.

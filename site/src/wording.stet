@@ -1,9 +1,9 @@
 // Puts findings and suggestions into sentences.
 import locale
 import time { Date }
-import ./rules/advice { Margins, Suggestion, findings_if_faded, perhaps_left_open_by, left_open_by }
+import ./rules/advice { Margins, Suggestion, findings_if_faded, left_open_by, perhaps_left_open_by }
 import ./rules/clearing {
-  Fade, Objection, clears, fading_of, objection_to, slipped_beyond, uncleared_count,
+  Objection, Trail, clears, fading_of, objection_to, slipped_beyond, uncleared_count,
   uncleared_route,
 }
 import ./rules/findings { Cause, Finding, faded_count }
@@ -37,15 +37,15 @@ pub fn segment_name(all: [Standing], segment: Segment) -> Text {
   }
 }
 
-fn names_of(fades: [Fade]) -> Text { some_names(fades.map(it => it.point)) }
+fn names_of(trails: [Trail]) -> Text { some_names(trails.map(it => it.point)) }
 
 // Names a segment that's said to be cleared, and the faded points for which that isn't so, or may
 // not be.
 fn cleared_name(
   all: [Standing],
   segment: Segment,
-  left_open: [Fade],
-  perhaps_open: [Fade] = [],
+  left_open: [Trail],
+  perhaps_open: [Trail] = [],
 ) -> Text {
   var provisos = List<Text>()
   if not left_open.is_empty() { provisos.push("not for {names_of(left_open)}") }
@@ -90,7 +90,7 @@ fn clearing_reading(all: [Standing], cable: Segment, faded: Standing) -> Normal?
   newest_normal(all, cable, it => clears(it, fading_of(faded)))
 }
 
-pub fn evidence(all: [Standing], fades: [Fade], finding: Finding) -> Text {
+pub fn evidence(all: [Standing], trails: [Trail], finding: Finding) -> Text {
   subject = standing_at(all, finding.at.point())
   count = faded_count(all, finding.at)
   match finding.cause {
@@ -98,8 +98,8 @@ pub fn evidence(all: [Standing], fades: [Fade], finding: Finding) -> Text {
       beyond = "beyond {it_or_them(finding.at)}"
       "{count} points {beyond} have faded, and no recent reading {beyond} is normal."
     }
-    :household => household_evidence(all, fades, subject)
-    :on_hold => hold_evidence(all, fades, finding.at)
+    :household => household_evidence(all, trails, subject)
+    :on_hold => hold_evidence(all, trails, finding.at)
     :lone_box if count > 1 => "Its cable is cleared for every other faded point beyond it, and one isn't enough to blame a shared cable."
     :lone_box => "One faded point isn't enough to blame a shared cable."
     :conflict => {
@@ -110,20 +110,20 @@ pub fn evidence(all: [Standing], fades: [Fade], finding: Finding) -> Text {
 }
 
 // The points that a finding's card names as faded, or as having read normal.
-pub fn cited_points(all: [Standing], fades: [Fade], finding: Finding) -> Set<PointId> {
+pub fn cited_points(all: [Standing], trails: [Trail], finding: Finding) -> Set<PointId> {
   subject = standing_at(all, finding.at.point())
-  var cited = fades.filter(it => it.point.is_beyond(finding.at)).map(it => it.point.id)
+  var cited = trails.filter(it => it.point.is_beyond(finding.at)).map(it => it.point.id)
   if finding.at is :outputs(box) { cited.push(box) }
   match finding.cause {
     :shared_segment | :lone_box => {}
     :household => if subject.point.feeder() is some(box)
         and clearing_reading(all, :cable(box), subject) is some(normal) {
       cited.push(normal.id)
-      cited.append(fades.filter(it => it.uncleared.has(:cable(box))).map(it => it.point.id))
+      cited.append(trails.filter(it => it.uncleared.has(:cable(box))).map(it => it.point.id))
     }
     :on_hold => {
       cited.push(holding_reading(all, finding.at).id)
-      cited.append(slipped_beyond(all, fades, finding.at).map(it => it.point.id))
+      cited.append(slipped_beyond(all, trails, finding.at).map(it => it.point.id))
     }
     :conflict => if clearing_reading(all, finding.at, subject) is some(normal) {
       cited.push(normal.id)
@@ -140,12 +140,12 @@ pub fn what_to_check(box: Standing) -> Text {
   "{box.point.name} itself read normal on {day}, at {signed(reading.level)} dBm. Check its splitter, its connectors, and the cables that leave it together."
 }
 
-fn household_evidence(all: [Standing], fades: [Fade], home: Standing) -> Text {
+fn household_evidence(all: [Standing], trails: [Trail], home: Standing) -> Text {
   feeder = home.point.feeder() else return "It shares no cable with any other point."
   box = standing_at(all, feeder).point
   cable = Segment.cable(feeder)
   if clearing_reading(all, cable, home) is some(normal) {
-    "{normal.words()}, which clears {cleared_name(all, cable, fades.filter(it => it.uncleared.has(cable)))}."
+    "{normal.words()}, which clears {cleared_name(all, cable, trails.filter(it => it.uncleared.has(cable)))}."
   } else if faded_count(all, cable) > 1 {
     "The cable into {box.name} is cleared for every other faded point beyond it."
   } else {
@@ -158,11 +158,11 @@ fn holding_reading(all: [Standing], segment: Segment) -> Normal {
   newest_normal(all, segment, _ => true) else panic("or the segment would be blamed")
 }
 
-fn hold_evidence(all: [Standing], fades: [Fade], segment: Segment) -> Text {
+fn hold_evidence(all: [Standing], trails: [Trail], segment: Segment) -> Text {
   reading = holding_reading(all, segment)
   (witness, normal) = (standing_at(all, reading.id), reading.words())
   count = faded_count(all, segment)
-  held = fades.filter(it => it.uncleared.has(segment))
+  held = trails.filter(it => it.uncleared.has(segment))
   reasons = Objection.all.filter_map(objection => {
     points = held.filter(it => objection_to(witness, it.fading) == objection).map(it => it.point)
     if points.is_empty() { return none }
@@ -185,11 +185,11 @@ fn hold_evidence(all: [Standing], fades: [Fade], segment: Segment) -> Text {
 }
 
 // A hold for just one faded point lasts only as long as a slip does, and that reading may be older.
-pub fn hold_ending(all: [Standing], fades: [Fade], segment: Segment, settings: Settings) -> Text {
+pub fn hold_ending(all: [Standing], trails: [Trail], segment: Segment, settings: Settings) -> Text {
   newest = holding_reading(all, segment)
   var readings: List<Normal> = [newest]
-  if uncleared_count(fades, segment) == 1
-      and newest_normal(slipped_beyond(all, fades, segment), segment, _ => true) is some(slip)
+  if uncleared_count(trails, segment) == 1
+      and newest_normal(slipped_beyond(all, trails, segment), segment, _ => true) is some(slip)
       and slip.date < newest.date {
     readings.push(slip)
   }
@@ -214,14 +214,14 @@ fn objection_text(objection: Objection, name: Str, fading: Str) -> Text {
 
 // The segments before a finding that could be its cause just as well. `behind` has its faded
 // points.
-pub fn not_ruled_out(all: [Standing], behind: [Fade], finding: Finding) -> Text? {
+pub fn not_ruled_out(all: [Standing], behind: [Trail], finding: Finding) -> Text? {
   segments = uncleared_route(all, finding.at, behind).filter(it => it != finding.at)
   if segments.is_empty() { return none }
   "Not ruled out: {locale.list(segments.map(it => segment_name(all, it)))}."
 }
 
 // The segments between a finding and its faded points, each of which could have a fault of its own.
-pub fn not_ruled_out_beyond(all: [Standing], behind: [Fade], finding: Finding) -> Text? {
+pub fn not_ruled_out_beyond(all: [Standing], behind: [Trail], finding: Finding) -> Text? {
   open = Set.of(behind.flat_map(it => it.uncleared).filter(it => it != finding.at))
   points = all.filter(it => it.point.is_beyond(finding.at)).map(it => it.point)
   var names = points
@@ -279,17 +279,22 @@ pub fn if_faded(
 }
 
 // `loss` is how far `level` is below the baseline.
-pub fn if_slipped(behind: [Fade], loss: Decibels, level: Decibels) -> Text {
+pub fn if_slipped(behind: [Trail], loss: Decibels, level: Decibels) -> Text {
   faintest = behind.filter(it => it.fading.least_slip() <= loss)
   them = if faintest.size == 1 { "it" } else { "them" }
   "Has slipped with {names_of(faintest)}. It takes a reading stronger than {signed(level)} dBm to clear anything for {them}."
 }
 
-pub fn if_normal(all: [Standing], fades: [Fade], suggestion: Suggestion, margins: Margins) -> Text {
+pub fn if_normal(
+  all: [Standing],
+  trails: [Trail],
+  suggestion: Suggestion,
+  margins: Margins,
+) -> Text {
   probe = standing_at(all, suggestion.point.id)
   names = suggestion.would_clear.map(segment => {
-    perhaps_open = perhaps_left_open_by(all, probe, margins, fades, segment)
-    cleared_name(all, segment, left_open_by(probe, fades, segment), perhaps_open: perhaps_open)
+    perhaps_open = perhaps_left_open_by(all, probe, margins, trails, segment)
+    cleared_name(all, segment, left_open_by(probe, trails, segment), perhaps_open: perhaps_open)
   })
 
   "Clears {locale.list(names)}."

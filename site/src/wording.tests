@@ -1,8 +1,8 @@
 import messages { Intl }
 import time { TimeOfDay }
-import ./rules/clearing { fades_in }
+import ./rules/clearing { trails_in }
 import ./rules/entries { Entry }
-import ./rules/findings { diagnose, fades_behind }
+import ./rules/findings { diagnose, trails_behind }
 import ./rules/fixtures { days_ago, east_west_network, id_of, log_at, point_named, today }
 import ./rules/model { Link, age_step, links, places, world_of_kind }
 import ./rules/standings { baseline_without, preview, standing_on, survey }
@@ -48,12 +48,12 @@ test "a card says that a cable is cleared, or isn't ruled out, just as the model
   world = world_of_kind(seed, kind)
   book = world.to_logbook()
   all = survey(book, days_ago(world.shown * age_step))
-  fades = fades_in(all)
+  trails = trails_in(all)
   for finding in diagnose(all) {
     link = links().first_where(it => it.segment(book) == finding.at) else panic("it's one")
     at = link.place
     behind = places().filter(it => world.traced(it) == (link, finding.cause))
-    traced = fades_behind(all, fades, finding)
+    traced = trails_behind(all, trails, finding)
     open_places = (not_ruled_out(all, traced, finding) else "")
       + (not_ruled_out_beyond(all, traced, finding) else "")
     for other in links() {
@@ -68,7 +68,7 @@ test "a card says that a cable is cleared, or isn't ruled out, just as the model
       expect is_named == (is_open and other != link)
     }
 
-    words = evidence(all, fades, finding)
+    words = evidence(all, trails, finding)
     witness = places().first_where(it => words.starts_with("Point {it} read normal"))
     if witness is some(it) { expect world.clears(it, at) }
     match finding.cause {
@@ -89,7 +89,7 @@ test "a card says that a cable is cleared, or isn't ruled out, just as the model
           world.feeds(link, it) and world.uncleared(link).any(faded => world.has_slipped(it, faded))
         })
 
-        expect slipped_beyond(all, fades, finding.at).map(it => "{it.point.name}")
+        expect slipped_beyond(all, trails, finding.at).map(it => "{it.point.name}")
           == slipped.map(it => "Point {it}")
       }
       :shared_segment => expect witness is none

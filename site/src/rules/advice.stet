@@ -1,6 +1,6 @@
 // Works out where one more reading would help most.
-import ./clearing { Fade, clears, fades_in, fading_of, has_slipped, is_lit, uncleared_route }
-import ./findings { Cause, Finding, faded_count, fades_behind, homes_beyond, trace_back }
+import ./clearing { Trail, clears, fading_of, has_slipped, is_lit, trails_in, uncleared_route }
+import ./findings { Cause, Finding, faded_count, homes_beyond, trace_back, trails_behind }
 import ./levels { Decibels }
 import ./network { Point, PointId, Segment }
 import ./standings { Standing, standing_at }
@@ -31,14 +31,14 @@ pub data Margins { faded: Decibels, short: Decibels?, slipped: Decibels? }
 pub fn Margins.clearing(self) -> Decibels { @slipped else @short else @faded }
 
 // `behind` has the faded points of the finding that's to be narrowed down.
-pub fn margins_at(probe: Standing, behind: [Fade], fade_limit: Decibels) -> Margins {
+pub fn margins_at(probe: Standing, behind: [Trail], fade_limit: Decibels) -> Margins {
   // No clearing is promised of a reading that would fade, or slip with any of them.
   claim result.clearing() <= fade_limit
-  claim every fade in behind { result.clearing() <= fade.fading.least_slip() }
+  claim every trail in behind { result.clearing() <= trail.fading.least_slip() }
 
   // Nor is more asked than that takes.
   claim if result.slipped is some(loss) {
-    any fade in behind { loss == fade.fading.least_slip() }
+    any trail in behind { loss == trail.fading.least_slip() }
   }
 
   var margins = Margins { faded: fade_limit, short: none, slipped: none }
@@ -54,8 +54,8 @@ pub fn margins_at(probe: Standing, behind: [Fade], fade_limit: Decibels) -> Marg
 }
 
 // The faded points that a segment still wouldn't be cleared for after any reading at `probe`.
-pub fn left_open_by(probe: Standing, fades: [Fade], segment: Segment) -> List<Fade> {
-  fades.filter(it => it.uncleared.has(segment) and not probe.was_read_before(it.fading.since))
+pub fn left_open_by(probe: Standing, trails: [Trail], segment: Segment) -> List<Trail> {
+  trails.filter(it => it.uncleared.has(segment) and not probe.was_read_before(it.fading.since))
 }
 
 // Those that it may or may not be cleared for, since a reading within the margins could still slip
@@ -64,11 +64,11 @@ pub fn perhaps_left_open_by(
   all: [Standing],
   probe: Standing,
   margins: Margins,
-  fades: [Fade],
+  trails: [Trail],
   segment: Segment,
-) -> List<Fade> {
+) -> List<Trail> {
   others = all.filter(it => it.point.is_beyond(segment) and it.point.id != probe.point.id)
-  fades.filter(it => {
+  trails.filter(it => {
     it.point.is_beyond(segment)
       and probe.was_read_before(it.fading.since)
       and it.fading.least_slip() < margins.clearing()
@@ -84,9 +84,10 @@ fn finding_if_faded(all: [Standing], probe: Point, loss: Decibels) -> Finding {
     it
   })
 
-  fades = fades_in(imagined)
-  fade = fades.first_where(it => it.point.id == probe.id) else panic("it's imagined to have faded")
-  trace_back(imagined, fades, fade)
+  trails = trails_in(imagined)
+  trail =
+    trails.first_where(it => it.point.id == probe.id) else panic("it's imagined to have faded")
+  trace_back(imagined, trails, trail)
 }
 
 // The more it has lost, the fewer points have slipped with it. This has each finding that can
@@ -124,7 +125,7 @@ fn is_long_shot(it: Standing) -> Bool { it.shortfall is not none and it.best_to_
 
 // The fading may begin on any uncleared segment that leads to the suspect. A reading divides those
 // places into the ones before it and the rest, and as in a binary search, an even split is best.
-fn probes(all: [Standing], finding: Finding, behind: [Fade]) -> List<Suggestion> {
+fn probes(all: [Standing], finding: Finding, behind: [Trail]) -> List<Suggestion> {
   (about, cause) = (finding.at.point(), finding.cause)
   suspect = standing_at(all, about)
   segments = uncleared_route(all, finding.at, behind)
@@ -140,7 +141,7 @@ fn probes(all: [Standing], finding: Finding, behind: [Fade]) -> List<Suggestion>
     would_clear = segments.filter(segment => {
       it.point.is_beyond(segment)
         and behind.any(
-          fade => it.was_read_before(fade.fading.since) and fade.uncleared.has(segment)
+          trail => it.was_read_before(trail.fading.since) and trail.uncleared.has(segment)
         )
     })
 
@@ -149,7 +150,7 @@ fn probes(all: [Standing], finding: Finding, behind: [Fade]) -> List<Suggestion>
     helped = if is_long_shot(it) {
       0
     } else {
-      behind.count(fade => it.was_read_before(fade.fading.since))
+      behind.count(trail => it.was_read_before(trail.fading.since))
     }
 
     worth = 100 * homes_at_stake * before * (places - before) * helped / (places * behind.size)
@@ -160,7 +161,7 @@ fn probes(all: [Standing], finding: Finding, behind: [Fade]) -> List<Suggestion>
       worth,
       finding,
       would_clear,
-      has_slipped: behind.any(fade => has_slipped(it, fade.fading)),
+      has_slipped: behind.any(trail => has_slipped(it, trail.fading)),
     }
   })
 
@@ -222,11 +223,11 @@ fn rank(routes: Map<PointId, List<PointId>>, it: Suggestion) -> (Int, Int, Bool,
 
 // The best comes first. There's at most one for each point, and one for each open question.
 pub fn advise(all: [Standing], found: [Finding]) -> List<Suggestion> {
-  fades = fades_in(all)
+  trails = trails_in(all)
   var options = all.filter_map(it => routine(all, it))
   for finding in found {
     suspect = standing_at(all, finding.at.point())
-    options.append(probes(all, finding, fades_behind(all, fades, finding)))
+    options.append(probes(all, finding, trails_behind(all, trails, finding)))
     if recheck(all, suspect, finding.cause) is some(option) { options.push(option) }
   }
 

@@ -1,4 +1,4 @@
-import ./clearing { fade_of, is_left_open }
+import ./clearing { is_left_open, trail_of }
 import ./findings { diagnose }
 import ./fixtures {
   east_west_baselines, east_west_network, east_west_today, id_of, log_at, measure, repair, today,
@@ -124,23 +124,23 @@ fn open_for(all: [Standing], segment: Segment) -> List<PointId> {
   all.filter(it => is_left_open(all, segment, it)).map(it => it.point.id)
 }
 
-fn ids(fades: [Fade]) -> List<PointId> { fades.map(it => it.point.id) }
+fn ids(trails: [Trail]) -> List<PointId> { trails.map(it => it.point.id) }
 
 // Logs a reading on each side of the levels that a suggestion gives, and some between them.
 fn expect_promises_kept(book: Logbook) {
   all = survey(book, today)
-  (fades, limit) = (fades_in(all), book.settings.fade_limit)
+  (trails, limit) = (trails_in(all), book.settings.fade_limit)
   for it in advise(all, diagnose(all)).filter(it => it.purpose == :narrow_down) {
     probe = standing_at(all, it.point.id)
     baseline = probe.baseline else panic("nothing else can decide it")
-    behind = fades_behind(all, fades, it.finding else panic("it narrows one down"))
+    behind = trails_behind(all, trails, it.finding else panic("it narrows one down"))
     margins = margins_at(probe, behind, limit)
 
     outcomes = findings_if_faded(all, it.point, limit)
     edges = outcomes.flat_map(((loss, _)) => [loss, max(limit, loss - 0.01)])
     for loss in edges + [limit, limit + 1, limit * 2] {
       now = after_reading(book, it.point, baseline - loss)
-      traced = trace_back(now, fades_in(now), fade_of(now, standing_at(now, it.point.id)))
+      traced = trace_back(now, trails_in(now), trail_of(now, standing_at(now, it.point.id)))
       expect outcomes.last_where(((least, _)) => least <= loss)?.1 == traced
     }
 
@@ -151,15 +151,15 @@ fn expect_promises_kept(book: Logbook) {
 
     if margins.slipped is some(loss) {
       slipped = standing_at(after_reading(book, it.point, baseline - loss), it.point.id)
-      expect behind.any(fade => has_slipped(slipped, fade.fading))
+      expect behind.any(trail => has_slipped(slipped, trail.fading))
     }
 
     barely = after_reading(book, it.point, baseline - margins.clearing() + 0.01)
     strongly = after_reading(book, it.point, 0)
     expect not it.would_clear.is_empty()
     for segment in it.would_clear {
-      left = ids(left_open_by(probe, fades, segment))
-      perhaps_open = ids(perhaps_left_open_by(all, probe, margins, fades, segment))
+      left = ids(left_open_by(probe, trails, segment))
+      perhaps_open = ids(perhaps_left_open_by(all, probe, margins, trails, segment))
       expect open_for(strongly, segment) == left
       expect open_for(barely, segment) == (left + perhaps_open).sorted()
       expect left.size < open_for(all, segment).size
@@ -205,15 +205,15 @@ test "if a reading could clear a cable that's on hold or before a finding, one i
   world = if has_slips { slipping_world(seed) } else { staggered_world(seed) }
   book = world.to_logbook()
   all = survey(book, today)
-  (found, fades) = (diagnose(all), fades_in(all))
+  (found, trails) = (diagnose(all), trails_in(all))
   proposed = advise(all, found).filter(it => it.purpose == :narrow_down)
   unanswered = all.filter(it => it.status != :faded and it.latest?.date != today)
   for finding in found {
     route = standing_at(all, finding.at.point()).point.segments() + [finding.at]
     cables = route.filter(it => it != finding.at or finding.cause == :on_hold)
-    behind = fades_behind(all, fades, finding)
+    behind = trails_behind(all, trails, finding)
     settling = unanswered.filter(probe => {
-      fades_in(after_reading(book, probe.point, 0)).any(now => {
+      trails_in(after_reading(book, probe.point, 0)).any(now => {
         behind.any(was => {
           was.point == now.point
             and cables.any(it => was.uncleared.has(it) and not now.uncleared.has(it))

@@ -177,9 +177,9 @@ pub fn outputs_in_question(all: [Standing]) -> Set<PointId> {
   Set.of(normal_boxes.filter(box => is_in_question(all, box)))
 }
 
-// A faded point, with the segments where its fading could begin, from the
-// head end onward.
-pub type Fade {
+// What's followed to trace a faded point: the segments where its fading could begin, from the head
+// end onward.
+pub type Trail {
   pub readonly point: Point,
   pub readonly fading: Fading,
   pub readonly route: List<Segment>,
@@ -189,7 +189,7 @@ pub type Fade {
   claim every segment in @route { @point.is_beyond(segment) }
   claim every segment in @uncleared { @route.has(segment) }
 
-pub fn fade_of(all: [Standing], faded: Standing) -> Fade {
+pub fn trail_of(all: [Standing], faded: Standing) -> Trail {
   claim result.point == faded.point and result.fading == fading_of(faded)
   claim every segment: Segment {
     result.route.has(segment) == (faded.point.is_beyond(segment) and plays_a_part(all, segment))
@@ -201,23 +201,25 @@ pub fn fade_of(all: [Standing], faded: Standing) -> Fade {
         and not any it in all { it.point.is_beyond(segment) and clears(it, fading_of(faded)) })
   }
 
-  fade_given(all, outputs_in_question(all), faded)
+  build_trail(all, outputs_in_question(all), faded)
 }
 
-fn fade_given(all: [Standing], in_question: Set<PointId>, faded: Standing) -> Fade {
+// `in_question` is passed in so that `trails_in` can work it out once for all the points.
+fn build_trail(all: [Standing], in_question: Set<PointId>, faded: Standing) -> Trail {
   fading = fading_of(faded)
   route = faded.point.segments().filter(it => it is :cable(_) or in_question.has(it.point()))
   uncleared = route.filter(segment => not is_cleared_for(all, segment, fading))
-  Fade { point: faded.point, fading, route, uncleared }
+  Trail { point: faded.point, fading, route, uncleared }
 }
 
-pub fn fades_in(all: [Standing]) -> List<Fade> {
+// One for each faded point.
+pub fn trails_in(all: [Standing]) -> List<Trail> {
   claim every it in all {
-    if it.status == :faded { result.has(fade_of(all, it)) }
+    if it.status == :faded { result.has(trail_of(all, it)) }
   }
 
-  claim every fade in result {
-    any it in all { it.status == :faded and fade == fade_of(all, it) }
+  claim every trail in result {
+    any it in all { it.status == :faded and trail == trail_of(all, it) }
   }
 
   claim every segment: Segment {
@@ -230,10 +232,10 @@ pub fn fades_in(all: [Standing]) -> List<Fade> {
   }
 
   in_question = outputs_in_question(all)
-  var fades = List<Fade>()
+  var trails = List<Trail>()
   for at, standing in all {
     invariant every segment: Segment {
-      uncleared_count(fades, segment)
+      uncleared_count(trails, segment)
         == if plays_a_part(all, segment) {
           all[..at].count(it => is_left_open(all, segment, it))
         } else {
@@ -241,26 +243,26 @@ pub fn fades_in(all: [Standing]) -> List<Fade> {
         }
     }
 
-    if standing.status == :faded { fades.push(fade_given(all, in_question, standing)) }
+    if standing.status == :faded { trails.push(build_trail(all, in_question, standing)) }
   }
 
-  fades
+  trails
 }
 
-pub fn uncleared_count(fades: [Fade], segment: Segment) -> Int {
-  fades.count(it => it.uncleared.has(segment))
+pub fn uncleared_count(trails: [Trail], segment: Segment) -> Int {
+  trails.count(it => it.uncleared.has(segment))
 }
 
 // The points beyond a segment that have slipped with a faded point for which it isn't cleared.
-pub fn slipped_beyond(all: [Standing], fades: [Fade], segment: Segment) -> List<Standing> {
+pub fn slipped_beyond(all: [Standing], trails: [Trail], segment: Segment) -> List<Standing> {
   faintest =
-    fades.filter(it => it.uncleared.has(segment)).min_by(it => it.fading.loss) else return []
+    trails.filter(it => it.uncleared.has(segment)).min_by(it => it.fading.loss) else return []
   all.filter(it => it.point.is_beyond(segment) and has_slipped(it, faintest.fading))
 }
 
-// The segments from the head end to `end` that aren't cleared for at least one of the fades.
-pub fn uncleared_route(all: [Standing], end: Segment, fades: [Fade]) -> List<Segment> {
+// The segments from the head end to `end` that aren't cleared for at least one of the trails.
+pub fn uncleared_route(all: [Standing], end: Segment, trails: [Trail]) -> List<Segment> {
   var route = standing_at(all, end.point()).point.segments()
   if end is :outputs(_) { route.push(end) }
-  route.filter(segment => fades.any(it => it.uncleared.has(segment)))
+  route.filter(segment => trails.any(it => it.uncleared.has(segment)))
 }

@@ -1,8 +1,8 @@
 // Traces each faded point to where its fading most likely begins.
 import time { Date }
 import ./clearing {
-  Fade, fade_of, fades_in, fading_of, has_slip_beyond, has_slipped, is_cleared_for, is_in_question,
-  plays_a_part, is_left_open, is_lit, uncleared_count,
+  Trail, fading_of, has_slip_beyond, has_slipped, is_cleared_for, is_in_question, is_left_open,
+  is_lit, plays_a_part, trail_of, trails_in, uncleared_count,
 }
 import ./logbook { Logbook }
 import ./network { Point, PointId, Segment }
@@ -62,55 +62,55 @@ fn likeliest(segments: [Segment], explained_by: pure fn(Segment) -> Int) -> Segm
   best
 }
 
-pub fn trace_back(all: [Standing], fades: [Fade], fade: Fade) -> Finding {
-  claim fade.point.is_beyond(result.at)
-  claim result.at is :cable(_) or fade.route.has(result.at)
+pub fn trace_back(all: [Standing], trails: [Trail], trail: Trail) -> Finding {
+  claim trail.point.is_beyond(result.at)
+  claim result.at is :cable(_) or trail.route.has(result.at)
   claim if result.cause == :shared_segment { may_blame(all, result.at) }
   claim if result.cause == :household {
-    result.at == :cable(fade.point.id) and fade.point.kind == :home
+    result.at == :cable(trail.point.id) and trail.point.kind == :home
   }
 
   // Nobody is sent to a home when a shared segment can be blamed for its fading.
-  claim (result.cause == :shared_segment) == fade.route.any(segment => may_blame(all, segment))
+  claim (result.cause == :shared_segment) == trail.route.any(segment => may_blame(all, segment))
 
   // Nor while a neighbor has faded too, on a segment that's cleared for neither of them, or has
   // slipped with it beyond one that isn't cleared.
   claim if result.cause is :household | :lone_box {
-    every segment in fade.uncleared {
-      uncleared_count(fades, segment) < 2 and not has_slip_beyond(all, segment, fade.fading)
+    every segment in trail.uncleared {
+      uncleared_count(trails, segment) < 2 and not has_slip_beyond(all, segment, trail.fading)
     }
   }
 
   // No other segment that could be blamed for it explains more of the fading.
-  claim every segment in fade.route {
+  claim every segment in trail.route {
     if may_blame(all, segment) { faded_count(all, segment) <= faded_count(all, result.at) }
   }
 
   claim if result.cause != :shared_segment {
-    (result.cause == :conflict) == fade.uncleared.is_empty()
+    (result.cause == :conflict) == trail.uncleared.is_empty()
   }
 
   claim if result.cause == :on_hold {
-    fade.uncleared.has(result.at)
-      and if any segment in fade.uncleared { uncleared_count(fades, segment) >= 2 } {
-        every segment in fade.uncleared {
-          uncleared_count(fades, segment) <= uncleared_count(fades, result.at)
+    trail.uncleared.has(result.at)
+      and if any segment in trail.uncleared { uncleared_count(trails, segment) >= 2 } {
+        every segment in trail.uncleared {
+          uncleared_count(trails, segment) <= uncleared_count(trails, result.at)
         }
       } else {
-        has_slip_beyond(all, result.at, fade.fading)
+        has_slip_beyond(all, result.at, trail.fading)
       }
   }
 
-  faded = fade.point
-  blamable = fade.route.filter(segment => may_blame(all, segment))
+  faded = trail.point
+  blamable = trail.route.filter(segment => may_blame(all, segment))
   if likeliest(blamable, segment => faded_count(all, segment)) is some(at) {
     return Finding { at, cause: :shared_segment }
   }
 
-  at = likeliest(fade.uncleared, segment => uncleared_count(fades, segment))
+  at = likeliest(trail.uncleared, segment => uncleared_count(trails, segment))
     else return Finding { at: :cable(faded.id), cause: :conflict }
-  if uncleared_count(fades, at) >= 2 { return Finding { at, cause: :on_hold } }
-  if fade.uncleared.last_where(it => has_slip_beyond(all, it, fade.fading)) is some(nearest) {
+  if uncleared_count(trails, at) >= 2 { return Finding { at, cause: :on_hold } }
+  if trail.uncleared.last_where(it => has_slip_beyond(all, it, trail.fading)) is some(nearest) {
     return Finding { at: nearest, cause: :on_hold }
   }
 
@@ -134,33 +134,35 @@ pub fn diagnose(all: [Standing]) -> List<Finding> {
 
   // Every faded point is accounted for, and nothing else is reported.
   claim every it in all {
-    if it.status == :faded { result.has(trace_back(all, fades_in(all), fade_of(all, it))) }
+    if it.status == :faded {
+      result.has(trace_back(all, trails_in(all), trail_of(all, it)))
+    }
   }
 
   claim every finding in result {
     any it in all {
-      it.status == :faded and finding == trace_back(all, fades_in(all), fade_of(all, it))
+      it.status == :faded and finding == trace_back(all, trails_in(all), trail_of(all, it))
     }
   }
 
-  fades = fades_in(all)
+  trails = trails_in(all)
   var findings = List<Finding>()
-  for at, fade in fades {
-    invariant every i in 0..at { findings.has(trace_back(all, fades, fades[i])) }
+  for at, trail in trails {
+    invariant every i in 0..at { findings.has(trace_back(all, trails, trails[i])) }
 
-    finding = trace_back(all, fades, fade)
+    finding = trace_back(all, trails, trail)
     if not findings.has(finding) { findings.push(finding) }
   }
 
   findings
 }
 
-// The faded points that are traced to a finding. A blamed segment explains all that are beyond it,
-// but beyond another finding, some may have findings of their own.
-pub fn fades_behind(all: [Standing], fades: [Fade], finding: Finding) -> List<Fade> {
-  fades.filter(it => {
+// The trails of the faded points that are traced to a finding. A blamed segment explains all that
+// are beyond it, but beyond another finding, some may have findings of their own.
+pub fn trails_behind(all: [Standing], trails: [Trail], finding: Finding) -> List<Trail> {
+  trails.filter(it => {
     it.point.is_beyond(finding.at)
-      and (finding.cause == :shared_segment or trace_back(all, fades, it) == finding)
+      and (finding.cause == :shared_segment or trace_back(all, trails, it) == finding)
   })
 }
 
@@ -208,7 +210,7 @@ pub proof fn good_drops_are_spared(all: [Standing], home: Int, neighbor: Int, se
   require all[home].status == :faded and all[home].point.is_beyond(segment)
   require all[neighbor].status == :faded and all[neighbor].point.is_beyond(segment)
   require plays_a_part(all, segment)
-  require trace_back(all, fades_in(all), fade_of(all, all[home])).cause == :household
+  require trace_back(all, trails_in(all), trail_of(all, all[home])).cause == :household
 
   claim is_cleared_for(all, segment, fading_of(all[home]))
     or is_cleared_for(all, segment, fading_of(all[neighbor]))
@@ -225,11 +227,11 @@ pub proof fn slips_spare_a_drop(all: [Standing], home: Int, neighbor: Int, segme
   require has_slipped(all[neighbor], fading_of(all[home]))
     and all[neighbor].point.is_beyond(segment)
   require plays_a_part(all, segment)
-  require trace_back(all, fades_in(all), fade_of(all, all[home])).cause == :household
+  require trace_back(all, trails_in(all), trail_of(all, all[home])).cause == :household
 
   claim is_cleared_for(all, segment, fading_of(all[home]))
 
-  prove not fade_of(all, all[home]).uncleared.has(segment)
+  prove not trail_of(all, all[home]).uncleared.has(segment)
 }
 
 // Nor is one replaced while its box is at fault. If a neighbor on that box has faded or slipped
@@ -245,7 +247,7 @@ pub proof fn neighbors_on_a_box_are_spared(
   require all[home].point.feeder() == box and all[neighbor].point.feeder() == box
   require all[home].status == :faded
   require all[neighbor].status == :faded or has_slipped(all[neighbor], fading_of(all[home]))
-  require trace_back(all, fades_in(all), fade_of(all, all[home])).cause == :household
+  require trace_back(all, trails_in(all), trail_of(all, all[home])).cause == :household
 
   claim is_cleared_for(all, :outputs(box), fading_of(all[home]))
     or (all[neighbor].status == :faded

@@ -2,7 +2,7 @@
 import icons { Icon }
 import ../dialogs
 import ../rules/clearing { slipped_beyond }
-import ../rules/findings { Finding, fades_behind, homes_beyond }
+import ../rules/findings { Finding, homes_beyond, trails_behind }
 import ../rules/levels { figure, signed }
 import ../rules/network { Segment }
 import ../rules/standings { standing_at }
@@ -45,7 +45,7 @@ view NothingFound() {
 view FindingCard(finding: Finding) {
   live beyond = scene.all.filter(it => it.point.is_beyond(finding.at))
   live faded = @beyond.filter(it => it.status == :faded)
-  live behind = fades_behind(scene.all, scene.fades, finding)
+  live behind = trails_behind(scene.all, scene.trails, finding)
   live unknown_homes = @beyond.count(it => it.point.kind == :home and it.status.is_unknown())
 
   <article class="card panel-card finding">
@@ -60,7 +60,7 @@ view FindingCard(finding: Finding) {
     </p>
     <h3>{wording.headline(scene.all, finding)}</h3>
     <p class="evidence">
-      {wording.evidence(scene.all, scene.fades, finding)}
+      {wording.evidence(scene.all, scene.trails, finding)}
       if wording.not_ruled_out(scene.all, @behind, finding) is some(sentence) { " {sentence}" }
     </p>
     <Doubts finding={finding}/>
@@ -85,7 +85,7 @@ view FindingCard(finding: Finding) {
 view Doubts(finding: Finding) {
   if scene.doubted.is_empty() { return }
 
-  cited = wording.cited_points(scene.all, scene.fades, finding)
+  cited = wording.cited_points(scene.all, scene.trails, finding)
 
   for point in scene.doubted.filter(it => cited.has(it.id)) {
     <p class="alert warning doubt">
@@ -95,7 +95,7 @@ view Doubts(finding: Finding) {
 }
 
 view HoldDetails(segment: Segment) {
-  live slipped = slipped_beyond(scene.all, scene.fades, segment)
+  live slipped = slipped_beyond(scene.all, scene.trails, segment)
 
   if not @slipped.is_empty() {
     <p class="slipped">
@@ -109,7 +109,7 @@ view HoldDetails(segment: Segment) {
     </p>
   }
   <p class="hold-ending">
-    {wording.hold_ending(scene.all, scene.fades, segment, store.book.settings)}
+    {wording.hold_ending(scene.all, scene.trails, segment, store.book.settings)}
   </p>
 }
 

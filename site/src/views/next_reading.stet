@@ -2,7 +2,7 @@
 import icons { Icon }
 import ../dialogs
 import ../rules/advice { Suggestion, margins_at }
-import ../rules/findings { Finding, fades_behind }
+import ../rules/findings { Finding, trails_behind }
 import ../rules/levels { signed }
 import ../rules/standings { standing_at }
 import ../scene
@@ -38,7 +38,7 @@ pub view NextReading() {
 view Outcomes(suggestion: Suggestion, finding: Finding) {
   probe = standing_at(scene.all, suggestion.point.id)
   baseline = probe.baseline else return
-  behind = fades_behind(scene.all, scene.fades, finding)
+  behind = trails_behind(scene.all, scene.trails, finding)
   margins = margins_at(probe, behind, store.book.settings.fade_limit)
 
   <dl class="outcomes">
@@ -59,6 +59,6 @@ view Outcomes(suggestion: Suggestion, finding: Finding) {
       <dd>{wording.if_slipped(behind, loss, baseline - loss)}</dd>
     }
     <dt class="success">"Anything stronger"</dt>
-    <dd>{wording.if_normal(scene.all, scene.fades, suggestion, margins)}</dd>
+    <dd>{wording.if_normal(scene.all, scene.trails, suggestion, margins)}</dd>
   </dl>
 }
