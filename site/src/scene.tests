@@ -6,7 +6,7 @@ import ./rules/model {
 }
 import ./views/lettering { Lettering }
 import ./views/pages { NarrowLettering, open_with, texts }
-import ./wording
+import ./wording/cards
 
 with test_tabs, Lettering = NarrowLettering {}
 
@@ -43,7 +43,7 @@ test "the page shows what the model says, on any day and with any limits" {
     subject = "[aria-label$='Point {link.place}']"
     kind = if link.is_outputs { "[aria-label*=outputs]" } else { ":not([aria-label*=outputs])" }
     expect texts(tab, ".finding:has({subject}{kind}) .badge")
-      == world.causes(link).map(cause => "{wording.badge(cause, link.segment(book))}")
+      == world.causes(link).map(cause => "{cards.badge(cause, link.segment(book))}")
   }
 
   expect tab.count(css(".finding")) == links().sum(link => world.causes(link).size)

@@ -7,7 +7,8 @@ import ../rules/levels { parse_level, signed }
 import ../rules/network { PointId, Segment }
 import ../rules/standings { baseline_without, preview }
 import ../store
-import ../wording
+import ../wording/names { some_names }
+import ../wording/reading_form
 import ./form_dialog { FormDialog }
 import ./point_picker { PointPicker }
 
@@ -113,7 +114,13 @@ view ReadingPreview(entry: Entry?) {
     class.success={@reading?.verdict == :normal}
   >
     if @reading is some(it) and entry is some(draft) {
-      {wording.verdict(it, baseline_without(store.book, draft), store.book.settings.fade_limit)}
+      {
+        reading_form.verdict(
+          it,
+          baseline_without(store.book, draft),
+          store.book.settings.fade_limit,
+        )
+      }
     } else {
       "You can leave out the minus sign: 21,4 is read as −21.4."
     }
@@ -145,6 +152,6 @@ view RepairReach(segment: Segment) {
   live beyond = store.book.network.points.values().filter(it => it.is_beyond(segment))
 
   <p class="alert preview" role="status">
-    "Starts a new baseline for {wording.some_names(@beyond)}, and for no other point."
+    "Starts a new baseline for {some_names(@beyond)}, and for no other point."
   </p>
 }

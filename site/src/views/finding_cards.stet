@@ -8,7 +8,8 @@ import ../rules/network { Segment }
 import ../rules/standings { standing_at }
 import ../scene
 import ../store
-import ../wording
+import ../wording/cards
+import ../wording/names { segment_name }
 import ./charts { LossChart }
 import ./next_reading { NextReading }
 import ./parts { PointLink }
@@ -51,21 +52,21 @@ view FindingCard(finding: Finding) {
   <article class="card panel-card finding">
     <p class="row">
       <span class="badge" class.danger={finding.is_blame()} class.warning={not finding.is_blame()}>
-        {wording.badge(finding.cause, finding.at)}
+        {cards.badge(finding.cause, finding.at)}
       </span>
       if finding.cause != :household {
         homes = homes_beyond(scene.all, finding.at).with_noun("home", "homes")
         <small class="muted end reach">"Feeds {homes}, {@unknown_homes} unknown"</small>
       }
     </p>
-    <h3>{wording.headline(scene.all, finding)}</h3>
+    <h3>{cards.headline(scene.all, finding)}</h3>
     <p class="evidence">
-      {wording.evidence(scene.all, scene.trails, finding)}
-      if wording.not_ruled_out(scene.all, @behind, finding) is some(sentence) { " {sentence}" }
+      {cards.evidence(scene.all, scene.trails, finding)}
+      if cards.not_ruled_out(scene.all, @behind, finding) is some(sentence) { " {sentence}" }
     </p>
     <Doubts finding={finding}/>
     if finding.at is :outputs(box) {
-      <p class="to-check">{wording.what_to_check(standing_at(scene.all, box))}</p>
+      <p class="to-check">{cards.what_to_check(standing_at(scene.all, box))}</p>
     }
     <LossChart faded={@faded}/>
     <ul class="witnesses">
@@ -75,7 +76,7 @@ view FindingCard(finding: Finding) {
       }
     </ul>
     if finding.cause == :on_hold { <HoldDetails segment={finding.at}/> }
-    if wording.not_ruled_out_beyond(scene.all, @behind, finding) is some(sentence) {
+    if cards.not_ruled_out_beyond(scene.all, @behind, finding) is some(sentence) {
       <small class="muted further">{sentence}</small>
     }
     <FindingCommands finding={finding}/>
@@ -85,7 +86,7 @@ view FindingCard(finding: Finding) {
 view Doubts(finding: Finding) {
   if scene.doubted.is_empty() { return }
 
-  cited = wording.cited_points(scene.all, scene.trails, finding)
+  cited = cards.cited_points(scene.all, scene.trails, finding)
 
   for point in scene.doubted.filter(it => cited.has(it.id)) {
     <p class="alert warning doubt">
@@ -109,12 +110,12 @@ view HoldDetails(segment: Segment) {
     </p>
   }
   <p class="hold-ending">
-    {wording.hold_ending(scene.all, scene.trails, segment, store.book.settings)}
+    {cards.hold_ending(scene.all, scene.trails, segment, store.book.settings)}
   </p>
 }
 
 view FindingCommands(finding: Finding) {
-  live subject = wording.segment_name(scene.all, finding.at)
+  live subject = segment_name(scene.all, finding.at)
 
   <div class="row">
     <button class="small" aria-label="Show {@subject}" on.click={scene.select(finding.at.point())}>

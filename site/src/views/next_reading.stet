@@ -7,7 +7,7 @@ import ../rules/levels { signed }
 import ../rules/standings { standing_at }
 import ../scene
 import ../store
-import ../wording
+import ../wording/read_next
 import ./parts { PointLink }
 
 const most_runners_up = 3
@@ -18,7 +18,7 @@ pub view NextReading() {
 
   <article class="card panel-card next-reading">
     <h2><Icon name={icons.crosshair}/>"Read next at {best.point.name}"</h2>
-    <p class="reason">{wording.reason(scene.all, best)}</p>
+    <p class="reason">{read_next.reason(scene.all, best)}</p>
     if best.finding is some(finding) { <Outcomes suggestion={best} finding={finding}/> }
     <button class="small" on.click={dialogs.open(:reading(best.point.id))}>
       "Log this reading"
@@ -42,7 +42,7 @@ view Outcomes(suggestion: Suggestion, finding: Finding) {
   margins = margins_at(probe, behind, store.book.settings.fade_limit)
 
   <dl class="outcomes">
-    for i, (loss, meaning) in wording.if_faded(scene.all, scene.found, probe.point, margins.faded)
+    for i, (loss, meaning) in read_next.if_faded(scene.all, scene.found, probe.point, margins.faded)
         key i {
       level = "{signed(baseline - loss)} dBm"
       <dt class="danger">
@@ -56,9 +56,9 @@ view Outcomes(suggestion: Suggestion, finding: Finding) {
     }
     if margins.slipped is some(loss) {
       <dt>"Up to {signed(baseline - loss)} dBm"</dt>
-      <dd>{wording.if_slipped(behind, loss, baseline - loss)}</dd>
+      <dd>{read_next.if_slipped(behind, loss, baseline - loss)}</dd>
     }
     <dt class="success">"Anything stronger"</dt>
-    <dd>{wording.if_normal(scene.all, scene.trails, suggestion, margins)}</dd>
+    <dd>{read_next.if_normal(scene.all, scene.trails, suggestion, margins)}</dd>
   </dl>
 }

@@ -6,7 +6,7 @@ import widgets/toasts
 import ../dialogs
 import ../rules/network { Point, Segment }
 import ../store
-import ../wording
+import ../wording/removal
 
 pub view PointCommands(point: Point) {
   <div class="row">
@@ -48,7 +48,7 @@ action remove(point: Point) {
   fed = store.book.network.fed_by(point.id)
   is_sure = await dialog.confirm(
     "Remove {point.name}?",
-    detail: wording.if_removed(store.book, point, fed),
+    detail: removal.if_removed(store.book, point, fed),
     accept: "Remove",
     is_destructive: true,
   )

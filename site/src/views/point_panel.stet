@@ -7,7 +7,7 @@ import ../rules/network { Point }
 import ../rules/standings { Standing }
 import ../scene
 import ../store
-import ../wording
+import ../wording/names { segment_name }
 import ./charts { LevelChart }
 import ./parts { EraseButton, PointLink, StatusBadge }
 import ./point_commands { PointCommands }
@@ -85,7 +85,7 @@ view HistoryRow(it: Standing, entry: Entry) {
         if reading.change() is some(change) { "{signed(change)} dB" } else { "Baseline" }
       </span>
     } else if entry.repaired() is some(segment) {
-      <span class="repair">"Repaired {wording.segment_name(scene.all, segment)}"</span>
+      <span class="repair">"Repaired {segment_name(scene.all, segment)}"</span>
     }
     <EraseButton entry={entry}/>
     if not entry.note.is_empty() { <small class="muted note">{entry.note}</small> }

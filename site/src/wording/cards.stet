@@ -1,19 +1,16 @@
-// Puts findings and suggestions into sentences.
+// The sentences on a finding's card.
 import locale
 import time { Date }
-import ./rules/advice { Margins, Suggestion, findings_if_faded, left_open_by, perhaps_left_open_by }
-import ./rules/clearing {
+import ../rules/clearing {
   Objection, Trail, clears, fading_of, objection_to, slipped_beyond, uncleared_count,
   uncleared_route,
 }
-import ./rules/findings { Cause, Finding, faded_count }
-import ./rules/levels { Decibels, Level, signed }
-import ./rules/logbook { Logbook, Settings }
-import ./rules/network { Point, PointId, Segment }
-import ./rules/readings { Reading }
-import ./rules/standings { Standing, last_recent_day, standing_at }
-
-const most_names = 8
+import ../rules/findings { Cause, Finding, faded_count }
+import ../rules/levels { signed }
+import ../rules/logbook { Settings }
+import ../rules/network { PointId, Segment }
+import ../rules/standings { Standing, last_recent_day, standing_at }
+import ./names { cleared_name, names_of, segment_name, some_names }
 
 pub table badge(cause: Cause, at: Segment) -> Str {
   :shared_segment | :cable(_)   => "Shared cable"
@@ -26,32 +23,6 @@ pub table badge(cause: Cause, at: Segment) -> Str {
 
 fn it_or_them(segment: Segment) -> Str {
   if segment is :outputs(_) { "them" } else { "it" }
-}
-
-pub fn segment_name(all: [Standing], segment: Segment) -> Text {
-  point = standing_at(all, segment.point()).point
-  match segment {
-    :outputs(_) => "the outputs of {point.name}"
-    :cable(_) if point.kind == :home => "the drop to {point.name}"
-    :cable(_) => "the cable into {point.name}"
-  }
-}
-
-fn names_of(trails: [Trail]) -> Text { some_names(trails.map(it => it.point)) }
-
-// Names a segment that's said to be cleared, and the faded points for which that isn't so, or may
-// not be.
-fn cleared_name(
-  all: [Standing],
-  segment: Segment,
-  left_open: [Trail],
-  perhaps_open: [Trail] = [],
-) -> Text {
-  var provisos = List<Text>()
-  if not left_open.is_empty() { provisos.push("not for {names_of(left_open)}") }
-  if not perhaps_open.is_empty() { provisos.push("perhaps not for {names_of(perhaps_open)}") }
-  name = segment_name(all, segment)
-  if provisos.is_empty() { name } else { "{name} (but {provisos.join(", and ")})" }
 }
 
 pub fn headline(all: [Standing], finding: Finding) -> Text {
@@ -234,119 +205,4 @@ pub fn not_ruled_out_beyond(all: [Standing], behind: [Trail], finding: Finding) 
   if homes.size > 1 { names.push("the drops to {some_names(homes)}") }
   if names.is_empty() { return none }
   "Not ruled out beyond {it_or_them(finding.at)}: {locale.list(names)}."
-}
-
-pub fn reason(all: [Standing], suggestion: Suggestion) -> Text {
-  about = segment_name(all, :cable(suggestion.about))
-  match suggestion.purpose {
-    :narrow_down => "A reading here does the most to narrow down where the fading begins."
-    :recheck => "The readings beyond {about} disagree, and a fresh one may settle it."
-    :was_faded => "It had faded when it was last read, and no repair has been logged."
-    :new_baseline => "It needs a new baseline after its repair."
-    :overdue => "It has no recent reading."
-    :first_baseline => "It has never been measured, so it needs a baseline."
-  }
-}
-
-fn if_traced_to(all: [Standing], found: [Finding], finding: Finding) -> Text {
-  subject = segment_name(all, finding.at)
-  if finding.cause == :conflict { return "Disagrees with a normal reading beyond it." }
-  if not finding.is_blame() {
-    return "Points to {subject}, though {if finding.at is :outputs(_) { "they" } else { "it" }} can't be blamed yet."
-  }
-
-  if found.has(finding) {
-    "Backs up the case against {subject}."
-  } else {
-    "Puts the blame on {subject}."
-  }
-}
-
-// What a faded reading would mean, from each loss on. The greatest loss comes first.
-pub fn if_faded(
-  all: [Standing],
-  found: [Finding],
-  probe: Point,
-  fade_limit: Decibels,
-) -> List<(Decibels, Text)> {
-  var meanings = List<(Decibels, Text)>()
-  for (loss, finding) in findings_if_faded(all, probe, fade_limit) {
-    meaning = if_traced_to(all, found, finding)
-    if meanings.last()?.1 != meaning { meanings.push((loss, meaning)) }
-  }
-
-  meanings.reversed()
-}
-
-// `loss` is how far `level` is below the baseline.
-pub fn if_slipped(behind: [Trail], loss: Decibels, level: Decibels) -> Text {
-  faintest = behind.filter(it => it.fading.least_slip() <= loss)
-  them = if faintest.size == 1 { "it" } else { "them" }
-  "Has slipped with {names_of(faintest)}. It takes a reading stronger than {signed(level)} dBm to clear anything for {them}."
-}
-
-pub fn if_normal(
-  all: [Standing],
-  trails: [Trail],
-  suggestion: Suggestion,
-  margins: Margins,
-) -> Text {
-  probe = standing_at(all, suggestion.point.id)
-  names = suggestion.would_clear.map(segment => {
-    perhaps_open = perhaps_left_open_by(all, probe, margins, trails, segment)
-    cleared_name(all, segment, left_open_by(probe, trails, segment), perhaps_open: perhaps_open)
-  })
-
-  "Clears {locale.list(names)}."
-}
-
-fn first_verdict(level: Level, rival: Level?) -> Text {
-  start = "{signed(level)} dBm has no earlier day to be compared with"
-  if rival is some(best) and best > level {
-    return "{start}. That day's stronger {signed(best)} stays the baseline, unless you erase it."
-  }
-
-  "{start}, so it sets the baseline."
-}
-
-// `rival` is the baseline that the day would leave without this reading.
-pub fn verdict(reading: Reading, rival: Level?, fade_limit: Decibels) -> Text {
-  level = "{signed(reading.level)} dBm"
-  (some(baseline), some(change)) =
-    (reading.baseline, reading.change()) else return first_verdict(reading.level, rival)
-  comparison = "{level} is {signed(change)} dB from its baseline of {signed(baseline)}."
-  if reading.is_a_gain(fade_limit) {
-    return "{comparison} Check the number, or log the repair first."
-  }
-
-  "{reading.verdict.label}: {comparison}"
-}
-
-// What removing a point would do. `fed` has the points that it feeds directly.
-pub fn if_removed(book: Logbook, point: Point, fed: [Point]) -> Text {
-  own = book.entries.filter(entry => entry.point == point.id)
-  kept = if fed.is_empty() { 0 } else { own.count(entry => entry.is_repair()) }
-  erased = own.size - kept
-  var sentences = List<Text>()
-  if not fed.is_empty() {
-    feeder = if point.feeder() is some(id) { book.network.name_of(id) } else { "the head end" }
-    sentences.push("{some_names(fed)} will be fed by {feeder}.")
-  }
-
-  if kept > 0 {
-    repairs = if kept == 1 { "repair" } else { "{kept} repairs" }
-    sentences.push("The {repairs} logged at {point.name} will stay in the histories beyond it.")
-  }
-
-  if erased > 0 {
-    sentences.push("This also erases {erased.with_noun("entry", "entries")} from the log.")
-  }
-
-  sentences.join(" ")
-}
-
-pub fn some_names(points: [Point]) -> Text {
-  names = points.map(it => "{it.name}")
-  if names.size <= most_names { return locale.list(names) }
-  locale.list(names[..most_names] + ["{names.size - most_names} more"])
 }
