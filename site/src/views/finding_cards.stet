@@ -1,11 +1,9 @@
 // Where the fading most likely begins, and the evidence for that.
 import icons { Icon }
 import ../dialogs
-import ../rules/clearing { slipped_beyond }
+import ../rules/evidence { Evidence, Hold, evidence_for }
 import ../rules/findings { Finding, homes_beyond, trails_behind }
 import ../rules/levels { figure, signed }
-import ../rules/network { Segment }
-import ../rules/standings { standing_at }
 import ../scene
 import ../store
 import ../wording/cards
@@ -44,10 +42,11 @@ view NothingFound() {
 }
 
 view FindingCard(finding: Finding) {
-  live beyond = scene.all.filter(it => it.point.is_beyond(finding.at))
-  live faded = @beyond.filter(it => it.status == :faded)
+  live evidence = evidence_for(scene.all, scene.trails, finding)
   live behind = trails_behind(scene.all, scene.trails, finding)
-  live unknown_homes = @beyond.count(it => it.point.kind == :home and it.status.is_unknown())
+  live unknown_homes = scene.all.count(
+    it => it.point.is_beyond(finding.at) and it.point.kind == :home and it.status.is_unknown()
+  )
 
   <article class="card panel-card finding">
     <p class="row">
@@ -61,21 +60,21 @@ view FindingCard(finding: Finding) {
     </p>
     <h3>{cards.headline(scene.all, finding)}</h3>
     <p class="evidence">
-      {cards.evidence(scene.all, scene.trails, finding)}
+      {cards.explanation(@evidence, finding.at)}
       if cards.not_ruled_out(scene.all, @behind, finding) is some(sentence) { " {sentence}" }
     </p>
-    <Doubts finding={finding}/>
-    if finding.at is :outputs(box) {
-      <p class="to-check">{cards.what_to_check(standing_at(scene.all, box))}</p>
+    <Doubts evidence={@evidence}/>
+    if @evidence.normal_box is some(box) {
+      <p class="to-check">{cards.what_to_check(box)}</p>
     }
-    <LossChart faded={@faded}/>
+    <LossChart faded={@evidence.faded}/>
     <ul class="witnesses">
-      for i, it in @faded key it.point.id {
+      for i, it in @evidence.faded key it.point.id {
         change = it.latest?.change() else continue
         <li class="series-{i % 6}"><PointLink point={it.point}/>" {signed(change)} dB"</li>
       }
     </ul>
-    if finding.cause == :on_hold { <HoldDetails segment={finding.at}/> }
+    if @evidence.grounds is :held_back(hold) { <HoldDetails hold={hold}/> }
     if cards.not_ruled_out_beyond(scene.all, @behind, finding) is some(sentence) {
       <small class="muted further">{sentence}</small>
     }
@@ -83,10 +82,10 @@ view FindingCard(finding: Finding) {
   </article>
 }
 
-view Doubts(finding: Finding) {
+view Doubts(evidence: Evidence) {
   if scene.doubted.is_empty() { return }
 
-  cited = cards.cited_points(scene.all, scene.trails, finding)
+  cited = evidence.cited_points()
 
   for point in scene.doubted.filter(it => cited.has(it.id)) {
     <p class="alert warning doubt">
@@ -95,13 +94,11 @@ view Doubts(finding: Finding) {
   }
 }
 
-view HoldDetails(segment: Segment) {
-  live slipped = slipped_beyond(scene.all, scene.trails, segment)
-
-  if not @slipped.is_empty() {
+view HoldDetails(hold: Hold) {
+  if not hold.slipped.is_empty() {
     <p class="slipped">
       "Normal, but slipped: "
-      for i, it in @slipped key it.point.id {
+      for i, it in hold.slipped key it.point.id {
         if i > 0 { ", " }
         <PointLink point={it.point}/>
         " by {figure(it.loss)} dB"
@@ -109,9 +106,7 @@ view HoldDetails(segment: Segment) {
       "."
     </p>
   }
-  <p class="hold-ending">
-    {cards.hold_ending(scene.all, scene.trails, segment, store.book.settings)}
-  </p>
+  <p class="hold-ending">{cards.hold_ending(hold, store.book.settings)}</p>
 }
 
 view FindingCommands(finding: Finding) {

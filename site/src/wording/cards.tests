@@ -1,5 +1,6 @@
 import messages { Intl }
 import ../rules/clearing { trails_in }
+import ../rules/evidence { evidence_for }
 import ../rules/findings { diagnose, trails_behind }
 import ../rules/fixtures { days_ago }
 import ../rules/model { Link, age_step, links, places, world_of_kind }
@@ -34,7 +35,8 @@ test "a card says that a cable is cleared, or isn't ruled out, just as the model
       expect is_named == (is_open and other != link)
     }
 
-    words = evidence(all, trails, finding)
+    evidence = evidence_for(all, trails, finding)
+    words = explanation(evidence, finding.at)
     witness = places().first_where(it => words.starts_with("Point {it} read normal"))
     if witness is some(it) { expect world.clears(it, at) }
     match finding.cause {
@@ -55,8 +57,8 @@ test "a card says that a cable is cleared, or isn't ruled out, just as the model
           world.feeds(link, it) and world.uncleared(link).any(faded => world.has_slipped(it, faded))
         })
 
-        expect slipped_beyond(all, trails, finding.at).map(it => "{it.point.name}")
-          == slipped.map(it => "Point {it}")
+        expect evidence.grounds is :held_back(hold)
+          and hold.slipped.map(it => "{it.point.name}") == slipped.map(it => "Point {it}")
       }
       :shared_segment => expect witness is none
     }

@@ -1,6 +1,5 @@
 // What the page calls points and segments, in any sentence.
 import locale
-import ../rules/clearing { Trail }
 import ../rules/network { Point, Segment }
 import ../rules/standings { Standing, standing_at }
 
@@ -21,19 +20,14 @@ pub fn segment_name(all: [Standing], segment: Segment) -> Text {
   }
 }
 
-pub fn names_of(trails: [Trail]) -> Text { some_names(trails.map(it => it.point)) }
+// Adds to the name of a segment that's said to be cleared the faded points for which that isn't so,
+// or may not be.
+pub fn with_exceptions(name: Str, not_for: [Point], perhaps_not_for: [Point] = []) -> Text {
+  var exceptions = List<Text>()
+  if not not_for.is_empty() { exceptions.push("not for {some_names(not_for)}") }
+  if not perhaps_not_for.is_empty() {
+    exceptions.push("perhaps not for {some_names(perhaps_not_for)}")
+  }
 
-// Names a segment that's said to be cleared, and the faded points for which that isn't so, or may
-// not be.
-pub fn cleared_name(
-  all: [Standing],
-  segment: Segment,
-  left_open: [Trail],
-  perhaps_open: [Trail] = [],
-) -> Text {
-  var provisos = List<Text>()
-  if not left_open.is_empty() { provisos.push("not for {names_of(left_open)}") }
-  if not perhaps_open.is_empty() { provisos.push("perhaps not for {names_of(perhaps_open)}") }
-  name = segment_name(all, segment)
-  if provisos.is_empty() { name } else { "{name} (but {provisos.join(", and ")})" }
+  if exceptions.is_empty() { name } else { "{name} (but {exceptions.join(", and ")})" }
 }

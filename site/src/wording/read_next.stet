@@ -8,7 +8,7 @@ import ../rules/findings { Finding }
 import ../rules/levels { Decibels, signed }
 import ../rules/network { Point }
 import ../rules/standings { Standing, standing_at }
-import ./names { cleared_name, names_of, segment_name }
+import ./names { segment_name, some_names, with_exceptions }
 
 pub fn reason(all: [Standing], suggestion: Suggestion) -> Text {
   about = segment_name(all, :cable(suggestion.about))
@@ -54,9 +54,9 @@ pub fn if_faded(
 
 // `loss` is how far `level` is below the baseline.
 pub fn if_slipped(behind: [Trail], loss: Decibels, level: Decibels) -> Text {
-  faintest = behind.filter(it => it.fading.least_slip() <= loss)
+  faintest = behind.filter(it => it.fading.least_slip() <= loss).map(it => it.point)
   them = if faintest.size == 1 { "it" } else { "them" }
-  "Has slipped with {names_of(faintest)}. It takes a reading stronger than {signed(level)} dBm to clear anything for {them}."
+  "Has slipped with {some_names(faintest)}. It takes a reading stronger than {signed(level)} dBm to clear anything for {them}."
 }
 
 pub fn if_normal(
@@ -67,8 +67,9 @@ pub fn if_normal(
 ) -> Text {
   probe = standing_at(all, suggestion.point.id)
   names = suggestion.would_clear.map(segment => {
-    perhaps_open = perhaps_left_open_by(all, probe, margins, trails, segment)
-    cleared_name(all, segment, left_open_by(probe, trails, segment), perhaps_open: perhaps_open)
+    open = left_open_by(probe, trails, segment).map(it => it.point)
+    perhaps_open = perhaps_left_open_by(all, probe, margins, trails, segment).map(it => it.point)
+    with_exceptions(segment_name(all, segment), open, perhaps_not_for: perhaps_open)
   })
 
   "Clears {locale.list(names)}."
