@@ -27,6 +27,9 @@ pub type Logbook {
 
 pub Logbook is Json
 
+// Why a change is refused when another tab has changed what the person was looking at.
+pub type Outdated = changed_since | feeds_changed | fed_point_changed
+
 pub fn Logbook.new() -> Logbook { Logbook { network: Network(), entries: [], next_id: 1 } }
 
 pub spec fn is_in_order(entries: [Entry]) -> Bool {
@@ -182,7 +185,17 @@ pub spec fn is_corrected(before: Logbook, after: Logbook, id: PointId, details: 
 // another logbook, where its id is some other point's.
 fn Logbook.check_unchanged(self, seen: Point) {
   point = @network.points.get(seen.id) else fail Refusal.no_such_point
-  if point != seen { fail Refusal.changed_since }
+  if point != seen { fail Outdated.changed_since }
+}
+
+// `seen_fed` has the points that the person saw it feed directly.
+fn Logbook.check_feeds_unchanged(self, id: PointId, seen_fed: [Point]) {
+  fed = @network.fed_by(id)
+  if fed == seen_fed { return }
+
+  // Any difference is refused. The ids only decide which message the person gets.
+  if fed.map(it => it.id) == seen_fed.map(it => it.id) { fail Outdated.fed_point_changed }
+  fail Outdated.feeds_changed
 }
 
 pub fn Logbook.correct_point(edit self, seen: Point, details: Details) {
@@ -243,9 +256,8 @@ pub fn Logbook.remove_point(edit self, seen: Point, seen_fed: [Point]) {
   claim if (old @entries).all_distinct(it => it.id) { @entries.all_distinct(it => it.id) }
 
   @check_unchanged(seen)
-  (fed, fed_ids) = (@network.fed_by(seen.id), seen_fed.map(it => it.id))
-  if fed.map(it => it.id) != fed_ids { fail Refusal.feeds_changed }
-  if fed != seen_fed { fail Refusal.fed_point_changed }
+  @check_feeds_unchanged(seen.id, seen_fed)
+  fed_ids = seen_fed.map(it => it.id)
   var kept = List<Entry>(), next_id = @next_id
   for at, entry in @entries {
     invariant next_id >= @next_id
@@ -307,6 +319,6 @@ pub fn Logbook.change_settings(edit self, seen: Settings, settings: Settings) {
     settings: if succeeds { settings } else { old @settings },
   })
 
-  if @settings != seen { fail Refusal.changed_since }
+  if @settings != seen { fail Outdated.changed_since }
   @settings = settings
 }

@@ -72,7 +72,7 @@ test "a box stays unless it feeds just the points that it was seen to" {
   var book = east_west_network()
   seen =
     each("", "Davi", "Davi Ana", "Davi Eva Ana").words().list().map(name => point_named(book, name))
-  expect book.remove_point(point_named(book, "West"), seen) fails Refusal.feeds_changed
+  expect book.remove_point(point_named(book, "West"), seen) fails Outdated.feeds_changed
   expect book == east_west_network()
 }
 

@@ -49,14 +49,7 @@ pub fn Point.segments(self) -> List<Segment> {
 // The box that feeds this point, or none if the head end does.
 pub fn Point.feeder(self) -> PointId? { @upstream.last() }
 
-pub type Refusal =
-  | name_taken
-  | no_such_point
-  | not_a_box
-  | box_in_use
-  | changed_since
-  | feeds_changed
-  | fed_point_changed
+pub type Refusal = name_taken | no_such_point | not_a_box | box_in_use
 
 pub type Network { pub readonly points: Map<PointId, Point> = Map(), next_id: PointId = 1 }
   claim every id, point in @points { point.id == id and id < @next_id }

@@ -4,6 +4,7 @@ import widgets/dialog
 import widgets/menus { Menu, MenuItem }
 import widgets/toasts
 import ../dialogs
+import ../rules/logbook { Outdated }
 import ../rules/network { Point, Segment }
 import ../store
 import ../wording/removal
@@ -55,10 +56,11 @@ action remove(point: Point) {
   if not is_sure { return }
   store.change(book => book.remove_point(point, fed)) catch refusal {
     message = match refusal {
-      :feeds_changed if fed.is_empty() => "{point.name} now feeds other points, so it stays."
-      :feeds_changed =>
+      Outdated(:feeds_changed) if fed.is_empty() =>
+        "{point.name} now feeds other points, so it stays."
+      Outdated(:feeds_changed) =>
         "Another tab has changed which points {point.name} feeds, so nothing was removed."
-      :fed_point_changed => "Another tab has changed or replaced a point that {point.name} feeds, so nothing was removed."
+      Outdated(:fed_point_changed) => "Another tab has changed or replaced a point that {point.name} feeds, so nothing was removed."
       else => "Another tab has changed {point.name}, so nothing was removed."
     }
 

@@ -1,5 +1,6 @@
 // Adds a home or a box, or corrects one.
 import ../dialogs
+import ../rules/logbook { Outdated }
 import ../rules/network { Details, Kind, Name, Point, PointId, Refusal }
 import ../store
 import ./form_dialog { FormDialog }
@@ -9,7 +10,6 @@ table explain(refusal: Refusal) -> Str {
   :no_such_point => "That point, or the box that feeds it, has been removed."
   :not_a_box     => "Only another junction box can feed it."
   :box_in_use    => "A box can't be moved while it feeds other points."
-  else           => "Another tab has changed this point. Cancel, and open it again."
 }
 
 pub view PointForm(kind: Kind, fed_by: PointId?, existing: Point? = none) {
@@ -28,7 +28,12 @@ pub view PointForm(kind: Kind, fed_by: PointId?, existing: Point? = none) {
     }
 
     details = Details { name: valid_name, address: @address.trim(), feeder: @feeder }
-    save(kind, existing, details) catch refusal { @problem = explain(refusal) }
+    save(kind, existing, details) catch failure {
+      @problem = match failure {
+        Refusal(refusal) => explain(refusal)
+        Outdated(_) => "Another tab has changed this point. Cancel, and open it again."
+      }
+    }
   }
 
   <FormDialog
