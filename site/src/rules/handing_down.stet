@@ -1,9 +1,83 @@
-// Why the histories beyond a removed box stay as they were. This file has only proofs, which
-// `Logbook.remove_point` uses.
+// What becomes of the log when a point is removed, and then the proof that every other point's
+// history stays as it was.
 import time { Date }
-import ./entries { Entry }
+import ./entries { Entry, EntryId }
 import ./logbook { Logbook, belongs_in_history, is_removed, outline_of }
 import ./network { Network, Point, PointId, is_bypassed, one_branch_leads_there }
+
+// Returns the entries that are left, and the next id that's free. `fed` has the points that the
+// removed one feeds directly, and its repairs are handed down to those.
+pub fn entries_without(
+  entries: [Entry],
+  free_id: EntryId,
+  network: Network,
+  removed: Point,
+  fed: [PointId],
+) -> (List<Entry>, EntryId) {
+  proved require fed == ids_fed_by(network, removed.id)
+  proved require every it in entries { it.id < free_id and network.points.has(it.point) }
+  proved require entries.is_sorted_by(it => it.order())
+
+  claim is_left_of(result.0, entries, network, removed.id, fed)
+  claim result.0.is_sorted_by(it => it.order()) and every it in result.0 { it.id < result.1 }
+  claim if entries.all_distinct(it => it.id) { result.0.all_distinct(it => it.id) }
+
+  var kept = List<Entry>(), next_id = free_id
+  for at, entry in entries {
+    invariant is_left_of(kept, entries[..at], network, removed.id, fed)
+    invariant next_id >= free_id and every it in kept { it.id < next_id }
+    invariant kept.is_sorted_by(it => it.order())
+    invariant every it in kept { at > 0 and it.order() <= entries[at - 1].order() }
+    invariant if entries.all_distinct(it => it.id) {
+      kept.all_distinct(it => it.id) and every it in kept {
+        every i in at..entries.size { entries[i].id != it.id }
+      }
+    }
+
+    spec so_far = kept
+    if entry.point != removed.id {
+      kept.push(entry)
+    } else if entry.is_repair() {
+      kept.append(handed_down(entry, removed.name, fed, next_id))
+      next_id += fed.size
+    }
+
+    proof one_more_entry(network, removed.id, fed, entries, at, so_far, kept[so_far.size..])
+    prove kept == so_far + kept[so_far.size..]
+  }
+
+  (kept, next_id)
+}
+
+// A repair at a box, as one at each point that it feeds. Those reach just what it did, where one at
+// the box's feeder would start a new baseline for other streets too.
+fn handed_down(repair: Entry, box_name: Str, fed: [PointId], first_id: EntryId) -> List<Entry> {
+  place = if repair.event == :outputs_repair { "the outputs of {box_name}" } else { "{box_name}" }
+  origin = "Logged at {place}, since removed."
+  note = if repair.note.is_empty() { origin } else { "{repair.note} ({origin})" }
+  List.filled_by(fed.size, i => Entry {
+    ..repair,
+    id: first_id + i,
+    point: fed[i],
+    event: :repair,
+    note,
+  })
+}
+
+// Nothing in `kept` is at the removed point, and every other point's history tells what it did.
+spec fn is_left_of(
+  kept: [Entry],
+  entries: [Entry],
+  network: Network,
+  removed: PointId,
+  fed: [PointId],
+) -> Bool {
+  (every it in kept { it.point != removed and network.points.has(it.point) })
+    and kept.filter(it => it.event is :reading(_))
+      == entries.filter(it => it.event is :reading(_) and it.point != removed)
+    and (if fed.is_empty() { kept == entries.filter(it => it.point != removed) })
+    and spares_the_rest(kept, entries, network, removed)
+}
 
 // The point has the same readings and repairs in both lists.
 spec fn tells_the_same(a: [Entry], b: [Entry], point: Point, day: Date) -> Bool {
@@ -13,7 +87,7 @@ spec fn tells_the_same(a: [Entry], b: [Entry], point: Point, day: Date) -> Bool 
 }
 
 // So has every point but `removed`, on every day.
-pub spec fn spares_the_rest(a: [Entry], b: [Entry], network: Network, removed: PointId) -> Bool {
+spec fn spares_the_rest(a: [Entry], b: [Entry], network: Network, removed: PointId) -> Bool {
   every id: PointId, day: Date {
     if id != removed and network.points.get(id) is some(point) { tells_the_same(a, b, point, day) }
   }
@@ -30,7 +104,7 @@ spec fn are_copies(copies: [Entry], repair: Entry, fed: [PointId]) -> Bool {
 }
 
 // `added` takes the place of the entry at `at`.
-pub proof fn one_more_entry(
+proof fn one_more_entry(
   network: Network,
   removed: PointId,
   fed: [PointId],

@@ -2,7 +2,7 @@
 import json { Json }
 import time { Date, TimeOfDay }
 import ./entries { Entry, EntryId, is_earlier }
-import ./handing_down { histories_stay, one_more_entry, spares_the_rest }
+import ./handing_down { entries_without, histories_stay }
 import ./levels { Decibels, Level }
 import ./network { Details, Kind, Name, Network, Point, PointId, Refusal }
 
@@ -257,59 +257,12 @@ pub fn Logbook.remove_point(edit self, seen: Point, seen_fed: [Point]) {
 
   @check_unchanged(seen)
   @check_feeds_unchanged(seen.id, seen_fed)
-  fed_ids = seen_fed.map(it => it.id)
-  var kept = List<Entry>(), next_id = @next_id
-  for at, entry in @entries {
-    invariant next_id >= @next_id
-    invariant every it in kept {
-      it.id < next_id and it.point != seen.id and points.has(it.point)
-    }
-
-    invariant kept.is_sorted_by(it => it.order())
-    invariant every it in kept { at > 0 and it.order() <= @entries[at - 1].order() }
-    invariant kept.filter(it => it.event is :reading(_))
-      == @entries[..at].filter(it => it.event is :reading(_) and it.point != seen.id)
-    invariant if seen_fed.is_empty() { kept == @entries[..at].filter(it => it.point != seen.id) }
-    invariant if @entries.all_distinct(it => it.id) {
-      kept.all_distinct(it => it.id) and every it in kept {
-        every i in at..@entries.size { @entries[i].id != it.id }
-      }
-    }
-
-    invariant spares_the_rest(kept, @entries[..at], @network, seen.id)
-
-    spec so_far = kept
-    if entry.point != seen.id {
-      kept.push(entry)
-    } else if entry.is_repair() {
-      kept.append(handed_down(entry, seen.name, fed_ids, next_id))
-      next_id += fed_ids.size
-    }
-
-    proof one_more_entry(@network, seen.id, fed_ids, @entries, at, so_far, kept[so_far.size..])
-    prove kept == so_far + kept[so_far.size..]
-  }
 
   spec before = self
+  (@entries, @next_id) =
+    entries_without(@entries, @next_id, @network, seen, seen_fed.map(it => it.id))
   @network.remove(seen.id)
-  @entries = kept
-  @next_id = next_id
   proof histories_stay(before, self, seen.id)
-}
-
-// A repair at a box, as one at each point that it feeds. Those reach just what it did, where one at
-// the box's feeder would start a new baseline for other streets too.
-fn handed_down(repair: Entry, box_name: Str, fed: [PointId], first_id: EntryId) -> List<Entry> {
-  place = if repair.event == :outputs_repair { "the outputs of {box_name}" } else { "{box_name}" }
-  origin = "Logged at {place}, since removed."
-  note = if repair.note.is_empty() { origin } else { "{repair.note} ({origin})" }
-  List.filled_by(fed.size, i => Entry {
-    ..repair,
-    id: first_id + i,
-    point: fed[i],
-    event: :repair,
-    note,
-  })
 }
 
 pub fn Logbook.change_settings(edit self, seen: Settings, settings: Settings) {
