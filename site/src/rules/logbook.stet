@@ -53,11 +53,6 @@ pub spec fn belongs_in_history(entry: Entry, point: Point, day: Date) -> Bool {
 
 // A point's own readings, and the repairs that it's beyond, up to the end of `day`.
 pub fn Logbook.history(self, point: Point, day: Date) -> List<Entry> {
-  claim every entry in result { is_about(entry, point) }
-  claim every entry in @entries {
-    if is_about(entry, point) { result.has(entry) == (entry.date <= day) }
-  }
-
   // The baseline depends on the order, which is the log's own, and so the oldest comes first.
   claim result == @entries.filter(entry => belongs_in_history(entry, point, day))
   claim is_in_order(result)
@@ -85,13 +80,8 @@ pub fn Logbook.log(edit self, entry: Entry) {
   claim succeeds == (old @network).points.has(entry.point)
   claim if succeeds {
     any at in 0..@entries.size {
-      @entries[at] == Entry { ..entry, id: old @next_id }
-        and @entries[..at] + @entries[at + 1..] == old @entries
+      is_logged_at(old self, self, entry, at) and @entries[at].id == old @next_id
     }
-  }
-
-  claim if succeeds {
-    any at in 0..@entries.size { is_logged_at(old self, self, entry, at) }
   }
 
   claim if fails { identical(self, old self) }
