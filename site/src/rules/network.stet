@@ -1,7 +1,7 @@
 // The tree of junction boxes and homes. Every point is fed by exactly one cable, so a cable is
 // known by the id of the point that it leads into.
 import json { Json }
-import text_search
+import ./same_name { Typed }
 
 pub type PointId = Int
 pub type Name = Text where not it.is_blank(), "can't be blank"
@@ -151,11 +151,12 @@ pub fn Network.fed_by(self, feeder: PointId?) -> List<Point> {
   found
 }
 
-// Case and accents are ignored, so that "Joao" and "João" can't be two homes.
+// The point that already has this name. Case and accents are ignored, so that "Joao" and "João"
+// can't be two homes.
 pub fn Network.named(self, name: Str) -> PointId? {
-  wanted = text_search.fold(name.trim())
+  wanted = Typed(name)
   for id, point in @points {
-    if text_search.fold(point.name) == wanted { return id }
+    if wanted.clashes_with(point.name) { return id }
   }
 
   none
@@ -165,9 +166,8 @@ pub fn Network.named(self, name: Str) -> PointId? {
 // name, and then only a pick can tell those points apart.
 pub fn Network.meant_by(self, typed: Str, picked: PointId?) -> PointId? {
   if picked is some(id) and @points.get(id) is some(point) and point.name == typed { return id }
-  wanted = text_search.fold(typed.trim())
-  [only] =
-    @points.values().filter(it => text_search.fold(it.name.trim()) == wanted) else return none
+  wanted = Typed(typed)
+  [only] = @points.values().filter(it => wanted.means(it.name)) else return none
   only.id
 }
 

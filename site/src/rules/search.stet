@@ -1,49 +1,44 @@
 // Finds a point by its name or address.
 import text_search
 import ./network { Point }
+import ./same_name { Typed }
 
 const most_matches = 40
 
-// Case, accents and spaces at the ends don't count. A point with no address has none to be typed.
-fn is_exactly(text: Str, typed: Str) -> Bool {
-  wanted = text_search.fold(typed.trim())
-  not wanted.is_empty() and text_search.fold(text.trim()) == wanted
-}
-
 // Enter picks the first match, so "Silva" mustn't offer "Silvana" first.
 pub fn matching(points: [Point], typed: Str) -> List<Point> {
-  claim if any it in points { is_exactly(it.name, typed) or is_exactly(it.address, typed) } {
+  spec asked = Typed(typed)
+  claim if any it in points { asked.is_exactly(it.name) or asked.is_exactly(it.address) } {
     not result.is_empty()
   }
 
   // Only another exact name is offered ahead of an exact name, or in its place.
   claim every at, offered in result {
     every it in points {
-      if is_exactly(it.name, typed) { is_exactly(offered.name, typed) or result[..at].has(it) }
+      if asked.is_exactly(it.name) { asked.is_exactly(offered.name) or result[..at].has(it) }
     }
   }
 
   // And only an exact name or address, ahead of an exact address.
   claim every at, offered in result {
     every it in points {
-      if is_exactly(it.address, typed) {
-        is_exactly(offered.name, typed)
-          or is_exactly(offered.address, typed)
-          or result[..at].has(it)
+      if asked.is_exactly(it.address) {
+        asked.is_exactly(offered.name) or asked.is_exactly(offered.address) or result[..at].has(it)
       }
     }
   }
 
+  wanted = Typed(typed)
   var names = List<Point>(), addresses = List<Point>(), others = List<Point>()
   for at, it in points {
-    invariant names == points[..at].filter(point => is_exactly(point.name, typed))
+    invariant names == points[..at].filter(point => wanted.is_exactly(point.name))
     invariant addresses == points[..at].filter(
-      point => not is_exactly(point.name, typed) and is_exactly(point.address, typed)
+      point => not wanted.is_exactly(point.name) and wanted.is_exactly(point.address)
     )
 
-    if is_exactly(it.name, typed) {
+    if wanted.is_exactly(it.name) {
       names.push(it)
-    } else if is_exactly(it.address, typed) {
+    } else if wanted.is_exactly(it.address) {
       addresses.push(it)
     } else if text_search.contains("{it.name} {it.address}", typed.trim()) {
       others.push(it)
