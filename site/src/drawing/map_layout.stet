@@ -1,16 +1,16 @@
 // Places the network on the map. Light runs from left to right, and a box's homes stand in rows
 // like streets, each with a drop of its own that comes in overhead.
 import ../rules/network { Network, Point, PointId, Segment }
+import ./map_sizes {
+  branch_above, branch_below, branch_beside, bubble_room, drop_length, home_spacing, right_margin,
+  row_height, top_margin,
+}
 
-const row_height = 106
-const home_spacing = 90
 const drop_gap = 4
-const drop_length = 34
-const bubble_room = 24
-const top_margin = 52
 const head_end_x = 48
 const least_rows = 2
 
+// Each `box_spacing` has to keep a box's bubble clear of the labels of the box that feeds it.
 // A small network is given `least_width` anyway, or it would be blown up to fill the frame.
 pub table Shape | homes_in_row: Int | box_spacing: Int | least_width: Int {
   wide          | 5                 | 150              | 880
@@ -96,7 +96,7 @@ pub fn lay_out(network: Network, shape: Shape) -> Layout {
   head_end = placer.place(network, none, head_end_x)
   rightmost = placer.spots.map(spot => spot.at.x).max() else 0
   Layout {
-    width: max(shape.least_width, rightmost + 50),
+    width: max(shape.least_width, rightmost + right_margin),
     height: max(top_margin + least_rows * row_height, placer.next_y) + 16,
     head_end,
     spots: placer.spots.sorted_by(spot => (spot.at.y, spot.at.x)),
@@ -119,6 +119,6 @@ pub fn Layout.area_beyond(self, network: Network, segment: Segment) -> Area? {
 
   inside = @spots.filter(spot => network.points[spot.id].is_beyond(segment))
   (xs, ys) = (inside.map(spot => spot.at.x), inside.map(spot => spot.at.y))
-  (x, y) = (try xs.min() - 44, try ys.min() - 22)
-  Area { x, y, width: try xs.max() + 44 - x, height: try ys.max() + 54 - y }
+  (x, y) = (try xs.min() - branch_beside, try ys.min() - branch_above)
+  Area { x, y, width: try xs.max() + branch_beside - x, height: try ys.max() + branch_below - y }
 }

@@ -12,6 +12,8 @@ pub data BrowserLettering {}
 pub BrowserLettering is Lettering {
   // A canvas measures thousands of labels without laying out the page for each.
   fn widths(self, labels: [Text]) -> List<F64> {
+    // The head end's label is the one that every map has, whatever its points are. It's styled as
+    // they are, so it has their font, at the size that this window's width gives them.
     style = window.get_computed_style(document.element("text#head-end-name"))
     pen = document.create_element("canvas").get_context("2d")
       else panic("a new canvas has a 2D context")

@@ -13,6 +13,8 @@
 }
 
 .tree { display: block; width: 100%; }
+
+/* drawing/map_sizes.stet leaves room for letters of the sizes in this file. */
 text { text-anchor: middle; font-size: 13px; fill: currentColor; }
 
 /* The outline keeps a label readable where a cable passes behind it. */

@@ -3,6 +3,10 @@ import unicode
 import extra/zoomable { Zoomable }
 import ../drawing/glow { Glow, glow_into, output_rings, shaded_branches }
 import ../drawing/map_layout { Position, lay_out }
+import ../drawing/map_sizes {
+  blame_y, bubble_bottom, bubble_half_length, bubble_height, bubble_tail_half_width, bubble_top,
+  change_y, marker_above, marker_half_width, marker_height, marker_width, name_y, widest_label,
+}
 import ../rules/levels { signed }
 import ../rules/network { PointId }
 import ../rules/standings { Standing, standing_at }
@@ -12,7 +16,6 @@ import ./lettering { Lettering }
 
 const longest_label = 13
 const label_end = 6
-const widest_label = 82.0
 const phone_width = 600
 
 pub view NetworkMap() {
@@ -83,6 +86,7 @@ view HeadEnd(at: Position) {
   <g class="head-end" transform="translate({at.x} {at.y})">
     <circle class="halo" r="21"/>
     <circle r="10"/>
+    // `BrowserLettering` reads the font of all the names from this one.
     <text id="head-end-name" class="name" y="38">"Head end"</text>
   </g>
 }
@@ -103,7 +107,14 @@ view Marker(it: Standing, at: Position, ring: Glow?, is_too_wide: Bool) {
     on.keydown.enter={scene.select(it.point.id)}
     on.keydown.space.prevent={scene.select(it.point.id)}
   >
-    <rect class="target" x="-42" y="-20" width="84" height="72" rx="12"/>
+    <rect
+      class="target"
+      x={-marker_half_width}
+      y={-marker_above}
+      width={marker_width}
+      height={marker_height}
+      rx="12"
+    />
     if ring is some(look) {
       <rect class="cable outputs {look.name}" x="-19" y="-18" width="38" height="36" rx="10"/>
     }
@@ -120,22 +131,29 @@ view Marker(it: Standing, at: Position, ring: Glow?, is_too_wide: Bool) {
     // A wide label would run under its neighbor's, so it's squeezed to fit the marker.
     <text
       class="name"
-      y="31"
+      y={name_y}
       textLength={if is_too_wide { widest_label } else { none }}
       lengthAdjust="spacingAndGlyphs"
     >
       {shortened(it.point.name)}
     </text>
     if it.recent_change() is some(change) {
-      <text class="change" y="46">"{signed(change)} dB"</text>
+      <text class="change" y={change_y}>"{signed(change)} dB"</text>
     }
-    if ring == :suspect { <text class="blame" y="61">"Suspect outputs"</text> }
-    if @is_next {
-      <g class="next">
-        <path d="M-28 -42 H28 a8.5 8.5 0 0 1 0 17 H6 L0 -20 L-6 -25 H-28 a8.5 8.5 0 0 1 0 -17 Z"/>
-        <text y="-29.5">"Read next"</text>
-      </g>
-    }
+    if ring == :suspect { <text class="blame" y={blame_y}>"Suspect outputs"</text> }
+    if @is_next { <Bubble/> }
+  </g>
+}
+
+view Bubble() {
+  (end, tail, radius) = (bubble_half_length, bubble_tail_half_width, F64(bubble_height) / 2.0)
+  round_end = "a{radius} {radius} 0 0 1 0"
+  top = "M{-end} {-bubble_top} H{end}"
+  bottom = "H{tail} L0 {-marker_above} L{-tail} {-bubble_bottom} H{-end}"
+
+  <g class="next">
+    <path d="{top} {round_end} {bubble_height} {bottom} {round_end} {-bubble_height} Z"/>
+    <text y={F64(-bubble_bottom) - 4.5}>"Read next"</text>
   </g>
 }
 
