@@ -1,8 +1,38 @@
 import test_tabs { css, open_tab, role }
-import ./rules/fixtures { east_west_network }
-import ./views/pages { open_with, pick, pick_from_menu, texts }
+import ./rules/fixtures { days_ago, east_west_network }
+import ./views/pages {
+  add_home, fill_reading, headlines, log_reading, open_with, pick, pick_from_menu, save_as, texts,
+}
 
 with test_tabs
+
+test "the example in README.md runs as shown" {
+  tab = open_tab("/")
+  tab.click("Start my own network")
+  tab.click("Start empty")
+  tab.click("Add the first box")
+  save_as(tab, "Corner")
+  for name in ["Silva", "Souza"] { add_home(tab, "Corner", name) }
+  for name in ["Corner", "Silva", "Souza"] {
+    fill_reading(tab, name, "20")
+    tab.type("Date", "{days_ago(1)}")
+    tab.click("Save")
+  }
+
+  log_reading(tab, "Silva", "23")
+  expect headlines(tab) == ["Suspect the drop to Silva"]
+  log_reading(tab, "Souza", "23")
+  expect headlines(tab) == ["Suspect the cable into Corner"]
+  expect texts(tab, ".next-reading h2, .outcomes > *") == [
+    "Read next at Corner",
+    "−22.0 dBm or weaker",
+    "Backs up the case against the cable into Corner.",
+    "Up to −21.5 dBm",
+    "Has slipped with Silva and Souza. It takes a reading stronger than −21.5 dBm to clear anything for them.",
+    "Anything stronger",
+    "Clears the cable into Corner.",
+  ]
+}
 
 test "a reading can be logged and undone from the keyboard" {
   tab = open_tab("/")

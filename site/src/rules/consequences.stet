@@ -10,7 +10,7 @@ import ./network { Details, Point, PointId, outputs_lead_away }
 import ./readings { Reading, baseline_for, reading_at }
 import ./standings { has_faded, is_still_normal, last_reading, preview, standing_on, why_unknown }
 
-// Half of rule 3: a repair changes nothing for a point that isn't beyond it, or on a day before it.
+// A repair changes nothing for a point that isn't beyond it, or on a day before it.
 pub proof fn repair_leaves_the_rest(
   before: Logbook,
   after: Logbook,
@@ -44,9 +44,9 @@ pub proof fn box_keeps_its_baseline(
   repair_leaves_the_rest(before, after, repair, at, box, day)
 }
 
-// The other half of rule 3: a point beyond a repair is judged only by what happened after it. There
-// may be such entries already, since a repair can be logged late. `recent_normal` is left out on
-// purpose, since a normal reading holds back the blame even after a repair.
+// A point beyond a repair is judged only by what happened after it. There may be such entries
+// already, since a repair can be logged late. `recent_normal` is left out on purpose, since a
+// normal reading holds back the blame even after a repair.
 pub proof fn repair_starts_a_baseline(
   before: Logbook,
   after: Logbook,

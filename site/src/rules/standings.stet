@@ -256,7 +256,7 @@ pub fn survey(book: Logbook, day: Date) -> List<Standing> {
     (it.shortfall is not none) == is_short(book.history(it.point, day), book.settings)
   }
 
-  // Rule 2. A point is normal only on the word of its latest reading, and otherwise it's unknown.
+  // A point is normal only on the word of its latest reading, and otherwise it's unknown.
   claim every it in result {
     (it.status == :normal) == is_still_normal(book.history(it.point, day), day, book.settings)
   }
